@@ -1,0 +1,52 @@
+// order-desk SHOP
+//
+// Reads the shop's file, and shows the order form until the clerk quits.
+import cli
+import io
+import screen_io { ScreenIo }
+import system
+import terminal
+import extra/term_ui as ui
+import ./shop { Shop }
+import ./view
+
+// Takes phone orders, at the best price that the shop's offers permit.
+data Options {
+  shop_file: cli.File,  // a JSON file of products and offers
+}
+
+Options is cli.Cli { shop_file as "SHOP" }
+
+// How long the program has to finish after a signal such as SIGTERM.
+const time_to_stop = 5s
+
+// Takes over the terminal, runs the view until it ends, and then puts the terminal back.
+fn run_on_screen(store: Shop) -> ui.Ending {
+  var app = 0
+  (ending, received) = terminal.full_screen(time_to_stop, screen => with ScreenIo = screen.io() {
+    ui.run(edit app, (edit _draft, edit provider) => with ui.View = edit provider {
+      view.show(store)
+    })
+  })
+
+  // If a signal stopped the program, it exits by that signal once main has returned.
+  if received is some(signal) { Signals.exit_with_signal(signal) }
+  ending
+}
+
+fn main() -> u8 {
+  options = cli.read<Options>("order-desk") catch e { return cli.report(e) }
+  source = io.read(options.shop_file.path()) catch e { return io.report(2, "order-desk: {e}") }
+  store = Shop.parse(source) catch e {
+    return io.report(2, "order-desk: {options.shop_file}: {system.unquoted_line(e.message)}")
+  }
+
+  ending = run_on_screen(store) catch e {
+    return io.report(1, "order-desk: can't use the terminal: {e}")
+  }
+
+  match ending {
+    :quit => 0
+    :interrupted => 130  // as a shell reports Ctrl-C
+  }
+}

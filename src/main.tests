@@ -1,0 +1,56 @@
+// These tests run the real main on a simulated machine.
+import extra/tui
+import server/scenarios { HostProcess, becomes_true, run_command, start_command, write_file }
+import ./samples
+
+const arguments = "shop.json"
+
+fn with_shop(scene: fn()) {
+  scenarios.run(main, autostart: false, () => {
+    write_file("shop.json", samples.shop_file)
+    scene()
+  })
+}
+
+fn screen(desk: HostProcess) -> Text {
+  var pane = tui.Pane.new(80, 24, 0)
+  _ = pane.push(desk.terminal_output().bytes)
+  pane.frame(0).text()
+}
+
+fn wait_to_see(desk: HostProcess, text: Str) {
+  expect becomes_true(10s, () => screen(desk).contains(text))
+}
+
+fn open_desk() -> HostProcess {
+  desk = start_command(arguments, has_terminal: true)
+  wait_to_see(desk, "Harbor Coffee Supply")
+  desk
+}
+
+test "Ctrl-Q quits" with scenarios {
+  with_shop(() => {
+    desk = open_desk()
+    desk.type_text("\x11")
+    expect desk.wait_for_exit(1s) == 0
+  })
+}
+
+test "it says so if there's no terminal" with scenarios {
+  with_shop(() => {
+    ended = run_command(arguments)
+    expect ended.exit_code == 1 and ended.stderr.contains("can't use the terminal")
+  })
+}
+
+test "a shop file that's missing or wrong is reported" with scenarios {
+  with_shop(() => {
+    write_file("shop.json", `{"name": " ", "products": []}`)
+    wrong = run_command(arguments)
+    expect wrong.exit_code == 2 and wrong.stderr.contains("can't be blank")
+
+    scenarios.remove_file("shop.json")
+    missing = run_command(arguments)
+    expect missing.exit_code == 2 and missing.stderr.contains("no such file")
+  })
+}
