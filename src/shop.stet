@@ -1,29 +1,36 @@
-// What the shop sells, as its file describes it.
+// The shop's file of products and offers, and the checks that it makes sense.
 import json { Json }
-import ./money { Price }
+import ./money { Usd, dollars }
+import ./offers { Bundle, Offer, QuantityBreak }
+import ./products { Name, Product }
 
-const code_letters = ascii_set_where(c => c is 'A'..='Z' | '0'..='9' | '-')
+pub data Shop is Json { name: Name, products: List<Product>, offers: List<Offer> = [] }
 
-// What the clerk types for a product or a coupon.
-pub type Code = Text where is_code(it), "must be capital letters, digits and dashes after the first"
-
-pub type Name = Text where not it.is_blank(), "can't be blank"
-
-pub data Product is Json { code: Code, name: Name, price: Price }
-
-pub data Shop is Json { name: Name, products: List<Product> }
-
-// A shop file that's well formed, but doesn't make sense.
 pub data Mistake { message: Text }
-
-fn is_code(text: Str) -> Bool {
-  not text.is_empty() and not text.starts_with("-") and text.bytes.all(c => code_letters.has(c))
-}
 
 pub fn Shop.parse(source: [u8]) -> Shop {
   parsed = json.decode_strict<Shop>(source) catch e { fail Mistake { message: "{e}" } }
-  refuse_repeats("code", parsed.products.map(product => product.code))
+  refuse_repeats("code", parsed.codes())
+  refuse_repeats("offer name", parsed.offers.map(offer => Text(offer.name)))
+  for offer in parsed.offers {
+    parsed.check_offer(offer) catch e { fail Mistake { message: "{offer.name}: {e.message}" } }
+  }
+
   parsed
+}
+
+pub fn Shop.product(self, code: Str) -> read Product? {
+  @products.first_where(product => product.code == code)
+}
+
+// Products and coupons are typed into the same field, so they can't share a code.
+fn Shop.codes(self) -> List<Text> {
+  var codes = @products.map(product => Text(product.code))
+  for offer in @offers {
+    if offer.deal is :coupon(coupon) { codes.push(coupon.code) }
+  }
+
+  codes
 }
 
 fn refuse_repeats(kind: Str, names: [Text]) {
@@ -34,6 +41,42 @@ fn refuse_repeats(kind: Str, names: [Text]) {
   }
 }
 
-pub fn Shop.product(self, code: Str) -> read Product? {
-  @products.first_where(product => product.code == code)
+fn Shop.check_offer(self, offer: Offer) {
+  match offer.deal {
+    :bundle(bundle) => @check_bundle(bundle)
+    :quantity_break(quantity_break) => @check_tiers(quantity_break)
+    :coupon(coupon) => if coupon.off is :amount(amount) and amount == 0 {
+      fail Mistake { message: "it takes nothing off" }
+    }
+  }
+}
+
+fn Shop.check_bundle(self, bundle: Bundle) {
+  var apart: Usd = 0
+  for code, quantity in bundle.items { apart += @list_price(code) * quantity }
+  if bundle.price >= apart {
+    fail Mistake { message: "it has to cost less than its items do apart, {dollars(apart)}" }
+  }
+}
+
+fn Shop.check_tiers(self, quantity_break: QuantityBreak) {
+  if quantity_break.tiers.is_empty() { fail Mistake { message: "it has no tiers" } }
+  var from = 0, price = @list_price(quantity_break.product)
+  for tier in quantity_break.tiers {
+    if tier.from <= from {
+      fail Mistake { message: "its tiers' quantities have to go up" }
+    }
+
+    if tier.each >= price {
+      fail Mistake { message: "from {tier.from}, it has to cost less than {dollars(price)} each" }
+    }
+
+    from = tier.from
+    price = tier.each
+  }
+}
+
+fn Shop.list_price(self, code: Str) -> Usd {
+  product = @product(code) else fail Mistake { message: "there's no product {code}" }
+  product.price
 }
