@@ -1,8 +1,22 @@
 // Data that the tests share.
+import ./carts { Cart }
+import ./entries { Entry }
 import ./shop { Shop }
 
 pub const shop_file: [u8] = embed "../shop.json"
 
 pub fn coffee_shop() -> Shop {
   Shop.parse(shop_file) catch e { panic("{e.message}") }
+}
+
+// Types lines such as "MUG 2, WELCOME" into an empty cart.
+pub fn cart_of(lines: Str) -> Cart {
+  store = coffee_shop()
+  var cart = Cart.new()
+  for line in lines.split(',') {
+    if line.is_blank() { continue }
+    Entry.parse(line).apply(store, edit cart) catch e { panic("{e.message}") }
+  }
+
+  cart
 }

@@ -23,6 +23,10 @@ pub fn Shop.product(self, code: Str) -> read Product? {
   @products.first_where(product => product.code == code)
 }
 
+pub fn Shop.has_coupon(self, code: Str) -> Bool {
+  @offers.any(offer => offer.deal is :coupon(coupon) and coupon.code == code)
+}
+
 // Products and coupons are typed into the same field, so they can't share a code.
 fn Shop.codes(self) -> List<Text> {
   var codes = @products.map(product => Text(product.code))

@@ -1,0 +1,63 @@
+// A line that the clerk types, such as "mug 2", and what it does to the cart.
+import ./carts { Cart, Change }
+import ./products { Code, max_quantity }
+import ./shop { Shop }
+
+pub data Entry { code: Code, change: Change }
+
+pub data Refused { message: Text }
+
+pub fn Entry.parse(typed: Str) -> Entry {
+  words = typed.words().list()
+  if not 1 <= words.size <= 2 {
+    fail Refused { message: "Type a code and a quantity, as in MUG 2." }
+  }
+
+  name = words[0].upper_ascii()
+  code = Code.of(name) else fail unknown_code(name)
+  Entry { code, change: if words.size == 2 { parse_change(words[1]) } else { 1 } }
+}
+
+fn parse_change(word: Str) -> Change {
+  if word.to_int() is some(number) and number != 0 and Change.of(number) is some(change) {
+    return change
+  }
+
+  fail Refused {
+    message: "A quantity is 1 to {max_quantity.with_commas()}, with a minus to take units off.",
+  }
+}
+
+fn unknown_code(code: Str) -> Refused {
+  Refused { message: "No product or coupon is called {code}." }
+}
+
+pub fn Entry.apply(self, store: Shop, edit cart: Cart) {
+  claim if fails { cart == old cart }
+
+  if store.product(@code) is not none {
+    @change_product(edit cart)
+  } else if store.has_coupon(@code) {
+    @change_coupon(edit cart)
+  } else {
+    fail unknown_code(@code)
+  }
+}
+
+fn Entry.change_product(self, edit cart: Cart) {
+  if cart.add(@code, @change) { return }
+  if @change < 0 {
+    fail Refused { message: "The order has {cart.quantity_of(@code)} of {@code}." }
+  }
+
+  fail Refused { message: "A line can't have more than {max_quantity.with_commas()} units." }
+}
+
+fn Entry.change_coupon(self, edit cart: Cart) {
+  match (@change, cart.coupons.has(@code)) {
+    (1, false) => cart.add_coupon(@code)
+    (-1, true) => cart.remove(@code)
+    (-1, false) => fail Refused { message: "{@code} isn't on the order." }
+    else => fail Refused { message: "A coupon counts only once." }
+  }
+}
