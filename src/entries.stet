@@ -37,7 +37,7 @@ pub fn Entry.apply(self, store: Shop, edit cart: Cart) {
 
   if store.product(@code) is not none {
     @change_product(edit cart)
-  } else if store.has_coupon(@code) {
+  } else if store.coupon_codes().has(@code) {
     @change_coupon(edit cart)
   } else {
     fail unknown_code(@code)

@@ -1,7 +1,7 @@
 // The kinds of promotion, and the terms of each.
 import json { Json }
 import ./money { Price, Usd }
-import ./products { Code, Name, Quantity }
+import ./products { Code, Name, Quantity, Units }
 
 pub data Offer is Json { name: Name, deal: Deal, is_exclusive: Bool = false }
 
@@ -20,6 +20,20 @@ pub data Tier is Json { from: Quantity, each: Price }
 pub data Coupon is Json { code: Code, off: Reduction, min_spend: Price = 0 }
 pub type Reduction = amount(Price) | percent(Percent)
 pub type Percent = Int where 1 <= it <= 100
+
+pub fn Offer.is_coupon(self) -> Bool { @deal is :coupon(_) }
+
+// Returns how many units of a product one use of the offer takes. A quantity break is used once for
+// each unit that gets its price.
+pub fn Offer.units_of(self, code: Code) -> Units {
+  claim if @deal is :bundle(bundle) { result == (bundle.items.get(code) else 0) }
+
+  match @deal {
+    :bundle(bundle) => bundle.items.get(code) else 0
+    :quantity_break(quantity_break) => if quantity_break.product == code { 1 } else { 0 }
+    :coupon(_) => 0
+  }
+}
 
 // Returns the price of one unit for someone who orders this many, if they reach a tier.
 pub fn QuantityBreak.price_at(self, ordered: Int) -> Price? {

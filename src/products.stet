@@ -8,6 +8,7 @@ const code_letters = ascii_set_where(c => c is 'A'..='Z' | '0'..='9' | '-')
 pub const max_quantity = 99_999
 
 pub type Quantity = Int where 1 <= it <= max_quantity
+pub type Units = Int where 0 <= it <= max_quantity
 
 // What the clerk types for a product or a coupon.
 pub type Code = Text where is_code(it), "must be capital letters, digits and dashes after the first"

@@ -1,6 +1,7 @@
 // Data that the tests share.
 import ./carts { Cart }
 import ./entries { Entry }
+import ./offers { Offer }
 import ./shop { Shop }
 
 pub const shop_file: [u8] = embed "../shop.json"
@@ -19,4 +20,8 @@ pub fn cart_of(lines: Str) -> Cart {
   }
 
   cart
+}
+
+pub fn offer(name: Str) -> Offer {
+  coffee_shop().offers.first_where(each => each.name == name) else panic("there's no {name}")
 }

@@ -2,7 +2,7 @@
 import json { Json }
 import ./money { Usd, dollars }
 import ./offers { Bundle, Offer, QuantityBreak }
-import ./products { Name, Product }
+import ./products { Code, Name, Product }
 
 pub data Shop is Json { name: Name, products: List<Product>, offers: List<Offer> = [] }
 
@@ -10,7 +10,10 @@ pub data Mistake { message: Text }
 
 pub fn Shop.parse(source: [u8]) -> Shop {
   parsed = json.decode_strict<Shop>(source) catch e { fail Mistake { message: "{e}" } }
-  refuse_repeats("code", parsed.codes())
+
+  // Products and coupons are typed into the same field, so they can't share a code.
+  codes = parsed.products.map(product => product.code) + parsed.coupon_codes()
+  refuse_repeats("code", codes.map(code => Text(code)))
   refuse_repeats("offer name", parsed.offers.map(offer => Text(offer.name)))
   for offer in parsed.offers {
     parsed.check_offer(offer) catch e { fail Mistake { message: "{offer.name}: {e.message}" } }
@@ -23,18 +26,8 @@ pub fn Shop.product(self, code: Str) -> read Product? {
   @products.first_where(product => product.code == code)
 }
 
-pub fn Shop.has_coupon(self, code: Str) -> Bool {
-  @offers.any(offer => offer.deal is :coupon(coupon) and coupon.code == code)
-}
-
-// Products and coupons are typed into the same field, so they can't share a code.
-fn Shop.codes(self) -> List<Text> {
-  var codes = @products.map(product => Text(product.code))
-  for offer in @offers {
-    if offer.deal is :coupon(coupon) { codes.push(coupon.code) }
-  }
-
-  codes
+pub fn Shop.coupon_codes(self) -> List<Code> {
+  @offers.filter_map(offer => if offer.deal is :coupon(coupon) { coupon.code } else { none })
 }
 
 fn refuse_repeats(kind: Str, names: [Text]) {

@@ -1,0 +1,149 @@
+// An order with some offers applied to it. Only this module can apply one, so every combination
+// that the program compares, shows or saves keeps the rules below.
+import ./carts { Cart }
+import ./money { Usd, spread }
+import ./offers { Offer }
+import ./products { Code, Product, Quantity, Units }
+import ./shop { Shop }
+
+pub data Line {
+  product: Product,
+  quantity: Quantity,
+  free: Units,  // the units that no bundle or quantity break has taken
+  discount: Usd = 0,
+}
+
+// An offer that's been applied. `shares` has its saving on each of the quote's lines.
+pub data Award { offer: Offer, times: Quantity, saving: Usd, shares: List<Usd> }
+
+// The lines and the coupons are in the shop's order, so a quote has no trace of the order of
+// typing.
+pub type Quote {
+  pub readonly lines: List<Line>,
+  pub readonly coupons: List<Code>,
+  pub readonly awards: List<Award> = [],
+}
+  // No unit counts toward two bundles: each is taken by one offer, or is still free.
+  claim every line in @lines {
+    units_taken(@awards, line.product.code) + line.free == line.quantity
+  }
+
+  // Nor does a bundle count a product that isn't on the order.
+  claim every award in @awards { has_lines_for(@lines, award.offer) }
+
+  // Exclusive offers never apply together, and neither do coupons.
+  claim @awards.count(award => award.offer.is_exclusive) <= 1
+  claim @awards.count(award => award.offer.is_coupon()) <= 1
+
+  // The discounts on the items add up to what the offers save.
+  claim @lines.sum(line => line.discount) == @awards.sum(award => award.saving)
+
+  // No item costs less than nothing, or more than its list price.
+  claim every line in @lines { 0 <= line.discount <= line.product.price * line.quantity }
+
+  // Until a coupon is applied, the free units are at their list price.
+  claim has_coupon(@awards) or every line in @lines {
+    line.discount <= line.product.price * (line.quantity - line.free)
+  }
+
+spec fn units_taken(awards: [Award], code: Code) -> Int {
+  awards.sum(award => award.times * award.offer.units_of(code))
+}
+
+spec fn has_lines_for(lines: [Line], offer: Offer) -> Bool {
+  if offer.deal is :bundle(bundle) {
+    every code, _ in bundle.items {
+      any line in lines { line.product.code == code }
+    }
+  } else {
+    true
+  }
+}
+
+fn has_coupon(awards: [Award]) -> Bool { awards.any(award => award.offer.is_coupon()) }
+
+pub fn Line.list_total(self) -> Usd { @product.price * @quantity }
+pub fn Line.due(self) -> Usd { @list_total() - @discount }
+
+pub fn Quote.at_list_price(store: Shop, cart: Cart) -> Quote {
+  Quote {
+    lines: store.products.filter_map(product => {
+      quantity = try cart.quantities.get(product.code)
+      Line { product, quantity, free: quantity }
+    }),
+    coupons: store.coupon_codes().filter(code => cart.coupons.has(code)),
+  }
+}
+
+pub fn Quote.subtotal(self) -> Usd { @lines.sum(line => line.list_total()) }
+pub fn Quote.discount(self) -> Usd { @awards.sum(award => award.saving) }
+
+pub fn Quote.total(self) -> Usd {
+  // The customer pays what the lines add up to.
+  claim result == @lines.sum(line => line.product.price * line.quantity - line.discount)
+
+  @subtotal() - @discount()
+}
+
+pub fn Quote.line(self, code: Code) -> read Line? {
+  @lines.first_where(line => line.product.code == code)
+}
+
+pub fn Quote.quantity_of(self, code: Code) -> Units { @line(code)?.quantity else 0 }
+pub fn Quote.free_units(self, code: Code) -> Units { @line(code)?.free else 0 }
+
+pub fn Quote.award(self, offer: Offer) -> read Award? {
+  @awards.first_where(award => award.offer.name == offer.name)
+}
+
+// Returns whether the order meets the offer's terms, leaving other offers aside.
+pub fn Quote.qualifies_for(self, offer: Offer) -> Bool {
+  match offer.deal {
+    :bundle(bundle) => bundle.items.all((code, needed) => @quantity_of(code) >= needed)
+    :quantity_break(terms) => terms.price_at(@quantity_of(terms.product)) is not none
+    :coupon(coupon) => @coupons.has(coupon.code) and @subtotal() >= coupon.min_spend
+  }
+}
+
+// Applies an offer this many times over, and spreads its saving across the lines that earned it.
+// Returns false if the rules don't permit that. A coupon has to come last, since it's worked out
+// from what's left to pay.
+pub fn Quote.apply(edit self, offer: Offer, times: Quantity) -> Bool {
+  claim result or identical(self, old self)
+  claim if result { (old self).qualifies_for(offer) }
+
+  if not @has_room_for(offer, times) or not @qualifies_for(offer) { return false }
+  worths = @lines.map(line => line.worth_to(offer, times))
+  saving = @saving_on(worths.sum(), offer, times) else return false
+  shares = spread(saving, worths)
+
+  @lines = List.filled_by(@lines.size, at => @lines[at].after(offer, times, shares[at]))
+  @awards.push(Award { offer, times, saving, shares })
+  true
+}
+
+fn Quote.has_room_for(self, offer: Offer, times: Quantity) -> Bool {
+  not has_coupon(@awards)
+    and not (offer.is_exclusive and @awards.any(award => award.offer.is_exclusive))
+    and @lines.all(line => times * offer.units_of(line.product.code) <= line.free)
+}
+
+// Returns the part of this line's cost that the offer works on.
+fn Line.worth_to(self, offer: Offer, times: Quantity) -> Usd {
+  if offer.is_coupon() { @due() } else { @product.price * (times * offer.units_of(@product.code)) }
+}
+
+// Returns what the offer takes off goods of this worth, or none if it would make them dearer.
+fn Quote.saving_on(self, worth: Usd, offer: Offer, times: Quantity) -> Usd? {
+  cost: Usd = match offer.deal {
+    :bundle(bundle) => bundle.price * times
+    :quantity_break(terms) => (try terms.price_at(@quantity_of(terms.product))) * times
+    :coupon(coupon) => worth - coupon.saving_on(worth)
+  }
+
+  if cost <= worth { worth - cost } else { none }
+}
+
+fn Line.after(self, offer: Offer, times: Quantity, share: Usd) -> Line {
+  Line { ..self, free: @free - times * offer.units_of(@product.code), discount: @discount + share }
+}
