@@ -37,12 +37,7 @@ pub fn Cart.add(edit self, code: Code, change: Change) -> Bool {
 }
 
 pub fn Cart.add_coupon(edit self, code: Code) { @coupons.add(code) }
-
-// Removes a product's whole line, or a coupon.
-pub fn Cart.remove(edit self, code: Code) {
-  @quantities.retain((other, _) => other != code)
-  @coupons.retain(other => other != code)
-}
+pub fn Cart.remove_coupon(edit self, code: Code) { @coupons.retain(other => other != code) }
 
 // Returns the codes of the products and then of the coupons, each in the order of typing.
 pub fn Cart.codes(self) -> List<Code> { @quantities.keys() + @coupons.keys() }

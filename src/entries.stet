@@ -33,7 +33,25 @@ fn unknown_code(code: Str) -> Refused {
 }
 
 pub fn Entry.apply(self, store: Shop, edit cart: Cart) {
-  claim if fails { cart == old cart }
+  claim succeeds == @is_allowed(store, old cart)
+  claim if fails { identical(cart, old cart) }
+
+  // A line changes its own product or coupon, and nothing else.
+  spec is_product = store.product(@code) is not none
+  claim every code: Code {
+    cart.quantity_of(code)
+      == (old cart).quantity_of(code)
+        + if succeeds and is_product and code == @code { @change } else { 0 }
+  }
+
+  claim every code: Code {
+    cart.coupons.has(code)
+      == if succeeds and not is_product and code == @code {
+        @change == 1
+      } else {
+        (old cart).coupons.has(code)
+      }
+  }
 
   if store.product(@code) is not none {
     @change_product(edit cart)
@@ -42,6 +60,14 @@ pub fn Entry.apply(self, store: Shop, edit cart: Cart) {
   } else {
     fail unknown_code(@code)
   }
+}
+
+spec fn Entry.is_allowed(self, store: Shop, cart: Cart) -> Bool {
+  if store.product(@code) is not none {
+    return 0 <= cart.quantity_of(@code) + @change <= max_quantity
+  }
+
+  store.coupon_codes().has(@code) and @change == if cart.coupons.has(@code) { -1 } else { 1 }
 }
 
 fn Entry.change_product(self, edit cart: Cart) {
@@ -56,7 +82,7 @@ fn Entry.change_product(self, edit cart: Cart) {
 fn Entry.change_coupon(self, edit cart: Cart) {
   match (@change, cart.coupons.has(@code)) {
     (1, false) => cart.add_coupon(@code)
-    (-1, true) => cart.remove(@code)
+    (-1, true) => cart.remove_coupon(@code)
     (-1, false) => fail Refused { message: "{@code} isn't on the order." }
     else => fail Refused { message: "A coupon counts only once." }
   }

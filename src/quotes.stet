@@ -66,13 +66,17 @@ pub fn Line.list_total(self) -> Usd { @product.price * @quantity }
 pub fn Line.due(self) -> Usd { @list_total() - @discount }
 
 pub fn Quote.at_list_price(store: Shop, cart: Cart) -> Quote {
+  claim every line in result.lines { line.quantity == cart.quantity_of(line.product.code) }
+
   Quote {
-    lines: store.products.filter_map(product => {
-      quantity = try cart.quantities.get(product.code)
-      Line { product, quantity, free: quantity }
-    }),
+    lines: store.products.map(product => line_for(product, cart)).filter_map(line => line),
     coupons: store.coupon_codes().filter(code => cart.coupons.has(code)),
   }
+}
+
+pub fn line_for(product: Product, cart: Cart) -> Line? {
+  quantity = try cart.quantities.get(product.code)
+  Line { product, quantity, free: quantity }
 }
 
 pub fn Quote.subtotal(self) -> Usd { @lines.sum(line => line.list_total()) }
