@@ -23,6 +23,22 @@ pub type Percent = Int where 1 <= it <= 100
 
 pub fn Offer.is_coupon(self) -> Bool { @deal is :coupon(_) }
 
+// Returns whether these are different offers that are both exclusive. A shop's offers have
+// different names.
+pub fn Offer.excludes(self, other: Offer) -> Bool {
+  @name != other.name and @is_exclusive and other.is_exclusive
+}
+
+// Returns whether an order has room for only one of these, as it has one coupon and one quantity
+// break for each product.
+pub fn Offer.replaces(self, other: Offer) -> Bool {
+  @name != other.name and match (@deal, other.deal) {
+    (:coupon(_), :coupon(_)) => true
+    (:quantity_break(mine), :quantity_break(theirs)) => mine.product == theirs.product
+    else => false
+  }
+}
+
 // Returns how many units of a product one use of the offer takes. A quantity break is used once for
 // each unit that gets its price.
 pub fn Offer.units_of(self, code: Code) -> Units {

@@ -1,6 +1,4 @@
-import ./samples { cart_of, coffee_shop, offer }
-
-fn quote_of(lines: Str) -> Quote { Quote.at_list_price(coffee_shop(), cart_of(lines)) }
+import ./samples { offer, quote_of }
 
 fn discounts(quote: Quote) -> List<Usd> { quote.lines.map(line => line.discount) }
 

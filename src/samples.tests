@@ -2,6 +2,7 @@
 import ./carts { Cart }
 import ./entries { Entry }
 import ./offers { Offer }
+import ./quotes { Quote }
 import ./shop { Shop }
 
 pub const shop_file: [u8] = embed "../shop.json"
@@ -25,3 +26,5 @@ pub fn cart_of(lines: Str) -> Cart {
 pub fn offer(name: Str) -> Offer {
   coffee_shop().offers.first_where(each => each.name == name) else panic("there's no {name}")
 }
+
+pub fn quote_of(lines: Str) -> Quote { Quote.at_list_price(coffee_shop(), cart_of(lines)) }

@@ -1,0 +1,101 @@
+// Compares the permitted combinations of offers, and finds the cheapest.
+import ./money { Usd }
+import ./offers { Offer }
+import ./packing { Pack, best_counts }
+import ./products { Quantity }
+import ./quotes { Line, Quote }
+
+// Returns the cheapest combination. `start` is the order at its list prices.
+pub fn cheapest(offers: [Offer], start: Quote) -> Quote {
+  best_of(combinations(offers, start, none))
+    else panic("there's always one with no exclusive offer")
+}
+
+// Returns the cheapest combination that uses this offer, or none if the order doesn't qualify for
+// it.
+pub fn cheapest_with(offers: [Offer], start: Quote, required: Offer) -> Quote? {
+  if not start.qualifies_for(required) { return none }
+  others = offers.filter(offer => not offer.excludes(required) and not offer.replaces(required))
+  best_of(combinations(others, start, required).filter(quote => quote.award(required) is not none))
+}
+
+// Of two with the same total, the one with fewer offers wins, so that no coupon is spent for
+// nothing.
+fn best_of(quotes: [Quote]) -> Quote? { quotes.min_by(quote => (quote.total(), quote.awards.size)) }
+
+// Returns the best quote for each choice of an exclusive offer and a coupon. A lower total before a
+// coupon is never a higher one after it, so the goods can be priced first.
+fn combinations(offers: [Offer], start: Quote, required: Offer?) -> List<Quote> {
+  open = offers.filter(offer => start.qualifies_for(offer))
+  on_goods = open.filter(offer => not offer.is_coupon())
+
+  var quotes = List<Quote>()
+  if required is not some(offer) or offer.is_coupon() or not offer.is_exclusive {
+    quotes.push(price_goods(on_goods.filter(other => not other.is_exclusive), start, required))
+  }
+
+  for exclusive in on_goods.filter(other => other.is_exclusive) {
+    quotes.push(
+      price_goods(on_goods.filter(other => not other.excludes(exclusive)), start, required)
+    )
+  }
+
+  coupons = open.filter(other => other.is_coupon())
+  quotes + quotes.flat_map(quote => coupons.filter_map(coupon => with_coupon(quote, coupon)))
+}
+
+fn with_coupon(take quote: Quote, coupon: Offer) -> Quote? {
+  if quote.apply(coupon, 1) { quote } else { none }
+}
+
+// Applies the best mix of these bundles and quantity breaks, which may all be used together.
+fn price_goods(offers: [Offer], start: Quote, required: Offer?) -> Quote {
+  bundles = offers.filter(offer => offer.deal is :bundle(_))
+
+  // The units for one use of the required offer are set aside, and the rest are packed freely.
+  stock = start.lines.map(line => line.quantity - (required?.units_of(line.product.code) else 0))
+  loose_prices = start.lines.map(line => best_break(offers, line)?.price else line.product.price)
+  counts = best_counts(stock, bundles.map(bundle => as_pack(bundle, start.lines, loose_prices)))
+
+  var quote = copy start
+  for at, bundle in bundles {
+    apply_chosen(edit quote, bundle, counts[at] + if required == bundle { 1 } else { 0 })
+  }
+
+  for line in start.lines {
+    if best_break(offers, line) is some(best) {
+      apply_chosen(edit quote, best.offer, quote.free_units(line.product.code))
+    }
+  }
+
+  quote
+}
+
+data BreakPrice { offer: read Offer, price: Usd }
+
+fn best_break(offers: [Offer], line: Line) -> BreakPrice? {
+  var best: BreakPrice? = none
+  for offer in offers {
+    :quantity_break(terms) = offer.deal else continue
+    if terms.product != line.product.code { continue }
+    price = terms.price_at(line.quantity) else continue
+    if best is not some(found) or price < found.price { best = BreakPrice { offer, price } }
+  }
+
+  best
+}
+
+// A bundle gains only what it saves over the prices that its units would have outside it.
+fn as_pack(offer: Offer, lines: [Line], loose_prices: [Usd]) -> Pack {
+  :bundle(bundle) = offer.deal else panic("only a bundle is packed")
+  needs = lines.map(line => Int(offer.units_of(line.product.code)))
+  var apart: Usd = 0
+  for at, needed in needs { apart += loose_prices[at] * needed }
+  Pack { needs, gain: apart - bundle.price }
+}
+
+fn apply_chosen(edit quote: Quote, offer: Offer, times: Int) {
+  if times > 0 and not quote.apply(offer, Quantity(times)) {
+    panic("the search chose an offer that the rules don't permit")
+  }
+}
