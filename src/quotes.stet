@@ -3,7 +3,7 @@
 import ./carts { Cart }
 import ./money { Usd, spread }
 import ./offers { Offer }
-import ./products { Code, Product, Quantity, Units }
+import ./products { Code, Name, Product, Quantity, Units }
 import ./shop { Shop }
 
 pub data Line {
@@ -15,6 +15,9 @@ pub data Line {
 
 // An offer that's been applied. `shares` has its saving on each of the quote's lines.
 pub data Award { offer: Offer, times: Quantity, saving: Usd, shares: List<Usd> }
+
+// The part of a line's discount that comes from one offer.
+pub data Share { offer: Name, amount: Usd }
 
 // The lines and the coupons are in the shop's order, so a quote has no trace of the order of
 // typing.
@@ -98,6 +101,12 @@ pub fn Quote.free_units(self, code: Code) -> Units { @line(code)?.free else 0 }
 
 pub fn Quote.award(self, offer: Offer) -> read Award? {
   @awards.first_where(award => award.offer.name == offer.name)
+}
+
+pub fn Quote.shares_of(self, code: Code) -> List<Share> {
+  at = @lines.find_where(line => line.product.code == code) else return []
+  shares = @awards.map(award => Share { offer: award.offer.name, amount: award.shares[at] })
+  shares.filter(share => share.amount > 0)
 }
 
 // Returns whether the order meets the offer's terms, leaving other offers aside.

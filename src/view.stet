@@ -1,13 +1,49 @@
 // What the screen shows, and what each key does.
 import extra/term_ui as ui
-import ./money { dollars }
+import extra/tui { Event }
+import ./app { App }
+import ./order_panel
 import ./shop { Shop }
+import ./styles
 
-pub fn show(store: Shop) {
-  ui.panel(store.name, height: :fill, () => {
-    for product in store.products { ui.label("{product.code} {dollars(product.price)}") }
-  })
-
+// This runs again after every key, so it changes the state only inside a handler.
+pub fn show(store: Shop, edit state: App) {
+  ui.intercept_keys(event => edit_selected_line(store, edit state, event))
+  order_panel.show(store, edit state)
+  entry_field(store, edit state)
   if ui.is_pressed(:char('q'), mods: :ctrl, help: "quit") { ui.quit() }
   ui.key_help()
+}
+
+// These keys belong to the entry field once it has some text. Returns whether the key was used.
+fn edit_selected_line(store: Shop, edit state: App, event: Event) -> Bool {
+  if not state.typed.is_empty() { return false }
+  match event {
+    :key(:char('+'), _) => state.change_selected(store, 1)
+    :key(:char('-'), _) => state.change_selected(store, -1)
+    :key(:delete, _) => state.remove_selected(store)
+    else => return false
+  }
+
+  true
+}
+
+fn entry_field(store: Shop, edit state: App) {
+  ui.row(gap: 1, () => {
+    ui.label(" Add ›", style: styles.strong)
+    if ui.text_input("entry", edit state.typed, placeholder: "CODE QUANTITY") {
+      state.submit(store)
+    }
+  })
+
+  if ui.is_pressed(:escape) { (state.typed, state.warning) = ("", "") }
+
+  if not state.warning.is_empty() {
+    ui.text(state.warning, style: styles.warning)
+  } else {
+    ui.label(
+      "Enter adds it. ↑ ↓ choose a line, + - change it, and Del removes it.",
+      style: styles.muted,
+    )
+  }
 }

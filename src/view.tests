@@ -1,9 +1,75 @@
 // A Session runs the view with no terminal.
-import ./samples
+import ./samples { cart_of, coffee_shop }
 
-test "the screen lists the products" {
-  var session = ui.Session.new((80, 24))
+const up = "\x1b[A"
+const delete = "\x1b[3~"
+const escape = "\x1b"
+
+type Desk { store: Shop, state: App, session: ui.Session, screen: Text = "" }
+
+fn Desk.new(size: (Int, Int) = (80, 24)) -> Desk {
+  store = coffee_shop()
+  var desk = Desk { state: App.new(store), store, session: ui.Session.new(size) }
+  desk.press("")
+  desk
+}
+
+fn Desk.press(edit self, keys: Str) {
+  @session.send_keys(keys)
+  @render()
+}
+
+fn Desk.render(edit self) {
   frame =
-    session.render((edit provider) => with ui.View = edit provider { show(samples.coffee_shop()) })
-  expect frame.text().contains("KETTLE $59.00")
+    @session.render((edit provider) => with ui.View = edit provider { show(@store, edit @state) })
+  @screen = frame.text()
+}
+
+// Looks for text in one row, whatever the spacing.
+fn Desk.shows(self, text: Str) -> Bool {
+  @screen.lines().any(row => row.words().list().join(" ").contains(text))
+}
+
+fn after_typing(keys: Str) -> Desk {
+  var desk = Desk.new()
+  desk.press(keys)
+  desk
+}
+
+test "the line that completes a bundle gives each item its share" {
+  var desk = after_typing("kettle\rdripper\r")
+  expect desk.shows("Subtotal $83.00 Discount $0.00 Total $83.00")
+
+  desk.press("filter 2\r")
+  expect desk.shows("KETTLE Gooseneck kettle 1 $59.00 -$9.28 $49.72")
+  expect desk.shows("FILTER Paper filters 2 $5.99 -$0.94 $11.04")
+  expect desk.shows("FILTER gets $0.94 of Pour-over kit")
+  expect desk.shows("Subtotal $94.98 Discount $13.99 Total $80.99")
+}
+
+test "a coupon's row says whether it's used" {
+  var desk = after_typing("save10\rgrinder\r")
+  expect desk.shows("SAVE10 Coupon, not used")
+  desk.press("mug\r")
+  expect desk.shows("SAVE10 Coupon, shared among the items") and desk.shows("Total $91.00")
+}
+
+test "a line that's refused stays to be corrected, and Escape drops it" {
+  var desk = after_typing("mugg\r")
+  expect desk.shows("No product or coupon is called MUGG.") and desk.state.cart.is_empty()
+  desk.press("\x7f\r")
+  expect desk.state.cart == cart_of("MUG") and not desk.shows("No product")
+  desk.press("cup\r{escape}")
+  expect desk.state.typed == "" and not desk.shows("No product")
+}
+
+test "single keys change and remove the selected line" {
+  expect after_typing("mug\rbeans\r+++-").state.cart == cart_of("MUG, BEANS 3")
+  expect after_typing("mug 5\rbeans\r{up}{delete}+").state.cart == cart_of("BEANS 2")
+  expect after_typing("mug\rwelcome\r{delete}").state.cart == cart_of("MUG")
+  expect after_typing("+-{delete}").state.cart.is_empty()
+}
+
+test "a minus in a typed line isn't a command" {
+  expect after_typing("mug 5\rbeans\rmug -2\r").state.cart == cart_of("MUG 3, BEANS")
 }

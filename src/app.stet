@@ -1,0 +1,59 @@
+// The state of the form, and what the clerk can do to it. This module knows nothing about the
+// screen.
+import ./carts { Cart, Change }
+import ./entries { Entry }
+import ./pricing
+import ./products { Code }
+import ./quotes { Quote }
+import ./shop { Shop }
+
+pub type App {
+  pub readonly cart: Cart,
+  pub readonly quote: Quote,  // the cart's cheapest combination of offers
+  pub typed: Text = "",
+  pub selected: Size = 0,  // a position in the cart's codes
+  pub warning: Text = "",
+}
+
+pub fn App.new(store: Shop) -> App {
+  App { cart: Cart.new(), quote: Quote.at_list_price(store, Cart.new()) }
+}
+
+// Enters the line that's been typed. One that's refused stays, to be corrected.
+pub fn App.submit(edit self, store: Shop) {
+  if @typed.is_blank() { return @typed.clear() }
+  entry = Entry.parse(@typed) catch e { return @warn(e.message) }
+  if @enter(store, entry) { @typed.clear() }
+}
+
+pub fn App.selected_code(self) -> Code? { @cart.codes().get(@selected) }
+
+pub fn App.change_selected(edit self, store: Shop, change: Change) {
+  code = @selected_code() else return
+  _ = @enter(store, Entry { code, change })
+}
+
+pub fn App.remove_selected(edit self, store: Shop) {
+  code = @selected_code() else return
+  @change_selected(store, if @cart.quantities.get(code) is some(quantity) { -quantity } else { -1 })
+}
+
+fn App.enter(edit self, store: Shop, entry: Entry) -> Bool {
+  entry.apply(store, edit @cart) catch e {
+    @warn(e.message)
+    return false
+  }
+
+  @warning.clear()
+  codes = @cart.codes()
+  @selected = codes.find(entry.code) else min(@selected, max(codes.size - 1, 0))
+  @reprice(store)
+  true
+}
+
+// Prices the whole cart afresh, so that nothing depends on how it came to be.
+fn App.reprice(edit self, store: Shop) {
+  @quote = pricing.cheapest(store.offers, Quote.at_list_price(store, @cart))
+}
+
+fn App.warn(edit self, message: Str) { @warning = message }

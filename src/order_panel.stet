@@ -1,0 +1,91 @@
+// The order's lines, each with its share of the discount, and the totals.
+import extra/term_ui as ui
+import extra/tui { Run }
+import ./app { App }
+import ./money { dollars }
+import ./products { Code }
+import ./quotes { Line, Quote }
+import ./shop { Shop }
+import ./styles
+
+const columns = [
+  ui.TableColumn { title: "Code", width: :fit },
+  ui.TableColumn { title: "Item" },
+  ui.TableColumn { title: "Qty", width: :fit, align: :right },
+  ui.TableColumn { title: "    Price", width: :fit, align: :right },
+  ui.TableColumn { title: " Discount", width: :fit, align: :right },
+  ui.TableColumn { title: "   To pay", width: :fit, align: :right },
+]
+
+const discount_column = 4
+
+pub fn show(store: Shop, edit state: App) {
+  ui.panel("Order from {store.name}", width: :fill, height: :fill, () => {
+    if state.cart.is_empty() {
+      ui.text("Type a product's code and a quantity, or a coupon's code.", style: styles.muted)
+      ui.spacer()
+    } else {
+      line_table(edit state)
+      selected_shares(state)
+    }
+
+    totals(state.quote)
+  })
+}
+
+fn line_table(edit state: App) {
+  codes = state.cart.codes()
+  state.selected = ui.table_list(
+    "lines",
+    columns,
+    codes.size,
+    state.selected,
+    takes_focus: false,
+    (row, column) => {
+      style = if column == discount_column { styles.saving } else { styles.plain }
+      ui.label(cells(state.quote, codes[row])[column], style: style, align: columns[column].align)
+    },
+  )
+}
+
+fn cells(quote: Quote, code: Code) -> List<Text> {
+  if quote.line(code) is some(line) { return product_cells(line) }
+  is_used = quote.awards.any(award => award.offer.deal is :coupon(coupon) and coupon.code == code)
+  [
+    code,
+    if is_used { "Coupon, shared among the items" } else { "Coupon, not used" },
+    "",
+    "",
+    "",
+    "",
+  ]
+}
+
+fn product_cells(line: Line) -> List<Text> {
+  [
+    line.product.code,
+    line.product.name,
+    line.quantity.with_commas(),
+    dollars(line.product.price),
+    if line.discount > 0 { "-{dollars(line.discount)}" } else { "" },
+    dollars(line.due()),
+  ]
+}
+
+// Says which offers the selected line's discount comes from.
+fn selected_shares(state: App) {
+  code = state.selected_code() else return
+  shares = state.quote.shares_of(code).map(share => "{dollars(share.amount)} of {share.offer}")
+  if not shares.is_empty() {
+    ui.text("{code} gets {shares.join(", ")}", style: styles.muted)
+  }
+}
+
+fn totals(quote: Quote) {
+  runs: List<Run> = [
+    Run { text: "Subtotal {dollars(quote.subtotal())}   " },
+    Run { text: "Discount {dollars(quote.discount())}   ", style: styles.saving },
+    Run { text: "Total {dollars(quote.total())}", style: styles.strong },
+  ]
+  ui.styled_text(runs, align: :right)
+}
