@@ -2,21 +2,28 @@
 // screen.
 import ./carts { Cart, Change }
 import ./entries { Entry }
+import ./offers { Offer }
 import ./pricing
 import ./products { Code }
 import ./quotes { Quote }
 import ./shop { Shop }
+import ./verdicts { Verdict }
+
+pub data Standing { offer: Offer, verdict: Verdict }
 
 pub type App {
   pub readonly cart: Cart,
-  pub readonly quote: Quote,  // the cart's cheapest combination of offers
+  pub readonly quote: Quote,                    // the cart's cheapest combination of offers
+  pub readonly standings: List<Standing> = [],  // the winners, then the losers, then the rest
   pub typed: Text = "",
   pub selected: Size = 0,  // a position in the cart's codes
   pub warning: Text = "",
 }
 
 pub fn App.new(store: Shop) -> App {
-  App { cart: Cart.new(), quote: Quote.at_list_price(store, Cart.new()) }
+  var state = App { cart: Cart.new(), quote: Quote.at_list_price(store, Cart.new()) }
+  state.reprice(store)
+  state
 }
 
 // Enters the line that's been typed. One that's refused stays, to be corrected.
@@ -53,7 +60,21 @@ fn App.enter(edit self, store: Shop, entry: Entry) -> Bool {
 
 // Prices the whole cart afresh, so that nothing depends on how it came to be.
 fn App.reprice(edit self, store: Shop) {
-  @quote = pricing.cheapest(store.offers, Quote.at_list_price(store, @cart))
+  start = Quote.at_list_price(store, @cart)
+  @quote = pricing.cheapest(store.offers, start)
+  @standings = store.offers.map(offer => {
+    Standing { offer, verdict: verdicts.judge(offer, store.offers, start, @quote) }
+  })
+
+  @standings.sort_by(standing => standing.rank())
+}
+
+fn Standing.rank(self) -> Int {
+  match @verdict {
+    :won(_) => 0
+    :lost(_) => 1
+    :not_qualified => 2
+  }
 }
 
 fn App.warn(edit self, message: Str) { @warning = message }

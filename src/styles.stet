@@ -5,4 +5,5 @@ pub const plain = Style {}
 pub const strong = Style { bold: true }
 pub const muted = Style { dim: true }
 pub const saving = Style { color: :green }
+pub const loss = Style { color: :yellow }
 pub const warning = Style { color: :red, bold: true }

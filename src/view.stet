@@ -2,17 +2,47 @@
 import extra/term_ui as ui
 import extra/tui { Event }
 import ./app { App }
+import ./offers_panel
 import ./order_panel
 import ./shop { Shop }
 import ./styles
 
+// On a screen this wide, the offers go beside the order and not below it.
+const wide_screen = 130
+
+const rows_per_scroll = 4
+
 // This runs again after every key, so it changes the state only inside a handler.
 pub fn show(store: Shop, edit state: App) {
   ui.intercept_keys(event => edit_selected_line(store, edit state, event))
-  order_panel.show(store, edit state)
+  ui.intercept_keys(scroll_offers)
+  panels(store, edit state)
   entry_field(store, edit state)
   if ui.is_pressed(:char('q'), mods: :ctrl, help: "quit") { ui.quit() }
   ui.key_help()
+}
+
+fn panels(store: Shop, edit state: App) {
+  ui.with_size((columns, _) => if columns >= wide_screen {
+    ui.row(height: :fill, () => {
+      order_panel.show(store, edit state)
+      offers_panel.show(state, width: :fill, height: :fill)
+    })
+  } else {
+    order_panel.show(store, edit state)
+    offers_panel.show(state, width: :fill, height: :percent(48))
+  })
+}
+
+// The order's table would otherwise take these keys. Returns whether the key was used.
+fn scroll_offers(event: Event) -> Bool {
+  match event {
+    :key(:page_up, _) => offers_panel.scroll_by(-rows_per_scroll)
+    :key(:page_down, _) => offers_panel.scroll_by(rows_per_scroll)
+    else => return false
+  }
+
+  true
 }
 
 // These keys belong to the entry field once it has some text. Returns whether the key was used.

@@ -3,6 +3,7 @@ import ./samples { cart_of, coffee_shop }
 
 const up = "\x1b[A"
 const delete = "\x1b[3~"
+const page_down = "\x1b[6~"
 const escape = "\x1b"
 
 type Desk { store: Shop, state: App, session: ui.Session, screen: Text = "" }
@@ -72,4 +73,26 @@ test "single keys change and remove the selected line" {
 
 test "a minus in a typed line isn't a command" {
   expect after_typing("mug 5\rbeans\rmug -2\r").state.cart == cart_of("MUG 3, BEANS")
+}
+
+test "an empty order shows each offer's terms" {
+  desk = Desk.new()
+  expect desk.shows("Barista set 1 GRINDER + 1 KETTLE + 1 SCALE for $160.00 (exclusive)")
+  expect desk.shows("Beans by the case BEANS at $13.00 from 4, $11.50 from 12")
+  expect desk.shows("Welcome coupon 15% off with code WELCOME (exclusive)")
+  expect desk.shows("Catalog coupon $10.00 off $100.00 or more with code SAVE10")
+}
+
+test "the winners and the losers are shown, on a narrow screen or a wide one" {
+  var desk = Desk.new(each((80, 24), (140, 30)))
+  desk.press("kettle\rdripper\rfilter\rgrinder\rscale\r")
+  expect desk.shows("WON Barista set Saves $30.00 on 1 bundle.")
+  expect desk.shows("LOST Pour-over kit Its KETTLE went to Barista set.")
+}
+
+test "Page Down reaches the offers that don't fit" {
+  var desk = Desk.new((80, 16))
+  expect not desk.shows("Catalog coupon")
+  desk.press(page_down)
+  expect desk.shows("Catalog coupon")
 }

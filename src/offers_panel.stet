@@ -1,0 +1,33 @@
+// Every offer, and how it fared on this order.
+import extra/term_ui as ui
+import extra/tui { Style }
+import ./app { App, Standing }
+import ./styles
+import ./wording
+
+const longest_name = 24
+
+pub fn show(state: App, width: ui.Length, height: ui.Length) {
+  name_width = state.standings.map(standing => standing.offer.name.char_count()).max() else 0
+  ui.panel("Offers", width: width, height: height, () => {
+    ui.scroll("offers", takes_focus: false, () => {
+      for standing in state.standings { offer_row(standing, min(name_width, longest_name)) }
+    })
+  })
+}
+
+pub fn scroll_by(rows: Int) { ui.scroll_by("offers", rows) }
+
+fn offer_row(standing: Standing, name_width: Size) {
+  (mark, style, explanation): (Str, Style, Text) = match standing.verdict {
+    :won(award) => ("WON", styles.saving, wording.win(award))
+    :lost(loss) => ("LOST", styles.loss, wording.loss(loss))
+    :not_qualified => ("", styles.muted, wording.terms(standing.offer))
+  }
+
+  ui.row(gap: 1, () => {
+    ui.label(mark, style: style, width: :fixed(4))
+    ui.text(standing.offer.name, style: style, width: :fixed(name_width))
+    ui.text(explanation, width: :fill)
+  })
+}
