@@ -2,14 +2,16 @@
 // screen.
 import ./carts { Cart, Change }
 import ./entries { Entry }
+import ./money { Usd }
 import ./offers { Offer }
 import ./pricing
 import ./products { Code }
 import ./quotes { Quote }
 import ./shop { Shop }
+import ./unlocks { Unlock }
 import ./verdicts { Verdict }
 
-pub data Standing { offer: Offer, verdict: Verdict }
+pub data Standing { offer: Offer, verdict: Verdict, unlock: Unlock? }
 
 pub type App {
   pub readonly cart: Cart,
@@ -63,17 +65,29 @@ fn App.reprice(edit self, store: Shop) {
   start = Quote.at_list_price(store, @cart)
   @quote = pricing.cheapest(store.offers, start)
   @standings = store.offers.map(offer => {
-    Standing { offer, verdict: verdicts.judge(offer, store.offers, start, @quote) }
+    verdict = verdicts.judge(offer, store.offers, start, @quote)
+    unlock = if start.lines.is_empty() {
+      none
+    } else {
+      unlocks.suggest(store, @cart, @quote, offer)
+    }
+
+    Standing { offer, verdict, unlock }
   })
 
   @standings.sort_by(standing => standing.rank())
 }
 
-fn Standing.rank(self) -> Int {
+// Of the offers that the order doesn't qualify for, the cheapest to unlock comes first.
+fn Standing.rank(self) -> (Int, Usd) {
   match @verdict {
-    :won(_) => 0
-    :lost(_) => 1
-    :not_qualified => 2
+    :won(_) => (0, 0)
+    :lost(_) => (1, 0)
+    :not_qualified => if @unlock is some(unlock) and unlock.wins {
+      (2, unlock.total)
+    } else {
+      (3, 0)
+    }
   }
 }
 

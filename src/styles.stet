@@ -6,4 +6,5 @@ pub const strong = Style { bold: true }
 pub const muted = Style { dim: true }
 pub const saving = Style { color: :green }
 pub const loss = Style { color: :yellow }
+pub const hint = Style { color: :cyan }
 pub const warning = Style { color: :red, bold: true }

@@ -96,3 +96,10 @@ test "Page Down reaches the offers that don't fit" {
   desk.press(page_down)
   expect desk.shows("Catalog coupon")
 }
+
+test "the offer that's cheapest to unlock is listed first" {
+  desk = after_typing("press\rmug 2\rwelcome\r")
+  expect desk.shows("Breakfast for two Add 1 BEANS to get it, for $2.59 more.")
+  names = desk.state.standings.map(standing => standing.offer.name)
+  expect names[..2] == ["Welcome coupon", "Breakfast for two"]
+}

@@ -1,8 +1,9 @@
 // Sentences about offers, which the clerk can read out to the customer.
-import ./money { dollars }
+import ./money { Usd, dollars }
 import ./offers { Coupon, Offer }
 import ./products { Code }
-import ./quotes { Award }
+import ./quotes { Award, Quote }
+import ./unlocks { Unlock }
 import ./verdicts { Loss }
 
 pub fn terms(offer: Offer) -> Text {
@@ -49,6 +50,26 @@ pub fn loss(lost: Loss) -> Text {
 
   cost = if lost.extra == 0 { "the same" } else { "{dollars(lost.extra)} more" }
   "{reason} Using it would cost {cost}."
+}
+
+// `best` is the order as it stands.
+pub fn unlock(offer: Offer, suggestion: Unlock, best: Quote) -> Text {
+  parts = suggestion.additions.map(addition => {
+    is_its_code = offer.deal is :coupon(coupon) and coupon.code == addition.code
+    if is_its_code { "code {addition.code}" } else { units(addition.code, addition.change) }
+  })
+
+  if not suggestion.wins {
+    return "Adding {parts.join(" + ")} would qualify, but it would lose."
+  }
+
+  goal = if best.award(offer) is none { "to get it" } else { "for the next tier" }
+  "Add {parts.join(" + ")} {goal}, {price_change(suggestion.total - best.total())}."
+}
+
+fn price_change(change: Usd) -> Text {
+  if change == 0 { return "at no extra cost" }
+  if change > 0 { "for {dollars(change)} more" } else { "and pay {dollars(-change)} less" }
 }
 
 fn units(code: Code, quantity: Int) -> Text { "{quantity.with_commas()} {code}" }

@@ -1,0 +1,76 @@
+import ./samples { cart_of, coffee_shop, quote_of }
+import ./small_shops { Sketch }
+import ./wording
+
+fn hint_for(name: Str, lines: Str) -> Text {
+  (store, offer) = (coffee_shop(), samples.offer(name))
+  best = pricing.cheapest(store.offers, quote_of(lines))
+  unlock = suggest(store, cart_of(lines), best, offer) else return "no hint"
+  wording.unlock(offer, unlock, best)
+}
+
+test "a bundle asks for its missing units" {
+  expect hint_for("Breakfast for two", "PRESS, MUG")
+    == "Add 1 MUG + 1 BEANS to get it, for $15.05 more."
+  expect hint_for("Breakfast for two", "PRESS, MUG 2, BEANS") == "no hint"
+}
+
+test "a customer who'd pay less by adding something is told so" {
+  expect hint_for("Pour-over kit", "KETTLE, DRIPPER")
+    == "Add 1 FILTER to get it, and pay $8.00 less."
+}
+
+test "a bundle asks again for the units that another has taken" {
+  expect hint_for("Pour-over kit", "KETTLE, DRIPPER, FILTER, GRINDER, SCALE")
+    == "Add 1 KETTLE to get it, for $45.01 more."
+  expect hint_for("Pour-over kit", "KETTLE, DRIPPER, GRINDER, SCALE")
+    == "Add 1 FILTER + 1 KETTLE to get it, for $51.00 more."
+}
+
+test "a quantity break asks for its next tier, or for a unit outside the bundles" {
+  expect hint_for("Beans by the case", "BEANS 3") == "Add 1 BEANS to get it, for $8.50 more."
+  expect hint_for("Beans by the case", "BEANS 11")
+    == "Add 1 BEANS for the next tier, and pay $5.00 less."
+  expect hint_for("Beans by the case", "BEANS 12") == "no hint"
+  expect hint_for("Beans by the case", "BEANS 4, GRINDER 2")
+    == "Add 1 BEANS to get it, for $13.00 more."
+}
+
+test "a coupon asks for its code, and for the cheapest way to its minimum" {
+  expect hint_for("Catalog coupon", "GRINDER, SAVE10") == "Add 2 FILTER to get it, for $1.98 more."
+  expect hint_for("Catalog coupon", "GRINDER")
+    == "Add 2 FILTER + code SAVE10 to get it, for $1.98 more."
+  expect hint_for("Catalog coupon", "GRINDER 2")
+    == "Add code SAVE10 to get it, and pay $10.00 less."
+}
+
+test "an addition that wouldn't win isn't promised" {
+  expect hint_for("Welcome coupon", "GRINDER, KETTLE, SCALE")
+    == "Adding code WELCOME would qualify, but it would lose."
+}
+
+test "nothing is suggested that would pass a line's limit" {
+  expect hint_for("Pour-over kit", "KETTLE 99999, GRINDER 99999, SCALE 99999")
+    == "Adding 1 DRIPPER + 1 FILTER would qualify, but it would lose."
+}
+
+test "typing a suggestion gives what it promised" (sketch: Sketch) {
+  (store, cart) = (sketch.shop(), sketch.cart())
+  best = pricing.cheapest(store.offers, Quote.at_list_price(store, cart))
+  for offer in store.offers {
+    unlock = suggest(store, cart, best, offer) else {
+      expect best.qualifies_for(offer)  // Every offer that's out of reach has a suggestion.
+      continue
+    }
+
+    var larger = copy cart
+    for addition in unlock.additions {
+      expect addition.change > 0
+      Entry.parse("{addition.code} {addition.change}").apply(store, edit larger)
+    }
+
+    after = pricing.cheapest(store.offers, Quote.at_list_price(store, larger))
+    expect after.qualifies_for(offer) and after.total() == unlock.total
+    expect unlock.wins == after.awards.any(award => award.offer == offer)
+  }
+}
