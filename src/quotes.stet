@@ -1,5 +1,6 @@
 // An order with some offers applied to it. Only this module can apply one, so every combination
 // that the program compares, shows or saves keeps the rules below.
+import json { Json }
 import ./carts { Cart }
 import ./money { Usd, spread }
 import ./offers { Offer }
@@ -17,7 +18,7 @@ pub data Line {
 pub data Award { offer: Offer, times: Quantity, saving: Usd, shares: List<Usd> }
 
 // The part of a line's discount that comes from one offer.
-pub data Share { offer: Name, amount: Usd }
+pub data Share is Json { offer: Name, amount: Usd }
 
 // The lines and the coupons are in the shop's order, so a quote has no trace of the order of
 // typing.

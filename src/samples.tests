@@ -2,7 +2,9 @@
 import ./carts { Cart }
 import ./entries { Entry }
 import ./offers { Offer }
+import ./pricing
 import ./quotes { Quote }
+import ./receipts { Heading, Receipt }
 import ./shop { Shop }
 
 pub const shop_file: [u8] = embed "../shop.json"
@@ -28,3 +30,10 @@ pub fn offer(name: Str) -> Offer {
 }
 
 pub fn quote_of(lines: Str) -> Quote { Quote.at_list_price(coffee_shop(), cart_of(lines)) }
+
+pub fn heading(id: Str) -> Heading { Heading { id, customer: "Ann", saved_at: Moment.epoch() } }
+
+// The lines serve as the order's id.
+pub fn receipt_for(lines: Str) -> Receipt {
+  Receipt.of(pricing.cheapest(coffee_shop().offers, quote_of(lines)), heading(lines))
+}

@@ -1,0 +1,93 @@
+// A finished order, as it's saved. It has its own copy of every name and price, so a later change
+// to the shop's file can't change a refund.
+import json { Json }
+import ./money { Usd }
+import ./products { Quantity }
+import ./quotes { Line, Quote, Share }
+
+// `id` is random, and tells this order from any other that's being saved at the same time.
+pub data Heading is Json { id: Text, customer: Text, saved_at: Moment }
+
+pub type Receipt {
+  pub readonly heading: Heading,
+  pub readonly items: List<Item>,
+  pub readonly subtotal: Usd,
+  pub readonly discount: Usd,
+  pub readonly total: Usd,
+}
+  // These are also tested when a file is read.
+  claim @items.sum(item => item.discount) == @discount
+  claim @items.sum(item => item.paid) == @total
+  claim @subtotal - @discount == @total
+
+pub Receipt is Json { is_saved = true }
+
+pub type Item {
+  pub readonly code: Text,
+  pub readonly name: Text,
+  pub readonly quantity: Quantity,
+  pub readonly price: Usd,
+  pub readonly discount: Usd,
+  pub readonly paid: Usd,
+  pub readonly shares: List<Share>,
+  pub readonly refunds: List<Refund>,
+}
+  claim 0 <= @discount and 0 <= @paid and @paid + @discount == @price * @quantity
+
+  // Every unit has a refund, and returning them all gives back exactly what was paid.
+  claim @refunds.sum(refund => refund.units) == @quantity
+  claim @refunds.sum(refund => refund.each * refund.units) == @paid
+
+pub Item is Json
+
+// This many units are each refunded at this price.
+pub data Refund is Json { units: Quantity, each: Usd }
+
+pub fn Receipt.of(quote: Quote, take heading: Heading) -> Receipt {
+  claim result.total == quote.total() and result.discount == quote.discount()
+  claim result.items.size == quote.lines.size
+  claim every at, line in quote.lines {
+    result.items[at].code == line.product.code
+      and result.items[at].quantity == line.quantity
+      and result.items[at].price == line.product.price
+      and result.items[at].discount == line.discount
+  }
+
+  Receipt {
+    heading,
+    items: quote.lines.map(line => Item.of(line, quote.shares_of(line.product.code))),
+    subtotal: quote.subtotal(),
+    discount: quote.discount(),
+    total: quote.total(),
+  }
+}
+
+fn Item.of(line: Line, take shares: List<Share>) -> Item {
+  proved require 0 <= line.discount <= line.list_total()
+
+  Item {
+    code: line.product.code,
+    name: line.product.name,
+    quantity: line.quantity,
+    price: line.product.price,
+    discount: line.discount,
+    paid: line.due(),
+    shares,
+    refunds: refunds_for(line.due(), line.quantity),
+  }
+}
+
+// Units of one product can't be told apart when they come back, so they share its cost evenly,
+// whichever of them were in a bundle. The odd cents go to the last ones returned.
+fn refunds_for(paid: Usd, quantity: Quantity) -> List<Refund> {
+  proved require paid >= 0
+
+  claim result.sum(refund => refund.units) == quantity
+  claim result.sum(refund => refund.each * refund.units) == paid
+  claim every refund in result { (refund.each * quantity - paid).units.abs() < quantity }
+
+  each = Usd.units(paid.units / quantity)
+  odd_cents = paid.units % quantity
+  if odd_cents == 0 { return [Refund { units: quantity, each }] }
+  [Refund { units: quantity - odd_cents, each }, Refund { units: odd_cents, each: each + 0.01 }]
+}
