@@ -1,5 +1,7 @@
 // The state of the form, and what the clerk can do to it. This module knows nothing about the
 // screen.
+import uuid
+import ./archive
 import ./carts { Cart, Change }
 import ./entries { Entry }
 import ./money { Usd }
@@ -7,11 +9,14 @@ import ./offers { Offer }
 import ./pricing
 import ./products { Code }
 import ./quotes { Quote }
+import ./receipts { Heading, Receipt }
 import ./shop { Shop }
 import ./unlocks { Unlock }
 import ./verdicts { Verdict }
 
 pub data Standing { offer: Offer, verdict: Verdict, unlock: Unlock? }
+
+pub type Dialog = save | receipt(number: Size, Receipt)
 
 pub type App {
   pub readonly cart: Cart,
@@ -20,6 +25,12 @@ pub type App {
   pub typed: Text = "",
   pub selected: Size = 0,  // a position in the cart's codes
   pub warning: Text = "",
+  pub customer: Text = "",
+  pub readonly dialog: Dialog? = none,
+
+  // These last from one try at saving the order to the next, so that it can't be saved twice.
+  order_id: Text? = none,
+  attempt: Size? = none,
 }
 
 pub fn App.new(store: Shop) -> App {
@@ -45,6 +56,32 @@ pub fn App.change_selected(edit self, store: Shop, change: Change) {
 pub fn App.remove_selected(edit self, store: Shop) {
   code = @selected_code() else return
   @change_selected(store, if @cart.quantities.get(code) is some(quantity) { -quantity } else { -1 })
+}
+
+pub fn App.open_dialog(edit self, take dialog: Dialog) { (@dialog, @warning) = (dialog, "") }
+pub fn App.close_dialog(edit self) { (@dialog, @warning) = (none, "") }
+
+pub fn App.ask_to_save(edit self) {
+  // Saving now would leave out a line that the clerk may think is in the order.
+  if not @typed.is_blank() {
+    return @warn("Enter or clear the line that you're typing first.")
+  }
+
+  if @quote.lines.is_empty() { return @warn("There's nothing to save yet.") }
+  @open_dialog(:save)
+}
+
+// Saves the order and starts a new one. If it can't be saved, it stays as it is.
+pub fn App.save(edit self, store: Shop, folder: Path) {
+  id = @order_id else "{uuid.v4(Random.bytes(16))}"
+  @order_id = id
+  receipt = Receipt.of(@quote, Heading { id, customer: @customer.trim(), saved_at: Clock.now() })
+  number = archive.save(folder, receipt, edit @attempt) catch e {
+    return @warn("The order may not be saved: {e}. It's safe to try again.")
+  }
+
+  self = App.new(store)
+  @open_dialog(:receipt(number, receipt))
 }
 
 fn App.enter(edit self, store: Shop, entry: Entry) -> Bool {

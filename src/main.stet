@@ -1,4 +1,4 @@
-// order-desk SHOP
+// order-desk SHOP ORDERS
 //
 // Reads the shop's file, and shows the order form until the clerk quits.
 import cli
@@ -14,19 +14,20 @@ import ./view
 // Takes phone orders, at the best price that the shop's offers permit.
 data Options {
   shop_file: cli.File,  // a JSON file of products and offers
+  folder: cli.File,     // the folder that orders are saved in
 }
 
-Options is cli.Cli { shop_file as "SHOP" }
+Options is cli.Cli { shop_file as "SHOP", folder as "ORDERS" }
 
 // How long the program has to finish after a signal such as SIGTERM.
 const time_to_stop = 5s
 
 // Takes over the terminal, runs the view until it ends, and then puts the terminal back.
-fn run_on_screen(store: Shop) -> ui.Ending {
+fn run_on_screen(store: Shop, folder: Path) -> ui.Ending {
   var state = App.new(store)
   (ending, received) = terminal.full_screen(time_to_stop, screen => with ScreenIo = screen.io() {
     ui.run(edit state, (edit draft, edit provider) => with ui.View = edit provider {
-      view.show(store, edit draft)
+      view.show(store, folder, edit draft)
     })
   })
 
@@ -42,7 +43,10 @@ fn main() -> u8 {
     return io.report(2, "order-desk: {options.shop_file}: {system.unquoted_line(e.message)}")
   }
 
-  ending = run_on_screen(store) catch e {
+  // It's better to learn of a bad folder now than with a customer on the line.
+  io.make_folders(options.folder.path()) catch e { return io.report(2, "order-desk: {e}") }
+
+  ending = run_on_screen(store, options.folder.path()) catch e {
     return io.report(1, "order-desk: can't use the terminal: {e}")
   }
 

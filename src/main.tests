@@ -3,7 +3,7 @@ import extra/tui
 import server/scenarios { HostProcess, becomes_true, run_command, start_command, write_file }
 import ./samples
 
-const arguments = "shop.json"
+const arguments = "shop.json orders"
 
 fn with_shop(scene: fn()) {
   scenarios.run(main, autostart: false, () => {
@@ -52,5 +52,25 @@ test "a shop file that's missing or wrong is reported" with scenarios {
     scenarios.remove_file("shop.json")
     missing = run_command(arguments)
     expect missing.exit_code == 2 and missing.stderr.contains("no such file")
+  })
+}
+
+test "a folder that can't hold orders is reported at the start" with scenarios {
+  with_shop(() => {
+    write_file("orders", "a file")
+    expect run_command(arguments).exit_code == 2
+  })
+}
+
+test "two desks save at once, and both orders outlast a power cut" with scenarios {
+  with_shop(() => {
+    desks = [open_desk(), open_desk()]
+    desks[0].type_text("mug\r\x13Ann\r")
+    desks[1].type_text("beans\r\x13Bob\r")
+    for desk in desks { wait_to_see(desk, "is saved") }
+
+    scenarios.power_loss()
+    saved = [1, 2].map(number => scenarios.read_file("orders/00000{number}.json") else "")
+    for name in ["Ann", "Bob"] { expect saved.count(text => text.contains(name)) == 1 }
   })
 }

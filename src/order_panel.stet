@@ -2,7 +2,7 @@
 import extra/term_ui as ui
 import extra/tui { Run }
 import ./app { App }
-import ./money { dollars }
+import ./money { Usd, dollars }
 import ./products { Code }
 import ./quotes { Line, Quote }
 import ./shop { Shop }
@@ -29,7 +29,7 @@ pub fn show(store: Shop, edit state: App) {
       selected_shares(state)
     }
 
-    totals(state.quote)
+    totals(state.quote.subtotal(), state.quote.discount(), state.quote.total())
   })
 }
 
@@ -81,11 +81,11 @@ fn selected_shares(state: App) {
   }
 }
 
-fn totals(quote: Quote) {
+pub fn totals(subtotal: Usd, discount: Usd, total: Usd) {
   runs: List<Run> = [
-    Run { text: "Subtotal {dollars(quote.subtotal())}   " },
-    Run { text: "Discount {dollars(quote.discount())}   ", style: styles.saving },
-    Run { text: "Total {dollars(quote.total())}", style: styles.strong },
+    Run { text: "Subtotal {dollars(subtotal)}   " },
+    Run { text: "Discount {dollars(discount)}   ", style: styles.saving },
+    Run { text: "Total {dollars(total)}", style: styles.strong },
   ]
   ui.styled_text(runs, align: :right)
 }

@@ -2,6 +2,7 @@
 import extra/term_ui as ui
 import extra/tui { Event }
 import ./app { App }
+import ./dialogs
 import ./offers_panel
 import ./order_panel
 import ./shop { Shop }
@@ -13,13 +14,17 @@ const wide_screen = 130
 const rows_per_scroll = 4
 
 // This runs again after every key, so it changes the state only inside a handler.
-pub fn show(store: Shop, edit state: App) {
-  ui.intercept_keys(event => edit_selected_line(store, edit state, event))
-  ui.intercept_keys(scroll_offers)
+pub fn show(store: Shop, folder: Path, edit state: App) {
+  ui.intercept_keys(event => {
+    state.dialog is none and (edit_selected_line(store, edit state, event) or scroll_offers(event))
+  })
+
   panels(store, edit state)
   entry_field(store, edit state)
+  if ui.is_pressed(:char('s'), mods: :ctrl, help: "save") { state.ask_to_save() }
   if ui.is_pressed(:char('q'), mods: :ctrl, help: "quit") { ui.quit() }
   ui.key_help()
+  dialogs.show(store, folder, edit state)
 }
 
 fn panels(store: Shop, edit state: App) {
@@ -68,7 +73,7 @@ fn entry_field(store: Shop, edit state: App) {
 
   if ui.is_pressed(:escape) { (state.typed, state.warning) = ("", "") }
 
-  if not state.warning.is_empty() {
+  if state.dialog is none and not state.warning.is_empty() {
     ui.text(state.warning, style: styles.warning)
   } else {
     ui.label(

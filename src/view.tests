@@ -1,10 +1,16 @@
 // A Session runs the view with no terminal.
+import io
+import system { FakeDisk }
+import ./archive
 import ./samples { cart_of, coffee_shop }
+
+with Fs, Disk, FileInfo, FileControl = FakeDisk.new()
 
 const up = "\x1b[A"
 const delete = "\x1b[3~"
 const page_down = "\x1b[6~"
 const escape = "\x1b"
+const ctrl_s = "\x13"
 
 type Desk { store: Shop, state: App, session: ui.Session, screen: Text = "" }
 
@@ -21,8 +27,10 @@ fn Desk.press(edit self, keys: Str) {
 }
 
 fn Desk.render(edit self) {
-  frame =
-    @session.render((edit provider) => with ui.View = edit provider { show(@store, edit @state) })
+  frame = @session.render((edit provider) => with ui.View = edit provider {
+    show(@store, "orders", edit @state)
+  })
+
   @screen = frame.text()
 }
 
@@ -102,4 +110,43 @@ test "the offer that's cheapest to unlock is listed first" {
   expect desk.shows("Breakfast for two Add 1 BEANS to get it, for $2.59 more.")
   names = desk.state.standings.map(standing => standing.offer.name)
   expect names[..2] == ["Welcome coupon", "Breakfast for two"]
+}
+
+test "saving shows the refund prices, and starts a new order" {
+  var desk = after_typing("mug 3\rwelcome\rfilter 7\r{ctrl_s}Ann-Marie\r")
+  expect desk.shows("Order 1 is saved") and desk.shows("Ann-Marie")
+  expect desk.shows("7 FILTER Paper filters $41.93 - $6.29 = $35.64")
+  expect desk.shows("Refund 6 at $5.09, then 1 at $5.10")
+  expect archive.load("orders", 1).total == 66.24
+
+  desk.press("\rmug\r{ctrl_s}\r")
+  expect desk.shows("Order 2 is saved") and not desk.shows("Ann-Marie")
+  expect archive.load("orders", 2).total == 12.00
+}
+
+test "an order isn't saved with no goods, or with a line half typed" {
+  expect after_typing("welcome\r{ctrl_s}").shows("There's nothing to save yet.")
+  expect after_typing("mug\rbeans 2{ctrl_s}").shows("Enter or clear the line")
+}
+
+test "an order that can't be saved is kept, and can be saved later" {
+  Fs.free_bytes = 0
+  var desk = after_typing("mug\r{ctrl_s}\r")
+  expect desk.shows("The order may not be saved") and desk.state.cart == cart_of("MUG")
+
+  Fs.free_bytes = 1_000_000
+  desk.press("\r")
+  expect desk.shows("Order 1 is saved")
+}
+
+test "a save that reported a failure doesn't leave a second copy of the order" {
+  io.make_folders("orders")
+  Fs.syncs_before_failure = each(0, 1, 2, 3)
+  var desk = after_typing("mug\r{ctrl_s}\r")
+  if desk.state.cart.is_empty() { return }  // The save needed fewer syncs than that.
+
+  Fs.syncs_before_failure = none
+  desk.press(escape)
+  desk.press("+{ctrl_s}\r")
+  expect io.list_names("orders") == ["000001.json"] and archive.load("orders", 1).total == 24.00
 }

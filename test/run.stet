@@ -29,7 +29,7 @@ fn main() {
   }
 
   io.save("shop.json", shop_file)
-  :started(child) = exec.start("{program} shop.json", options) else panic("it didn't start")
+  :started(child) = exec.start("{program} shop.json orders", options) else panic("it didn't start")
   terminal = Exec.stream(child, :input) else panic("it has no terminal")
   var screen = tui.Pane.new(80, 24, 0)
   wait_for(terminal, edit screen, "Harbor Coffee Supply")

@@ -1,0 +1,63 @@
+// The boxes that open over the form. Escape closes any of them.
+import zone
+import extra/term_ui as ui
+import ./app { App }
+import ./money { dollars }
+import ./order_panel
+import ./receipts { Item, Receipt }
+import ./shop { Shop }
+import ./styles
+
+const narrow: ui.Length = :fixed(56)
+const wide: ui.Length = :fixed(78)
+
+pub fn show(store: Shop, folder: Path, edit state: App) {
+  open = state.dialog else return
+  match open {
+    :save => save(store, folder, edit state)
+    :receipt(number, receipt) => saved_order(number, receipt, edit state)
+  }
+}
+
+// Draws what every dialog has: a border, any warning, and its keys.
+fn frame(title: Str, width: ui.Length, edit state: App, keys: Str, contents: fn(edit App)) {
+  ui.dialog(title, title, width: width, () => {
+    contents(edit state)
+    if not state.warning.is_empty() { ui.text(state.warning, style: styles.warning) }
+    ui.text(keys, style: styles.muted)
+    if ui.is_pressed(:escape) { state.close_dialog() }
+  })
+}
+
+fn save(store: Shop, folder: Path, edit state: App) {
+  frame("Save the order", narrow, edit state, "Enter saves it. Esc goes back.", (edit form) => {
+    ui.label("Total {dollars(form.quote.total())}", style: styles.strong)
+    if ui.text_input("customer", edit form.customer, placeholder: "Customer's name (optional)") {
+      form.save(store, folder)
+    }
+  })
+}
+
+fn saved_order(number: Size, receipt: Receipt, edit state: App) {
+  frame("Order {number} is saved", wide, edit state, "Enter or Esc goes back.", (edit form) => {
+    saved_at = zone.format("%Y-%m-%d %H:%M UTC", receipt.heading.saved_at)
+    ui.text("{receipt.heading.customer}  {saved_at}".trim())
+    ui.separator()
+    for item in receipt.items { saved_item(item) }
+    ui.separator()
+    order_panel.totals(receipt.subtotal, receipt.discount, receipt.total)
+    if ui.is_pressed(:enter) { form.close_dialog() }
+  })
+}
+
+fn saved_item(item: Item) {
+  ui.row(gap: 1, () => {
+    ui.text("{item.quantity.with_commas()} {item.code}  {item.name}", width: :fill)
+    ui.label(
+      "{dollars(item.price * item.quantity)} - {dollars(item.discount)} = {dollars(item.paid)}"
+    )
+  })
+
+  refunds = item.refunds.map(refund => "{refund.units.with_commas()} at {dollars(refund.each)}")
+  ui.text("  Refund {refunds.join(", then ")}", style: styles.hint)
+}
