@@ -1,5 +1,7 @@
 // The state of the form, and what the clerk can do to it. This module knows nothing about the
 // screen.
+import io
+import json
 import uuid
 import ./archive
 import ./carts { Cart, Change }
@@ -16,7 +18,7 @@ import ./verdicts { Verdict }
 
 pub data Standing { offer: Offer, verdict: Verdict, unlock: Unlock? }
 
-pub type Dialog = save | receipt(number: Size, Receipt)
+pub type Dialog = save | look_up | receipt(number: Size, Receipt)
 
 pub type App {
   pub readonly cart: Cart,
@@ -26,6 +28,7 @@ pub type App {
   pub selected: Size = 0,  // a position in the cart's codes
   pub warning: Text = "",
   pub customer: Text = "",
+  pub typed_number: Text = "",
   pub readonly dialog: Dialog? = none,
 
   // These last from one try at saving the order to the next, so that it can't be saved twice.
@@ -83,6 +86,23 @@ pub fn App.save(edit self, store: Shop, folder: Path) {
   self = App.new(store)
   @open_dialog(:receipt(number, receipt))
 }
+
+// Shows a saved order, as for a return. The order that's being typed is left as it is.
+pub fn App.look_up(edit self, folder: Path) {
+  number = parse_number(@typed_number) else return @warn("Type the order's number.")
+  receipt = archive.load(folder, number) catch e {
+    return @warn(match e {
+      io.Error { reason: :missing, .. } => "There's no order {number}."
+      io.Error(problem) => "Order {number} can't be read: {problem}"
+      json.Error(problem) => "Order {number} is damaged: {problem}"
+    })
+  }
+
+  @typed_number.clear()
+  @open_dialog(:receipt(number, receipt))
+}
+
+fn parse_number(typed: Str) -> Size? { Size.of(try typed.trim().to_int()) }
 
 fn App.enter(edit self, store: Shop, entry: Entry) -> Bool {
   entry.apply(store, edit @cart) catch e {

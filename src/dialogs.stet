@@ -15,6 +15,7 @@ pub fn show(store: Shop, folder: Path, edit state: App) {
   open = state.dialog else return
   match open {
     :save => save(store, folder, edit state)
+    :look_up => look_up(folder, edit state)
     :receipt(number, receipt) => saved_order(number, receipt, edit state)
   }
 }
@@ -36,6 +37,20 @@ fn save(store: Shop, folder: Path, edit state: App) {
       form.save(store, folder)
     }
   })
+}
+
+fn look_up(folder: Path, edit state: App) {
+  frame(
+    "Look up a saved order",
+    narrow,
+    edit state,
+    "Enter shows it. Esc goes back.",
+    (edit form) => {
+      if ui.text_input("number", edit form.typed_number, placeholder: "Order number") {
+        form.look_up(folder)
+      }
+    },
+  )
 }
 
 fn saved_order(number: Size, receipt: Receipt, edit state: App) {

@@ -22,6 +22,7 @@ pub fn show(store: Shop, folder: Path, edit state: App) {
   panels(store, edit state)
   entry_field(store, edit state)
   if ui.is_pressed(:char('s'), mods: :ctrl, help: "save") { state.ask_to_save() }
+  if ui.is_pressed(:char('o'), mods: :ctrl, help: "look up") { state.open_dialog(:look_up) }
   if ui.is_pressed(:char('q'), mods: :ctrl, help: "quit") { ui.quit() }
   ui.key_help()
   dialogs.show(store, folder, edit state)

@@ -10,6 +10,7 @@ const up = "\x1b[A"
 const delete = "\x1b[3~"
 const page_down = "\x1b[6~"
 const escape = "\x1b"
+const ctrl_o = "\x0f"
 const ctrl_s = "\x13"
 
 type Desk { store: Shop, state: App, session: ui.Session, screen: Text = "" }
@@ -149,4 +150,22 @@ test "a save that reported a failure doesn't leave a second copy of the order" {
   desk.press(escape)
   desk.press("+{ctrl_s}\r")
   expect io.list_names("orders") == ["000001.json"] and archive.load("orders", 1).total == 24.00
+}
+
+test "a saved order keeps its refund prices, and can be looked up in the middle of another" {
+  _ = after_typing("mug 6\r{ctrl_s}\r")
+
+  var desk = Desk.new()
+  desk.store.offers.clear()
+  desk.press("beans\r{ctrl_o}1\r")
+  expect desk.shows("Refund 6 at $9.50")
+  desk.press(escape)
+  expect desk.state.cart == cart_of("BEANS") and desk.state.dialog is none
+}
+
+test "a look-up that fails says why" {
+  Fs.files["orders/000002.json"] = copy "[]".bytes
+  expect after_typing("{ctrl_o}1\r").shows("There's no order 1.")
+  expect after_typing("{ctrl_o}2\r").shows("Order 2 is damaged")
+  expect after_typing("{ctrl_o}{each("", "-1", "../shop")}\r").shows("Type the order's number.")
 }
