@@ -18,7 +18,10 @@ import ./verdicts { Verdict }
 
 pub data Standing { offer: Offer, verdict: Verdict, unlock: Unlock? }
 
-pub type Dialog = save | look_up | receipt(number: Size, Receipt)
+// What happens once the order is discarded.
+pub type Sequel = new_order | quit
+
+pub type Dialog = save | discard(Sequel) | look_up | receipt(number: Size, Receipt)
 
 pub type App {
   pub readonly cart: Cart,

@@ -1,7 +1,7 @@
 // The boxes that open over the form. Escape closes any of them.
 import zone
 import extra/term_ui as ui
-import ./app { App }
+import ./app { App, Sequel }
 import ./money { dollars }
 import ./order_panel
 import ./receipts { Item, Receipt }
@@ -15,6 +15,7 @@ pub fn show(store: Shop, folder: Path, edit state: App) {
   open = state.dialog else return
   match open {
     :save => save(store, folder, edit state)
+    :discard(sequel) => confirm_discard(store, sequel, edit state)
     :look_up => look_up(folder, edit state)
     :receipt(number, receipt) => saved_order(number, receipt, edit state)
   }
@@ -37,6 +38,41 @@ fn save(store: Shop, folder: Path, edit state: App) {
       form.save(store, folder)
     }
   })
+}
+
+// Asks first, if there's an order to lose.
+pub fn ask_to_discard(store: Shop, sequel: Sequel, edit state: App) {
+  if state.cart.is_empty() {
+    discard(store, sequel, edit state)
+  } else {
+    state.open_dialog(:discard(sequel))
+  }
+}
+
+fn confirm_discard(store: Shop, sequel: Sequel, edit state: App) {
+  frame(
+    "This order isn't saved",
+    narrow,
+    edit state,
+    "Y discards it. N or Esc goes back.",
+    (edit form) => {
+      ui.text(match sequel {
+        :new_order => "Discard it and start another?"
+        :quit => "Discard it and quit?"
+      })
+
+      if ui.is_pressed(:char('y')) or ui.is_pressed(:char('Y')) {
+        discard(store, sequel, edit form)
+      }
+
+      if ui.is_pressed(:char('n')) or ui.is_pressed(:char('N')) { form.close_dialog() }
+    },
+  )
+}
+
+fn discard(store: Shop, sequel: Sequel, edit state: App) {
+  state = App.new(store)
+  if sequel is :quit { ui.quit() }
 }
 
 fn look_up(folder: Path, edit state: App) {

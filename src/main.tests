@@ -74,3 +74,11 @@ test "two desks save at once, and both orders outlast a power cut" with scenario
     for name in ["Ann", "Bob"] { expect saved.count(text => text.contains(name)) == 1 }
   })
 }
+
+test "Ctrl-C with no order isn't a success" with scenarios {
+  with_shop(() => {
+    desk = open_desk()
+    desk.type_text("\x03")
+    expect desk.wait_for_exit(1s) == 130
+  })
+}

@@ -16,6 +16,12 @@ const rows_per_scroll = 4
 // This runs again after every key, so it changes the state only inside a handler.
 pub fn show(store: Shop, folder: Path, edit state: App) {
   ui.intercept_keys(event => {
+    // Ctrl-C would otherwise end the program at once, even in a dialog.
+    if event is :key(:char('c'), :ctrl) and not state.cart.is_empty() {
+      state.open_dialog(:discard(:quit))
+      return true
+    }
+
     state.dialog is none and (edit_selected_line(store, edit state, event) or scroll_offers(event))
   })
 
@@ -23,7 +29,14 @@ pub fn show(store: Shop, folder: Path, edit state: App) {
   entry_field(store, edit state)
   if ui.is_pressed(:char('s'), mods: :ctrl, help: "save") { state.ask_to_save() }
   if ui.is_pressed(:char('o'), mods: :ctrl, help: "look up") { state.open_dialog(:look_up) }
-  if ui.is_pressed(:char('q'), mods: :ctrl, help: "quit") { ui.quit() }
+  if ui.is_pressed(:char('n'), mods: :ctrl, help: "new") {
+    dialogs.ask_to_discard(store, :new_order, edit state)
+  }
+
+  if ui.is_pressed(:char('q'), mods: :ctrl, help: "quit") {
+    dialogs.ask_to_discard(store, :quit, edit state)
+  }
+
   ui.key_help()
   dialogs.show(store, folder, edit state)
 }

@@ -10,7 +10,10 @@ const up = "\x1b[A"
 const delete = "\x1b[3~"
 const page_down = "\x1b[6~"
 const escape = "\x1b"
+const ctrl_c = "\x03"
+const ctrl_n = "\x0e"
 const ctrl_o = "\x0f"
+const ctrl_q = "\x11"
 const ctrl_s = "\x13"
 
 type Desk { store: Shop, state: App, session: ui.Session, screen: Text = "" }
@@ -168,4 +171,20 @@ test "a look-up that fails says why" {
   expect after_typing("{ctrl_o}1\r").shows("There's no order 1.")
   expect after_typing("{ctrl_o}2\r").shows("Order 2 is damaged")
   expect after_typing("{ctrl_o}{each("", "-1", "../shop")}\r").shows("Type the order's number.")
+}
+
+test "an order is discarded only after a Y" {
+  var desk = after_typing("mug\r{ctrl_n}\r+n")
+  expect desk.state.cart == cart_of("MUG") and desk.state.dialog is none
+  desk.press("{ctrl_n}y")
+  expect desk.state.cart.is_empty() and not desk.session.has_quit()
+}
+
+test "quitting asks first if there's an order to lose" {
+  expect after_typing(ctrl_q).session.has_quit()
+
+  var desk = after_typing("mug\r" + each(ctrl_q, ctrl_c, "{ctrl_s}{ctrl_c}"))
+  expect desk.shows("Discard it and quit?") and not desk.session.has_quit()
+  desk.press("Y")
+  expect desk.session.has_quit()
 }
