@@ -6,6 +6,7 @@ import uuid
 import ./archive
 import ./carts { Cart, Change }
 import ./entries { Entry }
+import ./finder
 import ./money { Usd }
 import ./offers { Offer }
 import ./pricing
@@ -50,6 +51,12 @@ pub fn App.submit(edit self, store: Shop) {
   if @typed.is_blank() { return @typed.clear() }
   entry = Entry.parse(@typed) catch e { return @warn(e.message) }
   if @enter(store, entry) { @typed.clear() }
+}
+
+// Replaces what's been typed with the code that matches it best, ready for a quantity.
+pub fn App.complete(edit self, store: Shop) {
+  matches = finder.matches(store, @typed)
+  if matches.first() is some(product) { (@typed, @warning) = ("{product.code} ", "") }
 }
 
 pub fn App.selected_code(self) -> Code? { @cart.codes().get(@selected) }

@@ -3,6 +3,8 @@ import extra/term_ui as ui
 import extra/tui { Event }
 import ./app { App }
 import ./dialogs
+import ./finder
+import ./money { dollars }
 import ./offers_panel
 import ./order_panel
 import ./shop { Shop }
@@ -12,6 +14,9 @@ import ./styles
 const wide_screen = 130
 
 const rows_per_scroll = 4
+
+// More than fit on one row.
+const most_matches = 20
 
 // This runs again after every key, so it changes the state only inside a handler.
 pub fn show(store: Shop, folder: Path, edit state: App) {
@@ -86,9 +91,15 @@ fn entry_field(store: Shop, edit state: App) {
   })
 
   if ui.is_pressed(:escape) { (state.typed, state.warning) = ("", "") }
+  if ui.is_pressed(:tab) { state.complete(store) }
 
+  matches = finder.matches(store, state.typed)
   if state.dialog is none and not state.warning.is_empty() {
     ui.text(state.warning, style: styles.warning)
+  } else if not matches.is_empty() {
+    shown = matches.first_items(most_matches)
+    listed = shown.map(product => "{product.code} {product.name} {dollars(product.price)}")
+    ui.label("Tab: {listed.join("  ·  ")}", style: styles.hint)
   } else {
     ui.label(
       "Enter adds it. ↑ ↓ choose a line, + - change it, and Del removes it.",

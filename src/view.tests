@@ -188,3 +188,10 @@ test "quitting asks first if there's an order to lose" {
   desk.press("Y")
   expect desk.session.has_quit()
 }
+
+test "part of a name finds a product, and Tab fills in its code" {
+  var desk = after_typing("french")
+  expect desk.shows("Tab: PRESS French press $34.95")
+  desk.press("\t2\r")
+  expect desk.state.cart == cart_of("PRESS 2")
+}
