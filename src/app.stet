@@ -22,7 +22,7 @@ pub data Standing { offer: Offer, verdict: Verdict, unlock: Unlock? }
 // What happens once the order is discarded.
 pub type Sequel = new_order | quit
 
-pub type Dialog = save | discard(Sequel) | look_up | receipt(number: Size, Receipt)
+pub type Dialog = save | compare | discard(Sequel) | look_up | receipt(number: Size, Receipt)
 
 pub type App {
   pub readonly cart: Cart,
@@ -69,6 +69,16 @@ pub fn App.change_selected(edit self, store: Shop, change: Change) {
 pub fn App.remove_selected(edit self, store: Shop) {
   code = @selected_code() else return
   @change_selected(store, if @cart.quantities.get(code) is some(quantity) { -quantity } else { -1 })
+}
+
+// Returns the winning combination, and then the best one for each offer that lost, cheapest first.
+pub fn App.contenders(self) -> List<Quote> {
+  var quotes: List<Quote> = [@quote]
+  for standing in @standings {
+    if standing.verdict is :lost(loss) { quotes.push_unique(loss.rival) }
+  }
+
+  quotes.sorted_by(quote => quote.total())
 }
 
 pub fn App.open_dialog(edit self, take dialog: Dialog) { (@dialog, @warning) = (dialog, "") }

@@ -7,6 +7,7 @@ import ./order_panel
 import ./receipts { Item, Receipt }
 import ./shop { Shop }
 import ./styles
+import ./wording
 
 const narrow: ui.Length = :fixed(56)
 const wide: ui.Length = :fixed(78)
@@ -15,6 +16,7 @@ pub fn show(store: Shop, folder: Path, edit state: App) {
   open = state.dialog else return
   match open {
     :save => save(store, folder, edit state)
+    :compare => compare(edit state)
     :discard(sequel) => confirm_discard(store, sequel, edit state)
     :look_up => look_up(folder, edit state)
     :receipt(number, receipt) => saved_order(number, receipt, edit state)
@@ -37,6 +39,22 @@ fn save(store: Shop, folder: Path, edit state: App) {
     if ui.text_input("customer", edit form.customer, placeholder: "Customer's name (optional)") {
       form.save(store, folder)
     }
+  })
+}
+
+fn compare(edit state: App) {
+  frame("Combinations", wide, edit state, "Enter or Esc goes back.", (edit form) => {
+    ui.text("The winner, and the best that each losing offer can do:")
+    for place, quote in form.contenders() {
+      style = if place == 0 { styles.saving } else { styles.plain }
+      ui.row(gap: 2, () => {
+        ui.label(if place == 0 { "WON" } else { "" }, style: style, width: :fixed(3))
+        ui.text(wording.combination(quote), style: style, width: :fill)
+        ui.label(dollars(quote.total()), style: style)
+      })
+    }
+
+    if ui.is_pressed(:enter) { form.close_dialog() }
   })
 }
 

@@ -7,8 +7,8 @@ import ./quotes { Award, Quote }
 
 pub type Verdict = won(Award) | lost(Loss) | not_qualified
 
-// `extra` is how much more the order would cost at best, if it had to use the offer.
-pub data Loss { reason: Reason, extra: Usd }
+// `rival` is the cheapest combination that uses the offer, and costs `extra` more than the winner.
+pub data Loss { reason: Reason, rival: Quote, extra: Usd }
 
 pub type Reason =
   | exclusive_with(Name)
@@ -20,7 +20,7 @@ pub type Reason =
 pub fn judge(offer: Offer, all_offers: [Offer], start: Quote, best: Quote) -> Verdict {
   if best.award(offer) is some(award) { return :won(award) }
   rival = pricing.cheapest_with(all_offers, start, offer) else return :not_qualified
-  :lost(Loss { reason: reason_for_loss(offer, best), extra: rival.total() - best.total() })
+  :lost(Loss { reason: reason_for_loss(offer, best), rival, extra: rival.total() - best.total() })
 }
 
 fn reason_for_loss(offer: Offer, best: Quote) -> Reason {

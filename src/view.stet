@@ -33,6 +33,7 @@ pub fn show(store: Shop, folder: Path, edit state: App) {
   panels(store, edit state)
   entry_field(store, edit state)
   if ui.is_pressed(:char('s'), mods: :ctrl, help: "save") { state.ask_to_save() }
+  if ui.is_pressed(:char('t'), mods: :ctrl, help: "compare") { state.open_dialog(:compare) }
   if ui.is_pressed(:char('o'), mods: :ctrl, help: "look up") { state.open_dialog(:look_up) }
   if ui.is_pressed(:char('n'), mods: :ctrl, help: "new") {
     dialogs.ask_to_discard(store, :new_order, edit state)

@@ -15,6 +15,7 @@ const ctrl_n = "\x0e"
 const ctrl_o = "\x0f"
 const ctrl_q = "\x11"
 const ctrl_s = "\x13"
+const ctrl_t = "\x14"
 
 type Desk { store: Shop, state: App, session: ui.Session, screen: Text = "" }
 
@@ -194,4 +195,13 @@ test "part of a name finds a product, and Tab fills in its code" {
   expect desk.shows("Tab: PRESS French press $34.95")
   desk.press("\t2\r")
   expect desk.state.cart == cart_of("PRESS 2")
+}
+
+test "the combinations are compared side by side" {
+  desk = after_typing("kettle\rdripper\rfilter\rgrinder\rscale\rwelcome\rsave10\r{ctrl_t}")
+  expect desk.shows("WON Pour-over kit + Welcome coupon $175.10")
+  expect desk.shows("Barista set + Catalog coupon $179.99")
+
+  // Both losers do best in the same combination, which is listed once.
+  expect desk.state.contenders().size == 2
 }

@@ -30,6 +30,19 @@ fn coupon_terms(coupon: Coupon) -> Text {
   "{off} off{minimum} with code {coupon.code}"
 }
 
+pub fn combination(quote: Quote) -> Text {
+  if quote.awards.is_empty() { return "No offers" }
+  parts = quote.awards.map(award => {
+    if award.times == 1 {
+      "{award.offer.name}"
+    } else {
+      "{award.offer.name} ×{award.times.with_commas()}"
+    }
+  })
+
+  parts.join(" + ")
+}
+
 pub fn win(award: Award) -> Text {
   extent = match award.offer.deal {
     :bundle(_) => " on {award.times.with_noun("bundle", "bundles")}"
