@@ -10,7 +10,7 @@ const longest_name = 24
 
 pub fn show(state: App, width: ui.Length, height: ui.Length) {
   name_width = state.standings.map(standing => standing.offer.name.char_count()).max() else 0
-  ui.panel("Offers", width: width, height: height, () => {
+  ui.panel("Offers (PgUp and PgDn scroll)", width: width, height: height, () => {
     ui.scroll("offers", takes_focus: false, () => {
       for standing in state.standings {
         offer_row(standing, state.quote, min(name_width, longest_name))

@@ -51,14 +51,7 @@ fn line_table(edit state: App) {
 fn cells(quote: Quote, code: Code) -> List<Text> {
   if quote.line(code) is some(line) { return product_cells(line) }
   is_used = quote.awards.any(award => award.offer.deal is :coupon(coupon) and coupon.code == code)
-  [
-    code,
-    if is_used { "Coupon, shared among the items" } else { "Coupon, not used" },
-    "",
-    "",
-    "",
-    "",
-  ]
+  [code, if is_used { "Coupon, used" } else { "Coupon, not used" }, "", "", "", ""]
 }
 
 fn product_cells(line: Line) -> List<Text> {

@@ -65,7 +65,7 @@ test "a coupon's row says whether it's used" {
   var desk = after_typing("save10\rgrinder\r")
   expect desk.shows("SAVE10 Coupon, not used")
   desk.press("mug\r")
-  expect desk.shows("SAVE10 Coupon, shared among the items") and desk.shows("Total $91.00")
+  expect desk.shows("SAVE10 Coupon, used") and desk.shows("Total $91.00")
 }
 
 test "a line that's refused stays to be corrected, and Escape drops it" {
