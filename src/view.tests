@@ -2,6 +2,8 @@
 import io
 import system { FakeDisk }
 import ./archive
+import ./pricing
+import ./quotes { Quote }
 import ./samples { cart_of, coffee_shop }
 
 with Fs, Disk, FileInfo, FileControl = FakeDisk.new()
@@ -204,4 +206,49 @@ test "the combinations are compared side by side" {
 
   // Both losers do best in the same combination, which is listed once.
   expect desk.state.contenders().size == 2
+}
+
+test "a long receipt can be scrolled to its total" {
+  var desk = Desk.new((80, 16))
+  for product in coffee_shop().products { desk.press("{product.code}\r") }
+  desk.press("{ctrl_s}\r")
+  expect not desk.shows("Subtotal $296.69")
+  desk.press(page_down.repeat(3))
+  expect desk.shows("Subtotal $296.69")
+}
+
+table Keys  | text: Str {
+  beans     | "beans 3\r"
+  grinder   | "grinder\r"
+  set       | "kettle\rscale\r"
+  bulk      | "beans 99999\r"
+  coupons   | "welcome\rsave10\r"
+  stray     | "é"
+  more      | "+"
+  fewer     | "-"
+  previous  | up
+  remove    | delete
+  scroll    | page_down
+  complete  | "\t"
+  enter     | "\r"
+  back      | escape
+  yes       | "y"
+  save      | ctrl_s
+  compare   | ctrl_t
+  look_up   | "{ctrl_o}1"
+  new_order | ctrl_n
+}
+
+test "whatever is pressed, the form has the price of its cart" (
+  steps: [Keys; 20],
+  columns: u8,
+  rows: u8,
+) {
+  var desk = Desk.new((1 + Int(columns), 1 + rows % 50))
+  for step in steps {
+    desk.press(step.text)
+    start = Quote.at_list_price(desk.store, desk.state.cart)
+    expect desk.state.quote == pricing.cheapest(desk.store.offers, start)
+    expect desk.state.cart.is_empty() or desk.state.selected_code() is not none
+  }
 }

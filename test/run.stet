@@ -33,9 +33,16 @@ fn main() {
   terminal = Exec.stream(child, :input) else panic("it has no terminal")
   var screen = tui.Pane.new(80, 24, 0)
   wait_for(terminal, edit screen, "Harbor Coffee Supply")
-  terminal.add("\x11".bytes)
+  terminal.add("kettle\rdripper\rfilter\r".bytes)
+  wait_for(terminal, edit screen, "Total $75.00")
+
+  // A terminal's flow control would swallow Ctrl-S and Ctrl-Q, which only a real one can show.
+  terminal.add("\x13Ann\r".bytes)
+  wait_for(terminal, edit screen, "Refund 1 at $49.72")
+  terminal.add("\r\x11".bytes)
 
   // Read to the end, since it can't end while the terminal's buffer is full.
   while tasks.limit_waits(10s, () => terminal.next()) is not none {}
   if not exec.wait_for_end(child) is :exited(0) { panic("it didn't end cleanly") }
+  if not io.read_text("orders/000001.json").contains("49.72") { panic("the order wasn't saved") }
 }
