@@ -4,9 +4,12 @@
 // count is too slow for a bulk order. So this decides the counts one binary digit at a time, from
 // the lowest. Once the ones are decided, the rest are made in pairs, which is the same problem with
 // half the stock. Few different stocks can be left at each step, and only the best plan for each is
-// kept. The answer is exact. The work grows slowly with the quantities, but steeply with the number
-// of products that one group of bundles competes for.
+// kept. A plan is also dropped once it can't catch up with the best. The answer is exact.
 import ./money { Usd }
+import ./shadow_prices { Resource }
+
+// Floats only judge which plans are hopeless. This is far more than they can be off by.
+const rounding_margin = 1.000_000_000_001
 
 // A bundle. `needs` has the units that it takes of each product.
 pub data Pack { needs: List<Int>, gain: Usd }
@@ -35,12 +38,12 @@ pub fn best_counts(stock: [Int], packs: [Pack]) -> List<Int> {
 
   var counts = List.filled(packs.size, 0)
   for group in rival_groups(packs, contested) {
-    chosen = search(
+    problem = Problem.new(
       contested.map(product => stock[product]),
       group.map(at => packs[at].narrowed_to(contested)),
       group.map(at => limits[at]),
     )
-    for member, at in group { counts[at] = chosen[member] }
+    for member, count in problem.solve() { counts[group[member]] = count }
   }
 
   counts
@@ -83,30 +86,98 @@ fn rival_groups(packs: [Pack], contested: [Size]) -> List<List<Size>> {
   groups
 }
 
-fn search(stock: Stock, packs: [Pack], limits: [Int]) -> List<Int> {
-  var plans: Plans = Map()
-  plans[stock] = Plan { gain: 0, counts: List.filled(packs.size, 0) }
+// One group of rivals, and what's worked out about it before the search.
+data Problem {
+  stock: Stock,
+  packs: List<Pack>,
+  digits: List<List<Int>>,  // each pack's largest digit in each place
+
+  // No plan gains more than its stock is worth at these prices, plus each pack's surplus over the
+  // price of its units. That holds for any prices that aren't negative. Both are in cents.
+  prices: List<F64>,
+  surpluses: List<F64>,
+}
+
+fn Problem.new(take stock: Stock, take packs: List<Pack>, limits: [Int]) -> Problem {
   digits = List.filled_by(packs.size, at => {
     largest_digits(limits[at], is_kept_by_stock: packs[at].limit_in(stock) == limits[at])
   })
 
-  last_users =
-    List.filled_by(stock.size, product => packs.find_last_where(pack => pack.needs[product] > 0))
+  of_products = List.filled_by(stock.size, product => {
+    Resource { uses: packs.map(pack => F64(pack.needs[product])), supply: F64(stock[product]) }
+  })
 
-  for place in 0..(digits.map(each => each.size).max() else 0) {
-    for at, pack in packs {
-      for _ in 0..(digits[at].get(place) else 0) {
-        add_a_lot(edit plans, pack, at, lot: 1 << place)
-      }
+  of_limits = List.filled_by(packs.size, at => {
+    uses = List.filled_by(packs.size, other => if other == at { 1.0 } else { 0.0 })
+    Resource { uses, supply: F64(value_of(digits[at])) }
+  })
+
+  prices = shadow_prices.estimate(
+    packs.map(pack => cents(pack.gain)),
+    of_products + of_limits,
+  )[..stock.size]
+  surpluses = packs.map(pack => max(cents(pack.gain) - worth_at(prices, pack.needs), 0.0))
+  Problem { stock, packs, digits, prices, surpluses }
+}
+
+// Aims close to the most that could be gained, since a high aim leaves few plans to follow, and
+// lowers it until a plan reaches it.
+fn Problem.solve(self) -> List<Int> {
+  ceiling = worth_at(@prices, @stock) + @surplus_of(@digits.map(digits => value_of(digits)))
+  var allowance = 1.0
+  loop {
+    if @best_reaching(ceiling - allowance) is some(best) { return best.counts }
+    allowance *= 2.0
+  }
+}
+
+// Returns the best plan of all, unless it gains less than this many cents.
+fn Problem.best_reaching(self, aim: F64) -> Plan? {
+  var plans: Plans = Map()
+  plans[@stock] = Plan { gain: 0, counts: List.filled(@packs.size, 0) }
+  var undecided = @digits.map(digits => value_of(digits)), lot_prices = copy @prices
+  last_users =
+    List.filled_by(@stock.size, product => @packs.find_last_where(pack => pack.needs[product] > 0))
+
+  for place in 0..(@digits.map(digits => digits.size).max() else 0) {
+    for at, pack in @packs {
+      digit = @digits[at].get(place) else 0
+      for _ in 0..digit { add_a_lot(edit plans, pack, at, lot: 1 << place) }
+      undecided[at] -= digit << place
 
       // Halving a product as soon as its last pack has had a turn lets plans merge sooner.
       if last_users.has(at) { plans = halved(plans, product => last_users[product] == at) }
+      for product, user in last_users {
+        if user == at { lot_prices[product] *= 2.0 }
+      }
+
+      surplus = @surplus_of(undecided)
+      plans.retain(
+        (stock, plan) => (cents(plan.gain) + worth_at(lot_prices, stock) + surplus)
+            * rounding_margin
+          >= aim
+      )
     }
   }
 
-  finished = plans.values()
-  best = finished.max_by(plan => plan.rank()) else panic("making nothing is always a plan")
-  best.counts
+  reaching = plans.values().filter(plan => cents(plan.gain) >= aim)
+  reaching.max_by(plan => plan.rank())
+}
+
+fn Problem.surplus_of(self, counts: [Int]) -> F64 { worth_at(@surpluses, counts) }
+
+fn worth_at(prices: [F64], amounts: [Int]) -> F64 {
+  var worth = 0.0
+  for at, amount in amounts { worth += prices[at] * F64(amount) }
+  worth
+}
+
+fn cents(amount: Usd) -> F64 { F64(amount.units) }
+
+fn value_of(digits: [Int]) -> Int {
+  var value = 0
+  for place, digit in digits { value += digit << place }
+  value
 }
 
 // Returns the largest digit that a count may have in each binary place, from the lowest, so that it

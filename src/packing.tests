@@ -47,3 +47,22 @@ test "a pallet competes with small bundles" {
   packs = [pack([1, 1], 1), pack([5000, 0], 2000), pack([0, 7000], 6001)]
   expect best_counts([99_999, 99_999], packs) == [1999, 19, 14]
 }
+
+// Without the bound on hopeless plans, this takes minutes.
+test "a dozen tangled bundles are packed in time" {
+  packs = List.filled_by(12, at => {
+    var needs = List.filled(8, 0)
+    for product in [at, at * 3 + 1, at * 5 + at / 8 + 3] { needs[product % 8] += 1 }
+    pack(needs, 5 + at * 7 % 16)
+  })
+
+  counts = best_counts(List.filled(8, 99_999), packs)
+
+  // The stock covers the counts, and what's left doesn't make another bundle.
+  var left = List.filled(8, 99_999)
+  for at, each in packs {
+    for product, needed in each.needs { left[product] -= counts[at] * needed }
+  }
+
+  expect left.all(units => units >= 0) and packs.all(each => each.limit_in(left) == 0)
+}
