@@ -16,3 +16,27 @@
 5. The customer gets the lowest total that the offers permit.
 6. No item costs less than nothing, and returning everything refunds exactly what was paid.
 7. A saved order is never lost, overwritten by another or saved twice.
+
+## Other rules
+- A coupon comes off what's left after the other offers, and never takes off more than that. Its
+  minimum spend is measured at list prices. A percentage is rounded to the nearest cent, half up.
+- A coupon that isn't used stays on the order, and applies if the order changes in its favor.
+- A bundle applies as many times as pays best. A product gets one quantity break at most.
+- Between exclusive offers or coupons that give the same total, the combination with fewer offers
+  wins. Other ties go by the order of the shop's file. An offer that saves nothing isn't applied.
+- A bundle's saving is shared by its units' list prices, a quantity break's stays on its product, and
+  a coupon's is shared by what's left to pay on each line. Odd cents go to the shares that rounding
+  cut the most, and then to the products that come first in the shop's file.
+- All units of a product share its cost evenly, in a bundle or not. The dearer cent is refunded last.
+  Returns themselves aren't recorded, and don't reprice the rest of the order.
+- A suggestion is priced as a real order. It says so if the offer would qualify and still lose. It may
+  name a coupon's code that the customer hasn't given.
+- A loser's "would cost more" is for the cheapest combination that uses it at least once.
+- A code that's typed again adds to its line. A line that's refused changes nothing.
+- The shop's file is read once, at the start. It's refused if it has an unknown field, a repeated code
+  or offer name, an unknown product, or an offer that can't save anything.
+- An order can't be saved with no goods, or while a line is half typed. It gets the number after the
+  highest in the folder, and its time is in UTC. It can't be changed once the desk says it's saved.
+- If a save fails, the order stays on the form. Its file may exist anyway, and saving again replaces it.
+- An order that hasn't been saved is lost if the terminal closes or the program is killed.
+- There's no tax, shipping or count of stock, and amounts are in dollars.

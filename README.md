@@ -1,3 +1,63 @@
 # Phone Order Desk
 
-A full-screen order form that applies competing promotions as lines are typed.
+A full-screen order form for a sales clerk. As codes and quantities are typed, it finds the cheapest
+permitted mix of bundles, quantity breaks and coupons. It shows which offers won, why the others
+lost, and what to add to unlock one. A saved order has each item's share of the discount, and a
+refund price for every unit.
+
+    stet build
+    tmp/main shop.json orders
+
+shop.json is a sample shop, and orders are saved in the folder `orders` as 000001.json and so on.
+Several desks can share that folder. Type `kettle`, `dripper` and `filter`, each with Enter, and the
+total is $75.00. Go on with `grinder` and `scale`, and a second bundle takes the kettle:
+
+    WON  Barista set       Saves $30.00 on 1 bundle.
+    LOST Pour-over kit     Its KETTLE went to Barista set. Using it would cost
+                           $16.01 more. Add 1 KETTLE to get it, for $45.01 more.
+
+| Key | What it does |
+|-|-|
+| `mug 3` Enter | Adds three mugs. `mug` adds one, `mug -2` takes two off, and `welcome` enters a coupon |
+| Tab, Esc | Fills in a product's code from part of its name or code, or clears the field |
+| ↑ ↓ | Chooses a line, and shows which offers its discount comes from |
+| + - Del | Changes or removes that line, while the field is empty |
+| PgUp PgDn | Scrolls the offers, or a long receipt |
+| Ctrl-T | Compares the winning combination with its rivals |
+| Ctrl-S | Saves the order, and starts the next |
+| Ctrl-O | Looks up a saved order and its refund prices |
+| Ctrl-N, Ctrl-Q | Starts over, or quits. Both ask before they discard an order |
+
+## The shop's file
+It lists `products` and `offers`, and shop.json has an example of each kind. An offer has a `name`,
+a `deal`, and may have `"is_exclusive": true`.
+
+| A deal's `type` | Its other fields |
+|-|-|
+| `bundle` | `items`, with the units of each product, and their `price` together |
+| `quantity_break` | `product`, and `tiers`, each with a quantity `from` and a unit price `each` |
+| `coupon` | `code`, `off` with an `amount` or a whole `percent`, and an optional `min_spend` |
+
+Prices go up to $1,000,000, and a line up to 99,999 units. The search is exact, and meant for a small
+set of offers. A line took under a third of a second with twelve overlapping bundles that the order
+qualified for, and up to 3 seconds with twenty, or with twelve that all save the same.
+
+## What's proved
+- **No unit counts toward two bundles,** or toward a bundle and a quantity break's price. **Two
+  exclusive offers never apply together,** nor two coupons. That's proved of the only code that can
+  apply an offer. The search's choices go through it, so they're checked each time an order is priced.
+- **The order of typing doesn't change the total:** the same accepted lines, in any order, give
+  pricing exactly the same input.
+- **The items' discounts add up to the order's discount, to the cent,** on the form and in the order
+  that's saved. No item costs less than nothing, or more than its list price.
+- Splitting a saving in proportion leaves each share less than a cent from exact. Which amounts it's
+  split by is only tested.
+- An item's refund prices cover all its units, add up to what was paid for it, and are each less than
+  a cent from the average. The sums are also checked when a saved order is read.
+
+## What's only tested
+- That each offer saves the right amount and the total is the lowest permitted, against a model that
+  tries every combination in small generated shops.
+- The reasons for losing, the suggested additions, and the breakdown of a discount by offer.
+- That no saved order is lost, overwritten or saved twice, with failing disks and several desks.
+- The screen and its keys, reading typed lines, and the checks on the shop's file.
