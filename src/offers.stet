@@ -43,6 +43,7 @@ pub fn Offer.replaces(self, other: Offer) -> Bool {
 // each unit that gets its price.
 pub fn Offer.units_of(self, code: Code) -> Units {
   claim if @deal is :bundle(bundle) { result == (bundle.items.get(code) else 0) }
+  claim if @deal is :quantity_break(terms) and terms.product == code { result == 1 }
 
   match @deal {
     :bundle(bundle) => bundle.items.get(code) else 0

@@ -126,6 +126,18 @@ pub fn Quote.apply(edit self, offer: Offer, times: Quantity) -> Bool {
   claim result or identical(self, old self)
   claim if result { (old self).qualifies_for(offer) }
 
+  // It's recorded as it was asked for, and what the customer ordered stays the same.
+  claim if result {
+    @awards.size == (old @awards).size + 1 and @awards[(old @awards).size].times == times
+  }
+
+  claim if result { identical(@awards[(old @awards).size].offer, offer) }
+  claim every at, award in old @awards { identical(@awards[at], award) }
+  claim @lines.size == (old @lines).size
+  claim every at, line in old @lines {
+    @lines[at].product == line.product and @lines[at].quantity == line.quantity
+  }
+
   if not @has_room_for(offer, times) or not @qualifies_for(offer) { return false }
   worths = @lines.map(line => line.worth_to(offer, times))
   saving = @saving_on(worths.sum(), offer, times) else return false
