@@ -143,9 +143,19 @@ pub fn Quote.apply(edit self, offer: Offer, times: Quantity) -> Bool {
   saving = @saving_on(worths.sum(), offer, times) else return false
   shares = spread(saving, worths)
 
-  @lines = List.filled_by(@lines.size, at => @lines[at].after(offer, times, shares[at]))
+  lines = List.filled_by(@lines.size, at => @lines[at].after(offer, times, shares[at]))
+
+  // The lines' discounts grow by exactly the saving.
+  proof discounts_grow_by_the_shares(@lines, lines, shares)
+  @lines = lines
   @awards.push(Award { offer, times, saving, shares })
   true
+}
+
+proof fn discounts_grow_by_the_shares(before: [Line], after: [Line], shares: [Usd]) {
+  require before.size == after.size and shares.size == after.size
+  require every at, line in after { line.discount == before[at].discount + shares[at] }
+  claim after.sum(line => line.discount) == before.sum(line => line.discount) + shares.sum()
 }
 
 fn Quote.has_room_for(self, offer: Offer, times: Quantity) -> Bool {
