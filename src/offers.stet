@@ -29,10 +29,14 @@ pub fn Offer.excludes(self, other: Offer) -> Bool {
   @name != other.name and @is_exclusive and other.is_exclusive
 }
 
-// Returns whether an order has room for only one of these, as it has one coupon and one quantity
-// break for each product.
+// Returns whether these are different offers, and an order has room for only one of them.
 pub fn Offer.replaces(self, other: Offer) -> Bool {
-  @name != other.name and match (@deal, other.deal) {
+  @name != other.name and @has_same_role_as(other)
+}
+
+// An order has room for one coupon, and one quantity break for each product.
+pub fn Offer.has_same_role_as(self, other: Offer) -> Bool {
+  match (@deal, other.deal) {
     (:coupon(_), :coupon(_)) => true
     (:quantity_break(mine), :quantity_break(theirs)) => mine.product == theirs.product
     else => false

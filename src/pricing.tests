@@ -42,7 +42,7 @@ fn model_total(store: Shop, cart: Cart, uses: [Int]) -> Int? {
     Map.of(store.products, product => (product.code, cart.quantities.get(product.code) else 0))
   ordered = copy loose
   list_total = store.products.sum(product => product.price.units * ordered[product.code])
-  var total = 0, exclusives = 0, coupons = List<offers.Coupon>()
+  var total = 0, exclusives = 0, coupons = List<offers.Coupon>(), on_break = Set<Text>()
   for at, offer in store.offers {
     if uses[at] == 0 { continue }
     if offer.is_exclusive { exclusives += 1 }
@@ -52,6 +52,8 @@ fn model_total(store: Shop, cart: Cart, uses: [Int]) -> Int? {
         total += bundle.price.units * uses[at]
       }
       :quantity_break(terms) => {
+        if on_break.has(terms.product) { return none }
+        on_break.add(terms.product)
         reached = terms.tiers.filter(tier => ordered[terms.product] >= tier.from)
         total += uses[at] * try reached.map(tier => tier.each.units).min()
         loose[terms.product] -= uses[at]
@@ -109,21 +111,8 @@ test "an offer's own total is the lowest of the combinations that use it" (sketc
   (store, cart) = (sketch.shop(), sketch.cart())
   everything = model_combinations(store, cart)
   for at, offer in store.offers {
-    using =
-      everything.filter(tried => tried.uses[at] > 0 and not splits_a_product(store, tried, offer))
+    using = everything.filter(tried => tried.uses[at] > 0)
     found = cheapest_with(store.offers, Quote.at_list_price(store, cart), offer)
     expect found?.total().units == using.map(tried => tried.total).min()
-  }
-}
-
-// Returns whether the offer is a quantity break, and another for the same product is used beside
-// it.
-fn splits_a_product(store: Shop, tried: Tried, offer: Offer) -> Bool {
-  :quantity_break(terms) = offer.deal else return false
-  any at, other in store.offers {
-    tried.uses[at] > 0
-      and other != offer
-      and other.deal is :quantity_break(its)
-      and its.product == terms.product
   }
 }

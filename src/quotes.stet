@@ -39,6 +39,12 @@ pub type Quote {
   claim @awards.count(award => award.offer.is_exclusive) <= 1
   claim @awards.count(award => award.offer.is_coupon()) <= 1
 
+  // A product gets one quantity break at most.
+  claim every code: Code {
+    @awards.count(award => award.offer.deal is :quantity_break(terms) and terms.product == code)
+      <= 1
+  }
+
   // The discounts on the items add up to what the offers save.
   claim @lines.sum(line => line.discount) == @awards.sum(award => award.saving)
 
@@ -161,6 +167,7 @@ proof fn discounts_grow_by_the_shares(before: [Line], after: [Line], shares: [Us
 fn Quote.has_room_for(self, offer: Offer, times: Quantity) -> Bool {
   not has_coupon(@awards)
     and not (offer.is_exclusive and @awards.any(award => award.offer.is_exclusive))
+    and not @awards.any(award => award.offer.has_same_role_as(offer))
     and @lines.all(line => times * offer.units_of(line.product.code) <= line.free)
 }
 

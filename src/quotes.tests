@@ -30,6 +30,14 @@ test "a unit in a bundle helps to reach a tier, but doesn't get its price" {
   expect quote.apply(offer("Beans by the case"), 2) and quote.total() == 131.00
 }
 
+test "a product gets one quantity break, and another product can have its own" {
+  var quote = quote_of("BEANS 4, MUG 6")
+  by_the_case = offer("Beans by the case")
+  expect quote.apply(by_the_case, 2)
+  expect not quote.apply(Offer { ..by_the_case, name: each("Beans by the case", "Bean week") }, 2)
+  expect quote.apply(offer("Office mugs"), 6)
+}
+
 test "a coupon is shared in proportion to what's left to pay" {
   var quote = quote_of("MUG 6, SCALE, SAVE10")
   expect quote.apply(offer("Office mugs"), 6)
