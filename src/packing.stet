@@ -14,6 +14,10 @@ const rounding_margin = 1.000_000_000_001
 // A bundle. `needs` has the units that it takes of each product.
 pub data Pack { needs: List<Int>, gain: Usd }
 
+// Something to have as much of as possible, between plans that gain the same: the count of the pack
+// at this position, or the units of this product that no pack takes.
+pub type Preference = more_of(pack: Size) | left_over(product: Size)
+
 // The units that there are of each product.
 type Stock = List<Int>
 
@@ -22,11 +26,16 @@ data Plan { gain: Usd, counts: List<Int> }
 // The best plan so far for each stock that can be left.
 type Plans = Map<Stock, Plan>
 
-// Returns the counts that gain the most. A tie goes to the earlier packs.
-pub fn best_counts(stock: [Int], packs: [Pack]) -> List<Int> {
+// Returns the counts that gain the most. A tie is settled by the first preference that it differs
+// in.
+pub fn best_counts(stock: [Int], packs: [Pack], preferences: [Preference]) -> List<Int> {
   require packs.all(pack => pack.needs.size == stock.size)
 
-  limits = packs.map(pack => pack.limit_in(stock) else panic("every pack needs something"))
+  ranking = Ranking.new(packs, preferences)
+  limits = List.filled_by(packs.size, at => {
+    if not ranking.is_worth_making(at, packs[at].gain) { return 0 }
+    packs[at].limit_in(stock) else panic("every pack needs something")
+  })
 
   // If there's enough of a product for every pack's limit, it can't affect the choice.
   var contested = List<Size>()
@@ -42,6 +51,7 @@ pub fn best_counts(stock: [Int], packs: [Pack]) -> List<Int> {
       contested.map(product => stock[product]),
       group.map(at => packs[at].narrowed_to(contested)),
       group.map(at => limits[at]),
+      ranking.narrowed_to(group),
     )
     for member, count in problem.solve() { counts[group[member]] = count }
   }
@@ -49,10 +59,44 @@ pub fn best_counts(stock: [Int], packs: [Pack]) -> List<Int> {
   counts
 }
 
-// Returns how many of this pack are worth making if it has the stock to itself, or none if it needs
+// For each preference in turn, what one of each pack adds to it. Two plans keep their ranking when
+// the same packs are added to both, which is what lets the search keep only the better one.
+data Ranking { effects: List<List<Int>> }
+
+fn Ranking.new(packs: [Pack], preferences: [Preference]) -> Ranking {
+  effects = preferences.map(preference => List.filled_by(packs.size, at => match preference {
+    :more_of(pack) => if pack == at { 1 } else { 0 }
+    :left_over(product) => -packs[at].needs[product]
+  }))
+
+  Ranking { effects }
+}
+
+fn Ranking.narrowed_to(self, group: [Size]) -> Ranking {
+  narrowed = @effects.map(by_pack => group.map(at => by_pack[at]))
+  Ranking { effects: narrowed.filter(by_pack => by_pack.any(effect => effect != 0)) }
+}
+
+// A pack that gains nothing is still made if that wins the tie.
+fn Ranking.is_worth_making(self, at: Size, gain: Usd) -> Bool {
+  if gain != 0 { return gain > 0 }
+  @effects.first_where(by_pack => by_pack[at] != 0) is some(by_pack) and by_pack[at] > 0
+}
+
+fn Ranking.prefers(self, plan: Plan, other: Plan) -> Bool {
+  if plan.gain != other.gain { return plan.gain > other.gain }
+  for by_pack in @effects {
+    var lead = 0
+    for at, effect in by_pack { lead += effect * (plan.counts[at] - other.counts[at]) }
+    if lead != 0 { return lead > 0 }
+  }
+
+  false
+}
+
+// Returns how many of this pack can be made if it has the stock to itself, or none if it needs
 // nothing from that stock.
 fn Pack.limit_in(self, stock: [Int]) -> Int? {
-  if @gain <= 0 { return 0 }
   var limits = List<Int>()
   for product, needed in @needs {
     if needed > 0 { limits.push(stock[product] / needed) }
@@ -91,6 +135,7 @@ data Problem {
   stock: Stock,
   packs: List<Pack>,
   digits: List<List<Int>>,  // each pack's largest digit in each place
+  ranking: Ranking,
 
   // No plan gains more than its stock is worth at these prices, plus each pack's surplus over the
   // price of its units. That holds for any prices that aren't negative. Both are in cents.
@@ -98,7 +143,12 @@ data Problem {
   surpluses: List<F64>,
 }
 
-fn Problem.new(take stock: Stock, take packs: List<Pack>, limits: [Int]) -> Problem {
+fn Problem.new(
+  take stock: Stock,
+  take packs: List<Pack>,
+  limits: [Int],
+  take ranking: Ranking,
+) -> Problem {
   digits = List.filled_by(packs.size, at => {
     largest_digits(limits[at], is_kept_by_stock: packs[at].limit_in(stock) == limits[at])
   })
@@ -117,7 +167,7 @@ fn Problem.new(take stock: Stock, take packs: List<Pack>, limits: [Int]) -> Prob
     of_products + of_limits,
   )[..stock.size]
   surpluses = packs.map(pack => max(cents(pack.gain) - worth_at(prices, pack.needs), 0.0))
-  Problem { stock, packs, digits, prices, surpluses }
+  Problem { stock, packs, digits, ranking, prices, surpluses }
 }
 
 // Aims close to the most that could be gained, since a high aim leaves few plans to follow, and
@@ -140,13 +190,13 @@ fn Problem.best_reaching(self, aim: F64) -> Plan? {
     List.filled_by(@stock.size, product => @packs.find_last_where(pack => pack.needs[product] > 0))
 
   for place in 0..(@digits.map(digits => digits.size).max() else 0) {
-    for at, pack in @packs {
+    for at in 0..@packs.size {
       digit = @digits[at].get(place) else 0
-      for _ in 0..digit { add_a_lot(edit plans, pack, at, lot: 1 << place) }
+      for _ in 0..digit { @add_a_lot(edit plans, at, lot: 1 << place) }
       undecided[at] -= digit << place
 
       // Halving a product as soon as its last pack has had a turn lets plans merge sooner.
-      if last_users.has(at) { plans = halved(plans, product => last_users[product] == at) }
+      if last_users.has(at) { plans = @halved(plans, product => last_users[product] == at) }
       for product, user in last_users {
         if user == at { lot_prices[product] *= 2.0 }
       }
@@ -160,8 +210,13 @@ fn Problem.best_reaching(self, aim: F64) -> Plan? {
     }
   }
 
-  reaching = plans.values().filter(plan => cents(plan.gain) >= aim)
-  reaching.max_by(plan => plan.rank())
+  var best: Plan? = none
+  for _, plan in plans {
+    if cents(plan.gain) < aim { continue }
+    if best is not some(found) or @ranking.prefers(plan, found) { best = plan }
+  }
+
+  best
 }
 
 fn Problem.surplus_of(self, counts: [Int]) -> F64 { worth_at(@surpluses, counts) }
@@ -196,7 +251,8 @@ fn largest_digits(limit: Int, is_kept_by_stock: Bool) -> List<Int> {
 
 // Beside each plan that has the stock for it, adds one that makes `lot` more of this pack. The
 // stocks have been halved until they count in lots of that size.
-fn add_a_lot(edit plans: Plans, pack: Pack, at: Size, lot: Int) {
+fn Problem.add_a_lot(self, edit plans: Plans, at: Size, lot: Int) {
+  pack = @packs[at]
   var grown = List<(Stock, Plan)>()
   for stock, plan in plans {
     left = List.filled_by(stock.size, product => stock[product] - pack.needs[product])
@@ -206,23 +262,21 @@ fn add_a_lot(edit plans: Plans, pack: Pack, at: Size, lot: Int) {
     grown.push((left, Plan { gain: plan.gain + pack.gain * lot, counts }))
   }
 
-  for (stock, plan) in take grown { keep_better(edit plans, stock, plan) }
+  for (stock, plan) in take grown { @keep_better(edit plans, stock, plan) }
 }
 
-fn halved(plans: Plans, is_halved: fn(Size) -> Bool) -> Plans {
+fn Problem.halved(self, plans: Plans, is_halved: fn(Size) -> Bool) -> Plans {
   var merged: Plans = Map()
   for stock, plan in plans {
     left =
       List.filled_by(stock.size, product => stock[product] / if is_halved(product) { 2 } else { 1 })
-    keep_better(edit merged, left, plan)
+    @keep_better(edit merged, left, plan)
   }
 
   merged
 }
 
-fn keep_better(edit plans: Plans, take stock: Stock, plan: Plan) {
-  if plans.get(stock) is some(kept) and kept.rank() >= plan.rank() { return }
+fn Problem.keep_better(self, edit plans: Plans, take stock: Stock, plan: Plan) {
+  if plans.get(stock) is some(kept) and not @ranking.prefers(plan, kept) { return }
   plans[stock] = plan
 }
-
-fn Plan.rank(self) -> (Usd, [Int]) { (@gain, @counts[..]) }

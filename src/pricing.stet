@@ -1,7 +1,7 @@
 // Compares the permitted combinations of offers, and finds the cheapest.
 import ./money { Usd }
 import ./offers { Offer }
-import ./packing { Pack, best_counts }
+import ./packing { Pack, Preference, best_counts }
 import ./products { Quantity }
 import ./quotes { Line, Quote }
 
@@ -55,7 +55,9 @@ fn price_goods(offers: [Offer], start: Quote, required: Offer?) -> Quote {
   // The units for one use of the required offer are set aside, and the rest are packed freely.
   stock = start.lines.map(line => line.quantity - (required?.units_of(line.product.code) else 0))
   loose_prices = start.lines.map(line => best_break(offers, line)?.price else line.product.price)
-  counts = best_counts(stock, bundles.map(bundle => as_pack(bundle, start.lines, loose_prices)))
+  packs = bundles.map(bundle => as_pack(bundle, start.lines, loose_prices))
+  preferences = offers.filter_map(offer => preference_for(offer, offers, bundles, start.lines))
+  counts = best_counts(stock, packs, preferences)
 
   var quote = copy start
   for at, bundle in bundles {
@@ -69,6 +71,16 @@ fn price_goods(offers: [Offer], start: Quote, required: Offer?) -> Quote {
   }
 
   quote
+}
+
+// Returns what the packing has to have more of, for this offer to be used more. A quantity break
+// gets what the bundles leave of its product, unless another has a better price.
+fn preference_for(offer: Offer, offers: [Offer], bundles: [Offer], lines: [Line]) -> Preference? {
+  :quantity_break(terms) =
+    offer.deal else return :more_of(try bundles.find_where(bundle => bundle.name == offer.name))
+
+  at = try lines.find_where(line => line.product.code == terms.product)
+  if best_break(offers, lines[at])?.offer.name == offer.name { :left_over(at) } else { none }
 }
 
 data BreakPrice { offer: read Offer, price: Usd }

@@ -32,6 +32,30 @@ test "the order of typing changes neither the total nor any share" {
     == priced("GRINDER, MUG 7, PRESS, BEANS 6, WELCOME, BEANS -1").lines
 }
 
+const a_and_b = `{"type": "bundle", "items": {"A": 1, "B": 1}, "price": 15}`
+const a_at_five = `{"type": "quantity_break", "product": "A", "tiers": [{"from": 1, "each": 5}]}`
+
+fn plain(deal: Str) -> Text { `"deal": ` + deal }
+
+// Prices an order of A and B, at $10 each, with every coupon. The offers are named by their
+// positions, from 1.
+fn winners_among(listed: [Text]) -> Text {
+  products = `[{"code": "A", "name": "A", "price": 10}, {"code": "B", "name": "B", "price": 10}]`
+  named = List.filled_by(listed.size, at => "\{\"name\": \"{at + 1}\", {listed[at]}}")
+  source = "\{\"name\": \"Shop\", \"products\": {products}, \"offers\": [{named.join(", ")}]}"
+  store = Shop.parse(source) catch e { panic("{e.message}") }
+  var cart = Cart.new()
+  expect cart.add("A", 1) and cart.add("B", 1)
+  for code in store.coupon_codes() { cart.add_coupon(code) }
+  best = cheapest(store.offers, Quote.at_list_price(store, cart))
+  best.awards.map(award => Text(award.offer.name)).sorted().join(", ")
+}
+
+test "a tie between a bundle and a quantity break goes to the one that's listed first" {
+  expect winners_among([plain(a_and_b), plain(a_at_five)]) == "1"
+  expect winners_among([plain(a_at_five), plain(a_and_b)]) == "1"
+}
+
 // The model below is written from the spec and NOTES.md, and shares no code with the program. It
 // tries every number of uses of every offer.
 
