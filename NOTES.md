@@ -22,8 +22,12 @@
   minimum spend is measured at list prices. A percentage is rounded to the nearest cent, half up.
 - A coupon that isn't used stays on the order, and applies if the order changes in its favor.
 - A bundle applies as many times as pays best. A product gets one quantity break at most.
-- Between exclusive offers or coupons that give the same total, the combination with fewer offers
-  wins. Other ties go by the order of the shop's file. An offer that saves nothing isn't applied.
+- If two combinations have the same total, but not the same exclusive offer and coupon, the one with
+  fewer offers wins. Other ties go by the order of the shop's file, whatever the kinds of offer: the
+  winner makes more use of the first offer that the two differ in. An offer that saves nothing isn't
+  applied.
+- For each choice of an exclusive offer and a coupon, the other offers are settled first, for the
+  lowest price before the coupon. That's so even if the coupon would cover the difference.
 - A bundle's saving is shared by its units' list prices, a quantity break's stays on its product, and
   a coupon's is shared by what's left to pay on each line. Odd cents go to the shares that rounding
   cut the most, and then to the products that come first in the shop's file.

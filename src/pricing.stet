@@ -7,7 +7,7 @@ import ./quotes { Line, Quote }
 
 // Returns the cheapest combination. `start` is the order at its list prices.
 pub fn cheapest(offers: [Offer], start: Quote) -> Quote {
-  best_of(combinations(offers, start, none))
+  best_of(combinations(offers, start, []), offers)
     else panic("there's always one with no exclusive offer")
 }
 
@@ -15,32 +15,43 @@ pub fn cheapest(offers: [Offer], start: Quote) -> Quote {
 // it.
 pub fn cheapest_with(offers: [Offer], start: Quote, required: Offer) -> Quote? {
   if not start.qualifies_for(required) { return none }
-  others = offers.filter(offer => not offer.excludes(required) and not offer.replaces(required))
-  best_of(combinations(others, start, required).filter(quote => quote.award(required) is not none))
+  quotes = combinations(allowed_beside(required, offers), start, [required])
+  best_of(quotes.filter(quote => quote.award(required) is not none), offers)
+}
+
+fn allowed_beside(chosen: Offer, offers: [Offer]) -> List<Offer> {
+  offers.filter(offer => not offer.excludes(chosen) and not offer.replaces(chosen))
 }
 
 // Of two with the same total, the one with fewer offers wins, so that no coupon is spent for
-// nothing.
-fn best_of(quotes: [Quote]) -> Quote? { quotes.min_by(quote => (quote.total(), quote.awards.size)) }
+// nothing. After that, it's the one that makes more use of the first offer that they differ in.
+fn best_of(quotes: [Quote], offers: [Offer]) -> Quote? {
+  quotes.min_by(quote => {
+    (quote.total(), quote.awards.size, offers.map(offer => -(quote.award(offer)?.times else 0)))
+  })
+}
 
 // Returns the best quote for each choice of an exclusive offer and a coupon. A lower total before a
 // coupon is never a higher one after it, so the goods can be priced first.
-fn combinations(offers: [Offer], start: Quote, required: Offer?) -> List<Quote> {
+fn combinations(offers: [Offer], start: Quote, required: [Offer]) -> List<Quote> {
   open = offers.filter(offer => start.qualifies_for(offer))
   on_goods = open.filter(offer => not offer.is_coupon())
 
   var quotes = List<Quote>()
-  if required is not some(offer) or offer.is_coupon() or not offer.is_exclusive {
-    quotes.push(price_goods(on_goods.filter(other => not other.is_exclusive), start, required))
+  if not required.any(offer => offer.is_exclusive and not offer.is_coupon()) {
+    shareable = on_goods.filter(offer => not offer.is_exclusive)
+    if price_goods(shareable, start, required) is some(quote) { quotes.push(quote) }
   }
 
-  for exclusive in on_goods.filter(other => other.is_exclusive) {
-    quotes.push(
-      price_goods(on_goods.filter(other => not other.excludes(exclusive)), start, required)
-    )
+  for exclusive in on_goods.filter(offer => offer.is_exclusive) {
+    var used = copy required
+    used.push_unique(exclusive)
+    if price_goods(allowed_beside(exclusive, on_goods), start, used) is some(quote) {
+      quotes.push(quote)
+    }
   }
 
-  coupons = open.filter(other => other.is_coupon())
+  coupons = open.filter(offer => offer.is_coupon())
   quotes + quotes.flat_map(quote => coupons.filter_map(coupon => with_coupon(quote, coupon)))
 }
 
@@ -49,11 +60,16 @@ fn with_coupon(take quote: Quote, coupon: Offer) -> Quote? {
 }
 
 // Applies the best mix of these bundles and quantity breaks, which may all be used together.
-fn price_goods(offers: [Offer], start: Quote, required: Offer?) -> Quote {
+// Returns none if there aren't enough units for all the required ones.
+fn price_goods(offers: [Offer], start: Quote, required: [Offer]) -> Quote? {
   bundles = offers.filter(offer => offer.deal is :bundle(_))
 
-  // The units for one use of the required offer are set aside, and the rest are packed freely.
-  stock = start.lines.map(line => line.quantity - (required?.units_of(line.product.code) else 0))
+  // The units for one use of each required offer are set aside, and the rest are packed freely.
+  stock = start.lines.map(line => {
+    line.quantity - required.sum(offer => Int(offer.units_of(line.product.code)))
+  })
+
+  if stock.any(units => units < 0) { return none }
   loose_prices = start.lines.map(line => best_break(offers, line)?.price else line.product.price)
   packs = bundles.map(bundle => as_pack(bundle, start.lines, loose_prices))
   preferences = offers.filter_map(offer => preference_for(offer, offers, bundles, start.lines))
@@ -61,7 +77,7 @@ fn price_goods(offers: [Offer], start: Quote, required: Offer?) -> Quote {
 
   var quote = copy start
   for at, bundle in bundles {
-    apply_chosen(edit quote, bundle, counts[at] + if required == bundle { 1 } else { 0 })
+    apply_chosen(edit quote, bundle, counts[at] + if required.has(bundle) { 1 } else { 0 })
   }
 
   for line in start.lines {

@@ -34,8 +34,12 @@ test "the order of typing changes neither the total nor any share" {
 
 const a_and_b = `{"type": "bundle", "items": {"A": 1, "B": 1}, "price": 15}`
 const a_at_five = `{"type": "quantity_break", "product": "A", "tiers": [{"from": 1, "each": 5}]}`
+const five_off = `{"type": "coupon", "code": "FIVE", "off": {"amount": 5}}`
+const a_for_eight = `{"type": "bundle", "items": {"A": 1}, "price": 8}`
+const b_for_seven = `{"type": "bundle", "items": {"B": 1}, "price": 7}`
 
 fn plain(deal: Str) -> Text { `"deal": ` + deal }
+fn exclusive(deal: Str) -> Text { `"is_exclusive": true, "deal": ` + deal }
 
 // Prices an order of A and B, at $10 each, with every coupon. The offers are named by their
 // positions, from 1.
@@ -54,6 +58,21 @@ fn winners_among(listed: [Text]) -> Text {
 test "a tie between a bundle and a quantity break goes to the one that's listed first" {
   expect winners_among([plain(a_and_b), plain(a_at_five)]) == "1"
   expect winners_among([plain(a_at_five), plain(a_and_b)]) == "1"
+}
+
+test "a tie between exclusive offers goes to the one that's listed first, whatever their kinds" {
+  (first, second) = (each(a_and_b, a_at_five, five_off), each(a_and_b, a_at_five, five_off))
+  expect winners_among([exclusive(first), exclusive(second.replace("FIVE", "OTHER"))]) == "1"
+}
+
+test "an exclusive offer wins a tie with two others, wherever it's listed" {
+  expect winners_among([exclusive(a_and_b), plain(a_for_eight), plain(b_for_seven)]) == "1"
+  expect winners_among([plain(a_for_eight), plain(b_for_seven), exclusive(a_and_b)]) == "3"
+}
+
+test "when no offer is exclusive, the shop's order matters and the number of offers doesn't" {
+  expect winners_among([plain(a_and_b), plain(a_for_eight), plain(b_for_seven)]) == "1"
+  expect winners_among([plain(a_for_eight), plain(a_and_b), plain(b_for_seven)]) == "1, 3"
 }
 
 // The model below is written from the spec and NOTES.md, and shares no code with the program. It
@@ -139,4 +158,48 @@ test "an offer's own total is the lowest of the combinations that use it" (sketc
     found = cheapest_with(store.offers, Quote.at_list_price(store, cart), offer)
     expect found?.total().units == using.map(tried => tried.total).min()
   }
+}
+
+// Returns the combination's uses of exclusive offers and coupons, as 0 or 1 for each offer.
+fn Tried.choice(self, store: Shop) -> List<Int> {
+  List.filled_by(@uses.size, at => {
+    is_chosen = store.offers[at].is_exclusive or store.offers[at].deal is :coupon(_)
+    if is_chosen { min(@uses[at], 1) } else { 0 }
+  })
+}
+
+fn Tried.before_coupon(self, store: Shop, cart: Cart) -> Int {
+  on_goods = List.filled_by(@uses.size, at => {
+    if store.offers[at].deal is :coupon(_) { 0 } else { @uses[at] }
+  })
+
+  model_total(store, cart, on_goods) else panic("it's allowed")
+}
+
+// Returns the uses of each offer in the one combination that NOTES.md's rule for ties picks.
+fn model_winner(store: Shop, cart: Cart, permitted: [Tried]) -> List<Int>? {
+  finalists = permitted.group_by(tried => tried.choice(store)).filter_map((_, alike) => {
+    alike.max_by(tried => (-tried.before_coupon(store, cart), tried.uses[..]))
+  })
+
+  finalists.max_by(
+    tried => (-tried.total, -tried.uses.count(times => times > 0), tried.uses[..])
+  )?.uses
+}
+
+fn expect_the_models_winners(store: Shop, cart: Cart) {
+  (start, everything) = (Quote.at_list_price(store, cart), model_combinations(store, cart))
+  expect uses_in(cheapest(store.offers, start), store) == model_winner(store, cart, everything)
+  for at, offer in store.offers {
+    expect cheapest_with(store.offers, start, offer).map(quote => uses_in(quote, store))
+      == model_winner(store, cart, everything.filter(tried => tried.uses[at] > 0))
+  }
+}
+
+test "the winner is the one that the rule for ties picks" (sketch: Sketch) {
+  expect_the_models_winners(sketch.shop(), sketch.cart())
+}
+
+test "so it is in a shop where most offers save the same" (sketch: Sketch) {
+  expect_the_models_winners(sketch.shop_with_ties(), sketch.cart())
 }

@@ -56,13 +56,47 @@ fn OfferSketch.coupon(self, at: Size, off: Reduction) -> Deal {
   :coupon(Coupon { code: coupon_code(at), off, min_spend: Price(Usd(20 * @needs[0])) })
 }
 
+// A deal of the same kind that saves $1 or $2, or half the total, on products that all cost $4.
+fn OfferSketch.tying_deal(self, at: Size) -> Deal {
+  saving = 1 + @size % 2
+  match @deal(at) {
+    :bundle(bundle) => {
+      apart = 4 * bundle.items.values().sum(units => Int(units))
+      :bundle(Bundle { ..bundle, price: Price(Usd(apart - saving)) })
+    }
+    :quantity_break(terms) => {
+      tier = Tier { from: terms.tiers[0].from, each: Price(Usd(4 - saving)) }
+      :quantity_break(QuantityBreak { ..terms, tiers: [tier] })
+    }
+    :coupon(coupon) => {
+      off: Reduction = if coupon.off is :percent(_) {
+        :percent(50)
+      } else {
+        :amount(Price(Usd(saving)))
+      }
+
+      :coupon(Coupon { code: coupon.code, off })
+    }
+  }
+}
+
+pub fn Sketch.shop(self) -> Shop { @shop_of(catalog, at => @offers[at].deal(at)) }
+
+// Many combinations in this shop have the same total.
+pub fn Sketch.shop_with_ties(self) -> Shop {
+  @shop_of(
+    catalog.map(product => Product { ..product, price: 4 }),
+    at => @offers[at].tying_deal(at),
+  )
+}
+
 // The shop goes through its file's format, which shows that it's one that a user could write.
-pub fn Sketch.shop(self) -> Shop {
+fn Sketch.shop_of(self, products: [Product], deal_at: fn(Size) -> Deal) -> Shop {
   drawn = List.filled_by(5, at => {
-    Offer { name: "Offer {at}", deal: @offers[at].deal(at), is_exclusive: @offers[at].is_exclusive }
+    Offer { name: "Offer {at}", deal: deal_at(at), is_exclusive: @offers[at].is_exclusive }
   })
 
-  Shop.parse(json.encode(Shop { name: "Shop", products: catalog, offers: drawn })) catch e {
+  Shop.parse(json.encode(Shop { name: "Shop", products, offers: drawn })) catch e {
     panic("{e.message}")
   }
 }
