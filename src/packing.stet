@@ -265,9 +265,9 @@ fn Problem.add_a_lot(self, edit plans: Plans, at: Size, lot: Int) {
   for (stock, plan) in take grown { @keep_better(edit plans, stock, plan) }
 }
 
-fn Problem.halved(self, plans: Plans, is_halved: fn(Size) -> Bool) -> Plans {
+fn Problem.halved(self, take plans: Plans, is_halved: fn(Size) -> Bool) -> Plans {
   var merged: Plans = Map()
-  for stock, plan in plans {
+  for stock, plan in take plans {
     left =
       List.filled_by(stock.size, product => stock[product] / if is_halved(product) { 2 } else { 1 })
     @keep_better(edit merged, left, plan)
@@ -276,7 +276,7 @@ fn Problem.halved(self, plans: Plans, is_halved: fn(Size) -> Bool) -> Plans {
   merged
 }
 
-fn Problem.keep_better(self, edit plans: Plans, take stock: Stock, plan: Plan) {
+fn Problem.keep_better(self, edit plans: Plans, take stock: Stock, take plan: Plan) {
   if plans.get(stock) is some(kept) and not @ranking.prefers(plan, kept) { return }
   plans[stock] = plan
 }
