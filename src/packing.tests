@@ -105,3 +105,118 @@ test "a dozen tangled bundles are packed in time" {
 
   expect left.all(units => units >= 0) and packs.all(each => each.limit_in(left) == 0)
 }
+
+// The tests below reach the largest quantities and prices. They draw their numbers from a seed,
+// since generated ones lean toward the small.
+
+data Case { stock: List<Int>, packs: List<Pack>, preferences: List<Preference> }
+
+// Each product has a hidden worth, of up to $1,000,000, and a pack gains about what its units are
+// worth. Such close calls are the ones that a wrong bound would spoil.
+fn close_case(most_units: [Int], pack_count: Size, seed: Int) -> Case {
+  var rng = random.new(seed)
+  most_cents = [3, 1000, 100_000_000][rng.below(3)]
+  most_needed = [2, 3, 7][rng.below(3)]
+  cents_off = [1, 3, 1000, most_cents][rng.below(4)]
+  worths = most_units.map(_ => 1 + rng.below(most_cents))
+  packs = List.filled_by(pack_count, _ => {
+    var needs = most_units.map(_ => Int(rng.below(most_needed + 1)))
+    if needs.sum() == 0 { needs[rng.below(needs.size)] = 1 }
+    var cents = -rng.below(cents_off)
+    for product, needed in needs { cents += needed * worths[product] }
+    Pack { needs, gain: Usd.units(cents) }
+  })
+
+  stock = most_units.map(most => most - rng.below(most / 2 + 1))
+  Case { stock, packs, preferences: shuffled_preferences(pack_count, stock.size, seed) }
+}
+
+fn Case.covers(self, counts: [Int]) -> Bool {
+  var left = copy @stock
+  for at, each in @packs {
+    for product, needed in each.needs { left[product] -= counts[at] * needed }
+  }
+
+  counts.all(count => count >= 0) and left.all(units => units >= 0)
+}
+
+// Returns the best gain, and the most of the first preference that goes with it. It fills in a
+// table of those for every smaller stock of two products, with no floats and no binary places.
+fn Case.best_by_table(self) -> (Int, Int) {
+  width = @stock[0] + 1
+  var best = List.filled(width * (@stock[1] + 1), (0, 0))
+  for at, each in @packs {
+    one = score(
+      List.filled_by(@packs.size, other => if other == at { 1 } else { 0 }),
+      @packs,
+      @preferences,
+    )
+    for y in each.needs[1]..=@stock[1] {
+      for x in each.needs[0]..=@stock[0] {
+        (gain, preferred) = best[(y - each.needs[1]) * width + x - each.needs[0]]
+        with_one_more = (gain + one[0], preferred + one[1])
+        if with_one_more > best[y * width + x] { best[y * width + x] = with_one_more }
+      }
+    }
+  }
+
+  best[best.size - 1]
+}
+
+test "it agrees with a table of every smaller stock" (seed: Int) {
+  most_units = [[99_999, 0], [99_999, 2], [3000, 30], [300, 300]][seed.floor_mod(4)]
+  var drawn = close_case(most_units, 6, seed)
+
+  // With so little of the second product, most packs have to do without it.
+  if most_units[1] < 3 {
+    for edit each in drawn.packs[2..] {
+      if each.needs[0] > 0 { each.needs[1] = 0 }
+    }
+  }
+
+  counts = best_counts(drawn.stock, drawn.packs, drawn.preferences)
+  found = score(counts, drawn.packs, drawn.preferences)
+  expect drawn.covers(counts) and (found[0], found[1]) == drawn.best_by_table()
+}
+
+test "the floats never drop the best plan, even when it only just reaches the aim" (seed: Int) {
+  drawn = close_case([99_999, 99_999, 99_999], 4, seed)
+  limits = drawn.packs.map(each => each.limit_in(drawn.stock) else panic("it needs something"))
+  problem =
+    Problem.new(drawn.stock, drawn.packs, limits, Ranking.new(drawn.packs, drawn.preferences))
+
+  // With no aim, no plan is dropped, so the floats play no part.
+  best = problem.best_reaching(-F64.infinity()) else panic("every plan reaches that")
+  expect problem.best_reaching(cents(best.gain)) == best
+  expect best_counts(drawn.stock, drawn.packs, drawn.preferences) == best.counts
+  expect drawn.covers(best.counts)
+}
+
+// No plan can gain more than the whole stock is worth, and this stock is made so that one does.
+test "it finds a perfect plan that's hidden among packs that are a few cents worse" (seed: Int) {
+  var rng = random.new(seed), stock = List.filled(6, 0), packs = List<Pack>(), most_gain = 0
+  worths = stock.map(_ => 1 + rng.below(100_000_000))
+  for at in 0..9 {
+    var needs = List.filled(6, 0), cents = 0
+    for _ in 0..3 {
+      product = rng.below(6)
+      needs[product] += 1
+      cents += worths[product]
+    }
+
+    if at < 4 {
+      count = rng.below(8333)
+      for product, needed in needs { stock[product] += count * needed }
+      most_gain += count * cents
+    } else {
+      cents -= 1 + rng.below(5)
+    }
+
+    packs.push(Pack { needs, gain: Usd.units(cents) })
+  }
+
+  rng.shuffle(edit packs)
+  counts = in_order(stock, packs)
+  expect Case { stock, packs, preferences: [] }.covers(counts)
+  expect score(counts, packs, []) == [most_gain]
+}
