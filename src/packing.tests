@@ -179,17 +179,36 @@ test "it agrees with a table of every smaller stock" (seed: Int) {
   expect drawn.covers(counts) and (found[0], found[1]) == drawn.best_by_table()
 }
 
-test "the floats never drop the best plan, even when it only just reaches the aim" (seed: Int) {
+// Gives each pack a product of its own as well, with this many units.
+fn Case.limited_to(self, limits: [Int]) -> Case {
+  packs = List.filled_by(@packs.size, at => {
+    own = List.filled_by(@packs.size, other => if other == at { 1 } else { 0 })
+    Pack { ..@packs[at], needs: @packs[at].needs + own }
+  })
+
+  Case { ..self, stock: @stock + limits, packs }
+}
+
+test "the floats never drop the best plan, even when it only just reaches the aim" (
+  seed: Int,
+  held_back: [Bool; 4],
+) {
   drawn = close_case([99_999, 99_999, 99_999], 4, seed)
-  limits = drawn.packs.map(each => each.limit_in(drawn.stock) else panic("it needs something"))
+  limits = List.filled_by(4, at => {
+    limit = drawn.packs[at].limit_in(drawn.stock) else panic("it needs something")
+    if held_back[at] { limit / (2 + at) } else { limit }
+  })
+
   problem =
     Problem.new(drawn.stock, drawn.packs, limits, Ranking.new(drawn.packs, drawn.preferences))
 
   // With no aim, no plan is dropped, so the floats play no part.
   best = problem.best_reaching(-F64.infinity()) else panic("every plan reaches that")
   expect problem.best_reaching(cents(best.gain)) == best
-  expect best_counts(drawn.stock, drawn.packs, drawn.preferences) == best.counts
-  expect drawn.covers(best.counts)
+
+  whole = drawn.limited_to(limits)
+  expect best_counts(whole.stock, whole.packs, whole.preferences) == best.counts
+  expect whole.covers(best.counts)
 }
 
 // No plan can gain more than the whole stock is worth, and this stock is made so that one does.
