@@ -48,6 +48,10 @@ pub type Quote {
   // The discounts on the items add up to what the offers save.
   claim @lines.sum(line => line.discount) == @awards.sum(award => award.saving)
 
+  // Each offer's shares add up to its saving, and each item's shares add up to its discount.
+  claim every award in @awards { is_shared_among(award, @lines.size) }
+  claim every at, line in @lines { line.discount == shares_at(@awards, at) }
+
   // No item costs less than nothing, or more than its list price.
   claim every line in @lines { 0 <= line.discount <= line.product.price * line.quantity }
 
@@ -58,6 +62,16 @@ pub type Quote {
 
 spec fn units_taken(awards: [Award], code: Code) -> Int {
   awards.sum(award => award.times * award.offer.units_of(code))
+}
+
+spec fn is_shared_among(award: Award, line_count: Int) -> Bool {
+  award.shares.size == line_count
+    and award.shares.sum() == award.saving
+    and every share in award.shares { share >= 0 }
+}
+
+spec fn shares_at(awards: [Award], at: Int) -> Usd {
+  awards.sum(award => award.shares.get(at) else 0)
 }
 
 spec fn has_lines_for(lines: [Line], offer: Offer) -> Bool {
@@ -111,7 +125,21 @@ pub fn Quote.award(self, offer: Offer) -> read Award? {
 }
 
 pub fn Quote.shares_of(self, code: Code) -> List<Share> {
-  at = @lines.find_where(line => line.product.code == code) else return []
+  @shares_on_line(@lines.find_where(line => line.product.code == code) else return [])
+}
+
+// Returns the offers that this line's discount comes from.
+pub fn Quote.shares_on_line(self, at: Size) -> List<Share> {
+  require at < @lines.size
+
+  claim result.sum(share => share.amount) == @lines[at].discount
+  claim every share in result { share.amount > 0 }
+  claim every share in result {
+    any award in @awards {
+      award.offer.name == share.offer and award.shares[at] == share.amount
+    }
+  }
+
   shares = @awards.map(award => Share { offer: award.offer.name, amount: award.shares[at] })
   shares.filter(share => share.amount > 0)
 }

@@ -34,9 +34,14 @@ pub type Item {
 }
   claim 0 <= @discount and 0 <= @paid and @paid + @discount == @price * @quantity
 
+  // The offers' shares add up to the discount.
+  claim @shares.sum(share => share.amount) == @discount
+  claim every share in @shares { share.amount > 0 }
+
   // Every unit has a refund, and returning them all gives back exactly what was paid.
   claim @refunds.sum(refund => refund.units) == @quantity
   claim @refunds.sum(refund => refund.each * refund.units) == @paid
+  claim every refund in @refunds { refund.each >= 0 }
 
 pub Item is Json
 
@@ -55,7 +60,10 @@ pub fn Receipt.of(quote: Quote, take heading: Heading) -> Receipt {
 
   Receipt {
     heading,
-    items: quote.lines.map(line => Item.of(line, quote.shares_of(line.product.code))),
+    items: List.filled_by(
+      quote.lines.size,
+      at => Item.of(quote.lines[at], quote.shares_on_line(at)),
+    ),
     subtotal: quote.subtotal(),
     discount: quote.discount(),
     total: quote.total(),
@@ -64,6 +72,8 @@ pub fn Receipt.of(quote: Quote, take heading: Heading) -> Receipt {
 
 fn Item.of(line: Line, take shares: List<Share>) -> Item {
   proved require 0 <= line.discount <= line.list_total()
+  proved require shares.sum(share => share.amount) == line.discount
+  proved require every share in shares { share.amount > 0 }
 
   Item {
     code: line.product.code,
