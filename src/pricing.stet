@@ -7,6 +7,8 @@ import ./quotes { Line, Quote }
 
 // Returns the cheapest combination. `start` is the order at its list prices.
 pub fn cheapest(offers: [Offer], start: Quote) -> Quote {
+  claim is_priced_from(result, start, offers)
+
   best_of(combinations(offers, start, []), offers)
     else panic("there's always one with no exclusive offer")
 }
@@ -14,12 +16,38 @@ pub fn cheapest(offers: [Offer], start: Quote) -> Quote {
 // Returns the cheapest combination that uses this offer, or none if the order doesn't qualify for
 // it.
 pub fn cheapest_with(offers: [Offer], start: Quote, required: Offer) -> Quote? {
+  claim if result is some(quote) { is_priced_from(quote, start, offers) }
+
   if not start.qualifies_for(required) { return none }
   quotes = combinations(allowed_beside(required, offers), start, [required])
+  prove every quote in quotes { is_priced_from(quote, start, offers) } by {
+    more_offers_will_do(quote, start, allowed_beside(required, offers), offers)
+  }
+
   best_of(quotes.filter(quote => quote.award(required) is not none), offers)
 }
 
+// Returns whether the quote still has what was ordered, and has gained no offers but these.
+spec fn is_priced_from(quote: Quote, start: Quote, offers: [Offer]) -> Bool {
+  opaque
+  quote.is_same_order_as(start) and every at in start.awards.size..quote.awards.size {
+    is_among(quote.awards[at].offer, offers)
+  }
+}
+
+spec fn is_among(offer: Offer, offers: [Offer]) -> Bool {
+  any other in offers { identical(other, offer) }
+}
+
+proof fn more_offers_will_do(quote: Quote, start: Quote, some_offers: [Offer], offers: [Offer]) {
+  require is_priced_from(quote, start, some_offers)
+  require every offer in some_offers { is_among(offer, offers) }
+  claim is_priced_from(quote, start, offers)
+}
+
 fn allowed_beside(chosen: Offer, offers: [Offer]) -> List<Offer> {
+  claim every offer in result { is_among(offer, offers) }
+
   offers.filter(offer => not offer.excludes(chosen) and not offer.replaces(chosen))
 }
 
@@ -34,34 +62,59 @@ fn best_of(quotes: [Quote], offers: [Offer]) -> Quote? {
 // Returns the best quote for each choice of an exclusive offer and a coupon. A lower total before a
 // coupon is never a higher one after it, so the goods can be priced first.
 fn combinations(offers: [Offer], start: Quote, required: [Offer]) -> List<Quote> {
+  claim every quote in result { is_priced_from(quote, start, offers) }
+
   open = offers.filter(offer => start.qualifies_for(offer))
   on_goods = open.filter(offer => not offer.is_coupon())
+  prove every offer in on_goods { is_among(offer, offers) }
 
   var quotes = List<Quote>()
   if not required.any(offer => offer.is_exclusive and not offer.is_coupon()) {
     shareable = on_goods.filter(offer => not offer.is_exclusive)
-    if price_goods(shareable, start, required) is some(quote) { quotes.push(quote) }
+    if price_goods(shareable, start, required) is some(quote) {
+      proof more_offers_will_do(quote, start, shareable, offers)
+      quotes.push(quote)
+    }
   }
 
   for exclusive in on_goods.filter(offer => offer.is_exclusive) {
+    invariant every quote in quotes { is_priced_from(quote, start, offers) }
+
     var used = copy required
     used.push_unique(exclusive)
-    if price_goods(allowed_beside(exclusive, on_goods), start, used) is some(quote) {
+    allowed = allowed_beside(exclusive, on_goods)
+    if price_goods(allowed, start, used) is some(quote) {
+      proof more_offers_will_do(quote, start, allowed, on_goods)
+      proof more_offers_will_do(quote, start, on_goods, offers)
       quotes.push(quote)
     }
   }
 
   coupons = open.filter(offer => offer.is_coupon())
-  quotes + quotes.flat_map(quote => coupons.filter_map(coupon => with_coupon(quote, coupon)))
-}
+  prove every coupon in coupons { is_among(coupon, offers) }
+  for quote in copy quotes {
+    invariant every each in quotes { is_priced_from(each, start, offers) }
 
-fn with_coupon(take quote: Quote, coupon: Offer) -> Quote? {
-  if quote.apply(coupon, 1) { quote } else { none }
+    for coupon in coupons {
+      invariant every each in quotes { is_priced_from(each, start, offers) }
+
+      var with_coupon = copy quote
+      if with_coupon.apply(coupon, 1) {
+        prove is_priced_from(quote, start, offers)
+        prove is_priced_from(with_coupon, start, offers)
+        quotes.push(with_coupon)
+      }
+    }
+  }
+
+  quotes
 }
 
 // Applies the best mix of these bundles and quantity breaks, which may all be used together.
 // Returns none if there aren't enough units for all the required ones.
 fn price_goods(offers: [Offer], start: Quote, required: [Offer]) -> Quote? {
+  claim if result is some(quote) { is_priced_from(quote, start, offers) }
+
   bundles = offers.filter(offer => offer.deal is :bundle(_))
 
   // The units for one use of each required offer are set aside, and the rest are packed freely.
@@ -77,10 +130,14 @@ fn price_goods(offers: [Offer], start: Quote, required: [Offer]) -> Quote? {
 
   var quote = copy start
   for at, bundle in bundles {
+    invariant is_priced_from(quote, start, offers)
+
     apply_chosen(edit quote, bundle, counts[at] + if required.has(bundle) { 1 } else { 0 })
   }
 
   for line in start.lines {
+    invariant is_priced_from(quote, start, offers)
+
     if best_break(offers, line) is some(best) {
       apply_chosen(edit quote, best.offer, quote.free_units(line.product.code))
     }
@@ -102,8 +159,12 @@ fn preference_for(offer: Offer, offers: [Offer], bundles: [Offer], lines: [Line]
 data BreakPrice { offer: read Offer, price: Usd }
 
 fn best_break(offers: [Offer], line: Line) -> BreakPrice? {
+  claim if result is some(best) { is_among(best.offer, offers) }
+
   var best: BreakPrice? = none
   for offer in offers {
+    invariant if best is some(found) { is_among(found.offer, offers) }
+
     :quantity_break(terms) = offer.deal else continue
     if terms.product != line.product.code { continue }
     price = terms.price_at(line.quantity) else continue

@@ -89,8 +89,25 @@ fn has_coupon(awards: [Award]) -> Bool { awards.any(award => award.offer.is_coup
 pub fn Line.list_total(self) -> Usd { @product.price * @quantity }
 pub fn Line.due(self) -> Usd { @list_total() - @discount }
 
+// Returns whether the lines are the shop's products that the cart has, and in the cart's
+// quantities.
+pub spec fn Quote.has_the_goods_of(self, store: Shop, cart: Cart) -> Bool {
+  @lines.map(line => line.product)
+      == store.products.filter(product => cart.quantity_of(product.code) > 0)
+    and every line in @lines { line.quantity == cart.quantity_of(line.product.code) }
+}
+
+// Returns whether both have the same products, quantities and coupons, whatever their offers.
+pub spec fn Quote.is_same_order_as(self, other: Quote) -> Bool {
+  @coupons == other.coupons and @lines.size == other.lines.size and every at, line in @lines {
+    line.product == other.lines[at].product and line.quantity == other.lines[at].quantity
+  }
+}
+
 pub fn Quote.at_list_price(store: Shop, cart: Cart) -> Quote {
-  claim every line in result.lines { line.quantity == cart.quantity_of(line.product.code) }
+  claim result.has_the_goods_of(store, cart)
+  claim every code in result.coupons { cart.coupons.has(code) }
+  claim result.awards.is_empty()
 
   Quote {
     lines: store.products.map(product => line_for(product, cart)).filter_map(line => line),
@@ -167,10 +184,7 @@ pub fn Quote.apply(edit self, offer: Offer, times: Quantity) -> Bool {
 
   claim if result { identical(@awards[(old @awards).size].offer, offer) }
   claim every at, award in old @awards { identical(@awards[at], award) }
-  claim @lines.size == (old @lines).size
-  claim every at, line in old @lines {
-    @lines[at].product == line.product and @lines[at].quantity == line.quantity
-  }
+  claim @is_same_order_as(old self)
 
   if not @has_room_for(offer, times) or not @qualifies_for(offer) { return false }
   worths = @lines.map(line => line.worth_to(offer, times))
