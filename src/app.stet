@@ -4,12 +4,12 @@ import io
 import json
 import uuid
 import ./archive
-import ./carts { Cart, Change }
+import ./carts { Change }
 import ./entries { Entry }
 import ./finder
 import ./money { Usd }
 import ./offers { Offer }
-import ./pricing
+import ./orders { Order }
 import ./products { Code }
 import ./quotes { Quote }
 import ./receipts { Heading, Receipt }
@@ -25,8 +25,7 @@ pub type Sequel = new_order | quit
 pub type Dialog = save | compare | discard(Sequel) | look_up | receipt(number: Size, Receipt)
 
 pub type App {
-  pub readonly cart: Cart,
-  pub readonly quote: Quote,                    // the cart's cheapest combination of offers
+  pub readonly order: Order,
   pub readonly standings: List<Standing> = [],  // the winners, then the losers, then the rest
   pub typed: Text = "",
   pub selected: Size = 0,  // a position in the cart's codes
@@ -40,40 +39,39 @@ pub type App {
   attempt: Size? = none,
 }
 
-pub fn App.new(store: Shop) -> App {
-  var state = App { cart: Cart.new(), quote: Quote.at_list_price(store, Cart.new()) }
-  state.reprice(store)
-  state
+pub fn App.new(store: Frozen<Shop>) -> App {
+  order = Order.new(store)
+  App { standings: standings_in(order), order }
 }
 
 // Enters the line that's been typed. One that's refused stays, to be corrected.
-pub fn App.submit(edit self, store: Shop) {
+pub fn App.submit(edit self) {
   if @typed.is_blank() { return @typed.clear() }
   entry = Entry.parse(@typed) catch e { return @warn(e.message) }
-  if @enter(store, entry) { @typed.clear() }
+  if @enter(entry) { @typed.clear() }
 }
 
 // Replaces what's been typed with the code that matches it best, ready for a quantity.
-pub fn App.complete(edit self, store: Shop) {
-  matches = finder.matches(store, @typed)
+pub fn App.complete(edit self) {
+  matches = finder.matches(@order.store, @typed)
   if matches.first() is some(product) { (@typed, @warning) = ("{product.code} ", "") }
 }
 
-pub fn App.selected_code(self) -> Code? { @cart.codes().get(@selected) }
+pub fn App.selected_code(self) -> Code? { @order.cart.codes().get(@selected) }
 
-pub fn App.change_selected(edit self, store: Shop, change: Change) {
+pub fn App.change_selected(edit self, change: Change) {
   code = @selected_code() else return
-  _ = @enter(store, Entry { code, change })
+  _ = @enter(Entry { code, change })
 }
 
-pub fn App.remove_selected(edit self, store: Shop) {
+pub fn App.remove_selected(edit self) {
   code = @selected_code() else return
-  @change_selected(store, if @cart.quantities.get(code) is some(quantity) { -quantity } else { -1 })
+  @change_selected(if @order.cart.quantities.get(code) is some(quantity) { -quantity } else { -1 })
 }
 
 // Returns the winning combination, and then the best one for each offer that lost, cheapest first.
 pub fn App.contenders(self) -> List<Quote> {
-  var quotes: List<Quote> = [@quote]
+  var quotes: List<Quote> = [@order.quote]
   for standing in @standings {
     if standing.verdict is :lost(loss) { quotes.push_unique(loss.rival) }
   }
@@ -90,20 +88,21 @@ pub fn App.ask_to_save(edit self) {
     return @warn("Enter or clear the line that you're typing first.")
   }
 
-  if @quote.lines.is_empty() { return @warn("There's nothing to save yet.") }
+  if @order.quote.lines.is_empty() { return @warn("There's nothing to save yet.") }
   @open_dialog(:save)
 }
 
 // Saves the order and starts a new one. If it can't be saved, it stays as it is.
-pub fn App.save(edit self, store: Shop, folder: Path) {
+pub fn App.save(edit self, folder: Path) {
   id = @order_id else "{uuid.v4(Random.bytes(16))}"
   @order_id = id
-  receipt = Receipt.of(@quote, Heading { id, customer: @customer.trim(), saved_at: Clock.now() })
+  receipt =
+    Receipt.of(@order.quote, Heading { id, customer: @customer.trim(), saved_at: Clock.now() })
   number = archive.save(folder, receipt, edit @attempt) catch e {
     return @warn("The order may not be saved: {e}. It's safe to try again.")
   }
 
-  self = App.new(store)
+  self = App.new(@order.store)
   @open_dialog(:receipt(number, receipt))
 }
 
@@ -124,35 +123,33 @@ pub fn App.look_up(edit self, folder: Path) {
 
 fn parse_number(typed: Str) -> Size? { Size.of(try typed.trim().to_int()) }
 
-fn App.enter(edit self, store: Shop, entry: Entry) -> Bool {
-  entry.apply(store, edit @cart) catch e {
+fn App.enter(edit self, entry: Entry) -> Bool {
+  @order.enter(entry) catch e {
     @warn(e.message)
     return false
   }
 
   @warning.clear()
-  codes = @cart.codes()
+  codes = @order.cart.codes()
   @selected = codes.find(entry.code) else min(@selected, max(codes.size - 1, 0))
-  @reprice(store)
+  @standings = standings_in(@order)
   true
 }
 
-// Prices the whole cart afresh, so that nothing depends on how it came to be.
-fn App.reprice(edit self, store: Shop) {
-  start = Quote.at_list_price(store, @cart)
-  @quote = pricing.cheapest(store.offers, start)
-  @standings = store.offers.map(offer => {
-    verdict = verdicts.judge(offer, store.offers, start, @quote)
+fn standings_in(order: Order) -> List<Standing> {
+  start = Quote.at_list_price(order.store, order.cart)
+  standings = order.store.offers.map(offer => {
+    verdict = verdicts.judge(offer, order.store.offers, start, order.quote)
     unlock = if start.lines.is_empty() {
       none
     } else {
-      unlocks.suggest(store, @cart, @quote, offer)
+      unlocks.suggest(order.store, order.cart, order.quote, offer)
     }
 
     Standing { offer, verdict, unlock }
   })
 
-  @standings.sort_by(standing => standing.rank())
+  standings.sorted_by(standing => standing.rank())
 }
 
 // Of the offers that the order doesn't qualify for, the cheapest to unlock comes first.

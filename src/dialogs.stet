@@ -5,19 +5,18 @@ import ./app { App, Sequel }
 import ./money { dollars }
 import ./order_panel
 import ./receipts { Item, Receipt }
-import ./shop { Shop }
 import ./styles
 import ./wording
 
 const narrow: ui.Length = :fixed(56)
 const wide: ui.Length = :fixed(78)
 
-pub fn show(store: Shop, folder: Path, edit state: App) {
+pub fn show(folder: Path, edit state: App) {
   open = state.dialog else return
   match open {
-    :save => save(store, folder, edit state)
+    :save => save(folder, edit state)
     :compare => compare(edit state)
-    :discard(sequel) => confirm_discard(store, sequel, edit state)
+    :discard(sequel) => confirm_discard(sequel, edit state)
     :look_up => look_up(folder, edit state)
     :receipt(number, receipt) => saved_order(number, receipt, edit state)
   }
@@ -33,11 +32,11 @@ fn frame(title: Str, width: ui.Length, edit state: App, keys: Str, contents: fn(
   })
 }
 
-fn save(store: Shop, folder: Path, edit state: App) {
+fn save(folder: Path, edit state: App) {
   frame("Save the order", narrow, edit state, "Enter saves it. Esc goes back.", (edit form) => {
-    ui.label("Total {dollars(form.quote.total())}", style: styles.strong)
+    ui.label("Total {dollars(form.order.quote.total())}", style: styles.strong)
     if ui.text_input("customer", edit form.customer, placeholder: "Customer's name (optional)") {
-      form.save(store, folder)
+      form.save(folder)
     }
   })
 }
@@ -59,15 +58,15 @@ fn compare(edit state: App) {
 }
 
 // Asks first, if there's an order to lose.
-pub fn ask_to_discard(store: Shop, sequel: Sequel, edit state: App) {
-  if state.cart.is_empty() {
-    discard(store, sequel, edit state)
+pub fn ask_to_discard(sequel: Sequel, edit state: App) {
+  if state.order.cart.is_empty() {
+    discard(sequel, edit state)
   } else {
     state.open_dialog(:discard(sequel))
   }
 }
 
-fn confirm_discard(store: Shop, sequel: Sequel, edit state: App) {
+fn confirm_discard(sequel: Sequel, edit state: App) {
   frame(
     "This order isn't saved",
     narrow,
@@ -79,17 +78,15 @@ fn confirm_discard(store: Shop, sequel: Sequel, edit state: App) {
         :quit => "Discard it and quit?"
       })
 
-      if ui.is_pressed(:char('y')) or ui.is_pressed(:char('Y')) {
-        discard(store, sequel, edit form)
-      }
+      if ui.is_pressed(:char('y')) or ui.is_pressed(:char('Y')) { discard(sequel, edit form) }
 
       if ui.is_pressed(:char('n')) or ui.is_pressed(:char('N')) { form.close_dialog() }
     },
   )
 }
 
-fn discard(store: Shop, sequel: Sequel, edit state: App) {
-  state = App.new(store)
+fn discard(sequel: Sequel, edit state: App) {
+  state = App.new(state.order.store)
   if sequel is :quit { ui.quit() }
 }
 

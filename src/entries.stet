@@ -35,23 +35,7 @@ fn unknown_code(code: Str) -> Refused {
 pub fn Entry.apply(self, store: Shop, edit cart: Cart) {
   claim succeeds == @is_allowed(store, old cart)
   claim if fails { identical(cart, old cart) }
-
-  // A line changes its own product or coupon, and nothing else.
-  spec is_product = store.product(@code) is not none
-  claim every code: Code {
-    cart.quantity_of(code)
-      == (old cart).quantity_of(code)
-        + if succeeds and is_product and code == @code { @change } else { 0 }
-  }
-
-  claim every code: Code {
-    cart.coupons.has(code)
-      == if succeeds and not is_product and code == @code {
-        @change == 1
-      } else {
-        (old cart).coupons.has(code)
-      }
-  }
+  claim if succeeds { @leads_from(old cart, cart, store) }
 
   if store.product(@code) is not none {
     @change_product(edit cart)
@@ -62,7 +46,18 @@ pub fn Entry.apply(self, store: Shop, edit cart: Cart) {
   }
 }
 
-spec fn Entry.is_allowed(self, store: Shop, cart: Cart) -> Bool {
+// A line changes its own product or coupon, and nothing else.
+pub spec fn Entry.leads_from(self, before: Cart, after: Cart, store: Shop) -> Bool {
+  is_product = store.product(@code) is not none
+  every code: Code {
+    after.quantity_of(code)
+        == before.quantity_of(code) + if is_product and code == @code { @change } else { 0 }
+      and after.coupons.has(code)
+        == if not is_product and code == @code { @change == 1 } else { before.coupons.has(code) }
+  }
+}
+
+pub spec fn Entry.is_allowed(self, store: Shop, cart: Cart) -> Bool {
   if store.product(@code) is not none {
     return 0 <= cart.quantity_of(@code) + @change <= max_quantity
   }

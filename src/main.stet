@@ -24,10 +24,10 @@ const time_to_stop = 5s
 
 // Takes over the terminal, runs the view until it ends, and then puts the terminal back.
 fn run_on_screen(store: Shop, folder: Path) -> ui.Ending {
-  var state = App.new(store)
+  var state = App.new(Frozen.of(store))
   (ending, received) = terminal.full_screen(time_to_stop, screen => with ScreenIo = screen.io() {
     ui.run(edit state, (edit draft, edit provider) => with ui.View = edit provider {
-      view.show(store, folder, edit draft)
+      view.show(folder, edit draft)
     })
   })
 

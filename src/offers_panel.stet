@@ -13,7 +13,7 @@ pub fn show(state: App, width: ui.Length, height: ui.Length) {
   ui.panel("Offers (PgUp and PgDn scroll)", width: width, height: height, () => {
     ui.scroll("offers", takes_focus: false, () => {
       for standing in state.standings {
-        offer_row(standing, state.quote, min(name_width, longest_name))
+        offer_row(standing, state.order.quote, min(name_width, longest_name))
       }
     })
   })

@@ -5,7 +5,6 @@ import ./app { App }
 import ./money { Usd, dollars }
 import ./products { Code }
 import ./quotes { Line, Quote }
-import ./shop { Shop }
 import ./styles
 
 const columns = [
@@ -19,9 +18,9 @@ const columns = [
 
 const discount_column = 4
 
-pub fn show(store: Shop, edit state: App) {
-  ui.panel("Order from {store.name}", width: :fill, height: :fill, () => {
-    if state.cart.is_empty() {
+pub fn show(edit state: App) {
+  ui.panel("Order from {state.order.store.name}", width: :fill, height: :fill, () => {
+    if state.order.cart.is_empty() {
       ui.text("Type a product's code and a quantity, or a coupon's code.", style: styles.muted)
       ui.spacer()
     } else {
@@ -29,12 +28,12 @@ pub fn show(store: Shop, edit state: App) {
       selected_shares(state)
     }
 
-    totals(state.quote.subtotal(), state.quote.discount(), state.quote.total())
+    totals(state.order.quote.subtotal(), state.order.quote.discount(), state.order.quote.total())
   })
 }
 
 fn line_table(edit state: App) {
-  codes = state.cart.codes()
+  codes = state.order.cart.codes()
   state.selected = ui.table_list(
     "lines",
     columns,
@@ -43,7 +42,11 @@ fn line_table(edit state: App) {
     takes_focus: false,
     (row, column) => {
       style = if column == discount_column { styles.saving } else { styles.plain }
-      ui.label(cells(state.quote, codes[row])[column], style: style, align: columns[column].align)
+      ui.label(
+        cells(state.order.quote, codes[row])[column],
+        style: style,
+        align: columns[column].align,
+      )
     },
   )
 }
@@ -68,7 +71,8 @@ fn product_cells(line: Line) -> List<Text> {
 // Says which offers the selected line's discount comes from.
 fn selected_shares(state: App) {
   code = state.selected_code() else return
-  shares = state.quote.shares_of(code).map(share => "{dollars(share.amount)} of {share.offer}")
+  shares =
+    state.order.quote.shares_of(code).map(share => "{dollars(share.amount)} of {share.offer}")
   if not shares.is_empty() {
     ui.text("{code} gets {shares.join(", ")}", style: styles.muted)
   }

@@ -7,7 +7,6 @@ import ./finder
 import ./money { dollars }
 import ./offers_panel
 import ./order_panel
-import ./shop { Shop }
 import ./styles
 
 // On a screen this wide, the offers go beside the order and not below it.
@@ -19,42 +18,42 @@ const rows_per_scroll = 4
 const most_matches = 20
 
 // This runs again after every key, so it changes the state only inside a handler.
-pub fn show(store: Shop, folder: Path, edit state: App) {
+pub fn show(folder: Path, edit state: App) {
   ui.intercept_keys(event => {
     // Ctrl-C would otherwise end the program at once, even in a dialog.
-    if event is :key(:char('c'), :ctrl) and not state.cart.is_empty() {
+    if event is :key(:char('c'), :ctrl) and not state.order.cart.is_empty() {
       state.open_dialog(:discard(:quit))
       return true
     }
 
-    state.dialog is none and (edit_selected_line(store, edit state, event) or scroll_offers(event))
+    state.dialog is none and (edit_selected_line(edit state, event) or scroll_offers(event))
   })
 
-  panels(store, edit state)
-  entry_field(store, edit state)
+  panels(edit state)
+  entry_field(edit state)
   if ui.is_pressed(:char('s'), mods: :ctrl, help: "save") { state.ask_to_save() }
   if ui.is_pressed(:char('t'), mods: :ctrl, help: "compare") { state.open_dialog(:compare) }
   if ui.is_pressed(:char('o'), mods: :ctrl, help: "look up") { state.open_dialog(:look_up) }
   if ui.is_pressed(:char('n'), mods: :ctrl, help: "new") {
-    dialogs.ask_to_discard(store, :new_order, edit state)
+    dialogs.ask_to_discard(:new_order, edit state)
   }
 
   if ui.is_pressed(:char('q'), mods: :ctrl, help: "quit") {
-    dialogs.ask_to_discard(store, :quit, edit state)
+    dialogs.ask_to_discard(:quit, edit state)
   }
 
   ui.key_help()
-  dialogs.show(store, folder, edit state)
+  dialogs.show(folder, edit state)
 }
 
-fn panels(store: Shop, edit state: App) {
+fn panels(edit state: App) {
   ui.with_size((columns, _) => if columns >= wide_screen {
     ui.row(height: :fill, () => {
-      order_panel.show(store, edit state)
+      order_panel.show(edit state)
       offers_panel.show(state, width: :fill, height: :fill)
     })
   } else {
-    order_panel.show(store, edit state)
+    order_panel.show(edit state)
     offers_panel.show(state, width: :fill, height: :percent(48))
   })
 }
@@ -71,30 +70,28 @@ fn scroll_offers(event: Event) -> Bool {
 }
 
 // These keys belong to the entry field once it has some text. Returns whether the key was used.
-fn edit_selected_line(store: Shop, edit state: App, event: Event) -> Bool {
+fn edit_selected_line(edit state: App, event: Event) -> Bool {
   if not state.typed.is_empty() { return false }
   match event {
-    :key(:char('+'), _) => state.change_selected(store, 1)
-    :key(:char('-'), _) => state.change_selected(store, -1)
-    :key(:delete, _) => state.remove_selected(store)
+    :key(:char('+'), _) => state.change_selected(1)
+    :key(:char('-'), _) => state.change_selected(-1)
+    :key(:delete, _) => state.remove_selected()
     else => return false
   }
 
   true
 }
 
-fn entry_field(store: Shop, edit state: App) {
+fn entry_field(edit state: App) {
   ui.row(gap: 1, () => {
     ui.label(" Add ›", style: styles.strong)
-    if ui.text_input("entry", edit state.typed, placeholder: "CODE QUANTITY") {
-      state.submit(store)
-    }
+    if ui.text_input("entry", edit state.typed, placeholder: "CODE QUANTITY") { state.submit() }
   })
 
   if ui.is_pressed(:escape) { (state.typed, state.warning) = ("", "") }
-  if ui.is_pressed(:tab) { state.complete(store) }
+  if ui.is_pressed(:tab) { state.complete() }
 
-  matches = finder.matches(store, state.typed)
+  matches = finder.matches(state.order.store, state.typed)
   if state.dialog is none and not state.warning.is_empty() {
     ui.text(state.warning, style: styles.warning)
   } else if not matches.is_empty() {

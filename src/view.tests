@@ -5,6 +5,7 @@ import ./archive
 import ./pricing
 import ./quotes { Quote }
 import ./samples { cart_of, coffee_shop }
+import ./shop { Shop }
 
 with Fs, Disk, FileInfo, FileControl = FakeDisk.new()
 
@@ -19,11 +20,10 @@ const ctrl_q = "\x11"
 const ctrl_s = "\x13"
 const ctrl_t = "\x14"
 
-type Desk { store: Shop, state: App, session: ui.Session, screen: Text = "" }
+type Desk { state: App, session: ui.Session, screen: Text = "" }
 
 fn Desk.new(size: (Int, Int) = (80, 24)) -> Desk {
-  store = coffee_shop()
-  var desk = Desk { state: App.new(store), store, session: ui.Session.new(size) }
+  var desk = Desk { state: App.new(Frozen.of(coffee_shop())), session: ui.Session.new(size) }
   desk.press("")
   desk
 }
@@ -34,9 +34,8 @@ fn Desk.press(edit self, keys: Str) {
 }
 
 fn Desk.render(edit self) {
-  frame = @session.render((edit provider) => with ui.View = edit provider {
-    show(@store, "orders", edit @state)
-  })
+  frame =
+    @session.render((edit provider) => with ui.View = edit provider { show("orders", edit @state) })
 
   @screen = frame.text()
 }
@@ -72,22 +71,22 @@ test "a coupon's row says whether it's used" {
 
 test "a line that's refused stays to be corrected, and Escape drops it" {
   var desk = after_typing("mugg\r")
-  expect desk.shows("No product or coupon is called MUGG.") and desk.state.cart.is_empty()
+  expect desk.shows("No product or coupon is called MUGG.") and desk.state.order.cart.is_empty()
   desk.press("\x7f\r")
-  expect desk.state.cart == cart_of("MUG") and not desk.shows("No product")
+  expect desk.state.order.cart == cart_of("MUG") and not desk.shows("No product")
   desk.press("cup\r{escape}")
   expect desk.state.typed == "" and not desk.shows("No product")
 }
 
 test "single keys change and remove the selected line" {
-  expect after_typing("mug\rbeans\r+++-").state.cart == cart_of("MUG, BEANS 3")
-  expect after_typing("mug 5\rbeans\r{up}{delete}+").state.cart == cart_of("BEANS 2")
-  expect after_typing("mug\rwelcome\r{delete}").state.cart == cart_of("MUG")
-  expect after_typing("+-{delete}").state.cart.is_empty()
+  expect after_typing("mug\rbeans\r+++-").state.order.cart == cart_of("MUG, BEANS 3")
+  expect after_typing("mug 5\rbeans\r{up}{delete}+").state.order.cart == cart_of("BEANS 2")
+  expect after_typing("mug\rwelcome\r{delete}").state.order.cart == cart_of("MUG")
+  expect after_typing("+-{delete}").state.order.cart.is_empty()
 }
 
 test "a minus in a typed line isn't a command" {
-  expect after_typing("mug 5\rbeans\rmug -2\r").state.cart == cart_of("MUG 3, BEANS")
+  expect after_typing("mug 5\rbeans\rmug -2\r").state.order.cart == cart_of("MUG 3, BEANS")
 }
 
 test "an empty order shows each offer's terms" {
@@ -139,7 +138,7 @@ test "an order isn't saved with no goods, or with a line half typed" {
 test "an order that can't be saved is kept, and can be saved later" {
   Fs.free_bytes = 0
   var desk = after_typing("mug\r{ctrl_s}\r")
-  expect desk.shows("The order may not be saved") and desk.state.cart == cart_of("MUG")
+  expect desk.shows("The order may not be saved") and desk.state.order.cart == cart_of("MUG")
 
   Fs.free_bytes = 1_000_000
   desk.press("\r")
@@ -150,7 +149,7 @@ test "a save that reported a failure doesn't leave a second copy of the order" {
   io.make_folders("orders")
   Fs.syncs_before_failure = each(0, 1, 2, 3)
   var desk = after_typing("mug\r{ctrl_s}\r")
-  if desk.state.cart.is_empty() { return }  // The save needed fewer syncs than that.
+  if desk.state.order.cart.is_empty() { return }  // The save needed fewer syncs than that.
 
   Fs.syncs_before_failure = none
   desk.press(escape)
@@ -162,11 +161,11 @@ test "a saved order keeps its refund prices, and can be looked up in the middle 
   _ = after_typing("mug 6\r{ctrl_s}\r")
 
   var desk = Desk.new()
-  desk.store.offers.clear()
+  desk.state = App.new(Frozen.of(Shop { ..coffee_shop(), offers: [] }))
   desk.press("beans\r{ctrl_o}1\r")
   expect desk.shows("Refund 6 at $9.50")
   desk.press(escape)
-  expect desk.state.cart == cart_of("BEANS") and desk.state.dialog is none
+  expect desk.state.order.cart == cart_of("BEANS") and desk.state.dialog is none
 }
 
 test "a look-up that fails says why" {
@@ -178,9 +177,9 @@ test "a look-up that fails says why" {
 
 test "an order is discarded only after a Y" {
   var desk = after_typing("mug\r{ctrl_n}\r+n")
-  expect desk.state.cart == cart_of("MUG") and desk.state.dialog is none
+  expect desk.state.order.cart == cart_of("MUG") and desk.state.dialog is none
   desk.press("{ctrl_n}y")
-  expect desk.state.cart.is_empty() and not desk.session.has_quit()
+  expect desk.state.order.cart.is_empty() and not desk.session.has_quit()
 }
 
 test "quitting asks first if there's an order to lose" {
@@ -196,7 +195,7 @@ test "part of a name finds a product, and Tab fills in its code" {
   var desk = after_typing("french")
   expect desk.shows("Tab: PRESS French press $34.95")
   desk.press("\t2\r")
-  expect desk.state.cart == cart_of("PRESS 2")
+  expect desk.state.order.cart == cart_of("PRESS 2")
 }
 
 test "the combinations are compared side by side" {
@@ -245,10 +244,11 @@ test "whatever is pressed, the form has the price of its cart" (
   rows: u8,
 ) {
   var desk = Desk.new((1 + Int(columns), 1 + rows % 50))
+  store = coffee_shop()
   for step in steps {
     desk.press(step.text)
-    start = Quote.at_list_price(desk.store, desk.state.cart)
-    expect desk.state.quote == pricing.cheapest(desk.store.offers, start)
-    expect desk.state.cart.is_empty() or desk.state.selected_code() is not none
+    start = Quote.at_list_price(store, desk.state.order.cart)
+    expect desk.state.order.quote == pricing.cheapest(store.offers, start)
+    expect desk.state.order.cart.is_empty() or desk.state.selected_code() is not none
   }
 }
