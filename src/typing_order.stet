@@ -1,47 +1,82 @@
-// The proof that the order of typing never changes the total. Any reordering is a series of swaps
-// of neighboring lines. A swap leaves an equal cart, and equal carts start from the same quote,
-// which is all that pricing is given of them.
+// The proof that the order of typing never changes the total. A cart holds each code's net change,
+// which no reordering alters, and equal carts have the same price.
 import ./carts { Cart }
 import ./entries { Entry }
+import ./orders { Order }
 import ./products { Code }
 import ./quotes { Quote, line_for }
 import ./shop { Shop }
 
-// The carts may differ in the order of their lines, as they do after an earlier swap.
-pub fn a_swap_leaves_equal_carts(
+// An order, and the lines that it has accepted. One that's refused, such as one that takes off
+// units before they're added, isn't among them.
+pub type Typed { pub readonly order: Order, pub readonly accepted: List<Entry> }
+  claim holds_the_net_changes(@order.cart, @order.store, @accepted)
+
+// Enters any number of lines into a new order, as the form does.
+pub fn type_in(store: Frozen<Shop>, entries: [Entry]) -> Typed {
+  claim identical(result.order.store, store)
+
+  var order = Order.new(store), accepted = List<Entry>()
+  for entry in entries {
+    invariant identical(order.store, store) and holds_the_net_changes(order.cart, store, accepted)
+
+    spec before = order.cart
+    order.enter(entry) catch _ { continue }
+    proof one_more_line(store, accepted, entry, before, order.cart)
+    accepted.push(entry)
+  }
+
+  Typed { order, accepted }
+}
+
+// The same accepted lines, in any order, give the very same quote: its total, its offers and each
+// item's share.
+pub proof fn the_order_of_typing_is_ignored(a: Typed, b: Typed) {
+  require identical(a.order.store, b.order.store) and is_permutation(a.accepted, b.accepted)
+  claim identical(a.order.quote, b.order.quote)
+
+  store = a.order.store
+  reordered_lines_make_equal_carts(store, a.accepted, b.accepted, a.order.cart, b.order.cart)
+  equal_carts_give_the_same_quote(store, a.order.cart, b.order.cart)
+}
+
+spec fn net_change(entries: [Entry], code: Code) -> Int {
+  entries.sum(entry => if entry.code == code { entry.change } else { 0 })
+}
+
+spec fn holds_the_net_changes(cart: Cart, store: Shop, entries: [Entry]) -> Bool {
+  every code: Code {
+    if store.product(code) is not none {
+      cart.quantity_of(code) == net_change(entries, code) and not cart.coupons.has(code)
+    } else {
+      cart.quantity_of(code) == 0
+        and net_change(entries, code) == if cart.coupons.has(code) { 1 } else { 0 }
+    }
+  }
+}
+
+proof fn one_more_line(store: Shop, entries: [Entry], entry: Entry, before: Cart, after: Cart) {
+  require holds_the_net_changes(before, store, entries)
+  require entry.is_allowed(store, before) and entry.leads_from(before, after, store)
+  claim holds_the_net_changes(after, store, entries + [entry])
+}
+
+proof fn reordered_lines_make_equal_carts(
   store: Shop,
+  one: [Entry],
+  other: [Entry],
   a: Cart,
   b: Cart,
-  first: Entry,
-  second: Entry,
-) -> Bool {
-  require a == b
-  claim result
+) {
+  require is_permutation(one, other)
+  require holds_the_net_changes(a, store, one) and holds_the_net_changes(b, store, other)
+  claim a == b
 
-  // A line that's refused, such as one that takes off units before they're added, isn't in the
-  // order.
-  forward = after_both(store, a, first, second) else return true
-  backward = after_both(store, b, second, first) else return true
+  prove every code: Code { net_change(one, code) == net_change(other, code) } by {
+    permutation_sum(one, other, entry => if entry.code == code { entry.change } else { 0 })
+  }
 
-  // Either way, each code has had the same changes.
-  prove every code: Code { forward.quantity_of(code) == backward.quantity_of(code) }
-  proof same_contents_make_equal_carts(forward, backward)
-  forward == backward
-}
-
-pub fn a_line_keeps_carts_equal(store: Shop, a: Cart, b: Cart, entry: Entry) -> Bool {
-  require a == b
-  claim result
-
-  after(store, a, entry) == after(store, b, entry)
-}
-
-pub proof fn equal_carts_give_the_same_quote(store: Shop, a: Cart, b: Cart) {
-  require a == b
-  claim identical(Quote.at_list_price(store, a), Quote.at_list_price(store, b))
-
-  map_same(store.products, product => line_for(product, a), product => line_for(product, b))
-  filter_same(store.coupon_codes(), code => a.coupons.has(code), code => b.coupons.has(code))
+  same_contents_make_equal_carts(a, b)
 }
 
 proof fn same_contents_make_equal_carts(a: Cart, b: Cart) {
@@ -50,12 +85,10 @@ proof fn same_contents_make_equal_carts(a: Cart, b: Cart) {
   claim a == b
 }
 
-fn after(store: Shop, cart: Cart, entry: Entry) -> Cart? {
-  var changed = copy cart
-  entry.apply(store, edit changed) catch _ { return none }
-  changed
-}
+pub proof fn equal_carts_give_the_same_quote(store: Shop, a: Cart, b: Cart) {
+  require a == b
+  claim identical(Quote.at_list_price(store, a), Quote.at_list_price(store, b))
 
-fn after_both(store: Shop, cart: Cart, first: Entry, second: Entry) -> Cart? {
-  after(store, try after(store, cart, first), second)
+  map_same(store.products, product => line_for(product, a), product => line_for(product, b))
+  filter_same(store.coupon_codes(), code => a.coupons.has(code), code => b.coupons.has(code))
 }
