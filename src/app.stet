@@ -94,6 +94,10 @@ pub fn App.ask_to_save(edit self) {
 
 // Saves the order and starts a new one. If it can't be saved, it stays as it is.
 pub fn App.save(edit self, folder: Path) {
+  claim before archive.save(_, receipt, _) { receipt.records(old @order.quote) }
+  claim archive.save.calls.size == 1
+  claim archive.save returned _ or identical(@order, old @order)
+
   id = @order_id else "{uuid.v4(Random.bytes(16))}"
   @order_id = id
   receipt =

@@ -8,8 +8,13 @@ import system
 import terminal
 import extra/term_ui as ui
 import ./app { App }
+import ./archive
 import ./shop { Shop }
 import ./view
+
+// The only thing that's written is the order on the form, and only the archive writes it.
+claim never uses files except [files.read, io.make_folders, archive.save]
+claim never uses archive.save except [App.save]
 
 // Takes phone orders, at the best price that the shop's offers permit.
 data Options {

@@ -48,15 +48,22 @@ pub Item is Json
 // This many units are each refunded at this price.
 pub data Refund is Json { units: Quantity, each: Usd }
 
+// Returns whether this has the quote's totals, and an item for each of its lines.
+pub spec fn Receipt.records(self, quote: Quote) -> Bool {
+  @total == quote.lines.sum(line => line.product.price * line.quantity - line.discount)
+    and @discount == quote.awards.sum(award => award.saving)
+    and @items.size == quote.lines.size
+    and every at, line in quote.lines {
+      @items[at].code == line.product.code
+        and @items[at].quantity == line.quantity
+        and @items[at].price == line.product.price
+        and @items[at].discount == line.discount
+    }
+}
+
 pub fn Receipt.of(quote: Quote, take heading: Heading) -> Receipt {
   claim result.total == quote.total() and result.discount == quote.discount()
-  claim result.items.size == quote.lines.size
-  claim every at, line in quote.lines {
-    result.items[at].code == line.product.code
-      and result.items[at].quantity == line.quantity
-      and result.items[at].price == line.product.price
-      and result.items[at].discount == line.discount
-  }
+  claim result.records(quote)
 
   Receipt {
     heading,

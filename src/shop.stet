@@ -9,6 +9,13 @@ pub data Shop is Json { name: Name, products: List<Product>, offers: List<Offer>
 pub data Mistake { message: Text }
 
 pub fn Shop.parse(source: [u8]) -> Shop {
+  // Otherwise an order would have two lines for one product, and be charged for both.
+  claim if succeeds {
+    every j in 0..result.products.size {
+      every i in 0..j { result.products[i].code != result.products[j].code }
+    }
+  }
+
   parsed = json.decode_strict<Shop>(source) catch e { fail Mistake { message: "{e}" } }
 
   // Products and coupons are typed into the same field, so they can't share a code.
@@ -31,6 +38,12 @@ pub fn Shop.coupon_codes(self) -> List<Code> {
 }
 
 fn refuse_repeats(kind: Str, names: [Text]) {
+  claim if succeeds {
+    every j in 0..names.size {
+      every i in 0..j { names[i] != names[j] }
+    }
+  }
+
   var seen = Set<Text>()
   for name in names {
     if seen.has(name) { fail Mistake { message: "the {kind} {name} is used twice" } }
