@@ -94,7 +94,7 @@ pub fn App.ask_to_save(edit self) {
 
 // Saves the order and starts a new one. If it can't be saved, it stays as it is.
 pub fn App.save(edit self, folder: Path) {
-  claim before archive.save(_, receipt, _) { receipt.records(old @order.quote) }
+  claim before archive.save(_, receipt, _, _) { receipt.records(old @order.quote) }
   claim archive.save.calls.size == 1
   claim archive.save returned _ or identical(@order, old @order)
 

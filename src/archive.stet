@@ -3,7 +3,8 @@ import io
 import json
 import ./receipts { Receipt }
 
-// How long a save waits for another desk that's saving under the same number.
+// How long a save waits for another desk that's saving under the same number. It polls for its
+// turn.
 const longest_wait = 5s
 
 data Taken {}
@@ -12,12 +13,17 @@ data Taken {}
 //
 // A save that fails may still have written its file. So `attempt` keeps the number that was being
 // tried, and passing it again with the same order's id replaces that file and doesn't add a second.
-pub fn save(folder: Path, receipt: Receipt, edit attempt: Size?) -> Size {
+pub fn save(
+  folder: Path,
+  receipt: Receipt,
+  edit attempt: Size?,
+  wait: Duration = longest_wait,
+) -> Size {
   io.make_folders(folder)
   var number = attempt else last_number(folder) + 1
   loop {
     attempt = number
-    save_unless_taken(file_of(folder, number), receipt) catch Taken {} {
+    save_unless_taken(file_of(folder, number), receipt, wait) catch Taken {} {
       number += 1
       continue
     }
@@ -30,8 +36,8 @@ pub fn load(folder: Path, number: Size) -> Receipt {
   json.decode_saved<Receipt>(io.read(file_of(folder, number)))
 }
 
-fn save_unless_taken(file: Path, receipt: Receipt) {
-  io.update(file, wait: longest_wait, contents => {
+fn save_unless_taken(file: Path, receipt: Receipt, wait: Duration) {
+  io.update(file, wait: wait, contents => {
     if contents is some(saved) and id_in(saved) != receipt.heading.id { fail Taken {} }
 
     concat([json.pretty(json.encode(receipt)), "\n"])

@@ -10,14 +10,23 @@ fn save_once(receipt: Receipt) -> Size {
   save("orders", receipt, edit attempt)
 }
 
-// Tries as a clerk would, until the desk says that the order is saved.
-fn save_with_retries(receipt: Receipt) -> Size? {
-  var attempt: Size? = none
+// `number` is none if the desk never said that the order was saved.
+data Clerk { order: Receipt, attempt: Size? = none, number: Size? = none }
+
+// Tries as a clerk would, until the desk says that the order is saved. Waiting for a turn is costly
+// to simulate, so this does most of its waiting between tries.
+fn save_with_retries(order: Receipt) -> Clerk {
+  var clerk = Clerk { order }
   for _ in 0..10 {
-    return save("orders", receipt, edit attempt) catch _ { continue }
+    clerk.number = save("orders", order, edit clerk.attempt, wait: 20ms) catch _ {
+      _ = tasks.sleep(5s)
+      continue
+    }
+
+    break
   }
 
-  none
+  clerk
 }
 
 fn saved_ids() -> List<Text> {
@@ -50,14 +59,65 @@ test "a second attempt replaces the first one's file" {
   expect save("orders", receipt_for("MUG"), edit attempt) == 1
 }
 
-test "whatever fails while three desks save at once, no order is lost or saved twice" {
-  orders = ["MUG", "BEANS", "SCALE"].map(lines => receipt_for(lines))
-  numbers = simulate(() => tasks.map(orders, receipt => save_with_retries(receipt)))
+const three_orders: List<Receipt> = [receipt_for("MUG"), receipt_for("BEANS"), receipt_for("SCALE")]
+
+fn expect_three_desks_to_save(faults: [sim.FaultKind]) {
+  var clerks =
+    simulate(only: faults, () => tasks.map(three_orders, order => save_with_retries(order)))
   Disk.restart(Sim.below(9))
 
   ids = saved_ids()
   expect Set.of(ids).size == ids.size
-  for at, number in numbers {
-    if number is some(saved) { expect load("orders", saved) == orders[at] }
+
+  // Now that the disk works, one more try is enough for those who gave up.
+  for edit clerk in clerks {
+    if clerk.number is none {
+      clerk.number = save("orders", clerk.order, edit clerk.attempt)
+    }
   }
+
+  expect saved_ids().sorted() == ["BEANS", "MUG", "SCALE"]
+  for clerk in clerks {
+    expect clerk.number is some(number) and load("orders", number) == clerk.order
+  }
+}
+
+test "whatever fails while three desks save at once, no order is lost or saved twice" {
+  expect_three_desks_to_save(sim.FaultKind.all)
+}
+
+// One simulation only has time for some of its faults, so these divide them up, and try them all.
+test "three desks outlast each error" { expect_three_desks_to_save([:error]) }
+
+test "three desks outlast each lost call" {
+  expect_three_desks_to_save([:lost_request, :lost_reply])
+}
+
+test "three desks outlast each late call" { expect_three_desks_to_save([:late_request, :slow]) }
+test "three desks outlast each outage" { expect_three_desks_to_save([:outage]) }
+
+// A long search reported this run for how often it waited. The errors play no part in that. The
+// first desk's read hangs for 30 s while it has the turn, and the other two poll until it lets go.
+test "a desk that's stuck holds up each try at the others for five seconds, and no more" {
+  stuck = "late_request(Fs.read, 1, 2ms)"
+  errors = ", error(Disk.open_to_change, 2, failed(other)), errors(Disk.open, 25, failed(full))"
+  faults = stuck + each("", errors)
+  times = simulate(replay: faults, () => tasks.map(three_orders, order => time_each_try(order)))
+
+  expect times[0].size == 2 and times[0][0] < 31s
+  expect times[1..].all(tries => tries.size <= 7 and tries.all(time => time < 5.1s))
+  expect times[1..].all(tries => tries.any(time => time >= 5s))
+  expect saved_ids().sorted() == ["BEANS", "MUG", "SCALE"]
+}
+
+fn time_each_try(order: Receipt) -> List<Duration> {
+  var attempt: Size? = none, times = List<Duration>()
+  for _ in 0..10 {
+    started = Clock.monotonic()
+    number: Size? = save("orders", order, edit attempt) catch _ { none }
+    times.push(Clock.monotonic() - started)
+    if number is not none { break }
+  }
+
+  times
 }
