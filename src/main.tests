@@ -1,6 +1,8 @@
 // These tests run the real main on a simulated machine.
+import json
 import extra/tui
 import server/scenarios { HostProcess, becomes_true, run_command, start_command, write_file }
+import ./receipts { Receipt }
 import ./samples
 
 const arguments = "shop.json orders"
@@ -72,6 +74,35 @@ test "two desks save at once, and both orders outlast a power cut" with scenario
     scenarios.power_loss()
     saved = [1, 2].map(number => scenarios.read_file("orders/00000{number}.json") else "")
     for name in ["Ann", "Bob"] { expect saved.count(text => text.contains(name)) == 1 }
+  })
+}
+
+// Returns the customers on the saved orders, by their numbers. Each file has to be whole.
+fn saved_customers() -> List<Text> {
+  files = [1, 2, 3, 4].filter_map(number => scenarios.read_file("orders/00000{number}.json"))
+  files.map(file => json.try_decode<Receipt>(file)?.heading.customer else panic("a file is torn"))
+}
+
+test "a crash during a save loses no saved order, and doesn't block the next" with scenarios {
+  with_shop(() => {
+    write_file("orders/000001.json", json.encode(samples.receipt_for("MUG")))
+    desk = open_desk()
+    desk.type_text("beans\r\x13Bob")
+    wait_to_see(desk, "Bob")
+
+    is_saved = simulate(only: [:crash, :power_loss], () => {
+      desk.type_text("\r")
+      becomes_true(200ms, () => desk.terminal_output().contains("Refund"))
+    })
+
+    scenarios.power_loss()
+    before = saved_customers()
+    expect before == ["Ann", "Bob"] or (before == ["Ann"] and not is_saved)
+
+    next = open_desk()
+    next.type_text("scale\r\x13Cy\r")
+    wait_to_see(next, "Order {before.size + 1} is saved")
+    expect saved_customers() == before + ["Cy"]
   })
 }
 
