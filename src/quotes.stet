@@ -52,6 +52,13 @@ pub type Quote {
   claim every award in @awards { is_shared_among(award, @lines.size) }
   claim every at, line in @lines { line.discount == shares_at(@awards, at) }
 
+  // No item gets a share of a bundle or a quantity break that it has no units in.
+  claim every award in @awards {
+    award.offer.is_coupon() or every at, line in @lines {
+      award.offer.units_of(line.product.code) > 0 or award.shares.get(at) == 0
+    }
+  }
+
   // No item costs less than nothing, or more than its list price.
   claim every line in @lines { 0 <= line.discount <= line.product.price * line.quantity }
 
