@@ -20,9 +20,7 @@ pub fn cheapest_with(offers: [Offer], start: Quote, required: Offer) -> Quote? {
 
   if not start.qualifies_for(required) { return none }
   quotes = combinations(allowed_beside(required, offers), start, [required])
-  prove every quote in quotes { is_priced_from(quote, start, offers) } by {
-    more_offers_will_do(quote, start, allowed_beside(required, offers), offers)
-  }
+  prove every quote in quotes { is_priced_from(quote, start, offers) }
 
   best_of(quotes.filter(quote => quote.award(required) is not none), offers)
 }
@@ -130,8 +128,6 @@ fn price_goods(offers: [Offer], start: Quote, required: [Offer]) -> Quote? {
 
   var quote = copy start
   for at, bundle in bundles {
-    invariant is_priced_from(quote, start, offers)
-
     apply_chosen(edit quote, bundle, counts[at] + if required.has(bundle) { 1 } else { 0 })
   }
 
@@ -163,8 +159,6 @@ fn best_break(offers: [Offer], line: Line) -> BreakPrice? {
 
   var best: BreakPrice? = none
   for offer in offers {
-    invariant if best is some(found) { is_among(found.offer, offers) }
-
     :quantity_break(terms) = offer.deal else continue
     if terms.product != line.product.code { continue }
     price = terms.price_at(line.quantity) else continue

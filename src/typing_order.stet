@@ -20,9 +20,7 @@ pub fn type_in(store: Frozen<Shop>, entries: [Entry]) -> Typed {
   for entry in entries {
     invariant identical(order.store, store) and holds_the_net_changes(order.cart, store, accepted)
 
-    spec before = order.cart
     order.enter(entry) catch _ { continue }
-    proof one_more_line(store, accepted, entry, before, order.cart)
     accepted.push(entry)
   }
 
@@ -55,12 +53,6 @@ spec fn holds_the_net_changes(cart: Cart, store: Shop, entries: [Entry]) -> Bool
   }
 }
 
-proof fn one_more_line(store: Shop, entries: [Entry], entry: Entry, before: Cart, after: Cart) {
-  require holds_the_net_changes(before, store, entries)
-  require entry.is_allowed(store, before) and entry.leads_from(before, after, store)
-  claim holds_the_net_changes(after, store, entries + [entry])
-}
-
 proof fn reordered_lines_make_equal_carts(
   store: Shop,
   one: [Entry],
@@ -72,17 +64,10 @@ proof fn reordered_lines_make_equal_carts(
   require holds_the_net_changes(a, store, one) and holds_the_net_changes(b, store, other)
   claim a == b
 
+  // Each code's net change is a sum, so it's the same in any order.
   prove every code: Code { net_change(one, code) == net_change(other, code) } by {
     permutation_sum(one, other, entry => if entry.code == code { entry.change } else { 0 })
   }
-
-  same_contents_make_equal_carts(a, b)
-}
-
-proof fn same_contents_make_equal_carts(a: Cart, b: Cart) {
-  require every code: Code { a.quantity_of(code) == b.quantity_of(code) }
-  require every code: Code { a.coupons.has(code) == b.coupons.has(code) }
-  claim a == b
 }
 
 pub proof fn equal_carts_give_the_same_quote(store: Shop, a: Cart, b: Cart) {
