@@ -7,6 +7,8 @@
   ones, since the spec says that they "never apply together".
 - May a unit in a bundle also get a quantity break? Here it counts toward reaching the break, but
   only the units outside bundles get the break's price.
+- Which combination should win a tie? The spec doesn't say, and it decides the refund prices. Here
+  it's mostly the order of the shop's file, as set out under "Other rules".
 
 ## Rules that must always hold
 1. No unit counts toward two bundles.
@@ -42,5 +44,7 @@
 - An order can't be saved with no goods, or while a line is half typed. It gets the number after the
   highest in the folder, and its time is in UTC. It can't be changed once the desk says it's saved.
 - If a save fails, the order stays on the form. Its file may exist anyway, and saving again replaces it.
+- A save waits five seconds for another desk that's saving under the same number, and then fails. A
+  disk that hangs can hold it up for longer.
 - An order that hasn't been saved is lost if the terminal closes or the program is killed.
 - There's no tax, shipping or count of stock, and amounts are in dollars.

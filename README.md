@@ -39,25 +39,47 @@ a `deal`, and may have `"is_exclusive": true`.
 | `coupon` | `code`, `off` with an `amount` or a whole `percent`, and an optional `min_spend` |
 
 Prices go up to $1,000,000, and a line up to 99,999 units. The search is exact, and meant for a small
-set of offers. A line took under a third of a second with twelve overlapping bundles that the order
-qualified for, and up to 3 seconds with twenty, or with twelve that all save the same.
+set of offers. A line took under half a second with twenty overlapping bundles that the order
+qualified for. It's much slower if they all save the same: with twelve of those, a line took 6 seconds
+at 1,000 units of each product, and half a minute or more near the limit.
 
 ## What's proved
 - **No unit counts toward two bundles,** or toward a bundle and a quantity break's price. **Two
-  exclusive offers never apply together,** nor two coupons. That's proved of the only code that can
-  apply an offer. The search's choices go through it, so they're checked each time an order is priced.
-- **The order of typing doesn't change the total:** the same accepted lines, in any order, give
-  pricing exactly the same input.
+  exclusive offers never apply together,** nor two coupons, nor two quantity breaks on one product.
+  That's proved of the only code that can apply an offer. The search's choices go through it, so
+  they're checked each time an order is priced.
+- **The order of typing doesn't change the total.** The same accepted lines, in any order, give the
+  same total, the same offers and the same share for each item. A line can be refused in one order
+  and not in another, as `mug -1` is before any mugs.
+- The form's quote is always what pricing its cart afresh gives. It has one line for each product in
+  the cart, with the cart's quantity and the shop's price, and no other lines. It uses only the shop's
+  offers. That its total is the lowest is only tested, and so is drawing it on the screen.
 - **The items' discounts add up to the order's discount, to the cent,** on the form and in the order
   that's saved. No item costs less than nothing, or more than its list price.
+- An item's shares by offer add up to its discount, and an offer's shares add up to its saving. No
+  item has a share of a bundle or a quantity break that doesn't name its product. That a saved share
+  names the right offer is only tested.
 - Splitting a saving in proportion leaves each share less than a cent from exact. Which amounts it's
   split by is only tested.
 - An item's refund prices cover all its units, add up to what was paid for it, and are each less than
-  a cent from the average. The sums are also checked when a saved order is read.
+  a cent from the average. None is negative.
+- What's handed over to be saved has the products, quantities, prices, discounts and total of the
+  form's quote. A save that fails leaves the order on the form, and nothing else writes a file. The
+  proof stops there, so what reaches the disk is only tested.
+
+## What's checked when a saved order is read
+That its totals, and each item's shares and refunds, add up, and that no share or refund is negative.
+A file that fails is reported as damaged.
 
 ## What's only tested
-- That each offer saves the right amount and the total is the lowest permitted, against a model that
-  tries every combination in small generated shops.
-- The reasons for losing, the suggested additions, and the breakdown of a discount by offer.
-- That no saved order is lost, overwritten or saved twice, with failing disks and several desks.
-- The screen and its keys, reading typed lines, and the checks on the shop's file.
+- That each offer saves the right amount, that the total is the lowest permitted, and which
+  combination wins a tie, against a model that tries every combination in small generated shops.
+- The search for bundles at up to 99,999 units and $1,000,000 a unit: against a table of every
+  smaller stock of two products, against itself with no plan dropped, and on stocks that are made to
+  have a perfect plan.
+- The reasons for losing, and the suggested additions.
+- That no saved order is lost, overwritten or saved twice. Three desks save at once under each single
+  fault that the simulator has, and one desk is killed or loses power in the middle of a save. The
+  simulation that mixes all kinds of fault is reported as partly tested, but the four beside it try
+  all of its single faults. Several faults together are only sampled, by `stet test --for 5m`.
+- The screen and its keys, reading typed lines, and the other checks on the shop's file.
