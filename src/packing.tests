@@ -239,3 +239,35 @@ test "it finds a perfect plan that's hidden among packs that are a few cents wor
   expect Case { stock, packs, preferences: [] }.covers(counts)
   expect score(counts, packs, []) == [most_gain]
 }
+
+fn tenth_off(needs: [Int], dollars_each: [Int]) -> Pack {
+  var cents = 0
+  for product, needed in needs { cents += needed * dollars_each[product] * 10 }
+  Pack { needs: copy needs, gain: Usd.units(cents) }
+}
+
+test "eight bundles that are sold by the case, each at a tenth off, are packed in time" {
+  packs = [
+    [48, 6, 0, 100, 0],
+    [100, 24, 24, 0, 0],
+    [12, 0, 6, 0, 0],
+    [24, 24, 24, 0, 0],
+    [0, 0, 100, 0, 48],
+    [0, 48, 0, 0, 24],
+    [0, 0, 24, 0, 6],
+    [0, 100, 0, 24, 48],
+  ].map(needs => tenth_off(needs, [20, 24, 11, 51, 30]))
+  expect in_order([720, 731, 582, 619, 656], packs) == [6, 2, 18, 0, 4, 13, 1, 0]
+}
+
+test "so are six of them, at the largest quantities" {
+  packs = [
+    [48, 0, 24, 0, 6],
+    [0, 100, 0, 100, 0],
+    [48, 100, 0, 12, 0],
+    [100, 6, 0, 0, 0],
+    [100, 48, 48, 0, 0],
+    [6, 0, 0, 6, 24],
+  ].map(needs => tenth_off(needs, [20, 42, 39, 13, 28]))
+  expect in_order([58_909, 82_431, 64_219, 66_906, 94_041], packs) == [5, 393, 341, 0, 188, 3916]
+}
