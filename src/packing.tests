@@ -271,3 +271,54 @@ test "so are six of them, at the largest quantities" {
   ].map(needs => tenth_off(needs, [20, 42, 39, 13, 28]))
   expect in_order([58_909, 82_431, 64_219, 66_906, 94_041], packs) == [5, 393, 341, 0, 188, 3916]
 }
+
+table Range    | bundles: Size | products: Size | sizes: List<Int> {
+  single_items | 20            | 10             | [1, 1, 1, 2]
+  cases        | 10            | 6              | [6, 12, 24, 48, 100]
+  pallets      | 6             | 5              | [35, 120, 144, 250, 1001]
+}
+
+type Policy = same_percentage | same_amount | each_its_own
+
+// Bundles of two or three products, priced as a shop would price them.
+fn shop_case(range: Range, policy: Policy, most_units: Int, seed: Int) -> Case {
+  var rng = random.new(seed)
+  dollars_each = List.filled_by(range.products, _ => 5 + rng.below(56))
+  packs = List.filled_by(range.bundles, _ => {
+    var needs = List.filled(range.products, 0)
+    for _ in 0..2 + rng.below(2) {
+      needs[rng.below(needs.size)] = range.sizes[rng.below(range.sizes.size)]
+    }
+
+    even = tenth_off(needs, dollars_each)
+    match policy {
+      :same_percentage => even
+      :same_amount => pack(needs, 4)
+      :each_its_own => Pack { needs, gain: even.gain + Usd.units(rng.below(even.gain.units)) }
+    }
+  })
+
+  stock = dollars_each.map(_ => most_units - rng.below(most_units / 2))
+  Case { stock, packs, preferences: shuffled_preferences(packs.size, stock.size, seed) }
+}
+
+// The same question, with its packs and its products listed from the other end.
+fn Case.reversed(self) -> Case {
+  Case {
+    stock: @stock.reversed(),
+    packs: @packs.reversed().map(each => Pack { ..each, needs: each.needs.reversed() }),
+    preferences: @preferences.map(preference => match preference {
+      :more_of(at) => Preference.more_of(@packs.size - 1 - at)
+      :left_over(product) => Preference.left_over(@stock.size - 1 - product)
+    }),
+  }
+}
+
+fn Case.solved(self) -> List<Int> { best_counts(@stock, @packs, @preferences) }
+
+// A search that's too slow for a clerk runs into the test's time limit.
+test "any shop's bundles are packed in time, and the same way however they're listed" (seed: Int) {
+  drawn = shop_case(each(Range.all), each(Policy.all), each(20, 1000, 99_999), seed)
+  counts = drawn.solved()
+  expect drawn.covers(counts) and drawn.reversed().solved() == counts.reversed()
+}
