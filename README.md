@@ -39,9 +39,9 @@ a `deal`, and may have `"is_exclusive": true`.
 | `coupon` | `code`, `off` with an `amount` or a whole `percent`, and an optional `min_spend` |
 
 Prices go up to $1,000,000, and a line up to 99,999 units. The search is exact, and meant for a small
-set of offers. A line took under half a second with twenty overlapping bundles that the order
-qualified for. It's much slower if they all save the same: with twelve of those, a line took 6 seconds
-at 1,000 units of each product, and half a minute or more near the limit.
+set of offers. In 1,500 generated shops, a line took under a second with up to twelve overlapping
+bundles, and usually a few hundredths of a second. Sixteen or more that are sold by the case or the
+pallet, all at the same percentage off, can take over 30 seconds. No key works until a line is priced.
 
 ## What's proved
 - **No unit counts toward two bundles,** or toward a bundle and a quantity break's price. **Two
@@ -75,8 +75,8 @@ A file that fails is reported as damaged.
 - That each offer saves the right amount, that the total is the lowest permitted, and which
   combination wins a tie, against a model that tries every combination in small generated shops.
 - The search for bundles at up to 99,999 units and $1,000,000 a unit: against a table of every
-  smaller stock of two products, against itself with no plan dropped, and on stocks that are made to
-  have a perfect plan.
+  smaller stock of two products, against a search by binary digits, and on stocks that are made to
+  have a perfect plan. Generated shops of single items, cases and pallets check that it ends in time.
 - The reasons for losing, and the suggested additions.
 - That no saved order is lost, overwritten or saved twice. Three desks save at once under each single
   fault that the simulator has, and one desk is killed or loses power in the middle of a save. The

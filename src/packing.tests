@@ -87,7 +87,6 @@ test "a pallet competes with small bundles" {
   expect in_order([99_999, 99_999], packs) == [1999, 19, 14]
 }
 
-// Without the bound on hopeless plans, this takes minutes.
 test "a dozen tangled bundles are packed in time" {
   packs = List.filled_by(12, at => {
     var needs = List.filled(8, 0)
@@ -103,7 +102,7 @@ test "a dozen tangled bundles are packed in time" {
     for product, needed in each.needs { left[product] -= counts[at] * needed }
   }
 
-  expect left.all(units => units >= 0) and packs.all(each => each.limit_in(left) == 0)
+  expect left.all(units => units >= 0) and packs.all(each => each.most_from(left) == 0)
 }
 
 // The tests below reach the largest quantities and prices. They draw their numbers from a seed,
@@ -130,6 +129,8 @@ fn close_case(most_units: [Int], pack_count: Size, seed: Int) -> Case {
   stock = most_units.map(most => most - rng.below(most / 2 + 1))
   Case { stock, packs, preferences: shuffled_preferences(pack_count, stock.size, seed) }
 }
+
+fn Case.solved(self) -> List<Int> { best_counts(@stock, @packs, @preferences) }
 
 fn Case.covers(self, counts: [Int]) -> Bool {
   var left = copy @stock
@@ -189,26 +190,63 @@ fn Case.limited_to(self, limits: [Int]) -> Case {
   Case { ..self, stock: @stock + limits, packs }
 }
 
-test "the floats never drop the best plan, even when it only just reaches the aim" (
+// The best counts so far, for each stock that can be left.
+type Plans = Map<List<Int>, List<Int>>
+
+fn Case.keep_better(self, edit plans: Plans, take left: List<Int>, take counts: List<Int>) {
+  if plans.get(left) is some(kept)
+      and score(kept, @packs, @preferences) >= score(counts, @packs, @preferences) {
+    return
+  }
+
+  plans[left] = counts
+}
+
+// Decides the counts one binary digit at a time, from the lowest. Once the ones are decided, the
+// rest are made in pairs, which is the same problem with half the stock. It uses no fractions or
+// bounds.
+fn Case.best_by_digits(self) -> List<Int>? {
+  var plans = Map.of_pairs([(copy @stock, List.filled(@packs.size, 0))])
+  for place in 0..17 {
+    for at, each in @packs {
+      var next: Plans = Map()
+      is_done_with = List.filled_by(@stock.size, product => {
+        @packs.find_last_where(other => other.needs[product] > 0) == at
+      })
+
+      for stock, counts in plans {
+        for digit in 0..=1 {
+          var left = copy stock, more = copy counts
+          for product, needed in each.needs { left[product] -= digit * needed }
+          if left.any(units => units < 0) { continue }
+          for product, is_done in is_done_with {
+            if is_done { left[product] /= 2 }
+          }
+
+          more[at] += digit << place
+          @keep_better(edit next, left, more)
+        }
+      }
+
+      plans = next
+    }
+  }
+
+  plans.values().max_by(counts => score(counts, @packs, @preferences))
+}
+
+test "it agrees with deciding the counts a binary digit at a time" (
   seed: Int,
   held_back: [Bool; 4],
 ) {
   drawn = close_case([99_999, 99_999, 99_999], 4, seed)
   limits = List.filled_by(4, at => {
-    limit = drawn.packs[at].limit_in(drawn.stock) else panic("it needs something")
+    limit = drawn.packs[at].most_from(drawn.stock)
     if held_back[at] { limit / (2 + at) } else { limit }
   })
 
-  problem =
-    Problem.new(drawn.stock, drawn.packs, limits, Ranking.new(drawn.packs, drawn.preferences))
-
-  // With no aim, no plan is dropped, so the floats play no part.
-  best = problem.best_reaching(-F64.infinity()) else panic("every plan reaches that")
-  expect problem.best_reaching(cents(best.gain)) == best
-
   whole = drawn.limited_to(limits)
-  expect best_counts(whole.stock, whole.packs, whole.preferences) == best.counts
-  expect whole.covers(best.counts)
+  expect whole.solved() == whole.best_by_digits() and whole.covers(whole.solved())
 }
 
 // No plan can gain more than the whole stock is worth, and this stock is made so that one does.
@@ -313,8 +351,6 @@ fn Case.reversed(self) -> Case {
     }),
   }
 }
-
-fn Case.solved(self) -> List<Int> { best_counts(@stock, @packs, @preferences) }
 
 // A search that's too slow for a clerk runs into the test's time limit.
 test "any shop's bundles are packed in time, and the same way however they're listed" (seed: Int) {
