@@ -157,6 +157,34 @@ test "a save that reported a failure doesn't leave a second copy of the order" {
   expect io.list_names("orders") == ["000001.json"] and archive.load("orders", 1).total == 24.00
 }
 
+// Returns a desk whose save of one mug wrote its file, and then failed.
+fn after_a_doubtful_save() -> Desk {
+  io.make_folders("orders")
+  Fs.syncs_before_failure = 2
+  var desk = after_typing("mug\r{ctrl_s}\r")
+  Fs.syncs_before_failure = none
+  expect desk.shows("The order may not be saved") and archive.load("orders", 1).total == 12.00
+  desk.press(escape)
+  desk
+}
+
+test "an order whose file may exist isn't discarded as one that has none" {
+  var desk = after_a_doubtful_save()
+  desk.press(each("", delete) + each(ctrl_n, ctrl_q, ctrl_c))
+  expect desk.shows("may be on file as order 1") and not desk.shows("isn't saved")
+}
+
+test "an order that the next save would replace isn't shown as saved" {
+  var desk = after_a_doubtful_save()
+  desk.press("{ctrl_o}1\r")
+  expect not desk.shows("Order 1 is saved") and desk.shows("Order 1 is still on the form")
+
+  // The clerk clears its line, and takes another customer's order.
+  desk.press(escape)
+  desk.press("{delete}beans\r{ctrl_s}")
+  expect desk.shows("may be on file as order 1") and desk.shows("Saving replaces that.")
+}
+
 test "a saved order keeps its refund prices, and can be looked up in the middle of another" {
   _ = after_typing("mug 6\r{ctrl_s}\r")
 
