@@ -280,3 +280,42 @@ test "whatever is pressed, the form has the price of its cart" (
     expect desk.state.order.cart.is_empty() or desk.state.selected_code() is not none
   }
 }
+
+table Action   | keys: Str {
+  add          | "mug\r"
+  clear        | delete
+  save         | "{ctrl_s}\r"
+  failing_save | "{ctrl_s}\r"
+  look_up      | "{ctrl_o}\x151\r"
+  discard      | ctrl_n
+}
+
+fn orders_on_file() -> Map<Size, List<u8>> {
+  var found = Map<Size, List<u8>>()
+  for number in 1..=8 {
+    if Fs.files.get("orders/00000{number}.json") is some(bytes) { found[number] = bytes }
+  }
+
+  found
+}
+
+test "whatever the clerk does after a failed save, the desk tells the truth about its files" (
+  actions: [Action; 8],
+) {
+  var desk = after_a_doubtful_save(), said_to_be_saved = Map<Size, List<u8>>()
+  for action in actions {
+    Fs.syncs_before_failure = if action is :failing_save { 2 } else { none }
+    desk.press(action.keys)
+    for number, bytes in orders_on_file() {
+      if said_to_be_saved.get(number) is some(promised) {
+        expect bytes == promised
+      } else if desk.shows("Order {number} is saved") {
+        said_to_be_saved[number] = bytes
+      } else if action is :discard {
+        expect desk.shows("on file as order {number}")
+      }
+    }
+
+    desk.press(escape)
+  }
+}
