@@ -43,7 +43,9 @@
   or offer name, an unknown product, or an offer that can't save anything.
 - An order can't be saved with no goods, or while a line is half typed. It gets the number after the
   highest in the folder, and its time is in UTC. It can't be changed once the desk says it's saved.
-- If a save fails, the order stays on the form. Its file may exist anyway, and saving again replaces it.
+- If a save fails, the order stays on the form. Its file may exist anyway, and saving again replaces it,
+  however the lines have changed. Discarding the order leaves the file. The desk says so before either,
+  and doesn't show that file as saved while its order is on the form.
 - A save waits five seconds for another desk that's saving under the same number, and then fails. A
   disk that hangs can hold it up for longer.
 - An order that hasn't been saved is lost if the terminal closes or the program is killed.

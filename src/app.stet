@@ -36,13 +36,17 @@ pub type App {
 
   // These last from one try at saving the order to the next, so that it can't be saved twice.
   order_id: Text? = none,
-  attempt: Size? = none,
+  pub readonly attempt: Size? = none,
 }
 
 pub fn App.new(store: Frozen<Shop>) -> App {
   order = Order.new(store)
   App { standings: standings_in(order), order }
 }
+
+// Returns whether the form can be dropped without asking. After a failed save it can't, even if its
+// lines are gone, since the order may be on file.
+pub fn App.is_blank(self) -> Bool { @order.cart.is_empty() and @attempt is none }
 
 // Enters the line that's been typed. One that's refused stays, to be corrected.
 pub fn App.submit(edit self) {
@@ -119,6 +123,11 @@ pub fn App.look_up(edit self, folder: Path) {
       io.Error(problem) => "Order {number} can't be read: {problem}"
       json.Error(problem) => "Order {number} is damaged: {problem}"
     })
+  }
+
+  // That file may not outlast a power cut, and the next save replaces it.
+  if receipt.heading.id == @order_id {
+    return @warn("Order {number} is still on the form. Save it again to be sure of it.")
   }
 
   @typed_number.clear()

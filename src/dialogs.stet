@@ -35,10 +35,17 @@ fn frame(title: Str, width: ui.Length, edit state: App, keys: Str, contents: fn(
 fn save(folder: Path, edit state: App) {
   frame("Save the order", narrow, edit state, "Enter saves it. Esc goes back.", (edit form) => {
     ui.label("Total {dollars(form.order.quote.total())}", style: styles.strong)
+    mention_failed_save(form, "Saving replaces that.")
     if ui.text_input("customer", edit form.customer, placeholder: "Customer's name (optional)") {
       form.save(folder)
     }
   })
+}
+
+fn mention_failed_save(state: App, consequence: Str) {
+  number = state.attempt else return
+  ui.text("This may be on file as order {number}, from a save that failed.", style: styles.loss)
+  ui.text(consequence, style: styles.loss)
 }
 
 fn compare(edit state: App) {
@@ -59,20 +66,17 @@ fn compare(edit state: App) {
 
 // Asks first, if there's an order to lose.
 pub fn ask_to_discard(sequel: Sequel, edit state: App) {
-  if state.order.cart.is_empty() {
-    discard(sequel, edit state)
-  } else {
-    state.open_dialog(:discard(sequel))
-  }
+  if state.is_blank() { discard(sequel, edit state) } else { state.open_dialog(:discard(sequel)) }
 }
 
 fn confirm_discard(sequel: Sequel, edit state: App) {
   frame(
-    "This order isn't saved",
+    if state.attempt is none { "This order isn't saved" } else { "This order's save failed" },
     narrow,
     edit state,
     "Y discards it. N or Esc goes back.",
     (edit form) => {
+      mention_failed_save(form, "Discarding it doesn't remove that.")
       ui.text(match sequel {
         :new_order => "Discard it and start another?"
         :quit => "Discard it and quit?"

@@ -21,7 +21,7 @@ const most_matches = 20
 pub fn show(folder: Path, edit state: App) {
   ui.intercept_keys(event => {
     // Ctrl-C would otherwise end the program at once, even in a dialog.
-    if event is :key(:char('c'), :ctrl) and not state.order.cart.is_empty() {
+    if event is :key(:char('c'), :ctrl) and not state.is_blank() {
       state.open_dialog(:discard(:quit))
       return true
     }
