@@ -2,7 +2,10 @@
 import io
 import system { FakeDisk }
 import ./archive
+import ./money { Price, Usd }
+import ./offers { Offer, QuantityBreak, Tier }
 import ./pricing
+import ./products { Code, Product }
 import ./quotes { Quote }
 import ./samples { cart_of, coffee_shop }
 import ./shop { Shop }
@@ -102,6 +105,24 @@ test "the winners and the losers are shown, on a narrow screen or a wide one" {
   desk.press("kettle\rdripper\rfilter\rgrinder\rscale\r")
   expect desk.shows("WON Barista set Saves $30.00 on 1 bundle.")
   expect desk.shows("LOST Pour-over kit Its KETTLE went to Barista set.")
+}
+
+// Returns a desk for a shop of one product, which is half price.
+fn half_price_desk(code: Code, price: Price, size: (Int, Int)) -> Desk {
+  tiers: List<Tier> = [Tier { from: 1, each: Price(Usd.units(price.units / 2)) }]
+  store = Shop {
+    name: "Shop",
+    products: [Product { code, name: "Two-group espresso machine", price }],
+    offers: [Offer { name: "Sale", deal: :quantity_break(QuantityBreak { product: code, tiers }) }],
+  }
+
+  Desk { state: App.new(Frozen.of(store)), session: ui.Session.new(size) }
+}
+
+test "a long code doesn't cut off a line's amounts" {
+  var desk = half_price_desk("ESPRESSO-MACHINE-2GRP-SS", 12_500, (each(80, 130), 24))
+  desk.press("espresso-machine-2grp-ss 12\r")
+  expect desk.shows("12 $12,500.00 -$75,000.00 $75,000.00") and desk.shows("ESPRESSO-MACHINE")
 }
 
 test "Page Down reaches the offers that don't fit" {
