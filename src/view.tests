@@ -5,7 +5,7 @@ import ./archive
 import ./money { Price, Usd }
 import ./offers { Offer, QuantityBreak, Tier }
 import ./pricing
-import ./products { Code, Product }
+import ./products { Code, Product, Quantity }
 import ./quotes { Quote }
 import ./samples { cart_of, coffee_shop }
 import ./shop { Shop }
@@ -123,6 +123,24 @@ test "a long code doesn't cut off a line's amounts" {
   var desk = half_price_desk("ESPRESSO-MACHINE-2GRP-SS", 12_500, (each(80, 130), 24))
   desk.press("espresso-machine-2grp-ss 12\r")
   expect desk.shows("12 $12,500.00 -$75,000.00 $75,000.00") and desk.shows("ESPRESSO-MACHINE")
+}
+
+type CodeLength = Int where 1 <= it <= 60
+type Columns = Int where 80 <= it <= 200
+
+test "from 80 columns up, any line's amounts are shown whole" (
+  length: CodeLength,
+  columns: Columns,
+  price: Price,
+  quantity: Quantity,
+) {
+  (code, most) = (Code("X".repeat(length)), each(false, true))
+  var desk = half_price_desk(code, if most { 1_000_000 } else { max(price, 0.02) }, (columns, 24))
+  desk.press("{code} {if most { 99_999 } else { quantity }}\r")
+
+  line = desk.state.order.quote.lines[0]
+  amounts = "{dollars(line.product.price)} -{dollars(line.discount)} {dollars(line.due())}"
+  expect desk.shows("{line.quantity.with_commas()} {amounts}")
 }
 
 test "Page Down reaches the offers that don't fit" {
