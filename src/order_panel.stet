@@ -8,14 +8,15 @@ import ./quotes { Line, Quote }
 import ./styles
 
 const columns = [
-  ui.TableColumn { title: "Code", width: :fit },
+  ui.TableColumn { title: "Code" },
   ui.TableColumn { title: "Item" },
-  ui.TableColumn { title: "Qty", width: :fit, align: :right },
-  ui.TableColumn { title: "    Price", width: :fit, align: :right },
-  ui.TableColumn { title: " Discount", width: :fit, align: :right },
-  ui.TableColumn { title: "   To pay", width: :fit, align: :right },
+  ui.TableColumn { title: "Qty", align: :right },
+  ui.TableColumn { title: "    Price", align: :right },
+  ui.TableColumn { title: " Discount", align: :right },
+  ui.TableColumn { title: "   To pay", align: :right },
 ]
 
+const first_amount_column = 2
 const discount_column = 4
 
 pub fn show(edit state: App) {
@@ -24,7 +25,7 @@ pub fn show(edit state: App) {
       ui.text("Type a product's code and a quantity, or a coupon's code.", style: styles.muted)
       ui.spacer()
     } else {
-      line_table(edit state)
+      ui.with_size((width, _) => line_table(edit state, width))
       selected_shares(state)
     }
 
@@ -32,11 +33,27 @@ pub fn show(edit state: App) {
   })
 }
 
-fn line_table(edit state: App) {
+// If the table is short of room, the names give way and then the codes, but never an amount.
+fn fitted_columns(quote: Quote, width: Size) -> List<ui.TableColumn> {
+  rows = quote.lines.map(line => product_cells(line))
+
+  // The scroll bar and the gaps between columns take a cell each, and so does a name at the least.
+  var fitted = copy columns[..], spare: Int = width - columns.size - 1
+  for at in first_amount_column..columns.size {
+    widest = max(columns[at].title.size, rows.map(row => row[at].size).max() else 0)
+    fitted[at].width = :fixed(widest)
+    spare -= widest
+  }
+
+  fitted[0].width = :at_most(max(spare, 0))
+  fitted
+}
+
+fn line_table(edit state: App, width: Size) {
   codes = state.order.cart.codes()
   state.selected = ui.table_list(
     "lines",
-    columns,
+    fitted_columns(state.order.quote, width),
     codes.size,
     state.selected,
     takes_focus: false,
