@@ -1,3 +1,6 @@
+import ./money { Price }
+import ./offers { Tier }
+import ./products { Name, Quantity }
 import ./samples { cart_of, coffee_shop, quote_of }
 import ./small_shops { Sketch }
 import ./wording
@@ -34,6 +37,28 @@ test "a quantity break asks for its next tier, or for a unit outside the bundles
   expect hint_for("Beans by the case", "BEANS 12") == "no hint"
   expect hint_for("Beans by the case", "BEANS 4, GRINDER 2")
     == "Add 1 BEANS to get it, for $13.00 more."
+}
+
+test "a bundle asks for enough that a better one can't take it all" {
+  expect hint_for("Pour-over kit", "KETTLE, DRIPPER, FILTER, GRINDER 2, SCALE 2")
+    == "Add 2 KETTLE to get it, for $74.01 more."
+  expect hint_for("Pour-over kit", "DRIPPER, FILTER, GRINDER, SCALE")
+    == "Add 2 KETTLE to get it, for $74.01 more."
+}
+
+fn mug_break(take name: Name, tiers: [(Quantity, Price)]) -> Offer {
+  terms = QuantityBreak { product: "MUG", tiers: tiers.map(((from, each)) => Tier { from, each }) }
+  Offer { name, deal: :quantity_break(terms) }
+}
+
+test "a quantity break that loses at its next tier asks for the tier that wins" {
+  trade = mug_break("Trade", [(5, 11), (10, 10.50), (20, 6)])
+  store = Shop { ..coffee_shop(), offers: [mug_break("Everyday", [(2, 10)]), trade] }
+  ordered = each(3, 5)
+  cart = cart_of("MUG {ordered}")
+  best = pricing.cheapest(store.offers, Quote.at_list_price(store, cart))
+  expect suggest(store, cart, best, trade)
+    == Unlock { additions: [Entry { code: "MUG", change: 20 - ordered }], total: 120, wins: true }
 }
 
 test "a coupon asks for its code, and for the cheapest way to its minimum" {
