@@ -99,3 +99,43 @@ test "typing a suggestion gives what it promised" (sketch: Sketch) {
     expect unlock.wins == after.awards.any(award => award.offer == offer)
   }
 }
+
+// Tries up to six more of each of the offer's own products.
+fn can_be_unlocked(store: Shop, cart: Cart, offer: Offer) -> Bool {
+  var carts: List<Cart> = [cart]
+  for product in store.products.filter(product => offer.units_of(product.code) > 0) {
+    for smaller in copy carts {
+      for more in 1..=6 {
+        var larger = copy smaller
+        expect larger.add(product.code, more)
+        carts.push(larger)
+      }
+    }
+  }
+
+  carts.any(larger => {
+    pricing.cheapest(store.offers, Quote.at_list_price(store, larger)).award(offer) is not none
+  })
+}
+
+// Such a rival never runs out as the offer's products are added, so NOTES.md promises nothing.
+fn is_bundled_from(rival: Offer, offer: Offer) -> Bool {
+  rival != offer
+    and rival.deal is :bundle(bundle)
+    and bundle.items.all((code, _) => offer.units_of(code) > 0)
+}
+
+test "of two offers that may go together, one that more goods would unlock says so" (
+  sketch: Sketch,
+) {
+  on_goods = sketch.shop().offers.filter(offer => not offer.is_coupon())
+  pair = on_goods.first_items(2).map(offer => Offer { ..offer, is_exclusive: false })
+  (store, cart) = (Shop { ..sketch.shop(), offers: pair }, sketch.cart())
+  best = pricing.cheapest(store.offers, Quote.at_list_price(store, cart))
+  for offer in store.offers {
+    if store.offers.any(rival => is_bundled_from(rival, offer)) { continue }
+    if best.award(offer) is none and suggest(store, cart, best, offer)?.wins != true {
+      expect not can_be_unlocked(store, cart, offer)
+    }
+  }
+}
