@@ -9,6 +9,10 @@
   only the units outside bundles get the break's price.
 - Which combination should win a tie? The spec doesn't say, and it decides the refund prices. Here
   it's mostly the order of the shop's file, as set out under "Other rules".
+- How hard should the form look for an addition that unlocks an offer? Here it tries the few that are
+  listed under "Other rules". It doesn't find one that would only tip the balance, such as the mug that
+  makes the Welcome coupon beat the Barista set, or a mix of quantities that beats a bundle made only
+  of the offer's own products. Looking for those would make every line slower.
 
 ## Rules that must always hold
 1. No unit counts toward two bundles.
@@ -37,6 +41,9 @@
   Returns themselves aren't recorded, and don't reprice the rest of the order.
 - A suggestion is priced as a real order. It says so if the offer would qualify and still lose. It may
   name a coupon's code that the customer hasn't given.
+- The form suggests the first of these that wins: what the offer's terms lack, the units that other
+  bundles took, each higher tier, and enough that the winning bundles run out of their other goods.
+  That isn't always the fewest units that would do.
 - A loser's "would cost more" is for the cheapest combination that uses it at least once.
 - A code that's typed again adds to its line. A line that's refused changes nothing.
 - The shop's file is read once, at the start. It's refused if it has an unknown field, a repeated code

@@ -6,7 +6,7 @@ import ./money { Usd }
 import ./offers { Bundle, Coupon, Offer, QuantityBreak }
 import ./pricing
 import ./products { Code, max_quantity }
-import ./quotes { Quote }
+import ./quotes { Award, Quote }
 import ./shop { Shop }
 
 // If `wins` is false, the additions meet the offer's terms, but it still isn't used.
@@ -15,15 +15,30 @@ pub data Unlock { additions: List<Entry>, total: Usd, wins: Bool }
 // `best` is the cart's cheapest combination. A quantity break that won may still have a higher
 // tier.
 pub fn suggest(store: Shop, cart: Cart, best: Quote, offer: Offer) -> Unlock? {
-  var losing: Unlock? = none
+  var losing = List<Trial>()
   for additions in candidates(store, best, offer) {
-    if additions.is_empty() { continue }
-    unlock = try_adding(store, cart, additions, offer) else continue
-    if unlock.wins { return unlock }
-    if losing is none and not best.qualifies_for(offer) { losing = unlock }
+    if additions.is_empty() or losing.any(trial => trial.additions == additions) { continue }
+    trial = try_adding(store, cart, additions) else continue
+    if trial.is_won_by(offer) { return trial.unlock(offer) }
+    losing.push(trial)
   }
 
-  losing
+  for lost in losing {
+    additions = past_the_rivals(offer, lost.quote, best) else continue
+    trial = try_adding(store, cart, additions) else continue
+    if trial.is_won_by(offer) { return trial.unlock(offer) }
+  }
+
+  if best.qualifies_for(offer) { none } else { losing.first()?.unlock(offer) }
+}
+
+// Some additions, and the order's price with them.
+data Trial { additions: List<Entry>, quote: Quote }
+
+fn Trial.is_won_by(self, offer: Offer) -> Bool { @quote.award(offer) is not none }
+
+fn Trial.unlock(self, offer: Offer) -> Unlock {
+  Unlock { additions: @additions, total: @quote.total(), wins: @is_won_by(offer) }
 }
 
 // Returns the additions that are worth trying, the smallest first.
@@ -39,7 +54,8 @@ fn candidates(store: Shop, best: Quote, offer: Offer) -> List<List<Entry>> {
         []
       }
 
-      [spare, to_next_tier(terms, best)]
+      tiers = to_higher_tiers(terms, best)
+      [spare] + if has_won { tiers.first_items(1) } else { tiers }
     }
     _ if has_won => []
     :bundle(bundle) => [
@@ -61,10 +77,38 @@ fn bundled_units(quote: Quote, code: Code) -> Int {
   bundles.sum(award => award.times * award.offer.units_of(code))
 }
 
-fn to_next_tier(terms: QuantityBreak, best: Quote) -> List<Entry> {
+fn to_higher_tiers(terms: QuantityBreak, best: Quote) -> List<List<Entry>> {
   ordered = best.quantity_of(terms.product)
-  next = terms.tiers.first_where(tier => tier.from > ordered) else return []
-  [Entry { code: terms.product, change: next.from - ordered }]
+  higher = terms.tiers.filter(tier => tier.from > ordered)
+  higher.map(tier => [Entry { code: terms.product, change: tier.from - ordered }])
+}
+
+// In the quote `lost`, other bundles may have taken the units that were added for this offer.
+// Returns the additions that let them take all that they can, and still leave it enough. Returns
+// none if it lost for another reason, or if that's more than a line can have.
+fn past_the_rivals(offer: Offer, lost: Quote, best: Quote) -> List<Entry>? {
+  codes = lost.lines.map(line => line.product.code).filter(code => offer.units_of(code) > 0)
+  if codes.all(code => bundled_units(lost, code) + offer.units_of(code) <= lost.quantity_of(code)) {
+    return none
+  }
+
+  var additions = List<Entry>()
+  for code in codes {
+    taken = lost.awards.sum(rival => most_times(rival, offer, lost) * rival.offer.units_of(code))
+    wanted = max(taken + offer.units_of(code), lost.quantity_of(code))
+    change = try Change.of(wanted - best.quantity_of(code))
+    if change > 0 { additions.push(Entry { code, change }) }
+  }
+
+  additions
+}
+
+// Returns how often a winning bundle could be made, given plenty of the offer's products. One that
+// needs nothing else is counted as it stands.
+fn most_times(rival: Award, offer: Offer, quote: Quote) -> Int {
+  :bundle(bundle) = rival.offer.deal else return 0
+  others = bundle.items.filter((code, _) => offer.units_of(code) == 0)
+  others.map((code, needed) => quote.quantity_of(code) / needed).min() else rival.times
 }
 
 // Returns the goods and the code that the order lacks, or none if no product can reach the minimum.
@@ -89,12 +133,12 @@ fn cheapest_way_to_spend(store: Shop, best: Quote, gap: Usd) -> Entry? {
 }
 
 // Returns none if the additions would take a line past its limit.
-fn try_adding(store: Shop, cart: Cart, additions: [Entry], offer: Offer) -> Unlock? {
+fn try_adding(store: Shop, cart: Cart, additions: [Entry]) -> Trial? {
   var larger = copy cart
   for addition in additions {
     addition.apply(store, edit larger) catch _ { return none }
   }
 
   quote = pricing.cheapest(store.offers, Quote.at_list_price(store, larger))
-  Unlock { additions, total: quote.total(), wins: quote.award(offer) is not none }
+  Trial { additions, quote }
 }
