@@ -47,7 +47,11 @@ pub fn Offer.has_same_role_as(self, other: Offer) -> Bool {
 // each unit that gets its price.
 pub fn Offer.units_of(self, code: Code) -> Units {
   claim if @deal is :bundle(bundle) { result == (bundle.items.get(code) else 0) }
-  claim if @deal is :quantity_break(terms) and terms.product == code { result == 1 }
+  claim if @deal is :quantity_break(terms) {
+    result == if terms.product == code { 1 } else { 0 }
+  }
+
+  claim if @deal is :coupon(_) { result == 0 }
 
   match @deal {
     :bundle(bundle) => bundle.items.get(code) else 0

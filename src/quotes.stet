@@ -37,7 +37,7 @@ pub type Quote {
 
   // Exclusive offers never apply together, and neither do coupons.
   claim @awards.count(award => award.offer.is_exclusive) <= 1
-  claim @awards.count(award => award.offer.is_coupon()) <= 1
+  claim @awards.count(award => award.offer.deal is :coupon(_)) <= 1
 
   // A product gets one quantity break at most.
   claim every code: Code {
@@ -54,7 +54,7 @@ pub type Quote {
 
   // No item gets a share of a bundle or a quantity break that it has no units in.
   claim every award in @awards {
-    award.offer.is_coupon() or every at, line in @lines {
+    award.offer.deal is :coupon(_) or every at, line in @lines {
       award.offer.units_of(line.product.code) > 0 or award.shares.get(at) == 0
     }
   }
