@@ -57,8 +57,8 @@ pallet, all at the same percentage off, can take over 30 seconds. No key works u
 - **The items' discounts add up to the order's discount, to the cent,** on the form and in the order
   that's saved. No item costs less than nothing, or more than its list price.
 - An item's shares by offer add up to its discount, and an offer's shares add up to its saving. No
-  item has a share of a bundle or a quantity break that doesn't name its product. That a saved share
-  names the right offer is only tested.
+  item has a share of a bundle or a quantity break that doesn't name its product. Each share that's
+  handed over to be saved has the name of an offer that took that much off the item.
 - Splitting a saving in proportion leaves each share less than a cent from exact. Which amounts it's
   split by is only tested.
 - An item's refund prices cover all its units, add up to what was paid for it, and are each less than

@@ -48,7 +48,7 @@ pub Item is Json
 // This many units are each refunded at this price.
 pub data Refund is Json { units: Quantity, each: Usd }
 
-// Returns whether this has the quote's totals, and an item for each of its lines.
+// Returns whether this has the quote's totals, and a faithful item for each of its lines.
 pub spec fn Receipt.records(self, quote: Quote) -> Bool {
   @total == quote.lines.sum(line => line.product.price * line.quantity - line.discount)
     and @discount == quote.awards.sum(award => award.saving)
@@ -58,7 +58,23 @@ pub spec fn Receipt.records(self, quote: Quote) -> Bool {
         and @items[at].quantity == line.quantity
         and @items[at].price == line.product.price
         and @items[at].discount == line.discount
+        and @items[at].names_the_offers_of(quote, at)
+        and @items[at].refunds_evenly()
     }
+}
+
+// Each share is what an offer of that name took off the quote's line at this position.
+spec fn Item.names_the_offers_of(self, quote: Quote, at: Int) -> Bool {
+  every share in @shares {
+    any award in quote.awards {
+      award.offer.name == share.offer and award.shares.get(at) == share.amount
+    }
+  }
+}
+
+// Each unit's refund is less than a cent from the average.
+spec fn Item.refunds_evenly(self) -> Bool {
+  every refund in @refunds { (refund.each * @quantity - @paid).units.abs() < @quantity }
 }
 
 pub fn Receipt.of(quote: Quote, take heading: Heading) -> Receipt {
