@@ -59,8 +59,9 @@ pallet, all at the same percentage off, can take over 30 seconds. No key works u
 - An item's shares by offer add up to its discount, and an offer's shares add up to its saving. No
   item has a share of a bundle or a quantity break that doesn't name its product. Each share that's
   handed over to be saved has the name of an offer that took that much off the item.
-- Splitting a saving in proportion leaves each share less than a cent from exact. Which amounts it's
-  split by is only tested.
+- Each item's share of an offer's saving is less than a cent from its exact proportion: by the list
+  price of its units in that offer, or for a coupon, by what's left to pay. Who gets an odd cent is
+  only tested.
 - An item's refund prices cover all its units, add up to what was paid for it, and are each less than
   a cent from the average. None is negative.
 - What's handed over to be saved has the products, quantities, prices, discounts and total of the

@@ -77,6 +77,21 @@ spec fn is_shared_among(award: Award, line_count: Int) -> Bool {
     and every share in award.shares { share >= 0 }
 }
 
+// Returns whether the shares are in proportion to what each line had at stake before the award.
+spec fn is_shared_fairly(award: Award, lines: [Line]) -> Bool {
+  stakes = lines.map(line => stake_in(award.offer, award.times, line))
+  award.saving == 0 or every at, share in award.shares {
+    (share.units * stakes.sum().units - award.saving.units * stakes[at].units).abs()
+      < stakes.sum().units
+  }
+}
+
+// A coupon works on what's left to pay, and any other offer on its own units at their list price.
+spec fn stake_in(offer: Offer, times: Int, line: Line) -> Usd {
+  if offer.deal is :coupon(_) { return line.product.price * line.quantity - line.discount }
+  line.product.price * (times * offer.units_of(line.product.code))
+}
+
 spec fn shares_at(awards: [Award], at: Int) -> Usd {
   awards.sum(award => award.shares.get(at) else 0)
 }
@@ -192,6 +207,9 @@ pub fn Quote.apply(edit self, offer: Offer, times: Quantity) -> Bool {
   claim if result { identical(@awards[(old @awards).size].offer, offer) }
   claim every at, award in old @awards { identical(@awards[at], award) }
   claim @is_same_order_as(old self)
+
+  // Each item's share is fair, to within a cent.
+  claim if result { is_shared_fairly(@awards[(old @awards).size], old @lines) }
 
   if not @has_room_for(offer, times) or not @qualifies_for(offer) { return false }
   worths = @lines.map(line => line.worth_to(offer, times))
