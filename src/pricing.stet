@@ -145,10 +145,12 @@ fn price_goods(offers: [Offer], start: Quote, required: [Offer]) -> Quote? {
 // Returns what the packing has to have more of, for this offer to be used more. A quantity break
 // gets what the bundles leave of its product, unless another has a better price.
 fn preference_for(offer: Offer, offers: [Offer], bundles: [Offer], lines: [Line]) -> Preference? {
-  :quantity_break(terms) =
-    offer.deal else return :more_of(try bundles.find_where(bundle => bundle.name == offer.name))
+  :quantity_break(terms) = offer.deal else return :more_of(
+    bundles.find_where(bundle => bundle.name == offer.name) else panic("it's a bundle")
+  )
 
-  at = try lines.find_where(line => line.product.code == terms.product)
+  at = lines.find_where(line => line.product.code == terms.product)
+    else panic("the order qualifies")
   if best_break(offers, lines[at])?.offer.name == offer.name { :left_over(at) } else { none }
 }
 
