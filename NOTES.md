@@ -13,6 +13,14 @@
   listed under "Other rules". It doesn't find one that would only tip the balance, such as the mug that
   makes the Welcome coupon beat the Barista set, or a mix of quantities that beats a bundle made only
   of the offer's own products. Looking for those would make every line slower.
+- What should happen if a shop's offers are too tangled to price quickly (README.md has the sizes)?
+  Here the form waits for the exact answer. It could take the best found in a set amount of work, and
+  say so, but that would give up rule 5.
+- Should an order that's being typed outlast a closed terminal or a kill? Here it doesn't. That would
+  take a draft on disk after every line.
+- May a number be used again once its order has left the folder? Here it is, so if the folder is moved
+  or a share is unmounted, even while a desk is open, the next order is number 1. The desk could refuse
+  to save instead, or keep a counter of its own.
 
 ## Rules that must always hold
 1. No unit counts toward two bundles.
@@ -56,4 +64,5 @@
 - A save waits five seconds for another desk that's saving under the same number, and then fails. A
   disk that hangs can hold it up for longer.
 - An order that hasn't been saved is lost if the terminal closes or the program is killed.
+- If a line is too wide for the screen, its name is cut first and then its code, to keep its amounts.
 - There's no tax, shipping or count of stock, and amounts are in dollars.

@@ -78,7 +78,8 @@ A file that fails is reported as damaged.
 - The search for bundles at up to 99,999 units and $1,000,000 a unit: against a table of every
   smaller stock of two products, against a search by binary digits, and on stocks that are made to
   have a perfect plan. Generated shops of single items, cases and pallets check that it ends in time.
-- The reasons for losing, and the suggested additions.
+- The reasons for losing, and that a suggested addition gives what it promises. That one is found is
+  tested only for shops of two offers, and NOTES.md says which can be missed.
 - That no saved order is lost, overwritten or saved twice. Three desks save at once under each single
   fault that the simulator has, and one desk is killed or loses power in the middle of a save. The
   simulation that mixes all kinds of fault is reported as partly tested, but the four beside it try
