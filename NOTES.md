@@ -1,23 +1,6 @@
 # Notes
 
 ## Open questions
-- Does "coupons that can't be combined" mean every coupon, or only some? Here it means every
-  coupon: an order uses one at most. Any offer may also be marked exclusive.
-- Does an exclusive offer shut out every other offer? Here it only shuts out the other exclusive
-  ones, since the spec says that they "never apply together".
-- May a unit in a bundle also get a quantity break? Here it counts toward reaching the break, but
-  only the units outside bundles get the break's price.
-- Which combination should win a tie? The spec doesn't say, and it decides the refund prices. Here
-  it's mostly the order of the shop's file, as set out under "Other rules".
-- How hard should the form look for an addition that unlocks an offer? Here it tries the few that are
-  listed under "Other rules". It doesn't find one that would only tip the balance, such as the mug that
-  makes the Welcome coupon beat the Barista set, or a mix of quantities that beats a bundle made only
-  of the offer's own products. Looking for those would make every line slower.
-- What should happen if a shop's offers are too tangled to price quickly (README.md has the sizes)?
-  Here the form waits for the exact answer. It could take the best found in a set amount of work, and
-  say so, but that would give up rule 5.
-- Should an order that's being typed outlast a closed terminal or a kill? Here it doesn't. That would
-  take a draft on disk after every line.
 - May a number be used again once its order has left the folder? Here it is, so if the folder is moved
   or a share is unmounted, even while a desk is open, the next order is number 1. The desk could refuse
   to save instead, or keep a counter of its own.
@@ -32,6 +15,8 @@
 7. A saved order is never lost, overwritten by another or saved twice.
 
 ## Other rules
+- Any offer may be marked exclusive. It then shuts out only the other exclusive ones.
+- A unit in a bundle counts toward reaching a quantity break, but doesn't get the break's price.
 - A coupon comes off what's left after the other offers, and never takes off more than that. Its
   minimum spend is measured at list prices. A percentage is rounded to the nearest cent, half up.
 - A coupon that isn't used stays on the order, and applies if the order changes in its favor.
@@ -51,7 +36,10 @@
   name a coupon's code that the customer hasn't given.
 - The form suggests the first of these that wins: what the offer's terms lack, the units that other
   bundles took, each higher tier, and enough that the winning bundles run out of their other goods.
-  That isn't always the fewest units that would do.
+  That isn't always the fewest units that would do. It tries no others, so it misses one that would
+  only tip the balance, such as the mug that makes the Welcome coupon beat the Barista set, or a mix
+  of quantities that beats a bundle made only of the offer's own products.
+- The form waits for the exact lowest total, however tangled the offers. README.md has the sizes.
 - A loser's "would cost more" is for the cheapest combination that uses it at least once.
 - A code that's typed again adds to its line. A line that's refused changes nothing.
 - The shop's file is read once, at the start. It's refused if it has an unknown field, a repeated code
@@ -63,6 +51,6 @@
   and doesn't show that file as saved while its order is on the form.
 - A save waits five seconds for another desk that's saving under the same number, and then fails. A
   disk that hangs can hold it up for longer.
-- An order that hasn't been saved is lost if the terminal closes or the program is killed.
+- No draft is kept on disk, so an unsaved order is lost if the terminal closes or the program is killed.
 - If a line is too wide for the screen, its name is cut first and then its code, to keep its amounts.
 - There's no tax, shipping or count of stock, and amounts are in dollars.
