@@ -64,6 +64,29 @@ test "a folder that can't hold orders is reported at the start" with scenarios {
   })
 }
 
+test "a folder that doesn't exist is made at the start, and begins at order 1" with scenarios {
+  with_shop(() => {
+    desk = open_desk()
+    expect scenarios.main_host().edit_disk(disk => disk.is_folder("orders"))
+    desk.type_text("scale\r\x13Cy\r")
+    wait_to_see(desk, "Order 1 is saved")
+    expect saved_customers() == ["Cy"]
+  })
+}
+
+test "a desk remembers the orders that were there when it started" with scenarios {
+  with_shop(() => {
+    write_file("orders/000001.json", json.encode(samples.receipt_for("MUG 2")))
+    write_file("orders/000002.json", json.encode(samples.receipt_for("KETTLE")))
+    desk = open_desk()
+    for number in [1, 2] { scenarios.remove_file("orders/00000{number}.json") }
+
+    desk.type_text("scale\r\x13Cy\r")
+    wait_to_see(desk, "The orders folder has lost order 2.")
+    expect saved_customers().is_empty()
+  })
+}
+
 test "two desks save at once, and both orders outlast a power cut" with scenarios {
   with_shop(() => {
     desks = [open_desk(), open_desk()]

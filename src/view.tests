@@ -242,6 +242,84 @@ test "a look-up that fails says why" {
   expect after_typing("{ctrl_o}{each("", "-1", "../shop")}\r").shows("Type the order's number.")
 }
 
+// Returns a desk that has saved Ann's order as number 1 and Bob's as number 2.
+fn after_two_orders() -> Desk {
+  after_typing("mug 2\r{ctrl_s}Ann\r\rkettle\r{ctrl_s}Bob\r\r")
+}
+
+const save_for_cy = "scale\r{ctrl_s}Cy\r"
+
+// Returns each file in the folder, with its contents.
+fn files_in(folder: Path) -> List<(Text, List<u8>)> {
+  io.list_names(folder).map(name => (name, io.read("{folder}/{name}")))
+}
+
+fn swap_in_an_empty_folder() {
+  io.rename("orders", "away")
+  io.make_folders("orders")
+}
+
+fn Desk.refuses(self, reason: Str) -> Bool {
+  @shows(reason) and @shows("You can save again once it's back.")
+}
+
+fn Desk.has_saved(self, number: Size, customer: Str, total: Usd) -> Bool {
+  receipt = archive.load("orders", number)
+  @shows("Order {number} is saved")
+    and (receipt.heading.customer, receipt.total) == (customer, total)
+}
+
+test "a save is refused while the folder is missing, and works once it's back" {
+  var desk = after_two_orders()
+  before = files_in("orders")
+  io.rename("orders", "away")
+  desk.press(save_for_cy)
+  expect desk.refuses("The orders folder is missing.") and not io.exists("orders")
+
+  io.rename("away", "orders")
+  desk.press("\r")
+  expect desk.has_saved(3, "Cy", 42.00)
+  expect files_in("orders").size == 3 and files_in("orders")[..2] == before
+}
+
+test "an empty folder in the real one's place is refused, and the order isn't on file" {
+  var desk = after_two_orders()
+  swap_in_an_empty_folder()
+  desk.press(save_for_cy)
+  expect desk.refuses("The orders folder has lost order 2.") and files_in("orders").is_empty()
+
+  desk.press(escape)
+  desk.press(ctrl_n)
+  expect desk.shows("This order isn't saved") and not desk.shows("may be on file")
+}
+
+test "a save is refused until the latest order is put back" {
+  var desk = after_two_orders()
+  io.rename("orders/000002.json", "away.json")
+  desk.press(save_for_cy)
+  expect desk.refuses("The orders folder has lost order 2.")
+
+  io.rename("away.json", "orders/000002.json")
+  desk.press("\r")
+  expect desk.has_saved(3, "Cy", 42.00)
+}
+
+test "an older order may be moved out" {
+  var desk = after_two_orders()
+  io.remove("orders/000001.json")
+  desk.press(save_for_cy)
+  expect desk.has_saved(3, "Cy", 42.00)
+}
+
+test "a desk's own orders may be moved out once another has saved a later one" {
+  var desk = after_two_orders()
+  expect after_typing("filter\r{ctrl_s}\r").has_saved(3, "", 5.99)
+  io.remove("orders/000001.json")
+  io.remove("orders/000002.json")
+  desk.press(save_for_cy)
+  expect desk.has_saved(4, "Cy", 42.00)
+}
+
 test "an order is discarded only after a Y" {
   var desk = after_typing("mug\r{ctrl_n}\r+n")
   expect desk.state.order.cart == cart_of("MUG") and desk.state.dialog is none
