@@ -436,3 +436,72 @@ test "whatever the clerk does after a failed save, the desk tells the truth abou
     desk.press(escape)
   }
 }
+
+type Mishap = drop_folder | empty_folder | take_oldest | take_latest | put_all_back
+type Task = save | discard
+type Turn { mishap: Mishap?, at_second_desk: Bool, task: Task }
+
+// Returns none if the folder is missing.
+fn folder_now() -> List<(Text, List<u8>)>? {
+  if io.exists("orders") { files_in("orders") } else { none }
+}
+
+// `ever_filed` has each file that the folder has held.
+fn Mishap.happen(self, edit ever_filed: Map<Text, List<u8>>) {
+  files = folder_now() else []
+  for (name, contents) in files { ever_filed[name] = contents }
+  match self {
+    :drop_folder => io.remove_tree("orders")
+    :empty_folder => {
+      io.remove_tree("orders")
+      io.make_folders("orders")
+    }
+    :take_oldest => if files.first() is some((name, _)) { io.remove("orders/{name}") }
+    :take_latest => if files.last() is some((name, _)) { io.remove("orders/{name}") }
+    :put_all_back => for name, contents in ever_filed { Fs.write_file("orders/{name}", contents) }
+  }
+}
+
+fn number_of(name: Str) -> Size {
+  Size(name.trim_suffix(".json").to_int() else panic("{name}"))
+}
+
+// Saves one more order, and checks that against the numbers that this desk has seen in use.
+fn Desk.expect_right_save(edit self, edit seen: Set<Size>) {
+  @press("mug\r{ctrl_s}x")
+  (before, cart, customer) = (folder_now(), @state.order.cart, @state.customer)
+  on_file = (before else []).map(((name, _)) => number_of(name))
+  seen.extend(on_file)
+  highest = seen.keys().max() else 0
+  @press("\r")
+
+  if before is some(files) and on_file.has(highest) {
+    some(:receipt(number, _)) = @state.dialog else panic("it wasn't saved: {@screen}")
+    expect not seen.has(number) and number == highest + 1
+    expect archive.load("orders", number).heading.customer == customer
+    expect files_in("orders").size == files.size + 1 and files_in("orders")[..files.size] == files
+    seen.add(number)
+  } else {
+    expect @refuses(if before is none { "folder is missing." } else { "lost order {highest}." })
+    expect folder_now() == before and not @shows("may be on file")
+    expect (@state.order.cart, @state.customer) == (cart, customer)
+  }
+}
+
+test "whatever happens to the folder, a desk gives a number that's new to it or changes nothing" (
+  turns: [Turn; 10],
+) {
+  var desks = [after_two_orders(), Desk.new()], ever_filed = Map<Text, List<u8>>()
+  var seen: [Set<Size>; 2] = [Set.of([1, 2]), Set.of([1, 2])]
+  for turn in turns {
+    if turn.mishap is some(mishap) { mishap.happen(edit ever_filed) }
+    at = if turn.at_second_desk { 1 } else { 0 }
+    edit desk = desks[at]
+    match turn.task {
+      :save => desk.expect_right_save(edit seen[at])
+      :discard => desk.press("mug\r{ctrl_n}y")
+    }
+
+    desk.press(escape)
+  }
+}
