@@ -1,10 +1,5 @@
 # Notes
 
-## Open questions
-- May a number be used again once its order has left the folder? Here it is, so if the folder is moved
-  or a share is unmounted, even while a desk is open, the next order is number 1. The desk could refuse
-  to save instead, or keep a counter of its own.
-
 ## Rules that must always hold
 1. No unit counts toward two bundles.
 2. Offers marked as exclusive never apply together, and neither do two coupons.
@@ -12,7 +7,9 @@
 4. The discounts on the items add up to the order's discount, to the cent.
 5. The customer gets the lowest total that the offers permit.
 6. No item costs less than nothing, and returning everything refunds exactly what was paid.
-7. A saved order is never lost, overwritten by another or saved twice.
+7. A saved order is never lost, overwritten by another or saved twice, also with several desks.
+8. An open desk never gives a new order a number that it has already seen used.
+9. A refused save changes nothing on disk, and loses nothing on the form.
 
 ## Other rules
 - Any offer may be marked exclusive. It then shuts out only the other exclusive ones.
@@ -46,6 +43,12 @@
   or offer name, an unknown product, or an offer that can't save anything.
 - An order can't be saved with no goods, or while a line is half typed. It gets the number after the
   highest in the folder, and its time is in UTC. It can't be changed once the desk says it's saved.
+- A desk makes a missing folder only when it starts, and doesn't start if it can't list the folder.
+- It remembers the highest order number that it has seen there, at the start or at any save, its own
+  included. A save, or another try at one, is refused if the folder is missing or has no order that
+  high or higher. The save box says which, and saving works again once the folder is back. Older
+  orders may be moved out at any time.
+- A refusal doesn't make the desk say that the order may be on file, but an earlier failure still does.
 - If a save fails, the order stays on the form. Its file may exist anyway, and saving again replaces it,
   however the lines have changed. Discarding the order leaves the file. The desk says so before either,
   and doesn't show that file as saved while its order is on the form.

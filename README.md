@@ -28,6 +28,14 @@ total is $75.00. Go on with `grinder` and `scale`, and a second bundle takes the
 | Ctrl-O | Looks up a saved order and its refund prices |
 | Ctrl-N, Ctrl-Q | Starts over, or quits. Both ask before they discard an order |
 
+## The orders folder
+Older orders may be moved out at any time, but leave the latest, since numbers go on from it. If the
+folder goes missing while a desk is open, or loses the latest order that the desk has seen, the desk
+refuses to save. The order stays on the form, to be saved once the folder is back.
+
+A desk that's started on a missing or empty folder can't tell it from a new shop's, so it begins at
+order 1. Nor can it miss an order that another desk saved and that was taken away before it looked.
+
 ## The shop's file
 It lists `products` and `offers`, and shop.json has an example of each kind. An offer has a `name`,
 a `deal`, and may have `"is_exclusive": true`.

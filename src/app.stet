@@ -3,7 +3,7 @@
 import io
 import json
 import uuid
-import ./archive
+import ./archive { Archive, Refusal }
 import ./carts { Change }
 import ./entries { Entry }
 import ./finder
@@ -25,6 +25,7 @@ pub type Sequel = new_order | quit
 pub type Dialog = save | compare | discard(Sequel) | look_up | receipt(number: Size, Receipt)
 
 pub type App {
+  archive: Archive,
   pub readonly order: Order,
   pub readonly standings: List<Standing> = [],  // the winners, then the losers, then the rest
   pub typed: Text = "",
@@ -39,10 +40,13 @@ pub type App {
   pub readonly attempt: Size? = none,
 }
 
-pub fn App.new(store: Frozen<Shop>) -> App {
+pub fn App.new(store: Frozen<Shop>, take archive: Archive) -> App {
   order = Order.new(store)
-  App { standings: standings_in(order), order }
+  App { archive, standings: standings_in(order), order }
 }
+
+// Clears the form for the next order.
+pub fn App.start_over(edit self) { self = App.new(@order.store, @archive) }
 
 // Returns whether the form can be dropped without asking. After a failed save it can't, even if its
 // lines are gone, since the order may be on file.
@@ -97,27 +101,37 @@ pub fn App.ask_to_save(edit self) {
 }
 
 // Saves the order and starts a new one. If it can't be saved, it stays as it is.
-pub fn App.save(edit self, folder: Path) {
-  claim before archive.save(_, receipt, _, _) { receipt.records(old @order.quote) }
-  claim archive.save.calls.size == 1
-  claim archive.save returned _ or identical(@order, old @order)
+pub fn App.save(edit self) {
+  claim before Archive.save(_, receipt, _, _) { receipt.records(old @order.quote) }
+  claim Archive.save.calls.size == 1
+  claim Archive.save returned _ or identical(@order, old @order)
 
   id = @order_id else "{uuid.v4(Random.bytes(16))}"
   @order_id = id
   receipt =
     Receipt.of(@order.quote, Heading { id, customer: @customer.trim(), saved_at: Clock.now() })
-  number = archive.save(folder, receipt, edit @attempt) catch e {
-    return @warn("The order may not be saved: {e}. It's safe to try again.")
+  number = @archive.save(receipt, edit @attempt) catch e {
+    return @warn(match e {
+      Refusal(refusal) => "{describe(refusal)}\nYou can save again once it's back."
+      io.Error(problem) => "The order may not be saved: {problem}. It's safe to try again."
+    })
   }
 
-  self = App.new(@order.store)
+  @start_over()
   @open_dialog(:receipt(number, receipt))
 }
 
+fn describe(refusal: Refusal) -> Text {
+  match refusal {
+    :missing => "The orders folder is missing."
+    :lost(number) => "The orders folder has lost order {number}."
+  }
+}
+
 // Shows a saved order, as for a return. The order that's being typed is left as it is.
-pub fn App.look_up(edit self, folder: Path) {
+pub fn App.look_up(edit self) {
   number = parse_number(@typed_number) else return @warn("Type the order's number.")
-  receipt = archive.load(folder, number) catch e {
+  receipt = @archive.load(number) catch e {
     return @warn(match e {
       io.Error { reason: :missing, .. } => "There's no order {number}."
       io.Error(problem) => "Order {number} can't be read: {problem}"

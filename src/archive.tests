@@ -7,18 +7,21 @@ with Fs, Disk, FileInfo, FileControl = FakeDisk.new()
 
 fn save_once(receipt: Receipt) -> Size {
   var attempt: Size? = none
-  save("orders", receipt, edit attempt)
+  var archive = Archive.open("orders")
+  archive.save(receipt, edit attempt)
 }
+
+fn load(number: Size) -> Receipt { Archive.open("orders").load(number) }
 
 // `number` is none if the desk never said that the order was saved.
 data Clerk { order: Receipt, attempt: Size? = none, number: Size? = none }
 
 // Tries as a clerk would, until the desk says that the order is saved. Waiting for a turn is costly
 // to simulate, so this does most of its waiting between tries.
-fn save_with_retries(order: Receipt) -> Clerk {
+fn save_with_retries(take archive: Archive, order: Receipt) -> Clerk {
   var clerk = Clerk { order }
   for _ in 0..10 {
-    clerk.number = save("orders", order, edit clerk.attempt, wait: 20ms) catch _ {
+    clerk.number = archive.save(order, edit clerk.attempt, wait: 20ms) catch _ {
       _ = tasks.sleep(5s)
       continue
     }
@@ -37,8 +40,8 @@ fn saved_ids() -> List<Text> {
 test "orders are numbered from 1, and read back" {
   (mugs, beans) = (receipt_for("MUG 7"), receipt_for("BEANS 5, WELCOME"))
   expect save_once(mugs) == 1 and save_once(beans) == 2
-  expect load("orders", 1) == mugs and load("orders", 2) == beans
-  expect load("orders", 3) fails io.Error { reason: :missing, .. }
+  expect load(1) == mugs and load(2) == beans
+  expect load(3) fails io.Error { reason: :missing, .. }
 }
 
 test "numbers go on from the highest, and other files are left alone" {
@@ -47,23 +50,26 @@ test "numbers go on from the highest, and other files are left alone" {
   Fs.files["orders/notes.txt"] = []
   expect save_once(receipt_for("MUG")) == 42
 
-  var attempt: Size? = 41
-  expect save("orders", receipt_for("BEANS"), edit attempt) == 43
+  var archive = Archive.open("orders"), attempt: Size? = 41
+  expect archive.save(receipt_for("BEANS"), edit attempt) == 43
   expect Fs.files["orders/000041.json"] == "damaged"
 }
 
 test "a second attempt replaces the first one's file" {
-  var attempt: Size? = none
-  expect save("orders", receipt_for("MUG"), edit attempt) == 1
+  var archive = Archive.open("orders"), attempt: Size? = none
+  expect archive.save(receipt_for("MUG"), edit attempt) == 1
   expect save_once(receipt_for("BEANS")) == 2
-  expect save("orders", receipt_for("MUG"), edit attempt) == 1
+  expect archive.save(receipt_for("MUG"), edit attempt) == 1
 }
 
 const three_orders: List<Receipt> = [receipt_for("MUG"), receipt_for("BEANS"), receipt_for("SCALE")]
 
 fn expect_three_desks_to_save(faults: [sim.FaultKind]) {
-  var clerks =
-    simulate(only: faults, () => tasks.map(three_orders, order => save_with_retries(order)))
+  archive = Archive.open("orders")
+  var clerks = simulate(
+    only: faults,
+    () => tasks.map(three_orders, order => save_with_retries(archive, order)),
+  )
   Disk.restart(Sim.below(9))
 
   ids = saved_ids()
@@ -72,13 +78,14 @@ fn expect_three_desks_to_save(faults: [sim.FaultKind]) {
   // Now that the disk works, one more try is enough for those who gave up.
   for edit clerk in clerks {
     if clerk.number is none {
-      clerk.number = save("orders", clerk.order, edit clerk.attempt)
+      var reopened = Archive.open("orders")
+      clerk.number = reopened.save(clerk.order, edit clerk.attempt)
     }
   }
 
   expect saved_ids().sorted() == ["BEANS", "MUG", "SCALE"]
   for clerk in clerks {
-    expect clerk.number is some(number) and load("orders", number) == clerk.order
+    expect clerk.number is some(number) and load(number) == clerk.order
   }
 }
 
@@ -102,7 +109,9 @@ test "a desk that's stuck holds up each try at the others for five seconds, and 
   stuck = "late_request(Fs.read, 1, 2ms)"
   errors = ", error(Disk.open_to_change, 2, failed(other)), errors(Disk.open, 25, failed(full))"
   faults = stuck + each("", errors)
-  times = simulate(replay: faults, () => tasks.map(three_orders, order => time_each_try(order)))
+  archive = Archive.open("orders")
+  times =
+    simulate(replay: faults, () => tasks.map(three_orders, order => time_each_try(archive, order)))
 
   expect times[0].size == 2 and times[0][0] < 31s
   expect times[1..].all(tries => tries.size <= 7 and tries.all(time => time < 5.1s))
@@ -110,11 +119,11 @@ test "a desk that's stuck holds up each try at the others for five seconds, and 
   expect saved_ids().sorted() == ["BEANS", "MUG", "SCALE"]
 }
 
-fn time_each_try(order: Receipt) -> List<Duration> {
+fn time_each_try(take archive: Archive, order: Receipt) -> List<Duration> {
   var attempt: Size? = none, times = List<Duration>()
   for _ in 0..10 {
     started = Clock.monotonic()
-    number: Size? = save("orders", order, edit attempt) catch _ { none }
+    number: Size? = archive.save(order, edit attempt) catch _ { none }
     times.push(Clock.monotonic() - started)
     if number is not none { break }
   }

@@ -11,13 +11,13 @@ import ./wording
 const narrow: ui.Length = :fixed(56)
 const wide: ui.Length = :fixed(78)
 
-pub fn show(folder: Path, edit state: App) {
+pub fn show(edit state: App) {
   open = state.dialog else return
   match open {
-    :save => save(folder, edit state)
+    :save => save(edit state)
     :compare => compare(edit state)
     :discard(sequel) => confirm_discard(sequel, edit state)
-    :look_up => look_up(folder, edit state)
+    :look_up => look_up(edit state)
     :receipt(number, receipt) => saved_order(number, receipt, edit state)
   }
 }
@@ -32,12 +32,12 @@ fn frame(title: Str, width: ui.Length, edit state: App, keys: Str, contents: fn(
   })
 }
 
-fn save(folder: Path, edit state: App) {
+fn save(edit state: App) {
   frame("Save the order", narrow, edit state, "Enter saves it. Esc goes back.", (edit form) => {
     ui.label("Total {dollars(form.order.quote.total())}", style: styles.strong)
     mention_failed_save(form, "Saving replaces that.")
     if ui.text_input("customer", edit form.customer, placeholder: "Customer's name (optional)") {
-      form.save(folder)
+      form.save()
     }
   })
 }
@@ -90,11 +90,11 @@ fn confirm_discard(sequel: Sequel, edit state: App) {
 }
 
 fn discard(sequel: Sequel, edit state: App) {
-  state = App.new(state.order.store)
+  state.start_over()
   if sequel is :quit { ui.quit() }
 }
 
-fn look_up(folder: Path, edit state: App) {
+fn look_up(edit state: App) {
   frame(
     "Look up a saved order",
     narrow,
@@ -102,7 +102,7 @@ fn look_up(folder: Path, edit state: App) {
     "Enter shows it. Esc goes back.",
     (edit form) => {
       if ui.text_input("number", edit form.typed_number, placeholder: "Order number") {
-        form.look_up(folder)
+        form.look_up()
       }
     },
   )

@@ -8,13 +8,13 @@ import system
 import terminal
 import extra/term_ui as ui
 import ./app { App }
-import ./archive
+import ./archive { Archive }
 import ./shop { Shop }
 import ./view
 
 // The only thing that's written is the order on the form, and only the archive writes it.
-claim never uses files except [files.read, io.make_folders, archive.save]
-claim never uses archive.save except [App.save]
+claim never uses files except [files.read, io.make_folders, Archive.save]
+claim never uses Archive.save except [App.save]
 
 // Takes phone orders, at the best price that the shop's offers permit.
 data Options {
@@ -28,11 +28,11 @@ Options is cli.Cli { shop_file as "SHOP", folder as "ORDERS" }
 const time_to_stop = 5s
 
 // Takes over the terminal, runs the view until it ends, and then puts the terminal back.
-fn run_on_screen(store: Shop, folder: Path) -> ui.Ending {
-  var state = App.new(Frozen.of(store))
+fn run_on_screen(store: Shop, take archive: Archive) -> ui.Ending {
+  var state = App.new(Frozen.of(store), archive)
   (ending, received) = terminal.full_screen(time_to_stop, screen => with ScreenIo = screen.io() {
     ui.run(edit state, (edit draft, edit provider) => with ui.View = edit provider {
-      view.show(folder, edit draft)
+      view.show(edit draft)
     })
   })
 
@@ -49,9 +49,9 @@ fn main() -> u8 {
   }
 
   // It's better to learn of a bad folder now than with a customer on the line.
-  io.make_folders(options.folder.path()) catch e { return io.report(2, "order-desk: {e}") }
+  archive = Archive.open(options.folder.path()) catch e { return io.report(2, "order-desk: {e}") }
 
-  ending = run_on_screen(store, options.folder.path()) catch e {
+  ending = run_on_screen(store, archive) catch e {
     return io.report(1, "order-desk: can't use the terminal: {e}")
   }
 

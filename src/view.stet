@@ -18,7 +18,7 @@ const rows_per_scroll = 4
 const most_matches = 20
 
 // This runs again after every key, so it changes the state only inside a handler.
-pub fn show(folder: Path, edit state: App) {
+pub fn show(edit state: App) {
   ui.intercept_keys(event => {
     // Ctrl-C would otherwise end the program at once, even in a dialog.
     if event is :key(:char('c'), :ctrl) and not state.is_blank() {
@@ -43,7 +43,7 @@ pub fn show(folder: Path, edit state: App) {
   }
 
   ui.key_help()
-  dialogs.show(folder, edit state)
+  dialogs.show(edit state)
 }
 
 fn panels(edit state: App) {

@@ -1,12 +1,14 @@
 // A Session runs the view with no terminal.
 import io
+import json
 import system { FakeDisk }
-import ./archive
+import ./archive { Archive }
 import ./money { Price, Usd }
 import ./offers { Offer, QuantityBreak, Tier }
 import ./pricing
 import ./products { Code, Product, Quantity }
 import ./quotes { Quote }
+import ./receipts { Receipt }
 import ./samples { cart_of, coffee_shop }
 import ./shop { Shop }
 
@@ -23,10 +25,16 @@ const ctrl_q = "\x11"
 const ctrl_s = "\x13"
 const ctrl_t = "\x14"
 
+fn form_for(store: Shop) -> App { App.new(Frozen.of(store), Archive.open("orders")) }
+
+fn saved_order(number: Size) -> Receipt {
+  json.decode_saved<Receipt>(io.read("orders/{number.zero_pad(6)}.json"))
+}
+
 type Desk { state: App, session: ui.Session, screen: Text = "" }
 
 fn Desk.new(size: (Int, Int) = (80, 24)) -> Desk {
-  var desk = Desk { state: App.new(Frozen.of(coffee_shop())), session: ui.Session.new(size) }
+  var desk = Desk { state: form_for(coffee_shop()), session: ui.Session.new(size) }
   desk.press("")
   desk
 }
@@ -37,8 +45,7 @@ fn Desk.press(edit self, keys: Str) {
 }
 
 fn Desk.render(edit self) {
-  frame =
-    @session.render((edit provider) => with ui.View = edit provider { show("orders", edit @state) })
+  frame = @session.render((edit provider) => with ui.View = edit provider { show(edit @state) })
 
   @screen = frame.text()
 }
@@ -116,7 +123,7 @@ fn half_price_desk(code: Code, price: Price, size: (Int, Int)) -> Desk {
     offers: [Offer { name: "Sale", deal: :quantity_break(QuantityBreak { product: code, tiers }) }],
   }
 
-  Desk { state: App.new(Frozen.of(store)), session: ui.Session.new(size) }
+  Desk { state: form_for(store), session: ui.Session.new(size) }
 }
 
 test "a long code doesn't cut off a line's amounts" {
@@ -162,11 +169,11 @@ test "saving shows the refund prices, and starts a new order" {
   expect desk.shows("Order 1 is saved") and desk.shows("Ann-Marie")
   expect desk.shows("7 FILTER Paper filters $41.93 - $6.29 = $35.64")
   expect desk.shows("Refund 6 at $5.09, then 1 at $5.10")
-  expect archive.load("orders", 1).total == 66.24
+  expect saved_order(1).total == 66.24
 
   desk.press("\rmug\r{ctrl_s}\r")
   expect desk.shows("Order 2 is saved") and not desk.shows("Ann-Marie")
-  expect archive.load("orders", 2).total == 12.00
+  expect saved_order(2).total == 12.00
 }
 
 test "an order isn't saved with no goods, or with a line half typed" {
@@ -175,8 +182,9 @@ test "an order isn't saved with no goods, or with a line half typed" {
 }
 
 test "an order that can't be saved is kept, and can be saved later" {
+  var desk = Desk.new()
   Fs.free_bytes = 0
-  var desk = after_typing("mug\r{ctrl_s}\r")
+  desk.press("mug\r{ctrl_s}\r")
   expect desk.shows("The order may not be saved") and desk.state.order.cart == cart_of("MUG")
 
   Fs.free_bytes = 1_000_000
@@ -185,24 +193,27 @@ test "an order that can't be saved is kept, and can be saved later" {
 }
 
 test "a save that reported a failure doesn't leave a second copy of the order" {
-  io.make_folders("orders")
+  var desk = Desk.new()
   Fs.syncs_before_failure = each(0, 1, 2, 3)
-  var desk = after_typing("mug\r{ctrl_s}\r")
+  desk.press("mug\r{ctrl_s}\r")
   if desk.state.order.cart.is_empty() { return }  // The save needed fewer syncs than that.
 
   Fs.syncs_before_failure = none
   desk.press(escape)
   desk.press("+{ctrl_s}\r")
-  expect io.list_names("orders") == ["000001.json"] and archive.load("orders", 1).total == 24.00
+  expect io.list_names("orders") == ["000001.json"] and saved_order(1).total == 24.00
 }
+
+// A save syncs its file, gives that its name, and then syncs the folder.
+const syncs_before_naming = 1
 
 // Returns a desk whose save of one mug wrote its file, and then failed.
 fn after_a_doubtful_save() -> Desk {
-  io.make_folders("orders")
-  Fs.syncs_before_failure = 2
-  var desk = after_typing("mug\r{ctrl_s}\r")
+  var desk = Desk.new()
+  Fs.syncs_before_failure = syncs_before_naming
+  desk.press("mug\r{ctrl_s}\r")
   Fs.syncs_before_failure = none
-  expect desk.shows("The order may not be saved") and archive.load("orders", 1).total == 12.00
+  expect desk.shows("The order may not be saved") and saved_order(1).total == 12.00
   desk.press(escape)
   desk
 }
@@ -228,7 +239,7 @@ test "a saved order keeps its refund prices, and can be looked up in the middle 
   _ = after_typing("mug 6\r{ctrl_s}\r")
 
   var desk = Desk.new()
-  desk.state = App.new(Frozen.of(Shop { ..coffee_shop(), offers: [] }))
+  desk.state = form_for(Shop { ..coffee_shop(), offers: [] })
   desk.press("beans\r{ctrl_o}1\r")
   expect desk.shows("Refund 6 at $9.50")
   desk.press(escape)
@@ -264,7 +275,7 @@ fn Desk.refuses(self, reason: Str) -> Bool {
 }
 
 fn Desk.has_saved(self, number: Size, customer: Str, total: Usd) -> Bool {
-  receipt = archive.load("orders", number)
+  receipt = saved_order(number)
   @shows("Order {number} is saved")
     and (receipt.heading.customer, receipt.total) == (customer, total)
 }
@@ -421,7 +432,7 @@ test "whatever the clerk does after a failed save, the desk tells the truth abou
 ) {
   var desk = after_a_doubtful_save(), said_to_be_saved = Map<Size, List<u8>>()
   for action in actions {
-    Fs.syncs_before_failure = if action is :failing_save { 2 } else { none }
+    Fs.syncs_before_failure = if action is :failing_save { syncs_before_naming } else { none }
     desk.press(action.keys)
     for number, bytes in orders_on_file() {
       if said_to_be_saved.get(number) is some(promised) {
@@ -478,7 +489,7 @@ fn Desk.expect_right_save(edit self, edit seen: Set<Size>) {
   if before is some(files) and on_file.has(highest) {
     some(:receipt(number, _)) = @state.dialog else panic("it wasn't saved: {@screen}")
     expect not seen.has(number) and number == highest + 1
-    expect archive.load("orders", number).heading.customer == customer
+    expect saved_order(number).heading.customer == customer
     expect files_in("orders").size == files.size + 1 and files_in("orders")[..files.size] == files
     seen.add(number)
   } else {
