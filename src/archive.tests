@@ -62,6 +62,24 @@ test "a second attempt replaces the first one's file" {
   expect archive.save(receipt_for("MUG"), edit attempt) == 1
 }
 
+test "a folder that's swapped while a save waits for its turn is refused" {
+  Fs.files["orders/000001.json"] = []
+  var archive = Archive.open("orders"), attempt: Size? = none
+  Disk.draft_in_turn.answer_next(:failed(:busy))
+  _ = tasks.all(
+    () => {
+      expect archive.save(receipt_for("BEANS"), edit attempt) fails Refusal.lost(1)
+    },
+    () => {
+      while Disk.draft_in_turn never called { _ = tasks.sleep(10us) }
+      io.rename("orders", "away", durable: false)
+      io.make_folders("orders", durable: false)
+    },
+  )
+
+  expect attempt is none and io.list_names("orders").is_empty()
+}
+
 const three_orders: List<Receipt> = [receipt_for("MUG"), receipt_for("BEANS"), receipt_for("SCALE")]
 
 fn expect_three_desks_to_save(faults: [sim.FaultKind]) {

@@ -331,6 +331,55 @@ test "a desk's own orders may be moved out once another has saved a later one" {
   expect desk.has_saved(4, "Cy", 42.00)
 }
 
+test "trying again is refused too, and the desk still says that the order may be on file" {
+  var desk = after_two_orders()
+  Fs.syncs_before_failure = syncs_before_naming
+  desk.press(save_for_cy)
+  Fs.syncs_before_failure = none
+  swap_in_an_empty_folder()
+  desk.press("\r")
+  expect desk.refuses("The orders folder has lost order 2.") and files_in("orders").is_empty()
+  expect desk.shows("may be on file as order 3") and desk.shows("Esc goes back.")
+
+  io.remove("orders")
+  io.rename("away", "orders")
+  desk.press("\r")
+  expect desk.has_saved(3, "Cy", 42.00) and files_in("orders").size == 3
+}
+
+test "a number that was looked up isn't given again" {
+  var desk = after_two_orders()
+  _ = after_typing("filter\r{ctrl_s}\r")
+  desk.press("{ctrl_o}3\r\r")
+  io.remove("orders/000003.json")
+  desk.press(save_for_cy)
+  expect desk.refuses("The orders folder has lost order 3.")
+}
+
+test "trying again doesn't take the number of another desk's order that was moved out" {
+  var desk = after_two_orders()
+  Disk.open_to_change.answer_next(:failed(:denied))
+  desk.press(save_for_cy)
+  expect desk.shows("may be on file as order 3")
+
+  _ = after_two_orders()
+  io.remove("orders/000003.json")
+  desk.press("\r")
+  expect desk.has_saved(5, "Cy", 42.00)
+}
+
+test "trying again waits for a file that was moved out and may be this order's" {
+  var desk = after_a_doubtful_save()
+  _ = after_two_orders()
+  io.rename("orders/000001.json", "away.json")
+  desk.press("{ctrl_s}\r")
+  expect desk.refuses("The orders folder has lost order 1.") and files_in("orders").size == 2
+
+  io.rename("away.json", "orders/000001.json")
+  desk.press("\r")
+  expect desk.has_saved(1, "", 12.00) and files_in("orders").size == 3
+}
+
 test "an order is discarded only after a Y" {
   var desk = after_typing("mug\r{ctrl_n}\r+n")
   expect desk.state.order.cart == cart_of("MUG") and desk.state.dialog is none
