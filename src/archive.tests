@@ -80,6 +80,60 @@ test "a folder that's swapped while a save waits for its turn is refused" {
   expect attempt is none and io.list_names("orders").is_empty()
 }
 
+type Step = save | fail_before_writing | fail_after_writing | move_out_older
+type Turn { at_second_desk: Bool, step: Step }
+
+// `order` is the one on the form. It's in doubt once a save of it has failed after writing.
+type Desk { archive: Archive, order: Receipt, attempt: Size? = none, is_in_doubt: Bool = false }
+
+fn order_with_id(id: Str) -> Receipt { Receipt.of(samples.quote_of("MUG"), samples.heading(id)) }
+
+fn Desk.new(id: Str) -> Desk {
+  Desk { archive: Archive.open("orders"), order: order_with_id(id) }
+}
+
+fn Desk.save(edit self, step: Step) {
+  if step is :fail_before_writing { Disk.open_to_change.answer_next(:failed(:denied)) }
+  Fs.syncs_before_failure = if step is :fail_after_writing { 1 } else { none }
+  number: Size? = @archive.save(@order, edit @attempt) catch _ { none }
+  Fs.syncs_before_failure = none
+  if number is some(saved) {
+    expect load(saved) == @order
+    self = Desk { archive: @archive, order: order_with_id("{@order.heading.id}+") }
+  } else {
+    expect step is not :save or @is_in_doubt
+    if step is :fail_after_writing { @is_in_doubt = true }
+  }
+}
+
+test "with failed saves and older orders moved out, each order has one number of its own" (
+  turns: [Turn; 12],
+) {
+  var desks = [Desk.new("a"), Desk.new("b")]
+  io.make_folders("older")
+  for turn in turns {
+    if turn.step is :move_out_older {
+      names = io.list_names("orders")
+      for name in names.first_items(max(names.size - 1, 0)) {
+        io.rename_new("orders/{name}", "older/{name}")
+      }
+    } else {
+      desks[if turn.at_second_desk { 1 } else { 0 }].save(turn.step)
+    }
+  }
+
+  // This fails if a number is in both folders.
+  for name in io.list_names("older") { io.rename_new("older/{name}", "orders/{name}") }
+  for edit desk in desks {
+    desk.save(:save)
+    expect desk.attempt is none
+  }
+
+  // An id gains a character with each order that its desk saves.
+  expect Set.of(saved_ids()).size == saved_ids().size
+  expect saved_ids().size == desks.sum(desk => desk.order.heading.id.size - 1)
+}
+
 const three_orders: List<Receipt> = [receipt_for("MUG"), receipt_for("BEANS"), receipt_for("SCALE")]
 
 fn expect_three_desks_to_save(faults: [sim.FaultKind]) {

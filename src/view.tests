@@ -498,7 +498,7 @@ test "whatever the clerk does after a failed save, the desk tells the truth abou
 }
 
 type Mishap = drop_folder | empty_folder | take_oldest | take_latest | put_all_back
-type Task = save | discard
+type Task = save | discard | look_up_latest
 type Turn { mishap: Mishap?, at_second_desk: Bool, task: Task }
 
 // Returns none if the folder is missing.
@@ -560,6 +560,10 @@ test "whatever happens to the folder, a desk gives a number that's new to it or 
     match turn.task {
       :save => desk.expect_right_save(edit seen[at])
       :discard => desk.press("mug\r{ctrl_n}y")
+      :look_up_latest => if (folder_now() else []).last() is some((name, _)) {
+        desk.press("{ctrl_o}{number_of(name)}\r")
+        seen[at].add(number_of(name))
+      }
     }
 
     desk.press(escape)
