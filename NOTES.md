@@ -44,10 +44,12 @@
 - An order can't be saved with no goods, or while a line is half typed. It gets the number after the
   highest in the folder, and its time is in UTC. It can't be changed once the desk says it's saved.
 - A desk makes a missing folder only when it starts, and doesn't start if it can't list the folder.
-- It remembers the highest order number that it has seen there, at the start or at any save, its own
-  included. A save, or another try at one, is refused if the folder is missing or has no order that
-  high or higher. The save box says which, and saving works again once the folder is back. Older
-  orders may be moved out at any time.
+- It remembers the highest order number that it has seen there, at the start or at any save or
+  look-up, its own included. A save, or another try at one, is refused if the folder is missing or has
+  no order that high or higher. The save box says which, and saving works again once the folder is back.
+- Older orders may be moved out at any time. But if a failed save had begun to write, and later orders
+  are on file while its number's file isn't, trying again is refused until that file is back. The desk
+  can't tell whose it was, and a guess could break rule 7 or 8.
 - A refusal doesn't make the desk say that the order may be on file, but an earlier failure still does.
 - If a save fails, the order stays on the form. Its file may exist anyway, and saving again replaces it,
   however the lines have changed. Discarding the order leaves the file. The desk says so before either,

@@ -3,7 +3,7 @@
 import io
 import json
 import uuid
-import ./archive { Archive, Refusal }
+import ./archive { Archive, Attempt, Refusal }
 import ./carts { Change }
 import ./entries { Entry }
 import ./finder
@@ -37,7 +37,7 @@ pub type App {
 
   // These last from one try at saving the order to the next, so that it can't be saved twice.
   order_id: Text? = none,
-  pub readonly attempt: Size? = none,
+  pub readonly attempt: Attempt? = none,
 }
 
 pub fn App.new(store: Frozen<Shop>, take archive: Archive) -> App {
@@ -112,20 +112,13 @@ pub fn App.save(edit self) {
     Receipt.of(@order.quote, Heading { id, customer: @customer.trim(), saved_at: Clock.now() })
   number = @archive.save(receipt, edit @attempt) catch e {
     return @warn(match e {
-      Refusal(refusal) => "{describe(refusal)}\nYou can save again once it's back."
+      Refusal(refusal) => "{refusal}\nYou can save again once it's back."
       io.Error(problem) => "The order may not be saved: {problem}. It's safe to try again."
     })
   }
 
   @start_over()
   @open_dialog(:receipt(number, receipt))
-}
-
-fn describe(refusal: Refusal) -> Text {
-  match refusal {
-    :missing => "The orders folder is missing."
-    :lost(number) => "The orders folder has lost order {number}."
-  }
 }
 
 // Shows a saved order, as for a return. The order that's being typed is left as it is.

@@ -16,6 +16,18 @@ pub type Archive {
 // Why the folder isn't the one that the desk has been saving in, or isn't whole.
 pub type Refusal = missing | lost(number: Size)
 
+pub Refusal is Shown {
+  fn text(self) -> LogLine {
+    match self {
+      :missing => "The orders folder is missing."
+      :lost(number) => "The orders folder has lost order {number}."
+    }
+  }
+}
+
+// The number that an order was last tried under.
+pub data Attempt { number: Size, has_begun_writing: Bool }
+
 data Taken {}
 
 // Makes the folder if it's missing. Later on, a missing one means that its orders are out of reach.
@@ -31,21 +43,16 @@ pub fn Archive.open(folder: Path) -> Archive {
 pub fn Archive.save(
   edit self,
   receipt: Receipt,
-  edit attempt: Size?,
+  edit attempt: Attempt?,
   wait: Duration = longest_wait,
 ) -> Size {
-  last = last_number(@folder) catch io.Error { reason: :missing | :not_folder, .. } {
-    fail Refusal.missing
-  }
-
-  @remember(last)
+  @remember(last_number(@folder))
   @refuse_if_behind()
-  var number = attempt else @highest + 1
   loop {
-    attempt = number
-    save_unless_taken(@file_of(number), receipt, wait) catch Taken {} {
+    number = attempt?.number else (@highest + 1)
+    @save_unless_taken(number, receipt, edit attempt, wait) catch Taken {} {
       @remember(number)
-      number = @highest + 1
+      attempt = none
       continue
     }
 
@@ -54,25 +61,45 @@ pub fn Archive.save(
   }
 }
 
-pub fn Archive.load(self, number: Size) -> Receipt {
-  json.decode_saved<Receipt>(io.read(@file_of(number)))
+pub fn Archive.load(edit self, number: Size) -> Receipt {
+  contents = io.read(@file_of(number))
+  @remember(number)
+  json.decode_saved<Receipt>(contents)
+}
+
+fn Archive.save_unless_taken(
+  edit self,
+  number: Size,
+  receipt: Receipt,
+  edit attempt: Attempt?,
+  wait: Duration,
+) {
+  io.update(@file_of(number), wait: wait, contents => {
+    @refuse_if_behind()  // The folder may have changed during the wait for this turn.
+    if contents is some(saved) {
+      if id_in(saved) != receipt.heading.id { fail Taken {} }
+    } else if number <= @highest {
+      // Its file has been moved out. If that could be this order's, no number is safe to use.
+      if attempt?.has_begun_writing == true { fail Refusal.lost(number) }
+      fail Taken {}
+    }
+
+    attempt = Attempt { number, has_begun_writing: true }
+    concat([json.pretty(json.encode(receipt)), "\n"])
+  }) catch io.Error(problem) {
+    attempt = attempt else Attempt { number, has_begun_writing: false }
+    fail problem
+  }
 }
 
 fn Archive.remember(edit self, number: Size) { @highest = max(@highest, number) }
 
 // Older orders may be moved out, so any order from the highest up will do.
-fn Archive.refuse_if_behind(self) {
-  if not io.exists(@file_of(@highest)) and last_number(@folder) < @highest {
-    fail Refusal.lost(@highest)
-  }
-}
-
-fn save_unless_taken(file: Path, receipt: Receipt, wait: Duration) {
-  io.update(file, wait: wait, contents => {
-    if contents is some(saved) and id_in(saved) != receipt.heading.id { fail Taken {} }
-
-    concat([json.pretty(json.encode(receipt)), "\n"])
-  })
+fn Archive.refuse_if_behind(edit self) {
+  if io.exists(@file_of(@highest)) { return }
+  last = last_number(@folder)
+  if last < @highest { fail Refusal.lost(@highest) }
+  @remember(last)
 }
 
 fn id_in(contents: [u8]) -> Text? { json.try_decode<Receipt>(try contents.utf8())?.heading.id }
@@ -80,7 +107,11 @@ fn id_in(contents: [u8]) -> Text? { json.try_decode<Receipt>(try contents.utf8()
 fn Archive.file_of(self, number: Size) -> Path { "{@folder}/{number.zero_pad(6)}.json" }
 
 fn last_number(folder: Path) -> Size {
-  io.list_names(folder).filter_map(name => number_in(name)).max() else 0
+  names = io.list_names(folder) catch io.Error { reason: :missing | :not_folder, .. } {
+    fail Refusal.missing
+  }
+
+  names.filter_map(name => number_in(name)).max() else 0
 }
 
 // Returns none for a file that isn't named as an order is.

@@ -6,15 +6,18 @@ import ./samples { receipt_for }
 with Fs, Disk, FileInfo, FileControl = FakeDisk.new()
 
 fn save_once(receipt: Receipt) -> Size {
-  var attempt: Size? = none
+  var attempt: Attempt? = none
   var archive = Archive.open("orders")
   archive.save(receipt, edit attempt)
 }
 
-fn load(number: Size) -> Receipt { Archive.open("orders").load(number) }
+fn load(number: Size) -> Receipt {
+  var archive = Archive.open("orders")
+  archive.load(number)
+}
 
 // `number` is none if the desk never said that the order was saved.
-data Clerk { order: Receipt, attempt: Size? = none, number: Size? = none }
+data Clerk { order: Receipt, attempt: Attempt? = none, number: Size? = none }
 
 // Tries as a clerk would, until the desk says that the order is saved. Waiting for a turn is costly
 // to simulate, so this does most of its waiting between tries.
@@ -50,21 +53,32 @@ test "numbers go on from the highest, and other files are left alone" {
   Fs.files["orders/notes.txt"] = []
   expect save_once(receipt_for("MUG")) == 42
 
-  var archive = Archive.open("orders"), attempt: Size? = 41
+  var archive = Archive.open("orders")
+  var attempt: Attempt? = Attempt { number: 41, has_begun_writing: true }
   expect archive.save(receipt_for("BEANS"), edit attempt) == 43
   expect Fs.files["orders/000041.json"] == "damaged"
 }
 
+test "numbers go on past the highest that a listing counts" {
+  Fs.files["orders/{u32.max_value()}.json"] = []
+  var archive = Archive.open("orders")
+  for count in 1..=2 {
+    var attempt: Attempt? = none
+    expect archive.save(receipt_for("MUG {count}"), edit attempt) == Int(u32.max_value()) + count
+  }
+}
+
 test "a second attempt replaces the first one's file" {
-  var archive = Archive.open("orders"), attempt: Size? = none
+  var archive = Archive.open("orders"), attempt: Attempt? = none
   expect archive.save(receipt_for("MUG"), edit attempt) == 1
   expect save_once(receipt_for("BEANS")) == 2
   expect archive.save(receipt_for("MUG"), edit attempt) == 1
 }
 
 test "a folder that's swapped while a save waits for its turn is refused" {
+  sim.set_max_delay(0ms)  // Otherwise the desk may look in the middle of the swap.
   Fs.files["orders/000001.json"] = []
-  var archive = Archive.open("orders"), attempt: Size? = none
+  var archive = Archive.open("orders"), attempt: Attempt? = none
   Disk.draft_in_turn.answer_next(:failed(:busy))
   _ = tasks.all(
     () => {
@@ -84,7 +98,7 @@ type Step = save | fail_before_writing | fail_after_writing | move_out_older
 type Turn { at_second_desk: Bool, step: Step }
 
 // `order` is the one on the form. It's in doubt once a save of it has failed after writing.
-type Desk { archive: Archive, order: Receipt, attempt: Size? = none, is_in_doubt: Bool = false }
+type Desk { archive: Archive, order: Receipt, attempt: Attempt? = none, is_in_doubt: Bool = false }
 
 fn order_with_id(id: Str) -> Receipt { Receipt.of(samples.quote_of("MUG"), samples.heading(id)) }
 
@@ -192,7 +206,7 @@ test "a desk that's stuck holds up each try at the others for five seconds, and 
 }
 
 fn time_each_try(take archive: Archive, order: Receipt) -> List<Duration> {
-  var attempt: Size? = none, times = List<Duration>()
+  var attempt: Attempt? = none, times = List<Duration>()
   for _ in 0..10 {
     started = Clock.monotonic()
     number: Size? = archive.save(order, edit attempt) catch _ { none }

@@ -43,7 +43,7 @@ fn save(edit state: App) {
 }
 
 fn mention_failed_save(state: App, consequence: Str) {
-  number = state.attempt else return
+  number = state.attempt?.number else return
   ui.text("This may be on file as order {number}, from a save that failed.", style: styles.loss)
   ui.text(consequence, style: styles.loss)
 }
