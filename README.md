@@ -31,10 +31,12 @@ total is $75.00. Go on with `grinder` and `scale`, and a second bundle takes the
 ## The orders folder
 Older orders may be moved out at any time, but leave the latest, since numbers go on from it. If the
 folder goes missing while a desk is open, or loses the latest order that the desk has seen, the desk
-refuses to save. The order stays on the form, to be saved once the folder is back.
+refuses to save. The order stays on the form, to be saved once the folder is back. It also waits for
+an older order's file, if that may have come from a failed save of the order on the form.
 
 A desk that's started on a missing or empty folder can't tell it from a new shop's, so it begins at
-order 1. Nor can it miss an order that another desk saved and that was taken away before it looked.
+order 1. Nor can a desk notice the loss of an order that it never saw, such as another desk's latest,
+or the file of a save that failed.
 
 ## The shop's file
 It lists `products` and `offers`, and shop.json has an example of each kind. An offer has a `name`,
@@ -73,8 +75,11 @@ pallet, all at the same percentage off, can take over 30 seconds. No key works u
 - An item's refund prices cover all its units, add up to what was paid for it, and are each less than
   a cent from the average. None is negative.
 - What's handed over to be saved has the products, quantities, prices, discounts and total of the
-  form's quote. A save that fails leaves the order on the form, and nothing else writes a file. The
-  proof stops there, so what reaches the disk is only tested.
+  form's quote. A save that fails or is refused leaves the order and the customer's name on the form,
+  and nothing else writes a file. The proof stops there, so what reaches the disk is only tested.
+- The highest number that a desk remembers never goes down, and is at least each one that it has
+  saved. A save's number is above it, unless the order was already tried under that number. Once the
+  form is open, nothing makes the folder. Finding the folder's numbers is only tested.
 
 ## What's checked when a saved order is read
 That its totals, and each item's shares and refunds, add up, and that no share or refund is negative.
@@ -92,4 +97,6 @@ A file that fails is reported as damaged.
   fault that the simulator has, and one desk is killed or loses power in the middle of a save. The
   simulation that mixes all kinds of fault is reported as partly tested, but the four beside it try
   all of its single faults. Several faults together are only sampled, by `stet test --for 5m`.
+- When a save is refused, that a refusal leaves the folder as it was, and that trying again takes no
+  other order's number. Two desks take generated turns while saves fail and the folder loses orders.
 - The screen and its keys, reading typed lines, and the other checks on the shop's file.

@@ -39,6 +39,8 @@ pub type App {
   order_id: Text? = none,
   pub readonly attempt: Attempt? = none,
 }
+  // Nothing that the clerk does makes the form forget a number.
+  claim every method { @archive.highest >= old @archive.highest }
 
 pub fn App.new(store: Frozen<Shop>, take archive: Archive) -> App {
   order = Order.new(store)
@@ -105,6 +107,7 @@ pub fn App.save(edit self) {
   claim before Archive.save(_, receipt, _, _) { receipt.records(old @order.quote) }
   claim Archive.save.calls.size == 1
   claim Archive.save returned _ or identical(@order, old @order)
+  claim Archive.save returned _ or @customer == old @customer
 
   id = @order_id else "{uuid.v4(Random.bytes(16))}"
   @order_id = id

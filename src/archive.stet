@@ -10,8 +10,9 @@ const longest_wait = 5s
 // One desk's use of the folder. It has to last as long as the desk is open.
 pub type Archive {
   folder: Path,
-  highest: Size,  // of the order numbers that this desk has seen in use
+  pub readonly highest: Size,  // of the order numbers that this desk has seen in use
 }
+  claim every method { @highest >= old @highest }
 
 // Why the folder isn't the one that the desk has been saving in, or isn't whole.
 pub type Refusal = missing | lost(number: Size)
@@ -46,6 +47,10 @@ pub fn Archive.save(
   edit attempt: Attempt?,
   wait: Duration = longest_wait,
 ) -> Size {
+  // The number is remembered, and it's a new one unless this order was tried under it before.
+  claim if succeeds { result <= @highest }
+  claim if succeeds { result > old @highest or result == (old attempt)?.number }
+
   @remember(last_number(@folder))
   @refuse_if_behind()
   loop {

@@ -16,6 +16,9 @@ import ./view
 claim never uses files except [files.read, io.make_folders, Archive.save]
 claim never uses Archive.save except [App.save]
 
+// The folder is only made at the start.
+claim never uses io.make_folders except [Archive.open]
+
 // Takes phone orders, at the best price that the shop's offers permit.
 data Options {
   shop_file: cli.File,  // a JSON file of products and offers
@@ -29,6 +32,8 @@ const time_to_stop = 5s
 
 // Takes over the terminal, runs the view until it ends, and then puts the terminal back.
 fn run_on_screen(store: Shop, take archive: Archive) -> ui.Ending {
+  claim never uses Archive.open
+
   var state = App.new(Frozen.of(store), archive)
   (ending, received) = terminal.full_screen(time_to_stop, screen => with ScreenIo = screen.io() {
     ui.run(edit state, (edit draft, edit provider) => with ui.View = edit provider {
