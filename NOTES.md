@@ -49,8 +49,10 @@
   no order that high or higher. The save box says which, and saving works again once the folder is back.
 - Older orders may be moved out at any time. But if a failed save had begun to write, and later orders
   are on file while its number's file isn't, trying again is refused until that file is back. The desk
-  can't tell whose it was, and a guess could break rule 7 or 8.
+  can't tell whose it was, and a guess could break rule 7 or 8. If the file is gone for good, the clerk
+  has to discard the order and type it again.
 - A refusal doesn't make the desk say that the order may be on file, but an earlier failure still does.
+  A folder that goes away in the middle of a save may count as a failure.
 - If a save fails, the order stays on the form. Its file may exist anyway, and saving again replaces it,
   however the lines have changed. Discarding the order leaves the file. The desk says so before either,
   and doesn't show that file as saved while its order is on the form.

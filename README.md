@@ -95,7 +95,7 @@ A file that fails is reported as damaged.
   tested only for shops of two offers, and NOTES.md says which can be missed.
 - That no saved order is lost, overwritten or saved twice. Three desks save at once under each single
   fault that the simulator has, and one desk is killed or loses power in the middle of a save. The
-  simulation that mixes all kinds of fault is reported as partly tested, but the four beside it try
+  simulation that mixes all kinds of fault is reported as partly tested, but the five beside it try
   all of its single faults. Several faults together are only sampled, by `stet test --for 5m`.
 - When a save is refused, that a refusal leaves the folder as it was, and that trying again takes no
   other order's number. Two desks take generated turns while saves fail and the folder loses orders.

@@ -101,7 +101,7 @@ fn Archive.remember(edit self, number: Size) { @highest = max(@highest, number) 
 
 // Older orders may be moved out, so any order from the highest up will do.
 fn Archive.refuse_if_behind(edit self) {
-  if io.exists(@file_of(@highest)) { return }
+  if @highest == 0 or io.exists(@file_of(@highest)) { return }
   last = last_number(@folder)
   if last < @highest { fail Refusal.lost(@highest) }
   @remember(last)

@@ -150,6 +150,14 @@ test "with failed saves and older orders moved out, each order has one number of
 
 const three_orders: List<Receipt> = [receipt_for("MUG"), receipt_for("BEANS"), receipt_for("SCALE")]
 
+// Returns whether the order's last try began to write a file that's gone, below one that's there.
+fn Clerk.is_stranded(self) -> Bool {
+  some(Attempt { number, has_begun_writing: true }) = @attempt else return false
+  name = "{number.zero_pad(6)}.json"
+  names = io.list_names("orders")
+  not names.has(name) and names.any(other => other > name)
+}
+
 fn expect_three_desks_to_save(faults: [sim.FaultKind]) {
   archive = Archive.open("orders")
   var clerks = simulate(
@@ -165,6 +173,11 @@ fn expect_three_desks_to_save(faults: [sim.FaultKind]) {
   for edit clerk in clerks {
     if clerk.number is none {
       var reopened = Archive.open("orders")
+      if clerk.is_stranded() {
+        expect reopened.save(clerk.order, edit clerk.attempt) fails Refusal.lost(_)
+        clerk.attempt = none  // The power cut took its file, so the clerk starts over.
+      }
+
       clerk.number = reopened.save(clerk.order, edit clerk.attempt)
     }
   }
@@ -182,10 +195,8 @@ test "whatever fails while three desks save at once, no order is lost or saved t
 // One simulation only has time for some of its faults, so these divide them up, and try them all.
 test "three desks outlast each error" { expect_three_desks_to_save([:error]) }
 
-test "three desks outlast each lost call" {
-  expect_three_desks_to_save([:lost_request, :lost_reply])
-}
-
+test "three desks outlast each lost request" { expect_three_desks_to_save([:lost_request]) }
+test "three desks outlast each lost reply" { expect_three_desks_to_save([:lost_reply]) }
 test "three desks outlast each late call" { expect_three_desks_to_save([:late_request, :slow]) }
 test "three desks outlast each outage" { expect_three_desks_to_save([:outage]) }
 

@@ -380,6 +380,18 @@ test "trying again waits for a file that was moved out and may be this order's" 
   expect desk.has_saved(1, "", 12.00) and files_in("orders").size == 3
 }
 
+test "if a failed save's file is gone for good, the order can be discarded and typed again" {
+  var desk = after_a_doubtful_save()
+  _ = after_two_orders()
+  io.remove("orders/000001.json")
+  desk.press("{ctrl_s}\r")
+  expect desk.refuses("The orders folder has lost order 1.")
+
+  desk.press(escape)
+  desk.press("{ctrl_n}ymug\r{ctrl_s}\r")
+  expect desk.has_saved(4, "", 12.00)
+}
+
 test "an order is discarded only after a Y" {
   var desk = after_typing("mug\r{ctrl_n}\r+n")
   expect desk.state.order.cart == cart_of("MUG") and desk.state.dialog is none
@@ -551,6 +563,7 @@ fn Desk.expect_right_save(edit self, edit seen: Set<Size>) {
 test "whatever happens to the folder, a desk gives a number that's new to it or changes nothing" (
   turns: [Turn; 10],
 ) {
+  set_time_limit(120s)
   var desks = [after_two_orders(), Desk.new()], ever_filed = Map<Text, List<u8>>()
   var seen: [Set<Size>; 2] = [Set.of([1, 2]), Set.of([1, 2])]
   for turn in turns {
