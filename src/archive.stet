@@ -51,6 +51,8 @@ pub fn Archive.save(
   claim if succeeds { result <= @highest }
   claim if succeeds { result > old @highest or result == (old attempt)?.number }
 
+  claim never uses files except [files.read, io.update]  // So it can't make the folder.
+
   @remember(last_number(@folder))
   @refuse_if_behind()
   loop {
