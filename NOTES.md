@@ -9,7 +9,11 @@
 6. No item costs less than nothing, and returning everything refunds exactly what was paid.
 7. A saved order is never lost, overwritten by another or saved twice, also with several desks.
 8. An open desk never gives a new order a number that it has already seen used.
-9. A refused save changes nothing on disk, and loses nothing on the form.
+9. A refused save or return changes nothing on disk, and loses nothing that was typed.
+10. No unit is refunded twice. However an item's returns are split, among calls or desks, they never
+    refund more than was paid for it, and refund exactly that once all its units are back.
+11. A return is recorded once, for the amount that the clerk was shown, and is never lost.
+12. A return never changes what was sold or paid.
 
 ## Other rules
 - Any offer may be marked exclusive. It then shuts out only the other exclusive ones.
@@ -28,7 +32,6 @@
   a coupon's is shared by what's left to pay on each line. Odd cents go to the shares that rounding
   cut the most, and then to the products that come first in the shop's file.
 - All units of a product share its cost evenly, in a bundle or not. The dearer cent is refunded last.
-  Returns themselves aren't recorded, and don't reprice the rest of the order.
 - A suggestion is priced as a real order. It says so if the offer would qualify and still lose. It may
   name a coupon's code that the customer hasn't given.
 - The form suggests the first of these that wins: what the offer's terms lack, the units that other
@@ -45,8 +48,9 @@
   highest in the folder, and its time is in UTC. It can't be changed once the desk says it's saved.
 - A desk makes a missing folder only when it starts, and doesn't start if it can't list the folder.
 - It remembers the highest order number that it has seen there, at the start or at any save or
-  look-up, its own included. A save, or another try at one, is refused if the folder is missing or has
-  no order that high or higher. The save box says which, and saving works again once the folder is back.
+  look-up, its own included. A search by name sees every order, whether it lists it or not. A save, or
+  another try at one, is refused if the folder is missing or has no order that high or higher. The save
+  box says which, and saving works again once the folder is back.
 - Older orders may be moved out at any time. But if a failed save had begun to write, and later orders
   are on file while its number's file isn't, trying again is refused until that file is back. The desk
   can't tell whose it was, and a guess could break rule 7 or 8. If the file is gone for good, the clerk
@@ -55,9 +59,37 @@
   A folder that goes away in the middle of a save may count as a failure.
 - If a save fails, the order stays on the form. Its file may exist anyway, and saving again replaces it,
   however the lines have changed. Discarding the order leaves the file. The desk says so before either,
-  and doesn't show that file as saved while its order is on the form.
-- A save waits five seconds for another desk that's saving under the same number, and then fails. A
-  disk that hangs can hold it up for longer.
-- No draft is kept on disk, so an unsaved order is lost if the terminal closes or the program is killed.
+  and doesn't show that file as saved while its order is on the form. A search lists it with a mark.
+- Once that file has a return, it's never replaced. Saving again succeeds if the name, items and amounts
+  are the same, and the file keeps its time and its returns. Otherwise, or if it's damaged, it's refused.
+- A save or a return waits five seconds for another desk that's writing the same file, and then fails.
+  A disk that hangs can hold it up for longer.
+- No draft is kept on disk, so an unsaved order or return is lost if the terminal closes or the program
+  is killed.
 - If a line is too wide for the screen, its name is cut first and then its code, to keep its amounts.
 - There's no tax, shipping or count of stock, and amounts are in dollars.
+
+## Finding an order
+- Text that isn't a whole number finds the orders whose customer's name contains it, ignoring case and
+  any spaces at its ends. Accents count. Enter searches, and changing the text drops the list.
+- The highest number is listed first. The box says how many orders' files it couldn't read, if any.
+
+## Returns
+- A return goes by the saved order's codes and refund prices, whatever the shop sells now. Units take
+  those prices in order, going on from earlier returns. What's kept is never repriced.
+- Returns are kept in the order's file, and numbered from 1. An order is damaged if its returns
+  contradict its quantities or refund prices, or if it lists a code twice.
+- R reads the order again. If it's no longer the one on the screen, the desk shows it and says so, and
+  opens no box.
+- A refused line stays in the field to be corrected, as on the form. The count in "Only 5 MUG can still
+  be returned." is what recorded returns have left, whatever is in the box.
+- A return can't be recorded with no lines, or while one is half typed. It may be for $0.00.
+- If another return was recorded since the box read the order, Ctrl-S records nothing and prices the
+  lines afresh. A line with too many units is marked, is left out of the total, and has to be corrected.
+- A return is refused if the file is missing or damaged, holds another order, or has lost a return that
+  the box read. It's the same order if only its time has changed, as when a failed save is tried again.
+- If recording fails, the box says that the return may be on file, warns again on leaving, and locks its
+  lines. Trying again records it once. If the first try reached the file, its number and amount stand.
+  If it didn't and another return did, the lines are unlocked and priced afresh.
+- Leaving or quitting asks before it drops a return's lines. The order on the form is untouched, and
+  quitting asks about that separately.
