@@ -1,65 +1,18 @@
-// A Session runs the view with no terminal.
 import io
-import json
 import system { FakeDisk }
-import ./archive { Archive }
+import ./desks {
+  Desk, after_a_doubtful_save, after_typing, ctrl_c, ctrl_n, ctrl_o, ctrl_q, ctrl_s, ctrl_t, delete,
+  escape, files_in, folder_now, form_for, page_down, saved_order, syncs_before_naming, up,
+}
 import ./money { Price, Usd }
 import ./offers { Offer, QuantityBreak, Tier }
 import ./pricing
 import ./products { Code, Product, Quantity }
 import ./quotes { Quote }
-import ./receipts { Receipt }
 import ./samples { cart_of, coffee_shop }
 import ./shop { Shop }
 
 with Fs, Disk, FileInfo, FileControl = FakeDisk.new()
-
-const up = "\x1b[A"
-const delete = "\x1b[3~"
-const page_down = "\x1b[6~"
-const escape = "\x1b"
-const ctrl_c = "\x03"
-const ctrl_n = "\x0e"
-const ctrl_o = "\x0f"
-const ctrl_q = "\x11"
-const ctrl_s = "\x13"
-const ctrl_t = "\x14"
-
-fn form_for(store: Shop) -> App { App.new(Frozen.of(store), Archive.open("orders")) }
-
-fn saved_order(number: Size) -> Receipt {
-  json.decode_saved<Receipt>(io.read("orders/{number.zero_pad(6)}.json"))
-}
-
-type Desk { state: App, session: ui.Session, screen: Text = "" }
-
-fn Desk.new(size: (Int, Int) = (80, 24)) -> Desk {
-  var desk = Desk { state: form_for(coffee_shop()), session: ui.Session.new(size) }
-  desk.press("")
-  desk
-}
-
-fn Desk.press(edit self, keys: Str) {
-  @session.send_keys(keys)
-  @render()
-}
-
-fn Desk.render(edit self) {
-  frame = @session.render((edit provider) => with ui.View = edit provider { show(edit @state) })
-
-  @screen = frame.text()
-}
-
-// Looks for text in one row, whatever the spacing.
-fn Desk.shows(self, text: Str) -> Bool {
-  @screen.lines().any(row => row.words().list().join(" ").contains(text))
-}
-
-fn after_typing(keys: Str) -> Desk {
-  var desk = Desk.new()
-  desk.press(keys)
-  desk
-}
 
 test "the line that completes a bundle gives each item its share" {
   var desk = after_typing("kettle\rdripper\r")
@@ -204,20 +157,6 @@ test "a save that reported a failure doesn't leave a second copy of the order" {
   expect io.list_names("orders") == ["000001.json"] and saved_order(1).total == 24.00
 }
 
-// A save syncs its file, gives that its name, and then syncs the folder.
-const syncs_before_naming = 1
-
-// Returns a desk whose save of one mug wrote its file, and then failed.
-fn after_a_doubtful_save() -> Desk {
-  var desk = Desk.new()
-  Fs.syncs_before_failure = syncs_before_naming
-  desk.press("mug\r{ctrl_s}\r")
-  Fs.syncs_before_failure = none
-  expect desk.shows("The order may not be saved") and saved_order(1).total == 12.00
-  desk.press(escape)
-  desk
-}
-
 test "an order whose file may exist isn't discarded as one that has none" {
   var desk = after_a_doubtful_save()
   desk.press(each("", delete) + each(ctrl_n, ctrl_q, ctrl_c))
@@ -259,11 +198,6 @@ fn after_two_orders() -> Desk {
 }
 
 const save_for_cy = "scale\r{ctrl_s}Cy\r"
-
-// Returns each file in the folder, with its contents.
-fn files_in(folder: Path) -> List<(Text, List<u8>)> {
-  io.list_names(folder).map(name => (name, io.read("{folder}/{name}")))
-}
 
 fn swap_in_an_empty_folder() {
   io.rename("orders", "away")
@@ -512,11 +446,6 @@ test "whatever the clerk does after a failed save, the desk tells the truth abou
 type Mishap = drop_folder | empty_folder | take_oldest | take_latest | put_all_back
 type Task = save | discard | look_up_latest
 type Turn { mishap: Mishap?, at_second_desk: Bool, task: Task }
-
-// Returns none if the folder is missing.
-fn folder_now() -> List<(Text, List<u8>)>? {
-  if io.exists("orders") { files_in("orders") } else { none }
-}
 
 // `ever_filed` has each file that the folder has held.
 fn Mishap.happen(self, edit ever_filed: Map<Text, List<u8>>) {

@@ -1,0 +1,85 @@
+// A desk for tests to type into. A Session runs the view with no terminal.
+import io
+import json
+import system { FakeDisk }
+import extra/term_ui as ui
+import ./app { App }
+import ./archive { Archive }
+import ./receipts { Receipt }
+import ./samples { coffee_shop }
+import ./shop { Shop }
+import ./view
+
+with Fs, Disk, FileInfo, FileControl = FakeDisk.new()
+
+pub const up = "\x1b[A"
+pub const delete = "\x1b[3~"
+pub const page_down = "\x1b[6~"
+pub const escape = "\x1b"
+pub const ctrl_c = "\x03"
+pub const ctrl_n = "\x0e"
+pub const ctrl_o = "\x0f"
+pub const ctrl_q = "\x11"
+pub const ctrl_s = "\x13"
+pub const ctrl_t = "\x14"
+
+pub fn form_for(store: Shop) -> App { App.new(Frozen.of(store), Archive.open("orders")) }
+
+pub fn saved_order(number: Size) -> Receipt {
+  json.decode_saved<Receipt>(io.read("orders/{number.zero_pad(6)}.json"))
+}
+
+pub data Desk { state: App, session: ui.Session, screen: Text = "" }
+
+pub fn Desk.new(size: (Int, Int) = (80, 24)) -> Desk {
+  var desk = Desk { state: form_for(coffee_shop()), session: ui.Session.new(size) }
+  desk.press("")
+  desk
+}
+
+pub fn Desk.press(edit self, keys: Str) {
+  @session.send_keys(keys)
+  @render()
+}
+
+pub fn Desk.render(edit self) {
+  frame =
+    @session.render((edit provider) => with ui.View = edit provider { view.show(edit @state) })
+
+  @screen = frame.text()
+}
+
+// Looks for text in one row, whatever the spacing.
+pub fn Desk.shows(self, text: Str) -> Bool {
+  @screen.lines().any(row => row.words().list().join(" ").contains(text))
+}
+
+pub fn after_typing(keys: Str) -> Desk {
+  var desk = Desk.new()
+  desk.press(keys)
+  desk
+}
+
+// A save syncs its file, gives that its name, and then syncs the folder.
+pub const syncs_before_naming = 1
+
+// Returns a desk whose save of one mug wrote its file, and then failed.
+pub fn after_a_doubtful_save() -> Desk {
+  var desk = Desk.new()
+  Fs.syncs_before_failure = syncs_before_naming
+  desk.press("mug\r{ctrl_s}\r")
+  Fs.syncs_before_failure = none
+  expect desk.shows("The order may not be saved") and saved_order(1).total == 12.00
+  desk.press(escape)
+  desk
+}
+
+// Returns each file in the folder, with its contents.
+pub fn files_in(folder: Path) -> List<(Text, List<u8>)> {
+  io.list_names(folder).map(name => (name, io.read("{folder}/{name}")))
+}
+
+// Returns none if the folder is missing.
+pub fn folder_now() -> List<(Text, List<u8>)>? {
+  if io.exists("orders") { files_in("orders") } else { none }
+}
