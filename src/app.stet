@@ -2,8 +2,9 @@
 // screen.
 import io
 import json
+import unicode
 import uuid
-import ./archive { Archive, Attempt, Refusal }
+import ./archive { Archive, Attempt, Findings, Refusal }
 import ./carts { Change }
 import ./entries { Entry }
 import ./finder
@@ -32,7 +33,9 @@ pub type App {
   pub selected: Size = 0,  // a position in the cart's codes
   pub warning: Text = "",
   pub customer: Text = "",
-  pub typed_number: Text = "",
+  pub sought: Text = "",  // an order's number, or part of a customer's name
+  pub readonly findings: Frozen<Findings>? = none,
+  pub selected_match: Size = 0,
   pub readonly dialog: Dialog? = none,
 
   // These last from one try at saving the order to the next, so that it can't be saved twice.
@@ -89,8 +92,12 @@ pub fn App.contenders(self) -> List<Quote> {
   quotes.sorted_by(quote => quote.total())
 }
 
-pub fn App.open_dialog(edit self, take dialog: Dialog) { (@dialog, @warning) = (dialog, "") }
-pub fn App.close_dialog(edit self) { (@dialog, @warning) = (none, "") }
+pub fn App.open_dialog(edit self, take dialog: Dialog) {
+  @close_dialog()
+  @dialog = dialog
+}
+
+pub fn App.close_dialog(edit self) { (@dialog, @warning, @findings) = (none, "", none) }
 
 pub fn App.ask_to_save(edit self) {
   // Saving now would leave out a line that the clerk may think is in the order.
@@ -124,9 +131,36 @@ pub fn App.save(edit self) {
   @open_dialog(:receipt(number, receipt))
 }
 
-// Shows a saved order, as for a return. The order that's being typed is left as it is.
+// Shows a saved order, or lists a customer's. The order that's being typed is left as it is.
 pub fn App.look_up(edit self) {
-  number = parse_number(@typed_number) else return @warn("Type the order's number.")
+  if @findings?.matches.get(@selected_match) is some(chosen) { return @show_order(chosen.number) }
+  sought = Text(unicode.trim(@sought))
+  if not sought.is_empty() and not is_whole_number(sought) { return @search(sought) }
+  number = parse_number(sought) else return @warn("Type the order's number.")
+  @show_order(number)
+}
+
+// What was found no longer applies once the text has changed.
+pub fn App.drop_findings(edit self) { (@findings, @warning) = (none, "") }
+
+// Returns whether a failed save left this order's file. That may not outlast a power cut, and the
+// next save may replace it.
+pub fn App.is_on_the_form(self, heading: Heading) -> Bool { heading.id == @order_id }
+
+fn App.search(edit self, name: Str) {
+  @drop_findings()
+  findings = @archive.search(name) catch e {
+    return @warn(match e {
+      Refusal(refusal) => "{refusal}"
+      io.Error(problem) => "The orders can't be read: {problem}"
+    })
+  }
+
+  if findings.matches.is_empty() { @warn("No order is for {name}.") }
+  (@findings, @selected_match) = (Frozen.of(findings), 0)
+}
+
+fn App.show_order(edit self, number: Size) {
   receipt = @archive.load(number) catch e {
     return @warn(match e {
       io.Error { reason: :missing, .. } => "There's no order {number}."
@@ -135,16 +169,20 @@ pub fn App.look_up(edit self) {
     })
   }
 
-  // That file may not outlast a power cut, and the next save replaces it.
-  if receipt.heading.id == @order_id {
+  if @is_on_the_form(receipt.heading) {
     return @warn("Order {number} is still on the form. Save it again to be sure of it.")
   }
 
-  @typed_number.clear()
+  @sought.clear()
   @open_dialog(:receipt(number, receipt))
 }
 
-fn parse_number(typed: Str) -> Size? { Size.of(try typed.trim().to_int()) }
+fn is_whole_number(typed: Str) -> Bool {
+  digits = typed.strip_prefix("-") else typed.trim_prefix("+")
+  not digits.is_empty() and digits.bytes.all(byte => byte.is_digit())
+}
+
+fn parse_number(typed: Str) -> Size? { Size.of(try typed.to_int()) }
 
 fn App.enter(edit self, entry: Entry) -> Bool {
   @order.enter(entry) catch e {

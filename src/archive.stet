@@ -1,7 +1,9 @@
 // The folder of saved orders, with a numbered file for each. Several desks may share it.
 import io
 import json
-import ./receipts { Receipt }
+import unicode
+import ./money { Usd }
+import ./receipts { Heading, Receipt }
 
 // How long a save waits for another desk that's saving under the same number. It polls for its
 // turn.
@@ -28,6 +30,10 @@ pub Refusal is Shown {
 
 // The number that an order was last tried under.
 pub data Attempt { number: Size, has_begun_writing: Bool }
+
+// What a search found, with the highest number first.
+pub data Findings { matches: List<Match> = [], unreadable_files: Size = 0 }
+pub data Match { number: Size, heading: Heading, total: Usd }
 
 data Taken {}
 
@@ -74,6 +80,24 @@ pub fn Archive.load(edit self, number: Size) -> Receipt {
   json.decode_saved<Receipt>(contents)
 }
 
+// Finds the orders whose customer's name contains the text, ignoring case.
+pub fn Archive.search(edit self, text: Str) -> Findings {
+  wanted = unicode.name_key(text)
+  var findings = Findings {}
+  for number in reverse Set.of(numbers_in(@folder)).keys().sorted() {
+    receipt = @load(number) catch _ {
+      findings.unreadable_files += 1
+      continue
+    }
+
+    if unicode.name_key(receipt.heading.customer).contains(wanted) {
+      findings.matches.push(Match { number, heading: receipt.heading, total: receipt.total })
+    }
+  }
+
+  findings
+}
+
 fn Archive.save_unless_taken(
   edit self,
   number: Size,
@@ -113,12 +137,14 @@ fn id_in(contents: [u8]) -> Text? { json.try_decode<Receipt>(try contents.utf8()
 
 fn Archive.file_of(self, number: Size) -> Path { "{@folder}/{number.zero_pad(6)}.json" }
 
-fn last_number(folder: Path) -> Size {
+fn last_number(folder: Path) -> Size { numbers_in(folder).max() else 0 }
+
+fn numbers_in(folder: Path) -> List<u32> {
   names = io.list_names(folder) catch io.Error { reason: :missing | :not_folder, .. } {
     fail Refusal.missing
   }
 
-  names.filter_map(name => number_in(name)).max() else 0
+  names.filter_map(name => number_in(name))
 }
 
 // Returns none for a file that isn't named as an order is.

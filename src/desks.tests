@@ -13,6 +13,7 @@ import ./view
 with Fs, Disk, FileInfo, FileControl = FakeDisk.new()
 
 pub const up = "\x1b[A"
+pub const down = "\x1b[B"
 pub const delete = "\x1b[3~"
 pub const page_down = "\x1b[6~"
 pub const escape = "\x1b"
@@ -22,6 +23,8 @@ pub const ctrl_o = "\x0f"
 pub const ctrl_q = "\x11"
 pub const ctrl_s = "\x13"
 pub const ctrl_t = "\x14"
+
+pub const clear_field = "\x15"
 
 pub fn form_for(store: Shop) -> App { App.new(Frozen.of(store), Archive.open("orders")) }
 
@@ -58,6 +61,11 @@ pub fn after_typing(keys: Str) -> Desk {
   var desk = Desk.new()
   desk.press(keys)
   desk
+}
+
+// Saves the order that the tickets' cases begin with, and returns the desk, which shows it.
+pub fn after_anns_order() -> Desk {
+  after_typing("press\rmug 7\rbeans 4\rsave10\r{ctrl_s}Ann Lee\r")
 }
 
 // A save syncs its file, gives that its name, and then syncs the folder.

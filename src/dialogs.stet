@@ -2,6 +2,7 @@
 import zone
 import extra/term_ui as ui
 import ./app { App, Sequel }
+import ./archive { Findings }
 import ./money { dollars }
 import ./order_panel
 import ./receipts { Item, Receipt }
@@ -10,6 +11,16 @@ import ./wording
 
 const narrow: ui.Length = :fixed(56)
 const wide: ui.Length = :fixed(78)
+
+// A warning may quote any amount of typed text, which mustn't push the rest off the screen.
+const most_warning_rows = 6
+
+const match_columns = [
+  ui.TableColumn { title: "Order", width: :fit, align: :right },
+  ui.TableColumn { title: "Customer" },
+  ui.TableColumn { title: "Date", width: :fit },
+  ui.TableColumn { title: "Total", width: :fit, align: :right },
+]
 
 pub fn show(edit state: App) {
   open = state.dialog else return
@@ -26,7 +37,12 @@ pub fn show(edit state: App) {
 fn frame(title: Str, width: ui.Length, edit state: App, keys: Str, contents: fn(edit App)) {
   ui.dialog(title, title, width: width, () => {
     contents(edit state)
-    if not state.warning.is_empty() { ui.text(state.warning, style: styles.warning) }
+    if not state.warning.is_empty() {
+      ui.column(height: :at_most(most_warning_rows), () => {
+        ui.text(state.warning, style: styles.warning)
+      })
+    }
+
     ui.text(keys, style: styles.muted)
     if ui.is_pressed(:escape) { state.close_dialog() }
   })
@@ -95,17 +111,52 @@ fn discard(sequel: Sequel, edit state: App) {
 }
 
 fn look_up(edit state: App) {
+  has_matches = state.findings is some(findings) and not findings.matches.is_empty()
   frame(
     "Look up a saved order",
-    narrow,
+    if has_matches { wide } else { narrow },
     edit state,
-    "Enter shows it. Esc goes back.",
+    if has_matches {
+      "↑ ↓ choose one. Enter shows it. Esc goes back."
+    } else {
+      "Enter shows it. Esc goes back."
+    },
     (edit form) => {
-      if ui.text_input("number", edit form.typed_number, placeholder: "Order number") {
-        form.look_up()
-      }
+      is_entered =
+        ui.text_input("sought", edit form.sought, placeholder: "Order number or customer's name")
+      if ui.has_changed("sought", form.sought) { form.drop_findings() }
+      if is_entered { form.look_up() }
+      if copy form.findings is some(findings) { found_orders(findings, edit form) }
     },
   )
+}
+
+fn found_orders(findings: Frozen<Findings>, edit state: App) {
+  if not findings.matches.is_empty() {
+    state.selected_match = ui.table_list(
+      "matches",
+      match_columns,
+      findings.matches.size,
+      state.selected_match,
+      takes_focus: false,
+      height: :fit,
+      (row, column) => {
+        found = findings.matches[row]
+        mark = if state.is_on_the_form(found.heading) { "(still on the form) " } else { "" }
+        cells = [
+          "{found.number}",
+          "{mark}{found.heading.customer}",
+          zone.format("%Y-%m-%d", found.heading.saved_at),
+          dollars(found.total),
+        ]
+        ui.label(cells[column], align: match_columns[column].align)
+      },
+    )
+  }
+
+  if findings.unreadable_files > 0 {
+    ui.text("{findings.unreadable_files.with_noun("file")} couldn't be read.", style: styles.loss)
+  }
 }
 
 fn saved_order(number: Size, receipt: Receipt, edit state: App) {

@@ -189,7 +189,9 @@ test "a look-up that fails says why" {
   Fs.files["orders/000002.json"] = copy "[]".bytes
   expect after_typing("{ctrl_o}1\r").shows("There's no order 1.")
   expect after_typing("{ctrl_o}2\r").shows("Order 2 is damaged")
-  expect after_typing("{ctrl_o}{each("", "-1", "../shop")}\r").shows("Type the order's number.")
+  expect after_typing("{ctrl_o}{each("", " ", "-1", "9".repeat(30))}\r")
+    .shows("Type the order's number.")
+  expect after_typing("{ctrl_o}../shop\r").shows("No order is for ../shop.")
 }
 
 // Returns a desk that has saved Ann's order as number 1 and Bob's as number 2.

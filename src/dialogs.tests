@@ -1,0 +1,115 @@
+import io
+import json
+import system { FakeDisk }
+import ./desks {
+  Desk, after_a_doubtful_save, after_anns_order, after_typing, clear_field, ctrl_o, ctrl_s, down,
+  escape, page_down,
+}
+import ./receipts { Heading }
+import ./samples
+
+with Fs, Disk, FileInfo, FileControl = FakeDisk.new()
+
+fn file_three_orders_and_a_damaged_one() {
+  _ = after_anns_order()
+  _ = after_typing("kettle\r{ctrl_s}Bob\r\rscale\r{ctrl_s}Joanna\r")
+  Fs.write_file("orders/000004.json", "damaged")
+}
+
+fn file_order(number: Size, customer: Str) {
+  heading = Heading { ..samples.heading("{number}"), customer }
+  receipt = Receipt.of(samples.quote_of("MUG"), heading)
+  Fs.write_file("orders/{number.zero_pad(6)}.json", json.encode(receipt))
+}
+
+test "part of a name lists its orders, the highest first, and Enter opens the chosen one" {
+  file_three_orders_and_a_damaged_one()
+  var desk = after_typing("{ctrl_o}ANN\r")
+  today = zone.format("%Y-%m-%d", Clock.now())
+  expect desk.shows("3 Joanna {today} $42.00") and desk.shows("1 Ann Lee {today} $138.50")
+  expect desk.shows("1 file couldn't be read.") and not desk.shows("Bob")
+  expect desk.state.findings?.matches.map(found => found.number) == [3, 1]
+
+  desk.press("{down}\r")
+  expect desk.shows("Order 1 is saved") and desk.shows("Total $138.50")
+
+  desk.press("\r{ctrl_o}zed\r")
+  expect desk.shows("No order is for zed.") and desk.shows("1 file couldn't be read.")
+  desk.press("{clear_field}2\r")
+  expect desk.shows("Order 2 is saved") and desk.shows("Bob")
+}
+
+test "a list is dropped when its text changes or its box closes" {
+  file_three_orders_and_a_damaged_one()
+  var desk = after_typing("{ctrl_o}ann\r l")
+  expect not desk.shows("Joanna") and not desk.shows("couldn't be read")
+  desk.press("\r")
+  expect desk.shows("1 Ann Lee") and not desk.shows("Joanna")
+
+  desk.press(escape)
+  desk.press(ctrl_o)
+  expect not desk.shows("Ann Lee")
+  desk.press("\r{clear_field}2\r")
+  expect desk.shows("Order 2 is saved")
+}
+
+test "case is ignored in any alphabet, and digits may be part of a name" {
+  (name, sought) =
+    each(("Zoë Öz", " ZOË ö "), ("Οδυσσεύς", "ΟΔΥΣ"), ("Bay 12", "y 1"), ("A-1", "a-1"))
+  file_order(1, name)
+  file_order(2, "Zoe Oz")
+  desk = after_typing("{ctrl_o}{sought}\r")
+  expect desk.state.findings?.matches.map(found => found.number) == [1]
+  expect not desk.shows("couldn't be read")
+}
+
+test "a search counts the orders' files that it can't read, and no others" {
+  for number in 1..=3 { file_order(number, "Ann") }
+  Fs.write_file("orders/notes.txt", "Ann")
+  Fs.write_file("orders/000002.json", "[]")
+  Fs.denied = ["orders/000003.json"]
+  desk = after_typing("{ctrl_o}ann\r")
+  expect desk.shows("1 Ann") and desk.shows("2 files couldn't be read.")
+}
+
+test "a search says so if the folder is missing" {
+  var desk = Desk.new()
+  io.remove("orders")
+  desk.press("{ctrl_o}ann\r")
+  expect desk.shows("The orders folder is missing.") and not desk.shows("No order")
+}
+
+test "a number that a search has seen isn't given again" {
+  var desk = Desk.new()
+  file_order(1, "Ann")
+  desk.press("{ctrl_o}{each("ann", "zed")}\r")
+  desk.press(escape)
+  io.remove("orders/000001.json")
+  desk.press("mug\r{ctrl_s}\r")
+  expect desk.shows("The orders folder has lost order 1.")
+}
+
+test "a search doesn't show a failed save's file as saved" {
+  var desk = after_a_doubtful_save()
+  Fs.syncs_before_failure = desks.syncs_before_naming
+  desk.press("{ctrl_s}Ann\r")
+  desk.press(escape)
+  desk.press("{ctrl_o}ann\r")
+  expect desk.shows("1 (still on the form) Ann")
+  desk.press("\r")
+  expect desk.shows("Order 1 is still on the form") and not desk.shows("Order 1 is saved")
+}
+
+test "a long list of orders scrolls, below the field and above the warning" {
+  for number in 1..=60 { file_order(number, "Ann{"e".repeat(number * 2)}") }
+  Fs.write_file("orders/000061.json", "damaged")
+  var desk = after_typing("{ctrl_o}aNN\r")
+  expect desk.shows("60 Anne") and not desk.shows("10 Anne") and desk.shows("1970-01-01 $12.00")
+  expect desk.shows("aNN") and desk.shows("1 file couldn't be read.")
+
+  desk.press(down.repeat(50))
+  expect desk.shows("10 Anne") and not desk.shows("60 Anne")
+  expect desk.shows("aNN") and desk.shows("1 file couldn't be read.")
+  desk.press("\r")
+  expect desk.shows("Order 10 is saved")
+}
