@@ -1,13 +1,13 @@
 // The state of the form, and what the clerk can do to it. This module knows nothing about the
 // screen.
 import io
-import json
 import unicode
 import uuid
 import ./archive { Archive, Attempt, Findings, Refusal }
 import ./carts { Change }
 import ./entries { Entry }
 import ./finder
+import ./ledgers { Damaged }
 import ./money { Usd }
 import ./offers { Offer }
 import ./orders { Order }
@@ -161,20 +161,20 @@ fn App.search(edit self, name: Str) {
 }
 
 fn App.show_order(edit self, number: Size) {
-  receipt = @archive.load(number) catch e {
+  ledger = @archive.load(number) catch e {
     return @warn(match e {
       io.Error { reason: :missing, .. } => "There's no order {number}."
       io.Error(problem) => "Order {number} can't be read: {problem}"
-      json.Error(problem) => "Order {number} is damaged: {problem}"
+      Damaged(damage) => "Order {number} is damaged: {damage.reason}"
     })
   }
 
-  if @is_on_the_form(receipt.heading) {
+  if @is_on_the_form(ledger.receipt.heading) {
     return @warn("Order {number} is still on the form. Save it again to be sure of it.")
   }
 
   @sought.clear()
-  @open_dialog(:receipt(number, receipt))
+  @open_dialog(:receipt(number, ledger.receipt))
 }
 
 fn is_whole_number(typed: Str) -> Bool {

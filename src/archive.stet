@@ -2,6 +2,7 @@
 import io
 import json
 import unicode
+import ./ledgers { Ledger }
 import ./money { Usd }
 import ./receipts { Heading, Receipt }
 
@@ -74,10 +75,10 @@ pub fn Archive.save(
   }
 }
 
-pub fn Archive.load(edit self, number: Size) -> Receipt {
+pub fn Archive.load(edit self, number: Size) -> Ledger {
   contents = io.read(@file_of(number))
   @remember(number)
-  json.decode_saved<Receipt>(contents)
+  Ledger.parse(contents)
 }
 
 // Finds the orders whose customer's name contains the text, ignoring case.
@@ -85,11 +86,12 @@ pub fn Archive.search(edit self, text: Str) -> Findings {
   wanted = unicode.name_key(text)
   var findings = Findings {}
   for number in reverse Set.of(numbers_in(@folder)).keys().sorted() {
-    receipt = @load(number) catch _ {
+    ledger = @load(number) catch _ {
       findings.unreadable_files += 1
       continue
     }
 
+    receipt = ledger.receipt
     if unicode.name_key(receipt.heading.customer).contains(wanted) {
       findings.matches.push(Match { number, heading: receipt.heading, total: receipt.total })
     }

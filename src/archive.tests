@@ -13,7 +13,7 @@ fn save_once(receipt: Receipt) -> Size {
 
 fn load(number: Size) -> Receipt {
   var archive = Archive.open("orders")
-  archive.load(number)
+  archive.load(number).receipt
 }
 
 // `number` is none if the desk never said that the order was saved.

@@ -14,13 +14,17 @@ pub type Receipt {
   pub readonly subtotal: Usd,
   pub readonly discount: Usd,
   pub readonly total: Usd,
+  pub readonly returns: List<Return> = [],  // oldest first, and only checked by a Ledger
 }
   // These are also tested when a file is read.
   claim @items.sum(item => item.discount) == @discount
   claim @items.sum(item => item.paid) == @total
   claim @subtotal - @discount == @total
 
-pub Receipt is Json { is_saved = true }
+pub Receipt is Json {
+  is_saved = true
+  omits_defaults = true
+}
 
 pub type Item {
   pub readonly code: Text,
@@ -47,6 +51,45 @@ pub Item is Json
 
 // This many units are each refunded at this price.
 pub data Refund is Json { units: Quantity, each: Usd }
+
+// Goods that came back together. `id` is random, so that another try at recording them can tell
+// whether an earlier one reached the file.
+pub data Return is Json { id: Text, recorded_at: Moment, lines: ReturnLines }
+
+// The keys are the items' codes.
+pub type ReturnLines = Map<Text, ReturnLine> where not it.is_empty(), "can't be empty"
+
+pub data ReturnLine is Json { units: Quantity, refund: Usd }
+
+pub fn Return.refund(self) -> Usd { @lines.values().sum(line => line.refund) }
+
+pub fn Receipt.item(self, code: Str) -> read Item? { @items.first_where(item => item.code == code) }
+
+pub fn Receipt.add_return(edit self, take added: Return) { @returns.push(added) }
+
+pub fn Receipt.take_returns(edit self) -> List<Return> { replace(edit @returns, []) }
+
+// Returns the refund for the first units that come back, which take the refund prices in order.
+pub fn Item.refund_for_first(self, units: Int) -> Usd {
+  claim result == @worth_of_first(units)
+
+  var total: Usd = 0, passed = 0
+  for refund in @refunds {
+    total += refund.each * (units - passed).clamp(0, refund.units)
+    passed += refund.units
+  }
+
+  total
+}
+
+pub spec fn Item.worth_of_first(self, units: Int) -> Usd { worth_of_first(@refunds, units) }
+
+spec fn worth_of_first(refunds: [Refund], units: Int) -> Usd {
+  last = refunds.last() else return 0
+  earlier = refunds[..refunds.size - 1]
+  reached = units - earlier.sum(refund => refund.units)
+  worth_of_first(earlier, units) + last.each * max(0, min(reached, last.units))
+}
 
 // Returns whether this has the quote's totals, and a faithful item for each of its lines.
 pub spec fn Receipt.records(self, quote: Quote) -> Bool {

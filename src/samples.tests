@@ -1,10 +1,12 @@
 // Data that the tests share.
 import ./carts { Cart }
 import ./entries { Entry }
+import ./money { Usd }
 import ./offers { Offer }
 import ./pricing
+import ./products { Quantity }
 import ./quotes { Quote }
-import ./receipts { Heading, Receipt }
+import ./receipts { Heading, Receipt, Return, ReturnLine, ReturnLines }
 import ./shop { Shop }
 
 pub const shop_file: [u8] = embed "../shop.json"
@@ -36,4 +38,12 @@ pub fn heading(id: Str) -> Heading { Heading { id, customer: "Ann", saved_at: Mo
 // The lines serve as the order's id.
 pub fn receipt_for(lines: Str) -> Receipt {
   Receipt.of(pricing.cheapest(coffee_shop().offers, quote_of(lines)), heading(lines))
+}
+
+pub fn anns_order() -> Receipt { receipt_for("PRESS, MUG 7, BEANS 4, SAVE10") }
+
+// Each line has a code, its units and their refund.
+pub fn return_of(id: Str, lines: [(Text, Quantity, Usd)]) -> Return {
+  by_code = Map.of(lines, ((code, units, refund)) => (code, ReturnLine { units, refund }))
+  Return { id, recorded_at: Moment.epoch(), lines: ReturnLines(by_code) }
 }

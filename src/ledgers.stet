@@ -1,0 +1,78 @@
+// A saved order whose returns are known to be right. Only this module can add a return to one, and
+// a file's returns are added in the same way as a new one, so none can refund a unit twice.
+import json
+import ./money { Usd }
+import ./products { Quantity }
+import ./receipts { Item, Receipt, Return }
+
+pub type Ledger {
+  pub readonly receipt: Receipt,
+  returned: Map<Text, Int> = Map(),  // the units that have come back, by code
+}
+  claim every code: Text { @units_back(code) == units_in(@receipt.returns, code) }
+
+  // Only what was sold comes back. However that's split, it gets the item's first refund prices.
+  claim every code: Text {
+    if @receipt.item(code) is some(item) {
+      0 <= units_in(@receipt.returns, code) <= item.quantity
+        and refunds_in(@receipt.returns, code) == item.worth_of_first(@units_back(code))
+    } else {
+      units_in(@receipt.returns, code) == 0 and refunds_in(@receipt.returns, code) == 0
+    }
+  }
+
+pub spec fn units_in(returns: [Return], code: Text) -> Int {
+  returns.sum(each => each.lines.get(code)?.units else 0)
+}
+
+pub spec fn refunds_in(returns: [Return], code: Text) -> Usd {
+  returns.sum(each => each.lines.get(code)?.refund else 0)
+}
+
+pub data Damaged { reason: Text }
+
+pub fn Ledger.parse(contents: [u8]) -> Ledger {
+  receipt = json.decode_saved<Receipt>(contents) catch e { fail Damaged { reason: "{e}" } }
+  Ledger.of(receipt)
+}
+
+pub fn Ledger.of(take receipt: Receipt) -> Ledger {
+  // A return names its items by their codes.
+  if Set.of(receipt.items.map(item => item.code)).size < receipt.items.size {
+    fail Damaged { reason: "it lists a code twice" }
+  }
+
+  returns = receipt.take_returns()
+  var ledger = Ledger { receipt }
+  for at, each in take returns {
+    if not ledger.add(each) {
+      fail Damaged { reason: "return {at + 1} contradicts its quantities or refund prices" }
+    }
+  }
+
+  ledger
+}
+
+pub fn Ledger.units_back(self, code: Str) -> Int { @returned.get(code) else 0 }
+
+pub fn Ledger.units_left(self, item: Item) -> Int { item.quantity - @units_back(item.code) }
+
+pub fn Ledger.refunded(self) -> Usd { @receipt.returns.sum(each => each.refund()) }
+
+// Returns what the next units of an item are refunded, or none if that many aren't left.
+pub fn Ledger.refund_for(self, code: Str, units: Quantity) -> Usd? {
+  item = try @receipt.item(code)
+  if units > @units_left(item) { return none }
+  item.refund_for_first(@units_back(code) + units) - item.refund_for_first(@units_back(code))
+}
+
+// Returns false, and changes nothing, unless each line has the refund that's due for it.
+fn Ledger.add(edit self, take added: Return) -> Bool {
+  if not added.lines.all((code, line) => @refund_for(code, line.units) == line.refund) {
+    return false
+  }
+
+  for code, line in added.lines { @returned[code] = @units_back(code) + line.units }
+  @receipt.add_return(added)
+  true
+}
