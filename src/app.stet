@@ -7,7 +7,7 @@ import ./archive { Archive, Attempt, Findings, Refusal }
 import ./carts { Change }
 import ./entries { Entry }
 import ./finder
-import ./ledgers { Damaged }
+import ./ledgers { Damaged, Ledger }
 import ./money { Usd }
 import ./offers { Offer }
 import ./orders { Order }
@@ -23,7 +23,7 @@ pub data Standing { offer: Offer, verdict: Verdict, unlock: Unlock? }
 // What happens once the order is discarded.
 pub type Sequel = new_order | quit
 
-pub type Dialog = save | compare | discard(Sequel) | look_up | receipt(number: Size, Receipt)
+pub type Dialog = save | compare | discard(Sequel) | look_up | receipt(number: Size, Frozen<Ledger>)
 
 pub type App {
   archive: Archive,
@@ -128,7 +128,7 @@ pub fn App.save(edit self) {
   }
 
   @start_over()
-  @open_dialog(:receipt(number, receipt))
+  @open_dialog(:receipt(number, Frozen.of(Ledger.without_returns(receipt))))
 }
 
 // Shows a saved order, or lists a customer's. The order that's being typed is left as it is.
@@ -174,7 +174,7 @@ fn App.show_order(edit self, number: Size) {
   }
 
   @sought.clear()
-  @open_dialog(:receipt(number, ledger.receipt))
+  @open_dialog(:receipt(number, Frozen.of(ledger)))
 }
 
 fn is_whole_number(typed: Str) -> Bool {

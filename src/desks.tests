@@ -5,7 +5,7 @@ import system { FakeDisk }
 import extra/term_ui as ui
 import ./app { App }
 import ./archive { Archive }
-import ./receipts { Receipt }
+import ./receipts { Receipt, Return }
 import ./samples { coffee_shop }
 import ./shop { Shop }
 import ./view
@@ -30,6 +30,13 @@ pub fn form_for(store: Shop) -> App { App.new(Frozen.of(store), Archive.open("or
 
 pub fn saved_order(number: Size) -> Receipt {
   json.decode_saved<Receipt>(io.read("orders/{number.zero_pad(6)}.json"))
+}
+
+// Puts returns in an order's file, whether or not they're right.
+pub fn file_returns(number: Size, returns: [Return]) {
+  var receipt = saved_order(number)
+  for each in returns { receipt.add_return(each) }
+  io.save("orders/{number.zero_pad(6)}.json", json.encode(receipt))
 }
 
 pub data Desk { state: App, session: ui.Session, screen: Text = "" }

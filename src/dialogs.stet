@@ -3,9 +3,10 @@ import zone
 import extra/term_ui as ui
 import ./app { App, Sequel }
 import ./archive { Findings }
+import ./ledgers { Ledger }
 import ./money { dollars }
 import ./order_panel
-import ./receipts { Item, Receipt }
+import ./receipts { Item, Return }
 import ./styles
 import ./wording
 
@@ -29,7 +30,7 @@ pub fn show(edit state: App) {
     :compare => compare(edit state)
     :discard(sequel) => confirm_discard(sequel, edit state)
     :look_up => look_up(edit state)
-    :receipt(number, receipt) => saved_order(number, receipt, edit state)
+    :receipt(number, ledger) => saved_order(number, ledger, edit state)
   }
 }
 
@@ -159,19 +160,35 @@ fn found_orders(findings: Frozen<Findings>, edit state: App) {
   }
 }
 
-fn saved_order(number: Size, receipt: Receipt, edit state: App) {
+fn saved_order(number: Size, ledger: Frozen<Ledger>, edit state: App) {
   frame("Order {number} is saved", wide, edit state, "Enter or Esc goes back.", (edit form) => {
-    saved_at = zone.format("%Y-%m-%d %H:%M UTC", receipt.heading.saved_at)
-    ui.text("{receipt.heading.customer}  {saved_at}".trim())
-    ui.separator()
-    for item in receipt.items { saved_item(item) }
+    receipt = ledger.receipt
+    ui.scroll_list("receipt", 1 + receipt.items.size + receipt.returns.size, height: :fit, at => {
+      if at == 0 {
+        ui.text("{receipt.heading.customer}  {time_of(receipt.heading.saved_at)}".trim())
+        ui.separator()
+      } else if at <= receipt.items.size {
+        saved_item(receipt.items[at - 1], ledger)
+      } else {
+        return_number = at - receipt.items.size
+        saved_return(return_number, receipt.returns[return_number - 1])
+      }
+    })
+
     ui.separator()
     order_panel.totals(receipt.subtotal, receipt.discount, receipt.total)
+    if not receipt.returns.is_empty() {
+      refunded = "Refunded {dollars(ledger.refunded())} of {dollars(receipt.total)}"
+      ui.label(refunded, style: styles.strong, align: :right)
+    }
+
     if ui.is_pressed(:enter) { form.close_dialog() }
   })
 }
 
-fn saved_item(item: Item) {
+fn time_of(moment: Moment) -> Text { zone.format("%Y-%m-%d %H:%M UTC", moment) }
+
+fn saved_item(item: Item, ledger: Ledger) {
   ui.row(gap: 1, () => {
     ui.text("{item.quantity.with_commas()} {item.code}  {item.name}", width: :fill)
     ui.label(
@@ -179,6 +196,25 @@ fn saved_item(item: Item) {
     )
   })
 
-  refunds = item.refunds.map(refund => "{refund.units.with_commas()} at {dollars(refund.each)}")
-  ui.text("  Refund {refunds.join(", then ")}", style: styles.hint)
+  units_back = ledger.units_back(item.code)
+  left = item.refunds_after(units_back)
+  prices = left.map(refund => "{refund.units.with_commas()} at {dollars(refund.each)}")
+  returned = if units_back == 0 { "" } else { "{units_back.with_commas()} returned. " }
+  refund = if left.is_empty() { "" } else { "Refund {prices.join(", then ")}" }
+  ui.text("  {returned}{refund}", style: styles.hint)
+}
+
+fn saved_return(number: Size, recorded: Return) {
+  if number == 1 { ui.separator() }
+  units = recorded.lines.values().sum(line => Int(line.units))
+  ui.row(gap: 1, () => {
+    ui.text(
+      "Return {number}  {time_of(recorded.recorded_at)}  {units.with_noun("unit")}",
+      width: :fill,
+    )
+    ui.label(dollars(recorded.refund()))
+  })
+
+  lines = recorded.lines.map((code, line) => "{line.units.with_commas()} {code}")
+  ui.text("  {lines.join(", ")}", style: styles.hint)
 }

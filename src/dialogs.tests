@@ -3,10 +3,10 @@ import json
 import system { FakeDisk }
 import ./desks {
   Desk, after_a_doubtful_save, after_anns_order, after_typing, clear_field, ctrl_o, ctrl_s, down,
-  escape, page_down,
+  escape, file_returns, page_down,
 }
-import ./receipts { Heading }
-import ./samples
+import ./receipts { Heading, Receipt }
+import ./samples { return_of }
 
 with Fs, Disk, FileInfo, FileControl = FakeDisk.new()
 
@@ -112,4 +112,31 @@ test "a long list of orders scrolls, below the field and above the warning" {
   expect desk.shows("aNN") and desk.shows("1 file couldn't be read.")
   desk.press("\r")
   expect desk.shows("Order 10 is saved")
+}
+
+test "a saved order shows its returns, and only the refund prices that are left" {
+  expect not after_anns_order().shows("Refunded")
+  file_returns(1, [return_of("a", [("MUG", 2, 18.05), ("PRESS", 1, 27.51)])])
+  desk = after_typing("{ctrl_o}1\r")
+  expect desk.shows("Return 1 1970-01-01 00:00 UTC 3 units $45.56") and desk.shows("2 MUG, 1 PRESS")
+  expect desk.shows("2 returned. Refund 5 at $9.03") and not desk.shows("$9.02")
+  expect desk.shows("1 returned.") and not desk.shows("at $27.51")
+  expect desk.shows("Refund 1 at $11.94, then 3 at $11.95")
+  expect desk.shows("Total $138.50") and desk.shows("Refunded $45.56 of $138.50")
+}
+
+test "an order with a wrong return is damaged, for a look-up and for a search" {
+  _ = after_anns_order()
+  file_returns(1, [return_of("a", [("PRESS", 2, 55.02)])])
+  expect after_typing("{ctrl_o}1\r").shows("Order 1 is damaged: return 1 contradicts")
+  expect after_typing("{ctrl_o}ann\r").shows("1 file couldn't be read.")
+}
+
+test "a long list of returns scrolls, and what's been refunded stays in view" {
+  _ = after_typing("filter 40\r{ctrl_s}\r")
+  file_returns(1, List.filled_by(40, at => return_of("{at}", [("FILTER", 1, 5.99)])))
+  var desk = after_typing("{ctrl_o}1\r")
+  expect desk.shows("Refunded $239.60 of $239.60") and not desk.shows("Return 40")
+  desk.press(page_down.repeat(6))
+  expect desk.shows("Refunded $239.60 of $239.60") and desk.shows("Return 40")
 }

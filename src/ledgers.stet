@@ -36,15 +36,14 @@ pub fn Ledger.parse(contents: [u8]) -> Ledger {
   Ledger.of(receipt)
 }
 
-pub fn Ledger.of(take receipt: Receipt) -> Ledger {
+pub fn Ledger.of(receipt: Receipt) -> Ledger {
   // A return names its items by their codes.
   if Set.of(receipt.items.map(item => item.code)).size < receipt.items.size {
     fail Damaged { reason: "it lists a code twice" }
   }
 
-  returns = receipt.take_returns()
-  var ledger = Ledger { receipt }
-  for at, each in take returns {
+  var ledger = Ledger.without_returns(receipt)
+  for at, each in receipt.returns {
     if not ledger.add(each) {
       fail Damaged { reason: "return {at + 1} contradicts its quantities or refund prices" }
     }
@@ -52,6 +51,8 @@ pub fn Ledger.of(take receipt: Receipt) -> Ledger {
 
   ledger
 }
+
+pub fn Ledger.without_returns(receipt: Receipt) -> Ledger { Ledger { receipt: receipt.as_sold() } }
 
 pub fn Ledger.units_back(self, code: Str) -> Int { @returned.get(code) else 0 }
 

@@ -67,7 +67,7 @@ pub fn Receipt.item(self, code: Str) -> read Item? { @items.first_where(item => 
 
 pub fn Receipt.add_return(edit self, take added: Return) { @returns.push(added) }
 
-pub fn Receipt.take_returns(edit self) -> List<Return> { replace(edit @returns, []) }
+pub fn Receipt.as_sold(self) -> Receipt { Receipt { ..self, returns: [] } }
 
 // Returns the refund for the first units that come back, which take the refund prices in order.
 pub fn Item.refund_for_first(self, units: Int) -> Usd {
@@ -80,6 +80,19 @@ pub fn Item.refund_for_first(self, units: Int) -> Usd {
   }
 
   total
+}
+
+// Returns the refund prices that are left once the first units have come back.
+pub fn Item.refunds_after(self, units: Int) -> List<Refund> {
+  var left = List<Refund>(), passed = 0
+  for refund in @refunds {
+    passed += refund.units
+    if passed > units {
+      left.push(Refund { ..refund, units: min(refund.units, passed - units) })
+    }
+  }
+
+  left
 }
 
 pub spec fn Item.worth_of_first(self, units: Int) -> Usd { worth_of_first(@refunds, units) }

@@ -360,13 +360,13 @@ test "the combinations are compared side by side" {
   expect desk.state.contenders().size == 2
 }
 
-test "a long receipt can be scrolled to its total" {
+test "a long receipt can be scrolled to its last item, and its total stays in view" {
   var desk = Desk.new((80, 16))
   for product in coffee_shop().products { desk.press("{product.code}\r") }
   desk.press("{ctrl_s}\r")
-  expect not desk.shows("Subtotal $296.69")
+  expect desk.shows("Subtotal $296.69") and not desk.shows("1 SCALE Brewing scale")
   desk.press(page_down.repeat(3))
-  expect desk.shows("Subtotal $296.69")
+  expect desk.shows("Subtotal $296.69") and desk.shows("1 SCALE Brewing scale")
 }
 
 table Keys  | text: Str {
