@@ -120,15 +120,17 @@ pub fn App.save(edit self) {
   @order_id = id
   receipt =
     Receipt.of(@order.quote, Heading { id, customer: @customer.trim(), saved_at: Clock.now() })
-  number = @archive.save(receipt, edit @attempt) catch e {
+  filed = @archive.save(receipt, edit @attempt) catch e {
     return @warn(match e {
-      Refusal(refusal) => "{refusal}\nYou can save again once it's back."
+      Refusal(refusal) if refusal is :missing | :lost(_) =>
+        "{refusal}\nYou can save again once it's back."
+      Refusal(refusal) => "{refusal}"
       io.Error(problem) => "The order may not be saved: {problem}. It's safe to try again."
     })
   }
 
   @start_over()
-  @open_dialog(:receipt(number, Frozen.of(Ledger.without_returns(receipt))))
+  @open_dialog(:receipt(filed.number, Frozen.of(filed.ledger)))
 }
 
 // Shows a saved order, or lists a customer's. The order that's being typed is left as it is.

@@ -17,20 +17,31 @@ pub type Archive {
 }
   claim every method { @highest >= old @highest }
 
-// Why the folder isn't the one that the desk has been saving in, or isn't whole.
-pub type Refusal = missing | lost(number: Size)
+// Why a save wrote nothing.
+pub type Refusal =
+  // The folder isn't the one that the desk has been saving in, or isn't whole.
+  | missing
+  | lost(number: Size)
+  // The file that a failed save left has been given a return.
+  | has_return(number: Size)
+  | damaged(number: Size)
 
 pub Refusal is Shown {
   fn text(self) -> LogLine {
     match self {
       :missing => "The orders folder is missing."
       :lost(number) => "The orders folder has lost order {number}."
+      :has_return(number) => "Order {number} has a return, so it can't be changed."
+      :damaged(number) => "Order {number} has a return, and its file is damaged."
     }
   }
 }
 
 // The number that an order was last tried under.
 pub data Attempt { number: Size, has_begun_writing: Bool }
+
+// An order as its file has it.
+pub data Filed { number: Size, ledger: Ledger }
 
 // What a search found, with the highest number first.
 pub data Findings { matches: List<Match> = [], unreadable_files: Size = 0 }
@@ -44,19 +55,22 @@ pub fn Archive.open(folder: Path) -> Archive {
   Archive { folder, highest: last_number(folder) }
 }
 
-// Saves the order under the next free number, and returns that. A Refusal writes nothing.
+// Saves the order under the next free number. A Refusal writes nothing.
 //
 // A save that fails may still have written its file. So `attempt` keeps the number that was being
 // tried, and passing it again with the same order's id replaces that file and doesn't add a second.
+// If the file has a return by then, it's kept as it is.
 pub fn Archive.save(
   edit self,
   receipt: Receipt,
   edit attempt: Attempt?,
   wait: Duration = longest_wait,
-) -> Size {
+) -> Filed {
   // The number is remembered, and it's a new one unless this order was tried under it before.
-  claim if succeeds { result <= @highest }
-  claim if succeeds { result > old @highest or result == (old attempt)?.number }
+  claim if succeeds { result.number <= @highest }
+  claim if succeeds {
+    result.number > old @highest or result.number == (old attempt)?.number
+  }
 
   claim never uses files except [files.read, io.update]  // So it can't make the folder.
 
@@ -64,14 +78,14 @@ pub fn Archive.save(
   @refuse_if_behind()
   loop {
     number = attempt?.number else (@highest + 1)
-    @save_unless_taken(number, receipt, edit attempt, wait) catch Taken {} {
+    ledger = @save_unless_taken(number, receipt, edit attempt, wait) catch Taken {} {
       @remember(number)
       attempt = none
       continue
     }
 
     @remember(number)
-    return number
+    return Filed { number, ledger }
   }
 }
 
@@ -106,10 +120,17 @@ fn Archive.save_unless_taken(
   receipt: Receipt,
   edit attempt: Attempt?,
   wait: Duration,
-) {
+) -> Ledger {
+  var ledger = Ledger.without_returns(receipt)
   io.update(@file_of(number), wait: wait, contents => {
     @refuse_if_behind()  // The folder may have changed during the wait for this turn.
     if contents is some(saved) {
+      if has_return_on(receipt.heading.id, saved) {
+        ledger = Ledger.parse(saved) catch _ { fail Refusal.damaged(number) }
+        if not ledger.receipt.is_same_sale(receipt) { fail Refusal.has_return(number) }
+        return copy saved  // The update still syncs it.
+      }
+
       if id_in(saved) != receipt.heading.id { fail Taken {} }
     } else if number <= @highest {
       // Its file has been moved out. If that could be this order's, no number is safe to use.
@@ -118,11 +139,25 @@ fn Archive.save_unless_taken(
     }
 
     attempt = Attempt { number, has_begun_writing: true }
-    concat([json.pretty(json.encode(receipt)), "\n"])
+    ledger = Ledger.without_returns(receipt)
+    contents_for(ledger)
   }) catch io.Error(problem) {
     attempt = attempt else Attempt { number, has_begun_writing: false }
     fail problem
   }
+
+  ledger
+}
+
+fn contents_for(ledger: Ledger) -> List<u8> {
+  concat([json.pretty(json.encode(ledger.receipt)), "\n"])
+}
+
+// This reads as little as it can. If a damaged return hid whose file it was, the order would be
+// saved again under a new number, where its units could be refunded again.
+fn has_return_on(id: Str, contents: [u8]) -> Bool {
+  file = json.parse(contents) catch _ { return false }
+  file.at("heading").at("id").as_text() == id and file.at("returns").item(0).has_value()
 }
 
 fn Archive.remember(edit self, number: Size) { @highest = max(@highest, number) }

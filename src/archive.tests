@@ -1,14 +1,15 @@
 import sim
 import system { FakeDisk }
 import tasks
-import ./samples { receipt_for }
+import ./pricing
+import ./samples { receipt_for, return_of }
 
 with Fs, Disk, FileInfo, FileControl = FakeDisk.new()
 
 fn save_once(receipt: Receipt) -> Size {
   var attempt: Attempt? = none
   var archive = Archive.open("orders")
-  archive.save(receipt, edit attempt)
+  archive.save(receipt, edit attempt).number
 }
 
 fn load(number: Size) -> Receipt {
@@ -24,7 +25,7 @@ data Clerk { order: Receipt, attempt: Attempt? = none, number: Size? = none }
 fn save_with_retries(take archive: Archive, order: Receipt) -> Clerk {
   var clerk = Clerk { order }
   for _ in 0..10 {
-    clerk.number = archive.save(order, edit clerk.attempt, wait: 20ms) catch _ {
+    clerk.number = archive.save(order, edit clerk.attempt, wait: 20ms).number catch _ {
       _ = tasks.sleep(5s)
       continue
     }
@@ -55,7 +56,7 @@ test "numbers go on from the highest, and other files are left alone" {
 
   var archive = Archive.open("orders")
   var attempt: Attempt? = Attempt { number: 41, has_begun_writing: true }
-  expect archive.save(receipt_for("BEANS"), edit attempt) == 43
+  expect archive.save(receipt_for("BEANS"), edit attempt).number == 43
   expect Fs.files["orders/000041.json"] == "damaged"
 }
 
@@ -64,15 +65,69 @@ test "numbers go on past the highest that a listing counts" {
   var archive = Archive.open("orders")
   for count in 1..=2 {
     var attempt: Attempt? = none
-    expect archive.save(receipt_for("MUG {count}"), edit attempt) == Int(u32.max_value()) + count
+    expect archive.save(receipt_for("MUG {count}"), edit attempt).number
+      == Int(u32.max_value()) + count
   }
 }
 
 test "a second attempt replaces the first one's file" {
   var archive = Archive.open("orders"), attempt: Attempt? = none
-  expect archive.save(receipt_for("MUG"), edit attempt) == 1
+  expect archive.save(receipt_for("MUG"), edit attempt).number == 1
   expect save_once(receipt_for("BEANS")) == 2
-  expect archive.save(receipt_for("MUG"), edit attempt) == 1
+  expect archive.save(receipt_for("MUG"), edit attempt).number == 1
+}
+
+// Returns the file of an order of two mugs, of which one has come back.
+fn file_with_a_return() -> Text {
+  var receipt = receipt_for("MUG 2")
+  receipt.add_return(return_of("a", [("MUG", 1, 12.00)]))
+  json.encode(receipt)
+}
+
+fn save_again(receipt: Receipt) -> Filed {
+  var archive = Archive.open("orders")
+  var attempt: Attempt? = Attempt { number: 1, has_begun_writing: true }
+  archive.save(receipt, edit attempt)
+}
+
+test "a second attempt keeps a file that has a return, and makes it outlast a power cut" {
+  io.make_folders("orders")
+  Fs.syncs_before_failure = 1
+  expect io.save("orders/000001.json", file_with_a_return()) fails io.Error { .. }
+  Fs.syncs_before_failure = none
+
+  later = Heading { ..samples.heading("MUG 2"), saved_at: Clock.now() }
+  filed = save_again(Receipt.of(samples.quote_of("MUG 2"), later))
+  expect filed.number == 1 and filed.ledger == Ledger.parse(file_with_a_return())
+  Disk.restart(each(0..9))
+  expect io.read_text("orders/000001.json") == file_with_a_return()
+}
+
+test "a second attempt can't change the name, items or amounts of a file that has a return" {
+  Fs.write_file("orders/000001.json", file_with_a_return())
+  (lines, customer) = each(
+    ("MUG 2", "Bob"),
+    ("MUG 3", "Ann"),
+    ("DRIPPER", "Ann"),
+    ("MUG 2, SCALE", "Ann"),
+    ("MUG 2, WELCOME", "Ann"),
+  )
+  quote = pricing.cheapest(samples.coffee_shop().offers, samples.quote_of(lines))
+  changed = Receipt.of(quote, Heading { ..samples.heading("MUG 2"), customer })
+  expect save_again(changed) fails Refusal.has_return(1)
+  expect io.read_text("orders/000001.json") == file_with_a_return() and saved_ids().size == 1
+}
+
+test "a damaged return doesn't let its order be replaced, or saved twice" {
+  damaged = file_with_a_return().replace(`"units":1`, each(`"units":3`, `"units":0`, `"unit":1`))
+  Fs.write_file("orders/000001.json", damaged)
+  expect save_again(receipt_for("MUG 2")) fails Refusal.damaged(1)
+  expect io.read_text("orders/000001.json") == damaged and io.list_names("orders").size == 1
+}
+
+test "another order's return doesn't hold up a second attempt" {
+  Fs.write_file("orders/000001.json", file_with_a_return())
+  expect save_again(receipt_for("BEANS")).number == 2
 }
 
 test "a folder that's swapped while a save waits for its turn is refused" {
@@ -109,7 +164,7 @@ fn Desk.new(id: Str) -> Desk {
 fn Desk.save(edit self, step: Step) {
   if step is :fail_before_writing { Disk.open_to_change.answer_next(:failed(:denied)) }
   Fs.syncs_before_failure = if step is :fail_after_writing { 1 } else { none }
-  number: Size? = @archive.save(@order, edit @attempt) catch _ { none }
+  number: Size? = @archive.save(@order, edit @attempt).number catch _ { none }
   Fs.syncs_before_failure = none
   if number is some(saved) {
     expect load(saved) == @order
@@ -178,7 +233,7 @@ fn expect_three_desks_to_save(faults: [sim.FaultKind]) {
         clerk.attempt = none  // The power cut took its file, so the clerk starts over.
       }
 
-      clerk.number = reopened.save(clerk.order, edit clerk.attempt)
+      clerk.number = reopened.save(clerk.order, edit clerk.attempt).number
     }
   }
 
@@ -220,7 +275,7 @@ fn time_each_try(take archive: Archive, order: Receipt) -> List<Duration> {
   var attempt: Attempt? = none, times = List<Duration>()
   for _ in 0..10 {
     started = Clock.monotonic()
-    number: Size? = archive.save(order, edit attempt) catch _ { none }
+    number: Size? = archive.save(order, edit attempt).number catch _ { none }
     times.push(Clock.monotonic() - started)
     if number is not none { break }
   }

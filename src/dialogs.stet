@@ -52,7 +52,7 @@ fn frame(title: Str, width: ui.Length, edit state: App, keys: Str, contents: fn(
 fn save(edit state: App) {
   frame("Save the order", narrow, edit state, "Enter saves it. Esc goes back.", (edit form) => {
     ui.label("Total {dollars(form.order.quote.total())}", style: styles.strong)
-    mention_failed_save(form, "Saving replaces that.")
+    mention_failed_save(form, "Saving replaces that. One with a return is kept.")
     if ui.text_input("customer", edit form.customer, placeholder: "Customer's name (optional)") {
       form.save()
     }

@@ -140,3 +140,15 @@ test "a long list of returns scrolls, and what's been refunded stays in view" {
   desk.press(page_down.repeat(6))
   expect desk.shows("Refunded $239.60 of $239.60") and desk.shows("Return 40")
 }
+
+test "a failed save's file can't be changed once it has a return" {
+  var desk = after_a_doubtful_save()
+  file_returns(1, [return_of("a", [("MUG", 1, 12.00)])])
+  desk.press("kettle\r{ctrl_s}\r")
+  expect desk.shows("Order 1 has a return, so it can't be changed.") and not desk.shows("it's back")
+  expect desk.state.order.cart == samples.cart_of("MUG, KETTLE")
+
+  desk.press(escape)
+  desk.press("kettle -1\r{ctrl_s}\r")
+  expect desk.shows("Order 1 is saved") and desk.shows("Refunded $12.00 of $12.00")
+}

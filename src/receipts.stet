@@ -65,6 +65,20 @@ pub fn Return.refund(self) -> Usd { @lines.values().sum(line => line.refund) }
 
 pub fn Receipt.item(self, code: Str) -> read Item? { @items.first_where(item => item.code == code) }
 
+// Returns whether both are one order, with the same name, items and amounts. Their times may
+// differ, since each try at a save has its own.
+pub fn Receipt.is_same_sale(self, other: Receipt) -> Bool {
+  @heading.id == other.heading.id
+    and @heading.customer == other.heading.customer
+    and @items.size == other.items.size
+    and every at, item in @items { item.is_same_sale(other.items[at]) }
+}
+
+// The refund prices add up to the quantity and to what was paid.
+fn Item.is_same_sale(self, other: Item) -> Bool {
+  @code == other.code and @price == other.price and @refunds == other.refunds
+}
+
 pub fn Receipt.add_return(edit self, take added: Return) { @returns.push(added) }
 
 pub fn Receipt.as_sold(self) -> Receipt { Receipt { ..self, returns: [] } }
