@@ -4,9 +4,9 @@ import json
 import unicode
 import ./ledgers { Ledger }
 import ./money { Usd }
-import ./receipts { Heading, Receipt }
+import ./receipts { Heading, Receipt, Return }
 
-// How long a save waits for another desk that's saving under the same number. It polls for its
+// How long a save or a return waits for another desk that's writing the same file. It polls for its
 // turn.
 const longest_wait = 5s
 
@@ -42,6 +42,11 @@ pub data Attempt { number: Size, has_begun_writing: Bool }
 
 // An order as its file has it.
 pub data Filed { number: Size, ledger: Ledger }
+
+// A return's number, and its order as the file has it.
+pub data Recorded { return_number: Size, ledger: Ledger }
+
+pub data FileIsMissing {}
 
 // What a search found, with the highest number first.
 pub data Findings { matches: List<Match> = [], unreadable_files: Size = 0 }
@@ -93,6 +98,35 @@ pub fn Archive.load(edit self, number: Size) -> Ledger {
   contents = io.read(@file_of(number))
   @remember(number)
   Ledger.parse(contents)
+}
+
+// Adds a return to its order's file, which has to hold just what the return was priced from.
+//
+// After an io.Error the return may be on file, and passing it again doesn't add a second. Any other
+// failure writes nothing.
+pub fn Archive.record_return(
+  self,
+  number: Size,
+  seen: Ledger,
+  added: Return,
+  wait: Duration = longest_wait,
+) -> Recorded {
+  claim never uses files except [files.read, io.update]
+
+  var recorded: Recorded? = none
+  io.update(@file_of(number), wait: wait, contents => {
+    var ledger = Ledger.parse(contents else fail FileIsMissing {})
+    return_number = ledger.record(seen, added)
+    updated = contents_for(ledger)
+    recorded = Recorded { return_number, ledger }
+    updated
+  }) catch io.Error(problem) {
+    // With no folder, the update can't even take its turn.
+    if recorded is none and problem.reason is :missing | :not_folder { fail FileIsMissing {} }
+    fail problem
+  }
+
+  recorded else panic("an update that succeeds has read its file")
 }
 
 // Finds the orders whose customer's name contains the text, ignoring case.

@@ -1,8 +1,9 @@
 import sim
 import system { FakeDisk }
 import tasks
+import ./ledgers { Damaged, Mismatch, Overtaken }
 import ./pricing
-import ./samples { receipt_for, return_of }
+import ./samples { anns_order, receipt_for, return_of }
 
 with Fs, Disk, FileInfo, FileControl = FakeDisk.new()
 
@@ -282,3 +283,138 @@ fn time_each_try(take archive: Archive, order: Receipt) -> List<Duration> {
 
   times
 }
+
+// Saves Ann's order as number 1, and returns what a desk would read.
+fn file_anns_order() -> Ledger {
+  expect save_once(anns_order()) == 1
+  Ledger.of(anns_order())
+}
+
+fn next_mug(id: Str, seen: Ledger) -> Return {
+  return_of(id, [("MUG", 1, seen.refund_for("MUG", 1) else panic("no mug is left"))])
+}
+
+fn return_a_mug(id: Str, seen: Ledger) -> Recorded {
+  Archive.open("orders").record_return(1, seen, next_mug(id, seen))
+}
+
+test "a return is recorded once, and only on the order that it was priced from" {
+  at_first = file_anns_order()
+  first = return_a_mug("a", at_first)
+  expect first.return_number == 1 and load(1) == first.ledger.receipt
+  expect return_a_mug("b", at_first) fails Overtaken { .. }
+  expect load(1) == first.ledger.receipt
+
+  second = return_a_mug("b", first.ledger)
+  expect second.return_number == 2 and second.ledger.refunded() == 18.05
+  expect return_a_mug("a", at_first) == Recorded { return_number: 1, ledger: second.ledger }
+  expect load(1) == second.ledger.receipt and load(1).as_sold() == anns_order()
+}
+
+test "a return is refused by a file that has lost one, even if it has gained another" {
+  at_first = file_anns_order()
+  older_copy = io.read("orders/000001.json")
+  seen = return_a_mug("a", at_first).ledger
+  io.save("orders/000001.json", older_copy)
+  for at in 0..each(0, 1, 2) { _ = return_a_mug("other {at}", Ledger.of(load(1))) }
+
+  before = load(1)
+  expect return_a_mug("b", seen) fails Mismatch.lost_return
+  expect load(1) == before
+}
+
+test "a return is refused by another order or a changed one, but not by one that was saved again" {
+  seen = file_anns_order()
+  heading = anns_order().heading
+  (lines, changed) = each(
+    (heading.id, Heading { ..heading, id: "another" }),
+    (heading.id, Heading { ..heading, customer: "Bob" }),
+    ("PRESS, MUG 7, BEANS 4", heading),
+  )
+  quote = pricing.cheapest(samples.coffee_shop().offers, samples.quote_of(lines))
+  io.save("orders/000001.json", json.encode(Receipt.of(quote, changed)))
+  expect return_a_mug("a", seen) fails Mismatch.other_order
+  expect load(1) == Receipt.of(quote, changed)
+
+  io.save("orders/000001.json", json.encode(anns_order()).replace("1970", "1971"))
+  expect return_a_mug("a", seen).return_number == 1
+}
+
+test "a return is refused if its file is damaged or missing, or its folder is" {
+  seen = file_anns_order()
+  archive = Archive.open("orders")
+  io.save("orders/000001.json", "damaged")
+  expect archive.record_return(1, seen, next_mug("a", seen)) fails Damaged { .. }
+  expect io.read_text("orders/000001.json") == "damaged"
+
+  io.remove("orders/000001.json")
+  expect archive.record_return(1, seen, next_mug("a", seen)) fails FileIsMissing {}
+  expect io.list_names("orders").is_empty()
+
+  io.remove("orders")
+  expect archive.record_return(1, seen, next_mug("a", seen)) fails FileIsMissing {}
+  expect not io.exists("orders")
+}
+
+test "trying a return again makes it outlast a power cut" {
+  seen = file_anns_order()
+  archive = Archive.open("orders")
+  Fs.syncs_before_failure = each(0, 1)
+  expect archive.record_return(1, seen, next_mug("a", seen)) fails io.Error { .. }
+  Fs.syncs_before_failure = none
+  expect archive.record_return(1, seen, next_mug("a", seen)).return_number == 1
+  Disk.restart(each(0..9))
+  expect load(1).returns == [next_mug("a", seen)]
+}
+
+// A clerk who is taking back a mug. `number` is none until the desk says that it's recorded.
+data Taker { id: Text, seen: Ledger, number: Size? = none }
+
+fn Taker.try_to_record(edit self, archive: Archive) {
+  recorded = archive.record_return(1, @seen, next_mug(@id, @seen), wait: 20ms) catch e {
+    if e is Overtaken(newer) { @seen = newer.ledger } else { _ = tasks.sleep(5s) }
+    return
+  }
+
+  @number = recorded.return_number
+}
+
+fn expect_three_desks_to_return(faults: [sim.FaultKind]) {
+  seen = file_anns_order()
+  archive = Archive.open("orders")
+  ids: List<Text> = ["a", "b", "c"]
+  var takers = simulate(only: faults, () => tasks.map(ids, id => {
+    var taker = Taker { id, seen }
+    for _ in 0..10 {
+      if taker.number is none { taker.try_to_record(archive) }
+    }
+
+    taker
+  }))
+
+  Disk.restart(Sim.below(9))
+
+  // Now that the disk works, those who gave up only have to check the amounts once more.
+  for edit taker in takers {
+    for _ in 0..2 {
+      if taker.number is none { taker.try_to_record(archive) }
+    }
+  }
+
+  order = load(1)
+  expect order.as_sold() == anns_order()
+  expect order.returns.map(each => each.refund()) == [9.02, 9.03, 9.03]
+  for taker in takers {
+    expect taker.number is some(number)
+      and order.returns[number - 1] == next_mug(taker.id, taker.seen)
+  }
+}
+
+test "three desks' returns are each recorded once, as shown, despite each error" {
+  expect_three_desks_to_return([:error])
+}
+
+test "three returns outlast each lost request" { expect_three_desks_to_return([:lost_request]) }
+test "three returns outlast each lost reply" { expect_three_desks_to_return([:lost_reply]) }
+test "three returns outlast each late call" { expect_three_desks_to_return([:late_request, :slow]) }
+test "three returns outlast each outage" { expect_three_desks_to_return([:outage]) }

@@ -31,6 +31,12 @@ pub spec fn refunds_in(returns: [Return], code: Text) -> Usd {
 
 pub data Damaged { reason: Text }
 
+// Why an order's file no longer holds what a desk read from it.
+pub type Mismatch = other_order | lost_return
+
+// Another return has been recorded since the desk read the order, which is now this.
+pub data Overtaken { ledger: Ledger }
+
 pub fn Ledger.parse(contents: [u8]) -> Ledger {
   receipt = json.decode_saved<Receipt>(contents) catch e { fail Damaged { reason: "{e}" } }
   Ledger.of(receipt)
@@ -65,6 +71,25 @@ pub fn Ledger.refund_for(self, code: Str, units: Quantity) -> Usd? {
   item = try @receipt.item(code)
   if units > @units_left(item) { return none }
   item.refund_for_first(@units_back(code) + units) - item.refund_for_first(@units_back(code))
+}
+
+// Returns none if this is the order that was seen, with all the returns that it had then.
+pub fn Ledger.mismatch_with(self, seen: Ledger) -> Mismatch? {
+  if not @receipt.is_same_sale(seen.receipt) { return :other_order }
+  earlier = seen.receipt.returns
+  if @receipt.returns.first_items(earlier.size) == earlier { none } else { :lost_return }
+}
+
+// Adds a return that was priced from `seen`, unless an earlier try did. Returns its number.
+pub fn Ledger.record(edit self, seen: Ledger, take added: Return) -> Size {
+  if @mismatch_with(seen) is some(mismatch) { fail mismatch }
+  if @receipt.returns.find_where(each => each.id == added.id) is some(at) { return at + 1 }
+  if @receipt.returns.size > seen.receipt.returns.size { fail Overtaken { ledger: self } }
+  if not @add(added) {
+    panic("the return wasn't priced from the order that was seen")
+  }
+
+  @receipt.returns.size
 }
 
 // Returns false, and changes nothing, unless each line has the refund that's due for it.

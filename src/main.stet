@@ -12,8 +12,8 @@ import ./archive { Archive }
 import ./shop { Shop }
 import ./view
 
-// The only thing that's written is the order on the form, and only the archive writes it.
-claim never uses files except [files.read, io.make_folders, Archive.save]
+// The only things that are written are the order on the form and returns, and only by the archive.
+claim never uses files except [files.read, io.make_folders, Archive.save, Archive.record_return]
 claim never uses Archive.save except [App.save]
 
 // The folder is only made at the start.
