@@ -7,14 +7,17 @@ pub data Entry { code: Code, change: Change }
 
 pub data Refused { message: Text }
 
-pub fn Entry.parse(typed: Str) -> Entry {
+pub fn Entry.parse(typed: Str) -> Entry { Entry.parse_with(typed, unknown_code) }
+
+// `refuse_code` words the refusal of a word that can't be anything's code.
+pub fn Entry.parse_with(typed: Str, refuse_code: fn(Str) -> Refused) -> Entry {
   words = typed.words().list()
   if not 1 <= words.size <= 2 {
     fail Refused { message: "Type a code and a quantity, as in MUG 2." }
   }
 
   name = words[0].upper_ascii()
-  code = Code.of(name) else fail unknown_code(name)
+  code = Code.of(name) else fail refuse_code(name)
   Entry { code, change: if words.size == 2 { parse_change(words[1]) } else { 1 } }
 }
 

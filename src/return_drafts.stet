@@ -1,0 +1,82 @@
+// The return that's being typed. It only counts units, and its amounts always come from the order
+// as it was last read, so what's recorded is what the box shows.
+import ./entries { Entry, Refused }
+import ./ledgers { Ledger }
+import ./money { Usd }
+import ./products { Quantity }
+import ./receipts { Return, ReturnLine, ReturnLines }
+
+pub type Draft {
+  pub readonly order_number: Size,
+  pub readonly ledger: Frozen<Ledger>,
+  id: Text,  // the same for every try, so that it can't be recorded twice
+  pub readonly units: Map<Text, Quantity> = Map(),
+}
+
+pub fn Draft.new(order_number: Size, ledger: Frozen<Ledger>, take id: Text) -> Draft {
+  Draft { order_number, ledger, id }
+}
+
+// Enters a line such as "mug 2", and returns its item's position in the order.
+pub fn Draft.enter(edit self, typed: Str) -> Size {
+  entry = Entry.parse_with(typed, code => @not_sold(code))
+  at = @position_of(entry.code) else fail @not_sold(entry.code)
+  had: Int = @units.get(entry.code) else 0
+  wanted = had + entry.change
+  if wanted < 0 {
+    fail Refused { message: "The return has {had.with_commas()} of {entry.code}." }
+  }
+
+  // A line that has too many units can always be lowered, even if that isn't enough.
+  if entry.change > 0 and wanted > @ledger.units_left(@ledger.receipt.items[at]) {
+    fail @too_many(entry.code)
+  }
+
+  if wanted == 0 {
+    @units.retain((code, _) => code != entry.code)
+  } else {
+    @units[entry.code] = Quantity(wanted)
+  }
+
+  at
+}
+
+// Returns none if there's no line for this code, or it has more units than are left.
+pub fn Draft.refund_on(self, code: Str) -> Usd? { @ledger.refund_for(code, try @units.get(code)) }
+
+// This leaves out any line that has too many units.
+pub fn Draft.total(self) -> Usd { @units.keys().filter_map(code => @refund_on(code)).sum() }
+
+// Returns the position in the order of the first item whose line has too many units.
+pub fn Draft.first_excess(self) -> Size? {
+  @ledger.receipt.items.find_where(item => @units.has(item.code) and @refund_on(item.code) is none)
+}
+
+pub fn Draft.finish(self, now: Moment) -> Return {
+  var lines = Map<Text, ReturnLine>()
+  for code, units in @units {
+    lines[code] = ReturnLine { units, refund: @refund_on(code) else fail @too_many(code) }
+  }
+
+  Return {
+    id: @id,
+    recorded_at: now,
+    lines: ReturnLines.of(lines) else fail Refused { message: "There's nothing to return yet." },
+  }
+}
+
+// Keeps the lines, and goes by the order as it is after another desk's return.
+pub fn Draft.reprice(edit self, ledger: Frozen<Ledger>) { @ledger = ledger }
+
+fn Draft.position_of(self, code: Str) -> Size? {
+  @ledger.receipt.items.find_where(item => item.code == code)
+}
+
+fn Draft.not_sold(self, code: Str) -> Refused {
+  Refused { message: "Order {@order_number} has no {code}." }
+}
+
+fn Draft.too_many(self, code: Str) -> Refused {
+  item = @ledger.receipt.item(code) else return @not_sold(code)
+  Refused { message: "Only {@ledger.units_left(item).with_commas()} {code} can still be returned." }
+}
