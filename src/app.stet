@@ -1,19 +1,22 @@
 // The state of the form, and what the clerk can do to it. This module knows nothing about the
 // screen.
+part app_returns
+
 import io
 import unicode
 import uuid
-import ./archive { Archive, Attempt, Findings, Refusal }
+import ./archive { Archive, Attempt, FileIsMissing, Findings, Refusal }
 import ./carts { Change }
 import ./entries { Entry }
 import ./finder
-import ./ledgers { Damaged, Ledger }
-import ./money { Usd }
+import ./ledgers { Damaged, Ledger, Mismatch, Overtaken }
+import ./money { Usd, dollars }
 import ./offers { Offer }
 import ./orders { Order }
 import ./products { Code }
 import ./quotes { Quote }
 import ./receipts { Heading, Receipt }
+import ./return_drafts { Draft }
 import ./shop { Shop }
 import ./unlocks { Unlock }
 import ./verdicts { Verdict }
@@ -23,7 +26,15 @@ pub data Standing { offer: Offer, verdict: Verdict, unlock: Unlock? }
 // What happens once the order is discarded.
 pub type Sequel = new_order | quit
 
-pub type Dialog = save | compare | discard(Sequel) | look_up | receipt(number: Size, Frozen<Ledger>)
+pub type Dialog =
+  | save
+  | compare
+  | discard(Sequel)
+  | look_up
+  | receipt(number: Size, Frozen<Ledger>)
+  | return_box(Draft)
+
+const half_typed = "Enter or clear the line that you're typing first."
 
 pub type App {
   archive: Archive,
@@ -32,10 +43,13 @@ pub type App {
   pub typed: Text = "",
   pub selected: Size = 0,  // a position in the cart's codes
   pub warning: Text = "",
+  pub readonly notice: Text = "",  // what a dialog has just done
   pub customer: Text = "",
   pub sought: Text = "",  // an order's number, or part of a customer's name
   pub readonly findings: Frozen<Findings>? = none,
   pub selected_match: Size = 0,
+  pub typed_return: Text = "",
+  pub selected_item: Size = 0,  // a position in the order that a return is from
   pub readonly dialog: Dialog? = none,
 
   // These last from one try at saving the order to the next, so that it can't be saved twice.
@@ -97,14 +111,13 @@ pub fn App.open_dialog(edit self, take dialog: Dialog) {
   @dialog = dialog
 }
 
-pub fn App.close_dialog(edit self) { (@dialog, @warning, @findings) = (none, "", none) }
+pub fn App.close_dialog(edit self) {
+  (@dialog, @warning, @notice, @findings) = (none, "", "", none)
+}
 
 pub fn App.ask_to_save(edit self) {
   // Saving now would leave out a line that the clerk may think is in the order.
-  if not @typed.is_blank() {
-    return @warn("Enter or clear the line that you're typing first.")
-  }
-
+  if not @typed.is_blank() { return @warn(half_typed) }
   if @order.quote.lines.is_empty() { return @warn("There's nothing to save yet.") }
   @open_dialog(:save)
 }
@@ -116,7 +129,7 @@ pub fn App.save(edit self) {
   claim Archive.save returned _ or identical(@order, old @order)
   claim Archive.save returned _ or @customer == old @customer
 
-  id = @order_id else "{uuid.v4(Random.bytes(16))}"
+  id = @order_id else new_id()
   @order_id = id
   receipt =
     Receipt.of(@order.quote, Heading { id, customer: @customer.trim(), saved_at: Clock.now() })
@@ -163,21 +176,32 @@ fn App.search(edit self, name: Str) {
 }
 
 fn App.show_order(edit self, number: Size) {
+  ledger = @load(number) else return
+  @sought.clear()
+  @open_dialog(:receipt(number, ledger))
+}
+
+// Returns none, and warns of the reason, if the order can't be shown.
+fn App.load(edit self, number: Size) -> Frozen<Ledger>? {
   ledger = @archive.load(number) catch e {
-    return @warn(match e {
+    @warn(match e {
       io.Error { reason: :missing, .. } => "There's no order {number}."
       io.Error(problem) => "Order {number} can't be read: {problem}"
       Damaged(damage) => "Order {number} is damaged: {damage.reason}"
     })
+
+    return none
   }
 
   if @is_on_the_form(ledger.receipt.heading) {
-    return @warn("Order {number} is still on the form. Save it again to be sure of it.")
+    @warn("Order {number} is still on the form. Save it again to be sure of it.")
+    return none
   }
 
-  @sought.clear()
-  @open_dialog(:receipt(number, Frozen.of(ledger)))
+  Frozen.of(ledger)
 }
+
+fn new_id() -> Text { "{uuid.v4(Random.bytes(16))}" }
 
 fn is_whole_number(typed: Str) -> Bool {
   digits = typed.strip_prefix("-") else typed.trim_prefix("+")

@@ -7,11 +7,12 @@ import ./ledgers { Ledger }
 import ./money { dollars }
 import ./order_panel
 import ./receipts { Item, Return }
+import ./return_box
 import ./styles
 import ./wording
 
 const narrow: ui.Length = :fixed(56)
-const wide: ui.Length = :fixed(78)
+pub const wide: ui.Length = :fixed(78)
 
 // A warning may quote any amount of typed text, which mustn't push the rest off the screen.
 const most_warning_rows = 6
@@ -31,13 +32,16 @@ pub fn show(edit state: App) {
     :discard(sequel) => confirm_discard(sequel, edit state)
     :look_up => look_up(edit state)
     :receipt(number, ledger) => saved_order(number, ledger, edit state)
+    :return_box(draft) => return_box.show(draft, edit state)
   }
 }
 
-// Draws what every dialog has: a border, any warning, and its keys.
-fn frame(title: Str, width: ui.Length, edit state: App, keys: Str, contents: fn(edit App)) {
+// Draws what every dialog has: a border, any message, and its keys. Escape closes it, unless its
+// contents handle that.
+pub fn frame(title: Str, width: ui.Length, edit state: App, keys: Str, contents: fn(edit App)) {
   ui.dialog(title, title, width: width, () => {
     contents(edit state)
+    if not state.notice.is_empty() { ui.text(state.notice, style: styles.saving) }
     if not state.warning.is_empty() {
       ui.column(height: :at_most(most_warning_rows), () => {
         ui.text(state.warning, style: styles.warning)
@@ -161,32 +165,39 @@ fn found_orders(findings: Frozen<Findings>, edit state: App) {
 }
 
 fn saved_order(number: Size, ledger: Frozen<Ledger>, edit state: App) {
-  frame("Order {number} is saved", wide, edit state, "Enter or Esc goes back.", (edit form) => {
-    receipt = ledger.receipt
-    ui.scroll_list("receipt", 1 + receipt.items.size + receipt.returns.size, height: :fit, at => {
-      if at == 0 {
-        ui.text("{receipt.heading.customer}  {time_of(receipt.heading.saved_at)}".trim())
-        ui.separator()
-      } else if at <= receipt.items.size {
-        saved_item(receipt.items[at - 1], ledger)
-      } else {
-        return_number = at - receipt.items.size
-        saved_return(return_number, receipt.returns[return_number - 1])
+  frame(
+    "Order {number} is saved",
+    wide,
+    edit state,
+    "R takes a return. Enter or Esc goes back.",
+    (edit form) => {
+      receipt = ledger.receipt
+      ui.scroll_list("receipt", 1 + receipt.items.size + receipt.returns.size, height: :fit, at => {
+        if at == 0 {
+          ui.text("{receipt.heading.customer}  {time_of(receipt.heading.saved_at)}".trim())
+          ui.separator()
+        } else if at <= receipt.items.size {
+          saved_item(receipt.items[at - 1], ledger)
+        } else {
+          return_number = at - receipt.items.size
+          saved_return(return_number, receipt.returns[return_number - 1])
+        }
+      })
+
+      ui.separator()
+      order_panel.totals(receipt.subtotal, receipt.discount, receipt.total)
+      if not receipt.returns.is_empty() {
+        refunded = "Refunded {dollars(ledger.refunded())} of {dollars(receipt.total)}"
+        ui.label(refunded, style: styles.strong, align: :right)
       }
-    })
 
-    ui.separator()
-    order_panel.totals(receipt.subtotal, receipt.discount, receipt.total)
-    if not receipt.returns.is_empty() {
-      refunded = "Refunded {dollars(ledger.refunded())} of {dollars(receipt.total)}"
-      ui.label(refunded, style: styles.strong, align: :right)
-    }
-
-    if ui.is_pressed(:enter) { form.close_dialog() }
-  })
+      if ui.is_pressed(:char('r')) or ui.is_pressed(:char('R')) { form.begin_return() }
+      if ui.is_pressed(:enter) { form.close_dialog() }
+    },
+  )
 }
 
-fn time_of(moment: Moment) -> Text { zone.format("%Y-%m-%d %H:%M UTC", moment) }
+pub fn time_of(moment: Moment) -> Text { zone.format("%Y-%m-%d %H:%M UTC", moment) }
 
 fn saved_item(item: Item, ledger: Ledger) {
   ui.row(gap: 1, () => {

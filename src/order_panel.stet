@@ -34,13 +34,15 @@ pub fn show(edit state: App) {
 }
 
 // If the table is short of room, the names give way and then the codes, but never an amount.
-fn fitted_columns(quote: Quote, width: Size) -> List<ui.TableColumn> {
-  rows = quote.lines.map(line => product_cells(line))
-
+pub fn fitted_columns(
+  wanted: [ui.TableColumn],
+  rows: [List<Text>],
+  width: Size,
+) -> List<ui.TableColumn> {
   // The scroll bar and the gaps between columns take a cell each, and so does a name at the least.
-  var fitted = copy columns[..], spare: Int = width - columns.size - 1
-  for at in first_amount_column..columns.size {
-    widest = max(columns[at].title.size, rows.map(row => row[at].size).max() else 0)
+  var fitted = copy wanted, spare: Int = width - wanted.size - 1
+  for at in first_amount_column..wanted.size {
+    widest = max(wanted[at].title.size, rows.map(row => row[at].size).max() else 0)
     fitted[at].width = :fixed(widest)
     spare -= widest
   }
@@ -53,7 +55,7 @@ fn line_table(edit state: App, width: Size) {
   codes = state.order.cart.codes()
   state.selected = ui.table_list(
     "lines",
-    fitted_columns(state.order.quote, width),
+    fitted_columns(columns, state.order.quote.lines.map(line => product_cells(line)), width),
     codes.size,
     state.selected,
     takes_focus: false,

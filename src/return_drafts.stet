@@ -47,9 +47,12 @@ pub fn Draft.refund_on(self, code: Str) -> Usd? { @ledger.refund_for(code, try @
 // This leaves out any line that has too many units.
 pub fn Draft.total(self) -> Usd { @units.keys().filter_map(code => @refund_on(code)).sum() }
 
+// A line only comes to have too many units when another desk's return takes some of them.
+pub fn Draft.has_too_many(self, code: Str) -> Bool { @units.has(code) and @refund_on(code) is none }
+
 // Returns the position in the order of the first item whose line has too many units.
 pub fn Draft.first_excess(self) -> Size? {
-  @ledger.receipt.items.find_where(item => @units.has(item.code) and @refund_on(item.code) is none)
+  @ledger.receipt.items.find_where(item => @has_too_many(item.code))
 }
 
 pub fn Draft.finish(self, now: Moment) -> Return {
@@ -66,7 +69,7 @@ pub fn Draft.finish(self, now: Moment) -> Return {
 }
 
 // Keeps the lines, and goes by the order as it is after another desk's return.
-pub fn Draft.reprice(edit self, ledger: Frozen<Ledger>) { @ledger = ledger }
+pub fn Draft.repriced(self, ledger: Frozen<Ledger>) -> Draft { Draft { ..self, ledger } }
 
 fn Draft.position_of(self, code: Str) -> Size? {
   @ledger.receipt.items.find_where(item => item.code == code)

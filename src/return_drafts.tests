@@ -15,7 +15,7 @@ fn after_two_mugs_and_the_press() -> Frozen<Ledger> {
 // Returns why the line is refused when five mugs are left, and two of them are in the return.
 fn refusal(typed: Str) -> Text {
   var draft = draft_of(["mug 2"])
-  draft.reprice(after_two_mugs_and_the_press())
+  draft = draft.repriced(after_two_mugs_and_the_press())
   before = copy draft
   _ = draft.enter(typed) catch e {
     expect draft == before
@@ -51,7 +51,7 @@ test "a return with no lines can't be finished" {
 
 test "a line that another return has left too large is lowered before it's finished" {
   var draft = draft_of(["beans", "mug 7"])
-  draft.reprice(after_two_mugs_and_the_press())
+  draft = draft.repriced(after_two_mugs_and_the_press())
   for _ in 0..2 {
     expect draft.first_excess() == 1 and draft.total() == 11.94
     expect draft.finish(Moment.epoch()) fails Refused {

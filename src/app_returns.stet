@@ -1,0 +1,76 @@
+// Taking a return. None of this touches the order on the form.
+part of app
+
+// Opens the return box for the saved order that's shown.
+pub fn App.begin_return(edit self) {
+  some(:receipt(number, shown)) = copy @dialog else return
+  ledger = @load(number) else return
+  @open_dialog(:receipt(number, copy ledger))
+  if ledger.mismatch_with(shown) is some(mismatch) {
+    return @warn("{describe(mismatch, number)} This is what it has now.")
+  }
+
+  if ledger.receipt.items.all(item => ledger.units_left(item) == 0) {
+    return @warn("Everything has been returned.")
+  }
+
+  (@typed_return, @selected_item) = ("", 0)
+  @open_dialog(:return_box(Draft.new(number, ledger, new_id())))
+}
+
+// Enters the line that's been typed. One that's refused stays, to be corrected.
+pub fn App.submit_return_line(edit self) {
+  if @typed_return.is_blank() { return @typed_return.clear() }
+  if edit @dialog is some(:return_box(draft)) {
+    @selected_item = draft.enter(@typed_return) catch e { return @warn(e.message) }
+    (@typed_return, @warning) = ("", "")
+  }
+}
+
+// Records the return and shows its order. If it can't be recorded, its lines stay as they are.
+pub fn App.record_return(edit self) {
+  some(:return_box(draft)) = copy @dialog else return
+  if not @typed_return.is_blank() { return @warn(half_typed) }
+  added = draft.finish(Clock.now()) catch e { return @reopen(draft, e.message) }
+
+  number = draft.order_number
+  recorded = @archive.record_return(number, draft.ledger, added) catch e {
+    return match take e {
+      Overtaken(newer) => @reopen(
+        draft.repriced(Frozen.of(newer.ledger)),
+        "Another return was recorded. Check the amounts.",
+      )
+      FileIsMissing(_) => @warn("Order {number}'s file is missing.")
+      Damaged(damage) => @warn("Order {number} is damaged: {damage.reason}")
+      Mismatch(mismatch) => @warn(describe(mismatch, number))
+      io.Error(problem) =>
+        @warn("The return may not be recorded: {problem}. It's safe to try again.")
+    }
+  }
+
+  // An earlier try may have been the one to reach the file, so the amount comes from there.
+  refund = recorded.ledger.receipt.returns[recorded.return_number - 1].refund()
+  @open_dialog(:receipt(number, Frozen.of(recorded.ledger)))
+  @notice = "Return {recorded.return_number} is recorded. Refund {dollars(refund)}."
+}
+
+// Drops the return, and shows its order as the file has it now.
+pub fn App.leave_return(edit self) {
+  some(:return_box(draft)) = copy @dialog else return
+  @close_dialog()
+  @show_order(draft.order_number)
+}
+
+// Shows the box with this draft, and brings any line that has to be corrected into view.
+fn App.reopen(edit self, take draft: Draft, warning: Str) {
+  @selected_item = draft.first_excess() else @selected_item
+  @open_dialog(:return_box(draft))
+  @warn(warning)
+}
+
+fn describe(mismatch: Mismatch, number: Size) -> Text {
+  match mismatch {
+    :other_order => "Order {number}'s file no longer holds the same order."
+    :lost_return => "Order {number}'s file has lost a return."
+  }
+}

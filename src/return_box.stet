@@ -1,0 +1,80 @@
+// The box in which a return is typed. It has a row for each of the order's items.
+import extra/term_ui as ui
+import ./app { App }
+import ./dialogs
+import ./money { dollars }
+import ./order_panel
+import ./receipts { Item }
+import ./return_drafts { Draft }
+import ./styles
+
+const columns = [
+  ui.TableColumn { title: "Code" },
+  ui.TableColumn { title: "Item" },
+  ui.TableColumn { title: "Can return", align: :right },
+  ui.TableColumn { title: " Returning", align: :right },
+  ui.TableColumn { title: "   Refund", align: :right },
+]
+
+pub fn show(draft: Draft, edit state: App) {
+  dialogs.frame(
+    "Return from order {draft.order_number}",
+    dialogs.wide,
+    edit state,
+    "Enter adds a line. Ctrl-S records the return. Esc goes back.",
+    (edit form) => {
+      ui.with_size(height: :fit, (width, _) => item_table(draft, edit form, width))
+      ui.label("Total refund {dollars(draft.total())}", style: styles.strong, align: :right)
+      entry_field(edit form)
+      if ui.is_pressed(:char('s'), mods: :ctrl) { form.record_return() }
+      if ui.is_pressed(:escape) { go_back(edit form) }
+    },
+  )
+}
+
+fn item_table(draft: Draft, edit state: App, width: Size) {
+  rows = draft.ledger.receipt.items.map(item => cells(draft, item))
+  excess = draft.ledger.receipt.items.map(item => draft.has_too_many(item.code))
+  state.selected_item = ui.table_list(
+    "items",
+    order_panel.fitted_columns(columns, rows, width),
+    rows.size,
+    state.selected_item,
+    takes_focus: false,
+    height: :fit,
+    (row, column) => {
+      style = if excess[row] { styles.warning } else { styles.plain }
+      ui.label(rows[row][column], style: style, align: columns[column].align)
+    },
+  )
+}
+
+fn cells(draft: Draft, item: Item) -> List<Text> {
+  units = draft.units.get(item.code)?.with_commas() else ""
+  refund = draft.refund_on(item.code).map(amount => dollars(amount)) else ""
+  [
+    item.code,
+    item.name,
+    draft.ledger.units_left(item).with_commas(),
+    units,
+    if draft.has_too_many(item.code) { "TOO MANY" } else { refund },
+  ]
+}
+
+fn entry_field(edit state: App) {
+  ui.row(gap: 1, () => {
+    ui.label("Return ›", style: styles.strong)
+    if ui.text_input("return", edit state.typed_return, placeholder: "CODE QUANTITY") {
+      state.submit_return_line()
+    }
+  })
+}
+
+// Escape clears the field, as it does on the form, before it leaves the box.
+fn go_back(edit state: App) {
+  if state.typed_return.is_empty() {
+    state.leave_return()
+  } else {
+    (state.typed_return, state.warning) = ("", "")
+  }
+}

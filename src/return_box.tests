@@ -1,0 +1,168 @@
+import io
+import json
+import system { FakeDisk }
+import ./archive { Archive }
+import ./carts { Cart }
+import ./desks {
+  Desk, after_anns_order, after_typing, clear_field, ctrl_o, ctrl_s, escape, file_returns, files_in,
+  folder_now, form_for, saved_order,
+}
+import ./products { Code, Product }
+import ./quotes { Quote }
+import ./receipts { Receipt }
+import ./samples { cart_of, coffee_shop, return_of }
+import ./shop { Shop }
+
+with Fs, Disk, FileInfo, FileControl = FakeDisk.new()
+
+const open_box = "{ctrl_o}1\rr"
+
+// Returns a new desk, with these lines in a return box for Ann's order.
+fn returning(lines: Str) -> Desk {
+  if not io.exists("orders/000001.json") { _ = after_anns_order() }
+  after_typing(open_box + lines)
+}
+
+test "a return is priced as it's typed, recorded, and shown after a restart" {
+  var desk = returning("mug 2\rbeans\r")
+  expect desk.shows("MUG Stoneware mug 7 2 $18.05") and desk.shows("PRESS French press 1")
+  expect desk.shows("BEANS House beans, 12 oz 4 1 $11.94") and desk.shows("Total refund $29.99")
+  desk.press(ctrl_s)
+  expect desk.shows("Return 1 is recorded. Refund $29.99.")
+
+  restarted = after_typing("{ctrl_o}1\r")
+  expect restarted.shows("Return 1 {dialogs.time_of(Clock.now())} 3 units $29.99")
+  expect restarted.shows("Refunded $29.99 of $138.50") and not restarted.shows("is recorded")
+  expect restarted.shows("2 returned. Refund 5 at $9.03")
+  expect restarted.shows("1 returned. Refund 3 at $11.95") and restarted.shows("Refund 1 at $27.51")
+}
+
+test "the rest can be returned, and no more" {
+  var desk = returning("mug 2\rbeans\r{ctrl_s}Rmug 6\r")
+  expect desk.shows("Only 5 MUG can still be returned.") and desk.shows("Total refund $0.00")
+  desk.press("{clear_field}kettle\r")
+  expect desk.shows("Order 1 has no KETTLE.") and desk.shows("Return › kettle")
+  desk.press(escape)
+  desk.press("save10\r")
+  expect desk.shows("Order 1 has no SAVE10.")
+
+  desk.press("{clear_field}mug 5\rbeans 3\rpress\r{ctrl_s}")
+  expect desk.shows("Return 2 is recorded. Refund $108.51.")
+  expect desk.shows("Refunded $138.50 of $138.50")
+  desk.press("r")
+  expect desk.shows("Everything has been returned.") and not desk.shows("Return ›")
+}
+
+test "a return isn't recorded with no lines, or with one half typed" {
+  expect returning(ctrl_s).shows("There's nothing to return yet.")
+  expect returning("mug\rpress{ctrl_s}").shows("Enter or clear the line")
+  expect saved_order(1).returns.is_empty()
+}
+
+test "a desk that another has overtaken records nothing until its lines are right" {
+  var first = returning("mug\rpress\r"), second = returning("mug\rpress\r")
+  expect first.shows("Total refund $36.53") and second.shows("Total refund $36.53")
+  first.press(ctrl_s)
+  before = folder_now()
+
+  second.press(ctrl_s)
+  expect second.shows("Another return was recorded. Check the amounts.")
+  expect second.shows("MUG Stoneware mug 6 1 $9.03") and second.shows("French press 0 1 TOO MANY")
+  second.press(ctrl_s)
+  expect second.shows("Only 0 PRESS can still be returned.") and folder_now() == before
+
+  second.press("press -1\r{ctrl_s}")
+  expect second.shows("Return 2 is recorded. Refund $9.03.")
+  expect second.shows("Refunded $45.56 of $138.50")
+}
+
+// The release before returns wrote this.
+const old_order: [u8] = embed "../test/order_before_returns.json"
+
+test "an old order takes a return at its own prices, and the form is left as it is" {
+  Fs.write_file("orders/000001.json", old_order)
+  products: List<Product> = [
+    Product { code: "KETTLE", name: "Kettle", price: 59 },
+    Product { code: "PRESS", name: "Press", price: 50 },
+  ]
+  var desk = Desk.new()
+  desk.state = form_for(Shop { name: "Shop", products })
+  desk.press("kettle\r{open_box}mug 3\rmug -1\rpress\r{ctrl_s}")
+  expect desk.shows("Return 1 is recorded. Refund $45.56.")
+  expect saved_order(1).as_sold() == json.decode_saved<Receipt>(old_order)
+
+  desk.press("\r{ctrl_s}\r")
+  expect desk.shows("Order 2 is saved") and saved_order(2).total == 59.00
+}
+
+test "free units come back for nothing" {
+  var desk = Desk.new()
+  desk.state =
+    form_for(Shop { name: "Shop", products: [Product { code: "PIN", name: "Pin", price: 0 }] })
+  desk.press("pin 2\r{ctrl_s}\rrpin\r{ctrl_s}")
+  expect desk.shows("Return 1 is recorded. Refund $0.00.") and desk.shows("Refund 1 at $0.00")
+  desk.press("rpin\r{ctrl_s}r")
+  expect desk.shows("Everything has been returned.")
+}
+
+test "a return waits for its order's file, and moves with it" {
+  var desk = returning("beans 2\r")
+  io.rename("orders/000001.json", "away.json")
+  desk.press(ctrl_s)
+  expect desk.shows("Order 1's file is missing.") and desk.shows("4 2 $23.89")
+  expect files_in("orders").is_empty() and not desk.shows("may be on file")
+
+  io.rename("away.json", "orders/000001.json")
+  desk.press(ctrl_s)
+  expect desk.shows("Return 1 is recorded. Refund $23.89.")
+
+  var elsewhere = Desk.new()
+  elsewhere.state = App.new(Frozen.of(coffee_shop()), Archive.open("other"))
+  io.rename("orders/000001.json", "other/000001.json")
+  elsewhere.press("{ctrl_o}1\r")
+  expect elsewhere.shows("Refunded $23.89 of $138.50")
+}
+
+test "a file that's damaged or isn't what the box read is refused, and the lines stay" {
+  _ = after_anns_order()
+  older_copy = io.read_text("orders/000001.json")
+  var desk = returning("press\r{ctrl_s}rmug\r")
+  (contents, reason): (Text, Str) = each(
+    ("[]", "Order 1 is damaged"),
+    (older_copy, "Order 1's file has lost a return."),
+    (json.encode(samples.anns_order()), "Order 1's file no longer holds the same order."),
+  )
+  io.save("orders/000001.json", contents)
+  before = folder_now()
+  desk.press(ctrl_s)
+  expect desk.shows(reason) and desk.shows("7 1 $9.02") and folder_now() == before
+}
+
+test "R goes by the file as it is now, and opens no box on another order" {
+  var desk = after_anns_order()
+  file_returns(1, [return_of("a", [("MUG", 1, 9.02)])])
+  desk.press("rmug\r{ctrl_s}")
+  expect desk.shows("Return 2 is recorded. Refund $9.03.")
+
+  io.save("orders/000001.json", json.encode(samples.receipt_for("SCALE")))
+  desk.press("r")
+  expect desk.shows("no longer holds the same order") and desk.shows("1 SCALE")
+  io.remove("orders/000001.json")
+  desk.press("r")
+  expect desk.shows("There's no order 1.") and not desk.shows("Return ›")
+}
+
+test "a long order scrolls to the typed line, with the field, the total and any warning in view" {
+  products = List.filled_by(30, at => {
+    Product { code: Code("{"X".repeat(32)}{at}"), name: "Part", price: 1_000_000 }
+  })
+
+  var cart = Cart.new()
+  for product in products { _ = cart.add(product.code, 99_999) }
+  quote = Quote.at_list_price(Shop { name: "Shop", products }, cart)
+  Fs.write_file("orders/000001.json", json.encode(Receipt.of(quote, samples.heading("long"))))
+
+  desk = returning("{products[29].code} 99998\r{"y".repeat(each(1, 500))}\r")
+  expect desk.shows("99,999 99,998 $99,998,000,000.00") and desk.shows("Order 1 has no")
+  expect desk.shows("Total refund $99,998,000,000.00") and desk.shows("Return ›")
+}
