@@ -18,11 +18,15 @@ pub fn App.begin_return(edit self) {
   @open_dialog(:return_box(Draft.new(number, ledger, new_id())))
 }
 
-// Enters the line that's been typed. One that's refused stays, to be corrected.
+// Enters the line that's been typed. One that's refused stays, if it could be corrected.
 pub fn App.submit_return_line(edit self) {
   if @typed_return.is_blank() { return @typed_return.clear() }
   if edit @dialog is some(:return_box(draft)) {
-    @selected_item = draft.enter(@typed_return) catch e { return @warn(e.message) }
+    @selected_item = draft.enter(@typed_return) catch e {
+      if draft.may_be_on_file { @typed_return.clear() }
+      return @warn(e.message)
+    }
+
     (@typed_return, @warning) = ("", "")
   }
 }
@@ -44,7 +48,7 @@ pub fn App.record_return(edit self) {
       Damaged(damage) => @warn("Order {number} is damaged: {damage.reason}")
       Mismatch(mismatch) => @warn(describe(mismatch, number))
       io.Error(problem) =>
-        @warn("The return may not be recorded: {problem}. It's safe to try again.")
+        @reopen(draft.after_failure(), "Recording failed: {problem}. It's safe to try again.")
     }
   }
 

@@ -26,6 +26,7 @@ pub fn show(draft: Draft, edit state: App) {
       ui.with_size(height: :fit, (width, _) => item_table(draft, edit form, width))
       ui.label("Total refund {dollars(draft.total())}", style: styles.strong, align: :right)
       entry_field(edit form)
+      mention_failure(draft)
       if ui.is_pressed(:char('s'), mods: :ctrl) { form.record_return() }
       if ui.is_pressed(:escape) { go_back(edit form) }
     },
@@ -68,6 +69,12 @@ fn entry_field(edit state: App) {
       state.submit_return_line()
     }
   })
+}
+
+fn mention_failure(draft: Draft) {
+  if draft.may_be_on_file {
+    ui.text("This return may be on file, from a try that failed.", style: styles.loss)
+  }
 }
 
 // Escape clears the field, as it does on the form, before it leaves the box.

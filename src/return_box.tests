@@ -1,6 +1,7 @@
 import io
 import json
 import system { FakeDisk }
+import tasks
 import ./archive { Archive }
 import ./carts { Cart }
 import ./desks {
@@ -165,4 +166,85 @@ test "a long order scrolls to the typed line, with the field, the total and any 
   desk = returning("{products[29].code} 99998\r{"y".repeat(each(1, 500))}\r")
   expect desk.shows("99,999 99,998 $99,998,000,000.00") and desk.shows("Order 1 has no")
   expect desk.shows("Total refund $99,998,000,000.00") and desk.shows("Return ›")
+}
+
+// Returns a desk whose return of one mug failed, before or after it reached the file.
+fn after_a_failed_return(reaches_file: Bool) -> Desk {
+  var desk = returning("mug\r")
+  Fs.syncs_before_failure = if reaches_file { desks.syncs_before_naming } else { 0 }
+  desk.press(ctrl_s)
+  Fs.syncs_before_failure = none
+  expect desk.shows("Recording failed") and desk.shows("This return may be on file")
+  expect saved_order(1).returns.size == if reaches_file { 1 } else { 0 }
+  desk
+}
+
+test "a failed return's lines are locked, and trying again records it once" {
+  var desk = after_a_failed_return(each(false, true))
+  desk.press("{each("press", "mug -1")}\r")
+  expect desk.shows("The lines are locked") and desk.shows("Total refund $9.02")
+  desk.press(ctrl_s)
+  expect desk.shows("Return 1 is recorded. Refund $9.02.") and saved_order(1).returns.size == 1
+}
+
+test "a first try that reached the file keeps its number and amount, despite a later return" {
+  var first = after_a_failed_return(true)
+  expect returning("mug\r{ctrl_s}").shows("Return 2 is recorded. Refund $9.03.")
+  first.press("beans\r")
+  expect first.shows("The lines are locked")
+  first.press(ctrl_s)
+  expect first.shows("Return 1 is recorded. Refund $9.02.") and saved_order(1).returns.size == 2
+  expect first.shows("Refunded $18.05 of $138.50")
+}
+
+test "a first try that missed the file is unlocked and priced afresh after another return" {
+  var first = after_a_failed_return(false)
+  expect returning("mug 7\r{ctrl_s}").shows("Return 1 is recorded. Refund $63.20.")
+  first.press(ctrl_s)
+  expect first.shows("Another return was recorded.") and not first.shows("may be on file")
+  first.press("mug -1\rpress\r{ctrl_s}")
+  expect first.shows("Return 2 is recorded. Refund $27.51.")
+}
+
+test "a refusal doesn't unlock a return that may be on file" {
+  var desk = after_a_failed_return(true)
+  io.rename("orders", "away")
+  desk.press(ctrl_s)
+  expect desk.shows("Order 1's file is missing.") and desk.shows("This return may be on file")
+  io.rename("away", "orders")
+  desk.press("press\r{ctrl_s}")
+  expect desk.shows("Return 1 is recorded. Refund $9.02.") and saved_order(1).returns.size == 1
+}
+
+// Returns a desk whose save of two mugs wrote order 1, and then failed.
+fn after_a_doubtful_save_of_two_mugs() -> Desk {
+  var desk = Desk.new()
+  Fs.syncs_before_failure = desks.syncs_before_naming
+  desk.press("mug 2\r{ctrl_s}\r")
+  Fs.syncs_before_failure = none
+  desk.press(escape)
+  desk
+}
+
+test "another desk's return fixes what a failed save's order can be" {
+  var first = after_a_doubtful_save_of_two_mugs()
+  expect returning("mug\r{ctrl_s}").shows("Return 1 is recorded. Refund $12.00.")
+  first.press("kettle\r{ctrl_s}\r")
+  expect first.shows("Order 1 has a return, so it can't be changed.")
+  expect first.state.order.cart == cart_of("MUG 2, KETTLE")
+
+  first.press(escape)
+  first.press("kettle -1\r{ctrl_s}\r")
+  expect first.shows("Order 1 is saved") and first.shows("Refunded $12.00 of $24.00")
+  expect io.list_names("orders") == ["000001.json"]
+}
+
+test "a return is refused if a failed save's order was changed while it was being typed" {
+  var first = after_a_doubtful_save_of_two_mugs(), second = returning("mug\r")
+  is_changed = each(false, true)
+  _ = tasks.sleep(1m)
+  first.press("{if is_changed { "welcome\r" } else { "" }}{ctrl_s}\r")
+  second.press(ctrl_s)
+  expect second.shows(if is_changed { "no longer holds the same order" } else { "Refund $12.00." })
+  expect saved_order(1).returns.is_empty() == is_changed
 }

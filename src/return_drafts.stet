@@ -11,6 +11,9 @@ pub type Draft {
   pub readonly ledger: Frozen<Ledger>,
   id: Text,  // the same for every try, so that it can't be recorded twice
   pub readonly units: Map<Text, Quantity> = Map(),
+
+  // After a failed try the lines are locked, since they may be on file as they are.
+  pub readonly may_be_on_file: Bool = false,
 }
 
 pub fn Draft.new(order_number: Size, ledger: Frozen<Ledger>, take id: Text) -> Draft {
@@ -19,6 +22,10 @@ pub fn Draft.new(order_number: Size, ledger: Frozen<Ledger>, take id: Text) -> D
 
 // Enters a line such as "mug 2", and returns its item's position in the order.
 pub fn Draft.enter(edit self, typed: Str) -> Size {
+  if @may_be_on_file {
+    fail Refused { message: "The lines are locked until the return is recorded." }
+  }
+
   entry = Entry.parse_with(typed, code => @not_sold(code))
   at = @position_of(entry.code) else fail @not_sold(entry.code)
   had: Int = @units.get(entry.code) else 0
@@ -68,8 +75,13 @@ pub fn Draft.finish(self, now: Moment) -> Return {
   }
 }
 
-// Keeps the lines, and goes by the order as it is after another desk's return.
-pub fn Draft.repriced(self, ledger: Frozen<Ledger>) -> Draft { Draft { ..self, ledger } }
+// Keeps the lines, and goes by the order as it is after another desk's return. That order doesn't
+// have this return, so no earlier try reached the file.
+pub fn Draft.repriced(self, ledger: Frozen<Ledger>) -> Draft {
+  Draft { ..self, ledger, may_be_on_file: false }
+}
+
+pub fn Draft.after_failure(self) -> Draft { Draft { ..self, may_be_on_file: true } }
 
 fn Draft.position_of(self, code: Str) -> Size? {
   @ledger.receipt.items.find_where(item => item.code == code)
