@@ -33,6 +33,7 @@ pub type Dialog =
   | look_up
   | receipt(number: Size, Frozen<Ledger>)
   | return_box(Draft)
+  | drop_return(Draft, is_quitting: Bool)
 
 const half_typed = "Enter or clear the line that you're typing first."
 

@@ -58,11 +58,18 @@ pub fn App.record_return(edit self) {
   @notice = "Return {recorded.return_number} is recorded. Refund {dollars(refund)}."
 }
 
+// Returns the return that's being typed, if it has any lines.
+pub fn App.return_to_lose(self) -> Draft? {
+  match try @dialog {
+    :return_box(draft) | :drop_return(draft, _) if not draft.units.is_empty() => draft
+    else => none
+  }
+}
+
 // Drops the return, and shows its order as the file has it now.
-pub fn App.leave_return(edit self) {
-  some(:return_box(draft)) = copy @dialog else return
+pub fn App.leave_return(edit self, order_number: Size) {
   @close_dialog()
-  @show_order(draft.order_number)
+  @show_order(order_number)
 }
 
 // Shows the box with this draft, and brings any line that has to be corrected into view.

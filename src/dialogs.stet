@@ -11,7 +11,7 @@ import ./return_box
 import ./styles
 import ./wording
 
-const narrow: ui.Length = :fixed(56)
+pub const narrow: ui.Length = :fixed(56)
 pub const wide: ui.Length = :fixed(78)
 
 // A warning may quote any amount of typed text, which mustn't push the rest off the screen.
@@ -33,6 +33,7 @@ pub fn show(edit state: App) {
     :look_up => look_up(edit state)
     :receipt(number, ledger) => saved_order(number, ledger, edit state)
     :return_box(draft) => return_box.show(draft, edit state)
+    :drop_return(draft, is_quitting) => return_box.confirm_drop(draft, is_quitting, edit state)
   }
 }
 
@@ -51,6 +52,10 @@ pub fn frame(title: Str, width: ui.Length, edit state: App, keys: Str, contents:
     ui.text(keys, style: styles.muted)
     if ui.is_pressed(:escape) { state.close_dialog() }
   })
+}
+
+pub fn is_letter_pressed(letter: Char) -> Bool {
+  ui.is_pressed(:char(letter)) or ui.is_pressed(:char(letter.upper_ascii()))
 }
 
 fn save(edit state: App) {
@@ -103,9 +108,9 @@ fn confirm_discard(sequel: Sequel, edit state: App) {
         :quit => "Discard it and quit?"
       })
 
-      if ui.is_pressed(:char('y')) or ui.is_pressed(:char('Y')) { discard(sequel, edit form) }
+      if is_letter_pressed('y') { discard(sequel, edit form) }
 
-      if ui.is_pressed(:char('n')) or ui.is_pressed(:char('N')) { form.close_dialog() }
+      if is_letter_pressed('n') { form.close_dialog() }
     },
   )
 }
@@ -191,7 +196,7 @@ fn saved_order(number: Size, ledger: Frozen<Ledger>, edit state: App) {
         ui.label(refunded, style: styles.strong, align: :right)
       }
 
-      if ui.is_pressed(:char('r')) or ui.is_pressed(:char('R')) { form.begin_return() }
+      if is_letter_pressed('r') { form.begin_return() }
       if ui.is_pressed(:enter) { form.close_dialog() }
     },
   )

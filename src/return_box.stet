@@ -28,7 +28,8 @@ pub fn show(draft: Draft, edit state: App) {
       entry_field(edit form)
       mention_failure(draft)
       if ui.is_pressed(:char('s'), mods: :ctrl) { form.record_return() }
-      if ui.is_pressed(:escape) { go_back(edit form) }
+      if ui.is_pressed(:char('q'), mods: :ctrl) { ask_to_quit(edit form) }
+      if ui.is_pressed(:escape) { go_back(draft, edit form) }
     },
   )
 }
@@ -78,10 +79,50 @@ fn mention_failure(draft: Draft) {
 }
 
 // Escape clears the field, as it does on the form, before it leaves the box.
-fn go_back(edit state: App) {
-  if state.typed_return.is_empty() {
-    state.leave_return()
-  } else {
+fn go_back(draft: Draft, edit state: App) {
+  if not state.typed_return.is_empty() {
     (state.typed_return, state.warning) = ("", "")
+  } else if draft.units.is_empty() {
+    state.leave_return(draft.order_number)
+  } else {
+    state.open_dialog(:drop_return(draft, is_quitting: false))
   }
+}
+
+// Asks about a return first, and then about the order on the form.
+pub fn ask_to_quit(edit state: App) {
+  draft = state.return_to_lose() else return dialogs.ask_to_discard(:quit, edit state)
+  state.open_dialog(:drop_return(draft, is_quitting: true))
+}
+
+pub fn confirm_drop(draft: Draft, is_quitting: Bool, edit state: App) {
+  dialogs.frame(
+    if draft.may_be_on_file {
+      "Recording this return failed"
+    } else {
+      "This return isn't recorded"
+    },
+    dialogs.narrow,
+    edit state,
+    "Y drops it. N or Esc goes back.",
+    (edit form) => {
+      mention_failure(draft)
+      if draft.may_be_on_file {
+        ui.text("Dropping it doesn't remove that.", style: styles.loss)
+      }
+
+      ui.text(if is_quitting { "Drop its lines and quit?" } else { "Drop its lines?" })
+      if dialogs.is_letter_pressed('y') {
+        if is_quitting {
+          dialogs.ask_to_discard(:quit, edit form)
+        } else {
+          form.leave_return(draft.order_number)
+        }
+      }
+
+      if dialogs.is_letter_pressed('n') or ui.is_pressed(:escape) {
+        form.open_dialog(:return_box(draft))
+      }
+    },
+  )
 }

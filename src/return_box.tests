@@ -5,8 +5,8 @@ import tasks
 import ./archive { Archive }
 import ./carts { Cart }
 import ./desks {
-  Desk, after_anns_order, after_typing, clear_field, ctrl_o, ctrl_s, escape, file_returns, files_in,
-  folder_now, form_for, saved_order,
+  Desk, after_anns_order, after_typing, clear_field, ctrl_c, ctrl_o, ctrl_q, ctrl_s, escape,
+  file_returns, files_in, folder_now, form_for, saved_order,
 }
 import ./products { Code, Product }
 import ./quotes { Quote }
@@ -247,4 +247,64 @@ test "a return is refused if a failed save's order was changed while it was bein
   second.press(ctrl_s)
   expect second.shows(if is_changed { "no longer holds the same order" } else { "Refund $12.00." })
   expect saved_order(1).returns.is_empty() == is_changed
+}
+
+test "leaving asks before it drops a return's lines" {
+  var desk = returning("mug\r")
+  desk.press(escape)
+  expect desk.shows("This return isn't recorded") and not desk.shows("may be on file")
+  desk.press(each("n", escape))
+  expect desk.shows("Total refund $9.02")
+
+  desk.press(escape)
+  desk.press("Y")
+  expect desk.shows("Order 1 is saved") and saved_order(1).returns.is_empty()
+  desk.press("r")
+  expect desk.shows("Total refund $0.00")
+  desk.press(escape)
+  expect desk.shows("Order 1 is saved") and not desk.session.has_quit()
+}
+
+test "quitting asks about the return, and then about any order on the form" {
+  _ = after_anns_order()
+  on_the_form = each("", "kettle\r")
+  quit = each(ctrl_q, ctrl_c, ctrl_q + ctrl_c)
+  var desk = after_typing("{on_the_form}{open_box}mug\rpre{quit}")
+  expect desk.shows("Drop its lines and quit?") and not desk.session.has_quit()
+  desk.press("n")
+  expect desk.shows("Total refund $9.02") and desk.shows("Return › pre")
+
+  desk.press("{quit}y")
+  expect desk.state.order.cart == cart_of(on_the_form.trim())
+  if not on_the_form.is_empty() {
+    expect desk.shows("Discard it and quit?") and not desk.session.has_quit()
+    desk.press("y")
+  }
+
+  expect desk.session.has_quit()
+}
+
+test "a box with no lines is no reason to ask before quitting" {
+  expect returning(ctrl_q).session.has_quit()
+}
+
+test "leaving a failed return warns again, and then shows what the file has" {
+  reaches_file = each(false, true)
+  var desk = after_a_failed_return(reaches_file)
+  desk.press(each(escape, ctrl_q, ctrl_c))
+  expect desk.shows("This return may be on file") and not desk.shows("isn't recorded")
+  desk.press("nmug\r")
+  expect desk.shows("The lines are locked")
+
+  desk.press(escape)
+  desk.press("y")
+  expect desk.shows("Order 1 is saved") and desk.shows("Refunded $9.02 of") == reaches_file
+}
+
+test "a return can be dropped while its file is away" {
+  var desk = returning("mug\r")
+  io.remove("orders/000001.json")
+  desk.press(escape)
+  desk.press("y")
+  expect desk.state.dialog is none and desk.shows("There's no order 1.")
 }

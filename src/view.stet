@@ -7,6 +7,7 @@ import ./finder
 import ./money { dollars }
 import ./offers_panel
 import ./order_panel
+import ./return_box
 import ./styles
 
 // On a screen this wide, the offers go beside the order and not below it.
@@ -21,8 +22,9 @@ const most_matches = 20
 pub fn show(edit state: App) {
   ui.intercept_keys(event => {
     // Ctrl-C would otherwise end the program at once, even in a dialog.
-    if event is :key(:char('c'), :ctrl) and not state.is_blank() {
-      state.open_dialog(:discard(:quit))
+    if event is :key(:char('c'), :ctrl)
+        and (not state.is_blank() or state.return_to_lose() is not none) {
+      return_box.ask_to_quit(edit state)
       return true
     }
 
