@@ -2,6 +2,7 @@
 import json
 import extra/tui
 import server/scenarios { HostProcess, becomes_true, run_command, start_command, write_file }
+import ./ledgers { Ledger }
 import ./receipts { Receipt }
 import ./samples
 
@@ -126,6 +127,56 @@ test "a crash during a save loses no saved order, and doesn't block the next" wi
     next.type_text("scale\r\x13Cy\r")
     wait_to_see(next, "Order {before.size + 1} is saved")
     expect saved_customers() == before + ["Cy"]
+  })
+}
+
+// Returns a desk that's ready to record the return of these lines from order 1.
+fn open_return(lines: Str, total: Str) -> HostProcess {
+  desk = open_desk()
+  desk.type_text("\x0f1\rr{lines}")
+  wait_to_see(desk, "Total refund {total}")
+  desk
+}
+
+fn refunds_on_file() -> List<Text> {
+  file = scenarios.read_file("orders/000001.json") else panic("the order is lost")
+  ledger = Ledger.parse(file) catch e { panic("{e.reason}") }
+  expect ledger.receipt.as_sold() == samples.anns_order()
+  ledger.receipt.returns.map(each => "{each.refund()}")
+}
+
+test "two desks return the same press at once, and it's refunded once" with scenarios {
+  with_shop(() => {
+    write_file("orders/000001.json", json.encode(samples.anns_order()))
+    desks = [open_return("press\r", "$27.51"), open_return("press\r", "$27.51")]
+    for desk in desks { desk.type_text("\x13") }
+    for text in ["Return 1 is recorded.", "Another return was recorded."] {
+      expect becomes_true(10s, () => desks.count(desk => screen(desk).contains(text)) == 1)
+    }
+
+    scenarios.power_loss()
+    expect refunds_on_file() == ["27.51"]
+  })
+}
+
+test "a crash during a return loses nothing that was recorded, and doesn't block the next"
+    with scenarios {
+  with_shop(() => {
+    write_file("orders/000001.json", json.encode(samples.anns_order()))
+    desk = open_return("mug\r", "$9.02")
+    is_recorded = simulate(only: [:crash, :power_loss], () => {
+      desk.type_text("\x13")
+      becomes_true(200ms, () => desk.terminal_output().contains("is recorded"))
+    })
+
+    scenarios.power_loss()
+    before = refunds_on_file()
+    expect before == ["9.02"] or (before.is_empty() and not is_recorded)
+
+    next = open_return("press\r", "$27.51")
+    next.type_text("\x13")
+    wait_to_see(next, "Return {before.size + 1} is recorded.")
+    expect refunds_on_file() == before + ["27.51"]
   })
 }
 

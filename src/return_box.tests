@@ -1,3 +1,4 @@
+import arrays
 import io
 import json
 import system { FakeDisk }
@@ -8,6 +9,7 @@ import ./desks {
   Desk, after_anns_order, after_typing, clear_field, ctrl_c, ctrl_o, ctrl_q, ctrl_s, escape,
   file_returns, files_in, folder_now, form_for, saved_order,
 }
+import ./money { Usd }
 import ./products { Code, Product }
 import ./quotes { Quote }
 import ./receipts { Receipt }
@@ -307,4 +309,123 @@ test "a return can be dropped while its file is away" {
   desk.press(escape)
   desk.press("y")
   expect desk.state.dialog is none and desk.shows("There's no order 1.")
+}
+
+// The ticket's refund prices for Ann's order, one for each unit, in the order that they're taken.
+table Goods | code: Str | prices: List<Usd> {
+  beans     | "BEANS"   | [11.94, 11.95, 11.95, 11.95]
+  mug       | "MUG"     | [9.02, 9.03, 9.03, 9.03, 9.03, 9.03, 9.03]
+  press     | "PRESS"   | [27.51]
+}
+
+type SmallChange = Int where -2 <= it <= 4
+type Recording = works | fails_before_file | fails_after_file | finds_no_file
+type Turn { at_second_desk: Bool, goods: Goods, change: SmallChange, recording: Recording? }
+
+// A slow model of the ticket. A return is a count of units for each of the goods.
+data Filing { units: [Int; 3], refund: Usd }
+
+// `returns_read` counts those that the box has read, and `number` is set once this one is on file.
+data Clerk {
+  units: [Int; 3] = [0; 3],
+  returns_read: Size = 0,
+  is_locked: Bool = false,
+  number: Size? = none,
+}
+
+fn prices_left(goods: Goods, filings: [Filing]) -> List<Usd> {
+  copy goods.prices[filings.sum(filing => filing.units[Int(goods)])..]
+}
+
+// Returns none if a line has too many units.
+fn Clerk.refund(self, filings: [Filing]) -> Usd? {
+  var total: Usd = 0
+  for goods in Goods.all {
+    prices = prices_left(goods, filings[..@returns_read])
+    if @units[Int(goods)] > prices.size { return none }
+    total += prices[..@units[Int(goods)]].sum()
+  }
+
+  total
+}
+
+fn Clerk.type_line(edit self, goods: Goods, change: Int, filings: [Filing]) {
+  wanted = @units[Int(goods)] + change
+  fits = change < 0 or wanted <= prices_left(goods, filings[..@returns_read]).size
+  if not @is_locked and wanted >= 0 and fits { @units[Int(goods)] = wanted }
+}
+
+// Returns whether the desk says that the return is recorded.
+fn Clerk.record(edit self, recording: Recording, edit filings: List<Filing>) -> Bool {
+  refund = @refund(filings) else return false
+  if @units.sum() == 0 or recording is :finds_no_file { return false }
+  if @number is none and filings.size > @returns_read {
+    (@returns_read, @is_locked) = (filings.size, false)
+    return false
+  }
+
+  if @number is none and recording is not :fails_before_file {
+    filings.push(Filing { units: @units, refund })
+    @number = filings.size
+  }
+
+  @is_locked = true
+  recording is :works
+}
+
+fn Desk.record(edit self, recording: Recording) {
+  match recording {
+    :works => {}
+    :fails_before_file => Fs.syncs_before_failure = 0
+    :fails_after_file => Fs.syncs_before_failure = desks.syncs_before_naming
+    :finds_no_file => io.rename("orders/000001.json", "away.json")
+  }
+
+  @press(ctrl_s)
+  Fs.syncs_before_failure = none
+  if recording is :finds_no_file { io.rename_new("away.json", "orders/000001.json") }
+}
+
+test "whatever two desks do and whatever fails, the file has each return once, as it was shown" (
+  turns: [Turn; 10],
+) {
+  set_time_limit(120s)
+  var boxes = [returning(""), returning("")], clerks = [Clerk {}, Clerk {}]
+  var filings = List<Filing>()
+  sold = saved_order(1)
+  for turn in turns {
+    at = if turn.at_second_desk { 1 } else { 0 }
+    edit desk = boxes[at]
+    edit clerk = clerks[at]
+    desk.press("{turn.goods.code} {turn.change}\r{clear_field}")
+    clerk.type_line(turn.goods, turn.change, filings)
+    shown = clerk.refund(filings)
+    expect desk.shows(
+      if shown is some(total) { "Total refund {dollars(total)}" } else { "TOO MANY" }
+    )
+
+    recording = turn.recording else continue
+    desk.record(recording)
+    is_recorded = clerk.record(recording, edit filings)
+    order = saved_order(1)
+    expect order.as_sold() == sold
+    expect filings == order.returns.map(each => Filing {
+      units: arrays.map(Goods.all, goods => each.lines.get(goods.code)?.units else 0),
+      refund: each.refund(),
+    })
+
+    expect desk.shows("is recorded. Refund") == is_recorded
+    expect desk.shows("may be on file") == (clerk.is_locked and not is_recorded)
+    if is_recorded {
+      expect desk.shows(
+        "Return {clerk.number else 0} is recorded. Refund {dollars(shown else -1)}."
+      )
+      desk.press("r")
+      clerk = Clerk { returns_read: filings.size }
+      if desk.shows("Everything has been returned.") {
+        expect filings.sum(filing => filing.refund) == 138.50
+        return
+      }
+    }
+  }
 }
