@@ -1,5 +1,5 @@
 #!/usr/bin/env python3
-"""Types a very large order into the built program, $PROGRAM, and checks the file that it saves.
+"""Types a very large order into the built program, $PROGRAM, returns all of it, and checks its file.
 
 The order has 300 lines from a catalog of 5,000, with the largest quantities and prices. Eight
 bundles form a ring, in which each competes for units with its two neighbors.
@@ -45,7 +45,18 @@ def type_and_wait(keys, expected):
 try:
     type_and_wait("", "Parts")
     slowest = max(type_and_wait(f"p{n} {QUANTITY}\r", f"Part {n}") for n in reversed(range(LINES)))
-    type_and_wait("cents\r\x13\r", "saved")
+    type_and_wait("cents\r\x13Ann\r", "saved")
+
+    # It's found by name, and comes back in two returns.
+    type_and_wait("\r\x0fann\r", "Customer")
+    type_and_wait("\r", "saved")
+    for number, units in enumerate([1, QUANTITY - 1], 1):
+        type_and_wait("r", "Returning")
+        for n in range(LINES):
+            type_and_wait(f"p{n} {units}", f"p{n} {units}")
+            slowest = max(slowest, type_and_wait("\r", "CODE QUANTITY"))
+        type_and_wait("\x13", f"Return {number} is recorded")
+    type_and_wait("r", "Everything has been returned")
     os.write(keyboard, b"\r\x11")
     try:
         while os.read(keyboard, 65536):
@@ -65,4 +76,9 @@ total = LINES * QUANTITY * PRICE - discount
 assert (order["discount"], order["total"]) == (discount, total), order["discount"]
 assert sum(item["discount"] for item in order["items"]) == discount
 assert sum(r["units"] * r["each"] for item in order["items"] for r in item["refunds"]) == total
+for item in order["items"]:
+    lines = [each["lines"][item["code"]] for each in order["returns"]]
+    assert [line["units"] for line in lines] == [1, QUANTITY - 1], item["code"]
+    assert lines[0]["refund"] == item["refunds"][0]["each"], item["code"]
+    assert sum(line["refund"] for line in lines) == item["paid"], item["code"]
 print(f"The slowest line took {slowest:.2f} s.")
