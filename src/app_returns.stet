@@ -33,6 +33,16 @@ pub fn App.submit_return_line(edit self) {
 
 // Records the return and shows its order. If it can't be recorded, its lines stay as they are.
 pub fn App.record_return(edit self) {
+  claim before Archive.record_return(_, number, seen, added, _) {
+    old @dialog is some(:return_box(shown))
+      and number == shown.order_number
+      and identical(seen, shown.ledger.value)
+      and shown.is_shown_as(added)
+  }
+
+  claim Archive.record_return.calls.size <= 1
+  claim identical(@order, old @order)
+
   some(:return_box(draft)) = copy @dialog else return
   if not @typed_return.is_blank() { return @warn(half_typed) }
   added = draft.finish(Clock.now()) catch e { return @reopen(draft, e.message) }

@@ -21,6 +21,16 @@ pub type Ledger {
     }
   }
 
+// The shop never refunds more than was paid for an item, and refunds all of it once it's all back.
+pub proof fn refunds_are_fair(ledger: Ledger, code: Text) {
+  claim if ledger.receipt.item(code) is some(item) {
+    0 <= refunds_in(ledger.receipt.returns, code) <= item.paid
+      and if units_in(ledger.receipt.returns, code) == item.quantity {
+        refunds_in(ledger.receipt.returns, code) == item.paid
+      }
+  }
+}
+
 pub spec fn units_in(returns: [Return], code: Text) -> Int {
   returns.sum(each => each.lines.get(code)?.units else 0)
 }
@@ -43,6 +53,8 @@ pub fn Ledger.parse(contents: [u8]) -> Ledger {
 }
 
 pub fn Ledger.of(receipt: Receipt) -> Ledger {
+  claim if succeeds { identical(result.receipt, receipt) }
+
   // A return names its items by their codes.
   if Set.of(receipt.items.map(item => item.code)).size < receipt.items.size {
     fail Damaged { reason: "it lists a code twice" }
@@ -50,6 +62,9 @@ pub fn Ledger.of(receipt: Receipt) -> Ledger {
 
   var ledger = Ledger.without_returns(receipt)
   for at, each in receipt.returns {
+    invariant identical(ledger.receipt.as_sold(), receipt.as_sold())
+    invariant identical(ledger.receipt.returns[..], receipt.returns[..at])
+
     if not ledger.add(each) {
       fail Damaged { reason: "return {at + 1} contradicts its quantities or refund prices" }
     }
@@ -68,6 +83,14 @@ pub fn Ledger.refunded(self) -> Usd { @receipt.returns.sum(each => each.refund()
 
 // Returns what the next units of an item are refunded, or none if that many aren't left.
 pub fn Ledger.refund_for(self, code: Str, units: Quantity) -> Usd? {
+  claim if @receipt.item(code) is some(item) and @units_back(code) + units <= item.quantity {
+    result is some(refund)
+      and refund
+        == item.worth_of_first(@units_back(code) + units) - item.worth_of_first(@units_back(code))
+  } else {
+    result is none
+  }
+
   item = try @receipt.item(code)
   if units > @units_left(item) { return none }
   item.refund_for_first(@units_back(code) + units) - item.refund_for_first(@units_back(code))
@@ -82,6 +105,25 @@ pub fn Ledger.mismatch_with(self, seen: Ledger) -> Mismatch? {
 
 // Adds a return that was priced from `seen`, unless an earlier try did. Returns its number.
 pub fn Ledger.record(edit self, seen: Ledger, take added: Return) -> Size {
+  // It never changes what was sold or paid, or an earlier return.
+  claim identical(@receipt.as_sold(), (old @receipt).as_sold())
+  claim if fails { identical(self, old self) }
+  claim if succeeds {
+    1 <= result <= @receipt.returns.size and @receipt.returns[result - 1].id == (old added).id
+  }
+
+  // A return that's there isn't added again. A new one is added as it was priced, and only to the
+  // returns that the desk had seen.
+  claim if (old @receipt.returns).any(each => each.id == (old added).id) {
+    identical(self, old self)
+  } else if succeeds {
+    identical(@receipt.returns, old @receipt.returns + [old added])
+      and old @receipt.returns == seen.receipt.returns
+  }
+
+  // It's refused only if the order has changed.
+  claim if old @receipt == seen.receipt { succeeds }
+
   if @mismatch_with(seen) is some(mismatch) { fail mismatch }
   if @receipt.returns.find_where(each => each.id == added.id) is some(at) { return at + 1 }
   if @receipt.returns.size > seen.receipt.returns.size { fail Overtaken { ledger: self } }
@@ -94,11 +136,27 @@ pub fn Ledger.record(edit self, seen: Ledger, take added: Return) -> Size {
 
 // Returns false, and changes nothing, unless each line has the refund that's due for it.
 fn Ledger.add(edit self, take added: Return) -> Bool {
+  claim identical(@receipt.as_sold(), (old @receipt).as_sold())
+  claim if result {
+    identical(@receipt.returns, old @receipt.returns + [old added])
+  } else {
+    identical(self, old self)
+  }
+
   if not added.lines.all((code, line) => @refund_for(code, line.units) == line.refund) {
     return false
   }
 
-  for code, line in added.lines { @returned[code] = @units_back(code) + line.units }
+  count_units(added, edit @returned)
   @receipt.add_return(added)
   true
+}
+
+fn count_units(added: Return, edit returned: Map<Text, Int>) {
+  claim every code: Text {
+    (returned.get(code) else 0)
+      == ((old returned).get(code) else 0) + (added.lines.get(code)?.units else 0)
+  }
+
+  for code, line in added.lines { returned.get_or_insert(code, 0) += line.units }
 }

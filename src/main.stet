@@ -15,6 +15,7 @@ import ./view
 // The only things that are written are the order on the form and returns, and only by the archive.
 claim never uses files except [files.read, io.make_folders, Archive.save, Archive.record_return]
 claim never uses Archive.save except [App.save]
+claim never uses Archive.record_return except [App.record_return]
 
 // The folder is only made at the start.
 claim never uses io.make_folders except [Archive.open]

@@ -112,6 +112,15 @@ pub fn Item.refunds_after(self, units: Int) -> List<Refund> {
 pub spec fn Item.worth_of_first(self, units: Int) -> Usd { worth_of_first(@refunds, units) }
 
 spec fn worth_of_first(refunds: [Refund], units: Int) -> Usd {
+  claim if units <= 0 { result == 0 }
+  claim if units >= refunds.sum(refund => refund.units) {
+    result == refunds.sum(refund => refund.each * refund.units)
+  }
+
+  claim if (every refund in refunds { refund.each >= 0 }) {
+    0 <= result <= refunds.sum(refund => refund.each * refund.units)
+  }
+
   last = refunds.last() else return 0
   earlier = refunds[..refunds.size - 1]
   reached = units - earlier.sum(refund => refund.units)

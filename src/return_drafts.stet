@@ -22,6 +22,9 @@ pub fn Draft.new(order_number: Size, ledger: Frozen<Ledger>, take id: Text) -> D
 
 // Enters a line such as "mug 2", and returns its item's position in the order.
 pub fn Draft.enter(edit self, typed: Str) -> Size {
+  claim if fails { identical(self, old self) }
+  claim if old @may_be_on_file { fails }
+
   if @may_be_on_file {
     fail Refused { message: "The lines are locked until the return is recorded." }
   }
@@ -62,7 +65,17 @@ pub fn Draft.first_excess(self) -> Size? {
   @ledger.receipt.items.find_where(item => @has_too_many(item.code))
 }
 
+// Returns whether the return has just these lines, each with the refund that the box is given.
+pub spec fn Draft.is_shown_as(self, added: Return) -> Bool {
+  added.id == @id and every code: Text {
+    added.lines.get(code)?.units == @units.get(code)
+      and added.lines.get(code)?.refund == @refund_on(code)
+  }
+}
+
 pub fn Draft.finish(self, now: Moment) -> Return {
+  claim if succeeds { @is_shown_as(result) }
+
   var lines = Map<Text, ReturnLine>()
   for code, units in @units {
     lines[code] = ReturnLine { units, refund: @refund_on(code) else fail @too_many(code) }
