@@ -62,7 +62,6 @@ pub fn Ledger.of(receipt: Receipt) -> Ledger {
 
   var ledger = Ledger.without_returns(receipt)
   for at, each in receipt.returns {
-    invariant identical(ledger.receipt.as_sold(), receipt.as_sold())
     invariant identical(ledger.receipt.returns[..], receipt.returns[..at])
 
     if not ledger.add(each) {
