@@ -418,3 +418,38 @@ test "three returns outlast each lost request" { expect_three_desks_to_return([:
 test "three returns outlast each lost reply" { expect_three_desks_to_return([:lost_reply]) }
 test "three returns outlast each late call" { expect_three_desks_to_return([:late_request, :slow]) }
 test "three returns outlast each outage" { expect_three_desks_to_return([:outage]) }
+
+test "if a second attempt changes an order while a return is recorded, just one of them succeeds" {
+  seen = file_anns_order()
+  archive = Archive.open("orders")
+  changed = Receipt.of(samples.quote_of("MUG"), anns_order().heading)
+  (is_saved, is_recorded) = simulate(
+    only: [:slow],
+    () => tasks.all(
+      () => {
+        var desk = copy archive, attempt: Attempt? = Attempt { number: 1, has_begun_writing: true }
+        _ = desk.save(changed, edit attempt, wait: forever) catch Refusal.has_return(1) {
+          return false
+        }
+
+        true
+      },
+      () => {
+        _ = archive.record_return(
+          1,
+          seen,
+          next_mug("a", seen),
+          wait: forever,
+        ) catch Mismatch.other_order {
+          return false
+        }
+
+        true
+      },
+    ),
+  )
+
+  expect is_saved != is_recorded
+  expect load(1).as_sold() == if is_saved { changed } else { anns_order() }
+  expect load(1).returns.size == if is_recorded { 1 } else { 0 }
+}

@@ -388,6 +388,9 @@ table Keys  | text: Str {
   save      | ctrl_s
   compare   | ctrl_t
   look_up   | "{ctrl_o}1"
+  find      | "{ctrl_o}\x15a\r"
+  save_as   | "{ctrl_s}Ann\r"
+  take_back | "r"
   new_order | ctrl_n
 }
 
