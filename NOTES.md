@@ -82,7 +82,8 @@
 - R reads the order again. If it's no longer the one on the screen, the desk shows it and says so, and
   opens no box.
 - A refused line stays in the field to be corrected, as on the form. The count in "Only 5 MUG can still
-  be returned." is what recorded returns have left, whatever is in the box.
+  be returned." is what recorded returns have left, whatever is in the box. A line that's typed into a
+  locked box is cleared, so that it doesn't hold up the next try.
 - A return can't be recorded with no lines, or while one is half typed. It may be for $0.00.
 - If another return was recorded since the box read the order, Ctrl-S records nothing and prices the
   lines afresh. A line with too many units is marked, is left out of the total, and has to be corrected.

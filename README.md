@@ -3,7 +3,7 @@
 A full-screen order form for a sales clerk. As codes and quantities are typed, it finds the cheapest
 permitted mix of bundles, quantity breaks and coupons. It shows which offers won, why the others
 lost, and what to add to unlock one. A saved order has each item's share of the discount, and a
-refund price for every unit.
+refund price for every unit. Returns are recorded against it, so that no unit is refunded twice.
 
     stet build
     tmp/main shop.json orders
@@ -25,8 +25,21 @@ total is $75.00. Go on with `grinder` and `scale`, and a second bundle takes the
 | PgUp PgDn | Scrolls the offers, or a long receipt |
 | Ctrl-T | Compares the winning combination with its rivals |
 | Ctrl-S | Saves the order, and starts the next |
-| Ctrl-O | Looks up a saved order and its refund prices |
+| Ctrl-O | Looks up a saved order, by its number or part of the customer's name |
+| R | Takes a return from the saved order that's shown |
 | Ctrl-N, Ctrl-Q | Starts over, or quits. Both ask before they discard an order |
+
+## Returns
+Press Ctrl-O, type the order's number or part of the name, and press Enter. A name lists its orders,
+and ↑ ↓ and Enter open one. R then opens the return box. Type lines as on the form, such as `mug 2`,
+and the box shows each one's refund and the total. Ctrl-S records the return. Esc clears the field, or
+leaves the box if that's empty.
+
+If another desk records a return first, the box prices its lines afresh, for you to check. If recording
+fails, press Ctrl-S again, which can't record it twice. If you drop it instead, check the order's
+returns before you type it again.
+
+A search reads every order, which took under 3 seconds for 200,000. No key works meanwhile.
 
 ## The orders folder
 Older orders may be moved out at any time, but leave the latest, since numbers go on from it. If the
@@ -37,6 +50,11 @@ an older order's file, if that may have come from a failed save of the order on 
 A desk that's started on a missing or empty folder can't tell it from a new shop's, so it begins at
 order 1. Nor can a desk notice the loss of an order that it never saw, such as another desk's latest,
 or the file of a save that failed.
+
+An order's returns are in its file, and go wherever that does. So move files and don't copy them: a
+copy doesn't know of later returns, and a desk only notices that if it's showing one that the copy
+lacks. Update all the desks together, too. A release from before returns reports an order that has one
+as damaged, and would erase it by trying a failed save of that order again.
 
 ## The shop's file
 It lists `products` and `offers`, and shop.json has an example of each kind. An offer has a `name`,
@@ -76,13 +94,26 @@ pallet, all at the same percentage off, can take over 30 seconds. No key works u
   a cent from the average. None is negative.
 - What's handed over to be saved has the products, quantities, prices, discounts and total of the
   form's quote. A save that fails or is refused leaves the order and the customer's name on the form,
-  and nothing else writes a file. The proof stops there, so what reaches the disk is only tested.
+  and only saves and returns write a file. The proof stops there, so what reaches the disk is only tested.
 - The highest number that a desk remembers never goes down, and is at least each one that it has
   saved. A save's number is above it, unless the order was already tried under that number. Once the
   form is open, nothing makes the folder. Finding the folder's numbers is only tested.
+- **No unit is refunded twice.** In any order that a desk shows or adds a return to, no more of an item
+  has come back than was sold. However its returns are split, they add up to its first refund prices.
+  So they never refund more than was paid for it, and refund exactly that once it's all back. That's
+  proved of the only code that can add a return to such an order. A file's returns and each new one go
+  through it, so their amounts are checked every time.
+- **Adding a return changes nothing that was sold or paid,** and no earlier return. One that the order
+  already has isn't added again, and a new one is added only if the order has just the returns that
+  the desk had read.
+- What's handed over to be recorded has the box's lines, each with the refund that the box works out
+  for it. Recording leaves the order on the form alone. A refused line doesn't change the return, and
+  a locked return refuses every line. Drawing the box, when it's locked, and what reaches the disk are
+  only tested.
 
 ## What's checked when a saved order is read
 That its totals, and each item's shares and refunds, add up, and that no share or refund is negative.
+That no code is listed twice, and that each return took units that were left, at their next prices.
 A file that fails is reported as damaged.
 
 ## What's only tested
@@ -99,4 +130,9 @@ A file that fails is reported as damaged.
   all of its single faults. Several faults together are only sampled, by `stet test --for 5m`.
 - When a save is refused, that a refusal leaves the folder as it was, and that trying again takes no
   other order's number. Two desks take generated turns while saves fail and the folder loses orders.
+- That a return is on file once, as it was shown, and isn't lost. Two desks take generated turns
+  against a model while recording fails and the file goes away. Three record at once under the
+  simulator's single faults, of which the gate has time for most, and one is killed or loses power.
+- When a return is refused, that a failed save's file is kept once it has a return, and finding orders
+  by name.
 - The screen and its keys, reading typed lines, and the other checks on the shop's file.
