@@ -367,6 +367,21 @@ test "trying a return again makes it outlast a power cut" {
   expect load(1).returns == [next_mug("a", seen)]
 }
 
+test "a return that was priced after a failed one is refused if a power cut undoes that" {
+  at_first = file_anns_order()
+  archive = Archive.open("orders")
+  Fs.syncs_before_failure = 1
+  expect archive.record_return(1, at_first, next_mug("a", at_first)) fails io.Error { .. }
+  Fs.syncs_before_failure = none
+  seen = Ledger.of(load(1))
+  Disk.restart(each(0..9))
+  if load(1).returns.is_empty() {
+    expect return_a_mug("b", seen) fails Mismatch.lost_return
+  } else {
+    expect return_a_mug("b", seen).ledger.refunded() == 18.05
+  }
+}
+
 // A clerk who is taking back a mug. `number` is none until the desk says that it's recorded.
 data Taker { id: Text, seen: Ledger, number: Size? = none }
 
@@ -396,6 +411,13 @@ fn expect_three_desks_to_return(faults: [sim.FaultKind]) {
 
   // Now that the disk works, those who gave up only have to check the amounts once more.
   for edit taker in takers {
+    had_read = taker.seen.receipt.returns
+    if taker.number is none and load(1).returns.first_items(had_read.size) != had_read {
+      // The power cut took a failed return that this box had read, so the clerk opens it again.
+      expect return_a_mug(taker.id, taker.seen) fails Mismatch.lost_return
+      taker.seen = Ledger.of(load(1))
+    }
+
     for _ in 0..2 {
       if taker.number is none { taker.try_to_record(archive) }
     }
