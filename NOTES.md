@@ -89,6 +89,7 @@
   lines afresh. A line with too many units is marked, is left out of the total, and has to be corrected.
 - A return is refused if the file is missing or damaged, holds another order, or has lost a return that
   the box read. It's the same order if only its time has changed, as when a failed save is tried again.
+  A power cut can undo another desk's failed return that the box had read. The clerk then starts over.
 - If recording fails, the box says that the return may be on file, warns again on leaving, and locks its
   lines. Trying again records it once. If the first try reached the file, its number and amount stand.
   If it didn't and another return did, the lines are unlocked and priced afresh.

@@ -1,4 +1,3 @@
-import arrays
 import io
 import json
 import system { FakeDisk }
@@ -323,11 +322,11 @@ type Recording = works | fails_before_file | fails_after_file | finds_no_file
 type Turn { at_second_desk: Bool, goods: Goods, change: SmallChange, recording: Recording? }
 
 // A slow model of the ticket. A return is a count of units for each of the goods.
-data Filing { units: [Int; 3], refund: Usd }
+data Filing { units: List<Int>, refund: Usd }
 
 // `returns_read` counts those that the box has read, and `number` is set once this one is on file.
 data Clerk {
-  units: [Int; 3] = [0; 3],
+  units: List<Int> = [0, 0, 0],
   returns_read: Size = 0,
   is_locked: Bool = false,
   number: Size? = none,
@@ -410,7 +409,7 @@ test "whatever two desks do and whatever fails, the file has each return once, a
     order = saved_order(1)
     expect order.as_sold() == sold
     expect filings == order.returns.map(each => Filing {
-      units: arrays.map(Goods.all, goods => each.lines.get(goods.code)?.units else 0),
+      units: Goods.all.map(goods => each.lines.get(goods.code)?.units else 0),
       refund: each.refund(),
     })
 
@@ -422,10 +421,15 @@ test "whatever two desks do and whatever fails, the file has each return once, a
       )
       desk.press("r")
       clerk = Clerk { returns_read: filings.size }
-      if desk.shows("Everything has been returned.") {
-        expect filings.sum(filing => filing.refund) == 138.50
-        return
-      }
+      if desk.shows("Everything has been returned.") { break }
     }
   }
+
+  // Whatever came back before, returning the rest refunds exactly what was paid.
+  rest = Goods.all.map(goods => "{goods.code} {prices_left(goods, filings).size}\r{clear_field}")
+  if Goods.all.any(goods => not prices_left(goods, filings).is_empty()) {
+    _ = returning(rest.join("") + ctrl_s)
+  }
+
+  expect returning("").shows("Refunded $138.50 of $138.50")
 }
