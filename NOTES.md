@@ -9,11 +9,14 @@
 6. No item costs less than nothing, and returning everything refunds exactly what was paid.
 7. A saved order is never lost, overwritten by another or saved twice, also with several desks.
 8. An open desk never gives a new order a number that it has already seen used.
-9. A refused save or return changes nothing on disk, and loses nothing that was typed.
-10. No unit is refunded twice. However an item's returns are split, among calls or desks, they never
-    refund more than was paid for it, and refund exactly that once all its units are back.
+9. A refused save, return or void changes nothing on disk, and loses nothing that was typed.
+10. No unit is refunded twice. However an item's returns are split, among calls or desks, and whichever
+    are voided, the rest never refund more than was paid for it, and refund exactly that once all its
+    units are back. No refund is negative.
 11. A return is recorded once, for the amount that the clerk was shown, and is never lost.
 12. A return never changes what was sold or paid.
+13. Only the return that the clerk was shown is voided, and it stays on the order, marked as void.
+14. A void never changes another return's number, units or amount, or what was sold or paid.
 
 ## Other rules
 - Any offer may be marked exclusive. It then shuts out only the other exclusive ones.
@@ -60,10 +63,11 @@
 - If a save fails, the order stays on the form. Its file may exist anyway, and saving again replaces it,
   however the lines have changed. Discarding the order leaves the file. The desk says so before either,
   and doesn't show that file as saved while its order is on the form. A search lists it with a mark.
-- Once that file has a return, it's never replaced. Saving again succeeds if the name, items and amounts
-  are the same, and the file keeps its time and its returns. Otherwise, or if it's damaged, it's refused.
-- A save or a return waits five seconds for another desk that's writing the same file, and then fails.
-  A disk that hangs can hold it up for longer.
+- Once that file has a return, even a void one, it's never replaced. Saving again succeeds if the name,
+  items and amounts are the same, and the file keeps its time and its returns. Otherwise, or if it's
+  damaged, it's refused.
+- A save, a return or a void waits five seconds for another desk that's writing the same file, and then
+  fails. A disk that hangs can hold it up for longer.
 - No draft is kept on disk, so an unsaved order or return is lost if the terminal closes or the program
   is killed.
 - If a line is too wide for the screen, its name is cut first and then its code, to keep its amounts.
@@ -76,7 +80,7 @@
 
 ## Returns
 - A return goes by the saved order's codes and refund prices, whatever the shop sells now. Units take
-  those prices in order, going on from earlier returns. What's kept is never repriced.
+  the prices that are left, in order. What's kept is never repriced.
 - Returns are kept in the order's file, and numbered from 1. An order is damaged if its returns
   contradict its quantities or refund prices, or if it lists a code twice.
 - R reads the order again. If it's no longer the one on the screen, the desk shows it and says so, and
@@ -85,13 +89,29 @@
   be returned." is what recorded returns have left, whatever is in the box. A line that's typed into a
   locked box is cleared, so that it doesn't hold up the next try.
 - A return can't be recorded with no lines, or while one is half typed. It may be for $0.00.
-- If another return was recorded since the box read the order, Ctrl-S records nothing and prices the
+- If a return was recorded or voided since the box read the order, Ctrl-S records nothing and prices the
   lines afresh. A line with too many units is marked, is left out of the total, and has to be corrected.
-- A return is refused if the file is missing or damaged, holds another order, or has lost a return that
-  the box read. It's the same order if only its time has changed, as when a failed save is tried again.
-  A power cut can undo another desk's failed return that the box had read. The clerk then starts over.
+- A return is refused if the file is missing or damaged, holds another order, or has lost a return or a
+  void that the box read. It's the same order if only its time has changed, as when a failed save is
+  tried again. A power cut can undo a failed return or void that the box had read. The clerk then
+  starts over.
 - If recording fails, the box says that the return may be on file, warns again on leaving, and locks its
   lines. Trying again records it once. If the first try reached the file, its number and amount stand.
-  If it didn't and another return did, the lines are unlocked and priced afresh.
+  If it has been voided since, it stays void, and the desk says not to refund it. If it missed the file
+  and another return or a void didn't, the lines are unlocked and priced afresh.
 - Leaving or quitting asks before it drops a return's lines. The order on the form is untouched, and
   quitting asks about that separately.
+
+## Voids
+- A void frees the prices that its return took, and later returns take the cheapest first. If mugs came
+  back at $9.02 and then $9.03, and the first is voided, the next is refunded $9.02. An item whose prices
+  were edited by hand may instead have what's left of its cost spread evenly over the units left.
+- A void is kept with its return, along with how many returns the order had by then, so the desks' clocks
+  don't matter. An order is damaged if that count is impossible, or contradicts a later return.
+- V, Enter and going back each read the order again. If it's no longer the one that was shown, or has
+  lost a return or a void, the desk shows it and says so, as it does for R.
+- A refused number is cleared from the field. Enter doesn't answer the question that follows.
+- Y needs only the same order and the same return under that number, whatever became of the others.
+- If Y fails or is refused, the question stays, to be tried again. But "already void" shows the order.
+  That's also the answer if this desk's failed try did reach the file, and Y then makes that void
+  outlast a power cut.
