@@ -212,10 +212,10 @@ fn saved_item(item: Item, ledger: Ledger) {
     )
   })
 
-  units_back = ledger.units_back(item.code)
-  left = item.refunds_after(units_back)
+  back = ledger.back(item.code)
+  left = item.refunds_after(back)
   prices = left.map(refund => "{refund.units.with_commas()} at {dollars(refund.each)}")
-  returned = if units_back == 0 { "" } else { "{units_back.with_commas()} returned. " }
+  returned = if back.units == 0 { "" } else { "{back.units.with_commas()} returned. " }
   refund = if left.is_empty() { "" } else { "Refund {prices.join(", then ")}" }
   ui.text("  {returned}{refund}", style: styles.hint)
 }
@@ -228,9 +228,11 @@ fn saved_return(number: Size, recorded: Return) {
       "Return {number}  {time_of(recorded.recorded_at)}  {units.with_noun("unit")}",
       width: :fill,
     )
+    if recorded.is_void() { ui.label("VOID", style: styles.loss) }
     ui.label(dollars(recorded.refund()))
   })
 
   lines = recorded.lines.map((code, line) => "{line.units.with_commas()} {code}")
-  ui.text("  {lines.join(", ")}", style: styles.hint)
+  voided = if recorded.void is some(void) { "Voided {time_of(void.voided_at)}: " } else { "" }
+  ui.text("  {voided}{lines.join(", ")}", style: styles.hint)
 }

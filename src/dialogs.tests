@@ -125,6 +125,19 @@ test "a saved order shows its returns, and only the refund prices that are left"
   expect desk.shows("Total $138.50") and desk.shows("Refunded $45.56 of $138.50")
 }
 
+test "a void return stays listed, and no longer counts" {
+  _ = after_anns_order()
+  first = return_of("a", [("MUG", 2, 18.05), ("PRESS", 1, 27.51)])
+  file_returns(1, [samples.voided(first, 2), return_of("b", [("MUG", 3, 27.09)])])
+  desk = after_typing("{ctrl_o}1\r")
+  expect desk.shows("Return 1 1970-01-01 00:00 UTC 3 units VOID $45.56")
+  expect desk.shows("Voided 1970-01-01 01:00 UTC: 2 MUG, 1 PRESS")
+  expect desk.shows("Return 2 1970-01-01 00:00 UTC 3 units $27.09")
+  expect desk.shows("3 returned. Refund 1 at $9.02, then 3 at $9.03")
+  expect desk.shows("Refund 1 at $27.51") and not desk.shows("1 returned.")
+  expect desk.shows("Refunded $27.09 of $138.50")
+}
+
 test "an order with a wrong return is damaged, for a look-up and for a search" {
   _ = after_anns_order()
   file_returns(1, [return_of("a", [("PRESS", 2, 55.02)])])

@@ -1,21 +1,25 @@
-// A saved order whose returns are known to be right. Only this module can add a return to one, and
-// a file's returns are added in the same way as a new one, so none can refund a unit twice.
+// A saved order whose returns are known to be right. Only this module can add a return to one or
+// void it, and a file's go through the same steps as new ones, so none can refund a unit twice.
 import json
 import ./money { Usd }
 import ./products { Quantity }
-import ./receipts { Item, Receipt, Return }
+import ./receipts { Item, Receipt, Return, Tally, Void }
 
 pub type Ledger {
   pub readonly receipt: Receipt,
-  returned: Map<Text, Int> = Map(),  // the units that have come back, by code
+  returned: Map<Text, Tally> = Map(),  // by code
 }
-  claim every code: Text { @units_back(code) == units_in(@receipt.returns, code) }
+  claim every code: Text { @back(code).units == units_in(@receipt.returns, code) }
+  claim every code: Text { @back(code).refund == refunds_in(@receipt.returns, code) }
 
-  // Only what was sold comes back. However that's split, it gets the item's first refund prices.
+  // Only what was sold comes back. However that's split, it gets the item's first refund prices,
+  // until one of the item's returns is voided.
   claim every code: Text {
     if @receipt.item(code) is some(item) {
       0 <= units_in(@receipt.returns, code) <= item.quantity
-        and refunds_in(@receipt.returns, code) == item.worth_of_first(@units_back(code))
+        and if (every each in @receipt.returns { not (each.is_void() and each.lines.has(code)) }) {
+          refunds_in(@receipt.returns, code) == item.worth_of_first(@back(code).units)
+        }
     } else {
       units_in(@receipt.returns, code) == 0 and refunds_in(@receipt.returns, code) == 0
     }
@@ -32,11 +36,11 @@ pub proof fn refunds_are_fair(ledger: Ledger, code: Text) {
 }
 
 pub spec fn units_in(returns: [Return], code: Text) -> Int {
-  returns.sum(each => each.lines.get(code)?.units else 0)
+  returns.sum(each => if each.is_void() { 0 } else { each.lines.get(code)?.units else 0 })
 }
 
 pub spec fn refunds_in(returns: [Return], code: Text) -> Usd {
-  returns.sum(each => each.lines.get(code)?.refund else 0)
+  returns.sum(each => if each.is_void() { 0 } else { each.lines.get(code)?.refund else 0 })
 }
 
 pub data Damaged { reason: Text }
@@ -61,11 +65,23 @@ pub fn Ledger.of(receipt: Receipt) -> Ledger {
   }
 
   var ledger = Ledger.without_returns(receipt)
+  var voids_after = Map<Size, List<(Size, Void)>>()  // each with its own return's position
   for at, each in receipt.returns {
-    invariant identical(ledger.receipt.returns[..], receipt.returns[..at])
-
-    if not ledger.add(each) {
+    if not ledger.add(each.as_recorded()) {
       fail Damaged { reason: "return {at + 1} contradicts its quantities or refund prices" }
+    }
+
+    if each.void is some(void) {
+      voids_after.get_or_insert(void.after_return, []).push((at, void))
+    }
+
+    due = voids_after.get(at + 1) else continue
+    for (position, void) in due { ledger.void_at(position, void) }
+  }
+
+  for at, each in receipt.returns {
+    if ledger.receipt.returns[at].void != each.void {
+      fail Damaged { reason: "return {at + 1}'s void is out of order" }
     }
   }
 
@@ -74,25 +90,28 @@ pub fn Ledger.of(receipt: Receipt) -> Ledger {
 
 pub fn Ledger.without_returns(receipt: Receipt) -> Ledger { Ledger { receipt: receipt.as_sold() } }
 
-pub fn Ledger.units_back(self, code: Str) -> Int { @returned.get(code) else 0 }
+pub fn Ledger.back(self, code: Str) -> Tally { @returned.get(code) else Tally {} }
 
-pub fn Ledger.units_left(self, item: Item) -> Int { item.quantity - @units_back(item.code) }
+pub fn Ledger.units_left(self, item: Item) -> Int { item.quantity - @back(item.code).units }
 
-pub fn Ledger.refunded(self) -> Usd { @receipt.returns.sum(each => each.refund()) }
+pub fn Ledger.refunded(self) -> Usd {
+  @receipt.returns.sum(each => if each.is_void() { 0 } else { each.refund() })
+}
 
 // Returns what the next units of an item are refunded, or none if that many aren't left.
 pub fn Ledger.refund_for(self, code: Str, units: Quantity) -> Usd? {
-  claim if @receipt.item(code) is some(item) and @units_back(code) + units <= item.quantity {
+  claim if @receipt.item(code) is some(item) and @back(code).units + units <= item.quantity {
     result is some(refund)
-      and refund
-        == item.worth_of_first(@units_back(code) + units) - item.worth_of_first(@units_back(code))
+      and if @back(code).refund == item.worth_of_first(@back(code).units) {
+        refund == item.worth_of_first(@back(code).units + units) - @back(code).refund
+      }
   } else {
     result is none
   }
 
   item = try @receipt.item(code)
   if units > @units_left(item) { return none }
-  item.refund_for_first(@units_back(code) + units) - item.refund_for_first(@units_back(code))
+  item.refund_for_next(@back(code), units)
 }
 
 // Returns none if this is the order that was seen, with all the returns that it had then.
@@ -104,6 +123,8 @@ pub fn Ledger.mismatch_with(self, seen: Ledger) -> Mismatch? {
 
 // Adds a return that was priced from `seen`, unless an earlier try did. Returns its number.
 pub fn Ledger.record(edit self, seen: Ledger, take added: Return) -> Size {
+  require not added.is_void()
+
   // It never changes what was sold or paid, or an earlier return.
   claim identical(@receipt.as_sold(), (old @receipt).as_sold())
   claim if fails { identical(self, old self) }
@@ -135,6 +156,8 @@ pub fn Ledger.record(edit self, seen: Ledger, take added: Return) -> Size {
 
 // Returns false, and changes nothing, unless each line has the refund that's due for it.
 fn Ledger.add(edit self, take added: Return) -> Bool {
+  require not added.is_void()
+
   claim identical(@receipt.as_sold(), (old @receipt).as_sold())
   claim if result {
     identical(@receipt.returns, old @receipt.returns + [old added])
@@ -146,16 +169,33 @@ fn Ledger.add(edit self, take added: Return) -> Bool {
     return false
   }
 
-  count_units(added, edit @returned)
+  count_in(added, edit @returned)
   @receipt.add_return(added)
   true
 }
 
-fn count_units(added: Return, edit returned: Map<Text, Int>) {
+fn Ledger.void_at(edit self, at: Size, void: Void) {
+  require at < @receipt.returns.size and not @receipt.returns[at].is_void()
+
+  count_out(@receipt.returns[at], edit @returned)
+  @receipt.mark_void(at, void)
+}
+
+fn count_in(added: Return, edit returned: Map<Text, Tally>) {
   claim every code: Text {
-    (returned.get(code) else 0)
-      == ((old returned).get(code) else 0) + (added.lines.get(code)?.units else 0)
+    (returned.get(code)?.units else 0)
+      == ((old returned).get(code)?.units else 0) + (added.lines.get(code)?.units else 0)
   }
 
-  for code, line in added.lines { returned.get_or_insert(code, 0) += line.units }
+  for code, line in added.lines {
+    edit back = returned.get_or_insert(code, Tally {})
+    back = Tally { units: back.units + line.units, refund: back.refund + line.refund }
+  }
+}
+
+fn count_out(voided: Return, edit returned: Map<Text, Tally>) {
+  for code, line in voided.lines {
+    edit back = returned.get(code) else panic("a return is counted before it's voided")
+    back = Tally { units: back.units - line.units, refund: back.refund - line.refund }
+  }
 }

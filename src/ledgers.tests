@@ -1,5 +1,5 @@
 import ./receipts { Refund }
-import ./samples { anns_order, return_of }
+import ./samples { anns_order, return_of, voided }
 
 fn file_with(returns: [Return]) -> Text {
   var receipt = anns_order()
@@ -54,6 +54,52 @@ test "an order that lists a code twice is damaged" {
 
 test "an order with no returns is written as it was before there were any" {
   expect not file_with([]).contains("returns")
+}
+
+test "a return that isn't void is written as it was before there were voids" {
+  expect not file_with([return_of("a", [("MUG", 1, 9.02)])]).contains("void")
+}
+
+test "a void frees its own prices, and leaves a later return's alone" {
+  first = return_of("a", [("MUG", 1, 9.02), ("PRESS", 1, 27.51)])
+  file = file_with([voided(first, 2), return_of("b", [("MUG", 1, 9.03)])])
+  ledger = Ledger.parse(file)
+  expect ledger.refunded() == 9.03 and json.encode(ledger.receipt) == file
+  expect ledger.refund_for("MUG", 1) == 9.02 and ledger.refund_for("MUG", 6) == 54.17
+  expect ledger.refund_for("MUG", 7) is none and ledger.refund_for("PRESS", 1) == 27.51
+}
+
+test "a return can only have a void one's units and prices if it came after the void" {
+  line: (Text, Quantity, Usd) = each(("MUG", 1, 9.02), ("PRESS", 1, 27.51))
+  (first, second) = (return_of("a", [line]), return_of("b", [line]))
+  expect Ledger.parse(file_with([voided(first, 1), second])).refunded() == line.2
+  expect Ledger.parse(file_with([voided(first, 2), second])) fails Damaged {
+    reason: "return 2 contradicts its quantities or refund prices",
+  }
+}
+
+test "a void doesn't excuse a wrong return" {
+  wrong = return_of("a", [("MUG", 1, 9.03)])
+  expect Ledger.parse(file_with([voided(wrong, 1)])) fails Damaged { .. }
+}
+
+test "a void that's before its return, or after one that isn't there, is damage" {
+  second = voided(return_of("b", [("MUG", 1, 9.03)]), each(0, 1, 3))
+  expect Ledger.parse(file_with([return_of("a", [("MUG", 1, 9.02)]), second])) fails Damaged {
+    reason: "return 2's void is out of order",
+  }
+}
+
+test "prices that were edited by hand are taken in order, and still add up after a void" {
+  edited = json.encode(samples.receipt_for("MUG 3")).replace(
+    `{"units":3,"each":12.00}`,
+    `{"units":1,"each":1.00},{"units":1,"each":35.00},{"units":1,"each":0.00}`,
+  )
+  var ledger = Ledger.parse(edited)
+  expect ledger.add(return_of("a", [("MUG", 1, 1.00)]))
+  expect ledger.add(return_of("b", [("MUG", 1, 35.00)]))
+  ledger.void_at(0, Void { voided_at: Moment.epoch(), after_return: 2 })
+  expect ledger.refund_for("MUG", 1) == 0.50 and ledger.refund_for("MUG", 2) == 1.00
 }
 
 // Lists each unit's refund, which is the slow and obvious way to go through them in order.

@@ -54,14 +54,32 @@ pub data Refund is Json { units: Quantity, each: Usd }
 
 // Goods that came back together. `id` is random, so that another try at recording them can tell
 // whether an earlier one reached the file.
-pub data Return is Json { id: Text, recorded_at: Moment, lines: ReturnLines }
+pub data Return { id: Text, recorded_at: Moment, lines: ReturnLines, void: Void? = none }
+
+pub Return is Json { omits_defaults = true }
+
+// `after_return` is the number of the order's latest return at the time. A void changes the prices
+// of later ones, and the desks' clocks can't be trusted to say which those are.
+pub data Void is Json { voided_at: Moment, after_return: Size }
 
 // The keys are the items' codes.
 pub type ReturnLines = Map<Text, ReturnLine> where not it.is_empty(), "can't be empty"
 
 pub data ReturnLine is Json { units: Quantity, refund: Usd }
 
+// What has come back of one item, in the returns that aren't void.
+pub data Tally { units: Int = 0, refund: Usd = 0 }
+
 pub fn Return.refund(self) -> Usd { @lines.values().sum(line => line.refund) }
+
+pub fn Return.is_void(self) -> Bool { @void is not none }
+
+pub fn Return.as_recorded(self) -> Return { Return { ..self, void: none } }
+
+// Either may have been voided.
+pub fn Return.is_same_return(self, other: Return) -> Bool {
+  @id == other.id and @recorded_at == other.recorded_at and @lines == other.lines
+}
 
 pub fn Receipt.item(self, code: Str) -> read Item? { @items.first_where(item => item.code == code) }
 
@@ -81,14 +99,21 @@ fn Item.is_same_sale(self, other: Item) -> Bool {
 
 pub fn Receipt.add_return(edit self, take added: Return) { @returns.push(added) }
 
+pub fn Receipt.mark_void(edit self, at: Size, void: Void) { @returns[at].void = void }
+
 pub fn Receipt.as_sold(self) -> Receipt { Receipt { ..self, returns: [] } }
 
-// Returns the refund for the first units that come back, which take the refund prices in order.
-pub fn Item.refund_for_first(self, units: Int) -> Usd {
-  claim result == @worth_of_first(units)
+// Returns the refund for more units, which take the prices that are left in order.
+pub fn Item.refund_for_next(self, back: Tally, units: Quantity) -> Usd {
+  if @has_gap(back) { return refund_for_first(@refunds_around_gap(back), units) }
+  refund_for_first(@refunds, back.units + units) - back.refund
+}
+
+fn refund_for_first(refunds: [Refund], units: Int) -> Usd {
+  claim result == worth_of_first(refunds, units)
 
   var total: Usd = 0, passed = 0
-  for refund in @refunds {
+  for refund in refunds {
     total += refund.each * (units - passed).clamp(0, refund.units)
     passed += refund.units
   }
@@ -96,17 +121,27 @@ pub fn Item.refund_for_first(self, units: Int) -> Usd {
   total
 }
 
-// Returns the refund prices that are left once the first units have come back.
-pub fn Item.refunds_after(self, units: Int) -> List<Refund> {
+// Returns the refund prices that are left.
+pub fn Item.refunds_after(self, back: Tally) -> List<Refund> {
+  if @has_gap(back) { return @refunds_around_gap(back) }
   var left = List<Refund>(), passed = 0
   for refund in @refunds {
     passed += refund.units
-    if passed > units {
-      left.push(Refund { ..refund, units: min(refund.units, passed - units) })
+    if passed > back.units {
+      left.push(Refund { ..refund, units: min(refund.units, passed - back.units) })
     }
   }
 
   left
+}
+
+// Returns whether a void has freed a price that comes before one that's still taken.
+fn Item.has_gap(self, back: Tally) -> Bool { back.refund != refund_for_first(@refunds, back.units) }
+
+// An item's prices are at most a cent apart, so only one mix of them adds up to what's left of its
+// cost. Sharing that out again finds it, with no record of which return took which price.
+fn Item.refunds_around_gap(self, back: Tally) -> List<Refund> {
+  refunds_for(@paid - back.refund, Quantity(@quantity - back.units))
 }
 
 pub spec fn Item.worth_of_first(self, units: Int) -> Usd { worth_of_first(@refunds, units) }

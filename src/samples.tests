@@ -6,7 +6,7 @@ import ./offers { Offer }
 import ./pricing
 import ./products { Quantity }
 import ./quotes { Quote }
-import ./receipts { Heading, Receipt, Return, ReturnLine, ReturnLines }
+import ./receipts { Heading, Receipt, Return, ReturnLine, ReturnLines, Void }
 import ./shop { Shop }
 
 pub const shop_file: [u8] = embed "../shop.json"
@@ -46,4 +46,9 @@ pub fn anns_order() -> Receipt { receipt_for("PRESS, MUG 7, BEANS 4, SAVE10") }
 pub fn return_of(id: Str, lines: [(Text, Quantity, Usd)]) -> Return {
   by_code = Map.of(lines, ((code, units, refund)) => (code, ReturnLine { units, refund }))
   Return { id, recorded_at: Moment.epoch(), lines: ReturnLines(by_code) }
+}
+
+// It's voided an hour after it was recorded.
+pub fn voided(recorded: Return, after_return: Size) -> Return {
+  Return { ..recorded, void: Void { voided_at: recorded.recorded_at + 1h, after_return } }
 }
