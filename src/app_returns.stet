@@ -50,10 +50,7 @@ pub fn App.record_return(edit self) {
   number = draft.order_number
   recorded = @archive.record_return(number, draft.ledger, added) catch e {
     return match take e {
-      Overtaken(newer) => @reopen(
-        draft.repriced(Frozen.of(newer.ledger)),
-        "Another return was recorded. Check the amounts.",
-      )
+      Overtaken(newer) => @reprice(draft, Frozen.of(newer.ledger))
       FileIsMissing(_) => @warn("Order {number}'s file is missing.")
       Damaged(damage) => @warn("Order {number} is damaged: {damage.reason}")
       Mismatch(mismatch) => @warn(describe(mismatch, number))
@@ -63,9 +60,13 @@ pub fn App.record_return(edit self) {
   }
 
   // An earlier try may have been the one to reach the file, so the amount comes from there.
-  refund = recorded.ledger.receipt.returns[recorded.return_number - 1].refund()
+  on_file = recorded.ledger.receipt.returns[recorded.return_number - 1]
   @open_dialog(:receipt(number, Frozen.of(recorded.ledger)))
-  @notice = "Return {recorded.return_number} is recorded. Refund {dollars(refund)}."
+  if on_file.is_void() {
+    return @warn("Return {recorded.return_number} was recorded, but is now void. Don't refund it.")
+  }
+
+  @notice = "Return {recorded.return_number} is recorded. Refund {dollars(on_file.refund())}."
 }
 
 // Returns the return that's being typed, if it has any lines.
@@ -82,6 +83,12 @@ pub fn App.leave_return(edit self, order_number: Size) {
   @show_order(order_number)
 }
 
+fn App.reprice(edit self, draft: Draft, newer: Frozen<Ledger>) {
+  has_more = newer.receipt.returns.size > draft.ledger.receipt.returns.size
+  change = if has_more { "Another return was recorded." } else { "A return was voided." }
+  @reopen(draft.repriced(newer), "{change} Check the amounts.")
+}
+
 // Shows the box with this draft, and brings any line that has to be corrected into view.
 fn App.reopen(edit self, take draft: Draft, warning: Str) {
   @selected_item = draft.first_excess() else @selected_item
@@ -93,5 +100,6 @@ fn describe(mismatch: Mismatch, number: Size) -> Text {
   match mismatch {
     :other_order => "Order {number}'s file no longer holds the same order."
     :lost_return => "Order {number}'s file has lost a return."
+    :lost_void => "Order {number}'s file has lost a void."
   }
 }

@@ -46,9 +46,9 @@ pub spec fn refunds_in(returns: [Return], code: Text) -> Usd {
 pub data Damaged { reason: Text }
 
 // Why an order's file no longer holds what a desk read from it.
-pub type Mismatch = other_order | lost_return
+pub type Mismatch = other_order | lost_return | lost_void
 
-// Another return has been recorded since the desk read the order, which is now this.
+// A return has been recorded or voided since the desk read the order, which is now this.
 pub data Overtaken { ledger: Ledger }
 
 pub fn Ledger.parse(contents: [u8]) -> Ledger {
@@ -114,11 +114,16 @@ pub fn Ledger.refund_for(self, code: Str, units: Quantity) -> Usd? {
   item.refund_for_next(@back(code), units)
 }
 
-// Returns none if this is the order that was seen, with all the returns that it had then.
+// Returns none if this is the order that was seen, with all the returns and voids that it had then.
 pub fn Ledger.mismatch_with(self, seen: Ledger) -> Mismatch? {
   if not @receipt.is_same_sale(seen.receipt) { return :other_order }
-  earlier = seen.receipt.returns
-  if @receipt.returns.first_items(earlier.size) == earlier { none } else { :lost_return }
+  for at, earlier in seen.receipt.returns {
+    current = @receipt.returns.get(at) else return :lost_return
+    if not current.is_same_return(earlier) { return :lost_return }
+    if earlier.is_void() and not current.is_void() { return :lost_void }
+  }
+
+  none
 }
 
 // Adds a return that was priced from `seen`, unless an earlier try did. Returns its number.
@@ -146,7 +151,7 @@ pub fn Ledger.record(edit self, seen: Ledger, take added: Return) -> Size {
 
   if @mismatch_with(seen) is some(mismatch) { fail mismatch }
   if @receipt.returns.find_where(each => each.id == added.id) is some(at) { return at + 1 }
-  if @receipt.returns.size > seen.receipt.returns.size { fail Overtaken { ledger: self } }
+  if @receipt.returns != seen.receipt.returns { fail Overtaken { ledger: self } }
   if not @add(added) {
     panic("the return wasn't priced from the order that was seen")
   }

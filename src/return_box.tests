@@ -11,7 +11,7 @@ import ./desks {
 import ./money { Usd }
 import ./products { Code, Product }
 import ./quotes { Quote }
-import ./receipts { Receipt }
+import ./receipts { Receipt, Void }
 import ./samples { cart_of, coffee_shop, return_of }
 import ./shop { Shop }
 
@@ -217,6 +217,52 @@ test "a refusal doesn't unlock a return that may be on file" {
   expect desk.shows("Return 1 is recorded. Refund $9.02.") and saved_order(1).returns.size == 1
 }
 
+// Voids return 1, as another desk would.
+fn void_first_return() {
+  var order = saved_order(1)
+  order.mark_void(0, Void { voided_at: Clock.now(), after_return: order.returns.size })
+  io.save("orders/000001.json", concat([json.pretty(json.encode(order)), "\n"]))
+}
+
+test "a void while a return is being typed prices its lines afresh" {
+  var desk = returning("mug\r{ctrl_s}rmug\r")
+  expect desk.shows("Total refund $9.03")
+  void_first_return()
+  before = folder_now()
+  desk.press(ctrl_s)
+  expect desk.shows("A return was voided. Check the amounts.") and folder_now() == before
+  expect desk.shows("MUG Stoneware mug 7 1 $9.02")
+  desk.press(ctrl_s)
+  expect desk.shows("Return 2 is recorded. Refund $9.02.")
+}
+
+test "R goes by a void that the screen doesn't show yet" {
+  var desk = returning("mug 7\rbeans 4\rpress\r{ctrl_s}")
+  void_first_return()
+  desk.press("rpress\r{ctrl_s}")
+  expect desk.shows("Return 2 is recorded. Refund $27.51.")
+}
+
+test "a return is refused by a file that has lost a void" {
+  var desk = returning("press\r{ctrl_s}")
+  older_copy = io.read("orders/000001.json")
+  void_first_return()
+  desk.press("rpress\r")
+  io.save("orders/000001.json", older_copy)
+  desk.press(ctrl_s)
+  expect desk.shows("Order 1's file has lost a void.") and desk.shows("Total refund $27.51")
+  expect io.read("orders/000001.json") == older_copy
+}
+
+test "a first try that has been voided stays void, and isn't to be refunded" {
+  var desk = after_a_failed_return(true)
+  void_first_return()
+  before = folder_now()
+  desk.press(ctrl_s)
+  expect desk.shows("Return 1 was recorded, but is now void. Don't refund it.")
+  expect not desk.shows("Refund $9.02") and folder_now() == before
+}
+
 // Returns a desk whose save of two mugs wrote order 1, and then failed.
 fn after_a_doubtful_save_of_two_mugs() -> Desk {
   var desk = Desk.new()
@@ -238,6 +284,16 @@ test "another desk's return fixes what a failed save's order can be" {
   first.press("kettle -1\r{ctrl_s}\r")
   expect first.shows("Order 1 is saved") and first.shows("Refunded $12.00 of $24.00")
   expect io.list_names("orders") == ["000001.json"]
+}
+
+test "trying a failed save again doesn't erase a void return" {
+  var first = after_a_doubtful_save_of_two_mugs()
+  _ = returning("mug\r{ctrl_s}")
+  void_first_return()
+  before = folder_now()
+  (line, answer) = each(("", "VOID $12.00"), ("kettle\r", "Order 1 has a return, so it can't"))
+  first.press("{line}{ctrl_s}\r")
+  expect first.shows(answer) and folder_now() == before
 }
 
 test "a return is refused if a failed save's order was changed while it was being typed" {

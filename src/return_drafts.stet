@@ -88,8 +88,8 @@ pub fn Draft.finish(self, now: Moment) -> Return {
   }
 }
 
-// Keeps the lines, and goes by the order as it is after another desk's return. That order doesn't
-// have this return, so no earlier try reached the file.
+// Keeps the lines, and goes by the order as it is after another desk's return or void. That order
+// doesn't have this return, so no earlier try reached the file.
 pub fn Draft.repriced(self, ledger: Frozen<Ledger>) -> Draft {
   Draft { ..self, ledger, may_be_on_file: false }
 }
