@@ -6,8 +6,7 @@ import ./ledgers { Ledger }
 import ./money { Usd }
 import ./receipts { Heading, Receipt, Return }
 
-// How long a save or a return waits for another desk that's writing the same file. It polls for its
-// turn.
+// How long a desk waits for another that's writing the same file. It polls for its turn.
 const longest_wait = 5s
 
 // One desk's use of the folder. It has to last as long as the desk is open.
@@ -45,6 +44,9 @@ pub data Filed { number: Size, ledger: Ledger }
 
 // A return's number, and its order as the file has it.
 pub data Recorded { return_number: Size, ledger: Ledger }
+
+// An order as its file has it, once a return is void.
+pub data Voided { was_already_void: Bool, ledger: Ledger }
 
 pub data FileIsMissing {}
 
@@ -127,6 +129,38 @@ pub fn Archive.record_return(
   }
 
   recorded else panic("an update that succeeds has read its file")
+}
+
+// Voids a return in its order's file, which has to hold the order and that return as they were
+// seen.
+//
+// After an io.Error the return may be void. Any other failure writes nothing.
+pub fn Archive.void_return(
+  self,
+  number: Size,
+  seen: Ledger,
+  return_number: Size,
+  now: Moment,
+  wait: Duration = longest_wait,
+) -> Voided {
+  claim never uses files except [files.read, io.update]
+
+  var voided: Voided? = none
+  io.update(@file_of(number), wait: wait, contents => {
+    saved = contents else fail FileIsMissing {}
+    var ledger = Ledger.parse(saved)
+    was_already_void = not ledger.void(seen, return_number, now)
+
+    // The update syncs an unchanged file too, in case its void came from a try that failed.
+    updated = if was_already_void { copy saved } else { contents_for(ledger) }
+    voided = Voided { was_already_void, ledger }
+    updated
+  }) catch io.Error(problem) {
+    if voided is none and problem.reason is :missing | :not_folder { fail FileIsMissing {} }
+    fail problem
+  }
+
+  voided else panic("an update that succeeds has read its file")
 }
 
 // Finds the orders whose customer's name contains the text, ignoring case.

@@ -475,3 +475,52 @@ test "if a second attempt changes an order while a return is recorded, just one 
   expect load(1).as_sold() == if is_saved { changed } else { anns_order() }
   expect load(1).returns.size == if is_recorded { 1 } else { 0 }
 }
+
+fn void(return_number: Size, seen: Ledger) -> Voided {
+  Archive.open("orders").void_return(1, seen, return_number, Clock.now())
+}
+
+test "a void marks one return, once, despite a later one that the desk hasn't seen" {
+  seen = return_a_mug("a", file_anns_order()).ledger
+  recorded = return_a_mug("b", seen).ledger.receipt.returns
+  first = Archive.open("orders").void_return(1, seen, 1, Moment.epoch() + 1h)
+  expect not first.was_already_void and load(1) == first.ledger.receipt
+  expect load(1).returns == [samples.voided(recorded[0], 2), recorded[1]]
+  expect load(1).as_sold() == anns_order()
+
+  expect void(1, seen) == Voided { ..first, was_already_void: true }
+  expect load(1) == first.ledger.receipt
+}
+
+test "a void is refused if its return is gone, even if one just like it has its number" {
+  at_first = file_anns_order()
+  older_copy = io.read("orders/000001.json")
+  seen = return_a_mug("a", at_first).ledger
+  io.save("orders/000001.json", older_copy)
+  if each(false, true) { _ = return_a_mug("b", at_first) }
+
+  before = load(1)
+  expect void(1, seen) fails Mismatch.lost_return
+  expect load(1) == before
+}
+
+test "a void doesn't need the other returns that the desk saw" {
+  after_one = return_a_mug("a", file_anns_order()).ledger
+  older_copy = io.read("orders/000001.json")
+  seen = return_a_mug("b", after_one).ledger
+  io.save("orders/000001.json", older_copy)
+  expect not void(1, seen).was_already_void
+    and load(1).returns.map(each => each.is_void()) == [true]
+}
+
+test "trying a void again makes it outlast a power cut" {
+  seen = return_a_mug("a", file_anns_order()).ledger
+  archive = Archive.open("orders")
+  reaches_file = each(false, true)
+  Fs.syncs_before_failure = if reaches_file { 1 } else { 0 }
+  expect archive.void_return(1, seen, 1, Clock.now()) fails io.Error { .. }
+  Fs.syncs_before_failure = none
+  expect archive.void_return(1, seen, 1, Clock.now()).was_already_void == reaches_file
+  Disk.restart(each(0..9))
+  expect load(1).returns[0].is_void()
+}

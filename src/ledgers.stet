@@ -159,6 +159,20 @@ pub fn Ledger.record(edit self, seen: Ledger, take added: Return) -> Size {
   @receipt.returns.size
 }
 
+// Voids the return that has this number in `seen`. Returns false if it's void already.
+pub fn Ledger.void(edit self, seen: Ledger, return_number: Size, now: Moment) -> Bool {
+  require 1 <= return_number <= seen.receipt.returns.size
+
+  at = return_number - 1
+  if not @receipt.is_same_sale(seen.receipt) { fail Mismatch.other_order }
+  current = @receipt.returns.get(at) else fail Mismatch.lost_return
+  if not current.is_same_return(seen.receipt.returns[at]) { fail Mismatch.lost_return }
+  if current.is_void() { return false }
+
+  @void_at(at, Void { voided_at: now, after_return: @receipt.returns.size })
+  true
+}
+
 // Returns false, and changes nothing, unless each line has the refund that's due for it.
 fn Ledger.add(edit self, take added: Return) -> Bool {
   require not added.is_void()
