@@ -1,6 +1,6 @@
 // The state of the form, and what the clerk can do to it. This module knows nothing about the
 // screen.
-part app_returns
+part app_returns, app_voids
 
 import io
 import unicode
@@ -15,7 +15,7 @@ import ./offers { Offer }
 import ./orders { Order }
 import ./products { Code }
 import ./quotes { Quote }
-import ./receipts { Heading, Receipt }
+import ./receipts { Heading, Receipt, Return }
 import ./return_drafts { Draft }
 import ./shop { Shop }
 import ./unlocks { Unlock }
@@ -34,6 +34,8 @@ pub type Dialog =
   | receipt(number: Size, Frozen<Ledger>)
   | return_box(Draft)
   | drop_return(Draft, is_quitting: Bool)
+  | choose_void(number: Size, Frozen<Ledger>)
+  | confirm_void(Voiding)
 
 const half_typed = "Enter or clear the line that you're typing first."
 
@@ -51,6 +53,7 @@ pub type App {
   pub selected_match: Size = 0,
   pub typed_return: Text = "",
   pub selected_item: Size = 0,  // a position in the order that a return is from
+  pub typed_return_number: Text = "",
   pub readonly dialog: Dialog? = none,
 
   // These last from one try at saving the order to the next, so that it can't be saved twice.
@@ -180,6 +183,16 @@ fn App.show_order(edit self, number: Size) {
   ledger = @load(number) else return
   @sought.clear()
   @open_dialog(:receipt(number, ledger))
+}
+
+// Shows an order as its file has it now. Returns none, and warns of the reason, if that can't be
+// read or no longer has all that was shown.
+fn App.show_again(edit self, number: Size, shown: Ledger) -> Frozen<Ledger>? {
+  ledger = try @load(number)
+  @open_dialog(:receipt(number, copy ledger))
+  mismatch = ledger.mismatch_with(shown) else return ledger
+  @warn("{describe(mismatch, number)} This is what it has now.")
+  none
 }
 
 // Returns none, and warns of the reason, if the order can't be shown.

@@ -4,12 +4,7 @@ part of app
 // Opens the return box for the saved order that's shown.
 pub fn App.begin_return(edit self) {
   some(:receipt(number, shown)) = copy @dialog else return
-  ledger = @load(number) else return
-  @open_dialog(:receipt(number, copy ledger))
-  if ledger.mismatch_with(shown) is some(mismatch) {
-    return @warn("{describe(mismatch, number)} This is what it has now.")
-  }
-
+  ledger = @show_again(number, shown) else return
   if ledger.receipt.items.all(item => ledger.units_left(item) == 0) {
     return @warn("Everything has been returned.")
   }

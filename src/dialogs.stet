@@ -9,6 +9,7 @@ import ./order_panel
 import ./receipts { Item, Return }
 import ./return_box
 import ./styles
+import ./void_box
 import ./wording
 
 pub const narrow: ui.Length = :fixed(56)
@@ -34,6 +35,8 @@ pub fn show(edit state: App) {
     :receipt(number, ledger) => saved_order(number, ledger, edit state)
     :return_box(draft) => return_box.show(draft, edit state)
     :drop_return(draft, is_quitting) => return_box.confirm_drop(draft, is_quitting, edit state)
+    :choose_void(number, ledger) => void_box.choose(number, ledger, edit state)
+    :confirm_void(voiding) => void_box.confirm(voiding, edit state)
   }
 }
 
@@ -174,7 +177,7 @@ fn saved_order(number: Size, ledger: Frozen<Ledger>, edit state: App) {
     "Order {number} is saved",
     wide,
     edit state,
-    "R takes a return. Enter or Esc goes back.",
+    "R takes a return. V voids one. Enter or Esc goes back.",
     (edit form) => {
       receipt = ledger.receipt
       ui.scroll_list("receipt", 1 + receipt.items.size + receipt.returns.size, height: :fit, at => {
@@ -197,6 +200,7 @@ fn saved_order(number: Size, ledger: Frozen<Ledger>, edit state: App) {
       }
 
       if is_letter_pressed('r') { form.begin_return() }
+      if is_letter_pressed('v') { form.begin_void() }
       if ui.is_pressed(:enter) { form.close_dialog() }
     },
   )

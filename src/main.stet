@@ -12,10 +12,18 @@ import ./archive { Archive }
 import ./shop { Shop }
 import ./view
 
-// The only things that are written are the order on the form and returns, and only by the archive.
-claim never uses files except [files.read, io.make_folders, Archive.save, Archive.record_return]
+// Only the order on the form, returns and voids are written, and only by the archive.
+claim never uses files except [
+  files.read,
+  io.make_folders,
+  Archive.save,
+  Archive.record_return,
+  Archive.void_return,
+]
+
 claim never uses Archive.save except [App.save]
 claim never uses Archive.record_return except [App.record_return]
+claim never uses Archive.void_return except [App.void_return]
 
 // The folder is only made at the start.
 claim never uses io.make_folders except [Archive.open]

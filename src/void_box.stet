@@ -1,0 +1,63 @@
+// The boxes that ask which return to void, and then whether to.
+import extra/term_ui as ui
+import ./app { App, Voiding }
+import ./dialogs
+import ./ledgers { Ledger }
+import ./money { dollars }
+import ./styles
+
+pub fn choose(order_number: Size, ledger: Frozen<Ledger>, edit state: App) {
+  dialogs.frame(
+    "Void a return from order {order_number}",
+    dialogs.narrow,
+    edit state,
+    "Enter shows it. Esc goes back.",
+    (edit form) => {
+      if ui.text_input("void", edit form.typed_return_number, placeholder: "Return number") {
+        form.choose_void()
+      }
+
+      if ui.is_pressed(:escape) { form.leave_void(order_number, ledger) }
+    },
+  )
+}
+
+pub fn confirm(voiding: Voiding, edit state: App) {
+  number = voiding.return_number
+  dialogs.frame(
+    "Return {number} from order {voiding.order_number}",
+    dialogs.wide,
+    edit state,
+    "Y voids it. N or Esc goes back.",
+    (edit form) => {
+      returned_items(voiding)
+      ui.text("Void return {number}? That can't be undone.")
+      if voiding.may_be_void {
+        ui.text("Return {number} may be void, from a try that failed.", style: styles.loss)
+      }
+
+      if dialogs.is_letter_pressed('y') { form.void_return() }
+      if dialogs.is_letter_pressed('n') or ui.is_pressed(:escape) {
+        form.leave_void(voiding.order_number, voiding.ledger, voiding.may_be_void)
+      }
+    },
+  )
+}
+
+fn returned_items(voiding: Voiding) {
+  shown = voiding.shown()
+  lines = shown.lines.entry_list()
+  ui.text("Recorded {dialogs.time_of(shown.recorded_at)}")
+  ui.separator()
+  ui.scroll_list("returned", lines.size, height: :fit, at => {
+    (code, line) = (lines[at].key, lines[at].value)
+    item = voiding.ledger.receipt.item(code) else panic("only what was sold comes back")
+    ui.row(gap: 1, () => {
+      ui.text("{line.units.with_commas()} {code}  {item.name}", width: :fill)
+      ui.label(dollars(line.refund))
+    })
+  })
+
+  ui.separator()
+  ui.label("Total refund {dollars(shown.refund())}", style: styles.strong, align: :right)
+}

@@ -1,0 +1,112 @@
+import io
+import system { FakeDisk }
+import tasks
+import ./desks {
+  Desk, after_anns_order, after_typing, ctrl_o, ctrl_s, escape, files_in, folder_now, saved_order,
+}
+import ./samples { cart_of }
+
+with Fs, Disk, FileInfo, FileControl = FakeDisk.new()
+
+const open_order = "{ctrl_o}1\r"
+
+// Returns a desk that shows Ann's order, with these lines recorded as return 1.
+fn after_returning(lines: Str) -> Desk {
+  var desk = after_anns_order()
+  desk.press("r{lines}{ctrl_s}")
+  desk
+}
+
+test "a return is shown, voided, and listed as void after a restart" {
+  var desk = after_returning("mug 2\rbeans\r")
+  recorded_at = dialogs.time_of(Clock.now())
+  expect desk.shows("V voids")
+  _ = tasks.sleep(1h)
+  desk.press("{each("v", "V")}1\r")
+  expect desk.shows("2 MUG Stoneware mug $18.05")
+    and desk.shows("1 BEANS House beans, 12 oz $11.94")
+  expect desk.shows("Total refund $29.99") and desk.shows("Void return 1?")
+  desk.press(each("y", "Y"))
+  expect desk.shows("Return 1 is void. $29.99 is no longer refunded.")
+
+  var restarted = after_typing(open_order)
+  expect restarted.shows("Return 1 {recorded_at} 3 units VOID $29.99")
+  expect restarted.shows("Voided {dialogs.time_of(Clock.now())}: 2 MUG, 1 BEANS")
+  expect restarted.shows("Refunded $0.00 of $138.50") and not restarted.shows("returned.")
+  restarted.press("r")
+  for row in ["BEANS House beans, 12 oz 4", "MUG Stoneware mug 7", "PRESS French press 1"] {
+    expect restarted.shows(row)
+  }
+}
+
+test "a void return's number isn't used again, and it can't be voided again" {
+  var desk = after_returning("mug 2\rbeans\r")
+  desk.press("v1\ryrpress\r{ctrl_s}")
+  expect desk.shows("Return 2 is recorded. Refund $27.51.")
+  expect desk.shows("Refunded $27.51 of $138.50")
+  before = folder_now()
+  desk.press("v1\r")
+  expect desk.shows("Return 1 is already void.")
+  desk.press("3\r")
+  expect desk.shows("Order 1 has no return 3.") and folder_now() == before
+}
+
+test "a void leaves the other returns and the form alone" {
+  _ = after_anns_order()
+  var desk = after_typing("kettle\r{open_order}rpress\r{ctrl_s}rbeans 4\r{ctrl_s}")
+  before = saved_order(1)
+  desk.press("v1\ry")
+  expect desk.shows("Return 2 {dialogs.time_of(Clock.now())} 4 units $47.79")
+  expect desk.shows("Refunded $47.79 of $138.50") and desk.state.order.cart == cart_of("KETTLE")
+  expect saved_order(1).returns[1] == before.returns[1]
+  expect saved_order(1).as_sold() == before.as_sold()
+}
+
+test "V needs a return, and going back writes nothing" {
+  var desk = after_anns_order()
+  desk.press("v")
+  expect desk.shows("Order 1 has no returns.")
+  desk.press("rpress\r{ctrl_s}")
+  before = folder_now()
+  desk.press(each("v1\rn", "v1\r{escape}", "v1{escape}", "v1\r\rN"))
+  expect desk.shows("Order 1 is saved") and desk.shows("Refunded $27.51 of $138.50")
+  expect folder_now() == before
+}
+
+test "of two desks that are asked about one return, only the first voids it" {
+  var first = after_returning("press\r"), second = after_typing("{open_order}v1\r")
+  first.press("v1\ry")
+  expect first.shows("Return 1 is void.")
+  before = folder_now()
+  _ = tasks.sleep(1m)
+  second.press("y")
+  expect second.shows("Return 1 is already void.") and second.shows("VOID $27.51")
+  expect folder_now() == before
+}
+
+test "a void waits for its order's file" {
+  var desk = after_returning("press\r")
+  desk.press("v1\r")
+  io.rename("orders/000001.json", "away.json")
+  desk.press("y")
+  expect desk.shows("Order 1's file is missing.") and not desk.shows("may be void")
+  expect files_in("orders").is_empty()
+
+  io.rename("away.json", "orders/000001.json")
+  desk.press(each("y", "nv1\ry"))
+  expect desk.shows("Return 1 is void. $27.51 is no longer refunded.")
+}
+
+// The release before voids wrote this.
+const old_return: [u8] = embed "../test/return_before_voids.json"
+
+test "a return that the last release recorded can be voided" {
+  _ = after_anns_order()
+  Fs.write_file("orders/000002.json", old_return)
+  var desk = after_typing("{ctrl_o}2\rr")
+  expect desk.shows("Everything has been returned.")
+  desk.press("v1\ry")
+  expect desk.shows("Refunded $0.00 of $42.00")
+  desk.press("r")
+  expect desk.shows("SCALE Brewing scale 1") and desk.shows("Return ›")
+}
