@@ -391,6 +391,8 @@ table Keys  | text: Str {
   find      | "{ctrl_o}\x15a\r"
   save_as   | "{ctrl_s}Ann\r"
   take_back | "r"
+  void      | "v"
+  to_void   | "mug\r{ctrl_s}\rrmug\r{ctrl_s}v1\r"
   new_order | ctrl_n
 }
 

@@ -1,10 +1,16 @@
 import io
+import json
 import system { FakeDisk }
 import tasks
 import ./desks {
   Desk, after_anns_order, after_typing, ctrl_o, ctrl_s, escape, files_in, folder_now, saved_order,
 }
+import ./carts { Cart }
+import ./products { Code, Product }
+import ./quotes { Quote }
+import ./receipts { Receipt }
 import ./samples { cart_of }
+import ./shop { Shop }
 
 with Fs, Disk, FileInfo, FileControl = FakeDisk.new()
 
@@ -109,4 +115,104 @@ test "a return that the last release recorded can be voided" {
   expect desk.shows("Refunded $0.00 of $42.00")
   desk.press("r")
   expect desk.shows("SCALE Brewing scale 1") and desk.shows("Return ›")
+}
+
+test "any other number is refused, and the next can be typed" {
+  var desk = after_returning("press\r")
+  wrong = each("0", "-1", "2", "99999999999999999999")
+  desk.press("v{wrong}\r")
+  expect desk.shows("Order 1 has no return {wrong}.")
+  desk.press("{each("", "one", "1.5", "1 2")}\r")
+  expect desk.shows("Type the return's number.")
+  desk.press(" 01 \r")
+  expect desk.shows("Void return 1?")
+}
+
+test "V and Enter go by what other desks have done since the order was shown" {
+  var desk = after_anns_order(), other = after_typing("{open_order}rpress\r{ctrl_s}")
+  desk.press("v")
+  other.press("v1\ryrmug\r{ctrl_s}")
+  desk.press("1\r")
+  expect desk.shows("Return 1 is already void.")
+  desk.press("2\ry")
+  expect desk.shows("Return 2 is void. $9.02 is no longer refunded.")
+}
+
+test "a file that's damaged or isn't what was shown is refused, at any step" {
+  var desk = after_anns_order()
+  older_copy = io.read_text("orders/000001.json")
+  desk.press("rpress\r{ctrl_s}")
+  file = io.read_text("orders/000001.json")
+  (contents, reason): (Text, Str) = each(
+    ("[]", "Order 1 is damaged"),
+    (older_copy, "Order 1's file has lost a return."),
+    (file.replace(saved_order(1).returns[0].id, "another"), "Order 1's file has lost a return."),
+    (file.replace("Ann Lee", "Bob"), "Order 1's file no longer holds the same order."),
+  )
+  (earlier, later) = each(("", "v"), ("v1", "\r"), ("v1\r", "y"))
+  desk.press(earlier)
+  io.save("orders/000001.json", contents)
+  before = folder_now()
+  desk.press(later)
+  expect desk.shows(reason) and not desk.shows("may be void") and folder_now() == before
+}
+
+// Returns a desk whose void of the press failed, before or after it reached the file.
+fn after_a_failed_void(reaches_file: Bool) -> Desk {
+  var desk = after_returning("press\r")
+  Fs.syncs_before_failure = if reaches_file { desks.syncs_before_naming } else { 0 }
+  desk.press("v1\ry")
+  Fs.syncs_before_failure = none
+  expect desk.shows("Return 1 may be void") and desk.shows("It's safe to try again.")
+  expect saved_order(1).returns[0].is_void() == reaches_file
+  desk
+}
+
+test "a void that missed the file can be tried again" {
+  var desk = after_a_failed_void(false)
+  desk.press("y")
+  expect desk.shows("Return 1 is void. $27.51 is no longer refunded.")
+}
+
+test "trying a void again doesn't touch a later return of the same goods" {
+  var desk = after_a_failed_void(true)
+  expect after_typing("{open_order}rpress\r{ctrl_s}").shows("Return 2 is recorded.")
+  before = folder_now()
+  desk.press("y")
+  expect desk.shows("Return 1 is already void.") and desk.shows("Refunded $27.51 of $138.50")
+  expect folder_now() == before
+}
+
+test "leaving a failed void shows what the file has" {
+  reaches_file = each(false, true)
+  var desk = after_a_failed_void(reaches_file)
+  desk.press("n")
+  expect desk.shows("Order 1 is saved") and desk.shows("VOID") == reaches_file
+}
+
+test "while the folder is away, the desk still says that a failed void may be on file" {
+  var desk = after_a_failed_void(true)
+  io.rename("orders", "away")
+  desk.press("y")
+  expect desk.shows("Order 1's file is missing.") and desk.shows("Return 1 may be void")
+  desk.press("n")
+  expect desk.shows("There's no order 1.") and desk.shows("The return may be void")
+  expect folder_now() is none
+}
+
+test "a long return scrolls, with its amount and the question in view" {
+  products = List.filled_by(30, at => Product { code: Code("P{at}"), name: "Part", price: 1 })
+  var cart = Cart.new()
+  for product in products { _ = cart.add(product.code, 1) }
+  quote = Quote.at_list_price(Shop { name: "Shop", products }, cart)
+  Fs.write_file("orders/000001.json", json.encode(Receipt.of(quote, samples.heading("long"))))
+  lines = products.map(product => "{product.code}\r").join("")
+
+  var desk = after_typing("{open_order}r{lines}{ctrl_s}v1\r")
+  expect desk.shows("1 P0 Part") and not desk.shows("1 P29 Part")
+  desk.press(desks.page_down.repeat(2))
+  expect desk.shows("1 P29 Part") and desk.shows("Total refund $30.00")
+  expect desk.shows("Void return 1?")
+  desk.press("nv1\r")
+  expect desk.shows("1 P0 Part")
 }
