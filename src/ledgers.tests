@@ -126,3 +126,43 @@ test "however an item's returns are split, they refund each unit's price once" (
 
   expect ledger.refunded() == item.paid and Ledger.parse(json.encode(ledger.receipt)) == ledger
 }
+
+type Step = take_back(FewUnits) | void(u8)
+
+// In the slow model, each return keeps its units' prices, and a void puts them back.
+data Taken { prices: List<Usd>, is_void: Bool = false }
+
+test "whichever returns are voided, the rest refund each unit's price once" (
+  sold: FewUnits,
+  steps: [Step; 20],
+) {
+  var ledger = Ledger.of(samples.receipt_for("FILTER {3 * sold}, GRINDER 2, SAVE10"))
+  item = ledger.receipt.items[0]
+  var left = unit_prices(item.refunds), returns = List<Taken>()
+  for at, step in steps {
+    seen = copy ledger
+    match step {
+      :take_back(units) if units <= left.size => {
+        expect ledger.refund_for("FILTER", units) == left[..units].sum()
+        returns.push(Taken { prices: left[..units] })
+        added = return_of("{at}", [("FILTER", units, left[..units].sum())])
+        expect ledger.record(seen, added) == returns.size
+        left.remove_range(0, units)
+      }
+      :take_back(units) => expect ledger.refund_for("FILTER", units) is none
+      :void(choice) => if not returns.is_empty() {
+        position = Int(choice) % returns.size
+        edit taken = returns[position]
+        expect ledger.void(seen, position + 1, Moment.epoch()) == not taken.is_void
+        if not taken.is_void { left = (left + taken.prices).sorted() }
+        taken.is_void = true
+      }
+    }
+
+    expect unit_prices(item.refunds_after(ledger.back("FILTER"))) == left
+    expect ledger.refunded() + left.sum() == item.paid
+    expect ledger.receipt.returns.map(each => (each.refund(), each.is_void()))
+      == returns.map(taken => (taken.prices.sum(), taken.is_void))
+    expect Ledger.parse(json.encode(ledger.receipt)) == ledger
+  }
+}

@@ -216,3 +216,12 @@ test "a long return scrolls, with its amount and the question in view" {
   desk.press("nv1\r")
   expect desk.shows("1 P0 Part")
 }
+
+test "after a void of the cheaper units, returning the rest refunds exactly what was paid" {
+  var desk = after_returning("mug\rbeans\r")
+  desk.press("rmug\rbeans\r{ctrl_s}v1\ry")
+  expect desk.shows("Refunded $20.98 of $138.50")
+  desk.press("rmug 6\rbeans 3\rpress\r{ctrl_s}")
+  expect desk.shows("Return 3 is recorded. Refund $117.52.")
+  expect after_typing(open_order).shows("Refunded $138.50 of $138.50")
+}
