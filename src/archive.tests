@@ -524,3 +524,63 @@ test "trying a void again makes it outlast a power cut" {
   Disk.restart(each(0..9))
   expect load(1).returns[0].is_void()
 }
+
+// Returns none if the desk never learns that return 1 is void.
+fn void_with_retries(archive: Archive, seen: Ledger) -> Voided? {
+  for _ in 0..10 {
+    return archive.void_return(1, seen, 1, Clock.now(), wait: 20ms) catch io.Error(_) {
+      _ = tasks.sleep(5s)
+      continue
+    }
+  }
+
+  none
+}
+
+// Two desks void a mug's return, while a third takes back another mug.
+fn expect_voids_to_race_a_return(faults: [sim.FaultKind]) {
+  seen = return_a_mug("a", file_anns_order()).ledger
+  archive = Archive.open("orders")
+  (first, taker, second) = simulate(
+    only: faults,
+    () => tasks.all(
+      () => void_with_retries(archive, seen),
+      () => {
+        var clerk = Taker { id: "b", seen }
+        for _ in 0..10 {
+          if clerk.number is none { clerk.try_to_record(archive) }
+        }
+
+        clerk
+      },
+      () => void_with_retries(archive, seen),
+    ),
+  )
+  Disk.restart(Sim.below(9))
+
+  order = load(1)
+  expect order.as_sold() == anns_order()
+    and order.returns[0].as_recorded() == seen.receipt.returns[0]
+  answers = [first, second].filter_map(answer => answer)
+  expect answers.count(answer => not answer.was_already_void) <= 1
+  for answer in answers {
+    expect order.returns[0].is_void() and order.returns[0] == answer.ledger.receipt.returns[0]
+  }
+
+  if taker.number is not none or order.returns.size > 1 {
+    expect order.returns[1..] == [next_mug("b", taker.seen)]
+  }
+
+  // Now that the disk works, one more try is enough.
+  expect void(1, seen).was_already_void == order.returns[0].is_void()
+  expect load(1).returns[0].is_void() and load(1).returns[1..] == order.returns[1..]
+}
+
+test "two voids and a return at once lose nothing, despite each error" {
+  expect_voids_to_race_a_return([:error])
+}
+
+test "voids outlast each lost request" { expect_voids_to_race_a_return([:lost_request]) }
+test "voids outlast each lost reply" { expect_voids_to_race_a_return([:lost_reply]) }
+test "voids outlast each late call" { expect_voids_to_race_a_return([:late_request, :slow]) }
+test "voids outlast each outage" { expect_voids_to_race_a_return([:outage]) }

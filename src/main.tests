@@ -180,6 +180,30 @@ test "a crash during a return loses nothing that was recorded, and doesn't block
   })
 }
 
+test "a crash during a void leaves the return on file, and void if the desk said so"
+    with scenarios {
+  with_shop(() => {
+    var order = samples.anns_order()
+    order.add_return(samples.return_of("a", [("MUG", 1, 9.02)]))
+    write_file("orders/000001.json", json.encode(order))
+    desk = open_desk()
+    desk.type_text("\x0f1\rv1\r")
+    wait_to_see(desk, "Void return 1?")
+    is_said_to_be_void = simulate(only: [:crash, :power_loss], () => {
+      desk.type_text("y")
+      becomes_true(200ms, () => desk.terminal_output().contains("VOID"))
+    })
+
+    scenarios.power_loss()
+    is_void = scenarios.read_file("orders/000001.json")?.contains("voided_at") == true
+    expect refunds_on_file() == ["9.02"] and (is_void or not is_said_to_be_void)
+
+    next = open_desk()
+    next.type_text("\x0f1\rv1\ry")
+    wait_to_see(next, if is_void { "Return 1 is already void." } else { "Return 1 is void." })
+  })
+}
+
 test "Ctrl-C with no order isn't a success" with scenarios {
   with_shop(() => {
     desk = open_desk()
