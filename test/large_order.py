@@ -1,5 +1,6 @@
 #!/usr/bin/env python3
 """Types a very large order into the built program, $PROGRAM, returns all of it, and checks its file.
+One of the returns is voided, and taken again.
 
 The order has 300 lines from a catalog of 5,000, with the largest quantities and prices. Eight
 bundles form a ring, in which each competes for units with its two neighbors.
@@ -42,6 +43,17 @@ def type_and_wait(keys, expected):
     return time.monotonic() - started
 
 
+def take_return(number, units):
+    """Returns the time that the slowest line took."""
+    type_and_wait("r", "Returning")
+    times = []
+    for n in range(LINES):
+        type_and_wait(f"p{n} {units}", f"p{n} {units}")
+        times.append(type_and_wait("\r", "CODE QUANTITY"))
+    type_and_wait("\x13", f"Return {number} is recorded")
+    return max(times)
+
+
 try:
     type_and_wait("", "Parts")
     slowest = max(type_and_wait(f"p{n} {QUANTITY}\r", f"Part {n}") for n in reversed(range(LINES)))
@@ -50,12 +62,13 @@ try:
     # It's found by name, and comes back in two returns.
     type_and_wait("\r\x0fann\r", "Customer")
     type_and_wait("\r", "saved")
-    for number, units in enumerate([1, QUANTITY - 1], 1):
-        type_and_wait("r", "Returning")
-        for n in range(LINES):
-            type_and_wait(f"p{n} {units}", f"p{n} {units}")
-            slowest = max(slowest, type_and_wait("\r", "CODE QUANTITY"))
-        type_and_wait("\x13", f"Return {number} is recorded")
+    slowest = max(slowest, take_return(1, 1), take_return(2, QUANTITY - 1))
+    type_and_wait("r", "Everything has been returned")
+
+    # The first had the cheapest units, which the third has to get.
+    type_and_wait("v1\r", "undone")
+    type_and_wait("y", "Return 1 is void")
+    slowest = max(slowest, take_return(3, 1))
     type_and_wait("r", "Everything has been returned")
     os.write(keyboard, b"\r\x11")
     try:
@@ -76,9 +89,11 @@ total = LINES * QUANTITY * PRICE - discount
 assert (order["discount"], order["total"]) == (discount, total), order["discount"]
 assert sum(item["discount"] for item in order["items"]) == discount
 assert sum(r["units"] * r["each"] for item in order["items"] for r in item["refunds"]) == total
+assert ["void" in each for each in order["returns"]] == [True, False, False]
 for item in order["items"]:
     lines = [each["lines"][item["code"]] for each in order["returns"]]
-    assert [line["units"] for line in lines] == [1, QUANTITY - 1], item["code"]
+    assert [line["units"] for line in lines] == [1, QUANTITY - 1, 1], item["code"]
     assert lines[0]["refund"] == item["refunds"][0]["each"], item["code"]
-    assert sum(line["refund"] for line in lines) == item["paid"], item["code"]
+    assert lines[2] == lines[0], item["code"]
+    assert sum(line["refund"] for line in lines[1:]) == item["paid"], item["code"]
 print(f"The slowest line took {slowest:.2f} s.")
