@@ -39,6 +39,16 @@ pub fn App.choose_void(edit self) {
 
 // Voids the return and shows its order. If it can't be voided yet, the question stays.
 pub fn App.void_return(edit self) {
+  claim before Archive.void_return(_, order, seen, chosen, _, _) {
+    old @dialog is some(:confirm_void(shown))
+      and order == shown.order_number
+      and identical(seen, shown.ledger.value)
+      and chosen == shown.return_number
+  }
+
+  claim Archive.void_return.calls.size <= 1
+  claim identical(@order, old @order)
+
   some(:confirm_void(voiding)) = copy @dialog else return
   (number, return_number) = (voiding.order_number, voiding.return_number)
   voided = @archive.void_return(number, voiding.ledger, return_number, Clock.now()) catch e {

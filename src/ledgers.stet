@@ -12,11 +12,16 @@ pub type Ledger {
   claim every code: Text { @back(code).units == units_in(@receipt.returns, code) }
   claim every code: Text { @back(code).refund == refunds_in(@receipt.returns, code) }
 
+  // No return charges the customer.
+  claim every code: Text {
+    every each in @receipt.returns { (each.lines.get(code)?.refund else 0) >= 0 }
+  }
+
   // Only what was sold comes back. However that's split, it gets the item's first refund prices,
   // until one of the item's returns is voided.
   claim every code: Text {
     if @receipt.item(code) is some(item) {
-      0 <= units_in(@receipt.returns, code) <= item.quantity
+      item.can_have(@back(code))
         and if (every each in @receipt.returns { not (each.is_void() and each.lines.has(code)) }) {
           refunds_in(@receipt.returns, code) == item.worth_of_first(@back(code).units)
         }
@@ -67,6 +72,8 @@ pub fn Ledger.of(receipt: Receipt) -> Ledger {
   var ledger = Ledger.without_returns(receipt)
   var voids_after = Map<Size, List<(Size, Void)>>()  // each with its own return's position
   for at, each in receipt.returns {
+    invariant ledger.has_first_returns_of(receipt, at)
+
     if not ledger.add(each.as_recorded()) {
       fail Damaged { reason: "return {at + 1} contradicts its quantities or refund prices" }
     }
@@ -76,16 +83,32 @@ pub fn Ledger.of(receipt: Receipt) -> Ledger {
     }
 
     due = voids_after.get(at + 1) else continue
-    for (position, void) in due { ledger.void_at(position, void) }
+    for (position, void) in due {
+      invariant ledger.has_first_returns_of(receipt, at + 1)
+
+      ledger.void_at(position, void)
+    }
   }
 
   for at, each in receipt.returns {
+    invariant identical(ledger.receipt.returns[..at], receipt.returns[..at])
+
     if ledger.receipt.returns[at].void != each.void {
       fail Damaged { reason: "return {at + 1}'s void is out of order" }
     }
   }
 
   ledger
+}
+
+// Their voids may be still to come.
+spec fn Ledger.has_first_returns_of(self, receipt: Receipt, count: Int) -> Bool {
+  identical(@receipt.as_sold(), receipt.as_sold())
+    and @receipt.returns.size == count
+    and count <= receipt.returns.size
+    and every at, each in @receipt.returns {
+      identical(each.as_recorded(), receipt.returns[at].as_recorded())
+    }
 }
 
 pub fn Ledger.without_returns(receipt: Receipt) -> Ledger { Ledger { receipt: receipt.as_sold() } }
@@ -163,6 +186,29 @@ pub fn Ledger.record(edit self, seen: Ledger, take added: Return) -> Size {
 pub fn Ledger.void(edit self, seen: Ledger, return_number: Size, now: Moment) -> Bool {
   require 1 <= return_number <= seen.receipt.returns.size
 
+  // It never changes what was sold or paid, or another return. Its own keeps all that was recorded.
+  claim identical(@receipt.as_sold(), (old @receipt).as_sold())
+  claim @receipt.returns.size == (old @receipt.returns).size
+  claim every position, each in old @receipt.returns {
+    identical(@receipt.returns[position].as_recorded(), each.as_recorded())
+      and (position == return_number - 1 or @receipt.returns[position].void == each.void)
+  }
+
+  // It succeeds just if the order and the return are the ones that were seen.
+  claim succeeds
+    == ((old @receipt).is_same_sale(seen.receipt)
+      and return_number <= (old @receipt.returns).size
+      and (old @receipt.returns)[return_number - 1].as_recorded()
+        == seen.receipt.returns[return_number - 1].as_recorded())
+
+  // That return ends up void, and an earlier void stands.
+  claim if succeeds {
+    @receipt.returns[return_number - 1].is_void()
+      and result == not (old @receipt.returns)[return_number - 1].is_void()
+  }
+
+  claim if fails or not result { identical(self, old self) }
+
   at = return_number - 1
   if not @receipt.is_same_sale(seen.receipt) { fail Mismatch.other_order }
   current = @receipt.returns.get(at) else fail Mismatch.lost_return
@@ -196,6 +242,15 @@ fn Ledger.add(edit self, take added: Return) -> Bool {
 fn Ledger.void_at(edit self, at: Size, void: Void) {
   require at < @receipt.returns.size and not @receipt.returns[at].is_void()
 
+  claim identical(@receipt.as_sold(), (old @receipt).as_sold())
+  claim @receipt.returns.size == (old @receipt.returns).size
+  claim every position, each in old @receipt.returns {
+    identical(
+      @receipt.returns[position],
+      if position == at { Return { ..each, void } } else { each },
+    )
+  }
+
   count_out(@receipt.returns[at], edit @returned)
   @receipt.mark_void(at, void)
 }
@@ -203,7 +258,9 @@ fn Ledger.void_at(edit self, at: Size, void: Void) {
 fn count_in(added: Return, edit returned: Map<Text, Tally>) {
   claim every code: Text {
     (returned.get(code)?.units else 0)
-      == ((old returned).get(code)?.units else 0) + (added.lines.get(code)?.units else 0)
+        == ((old returned).get(code)?.units else 0) + (added.lines.get(code)?.units else 0)
+      and (returned.get(code)?.refund else 0)
+        == ((old returned).get(code)?.refund else 0) + (added.lines.get(code)?.refund else 0)
   }
 
   for code, line in added.lines {
@@ -213,6 +270,13 @@ fn count_in(added: Return, edit returned: Map<Text, Tally>) {
 }
 
 fn count_out(voided: Return, edit returned: Map<Text, Tally>) {
+  claim every code: Text {
+    (returned.get(code)?.units else 0)
+        == ((old returned).get(code)?.units else 0) - (voided.lines.get(code)?.units else 0)
+      and (returned.get(code)?.refund else 0)
+        == ((old returned).get(code)?.refund else 0) - (voided.lines.get(code)?.refund else 0)
+  }
+
   for code, line in voided.lines {
     edit back = returned.get(code) else panic("a return is counted before it's voided")
     back = Tally { units: back.units - line.units, refund: back.refund - line.refund }

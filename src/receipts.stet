@@ -105,7 +105,16 @@ pub fn Receipt.as_sold(self) -> Receipt { Receipt { ..self, returns: [] } }
 
 // Returns the refund for more units, which take the prices that are left in order.
 pub fn Item.refund_for_next(self, back: Tally, units: Quantity) -> Usd {
+  proved require @can_have(back) and back.units + units <= @quantity
+
+  claim 0 <= result <= @paid - back.refund
+  claim if back.units + units == @quantity { result == @paid - back.refund }
+  claim if back.refund == @worth_of_first(back.units) {
+    result == @worth_of_first(back.units + units) - back.refund
+  }
+
   if @has_gap(back) { return refund_for_first(@refunds_around_gap(back), units) }
+  proof more_units_are_worth_more(@refunds, back.units, back.units + units)
   refund_for_first(@refunds, back.units + units) - back.refund
 }
 
@@ -123,6 +132,8 @@ fn refund_for_first(refunds: [Refund], units: Int) -> Usd {
 
 // Returns the refund prices that are left.
 pub fn Item.refunds_after(self, back: Tally) -> List<Refund> {
+  require back.refund <= @paid
+
   if @has_gap(back) { return @refunds_around_gap(back) }
   var left = List<Refund>(), passed = 0
   for refund in @refunds {
@@ -141,7 +152,16 @@ fn Item.has_gap(self, back: Tally) -> Bool { back.refund != refund_for_first(@re
 // An item's prices are at most a cent apart, so only one mix of them adds up to what's left of its
 // cost. Sharing that out again finds it, with no record of which return took which price.
 fn Item.refunds_around_gap(self, back: Tally) -> List<Refund> {
+  proved require back.refund <= @paid
+
   refunds_for(@paid - back.refund, Quantity(@quantity - back.units))
+}
+
+// No more has come back than was sold or paid, and the last unit brings the last cent.
+pub spec fn Item.can_have(self, back: Tally) -> Bool {
+  0 <= back.units <= @quantity
+    and 0 <= back.refund <= @paid
+    and if back.units == @quantity { back.refund == @paid }
 }
 
 pub spec fn Item.worth_of_first(self, units: Int) -> Usd { worth_of_first(@refunds, units) }
@@ -160,6 +180,11 @@ spec fn worth_of_first(refunds: [Refund], units: Int) -> Usd {
   earlier = refunds[..refunds.size - 1]
   reached = units - earlier.sum(refund => refund.units)
   worth_of_first(earlier, units) + last.each * max(0, min(reached, last.units))
+}
+
+proof fn more_units_are_worth_more(refunds: [Refund], fewer: Int, more: Int) {
+  require fewer <= more, every refund in refunds { refund.each >= 0 }
+  claim worth_of_first(refunds, fewer) <= worth_of_first(refunds, more)
 }
 
 // Returns whether this has the quote's totals, and a faithful item for each of its lines.
