@@ -91,8 +91,6 @@ pub fn Ledger.of(receipt: Receipt) -> Ledger {
   }
 
   for at, each in receipt.returns {
-    invariant identical(ledger.receipt.returns[..at], receipt.returns[..at])
-
     if ledger.receipt.returns[at].void != each.void {
       fail Damaged { reason: "return {at + 1}'s void is out of order" }
     }

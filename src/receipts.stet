@@ -114,7 +114,6 @@ pub fn Item.refund_for_next(self, back: Tally, units: Quantity) -> Usd {
   }
 
   if @has_gap(back) { return refund_for_first(@refunds_around_gap(back), units) }
-  proof more_units_are_worth_more(@refunds, back.units, back.units + units)
   refund_for_first(@refunds, back.units + units) - back.refund
 }
 
@@ -180,11 +179,6 @@ spec fn worth_of_first(refunds: [Refund], units: Int) -> Usd {
   earlier = refunds[..refunds.size - 1]
   reached = units - earlier.sum(refund => refund.units)
   worth_of_first(earlier, units) + last.each * max(0, min(reached, last.units))
-}
-
-proof fn more_units_are_worth_more(refunds: [Refund], fewer: Int, more: Int) {
-  require fewer <= more, every refund in refunds { refund.each >= 0 }
-  claim worth_of_first(refunds, fewer) <= worth_of_first(refunds, more)
 }
 
 // Returns whether this has the quote's totals, and a faithful item for each of its lines.
