@@ -9,7 +9,8 @@
 6. No item costs less than nothing, and returning everything refunds exactly what was paid.
 7. A saved order is never lost, overwritten by another or saved twice, also with several desks.
 8. An open desk never gives a new order a number that it has already seen used.
-9. A refused save, return or void changes nothing on disk, and loses nothing that was typed.
+9. A refused save, return or void changes nothing on disk, and loses nothing that was typed into an
+   order or a return.
 10. No unit is refunded twice. However an item's returns are split, among calls or desks, and whichever
     are voided, the rest never refund more than was paid for it, and refund exactly that once all its
     units are back. No refund is negative.

@@ -27,6 +27,7 @@ total is $75.00. Go on with `grinder` and `scale`, and a second bundle takes the
 | Ctrl-S | Saves the order, and starts the next |
 | Ctrl-O | Looks up a saved order, by its number or part of the customer's name |
 | R | Takes a return from the saved order that's shown |
+| V | Voids one of that order's returns |
 | Ctrl-N, Ctrl-Q | Starts over, or quits. Both ask before they discard an order |
 
 ## Returns
@@ -38,6 +39,11 @@ leaves the box if that's empty.
 If another desk records a return first, the box prices its lines afresh, for you to check. If recording
 fails, press Ctrl-S again, which can't record it twice. If you drop it instead, check the order's
 returns before you type it again.
+
+To void a return that was recorded by mistake, press V on its order, type its number and press Enter.
+The desk shows its items and amount, and Y voids all of it, for good. It stays listed, marked VOID, and
+no longer counts as refunded. Its units can be returned again, and the other returns keep their amounts.
+If voiding fails, press Y again. "Already void" then means that it's done.
 
 A search reads every order, which took under 3 seconds for 200,000. No key works meanwhile.
 
@@ -52,9 +58,10 @@ order 1. Nor can a desk notice the loss of an order that it never saw, such as a
 or the file of a save that failed.
 
 An order's returns are in its file, and go wherever that does. So move files and don't copy them: a
-copy doesn't know of later returns, and a desk only notices that if it's showing one that the copy
-lacks. Update all the desks together, too. A release from before returns reports an order that has one
-as damaged, and would erase it by trying a failed save of that order again.
+copy doesn't know of later returns or voids, and a desk only notices that if it's showing one that the
+copy lacks. Update all the desks together, too. A release from before returns reports an order that has
+one as damaged, and would erase it by trying a failed save of that order again. The release that added
+returns reports an order that has a void as damaged, and leaves it alone.
 
 ## The shop's file
 It lists `products` and `offers`, and shop.json has an example of each kind. An offer has a `name`,
@@ -94,15 +101,17 @@ pallet, all at the same percentage off, can take over 30 seconds. No key works u
   a cent from the average. None is negative.
 - What's handed over to be saved has the products, quantities, prices, discounts and total of the
   form's quote. A save that fails or is refused leaves the order and the customer's name on the form,
-  and only saves and returns write a file. The proof stops there, so what reaches the disk is only tested.
+  and only saves, returns and voids write a file. The proof stops there, so what reaches the disk is only
+  tested.
 - The highest number that a desk remembers never goes down, and is at least each one that it has
   saved. A save's number is above it, unless the order was already tried under that number. Once the
   form is open, nothing makes the folder. Finding the folder's numbers is only tested.
 - **No unit is refunded twice.** In any order that a desk shows or adds a return to, no more of an item
-  has come back than was sold. However its returns are split, they add up to its first refund prices.
-  So they never refund more than was paid for it, and refund exactly that once it's all back. That's
-  proved of the only code that can add a return to such an order. A file's returns and each new one go
-  through it, so their amounts are checked every time.
+  has come back than was sold, leaving out void returns. The others never refund more than was paid for
+  it, and refund exactly that once it's all back. No refund is negative. Until one of an item's returns
+  is voided, they add up to its first refund prices, however they're split. Which prices they take after
+  that is only tested. All this is proved of the only code that can add a return to such an order, or
+  void one. A file's returns and each new one go through it, so their amounts are checked every time.
 - **Adding a return changes nothing that was sold or paid,** and no earlier return. One that the order
   already has isn't added again, and a new one is added only if the order has just the returns that
   the desk had read.
@@ -110,11 +119,17 @@ pallet, all at the same percentage off, can take over 30 seconds. No key works u
   for it. Recording leaves the order on the form alone. A refused line doesn't change the return, and
   a locked return refuses every line. Drawing the box, when it's locked, and what reaches the disk are
   only tested.
+- **A void marks one return, and changes nothing else:** not what was sold or paid, another return, or
+  its own return's number, time, units or amount. It succeeds just if the order and that return are the
+  ones that the desk had read, and an earlier void of it stands. Telling one order from another is only
+  tested.
+- What's handed over to be voided is the return that the box is asking about, and voiding leaves the
+  order on the form alone. Drawing the box, and what reaches the disk, are only tested.
 
 ## What's checked when a saved order is read
 That its totals, and each item's shares and refunds, add up, and that no share or refund is negative.
-That no code is listed twice, and that each return took units that were left, at their next prices.
-A file that fails is reported as damaged.
+That no code is listed twice, and that each return took units that were left, at their next prices,
+given the voids before it. A file that fails is reported as damaged.
 
 ## What's only tested
 - That each offer saves the right amount, that the total is the lowest permitted, and which
@@ -135,4 +150,8 @@ A file that fails is reported as damaged.
   simulator's single faults, of which the gate has time for most, and one is killed or loses power.
 - When a return is refused, that a failed save's file is kept once it has a return, and finding orders
   by name.
+- That a void frees just the prices that its return took, against a model that tracks each unit's price.
+- That a void isn't lost, and loses no return. Two desks void while a third records, under the
+  simulator's single faults, and one is killed or loses power. What the desk says when a void is refused
+  or fails, and the "Refunded" total.
 - The screen and its keys, reading typed lines, and the other checks on the shop's file.
