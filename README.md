@@ -152,6 +152,6 @@ given the voids before it. A file that fails is reported as damaged.
   by name.
 - That a void frees just the prices that its return took, against a model that tracks each unit's price.
 - That a void isn't lost, and loses no return. Two desks void while a third records, under the
-  simulator's single faults, and one is killed or loses power. What the desk says when a void is refused
-  or fails, and the "Refunded" total.
+  simulator's single faults, of which the gate has time for most, and one is killed or loses power.
+- What the desk says when a void is refused or fails, and the "Refunded" total.
 - The screen and its keys, reading typed lines, and the other checks on the shop's file.
