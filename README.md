@@ -79,52 +79,59 @@ bundles, and usually a few hundredths of a second. Sixteen or more that are sold
 pallet, all at the same percentage off, can take over 30 seconds. No key works until a line is priced.
 
 ## What's proved
+The proofs cover the desk's sums and decisions, and stop short of the screen and the disk. It's only
+tested that the screen shows the right things, that the right thing is written to an order's file and
+reads back, and that desks don't overwrite each other's work.
+
+Prices:
 - **No unit counts toward two bundles,** or toward a bundle and a quantity break's price. **Two
   exclusive offers never apply together,** nor two coupons, nor two quantity breaks on one product.
-  That's proved of the only code that can apply an offer. The search's choices go through it, so
-  they're checked each time an order is priced.
+  The search for the lowest total isn't proved, so its choices are checked against these rules each
+  time an order is priced.
 - **The order of typing doesn't change the total.** The same accepted lines, in any order, give the
   same total, the same offers and the same share for each item. A line can be refused in one order
   and not in another, as `mug -1` is before any mugs.
-- The form's quote is always what pricing its cart afresh gives. It has one line for each product in
-  the cart, with the cart's quantity and the shop's price, and no other lines. It uses only the shop's
-  offers. That its total is the lowest is only tested, and so is drawing it on the screen.
+- The form's price is always up to date. It has one line for each product that was ordered, with that
+  quantity and the shop's price, and no other lines. It uses only the shop's offers. That its total is
+  the lowest is only tested.
 - **The items' discounts add up to the order's discount, to the cent,** on the form and in the order
   that's saved. No item costs less than nothing, or more than its list price.
-- An item's shares by offer add up to its discount, and an offer's shares add up to its saving. No
-  item has a share of a bundle or a quantity break that doesn't name its product. Each share that's
-  handed over to be saved has the name of an offer that took that much off the item.
-- Each item's share of an offer's saving is less than a cent from its exact proportion: by the list
-  price of its units in that offer, or for a coupon, by what's left to pay. Who gets an odd cent is
-  only tested.
-- An item's refund prices cover all its units, add up to what was paid for it, and are each less than
-  a cent from the average. None is negative.
-- What's handed over to be saved has the products, quantities, prices, discounts and total of the
-  form's quote. A save that fails or is refused leaves the order and the customer's name on the form,
-  and only saves, returns and voids write a file. The proof stops there, so what reaches the disk is only
-  tested.
-- The highest number that a desk remembers never goes down, and is at least each one that it has
-  saved. A save's number is above it, unless the order was already tried under that number. Once the
-  form is open, nothing makes the folder. Finding the folder's numbers is only tested.
-- **No unit is refunded twice.** In any order that a desk shows or adds a return to, no more of an item
-  has come back than was sold, leaving out void returns. The others never refund more than was paid for
-  it, and refund exactly that once it's all back. No refund is negative. Until one of an item's returns
-  is voided, they add up to its first refund prices, however they're split. Which prices they take after
-  that is only tested. All this is proved of the only code that can add a return to such an order, or
-  void one. A file's returns and each new one go through it, so their amounts are checked every time.
-- **Adding a return changes nothing that was sold or paid,** and no earlier return. One that the order
-  already has isn't added again, and a new one is added only if the order has just the returns that
-  the desk had read.
-- What's handed over to be recorded has the box's lines, each with the refund that the box works out
-  for it. Recording leaves the order on the form alone. A refused line doesn't change the return, and
-  a locked return refuses every line. Drawing the box, when it's locked, and what reaches the disk are
-  only tested.
-- **A void marks one return, and changes nothing else:** not what was sold or paid, another return, or
-  its own return's number, time, units or amount. It succeeds just if the order and that return are the
-  ones that the desk had read, and an earlier void of it stands. Telling one order from another is only
-  tested.
-- What's handed over to be voided is the return that the box is asking about, and voiding leaves the
-  order on the form alone. Drawing the box, and what reaches the disk, are only tested.
+- Each offer's saving is shared out in full, and an item's shares add up to its discount. No item has
+  a share of a bundle or a quantity break that doesn't name its product.
+- Each share is less than a cent from its exact proportion. That goes by the list price of the item's
+  units in the offer, or for a coupon, by what's left to pay. Who gets an odd cent is only tested.
+
+Saving:
+- The order that the desk saves has the form's products, quantities, prices, discounts and total. Each
+  of an item's shares names an offer that took that much off it.
+- Every unit gets a refund price, which is less than a cent from its item's average, and isn't
+  negative. An item's refund prices add up to what was paid for it.
+- A save that fails or is refused leaves the order and the customer's name on the form.
+- An order's number is higher than any that its desk has saved or remembers, unless a failed save of
+  that order already tried it. Finding the numbers that are in the folder is only tested.
+- Only saves, returns and voids write a file, and the folder is made only when a desk starts.
+
+Returns and voids:
+- **No unit is refunded twice,** going by the returns in the order's file that aren't void. They never
+  take back more of an item than was sold, or refund more than was paid for it. Once it's all back,
+  they refund exactly that. No refund is negative. The amounts are checked each time that an order is
+  read or a return is added. An older copy of the file doesn't know of later returns, so their units
+  could be refunded again from it.
+- An item's units are refunded at its refund prices, in order, however its returns are split. Once one
+  of those returns is voided, which prices the later ones take is only tested.
+- **Adding a return changes nothing that was sold or paid,** and no earlier return. Trying the same
+  return again doesn't add it twice. A new one is added only if the order's returns and voids are still
+  the ones that the desk had read.
+- Ctrl-S submits just the lines in the return box, each with the refund that the box worked out. A
+  refused line doesn't change the return, and a locked box refuses every line. That a failed try locks
+  the box is only tested.
+- **A void marks one return, and changes nothing else.** That return keeps its number, time, units and
+  amount. The other returns stay as they were, and so does what was sold or paid. Voiding a return
+  again changes nothing.
+- Y asks to void only the return that the box is asking about. The void is allowed if the order and
+  that return are still the ones that the desk had read, and refused if not. Telling one order from
+  another is only tested, and so is finding the return from the number that's typed.
+- Ctrl-S in the return box, and Y in the void box, leave the order on the form alone.
 
 ## What's checked when a saved order is read
 That its totals, and each item's shares and refunds, add up, and that no share or refund is negative.
