@@ -119,9 +119,9 @@ Returns and voids:
   could be refunded again from it.
 - An item's units are refunded at its refund prices, in order, however its returns are split. Once one
   of those returns is voided, which prices the later ones take is only tested.
-- **Adding a return changes nothing that was sold or paid,** and no earlier return. Trying the same
-  return again doesn't add it twice. A new one is added only if the order's returns and voids are still
-  the ones that the desk had read.
+- **Adding a return changes nothing that was sold or paid,** and no earlier return. One that the order
+  already has isn't added again. A new one is added only if the order's returns and voids are still the
+  ones that the desk had read. That a second try counts as the same return is only tested.
 - Ctrl-S submits just the lines in the return box, each with the refund that the box worked out. A
   refused line doesn't change the return, and a locked box refuses every line. That a failed try locks
   the box is only tested.
