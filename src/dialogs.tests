@@ -2,8 +2,8 @@ import io
 import json
 import system { FakeDisk }
 import ./desks {
-  Desk, after_a_doubtful_save, after_anns_order, after_typing, clear_field, ctrl_o, ctrl_s, down,
-  escape, file_returns, page_down,
+  Desk, after_a_doubtful_save, after_anns_order, after_typing, clear_field, ctrl_o, ctrl_s, ctrl_t,
+  down, escape, file_returns, page_down,
 }
 import ./receipts { Heading, Receipt }
 import ./samples { return_of }
@@ -164,4 +164,27 @@ test "a failed save's file can't be changed once it has a return" {
   desk.press(escape)
   desk.press("kettle -1\r{ctrl_s}\r")
   expect desk.shows("Order 1 is saved") and desk.shows("Refunded $12.00 of $12.00")
+}
+
+test "the next order can be typed over a receipt, a key at a time or all at once" {
+  is_at_once = each(false, true)
+  var desk = after_anns_order()
+  for (lines, total) in [("kettle\rmug 2\r", "$83.00"), ("filter\rmug 2\r", "$29.99")] {
+    if is_at_once {
+      desk.press(lines)
+    } else {
+      for key in lines.chars { desk.press("{key}") }
+    }
+
+    expect desk.state.dialog is none and desk.shows("Total {total}")
+    desk.press("{ctrl_s}\r")
+  }
+
+  expect desk.shows("Order 3 is saved") and desks.saved_order(3).total == 29.99
+  for number in 1..=3 { expect desks.saved_order(number).returns.is_empty() }
+}
+
+test "a line can be typed over the comparison" {
+  desk = after_typing("mug 2\r{ctrl_t}kettle\r")
+  expect desk.state.dialog is none and desk.shows("Total $83.00")
 }
