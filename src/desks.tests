@@ -14,6 +14,7 @@ with Fs, Disk, FileInfo, FileControl = FakeDisk.new()
 
 pub const up = "\x1b[A"
 pub const down = "\x1b[B"
+pub const left = "\x1b[D"
 pub const delete = "\x1b[3~"
 pub const page_down = "\x1b[6~"
 pub const escape = "\x1b"
@@ -25,6 +26,8 @@ pub const ctrl_s = "\x13"
 pub const ctrl_t = "\x14"
 
 pub const clear_field = "\x15"
+
+pub fn pasted(text: Str) -> Text { "\x1b[200~{text}\x1b[201~" }
 
 pub fn form_for(store: Shop) -> App { App.new(Frozen.of(store), Archive.open("orders")) }
 

@@ -188,3 +188,59 @@ test "a line can be typed over the comparison" {
   desk = after_typing("mug 2\r{ctrl_t}kettle\r")
   expect desk.state.dialog is none and desk.shows("Total $83.00")
 }
+
+// Keys that act on the form without opening a box.
+table FormKeys | text: Str {
+  line         | "mug 2\r"
+  other_line   | "filter\r"
+  coupon       | "save10\r"
+  half_a_line  | "gri"
+  digit        | "1"
+  more         | "+"
+  enter        | "\r"
+  complete     | "\t"
+  backspace    | "\x7f"
+  left         | desks.left
+  up           | desks.up
+  delete       | desks.delete
+}
+
+// Types `earlier` and then `later` at two desks, of which one opens a box in between.
+fn expect_box_to_give_way(earlier: Str, later: Str) {
+  Fs.write_file("orders/000001.json", order_with_a_return)
+  before = desks.folder_now()
+  (opening, title) = each(("{ctrl_o}1\r", "Order 1 is saved"), (ctrl_t, "Combinations"))
+  var desk = after_typing(earlier + opening)
+  expect desk.shows(title)
+  desk.press(later)
+
+  plain = after_typing(earlier + later)
+  expect desk.state.dialog is none and desks.folder_now() == before
+  expect desk.state.order.cart == plain.state.order.cart
+  expect (desk.state.typed, desk.state.selected) == (plain.state.typed, plain.state.selected)
+}
+
+const order_with_a_return: Text = {
+  var order = samples.anns_order()
+  order.add_return(return_of("a", [("PRESS", 1, 27.51)]))
+  json.encode(order)
+}
+
+test "any character acts over a saved order or the comparison as it does on the form" {
+  expect_box_to_give_way("mug 2\r", "{Char(u8(each(32..127)))}")
+}
+
+test "whatever is on the form, typing or pasting over either box gives the same order" (
+  earlier: [FormKeys; 4],
+  later: [FormKeys; 4],
+) {
+  first: Text = each("u", "é", "-", desks.pasted("press\r\n2\n"))
+  expect_box_to_give_way(
+    earlier.map(keys => keys.text).join(""),
+    first + later.map(keys => keys.text).join(""),
+  )
+}
+
+test "typing over either box goes in at the cursor" {
+  expect_box_to_give_way("mug 2{desks.left}", each("13", desks.pasted("13")) + "\r")
+}
