@@ -18,6 +18,8 @@
 12. A return never changes what was sold or paid.
 13. Only the return that the clerk was shown is voided, and it stays on the order, marked as void.
 14. A void never changes another return's number, units or amount, or what was sold or paid.
+15. Typing over a saved order or the comparison gives the same order as typing on the form, and never
+    starts a return or a void.
 
 ## Other rules
 - Any offer may be marked exclusive. It then shuts out only the other exclusive ones.
@@ -71,6 +73,8 @@
   fails. A disk that hangs can hold it up for longer.
 - No draft is kept on disk, so an unsaved order or return is lost if the terminal closes or the program
   is killed.
+- Over a saved order or the comparison, any character or paste counts as typing, even a space, + or -.
+  Backspace, Del, Tab and the form's shortcuts do nothing there. The mouse works on what shows of the form.
 - If a line is too wide for the screen, its name is cut first and then its code, to keep its amounts.
 - There's no tax, shipping or count of stock, and amounts are in dollars.
 
@@ -84,8 +88,8 @@
   the prices that are left, in order. What's kept is never repriced.
 - Returns are kept in the order's file, and numbered from 1. An order is damaged if its returns
   contradict its quantities or refund prices, or if it lists a code twice.
-- R reads the order again. If it's no longer the one on the screen, the desk shows it and says so, and
-  opens no box.
+- Ctrl-R reads the order again. If it's no longer the one on the screen, the desk shows it and says so,
+  and opens no box.
 - A refused line stays in the field to be corrected, as on the form. The count in "Only 5 MUG can still
   be returned." is what recorded returns have left, whatever is in the box. A line that's typed into a
   locked box is cleared, so that it doesn't hold up the next try.
@@ -109,8 +113,8 @@
   were edited by hand may instead have what's left of its cost spread evenly over the units left.
 - A void is kept with its return, along with how many returns the order had by then, so the desks' clocks
   don't matter. An order is damaged if that count is impossible, or contradicts a later return.
-- V, Enter and going back each read the order again. If it's no longer the one that was shown, or has
-  lost a return or a void, the desk shows it and says so, as it does for R.
+- Ctrl-X, Enter and going back each read the order again. If it's no longer the one that was shown, or
+  has lost a return or a void, the desk shows it and says so, as it does for Ctrl-R.
 - A refused number is cleared from the field. Enter doesn't answer the question that follows.
 - Y needs only the same order and the same return under that number, whatever became of the others.
 - If Y fails or is refused, the question stays, to be tried again. But "already void" shows the order.

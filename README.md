@@ -26,24 +26,27 @@ total is $75.00. Go on with `grinder` and `scale`, and a second bundle takes the
 | Ctrl-T | Compares the winning combination with its rivals |
 | Ctrl-S | Saves the order, and starts the next |
 | Ctrl-O | Looks up a saved order, by its number or part of the customer's name |
-| R | Takes a return from the saved order that's shown |
-| V | Voids one of that order's returns |
+| Ctrl-R | Takes a return from the saved order that's shown |
+| Ctrl-X | Voids one of that order's returns |
 | Ctrl-N, Ctrl-Q | Starts over, or quits. Both ask before they discard an order |
+
+Typing or pasting while a saved order or the comparison is shown closes it, and goes to the form. So the
+next order can be typed straight over the last one's receipt.
 
 ## Returns
 Press Ctrl-O, type the order's number or part of the name, and press Enter. A name lists its orders,
-and ↑ ↓ and Enter open one. R then opens the return box. Type lines as on the form, such as `mug 2`,
-and the box shows each one's refund and the total. Ctrl-S records the return. Esc clears the field, or
-leaves the box if that's empty.
+and ↑ ↓ and Enter open one. Ctrl-R then opens the return box. Type lines as on the form, such as
+`mug 2`, and the box shows each one's refund and the total. Ctrl-S records the return. Esc clears the
+field, or leaves the box if that's empty.
 
 If another desk records a return first, the box prices its lines afresh, for you to check. If recording
 fails, press Ctrl-S again, which can't record it twice. If you drop it instead, check the order's
 returns before you type it again.
 
-To void a return that was recorded by mistake, press V on its order, type its number and press Enter.
-The desk shows its items and amount, and Y voids all of it, for good. It stays listed, marked VOID, and
-no longer counts as refunded. Its units can be returned again, and the other returns keep their amounts.
-If voiding fails, press Y again. "Already void" then means that it's done.
+To void a return that was recorded by mistake, press Ctrl-X on its order, type its number and press
+Enter. The desk shows its items and amount, and Y voids all of it, for good. It stays listed, marked
+VOID, and no longer counts as refunded. Its units can be returned again, and the other returns keep their
+amounts. If voiding fails, press Y again. "Already void" then means that it's done.
 
 A search reads every order, which took under 3 seconds for 200,000. No key works meanwhile.
 
@@ -161,4 +164,6 @@ given the voids before it. A file that fails is reported as damaged.
 - That a void isn't lost, and loses no return. Two desks void while a third records, under the
   simulator's single faults, of which the gate has time for most, and one is killed or loses power.
 - What the desk says when a void is refused or fails, and the "Refunded" total.
+- That typing over a saved order or the comparison gives the same order as typing on the form, against
+  a second desk that gets the same keys and opens no box.
 - The screen and its keys, reading typed lines, and the other checks on the shop's file.

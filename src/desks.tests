@@ -22,8 +22,10 @@ pub const ctrl_c = "\x03"
 pub const ctrl_n = "\x0e"
 pub const ctrl_o = "\x0f"
 pub const ctrl_q = "\x11"
+pub const ctrl_r = "\x12"
 pub const ctrl_s = "\x13"
 pub const ctrl_t = "\x14"
+pub const ctrl_x = "\x18"
 
 pub const clear_field = "\x15"
 

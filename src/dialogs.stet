@@ -43,18 +43,36 @@ pub fn show(edit state: App) {
 // Draws what every dialog has: a border, any message, and its keys. Escape closes it, unless its
 // contents handle that.
 pub fn frame(title: Str, width: ui.Length, edit state: App, keys: Str, contents: fn(edit App)) {
-  ui.dialog(title, title, width: width, () => {
-    contents(edit state)
-    if not state.notice.is_empty() { ui.text(state.notice, style: styles.saving) }
-    if not state.warning.is_empty() {
-      ui.column(height: :at_most(most_warning_rows), () => {
-        ui.text(state.warning, style: styles.warning)
-      })
-    }
+  ui.dialog(title, title, width: width, () => inside_border(edit state, keys, contents))
+}
 
-    ui.text(keys, style: styles.muted)
-    if ui.is_pressed(:escape) { state.close_dialog() }
+// A sheet is a box that typing closes. It looks like any other, but leaves the focus on the form's
+// field, since a ui.dialog would swallow the first character even as it closed.
+pub fn is_sheet_open(state: App) -> Bool { state.dialog is some(:receipt(_, _) | :compare) }
+
+// Nothing in `contents` may take the focus.
+fn sheet(title: Str, edit state: App, keys: Str, contents: fn(edit App)) {
+  ui.overlay(:center, width: wide, () => {
+    ui.panel(title, padding: (1, 0), border_style: ui.theme().focus, () => {
+      inside_border(edit state, keys, contents)
+    })
+
+    // No other key reaches the form. These three interrupt, redraw and suspend the program.
+    ui.on_event(event => event is not :key(:char('c' | 'l' | 'z'), :ctrl))
   })
+}
+
+fn inside_border(edit state: App, keys: Str, contents: fn(edit App)) {
+  contents(edit state)
+  if not state.notice.is_empty() { ui.text(state.notice, style: styles.saving) }
+  if not state.warning.is_empty() {
+    ui.column(height: :at_most(most_warning_rows), () => {
+      ui.text(state.warning, style: styles.warning)
+    })
+  }
+
+  ui.text(keys, style: styles.muted)
+  if ui.is_pressed(:escape) { state.close_dialog() }
 }
 
 pub fn is_letter_pressed(letter: Char) -> Bool {
@@ -78,16 +96,18 @@ fn mention_failed_save(state: App, consequence: Str) {
 }
 
 fn compare(edit state: App) {
-  frame("Combinations", wide, edit state, "Enter or Esc goes back.", (edit form) => {
-    ui.text("The winner, and the best that each losing offer can do:")
-    for place, quote in form.contenders() {
-      style = if place == 0 { styles.saving } else { styles.plain }
-      ui.row(gap: 2, () => {
-        ui.label(if place == 0 { "WON" } else { "" }, style: style, width: :fixed(3))
-        ui.text(wording.combination(quote), style: style, width: :fill)
-        ui.label(dollars(quote.total()), style: style)
-      })
-    }
+  sheet("Combinations", edit state, "Enter or Esc goes back.", (edit form) => {
+    ui.scroll("combinations", takes_focus: false, height: :fit, () => {
+      ui.text("The winner, and the best that each losing offer can do:")
+      for place, quote in form.contenders() {
+        style = if place == 0 { styles.saving } else { styles.plain }
+        ui.row(gap: 2, () => {
+          ui.label(if place == 0 { "WON" } else { "" }, style: style, width: :fixed(3))
+          ui.text(wording.combination(quote), style: style, width: :fill)
+          ui.label(dollars(quote.total()), style: style)
+        })
+      }
+    })
 
     if ui.is_pressed(:enter) { form.close_dialog() }
   })
@@ -173,14 +193,14 @@ fn found_orders(findings: Frozen<Findings>, edit state: App) {
 }
 
 fn saved_order(number: Size, ledger: Frozen<Ledger>, edit state: App) {
-  frame(
+  sheet(
     "Order {number} is saved",
-    wide,
     edit state,
-    "R takes a return. V voids one. Enter or Esc goes back.",
+    "Ctrl-R takes a return. Ctrl-X voids one. Enter or Esc goes back.",
     (edit form) => {
       receipt = ledger.receipt
-      ui.scroll_list("receipt", 1 + receipt.items.size + receipt.returns.size, height: :fit, at => {
+      count = 1 + receipt.items.size + receipt.returns.size
+      ui.scroll_list("receipt", count, takes_focus: false, height: :fit, at => {
         if at == 0 {
           ui.text("{receipt.heading.customer}  {time_of(receipt.heading.saved_at)}".trim())
           ui.separator()
@@ -192,6 +212,7 @@ fn saved_order(number: Size, ledger: Frozen<Ledger>, edit state: App) {
         }
       })
 
+      scroll_with_arrows("receipt", count)
       ui.separator()
       order_panel.totals(receipt.subtotal, receipt.discount, receipt.total)
       if not receipt.returns.is_empty() {
@@ -199,11 +220,19 @@ fn saved_order(number: Size, ledger: Frozen<Ledger>, edit state: App) {
         ui.label(refunded, style: styles.strong, align: :right)
       }
 
-      if is_letter_pressed('r') { form.begin_return() }
-      if is_letter_pressed('v') { form.begin_void() }
+      if ui.is_pressed(:char('r'), mods: :ctrl) { form.begin_return() }
+      if ui.is_pressed(:char('x'), mods: :ctrl) { form.begin_void() }
       if ui.is_pressed(:enter) { form.close_dialog() }
     },
   )
+}
+
+// A list that doesn't have the focus only takes Page Up, Page Down and the wheel by itself.
+fn scroll_with_arrows(list: Str, count: Size) {
+  if ui.is_pressed(:up) { ui.scroll_by(list, -1) }
+  if ui.is_pressed(:down) { ui.scroll_by(list, 1) }
+  if ui.is_pressed(:home) { ui.scroll_to(list, 0) }
+  if ui.is_pressed(:end) { ui.scroll_to(list, count) }
 }
 
 pub fn time_of(moment: Moment) -> Text { zone.format("%Y-%m-%d %H:%M UTC", moment) }

@@ -244,3 +244,50 @@ test "whatever is on the form, typing or pasting over either box gives the same 
 test "typing over either box goes in at the cursor" {
   expect_box_to_give_way("mug 2{desks.left}", each("13", desks.pasted("13")) + "\r")
 }
+
+test "an order can be typed over a return that's just been recorded, which can then be voided" {
+  var desk = after_anns_order()
+  desk.press("{desks.ctrl_r}press\r{ctrl_s}")
+  expect desk.shows("Return 1 is recorded. Refund $27.51.")
+  desk.press("save10\rgrinder\r")
+  expect desk.shows("Total $89.00") and desk.shows("SAVE10 Coupon, not used")
+  desk.press("{ctrl_o}1\r{desks.ctrl_x}1\ry")
+  expect desk.shows("Return 1 is void. $27.51 is no longer refunded.")
+}
+
+test "keys that don't type leave either box open, and don't reach the form" {
+  _ = after_anns_order()
+  var desk = after_typing("mug\rbeans\r{each("", "gri")}{each("{ctrl_o}1\r", ctrl_t)}")
+  before = copy desk.state
+  for key in ["\t", "\x7f", "\x1bk", desks.delete, desks.up, clear_field, ctrl_s, ctrl_o, ctrl_t] {
+    desk.press(key)
+    expect desk.state.dialog == before.dialog and desk.state.order.cart == before.order.cart
+    expect (desk.state.typed, desk.state.selected) == (before.typed, before.selected)
+    expect not desk.shows("ctrl+s")
+  }
+
+  desk.press(each("\r", escape))
+  expect desk.state.dialog is none and desk.state.typed == before.typed
+}
+
+test "the arrows, Home and End scroll a long receipt" {
+  var desk = Desk.new((80, 12))
+  desk.press("beans\rkettle\rmug\rscale\r{ctrl_s}Ann\r")
+  top = copy desk.screen
+  desk.press(down)
+  expect not desk.shows("Ann") and desk.shows("1 BEANS")
+  desk.press(desks.up)
+  expect desk.screen == top and not desk.shows("1 SCALE")
+  desk.press("\x1b[F")
+  expect desk.shows("Refund 1 at $42.00")
+  desk.press("\x1b[H")
+  expect desk.screen == top
+}
+
+test "a long comparison scrolls" {
+  var desk = Desk.new((80, 5))
+  desk.press("kettle\rdripper\rfilter\rgrinder\rscale\rwelcome\rsave10\r{ctrl_t}")
+  expect not desk.shows("Catalog coupon $179.99")
+  desk.press(page_down)
+  expect desk.shows("Catalog coupon $179.99")
+}

@@ -133,7 +133,7 @@ test "a crash during a save loses no saved order, and doesn't block the next" wi
 // Returns a desk that's ready to record the return of these lines from order 1.
 fn open_return(lines: Str, total: Str) -> HostProcess {
   desk = open_desk()
-  desk.type_text("\x0f1\rr{lines}")
+  desk.type_text("\x0f1\r\x12{lines}")
   wait_to_see(desk, "Total refund {total}")
   desk
 }
@@ -187,7 +187,7 @@ test "a crash during a void leaves the return on file, and void if the desk said
     order.add_return(samples.return_of("a", [("MUG", 1, 9.02)]))
     write_file("orders/000001.json", json.encode(order))
     desk = open_desk()
-    desk.type_text("\x0f1\rv1\r")
+    desk.type_text("\x0f1\r\x181\r")
     wait_to_see(desk, "Void return 1?")
     is_said_to_be_void = simulate(only: [:crash, :power_loss], () => {
       desk.type_text("y")
@@ -199,7 +199,7 @@ test "a crash during a void leaves the return on file, and void if the desk said
     expect refunds_on_file() == ["9.02"] and (is_void or not is_said_to_be_void)
 
     next = open_desk()
-    next.type_text("\x0f1\rv1\ry")
+    next.type_text("\x0f1\r\x181\ry")
     wait_to_see(next, if is_void { "Return 1 is already void." } else { "Return 1 is void." })
   })
 }
@@ -207,7 +207,8 @@ test "a crash during a void leaves the return on file, and void if the desk said
 test "Ctrl-C with no order isn't a success" with scenarios {
   with_shop(() => {
     desk = open_desk()
-    desk.type_text("\x03")
+    opening_a_box = each("", "mug\r\x13\r", "\x14")
+    desk.type_text("{opening_a_box}\x03")
     expect desk.wait_for_exit(1s) == 130
   })
 }

@@ -5,7 +5,7 @@ import tasks
 import ./archive { Archive }
 import ./carts { Cart }
 import ./desks {
-  Desk, after_anns_order, after_typing, clear_field, ctrl_c, ctrl_o, ctrl_q, ctrl_s, escape,
+  Desk, after_anns_order, after_typing, clear_field, ctrl_c, ctrl_o, ctrl_q, ctrl_r, ctrl_s, escape,
   file_returns, files_in, folder_now, form_for, saved_order,
 }
 import ./money { Usd }
@@ -17,7 +17,7 @@ import ./shop { Shop }
 
 with Fs, Disk, FileInfo, FileControl = FakeDisk.new()
 
-const open_box = "{ctrl_o}1\rr"
+const open_box = "{ctrl_o}1\r{ctrl_r}"
 
 // Returns a new desk, with these lines in a return box for Ann's order.
 fn returning(lines: Str) -> Desk {
@@ -40,7 +40,7 @@ test "a return is priced as it's typed, recorded, and shown after a restart" {
 }
 
 test "the rest can be returned, and no more" {
-  var desk = returning("mug 2\rbeans\r{ctrl_s}Rmug 6\r")
+  var desk = returning("mug 2\rbeans\r{ctrl_s}{ctrl_r}mug 6\r")
   expect desk.shows("Only 5 MUG can still be returned.") and desk.shows("Total refund $0.00")
   desk.press("{clear_field}kettle\r")
   expect desk.shows("Order 1 has no KETTLE.") and desk.shows("Return › kettle")
@@ -51,7 +51,7 @@ test "the rest can be returned, and no more" {
   desk.press("{clear_field}mug 5\rbeans 3\rpress\r{ctrl_s}")
   expect desk.shows("Return 2 is recorded. Refund $108.51.")
   expect desk.shows("Refunded $138.50 of $138.50")
-  desk.press("r")
+  desk.press(ctrl_r)
   expect desk.shows("Everything has been returned.") and not desk.shows("Return ›")
 }
 
@@ -101,9 +101,9 @@ test "free units come back for nothing" {
   var desk = Desk.new()
   desk.state =
     form_for(Shop { name: "Shop", products: [Product { code: "PIN", name: "Pin", price: 0 }] })
-  desk.press("pin 2\r{ctrl_s}\rrpin\r{ctrl_s}")
+  desk.press("pin 2\r{ctrl_s}\r{ctrl_r}pin\r{ctrl_s}")
   expect desk.shows("Return 1 is recorded. Refund $0.00.") and desk.shows("Refund 1 at $0.00")
-  desk.press("rpin\r{ctrl_s}r")
+  desk.press("{ctrl_r}pin\r{ctrl_s}{ctrl_r}")
   expect desk.shows("Everything has been returned.")
 }
 
@@ -128,7 +128,7 @@ test "a return waits for its order's file, and moves with it" {
 test "a file that's damaged or isn't what the box read is refused, and the lines stay" {
   _ = after_anns_order()
   older_copy = io.read_text("orders/000001.json")
-  var desk = returning("press\r{ctrl_s}rmug\r")
+  var desk = returning("press\r{ctrl_s}{ctrl_r}mug\r")
   (contents, reason): (Text, Str) = each(
     ("[]", "Order 1 is damaged"),
     (older_copy, "Order 1's file has lost a return."),
@@ -140,17 +140,17 @@ test "a file that's damaged or isn't what the box read is refused, and the lines
   expect desk.shows(reason) and desk.shows("7 1 $9.02") and folder_now() == before
 }
 
-test "R goes by the file as it is now, and opens no box on another order" {
+test "Ctrl-R goes by the file as it is now, and opens no box on another order" {
   var desk = after_anns_order()
   file_returns(1, [return_of("a", [("MUG", 1, 9.02)])])
-  desk.press("rmug\r{ctrl_s}")
+  desk.press("{ctrl_r}mug\r{ctrl_s}")
   expect desk.shows("Return 2 is recorded. Refund $9.03.")
 
   io.save("orders/000001.json", json.encode(samples.receipt_for("SCALE")))
-  desk.press("r")
+  desk.press(ctrl_r)
   expect desk.shows("no longer holds the same order") and desk.shows("1 SCALE")
   io.remove("orders/000001.json")
-  desk.press("r")
+  desk.press(ctrl_r)
   expect desk.shows("There's no order 1.") and not desk.shows("Return ›")
 }
 
@@ -225,7 +225,7 @@ fn void_first_return() {
 }
 
 test "a void while a return is being typed prices its lines afresh" {
-  var desk = returning("mug\r{ctrl_s}rmug\r")
+  var desk = returning("mug\r{ctrl_s}{ctrl_r}mug\r")
   expect desk.shows("Total refund $9.03")
   void_first_return()
   before = folder_now()
@@ -236,10 +236,10 @@ test "a void while a return is being typed prices its lines afresh" {
   expect desk.shows("Return 2 is recorded. Refund $9.02.")
 }
 
-test "R goes by a void that the screen doesn't show yet" {
+test "Ctrl-R goes by a void that the screen doesn't show yet" {
   var desk = returning("mug 7\rbeans 4\rpress\r{ctrl_s}")
   void_first_return()
-  desk.press("rpress\r{ctrl_s}")
+  desk.press("{ctrl_r}press\r{ctrl_s}")
   expect desk.shows("Return 2 is recorded. Refund $27.51.")
 }
 
@@ -247,7 +247,7 @@ test "a return is refused by a file that has lost a void" {
   var desk = returning("press\r{ctrl_s}")
   older_copy = io.read("orders/000001.json")
   void_first_return()
-  desk.press("rpress\r")
+  desk.press("{ctrl_r}press\r")
   io.save("orders/000001.json", older_copy)
   desk.press(ctrl_s)
   expect desk.shows("Order 1's file has lost a void.") and desk.shows("Total refund $27.51")
@@ -316,7 +316,7 @@ test "leaving asks before it drops a return's lines" {
   desk.press(escape)
   desk.press("Y")
   expect desk.shows("Order 1 is saved") and saved_order(1).returns.is_empty()
-  desk.press("r")
+  desk.press(ctrl_r)
   expect desk.shows("Total refund $0.00")
   desk.press(escape)
   expect desk.shows("Order 1 is saved") and not desk.session.has_quit()
@@ -475,7 +475,7 @@ test "whatever two desks do and whatever fails, the file has each return once, a
       expect desk.shows(
         "Return {clerk.number else 0} is recorded. Refund {dollars(shown else -1)}."
       )
-      desk.press("r")
+      desk.press(ctrl_r)
       clerk = Clerk { returns_read: filings.size }
       if desk.shows("Everything has been returned.") { break }
     }

@@ -28,11 +28,24 @@ pub fn show(edit state: App) {
       return true
     }
 
+    // The event goes on to the form, which has kept the focus.
+    if dialogs.is_sheet_open(state) and is_typing(event) { state.close_dialog() }
     state.dialog is none and (edit_selected_line(edit state, event) or scroll_offers(event))
   })
 
-  panels(edit state)
-  entry_field(edit state)
+  ui.column(style: if dialogs.is_sheet_open(state) { styles.muted } else { styles.plain }, () => {
+    panels(edit state)
+    entry_field(edit state)
+  })
+
+  if state.dialog is none { shortcuts(edit state) }
+  ui.key_help()
+  dialogs.show(edit state)
+}
+
+fn is_typing(event: Event) -> Bool { event is :key(:char(_), :plain | :shift) | :paste(_) }
+
+fn shortcuts(edit state: App) {
   if ui.is_pressed(:char('s'), mods: :ctrl, help: "save") { state.ask_to_save() }
   if ui.is_pressed(:char('t'), mods: :ctrl, help: "compare") { state.open_dialog(:compare) }
   if ui.is_pressed(:char('o'), mods: :ctrl, help: "look up") { state.open_dialog(:look_up) }
@@ -43,9 +56,6 @@ pub fn show(edit state: App) {
   if ui.is_pressed(:char('q'), mods: :ctrl, help: "quit") {
     dialogs.ask_to_discard(:quit, edit state)
   }
-
-  ui.key_help()
-  dialogs.show(edit state)
 }
 
 fn panels(edit state: App) {

@@ -1,8 +1,9 @@
 import io
 import system { FakeDisk }
 import ./desks {
-  Desk, after_a_doubtful_save, after_typing, ctrl_c, ctrl_n, ctrl_o, ctrl_q, ctrl_s, ctrl_t, delete,
-  escape, files_in, folder_now, form_for, page_down, saved_order, syncs_before_naming, up,
+  Desk, after_a_doubtful_save, after_typing, ctrl_c, ctrl_n, ctrl_o, ctrl_q, ctrl_r, ctrl_s, ctrl_t,
+  ctrl_x, delete, escape, files_in, folder_now, form_for, page_down, saved_order,
+  syncs_before_naming, up,
 }
 import ./money { Price, Usd }
 import ./offers { Offer, QuantityBreak, Tier }
@@ -390,9 +391,9 @@ table Keys  | text: Str {
   look_up   | "{ctrl_o}1"
   find      | "{ctrl_o}\x15a\r"
   save_as   | "{ctrl_s}Ann\r"
-  take_back | "r"
-  void      | "v"
-  to_void   | "mug\r{ctrl_s}\rrmug\r{ctrl_s}v1\r"
+  take_back | ctrl_r
+  void      | ctrl_x
+  to_void   | "mug\r{ctrl_s}\r{ctrl_r}mug\r{ctrl_s}{ctrl_x}1\r"
   new_order | ctrl_n
 }
 

@@ -3,7 +3,8 @@ import json
 import system { FakeDisk }
 import tasks
 import ./desks {
-  Desk, after_anns_order, after_typing, ctrl_o, ctrl_s, escape, files_in, folder_now, saved_order,
+  Desk, after_anns_order, after_typing, ctrl_o, ctrl_r, ctrl_s, ctrl_x, escape, files_in,
+  folder_now, saved_order,
 }
 import ./carts { Cart }
 import ./products { Code, Product }
@@ -19,16 +20,16 @@ const open_order = "{ctrl_o}1\r"
 // Returns a desk that shows Ann's order, with these lines recorded as return 1.
 fn after_returning(lines: Str) -> Desk {
   var desk = after_anns_order()
-  desk.press("r{lines}{ctrl_s}")
+  desk.press("{ctrl_r}{lines}{ctrl_s}")
   desk
 }
 
 test "a return is shown, voided, and listed as void after a restart" {
   var desk = after_returning("mug 2\rbeans\r")
   recorded_at = dialogs.time_of(Clock.now())
-  expect desk.shows("V voids")
+  expect desk.shows("Ctrl-R takes a return. Ctrl-X voids one.")
   _ = tasks.sleep(1h)
-  desk.press("{each("v", "V")}1\r")
+  desk.press("{ctrl_x}1\r")
   expect desk.shows("2 MUG Stoneware mug $18.05")
     and desk.shows("1 BEANS House beans, 12 oz $11.94")
   expect desk.shows("Total refund $29.99") and desk.shows("Void return 1?")
@@ -39,7 +40,7 @@ test "a return is shown, voided, and listed as void after a restart" {
   expect restarted.shows("Return 1 {recorded_at} 3 units VOID $29.99")
   expect restarted.shows("Voided {dialogs.time_of(Clock.now())}: 2 MUG, 1 BEANS")
   expect restarted.shows("Refunded $0.00 of $138.50") and not restarted.shows("returned.")
-  restarted.press("r")
+  restarted.press(ctrl_r)
   for row in ["BEANS House beans, 12 oz 4", "MUG Stoneware mug 7", "PRESS French press 1"] {
     expect restarted.shows(row)
   }
@@ -47,11 +48,11 @@ test "a return is shown, voided, and listed as void after a restart" {
 
 test "a void return's number isn't used again, and it can't be voided again" {
   var desk = after_returning("mug 2\rbeans\r")
-  desk.press("v1\ryrpress\r{ctrl_s}")
+  desk.press("{ctrl_x}1\ry{ctrl_r}press\r{ctrl_s}")
   expect desk.shows("Return 2 is recorded. Refund $27.51.")
   expect desk.shows("Refunded $27.51 of $138.50")
   before = folder_now()
-  desk.press("v1\r")
+  desk.press("{ctrl_x}1\r")
   expect desk.shows("Return 1 is already void.")
   desk.press("3\r")
   expect desk.shows("Order 1 has no return 3.") and folder_now() == before
@@ -59,29 +60,29 @@ test "a void return's number isn't used again, and it can't be voided again" {
 
 test "a void leaves the other returns and the form alone" {
   _ = after_anns_order()
-  var desk = after_typing("kettle\r{open_order}rpress\r{ctrl_s}rbeans 4\r{ctrl_s}")
+  var desk = after_typing("kettle\r{open_order}{ctrl_r}press\r{ctrl_s}{ctrl_r}beans 4\r{ctrl_s}")
   before = saved_order(1)
-  desk.press("v1\ry")
+  desk.press("{ctrl_x}1\ry")
   expect desk.shows("Return 2 {dialogs.time_of(Clock.now())} 4 units $47.79")
   expect desk.shows("Refunded $47.79 of $138.50") and desk.state.order.cart == cart_of("KETTLE")
   expect saved_order(1).returns[1] == before.returns[1]
   expect saved_order(1).as_sold() == before.as_sold()
 }
 
-test "V needs a return, and going back writes nothing" {
+test "Ctrl-X needs a return, and going back writes nothing" {
   var desk = after_anns_order()
-  desk.press("v")
+  desk.press(ctrl_x)
   expect desk.shows("Order 1 has no returns.")
-  desk.press("rpress\r{ctrl_s}")
+  desk.press("{ctrl_r}press\r{ctrl_s}")
   before = folder_now()
-  desk.press(each("v1\rn", "v1\r{escape}", "v1{escape}", "v1\r\rN"))
+  desk.press(each("{ctrl_x}1\rn", "{ctrl_x}1\r{escape}", "{ctrl_x}1{escape}", "{ctrl_x}1\r\rN"))
   expect desk.shows("Order 1 is saved") and desk.shows("Refunded $27.51 of $138.50")
   expect folder_now() == before
 }
 
 test "of two desks that are asked about one return, only the first voids it" {
-  var first = after_returning("press\r"), second = after_typing("{open_order}v1\r")
-  first.press("v1\ry")
+  var first = after_returning("press\r"), second = after_typing("{open_order}{ctrl_x}1\r")
+  first.press("{ctrl_x}1\ry")
   expect first.shows("Return 1 is void.")
   before = folder_now()
   _ = tasks.sleep(1m)
@@ -92,14 +93,14 @@ test "of two desks that are asked about one return, only the first voids it" {
 
 test "a void waits for its order's file" {
   var desk = after_returning("press\r")
-  desk.press("v1\r")
+  desk.press("{ctrl_x}1\r")
   io.rename("orders/000001.json", "away.json")
   desk.press("y")
   expect desk.shows("Order 1's file is missing.") and not desk.shows("may be void")
   expect files_in("orders").is_empty()
 
   io.rename("away.json", "orders/000001.json")
-  desk.press(each("y", "nv1\ry"))
+  desk.press(each("y", "n{ctrl_x}1\ry"))
   expect desk.shows("Return 1 is void. $27.51 is no longer refunded.")
 }
 
@@ -109,18 +110,18 @@ const old_return: [u8] = embed "../test/return_before_voids.json"
 test "a return that the last release recorded can be voided" {
   _ = after_anns_order()
   Fs.write_file("orders/000002.json", old_return)
-  var desk = after_typing("{ctrl_o}2\rr")
+  var desk = after_typing("{ctrl_o}2\r{ctrl_r}")
   expect desk.shows("Everything has been returned.")
-  desk.press("v1\ry")
+  desk.press("{ctrl_x}1\ry")
   expect desk.shows("Refunded $0.00 of $42.00")
-  desk.press("r")
+  desk.press(ctrl_r)
   expect desk.shows("SCALE Brewing scale 1") and desk.shows("Return ›")
 }
 
 test "any other number is refused, and the next can be typed" {
   var desk = after_returning("press\r")
   wrong = each("0", "-1", "2", "99999999999999999999")
-  desk.press("v{wrong}\r")
+  desk.press("{ctrl_x}{wrong}\r")
   expect desk.shows("Order 1 has no return {wrong}.")
   desk.press("{each("", "one", "1.5", "1 2")}\r")
   expect desk.shows("Type the return's number.")
@@ -128,10 +129,10 @@ test "any other number is refused, and the next can be typed" {
   expect desk.shows("Void return 1?")
 }
 
-test "V and Enter go by what other desks have done since the order was shown" {
-  var desk = after_anns_order(), other = after_typing("{open_order}rpress\r{ctrl_s}")
-  desk.press("v")
-  other.press("v1\ryrmug\r{ctrl_s}")
+test "Ctrl-X and Enter go by what other desks have done since the order was shown" {
+  var desk = after_anns_order(), other = after_typing("{open_order}{ctrl_r}press\r{ctrl_s}")
+  desk.press(ctrl_x)
+  other.press("{ctrl_x}1\ry{ctrl_r}mug\r{ctrl_s}")
   desk.press("1\r")
   expect desk.shows("Return 1 is already void.")
   desk.press("2\ry")
@@ -141,7 +142,7 @@ test "V and Enter go by what other desks have done since the order was shown" {
 test "a file that's damaged or isn't what was shown is refused, at any step" {
   var desk = after_anns_order()
   older_copy = io.read_text("orders/000001.json")
-  desk.press("rpress\r{ctrl_s}")
+  desk.press("{ctrl_r}press\r{ctrl_s}")
   file = io.read_text("orders/000001.json")
   (contents, reason): (Text, Str) = each(
     ("[]", "Order 1 is damaged"),
@@ -149,7 +150,7 @@ test "a file that's damaged or isn't what was shown is refused, at any step" {
     (file.replace(saved_order(1).returns[0].id, "another"), "Order 1's file has lost a return."),
     (file.replace("Ann Lee", "Bob"), "Order 1's file no longer holds the same order."),
   )
-  (earlier, later) = each(("", "v"), ("v1", "\r"), ("v1\r", "y"))
+  (earlier, later) = each(("", ctrl_x), ("{ctrl_x}1", "\r"), ("{ctrl_x}1\r", "y"))
   desk.press(earlier)
   io.save("orders/000001.json", contents)
   before = folder_now()
@@ -161,7 +162,7 @@ test "a file that's damaged or isn't what was shown is refused, at any step" {
 fn after_a_failed_void(reaches_file: Bool) -> Desk {
   var desk = after_returning("press\r")
   Fs.syncs_before_failure = if reaches_file { desks.syncs_before_naming } else { 0 }
-  desk.press("v1\ry")
+  desk.press("{ctrl_x}1\ry")
   Fs.syncs_before_failure = none
   expect desk.shows("Return 1 may be void") and desk.shows("It's safe to try again.")
   expect saved_order(1).returns[0].is_void() == reaches_file
@@ -176,7 +177,7 @@ test "a void that missed the file can be tried again" {
 
 test "trying a void again doesn't touch a later return of the same goods" {
   var desk = after_a_failed_void(true)
-  expect after_typing("{open_order}rpress\r{ctrl_s}").shows("Return 2 is recorded.")
+  expect after_typing("{open_order}{ctrl_r}press\r{ctrl_s}").shows("Return 2 is recorded.")
   before = folder_now()
   desk.press("y")
   expect desk.shows("Return 1 is already void.") and desk.shows("Refunded $27.51 of $138.50")
@@ -208,20 +209,20 @@ test "a long return scrolls, with its amount and the question in view" {
   Fs.write_file("orders/000001.json", json.encode(Receipt.of(quote, samples.heading("long"))))
   lines = products.map(product => "{product.code}\r").join("")
 
-  var desk = after_typing("{open_order}r{lines}{ctrl_s}v1\r")
+  var desk = after_typing("{open_order}{ctrl_r}{lines}{ctrl_s}{ctrl_x}1\r")
   expect desk.shows("1 P0 Part") and not desk.shows("1 P29 Part")
   desk.press(desks.page_down.repeat(2))
   expect desk.shows("1 P29 Part") and desk.shows("Total refund $30.00")
   expect desk.shows("Void return 1?")
-  desk.press("nv1\r")
+  desk.press("n{ctrl_x}1\r")
   expect desk.shows("1 P0 Part")
 }
 
 test "after a void of the cheaper units, returning the rest refunds exactly what was paid" {
   var desk = after_returning("mug\rbeans\r")
-  desk.press("rmug\rbeans\r{ctrl_s}v1\ry")
+  desk.press("{ctrl_r}mug\rbeans\r{ctrl_s}{ctrl_x}1\ry")
   expect desk.shows("Refunded $20.98 of $138.50")
-  desk.press("rmug 6\rbeans 3\rpress\r{ctrl_s}")
+  desk.press("{ctrl_r}mug 6\rbeans 3\rpress\r{ctrl_s}")
   expect desk.shows("Return 3 is recorded. Refund $117.52.")
   expect after_typing(open_order).shows("Refunded $138.50 of $138.50")
 }

@@ -45,7 +45,7 @@ def type_and_wait(keys, expected):
 
 def take_return(number, units):
     """Returns the time that the slowest line took."""
-    type_and_wait("r", "Returning")
+    type_and_wait("\x12", "Returning")
     times = []
     for n in range(LINES):
         type_and_wait(f"p{n} {units}", f"p{n} {units}")
@@ -63,13 +63,13 @@ try:
     type_and_wait("\r\x0fann\r", "Customer")
     type_and_wait("\r", "saved")
     slowest = max(slowest, take_return(1, 1), take_return(2, QUANTITY - 1))
-    type_and_wait("r", "Everything has been returned")
+    type_and_wait("\x12", "Everything has been returned")
 
     # The first had the cheapest units, which the third has to get.
-    type_and_wait("v1\r", "undone")
+    type_and_wait("\x181\r", "undone")
     type_and_wait("y", "Return 1 is void")
     slowest = max(slowest, take_return(3, 1))
-    type_and_wait("r", "Everything has been returned")
+    type_and_wait("\x12", "Everything has been returned")
     os.write(keyboard, b"\r\x11")
     try:
         while os.read(keyboard, 65536):

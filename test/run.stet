@@ -39,7 +39,11 @@ fn main() {
   // A terminal's flow control would swallow Ctrl-S and Ctrl-Q, which only a real one can show.
   terminal.add("\x13Ann\r".bytes)
   wait_for(terminal, edit screen, "Refund 1 at $49.72")
-  terminal.add("\r\x11".bytes)
+
+  // The next order is typed over the receipt, and then discarded.
+  terminal.add("filter\rmug 2\r".bytes)
+  wait_for(terminal, edit screen, "Total $29.99")
+  terminal.add("\x11y".bytes)
 
   // Read to the end, since it can't end while the terminal's buffer is full.
   while tasks.limit_waits(10s, () => terminal.next()) is not none {}
