@@ -519,3 +519,49 @@ test "whatever happens to the folder, a desk gives a number that's new to it or 
     desk.press(escape)
   }
 }
+
+// Returns a desk whose save of Ann's order wrote its file and then failed, with the box still open.
+fn after_anns_doubtful_save() -> Desk {
+  var desk = Desk.new()
+  Fs.syncs_before_failure = syncs_before_naming
+  desk.press("press\rmug 7\rbeans 4\rsave10\r{ctrl_s}Ann Lee\r")
+  Fs.syncs_before_failure = none
+  expect desk.shows("The order may not be saved") and saved_order(1).total == 138.50
+  desk
+}
+
+fn Desk.expect_refusal_for_damage(edit self) {
+  before = folder_now()
+  @press("\r")
+  expect @shows("Order 1's file is damaged.") and folder_now() == before
+  expect @state.order.cart == cart_of("PRESS, MUG 7, BEANS 4, SAVE10")
+  expect @state.customer == "Ann Lee"
+}
+
+test "trying again waits for a damaged file to be mended, and then keeps its return" {
+  var desk = after_anns_doubtful_save()
+  _ = after_typing("{ctrl_o}1\r{ctrl_r}press\r{ctrl_s}")
+  whole = io.read("orders/000001.json")
+  for size in [whole.size - 2, 0] {
+    io.save("orders/000001.json", whole[..size])
+    desk.expect_refusal_for_damage()
+  }
+
+  io.save("orders/000001.json", whole)
+  desk.press("\r")
+  expect desk.shows("Order 1 is saved") and desk.shows("Refunded $27.51 of $138.50")
+  expect io.list_names("orders") == ["000001.json"]
+}
+
+test "a failed save's damaged file holds up that order, and no other" {
+  var desk = after_anns_doubtful_save()
+  whole = io.read("orders/000001.json")
+  io.save("orders/000001.json", whole[..whole.size / 2])
+  desk.expect_refusal_for_damage()
+  expect after_typing(save_for_cy).has_saved(2, "Cy", 42.00)
+  desk.expect_refusal_for_damage()
+
+  desk.press(escape)
+  desk.press("{ctrl_n}ymug\r{ctrl_s}\r")
+  expect desk.has_saved(3, "", 12.00)
+}
