@@ -126,6 +126,48 @@ test "a damaged return doesn't let its order be replaced, or saved twice" {
   expect io.read_text("orders/000001.json") == damaged and io.list_names("orders").size == 1
 }
 
+type Damage = cut_short | drop(u8) | overwrite(u8) | insert(u8)
+
+fn Damage.done_to(self, file: [u8], at: Size) -> List<u8> {
+  match self {
+    :cut_short => copy file[..at]
+    :drop(count) => concat([file[..at], file[min(at + 1 + count, file.size)..]])
+    :overwrite(byte) => concat([file[..at], [byte], file[at + 1..]])
+    :insert(byte) => concat([file[..at], [byte], file[at..]])
+  }
+}
+
+// Tries two mugs again, once their failed save's file has come to hold this.
+fn expect_no_second_copy(contents: [u8]) {
+  Fs.write_file("orders/000001.json", contents)
+  order = receipt_for("MUG 2")
+  on_file = Ledger.parse(contents) catch _ {
+    expect save_again(order) fails Refusal.damaged(1)
+    expect io.list_names("orders").size == 1 and io.read("orders/000001.json") == contents
+    return
+  }
+
+  // A sound order with another id is just what another desk would have saved there.
+  is_anothers = on_file.receipt.heading.id != order.heading.id
+  number = save_again(order).number catch Refusal.has_return(1) { 1 }
+  expect number == if is_anothers { 2 } else { 1 }
+  expect io.list_names("orders").size == number
+}
+
+fn either_file() -> Text {
+  each(file_with_a_return(), json.encode(receipt_for("MUG 2")))
+}
+
+test "wherever a failed save's file is cut, its order isn't saved twice" {
+  file = either_file()
+  for size in 0..=file.size { expect_no_second_copy(file.bytes[..size]) }
+}
+
+test "however a failed save's file is damaged, its order isn't saved twice" (damage: Damage) {
+  file = either_file()
+  expect_no_second_copy(damage.done_to(file, Sim.below(file.size)))
+}
+
 test "another order's return doesn't hold up a second attempt" {
   Fs.write_file("orders/000001.json", file_with_a_return())
   expect save_again(receipt_for("BEANS")).number == 2
