@@ -1,5 +1,10 @@
 # Notes
 
+## Open questions
+- Damage to a failed save's file that changes only its id leaves a sound order, just like one that
+  another desk saved under that number. The next try then takes a new number, against rule 7. Telling
+  them apart would be a guess, which the owner has ruled out. Should the files have a checksum?
+
 ## Rules that must always hold
 1. No unit counts toward two bundles.
 2. Offers marked as exclusive never apply together, and neither do two coupons.
@@ -7,7 +12,8 @@
 4. The discounts on the items add up to the order's discount, to the cent.
 5. The customer gets the lowest total that the offers permit.
 6. No item costs less than nothing, and returning everything refunds exactly what was paid.
-7. A saved order is never lost, overwritten by another or saved twice, also with several desks.
+7. A saved order is never lost, overwritten by another or saved twice, also with several desks, and
+   however its file is damaged after a failed save.
 8. An open desk never gives a new order a number that it has already seen used.
 9. A refused save, return or void changes nothing on disk, and loses nothing that was typed into an
    order or a return.
@@ -67,8 +73,9 @@
   however the lines have changed. Discarding the order leaves the file. The desk says so before either,
   and doesn't show that file as saved while its order is on the form. A search lists it with a mark.
 - Once that file has a return, even a void one, it's never replaced. Saving again succeeds if the name,
-  items and amounts are the same, and the file keeps its time and its returns. Otherwise, or if it's
-  damaged, it's refused.
+  items and amounts are the same, and the file keeps its time and its returns. Otherwise it's refused.
+- If a failed save had begun to write, and its number's file is damaged, trying again is refused until
+  that's mended, whoever wrote it and whether or not it had a return. No other order is held up.
 - A save, a return or a void waits five seconds for another desk that's writing the same file, and then
   fails. A disk that hangs can hold it up for longer.
 - No draft is kept on disk, so an unsaved order or return is lost if the terminal closes or the program

@@ -54,7 +54,9 @@ A search reads every order, which took under 3 seconds for 200,000. No key works
 Older orders may be moved out at any time, but leave the latest, since numbers go on from it. If the
 folder goes missing while a desk is open, or loses the latest order that the desk has seen, the desk
 refuses to save. The order stays on the form, to be saved once the folder is back. It also waits for
-an older order's file, if that may have come from a failed save of the order on the form.
+an older order's file, if that may have come from a failed save of the order on the form. If such a
+file is damaged, the desk says so, and waits for it to be mended. But damage that changes only the id in
+it makes it look like another desk's order, and the one on the form then gets a new number.
 
 A desk that's started on a missing or empty folder can't tell it from a new shop's, so it begins at
 order 1. Nor can a desk notice the loss of an order that it never saw, such as another desk's latest,
@@ -155,6 +157,8 @@ given the voids before it. A file that fails is reported as damaged.
   all of its single faults. Several faults together are only sampled, by `stet test --for 5m`.
 - When a save is refused, that a refusal leaves the folder as it was, and that trying again takes no
   other order's number. Two desks take generated turns while saves fail and the folder loses orders.
+- That a failed save is refused while its file is damaged. The file is cut at every length, and has
+  generated bytes dropped, overwritten or inserted.
 - That a return is on file once, as it was shown, and isn't lost. Two desks take generated turns
   against a model while recording fails and the file goes away. Three record at once under the
   simulator's single faults, of which the gate has time for most, and one is killed or loses power.

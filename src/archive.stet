@@ -23,6 +23,7 @@ pub type Refusal =
   | lost(number: Size)
   // The file that a failed save left has been given a return.
   | has_return(number: Size)
+  // The file that a failed save may have left is damaged, so there's no telling whose it is.
   | damaged(number: Size)
 
 pub Refusal is Shown {
@@ -31,7 +32,7 @@ pub Refusal is Shown {
       :missing => "The orders folder is missing."
       :lost(number) => "The orders folder has lost order {number}."
       :has_return(number) => "Order {number} has a return, so it can't be changed."
-      :damaged(number) => "Order {number} has a return, and its file is damaged."
+      :damaged(number) => "Order {number}'s file is damaged."
     }
   }
 }
@@ -66,7 +67,7 @@ pub fn Archive.open(folder: Path) -> Archive {
 //
 // A save that fails may still have written its file. So `attempt` keeps the number that was being
 // tried, and passing it again with the same order's id replaces that file and doesn't add a second.
-// If the file has a return by then, it's kept as it is.
+// If the file has a return by then, or is damaged, it's kept as it is.
 pub fn Archive.save(
   edit self,
   receipt: Receipt,
@@ -189,20 +190,25 @@ fn Archive.save_unless_taken(
   edit attempt: Attempt?,
   wait: Duration,
 ) -> Ledger {
+  // If so, no other number is safe until the file is seen to be another order's.
+  may_have_written = attempt?.has_begun_writing == true
   var ledger = Ledger.without_returns(receipt)
   io.update(@file_of(number), wait: wait, contents => {
     @refuse_if_behind()  // The folder may have changed during the wait for this turn.
     if contents is some(saved) {
-      if has_return_on(receipt.heading.id, saved) {
-        ledger = Ledger.parse(saved) catch _ { fail Refusal.damaged(number) }
+      ledger = Ledger.parse(saved) catch _ {
+        if may_have_written { fail Refusal.damaged(number) }
+        fail Taken {}
+      }
+
+      if ledger.receipt.heading.id != receipt.heading.id { fail Taken {} }
+      if not ledger.receipt.returns.is_empty() {
         if not ledger.receipt.is_same_sale(receipt) { fail Refusal.has_return(number) }
         return copy saved  // The update still syncs it.
       }
-
-      if id_in(saved) != receipt.heading.id { fail Taken {} }
     } else if number <= @highest {
-      // Its file has been moved out. If that could be this order's, no number is safe to use.
-      if attempt?.has_begun_writing == true { fail Refusal.lost(number) }
+      // Its file has been moved out.
+      if may_have_written { fail Refusal.lost(number) }
       fail Taken {}
     }
 
@@ -221,13 +227,6 @@ fn contents_for(ledger: Ledger) -> List<u8> {
   concat([json.pretty(json.encode(ledger.receipt)), "\n"])
 }
 
-// This reads as little as it can. If a damaged return hid whose file it was, the order would be
-// saved again under a new number, where its units could be refunded again.
-fn has_return_on(id: Str, contents: [u8]) -> Bool {
-  file = json.parse(contents) catch _ { return false }
-  file.at("heading").at("id").as_text() == id and file.at("returns").item(0).has_value()
-}
-
 fn Archive.remember(edit self, number: Size) { @highest = max(@highest, number) }
 
 // Older orders may be moved out, so any order from the highest up will do.
@@ -237,8 +236,6 @@ fn Archive.refuse_if_behind(edit self) {
   if last < @highest { fail Refusal.lost(@highest) }
   @remember(last)
 }
-
-fn id_in(contents: [u8]) -> Text? { json.try_decode<Receipt>(try contents.utf8())?.heading.id }
 
 fn Archive.file_of(self, number: Size) -> Path { "{@folder}/{number.zero_pad(6)}.json" }
 

@@ -37,6 +37,8 @@ fn save_with_retries(take archive: Archive, order: Receipt) -> Clerk {
   clerk
 }
 
+fn id_in(contents: [u8]) -> Text? { json.try_decode<Receipt>(try contents.utf8())?.heading.id }
+
 fn saved_ids() -> List<Text> {
   orders = Fs.files.filter((name, _) => name.ends_with(".json") and not name.contains("/."))
   orders.values().map(contents => id_in(contents) else panic("a file is torn"))
@@ -56,7 +58,7 @@ test "numbers go on from the highest, and other files are left alone" {
   expect save_once(receipt_for("MUG")) == 42
 
   var archive = Archive.open("orders")
-  var attempt: Attempt? = Attempt { number: 41, has_begun_writing: true }
+  var attempt: Attempt? = Attempt { number: 41, has_begun_writing: false }
   expect archive.save(receipt_for("BEANS"), edit attempt).number == 43
   expect Fs.files["orders/000041.json"] == "damaged"
 }
