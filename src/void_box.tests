@@ -158,6 +158,34 @@ test "a file that's damaged or isn't what was shown is refused, at any step" {
   expect desk.shows(reason) and not desk.shows("may be void") and folder_now() == before
 }
 
+test "Y is refused while the file has lost another return, and works once it's back" {
+  var desk = after_returning("press\r")
+  older_copy = io.read("orders/000001.json")
+  desk.press("{ctrl_r}beans 4\r{ctrl_s}{ctrl_x}1\r")
+  newer = io.read("orders/000001.json")
+  io.save("orders/000001.json", older_copy)
+  desk.press("y")
+  expect desk.shows("Order 1's file has lost a return.") and desk.shows("Void return 1?")
+  expect io.read("orders/000001.json") == older_copy
+
+  io.save("orders/000001.json", newer)
+  desk.press("y")
+  expect desk.shows("Return 1 is void.") and desk.shows("Refunded $47.79 of $138.50")
+}
+
+test "Y is refused by a file that has lost a void, even if its own return is void there" {
+  var desk = after_returning("press\r{ctrl_s}{ctrl_r}beans 4\r")
+  older_copy = io.read("orders/000001.json")
+  desk.press("{ctrl_x}2\ry{ctrl_x}1\r")
+  io.save("orders/000001.json", older_copy)
+  if each(false, true) { _ = after_typing("{open_order}{ctrl_x}1\ry") }
+
+  before = folder_now()
+  desk.press("y")
+  expect desk.shows("Order 1's file has lost a void.") and desk.shows("Void return 1?")
+  expect folder_now() == before
+}
+
 // Returns a desk whose void of the press failed, before or after it reached the file.
 fn after_a_failed_void(reaches_file: Bool) -> Desk {
   var desk = after_returning("press\r")
