@@ -135,8 +135,20 @@ pub fn Ledger.refund_for(self, code: Str, units: Quantity) -> Usd? {
   item.refund_for_next(@back(code), units)
 }
 
+// It's the same order, with each return and void that was seen. It may have gained others.
+spec fn Ledger.has_all_of(self, seen: Ledger) -> Bool {
+  @receipt.is_same_sale(seen.receipt)
+    and seen.receipt.returns.size <= @receipt.returns.size
+    and every at, earlier in seen.receipt.returns {
+      @receipt.returns[at].as_recorded() == earlier.as_recorded()
+        and if earlier.is_void() { @receipt.returns[at].is_void() }
+    }
+}
+
 // Returns none if this is the order that was seen, with all the returns and voids that it had then.
 pub fn Ledger.mismatch_with(self, seen: Ledger) -> Mismatch? {
+  claim (result is none) == @has_all_of(seen)
+
   if not @receipt.is_same_sale(seen.receipt) { return :other_order }
   for at, earlier in seen.receipt.returns {
     current = @receipt.returns.get(at) else return :lost_return
@@ -167,7 +179,8 @@ pub fn Ledger.record(edit self, seen: Ledger, take added: Return) -> Size {
       and old @receipt.returns == seen.receipt.returns
   }
 
-  // It's refused only if the order has changed.
+  // It's refused if anything that was seen has been lost, and only if the order has changed.
+  claim if succeeds { (old self).has_all_of(seen) }
   claim if old @receipt == seen.receipt { succeeds }
 
   if @mismatch_with(seen) is some(mismatch) { fail mismatch }
@@ -192,12 +205,8 @@ pub fn Ledger.void(edit self, seen: Ledger, return_number: Size, now: Moment) ->
       and (position == return_number - 1 or @receipt.returns[position].void == each.void)
   }
 
-  // It succeeds just if the order and the return are the ones that were seen.
-  claim succeeds
-    == ((old @receipt).is_same_sale(seen.receipt)
-      and return_number <= (old @receipt.returns).size
-      and (old @receipt.returns)[return_number - 1].as_recorded()
-        == seen.receipt.returns[return_number - 1].as_recorded())
+  // It succeeds just if this is the order that was seen, and nothing that was seen has been lost.
+  claim succeeds == (old self).has_all_of(seen)
 
   // That return ends up void, and an earlier void stands.
   claim if succeeds {
