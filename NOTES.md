@@ -123,7 +123,8 @@
 - Ctrl-X, Enter and going back each read the order again. If it's no longer the one that was shown, or
   has lost a return or a void, the desk shows it and says so, as it does for Ctrl-R.
 - A refused number is cleared from the field. Enter doesn't answer the question that follows.
-- Y needs only the same order and the same return under that number, whatever became of the others.
+- Y is refused if the file holds another order, or has lost any return or void that the desk had read
+  when it asked. That comes ahead of "already void". A new return, or another's new void, doesn't stop it.
 - If Y fails or is refused, the question stays, to be tried again. But "already void" shows the order.
   That's also the answer if this desk's failed try did reach the file, and Y then makes that void
   outlast a power cut.

@@ -133,8 +133,8 @@ Returns and voids:
 - **A void marks one return, and changes nothing else.** That return keeps its number, time, units and
   amount. The other returns stay as they were, and so does what was sold or paid. Voiding a return
   again changes nothing.
-- Y asks to void only the return that the box is asking about. The void is allowed if the order and
-  that return are still the ones that the desk had read, and refused if not. Telling one order from
+- Y asks to void only the return that the box is asking about. The void is allowed if it's still the same
+  order, with every return and void that the desk had read, and refused if not. Telling one order from
   another is only tested, and so is finding the return from the number that's typed.
 - Ctrl-S in the return box, and Y in the void box, leave the order on the form alone.
 

@@ -132,8 +132,8 @@ pub fn Archive.record_return(
   recorded else panic("an update that succeeds has read its file")
 }
 
-// Voids a return in its order's file, which has to hold the order and that return as they were
-// seen.
+// Voids a return in its order's file, which has to hold the order, and every return and void, that
+// was seen.
 //
 // After an io.Error the return may be void. Any other failure writes nothing.
 pub fn Archive.void_return(

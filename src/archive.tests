@@ -548,13 +548,13 @@ test "a void is refused if its return is gone, even if one just like it has its 
   expect load(1) == before
 }
 
-test "a void doesn't need the other returns that the desk saw" {
+test "a void needs the other returns that the desk saw" {
   after_one = return_a_mug("a", file_anns_order()).ledger
   older_copy = io.read("orders/000001.json")
   seen = return_a_mug("b", after_one).ledger
   io.save("orders/000001.json", older_copy)
-  expect not void(1, seen).was_already_void
-    and load(1).returns.map(each => each.is_void()) == [true]
+  expect void(1, seen) fails Mismatch.lost_return
+  expect io.read("orders/000001.json") == older_copy
 }
 
 test "trying a void again makes it outlast a power cut" {

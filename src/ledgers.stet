@@ -216,11 +216,9 @@ pub fn Ledger.void(edit self, seen: Ledger, return_number: Size, now: Moment) ->
 
   claim if fails or not result { identical(self, old self) }
 
+  if @mismatch_with(seen) is some(mismatch) { fail mismatch }
   at = return_number - 1
-  if not @receipt.is_same_sale(seen.receipt) { fail Mismatch.other_order }
-  current = @receipt.returns.get(at) else fail Mismatch.lost_return
-  if not current.is_same_return(seen.receipt.returns[at]) { fail Mismatch.lost_return }
-  if current.is_void() { return false }
+  if @receipt.returns[at].is_void() { return false }
 
   @void_at(at, Void { voided_at: now, after_return: @receipt.returns.size })
   true

@@ -186,6 +186,14 @@ test "Y is refused by a file that has lost a void, even if its own return is voi
   expect folder_now() == before
 }
 
+test "Y isn't stopped by a new return, or a new void of another" {
+  var desk = after_returning("press\r{ctrl_s}{ctrl_r}beans 4\r")
+  desk.press("{ctrl_x}1\r")
+  _ = after_typing("{open_order}{ctrl_x}2\ry{ctrl_r}mug\r{ctrl_s}")
+  desk.press("y")
+  expect desk.shows("Return 1 is void.") and desk.shows("Refunded $9.02 of $138.50")
+}
+
 // Returns a desk whose void of the press failed, before or after it reached the file.
 fn after_a_failed_void(reaches_file: Bool) -> Desk {
   var desk = after_returning("press\r")
