@@ -72,6 +72,20 @@ test "a search counts the orders' files that it can't read, and no others" {
   expect desk.shows("1 Ann") and desk.shows("2 files couldn't be read.")
 }
 
+test "a file that isn't named as the desk would name it is no order" {
+  var desk = after_anns_order()
+  for name in ["2026", "0000005"] { Fs.write_file("orders/{name}.json", `{}`) }
+  desk.press("mug\r{ctrl_s}\r")
+  expect desk.shows("Order 2 is saved")
+  desk.press("\r{ctrl_o}ann\r")
+  expect desk.shows("1 Ann Lee") and not desk.shows("couldn't be read")
+
+  Fs.write_file("orders/000007.json", `{}`)
+  desk.press(escape)
+  desk.press("mug\r{ctrl_s}\r")
+  expect desk.shows("Order 8 is saved")
+}
+
 test "a search says so if the folder is missing" {
   var desk = Desk.new()
   io.remove("orders")
