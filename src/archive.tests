@@ -63,6 +63,18 @@ test "numbers go on from the highest, and other files are left alone" {
   expect Fs.files["orders/000041.json"] == "damaged"
 }
 
+test "a file counts just if it's named with six digits, or more with no leading zero" {
+  digits = "0".repeat(each(0..9)) + "123456789".repeat(2)[..each(1..=16)]
+  (prefix, suffix) = each(("", ".json"), ("", ".JSON"), ("", ".json~"), ("+", ".json"), ("", ""))
+  Fs.files["orders/{prefix}{digits}{suffix}"] = []
+  is_an_order = (prefix, suffix) == ("", ".json")
+    and (digits.size == 6 or (digits.size > 6 and not digits.starts_with("0")))
+
+  var archive = Archive.open("orders")
+  expect archive.search("ann").unreadable_files == if is_an_order { 1 } else { 0 }
+  expect save_once(receipt_for("MUG")) - 1 == if is_an_order { digits.to_int() } else { 0 }
+}
+
 test "numbers go on past the highest that a listing counts" {
   Fs.files["orders/{u32.max_value()}.json"] = []
   var archive = Archive.open("orders")
