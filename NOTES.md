@@ -4,6 +4,8 @@
 - Damage to a failed save's file that changes only its id leaves a sound order, just like one that
   another desk saved under that number. The next try then takes a new number, against rule 7. Telling
   them apart would be a guess, which the owner has ruled out. Should the files have a checksum?
+- The owner's rule for an order's file name has no longest length, but the desk's numbers do. A name of
+  over 16 digits is ignored, so that it can't leave the desk with no next number. Is that enough?
 
 ## Rules that must always hold
 1. No unit counts toward two bundles.
@@ -124,7 +126,8 @@
   has lost a return or a void, the desk shows it and says so, as it does for Ctrl-R.
 - A refused number is cleared from the field. Enter doesn't answer the question that follows.
 - Y is refused if the file holds another order, or has lost any return or void that the desk had read
-  when it asked. That comes ahead of "already void". A new return, or another's new void, doesn't stop it.
+  when it asked. That comes ahead of "already void". A new return, or a new void of another, doesn't
+  stop it.
 - If Y fails or is refused, the question stays, to be tried again. But "already void" shows the order.
   That's also the answer if this desk's failed try did reach the file, and Y then makes that void
   outlast a power cut.

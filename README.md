@@ -58,6 +58,11 @@ an older order's file, if that may have come from a failed save of the order on 
 file is damaged, the desk says so, and waits for it to be mended. But damage that changes only the id in
 it makes it look like another desk's order, and the one on the form then gets a new number.
 
+Only a name that the desk itself would give counts as an order: six digits, or 7 to 16 with no leading
+zero, and then `.json`. Other files, such as 2026.json, are ignored in numbering and in searches. But a
+file with such a name counts even if it's damaged or isn't an order, so after a summary called
+202601.json, the next order is 202602.
+
 A desk that's started on a missing or empty folder can't tell it from a new shop's, so it begins at
 order 1. Nor can a desk notice the loss of an order that it never saw, such as another desk's latest,
 or the file of a save that failed.

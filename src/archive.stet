@@ -9,6 +9,9 @@ import ./receipts { Heading, Receipt, Return }
 // How long a desk waits for another that's writing the same file. It polls for its turn.
 const longest_wait = 5s
 
+// A listing counts numbers of up to 16 digits, which leaves a Size room for the orders after them.
+type ListedNumber = Int where 0 <= it < 10_000_000_000_000_000
+
 // One desk's use of the folder. It has to last as long as the desk is open.
 pub type Archive {
   folder: Path,
@@ -168,7 +171,7 @@ pub fn Archive.void_return(
 pub fn Archive.search(edit self, text: Str) -> Findings {
   wanted = unicode.name_key(text)
   var findings = Findings {}
-  for number in reverse Set.of(numbers_in(@folder)).keys().sorted() {
+  for number in reverse numbers_in(@folder).sorted() {
     ledger = @load(number) catch _ {
       findings.unreadable_files += 1
       continue
@@ -237,11 +240,13 @@ fn Archive.refuse_if_behind(edit self) {
   @remember(last)
 }
 
-fn Archive.file_of(self, number: Size) -> Path { "{@folder}/{number.zero_pad(6)}.json" }
+fn Archive.file_of(self, number: Size) -> Path { "{@folder}/{name_of(number)}" }
+
+fn name_of(number: Size) -> Text { "{number.zero_pad(6)}.json" }
 
 fn last_number(folder: Path) -> Size { numbers_in(folder).max() else 0 }
 
-fn numbers_in(folder: Path) -> List<u32> {
+fn numbers_in(folder: Path) -> List<ListedNumber> {
   names = io.list_names(folder) catch io.Error { reason: :missing | :not_folder, .. } {
     fail Refusal.missing
   }
@@ -249,7 +254,8 @@ fn numbers_in(folder: Path) -> List<u32> {
   names.filter_map(name => number_in(name))
 }
 
-// Returns none for a file that isn't named as an order is.
-fn number_in(name: [u8]) -> u32? {
-  u32.of(try (try name.strip_suffix(".json")).parse_digits(10))
+// Returns none unless this is the very name that the desk would give an order.
+fn number_in(name: [u8]) -> ListedNumber? {
+  number = try ListedNumber.of(try (try name.strip_suffix(".json")).parse_digits(10))
+  if name == name_of(number) { number } else { none }
 }

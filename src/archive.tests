@@ -76,12 +76,12 @@ test "a file counts just if it's named with six digits, or more with no leading 
 }
 
 test "numbers go on past the highest that a listing counts" {
-  Fs.files["orders/{u32.max_value()}.json"] = []
+  highest = each(Int(u32.max_value()), 9_999_999_999_999_999)
+  Fs.files["orders/{highest}.json"] = []
   var archive = Archive.open("orders")
   for count in 1..=2 {
     var attempt: Attempt? = none
-    expect archive.save(receipt_for("MUG {count}"), edit attempt).number
-      == Int(u32.max_value()) + count
+    expect archive.save(receipt_for("MUG {count}"), edit attempt).number == highest + count
   }
 }
 
