@@ -63,6 +63,27 @@ test "case is ignored in any alphabet, and digits may be part of a name" {
   expect not desk.shows("couldn't be read")
 }
 
+test "a search finds names that look the same, which are kept as they were typed" {
+  names = ["Pat O’Brien", "Jo O'Brien", "Ann  Lee", "Mary\u{a0}Ann Fox"]
+  for at, name in names {
+    expect after_typing("mug\r{ctrl_s}{name}\r").screen.contains(name)
+    expect desks.saved_order(at + 1).heading.customer == name
+  }
+
+  (sought, numbers): (Str, List<Size>) = each(
+    ("o'brien", [2, 1]),
+    ("O’BRIEN", [2, 1]),
+    ("ann lee", [3]),
+    ("ann   lee", [3]),
+    ("mary ann", [4]),
+    ("obrien", []),
+    ("annlee", []),
+  )
+  desk = after_typing("{ctrl_o}{sought}\r")
+  expect desk.state.findings?.matches.map(found => found.number) == numbers
+  for number in numbers { expect desk.screen.contains(names[number - 1]) }
+}
+
 test "a search counts the orders' files that it can't read, and no others" {
   for number in 1..=3 { file_order(number, "Ann") }
   Fs.write_file("orders/notes.txt", "Ann")
