@@ -89,7 +89,8 @@
 
 ## Finding an order
 - Text that isn't a whole number finds the orders whose customer's name contains it, ignoring case and
-  any spaces at its ends. Accents count. Enter searches, and changing the text drops the list.
+  any spaces at its ends. Enter searches, and changing the text drops the list.
+- Any white space counts as a space in a search, not only the ordinary and no-break ones.
 - The highest number is listed first. The box says how many orders' files it couldn't read, if any.
 
 ## Returns

@@ -48,6 +48,10 @@ Enter. The desk shows its items and amount, and Y voids all of it, for good. It 
 VOID, and no longer counts as refunded. Its units can be returned again, and the other returns keep their
 amounts. If voiding fails, press Y again. "Already void" then means that it's done.
 
+A search ignores case, and counts any run of spaces, no-break ones included, as one space, and ‘ and ’ as
+'. Accents and other punctuation still count, so `o'brien` finds O’Brien and `obrien` doesn't. Names are
+saved and shown as they were typed. Tab matches a product's name in the same way.
+
 A search reads every order, which took under 3 seconds for 200,000. No key works meanwhile.
 
 ## The orders folder
@@ -168,7 +172,8 @@ given the voids before it. A file that fails is reported as damaged.
   against a model while recording fails and the file goes away. Three record at once under the
   simulator's single faults, of which the gate has time for most, and one is killed or loses power.
 - When a return is refused, that a failed save's file is kept once it has a return, and finding orders
-  by name.
+  and products by name, against a model of how generated names look.
+- Which files' names count as orders.
 - That a void frees just the prices that its return took, against a model that tracks each unit's price.
 - That a void isn't lost, and loses no return. Two desks void while a third records, under the
   simulator's single faults, of which the gate has time for most, and one is killed or loses power.

@@ -1,9 +1,9 @@
 // The folder of saved orders, with a numbered file for each. Several desks may share it.
 import io
 import json
-import unicode
 import ./ledgers { Ledger }
 import ./money { Usd }
+import ./names
 import ./receipts { Heading, Receipt, Return }
 
 // How long a desk waits for another that's writing the same file. It polls for its turn.
@@ -167,9 +167,9 @@ pub fn Archive.void_return(
   voided else panic("an update that succeeds has read its file")
 }
 
-// Finds the orders whose customer's name contains the text, ignoring case.
+// Finds the orders whose customer's name looks as if it contains the text.
 pub fn Archive.search(edit self, text: Str) -> Findings {
-  wanted = unicode.name_key(text)
+  wanted = names.search_key(text)
   var findings = Findings {}
   for number in reverse numbers_in(@folder).sorted() {
     ledger = @load(number) catch _ {
@@ -178,7 +178,7 @@ pub fn Archive.search(edit self, text: Str) -> Findings {
     }
 
     receipt = ledger.receipt
-    if unicode.name_key(receipt.heading.customer).contains(wanted) {
+    if names.search_key(receipt.heading.customer).contains(wanted) {
       findings.matches.push(Match { number, heading: receipt.heading, total: receipt.total })
     }
   }
