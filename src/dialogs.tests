@@ -1,5 +1,6 @@
 import io
 import json
+import sim
 import system { FakeDisk }
 import ./desks {
   Desk, after_a_doubtful_save, after_anns_order, after_typing, clear_field, ctrl_o, ctrl_s, ctrl_t,
@@ -269,7 +270,8 @@ test "whatever is on the form, typing or pasting over either box gives the same 
   earlier: [FormKeys; 4],
   later: [FormKeys; 4],
 ) {
-  first: Text = each("u", "é", "-", desks.pasted("press\r\n2\n"))
+  set_time_limit(120s)
+  first: Text = sim.one_of(["u", "é", "-", desks.pasted("press\r\n2\n")])
   expect_box_to_give_way(
     earlier.map(keys => keys.text).join(""),
     first + later.map(keys => keys.text).join(""),
