@@ -1,12 +1,5 @@
 # Notes
 
-## Open questions
-- Damage to a failed save's file that changes only its id leaves a sound order, just like one that
-  another desk saved under that number. The next try then takes a new number, against rule 7. Telling
-  them apart would be a guess, which the owner has ruled out. Should the files have a checksum?
-- The owner's rule for an order's file name has no longest length, but the desk's numbers do. A name of
-  over 16 digits is ignored, so that it can't leave the desk with no next number. Is that enough?
-
 ## Rules that must always hold
 1. No unit counts toward two bundles.
 2. Offers marked as exclusive never apply together, and neither do two coupons.
@@ -14,8 +7,9 @@
 4. The discounts on the items add up to the order's discount, to the cent.
 5. The customer gets the lowest total that the offers permit.
 6. No item costs less than nothing, and returning everything refunds exactly what was paid.
-7. A saved order is never lost, overwritten by another or saved twice, also with several desks, and
-   however its file is damaged after a failed save.
+7. A saved order is never lost, overwritten by another or saved twice, also with several desks, and if
+   its file is damaged after a failed save. The one limit is damage that changes only the file's id. The
+   files have no checksum, so it then looks like another desk's order, and the next try takes a new number.
 8. An open desk never gives a new order a number that it has already seen used.
 9. A refused save, return or void changes nothing on disk, and loses nothing that was typed into an
    order or a return.
@@ -65,7 +59,7 @@
   look-up, its own included. A search by name sees every order, whether it lists it or not. A save, or
   another try at one, is refused if the folder is missing or has no order that high or higher. The save
   box says which, and saving works again once the folder is back.
-- Older orders may be moved out at any time. But if a failed save had begun to write, and later orders
+- Older orders may be moved out. But if a failed save had begun to write, and later orders
   are on file while its number's file isn't, trying again is refused until that file is back. The desk
   can't tell whose it was, and a guess could break rule 7 or 8. If the file is gone for good, the clerk
   has to discard the order and type it again.

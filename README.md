@@ -55,7 +55,7 @@ saved and shown as they were typed. Tab matches a product's name in the same way
 A search reads every order, which took under 3 seconds for 200,000. No key works meanwhile.
 
 ## The orders folder
-Older orders may be moved out at any time, but leave the latest, since numbers go on from it. If the
+Older orders may be moved out, but leave the latest, since numbers go on from it. If the
 folder goes missing while a desk is open, or loses the latest order that the desk has seen, the desk
 refuses to save. The order stays on the form, to be saved once the folder is back. It also waits for
 an older order's file, if that may have come from a failed save of the order on the form. If such a
@@ -91,6 +91,15 @@ Prices go up to $1,000,000, and a line up to 99,999 units. The search is exact, 
 set of offers. In 1,500 generated shops, a line took under a second with up to twelve overlapping
 bundles, and usually a few hundredths of a second. Sixteen or more that are sold by the case or the
 pallet, all at the same percentage off, can take over 30 seconds. No key works until a line is priced.
+
+## Limits
+- Mix-and-match offers are slow even on small orders. "Any 3 of 7" has to be written as 84 bundles, and
+  one line took a minute.
+- An order that's copied under another number can be refunded again.
+- A file that's moved just as a desk writes it ends up in both places.
+- An order's file can't be a link.
+- Another desk shows a failed save's file as saved, and it can still change until the saving desk says so.
+- Moving out the latest file, when it's a failed save's, hides its return.
 
 ## What's proved
 The proofs cover the desk's sums and decisions, and stop short of the screen and the disk. It's only
