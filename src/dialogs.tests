@@ -54,6 +54,21 @@ test "a list is dropped when its text changes or its box closes" {
   expect desk.shows("Order 2 is saved")
 }
 
+test "what was sought outlasts its box, until an order is opened" {
+  var desk = after_anns_order()
+  desk.press("\r{ctrl_o}ann\r")
+  expect desk.shows("1 Ann Lee")
+  desk.press(escape)
+  desk.press(ctrl_o)
+  expect desk.shows("│ ann │") and not desk.shows("Ann Lee")
+  desk.press("\r")
+  expect desk.shows("1 Ann Lee")
+  desk.press("\r")
+  expect desk.shows("Order 1 is saved")
+  desk.press("\r{ctrl_o}")
+  expect desk.shows("Order number or customer's name")
+}
+
 test "case is ignored in any alphabet, and digits may be part of a name" {
   (name, sought) =
     each(("Zoë Öz", " ZOË ö "), ("Οδυσσεύς", "ΟΔΥΣ"), ("Bay 12", "y 1"), ("A-1", "a-1"))
@@ -106,6 +121,16 @@ test "a file that isn't named as the desk would name it is no order" {
   desk.press(escape)
   desk.press("mug\r{ctrl_s}\r")
   expect desk.shows("Order 8 is saved")
+}
+
+test "a name of 16 digits or fewer counts as an order, and a longer one doesn't" {
+  var desk = after_anns_order()
+  Fs.write_file("orders/20270107120000000.json", `{}`)
+  desk.press("mug\r{ctrl_s}\r")
+  expect desk.shows("Order 2 is saved")
+  Fs.write_file("orders/20270107120000.json", `{}`)
+  desk.press("mug\r{ctrl_s}\r")
+  expect desk.shows("Order 20270107120001 is saved")
 }
 
 test "a search says so if the folder is missing" {

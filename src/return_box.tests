@@ -55,6 +55,15 @@ test "the rest can be returned, and no more" {
   expect desk.shows("Everything has been returned.") and not desk.shows("Return ›")
 }
 
+test "a bundle's items are refunded their shares of its price, in any number of returns" {
+  var desk = after_typing("kettle\rdripper\rfilter\rgrinder\rscale\r{ctrl_s}\r")
+  desk.press("{ctrl_r}kettle\r{ctrl_s}")
+  expect desk.shows("Return 1 is recorded. Refund $49.68.")
+  desk.press("{ctrl_r}grinder\rscale\r{ctrl_s}")
+  expect desk.shows("Return 2 is recorded. Refund $110.32.")
+  expect desk.shows("Refunded $160.00 of $189.99")
+}
+
 test "a return isn't recorded with no lines, or with one half typed" {
   expect returning(ctrl_s).shows("There's nothing to return yet.")
   expect returning("mug\rpress{ctrl_s}").shows("Enter or clear the line")

@@ -135,6 +135,15 @@ test "an order isn't saved with no goods, or with a line half typed" {
   expect after_typing("mug\rbeans 2{ctrl_s}").shows("Enter or clear the line")
 }
 
+test "the customer's name outlasts the save box, but not its order" {
+  var desk = after_typing("mug\r{ctrl_s}Bob{escape}")
+  desk.press("scale\r{ctrl_s}")
+  expect desk.shows("Total $54.00") and desk.shows("Bob")
+  desk.press(escape)
+  desk.press("{ctrl_n}ymug\r{ctrl_s}")
+  expect desk.shows("Customer's name (optional)") and not desk.shows("Bob")
+}
+
 test "an order that can't be saved is kept, and can be saved later" {
   var desk = Desk.new()
   Fs.free_bytes = 0
@@ -551,6 +560,18 @@ test "trying again waits for a damaged file to be mended, and then keeps its ret
   desk.press("\r")
   expect desk.shows("Order 1 is saved") and desk.shows("Refunded $27.51 of $138.50")
   expect io.list_names("orders") == ["000001.json"]
+}
+
+test "another desk shows a failed save's file as saved, and notices at Ctrl-R that it has changed" {
+  var first = after_anns_doubtful_save(), second = after_typing("{ctrl_o}1\r")
+  expect second.shows("Order 1 is saved") and second.shows("Total $138.50")
+  first.press(escape)
+  first.press("mug -7\r{ctrl_s}\r")
+  expect first.has_saved(1, "Ann Lee", 86.95)
+
+  second.press(ctrl_r)
+  expect second.shows("Total $86.95") and not second.shows("Return ›")
+  expect second.shows("Order 1's file no longer holds the same order. This is what it has now.")
 }
 
 test "a failed save's damaged file holds up that order, and no other" {

@@ -80,6 +80,25 @@ test "Ctrl-X needs a return, and going back writes nothing" {
   expect folder_now() == before
 }
 
+test "going back drops the typed number, and what the desk had last said" {
+  var desk = after_returning("press\r")
+  desk.press("{ctrl_x}1{escape}")
+  expect desk.shows("Order 1 is saved") and not desk.shows("Return 1 is recorded.")
+  desk.press(ctrl_x)
+  expect desk.shows("Return number")
+  desk.press("\r")
+  expect desk.shows("Type the return's number.")
+}
+
+test "Ctrl-C at the question asks about the order on the form, and voids nothing" {
+  var desk = after_returning("press\r")
+  before = folder_now()
+  desk.press("kettle\r{open_order}{ctrl_x}1\r{desks.ctrl_c}")
+  expect desk.shows("Discard it and quit?")
+  desk.press("n")
+  expect desk.state.dialog is none and desk.shows("Total $59.00") and folder_now() == before
+}
+
 test "of two desks that are asked about one return, only the first voids it" {
   var first = after_returning("press\r"), second = after_typing("{open_order}{ctrl_x}1\r")
   first.press("{ctrl_x}1\ry")
