@@ -9,7 +9,7 @@ import ./archive { Archive, Attempt, FileIsMissing, Findings, Refusal }
 import ./carts { Change }
 import ./entries { Entry }
 import ./finder
-import ./ledgers { Damaged, Ledger, Mismatch, Overtaken }
+import ./ledgers { Damaged, Filed, Mismatch, Overtaken }
 import ./money { Usd, dollars }
 import ./offers { Offer }
 import ./orders { Order }
@@ -31,10 +31,10 @@ pub type Dialog =
   | compare
   | discard(Sequel)
   | look_up
-  | receipt(number: Size, Frozen<Ledger>)
+  | receipt(Filed)
   | return_box(Draft)
   | drop_return(Draft, is_quitting: Bool)
-  | choose_void(number: Size, Frozen<Ledger>)
+  | choose_void(Filed)
   | confirm_void(Voiding)
 
 const half_typed = "Enter or clear the line that you're typing first."
@@ -147,7 +147,7 @@ pub fn App.save(edit self) {
   }
 
   @start_over()
-  @open_dialog(:receipt(filed.number, Frozen.of(filed.ledger)))
+  @open_dialog(:receipt(filed))
 }
 
 // Shows a saved order, or lists a customer's. The order that's being typed is left as it is.
@@ -180,23 +180,23 @@ fn App.search(edit self, name: Str) {
 }
 
 fn App.show_order(edit self, number: Size) {
-  ledger = @load(number) else return
+  order = @load(number) else return
   @sought.clear()
-  @open_dialog(:receipt(number, ledger))
+  @open_dialog(:receipt(order))
 }
 
 // Shows an order as its file has it now. Returns none, and warns of the reason, if that can't be
 // read or no longer has all that was shown.
-fn App.show_again(edit self, number: Size, shown: Ledger) -> Frozen<Ledger>? {
-  ledger = try @load(number)
-  @open_dialog(:receipt(number, copy ledger))
-  mismatch = ledger.mismatch_with(shown) else return ledger
-  @warn("{describe(mismatch, number)} This is what it has now.")
+fn App.show_again(edit self, shown: Filed) -> Filed? {
+  order = try @load(shown.number)
+  @open_dialog(:receipt(order))
+  mismatch = order.ledger.mismatch_with(shown.ledger) else return order
+  @warn("{describe(mismatch, order.number)} This is what it has now.")
   none
 }
 
 // Returns none, and warns of the reason, if the order can't be shown.
-fn App.load(edit self, number: Size) -> Frozen<Ledger>? {
+fn App.load(edit self, number: Size) -> Filed? {
   ledger = @archive.load(number) catch e {
     @warn(match e {
       io.Error { reason: :missing, .. } => "There's no order {number}."
@@ -212,7 +212,7 @@ fn App.load(edit self, number: Size) -> Frozen<Ledger>? {
     return none
   }
 
-  Frozen.of(ledger)
+  Filed { number, ledger: Frozen.of(ledger) }
 }
 
 fn new_id() -> Text { "{uuid.v4(Random.bytes(16))}" }

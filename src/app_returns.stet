@@ -3,14 +3,14 @@ part of app
 
 // Opens the return box for the saved order that's shown.
 pub fn App.begin_return(edit self) {
-  some(:receipt(number, shown)) = copy @dialog else return
-  ledger = @show_again(number, shown) else return
-  if ledger.receipt.items.all(item => ledger.units_left(item) == 0) {
+  some(:receipt(shown)) = copy @dialog else return
+  order = @show_again(shown) else return
+  if order.ledger.receipt.items.all(item => order.ledger.units_left(item) == 0) {
     return @warn("Everything has been returned.")
   }
 
   (@typed_return, @selected_item) = ("", 0)
-  @open_dialog(:return_box(Draft.new(number, ledger, new_id())))
+  @open_dialog(:return_box(Draft.new(order, new_id())))
 }
 
 // Enters the line that's been typed. One that's refused stays, if it could be corrected.
@@ -28,10 +28,9 @@ pub fn App.submit_return_line(edit self) {
 
 // Records the return and shows its order. If it can't be recorded, its lines stay as they are.
 pub fn App.record_return(edit self) {
-  claim before Archive.record_return(_, number, seen, added, _) {
+  claim before Archive.record_return(_, seen, added, _) {
     old @dialog is some(:return_box(shown))
-      and number == shown.order_number
-      and identical(seen, shown.ledger.value)
+      and identical(seen, shown.order)
       and shown.is_shown_as(added)
   }
 
@@ -42,10 +41,10 @@ pub fn App.record_return(edit self) {
   if not @typed_return.is_blank() { return @warn(half_typed) }
   added = draft.finish(Clock.now()) catch e { return @reopen(draft, e.message) }
 
-  number = draft.order_number
-  recorded = @archive.record_return(number, draft.ledger, added) catch e {
+  number = draft.order.number
+  recorded = @archive.record_return(draft.order, added) catch e {
     return match take e {
-      Overtaken(newer) => @reprice(draft, Frozen.of(newer.ledger))
+      Overtaken(newer) => @reprice(draft, draft.order.with_ledger(newer.ledger))
       FileIsMissing(_) => @warn("Order {number}'s file is missing.")
       Damaged(damage) => @warn("Order {number} is damaged: {damage.reason}")
       Mismatch(mismatch) => @warn(describe(mismatch, number))
@@ -55,8 +54,8 @@ pub fn App.record_return(edit self) {
   }
 
   // An earlier try may have been the one to reach the file, so the amount comes from there.
-  on_file = recorded.ledger.receipt.returns[recorded.return_number - 1]
-  @open_dialog(:receipt(number, Frozen.of(recorded.ledger)))
+  on_file = recorded.order.ledger.receipt.returns[recorded.return_number - 1]
+  @open_dialog(:receipt(copy recorded.order))
   if on_file.is_void() {
     return @warn("Return {recorded.return_number} was recorded, but is now void. Don't refund it.")
   }
@@ -78,8 +77,8 @@ pub fn App.leave_return(edit self, order_number: Size) {
   @show_order(order_number)
 }
 
-fn App.reprice(edit self, draft: Draft, newer: Frozen<Ledger>) {
-  has_more = newer.receipt.returns.size > draft.ledger.receipt.returns.size
+fn App.reprice(edit self, draft: Draft, newer: Filed) {
+  has_more = newer.ledger.receipt.returns.size > draft.order.ledger.receipt.returns.size
   change = if has_more { "Another return was recorded." } else { "A return was voided." }
   @reopen(draft.repriced(newer), "{change} Check the amounts.")
 }

@@ -3,46 +3,47 @@ part of app
 
 // The return that the clerk is being asked about, in its order as that was read.
 pub data Voiding {
-  order_number: Size,
-  ledger: Frozen<Ledger>,
+  order: Filed,
   return_number: Size,
   may_be_void: Bool = false,  // after a try that failed
-} where 1 <= return_number <= ledger.receipt.returns.size
+} where 1 <= return_number <= order.ledger.receipt.returns.size
 
-pub fn Voiding.shown(self) -> read Return { @ledger.receipt.returns[@return_number - 1] }
+pub fn Voiding.shown(self) -> read Return { @order.ledger.receipt.returns[@return_number - 1] }
 
 // Asks for the number of one of the returns on the saved order that's shown.
 pub fn App.begin_void(edit self) {
-  some(:receipt(number, shown)) = copy @dialog else return
-  ledger = @show_again(number, shown) else return
-  if ledger.receipt.returns.is_empty() { return @warn("Order {number} has no returns.") }
+  some(:receipt(shown)) = copy @dialog else return
+  order = @show_again(shown) else return
+  if order.ledger.receipt.returns.is_empty() {
+    return @warn("Order {order.number} has no returns.")
+  }
+
   @typed_return_number.clear()
-  @open_dialog(:choose_void(number, ledger))
+  @open_dialog(:choose_void(order))
 }
 
 // Shows the return whose number has been typed, and asks whether to void it.
 pub fn App.choose_void(edit self) {
-  some(:choose_void(number, shown)) = copy @dialog else return
+  some(:choose_void(shown)) = copy @dialog else return
   typed = Text(unicode.trim(@typed_return_number))
   @typed_return_number.clear()
   if not is_whole_number(typed) { return @warn("Type the return's number.") }
 
-  ledger = @show_again(number, shown) else return
-  @open_dialog(:choose_void(number, copy ledger))
-  if parse_number(typed) is some(chosen) and 1 <= chosen <= ledger.receipt.returns.size {
-    if ledger.receipt.returns[chosen - 1].is_void() { return @warn(already_void(chosen)) }
-    @open_dialog(:confirm_void(Voiding { order_number: number, ledger, return_number: chosen }))
+  order = @show_again(shown) else return
+  @open_dialog(:choose_void(order))
+  if parse_number(typed) is some(chosen) and 1 <= chosen <= order.ledger.receipt.returns.size {
+    if order.ledger.receipt.returns[chosen - 1].is_void() { return @warn(already_void(chosen)) }
+    @open_dialog(:confirm_void(Voiding { order, return_number: chosen }))
   } else {
-    @warn("Order {number} has no return {typed}.")
+    @warn("Order {order.number} has no return {typed}.")
   }
 }
 
 // Voids the return and shows its order. If it can't be voided yet, the question stays.
 pub fn App.void_return(edit self) {
-  claim before Archive.void_return(_, order, seen, chosen, _, _) {
+  claim before Archive.void_return(_, seen, chosen, _, _) {
     old @dialog is some(:confirm_void(shown))
-      and order == shown.order_number
-      and identical(seen, shown.ledger.value)
+      and identical(seen, shown.order)
       and chosen == shown.return_number
   }
 
@@ -50,8 +51,8 @@ pub fn App.void_return(edit self) {
   claim identical(@order, old @order)
 
   some(:confirm_void(voiding)) = copy @dialog else return
-  (number, return_number) = (voiding.order_number, voiding.return_number)
-  voided = @archive.void_return(number, voiding.ledger, return_number, Clock.now()) catch e {
+  (number, return_number) = (voiding.order.number, voiding.return_number)
+  voided = @archive.void_return(voiding.order, return_number, Clock.now()) catch e {
     return match e {
       FileIsMissing(_) => @warn("Order {number}'s file is missing.")
       Damaged(damage) => @warn("Order {number} is damaged: {damage.reason}")
@@ -63,16 +64,16 @@ pub fn App.void_return(edit self) {
     }
   }
 
-  @open_dialog(:receipt(number, Frozen.of(voided.ledger)))
+  @open_dialog(:receipt(voided.order))
   if voided.was_already_void { return @warn(already_void(return_number)) }
   refund = voiding.shown().refund()
   @notice = "Return {return_number} is void. {dollars(refund)} is no longer refunded."
 }
 
 // Goes back to the order, as the file has it now if that can be read.
-pub fn App.leave_void(edit self, number: Size, shown: Frozen<Ledger>, may_be_void: Bool = false) {
-  @open_dialog(:receipt(number, shown))
-  if @show_again(number, shown) is none and may_be_void {
+pub fn App.leave_void(edit self, shown: Filed, may_be_void: Bool = false) {
+  @open_dialog(:receipt(shown))
+  if @show_again(shown) is none and may_be_void {
     @warning.add("\nThe return may be void, from a try that failed.")
   }
 }

@@ -1,7 +1,7 @@
 // The folder of saved orders, with a numbered file for each. Several desks may share it.
 import io
 import json
-import ./ledgers { Ledger }
+import ./ledgers { Filed, Ledger }
 import ./money { Usd }
 import ./names
 import ./receipts { Heading, Receipt, Return }
@@ -43,14 +43,11 @@ pub Refusal is Shown {
 // The number that an order was last tried under.
 pub data Attempt { number: Size, has_begun_writing: Bool }
 
-// An order as its file has it.
-pub data Filed { number: Size, ledger: Ledger }
-
 // A return's number, and its order as the file has it.
-pub data Recorded { return_number: Size, ledger: Ledger }
+pub data Recorded { return_number: Size, order: Filed }
 
 // An order as its file has it, once a return is void.
-pub data Voided { was_already_void: Bool, ledger: Ledger }
+pub data Voided { was_already_void: Bool, order: Filed }
 
 pub data FileIsMissing {}
 
@@ -96,7 +93,7 @@ pub fn Archive.save(
     }
 
     @remember(number)
-    return Filed { number, ledger }
+    return Filed { number, ledger: Frozen.of(ledger) }
   }
 }
 
@@ -112,19 +109,18 @@ pub fn Archive.load(edit self, number: Size) -> Ledger {
 // failure writes nothing.
 pub fn Archive.record_return(
   self,
-  number: Size,
-  seen: Ledger,
+  seen: Filed,
   added: Return,
   wait: Duration = longest_wait,
 ) -> Recorded {
   claim never uses files except [files.read, io.update]
 
   var recorded: Recorded? = none
-  io.update(@file_of(number), wait: wait, contents => {
+  io.update(@file_of(seen.number), wait: wait, contents => {
     var ledger = Ledger.parse(contents else fail FileIsMissing {})
-    return_number = ledger.record(seen, added)
+    return_number = ledger.record(seen.ledger, added)
     updated = contents_for(ledger)
-    recorded = Recorded { return_number, ledger }
+    recorded = Recorded { return_number, order: seen.with_ledger(ledger) }
     updated
   }) catch io.Error(problem) {
     // With no folder, the update can't even take its turn.
@@ -141,8 +137,7 @@ pub fn Archive.record_return(
 // After an io.Error the return may be void. Any other failure writes nothing.
 pub fn Archive.void_return(
   self,
-  number: Size,
-  seen: Ledger,
+  seen: Filed,
   return_number: Size,
   now: Moment,
   wait: Duration = longest_wait,
@@ -150,14 +145,14 @@ pub fn Archive.void_return(
   claim never uses files except [files.read, io.update]
 
   var voided: Voided? = none
-  io.update(@file_of(number), wait: wait, contents => {
+  io.update(@file_of(seen.number), wait: wait, contents => {
     saved = contents else fail FileIsMissing {}
     var ledger = Ledger.parse(saved)
-    was_already_void = not ledger.void(seen, return_number, now)
+    was_already_void = not ledger.void(seen.ledger, return_number, now)
 
     // The update syncs an unchanged file too, in case its void came from a try that failed.
     updated = if was_already_void { copy saved } else { contents_for(ledger) }
-    voided = Voided { was_already_void, ledger }
+    voided = Voided { was_already_void, order: seen.with_ledger(ledger) }
     updated
   }) catch io.Error(problem) {
     if voided is none and problem.reason is :missing | :not_folder { fail FileIsMissing {} }

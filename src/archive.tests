@@ -3,7 +3,7 @@ import system { FakeDisk }
 import tasks
 import ./ledgers { Damaged, Mismatch, Overtaken }
 import ./pricing
-import ./samples { anns_order, receipt_for, return_of }
+import ./samples { anns_order, as_order_one, receipt_for, return_of }
 
 with Fs, Disk, FileInfo, FileControl = FakeDisk.new()
 
@@ -113,7 +113,7 @@ test "a second attempt keeps a file that has a return, and makes it outlast a po
 
   later = Heading { ..samples.heading("MUG 2"), saved_at: Clock.now() }
   filed = save_again(Receipt.of(samples.quote_of("MUG 2"), later))
-  expect filed.number == 1 and filed.ledger == Ledger.parse(file_with_a_return())
+  expect filed.number == 1 and filed.ledger.value == Ledger.parse(file_with_a_return())
   Disk.restart(each(0..9))
   expect io.read_text("orders/000001.json") == file_with_a_return()
 }
@@ -341,38 +341,38 @@ fn time_each_try(take archive: Archive, order: Receipt) -> List<Duration> {
 }
 
 // Saves Ann's order as number 1, and returns what a desk would read.
-fn file_anns_order() -> Ledger {
+fn file_anns_order() -> Filed {
   expect save_once(anns_order()) == 1
-  Ledger.of(anns_order())
+  as_order_one(anns_order())
 }
 
-fn next_mug(id: Str, seen: Ledger) -> Return {
-  return_of(id, [("MUG", 1, seen.refund_for("MUG", 1) else panic("no mug is left"))])
+fn next_mug(id: Str, seen: Filed) -> Return {
+  return_of(id, [("MUG", 1, seen.ledger.refund_for("MUG", 1) else panic("no mug is left"))])
 }
 
-fn return_a_mug(id: Str, seen: Ledger) -> Recorded {
-  Archive.open("orders").record_return(1, seen, next_mug(id, seen))
+fn return_a_mug(id: Str, seen: Filed) -> Recorded {
+  Archive.open("orders").record_return(seen, next_mug(id, seen))
 }
 
 test "a return is recorded once, and only on the order that it was priced from" {
   at_first = file_anns_order()
   first = return_a_mug("a", at_first)
-  expect first.return_number == 1 and load(1) == first.ledger.receipt
+  expect first.return_number == 1 and load(1) == first.order.ledger.receipt
   expect return_a_mug("b", at_first) fails Overtaken { .. }
-  expect load(1) == first.ledger.receipt
+  expect load(1) == first.order.ledger.receipt
 
-  second = return_a_mug("b", first.ledger)
-  expect second.return_number == 2 and second.ledger.refunded() == 18.05
-  expect return_a_mug("a", at_first) == Recorded { return_number: 1, ledger: second.ledger }
-  expect load(1) == second.ledger.receipt and load(1).as_sold() == anns_order()
+  second = return_a_mug("b", first.order)
+  expect second.return_number == 2 and second.order.ledger.refunded() == 18.05
+  expect return_a_mug("a", at_first) == Recorded { return_number: 1, order: second.order }
+  expect load(1) == second.order.ledger.receipt and load(1).as_sold() == anns_order()
 }
 
 test "a return is refused by a file that has lost one, even if it has gained another" {
   at_first = file_anns_order()
   older_copy = io.read("orders/000001.json")
-  seen = return_a_mug("a", at_first).ledger
+  seen = return_a_mug("a", at_first).order
   io.save("orders/000001.json", older_copy)
-  for at in 0..each(0, 1, 2) { _ = return_a_mug("other {at}", Ledger.of(load(1))) }
+  for at in 0..each(0, 1, 2) { _ = return_a_mug("other {at}", as_order_one(load(1))) }
 
   before = load(1)
   expect return_a_mug("b", seen) fails Mismatch.lost_return
@@ -400,15 +400,15 @@ test "a return is refused if its file is damaged or missing, or its folder is" {
   seen = file_anns_order()
   archive = Archive.open("orders")
   io.save("orders/000001.json", "damaged")
-  expect archive.record_return(1, seen, next_mug("a", seen)) fails Damaged { .. }
+  expect archive.record_return(seen, next_mug("a", seen)) fails Damaged { .. }
   expect io.read_text("orders/000001.json") == "damaged"
 
   io.remove("orders/000001.json")
-  expect archive.record_return(1, seen, next_mug("a", seen)) fails FileIsMissing {}
+  expect archive.record_return(seen, next_mug("a", seen)) fails FileIsMissing {}
   expect io.list_names("orders").is_empty()
 
   io.remove("orders")
-  expect archive.record_return(1, seen, next_mug("a", seen)) fails FileIsMissing {}
+  expect archive.record_return(seen, next_mug("a", seen)) fails FileIsMissing {}
   expect not io.exists("orders")
 }
 
@@ -416,9 +416,9 @@ test "trying a return again makes it outlast a power cut" {
   seen = file_anns_order()
   archive = Archive.open("orders")
   Fs.syncs_before_failure = each(0, 1)
-  expect archive.record_return(1, seen, next_mug("a", seen)) fails io.Error { .. }
+  expect archive.record_return(seen, next_mug("a", seen)) fails io.Error { .. }
   Fs.syncs_before_failure = none
-  expect archive.record_return(1, seen, next_mug("a", seen)).return_number == 1
+  expect archive.record_return(seen, next_mug("a", seen)).return_number == 1
   Disk.restart(each(0..9))
   expect load(1).returns == [next_mug("a", seen)]
 }
@@ -427,23 +427,28 @@ test "a return that was priced after a failed one is refused if a power cut undo
   at_first = file_anns_order()
   archive = Archive.open("orders")
   Fs.syncs_before_failure = 1
-  expect archive.record_return(1, at_first, next_mug("a", at_first)) fails io.Error { .. }
+  expect archive.record_return(at_first, next_mug("a", at_first)) fails io.Error { .. }
   Fs.syncs_before_failure = none
-  seen = Ledger.of(load(1))
+  seen = as_order_one(load(1))
   Disk.restart(each(0..9))
   if load(1).returns.is_empty() {
     expect return_a_mug("b", seen) fails Mismatch.lost_return
   } else {
-    expect return_a_mug("b", seen).ledger.refunded() == 18.05
+    expect return_a_mug("b", seen).order.ledger.refunded() == 18.05
   }
 }
 
 // A clerk who is taking back a mug. `number` is none until the desk says that it's recorded.
-data Taker { id: Text, seen: Ledger, number: Size? = none }
+data Taker { id: Text, seen: Filed, number: Size? = none }
 
 fn Taker.try_to_record(edit self, archive: Archive) {
-  recorded = archive.record_return(1, @seen, next_mug(@id, @seen), wait: 20ms) catch e {
-    if e is Overtaken(newer) { @seen = newer.ledger } else { _ = tasks.sleep(5s) }
+  recorded = archive.record_return(@seen, next_mug(@id, @seen), wait: 20ms) catch e {
+    if e is Overtaken(newer) {
+      @seen = @seen.with_ledger(newer.ledger)
+    } else {
+      _ = tasks.sleep(5s)
+    }
+
     return
   }
 
@@ -467,11 +472,11 @@ fn expect_three_desks_to_return(faults: [sim.FaultKind]) {
 
   // Now that the disk works, those who gave up only have to check the amounts once more.
   for edit taker in takers {
-    had_read = taker.seen.receipt.returns
+    had_read = taker.seen.ledger.receipt.returns
     if taker.number is none and load(1).returns.first_items(had_read.size) != had_read {
       // The power cut took a failed return that this box had read, so the clerk opens it again.
       expect return_a_mug(taker.id, taker.seen) fails Mismatch.lost_return
-      taker.seen = Ledger.of(load(1))
+      taker.seen = as_order_one(load(1))
     }
 
     for _ in 0..2 {
@@ -514,7 +519,6 @@ test "if a second attempt changes an order while a return is recorded, just one 
       },
       () => {
         _ = archive.record_return(
-          1,
           seen,
           next_mug("a", seen),
           wait: forever,
@@ -532,26 +536,26 @@ test "if a second attempt changes an order while a return is recorded, just one 
   expect load(1).returns.size == if is_recorded { 1 } else { 0 }
 }
 
-fn void(return_number: Size, seen: Ledger) -> Voided {
-  Archive.open("orders").void_return(1, seen, return_number, Clock.now())
+fn void(return_number: Size, seen: Filed) -> Voided {
+  Archive.open("orders").void_return(seen, return_number, Clock.now())
 }
 
 test "a void marks one return, once, despite a later one that the desk hasn't seen" {
-  seen = return_a_mug("a", file_anns_order()).ledger
-  recorded = return_a_mug("b", seen).ledger.receipt.returns
-  first = Archive.open("orders").void_return(1, seen, 1, Moment.epoch() + 1h)
-  expect not first.was_already_void and load(1) == first.ledger.receipt
+  seen = return_a_mug("a", file_anns_order()).order
+  recorded = return_a_mug("b", seen).order.ledger.receipt.returns
+  first = Archive.open("orders").void_return(seen, 1, Moment.epoch() + 1h)
+  expect not first.was_already_void and load(1) == first.order.ledger.receipt
   expect load(1).returns == [samples.voided(recorded[0], 2), recorded[1]]
   expect load(1).as_sold() == anns_order()
 
   expect void(1, seen) == Voided { ..first, was_already_void: true }
-  expect load(1) == first.ledger.receipt
+  expect load(1) == first.order.ledger.receipt
 }
 
 test "a void is refused if its return is gone, even if one just like it has its number" {
   at_first = file_anns_order()
   older_copy = io.read("orders/000001.json")
-  seen = return_a_mug("a", at_first).ledger
+  seen = return_a_mug("a", at_first).order
   io.save("orders/000001.json", older_copy)
   if each(false, true) { _ = return_a_mug("b", at_first) }
 
@@ -561,30 +565,30 @@ test "a void is refused if its return is gone, even if one just like it has its 
 }
 
 test "a void needs the other returns that the desk saw" {
-  after_one = return_a_mug("a", file_anns_order()).ledger
+  after_one = return_a_mug("a", file_anns_order()).order
   older_copy = io.read("orders/000001.json")
-  seen = return_a_mug("b", after_one).ledger
+  seen = return_a_mug("b", after_one).order
   io.save("orders/000001.json", older_copy)
   expect void(1, seen) fails Mismatch.lost_return
   expect io.read("orders/000001.json") == older_copy
 }
 
 test "trying a void again makes it outlast a power cut" {
-  seen = return_a_mug("a", file_anns_order()).ledger
+  seen = return_a_mug("a", file_anns_order()).order
   archive = Archive.open("orders")
   reaches_file = each(false, true)
   Fs.syncs_before_failure = if reaches_file { 1 } else { 0 }
-  expect archive.void_return(1, seen, 1, Clock.now()) fails io.Error { .. }
+  expect archive.void_return(seen, 1, Clock.now()) fails io.Error { .. }
   Fs.syncs_before_failure = none
-  expect archive.void_return(1, seen, 1, Clock.now()).was_already_void == reaches_file
+  expect archive.void_return(seen, 1, Clock.now()).was_already_void == reaches_file
   Disk.restart(each(0..9))
   expect load(1).returns[0].is_void()
 }
 
 // Returns none if the desk never learns that return 1 is void.
-fn void_with_retries(archive: Archive, seen: Ledger) -> Voided? {
+fn void_with_retries(archive: Archive, seen: Filed) -> Voided? {
   for _ in 0..10 {
-    return archive.void_return(1, seen, 1, Clock.now(), wait: 20ms) catch io.Error(_) {
+    return archive.void_return(seen, 1, Clock.now(), wait: 20ms) catch io.Error(_) {
       _ = tasks.sleep(5s)
       continue
     }
@@ -595,7 +599,7 @@ fn void_with_retries(archive: Archive, seen: Ledger) -> Voided? {
 
 // Two desks void a mug's return, while a third takes back another mug.
 fn expect_voids_to_race_a_return(faults: [sim.FaultKind]) {
-  seen = return_a_mug("a", file_anns_order()).ledger
+  seen = return_a_mug("a", file_anns_order()).order
   archive = Archive.open("orders")
   (first, taker, second) = simulate(
     only: faults,
@@ -616,11 +620,11 @@ fn expect_voids_to_race_a_return(faults: [sim.FaultKind]) {
 
   order = load(1)
   expect order.as_sold() == anns_order()
-    and order.returns[0].as_recorded() == seen.receipt.returns[0]
+    and order.returns[0].as_recorded() == seen.ledger.receipt.returns[0]
   answers = [first, second].filter_map(answer => answer)
   expect answers.count(answer => not answer.was_already_void) <= 1
   for answer in answers {
-    expect order.returns[0].is_void() and order.returns[0] == answer.ledger.receipt.returns[0]
+    expect order.returns[0].is_void() and order.returns[0] == answer.order.ledger.receipt.returns[0]
   }
 
   if taker.number is not none or order.returns.size > 1 {

@@ -3,7 +3,7 @@ import zone
 import extra/term_ui as ui
 import ./app { App, Sequel }
 import ./archive { Findings }
-import ./ledgers { Ledger }
+import ./ledgers { Filed, Ledger }
 import ./money { dollars }
 import ./order_panel
 import ./receipts { Item, Return }
@@ -32,10 +32,10 @@ pub fn show(edit state: App) {
     :compare => compare(edit state)
     :discard(sequel) => confirm_discard(sequel, edit state)
     :look_up => look_up(edit state)
-    :receipt(number, ledger) => saved_order(number, ledger, edit state)
+    :receipt(order) => saved_order(order, edit state)
     :return_box(draft) => return_box.show(draft, edit state)
     :drop_return(draft, is_quitting) => return_box.confirm_drop(draft, is_quitting, edit state)
-    :choose_void(number, ledger) => void_box.choose(number, ledger, edit state)
+    :choose_void(order) => void_box.choose(order, edit state)
     :confirm_void(voiding) => void_box.confirm(voiding, edit state)
   }
 }
@@ -48,7 +48,7 @@ pub fn frame(title: Str, width: ui.Length, edit state: App, keys: Str, contents:
 
 // A sheet is a box that typing closes. It looks like any other, but leaves the focus on the form's
 // field, since a ui.dialog would swallow the first character even as it closed.
-pub fn is_sheet_open(state: App) -> Bool { state.dialog is some(:receipt(_, _) | :compare) }
+pub fn is_sheet_open(state: App) -> Bool { state.dialog is some(:receipt(_) | :compare) }
 
 // Nothing in `contents` may take the focus.
 fn sheet(title: Str, edit state: App, keys: Str, contents: fn(edit App)) {
@@ -192,9 +192,10 @@ fn found_orders(findings: Frozen<Findings>, edit state: App) {
   }
 }
 
-fn saved_order(number: Size, ledger: Frozen<Ledger>, edit state: App) {
+fn saved_order(order: Filed, edit state: App) {
+  ledger = order.ledger
   sheet(
-    "Order {number} is saved",
+    "Order {order.number} is saved",
     edit state,
     "Ctrl-R takes a return. Ctrl-X voids one. Enter or Esc goes back.",
     (edit form) => {

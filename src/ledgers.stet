@@ -48,6 +48,14 @@ pub spec fn refunds_in(returns: [Return], code: Text) -> Usd {
   returns.sum(each => if each.is_void() { 0 } else { each.lines.get(code)?.refund else 0 })
 }
 
+// An order under its number, as its file had it when a desk last read or wrote that. The form's
+// state is copied at every key, so the ledger is shared.
+pub data Filed { number: Size, ledger: Frozen<Ledger> }
+
+pub fn Filed.with_ledger(self, take ledger: Ledger) -> Filed {
+  Filed { number: @number, ledger: Frozen.of(ledger) }
+}
+
 pub data Damaged { reason: Text }
 
 // Why an order's file no longer holds what a desk read from it.

@@ -18,7 +18,7 @@ const columns = [
 
 pub fn show(draft: Draft, edit state: App) {
   dialogs.frame(
-    "Return from order {draft.order_number}",
+    "Return from order {draft.order.number}",
     dialogs.wide,
     edit state,
     "Enter adds a line. Ctrl-S records the return. Esc goes back.",
@@ -35,8 +35,8 @@ pub fn show(draft: Draft, edit state: App) {
 }
 
 fn item_table(draft: Draft, edit state: App, width: Size) {
-  rows = draft.ledger.receipt.items.map(item => cells(draft, item))
-  excess = draft.ledger.receipt.items.map(item => draft.has_too_many(item.code))
+  rows = draft.order.ledger.receipt.items.map(item => cells(draft, item))
+  excess = draft.order.ledger.receipt.items.map(item => draft.has_too_many(item.code))
   state.selected_item = ui.table_list(
     "items",
     order_panel.fitted_columns(columns, rows, width),
@@ -57,7 +57,7 @@ fn cells(draft: Draft, item: Item) -> List<Text> {
   [
     item.code,
     item.name,
-    draft.ledger.units_left(item).with_commas(),
+    draft.order.ledger.units_left(item).with_commas(),
     units,
     if draft.has_too_many(item.code) { "TOO MANY" } else { refund },
   ]
@@ -83,7 +83,7 @@ fn go_back(draft: Draft, edit state: App) {
   if not state.typed_return.is_empty() {
     (state.typed_return, state.warning) = ("", "")
   } else if draft.units.is_empty() {
-    state.leave_return(draft.order_number)
+    state.leave_return(draft.order.number)
   } else {
     state.open_dialog(:drop_return(draft, is_quitting: false))
   }
@@ -116,7 +116,7 @@ pub fn confirm_drop(draft: Draft, is_quitting: Bool, edit state: App) {
         if is_quitting {
           dialogs.ask_to_discard(:quit, edit form)
         } else {
-          form.leave_return(draft.order_number)
+          form.leave_return(draft.order.number)
         }
       }
 

@@ -1,14 +1,13 @@
 // The return that's being typed. It only counts units, and its amounts always come from the order
 // as it was last read, so what's recorded is what the box shows.
 import ./entries { Entry, Refused }
-import ./ledgers { Ledger }
+import ./ledgers { Filed }
 import ./money { Usd }
 import ./products { Quantity }
 import ./receipts { Return, ReturnLine, ReturnLines }
 
 pub type Draft {
-  pub readonly order_number: Size,
-  pub readonly ledger: Frozen<Ledger>,
+  pub readonly order: Filed,
   id: Text,  // the same for every try, so that it can't be recorded twice
   pub readonly units: Map<Text, Quantity> = Map(),
 
@@ -16,9 +15,7 @@ pub type Draft {
   pub readonly may_be_on_file: Bool = false,
 }
 
-pub fn Draft.new(order_number: Size, ledger: Frozen<Ledger>, take id: Text) -> Draft {
-  Draft { order_number, ledger, id }
-}
+pub fn Draft.new(order: Filed, take id: Text) -> Draft { Draft { order, id } }
 
 // Enters a line such as "mug 2", and returns its item's position in the order.
 pub fn Draft.enter(edit self, typed: Str) -> Size {
@@ -38,7 +35,7 @@ pub fn Draft.enter(edit self, typed: Str) -> Size {
   }
 
   // A line that has too many units can always be lowered, even if that isn't enough.
-  if entry.change > 0 and wanted > @ledger.units_left(@ledger.receipt.items[at]) {
+  if entry.change > 0 and wanted > @order.ledger.units_left(@order.ledger.receipt.items[at]) {
     fail @too_many(entry.code)
   }
 
@@ -52,7 +49,9 @@ pub fn Draft.enter(edit self, typed: Str) -> Size {
 }
 
 // Returns none if there's no line for this code, or it has more units than are left.
-pub fn Draft.refund_on(self, code: Str) -> Usd? { @ledger.refund_for(code, try @units.get(code)) }
+pub fn Draft.refund_on(self, code: Str) -> Usd? {
+  @order.ledger.refund_for(code, try @units.get(code))
+}
 
 // This leaves out any line that has too many units.
 pub fn Draft.total(self) -> Usd { @units.keys().filter_map(code => @refund_on(code)).sum() }
@@ -62,7 +61,7 @@ pub fn Draft.has_too_many(self, code: Str) -> Bool { @units.has(code) and @refun
 
 // Returns the position in the order of the first item whose line has too many units.
 pub fn Draft.first_excess(self) -> Size? {
-  @ledger.receipt.items.find_where(item => @has_too_many(item.code))
+  @order.ledger.receipt.items.find_where(item => @has_too_many(item.code))
 }
 
 // Returns whether the return has just these lines, each with the refund that the box is given.
@@ -90,21 +89,23 @@ pub fn Draft.finish(self, now: Moment) -> Return {
 
 // Keeps the lines, and goes by the order as it is after another desk's return or void. That order
 // doesn't have this return, so no earlier try reached the file.
-pub fn Draft.repriced(self, ledger: Frozen<Ledger>) -> Draft {
-  Draft { ..self, ledger, may_be_on_file: false }
+pub fn Draft.repriced(self, order: Filed) -> Draft {
+  Draft { ..self, order, may_be_on_file: false }
 }
 
 pub fn Draft.after_failure(self) -> Draft { Draft { ..self, may_be_on_file: true } }
 
 fn Draft.position_of(self, code: Str) -> Size? {
-  @ledger.receipt.items.find_where(item => item.code == code)
+  @order.ledger.receipt.items.find_where(item => item.code == code)
 }
 
 fn Draft.not_sold(self, code: Str) -> Refused {
-  Refused { message: "Order {@order_number} has no {code}." }
+  Refused { message: "Order {@order.number} has no {code}." }
 }
 
 fn Draft.too_many(self, code: Str) -> Refused {
-  item = @ledger.receipt.item(code) else return @not_sold(code)
-  Refused { message: "Only {@ledger.units_left(item).with_commas()} {code} can still be returned." }
+  item = @order.ledger.receipt.item(code) else return @not_sold(code)
+  Refused {
+    message: "Only {@order.ledger.units_left(item).with_commas()} {code} can still be returned.",
+  }
 }

@@ -1,15 +1,15 @@
-import ./samples { anns_order, return_of }
+import ./samples { anns_order, as_order_one, return_of }
 
 fn draft_of(lines: [Str]) -> Draft {
-  var draft = Draft.new(1, Frozen.of(Ledger.of(anns_order())), "id")
+  var draft = Draft.new(as_order_one(anns_order()), "id")
   for line in lines { _ = draft.enter(line) }
   draft
 }
 
-fn after_two_mugs_and_the_press() -> Frozen<Ledger> {
+fn after_two_mugs_and_the_press() -> Filed {
   var receipt = anns_order()
   receipt.add_return(return_of("a", [("MUG", 2, 18.05), ("PRESS", 1, 27.51)]))
-  Frozen.of(Ledger.of(receipt))
+  as_order_one(receipt)
 }
 
 // Returns why the line is refused when five mugs are left, and two of them are in the return.

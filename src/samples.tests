@@ -1,6 +1,7 @@
 // Data that the tests share.
 import ./carts { Cart }
 import ./entries { Entry }
+import ./ledgers { Filed, Ledger }
 import ./money { Usd }
 import ./offers { Offer }
 import ./pricing
@@ -41,6 +42,10 @@ pub fn receipt_for(lines: Str) -> Receipt {
 }
 
 pub fn anns_order() -> Receipt { receipt_for("PRESS, MUG 7, BEANS 4, SAVE10") }
+
+pub fn as_order_one(receipt: Receipt) -> Filed {
+  Filed { number: 1, ledger: Frozen.of(Ledger.of(receipt)) }
+}
 
 // Each line has a code, its units and their refund.
 pub fn return_of(id: Str, lines: [(Text, Quantity, Usd)]) -> Return {

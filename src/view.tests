@@ -494,7 +494,8 @@ fn Desk.expect_right_save(edit self, edit seen: Set<Size>) {
   @press("\r")
 
   if before is some(files) and on_file.has(highest) {
-    some(:receipt(number, _)) = @state.dialog else panic("it wasn't saved: {@screen}")
+    some(:receipt(order)) = @state.dialog else panic("it wasn't saved: {@screen}")
+    number = order.number
     expect not seen.has(number) and number == highest + 1
     expect saved_order(number).heading.customer == customer
     expect files_in("orders").size == files.size + 1 and files_in("orders")[..files.size] == files

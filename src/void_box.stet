@@ -2,13 +2,13 @@
 import extra/term_ui as ui
 import ./app { App, Voiding }
 import ./dialogs
-import ./ledgers { Ledger }
+import ./ledgers { Filed }
 import ./money { dollars }
 import ./styles
 
-pub fn choose(order_number: Size, ledger: Frozen<Ledger>, edit state: App) {
+pub fn choose(order: Filed, edit state: App) {
   dialogs.frame(
-    "Void a return from order {order_number}",
+    "Void a return from order {order.number}",
     dialogs.narrow,
     edit state,
     "Enter shows it. Esc goes back.",
@@ -17,7 +17,7 @@ pub fn choose(order_number: Size, ledger: Frozen<Ledger>, edit state: App) {
         form.choose_void()
       }
 
-      if ui.is_pressed(:escape) { form.leave_void(order_number, ledger) }
+      if ui.is_pressed(:escape) { form.leave_void(order) }
     },
   )
 }
@@ -25,7 +25,7 @@ pub fn choose(order_number: Size, ledger: Frozen<Ledger>, edit state: App) {
 pub fn confirm(voiding: Voiding, edit state: App) {
   number = voiding.return_number
   dialogs.frame(
-    "Return {number} from order {voiding.order_number}",
+    "Return {number} from order {voiding.order.number}",
     dialogs.wide,
     edit state,
     "Y voids it. N or Esc goes back.",
@@ -38,7 +38,7 @@ pub fn confirm(voiding: Voiding, edit state: App) {
 
       if dialogs.is_letter_pressed('y') { form.void_return() }
       if dialogs.is_letter_pressed('n') or ui.is_pressed(:escape) {
-        form.leave_void(voiding.order_number, voiding.ledger, voiding.may_be_void)
+        form.leave_void(voiding.order, voiding.may_be_void)
       }
     },
   )
@@ -51,7 +51,7 @@ fn returned_items(voiding: Voiding) {
   ui.separator()
   ui.scroll_list("returned", lines.size, height: :fit, at => {
     (code, line) = (lines[at].key, lines[at].value)
-    item = voiding.ledger.receipt.item(code) else panic("only what was sold comes back")
+    item = voiding.order.ledger.receipt.item(code) else panic("only what was sold comes back")
     ui.row(gap: 1, () => {
       ui.text("{line.units.with_commas()} {code}  {item.name}", width: :fill)
       ui.label(dollars(line.refund))
