@@ -1,6 +1,6 @@
 // The state of the form, and what the clerk can do to it. This module knows nothing about the
 // screen.
-part app_returns, app_voids
+part app_look_up, app_returns, app_voids
 
 import io
 import unicode
@@ -148,71 +148,6 @@ pub fn App.save(edit self) {
 
   @start_over()
   @open_dialog(:receipt(filed))
-}
-
-// Shows a saved order, or lists a customer's. The order that's being typed is left as it is.
-pub fn App.look_up(edit self) {
-  if @findings?.matches.get(@selected_match) is some(chosen) { return @show_order(chosen.number) }
-  sought = Text(unicode.trim(@sought))
-  if not sought.is_empty() and not is_whole_number(sought) { return @search(sought) }
-  number = parse_number(sought) else return @warn("Type the order's number.")
-  @show_order(number)
-}
-
-// What was found no longer applies once the text has changed.
-pub fn App.drop_findings(edit self) { (@findings, @warning) = (none, "") }
-
-// Returns whether a failed save left this order's file. That may not outlast a power cut, and the
-// next save may replace it.
-pub fn App.is_on_the_form(self, heading: Heading) -> Bool { heading.id == @order_id }
-
-fn App.search(edit self, name: Str) {
-  @drop_findings()
-  findings = @archive.search(name) catch e {
-    return @warn(match e {
-      Refusal(refusal) => "{refusal}"
-      io.Error(problem) => "The orders can't be read: {problem}"
-    })
-  }
-
-  if findings.matches.is_empty() { @warn("No order is for {name}.") }
-  (@findings, @selected_match) = (Frozen.of(findings), 0)
-}
-
-fn App.show_order(edit self, number: Size) {
-  order = @load(number) else return
-  @sought.clear()
-  @open_dialog(:receipt(order))
-}
-
-// Shows an order as its file has it now. Returns none, and warns of the reason, if that can't be
-// read or no longer has all that was shown.
-fn App.show_again(edit self, shown: Filed) -> Filed? {
-  order = try @load(shown.number)
-  @open_dialog(:receipt(order))
-  mismatch = order.ledger.mismatch_with(shown.ledger) else return order
-  @warn("{describe(mismatch, order.number)} This is what it has now.")
-  none
-}
-
-// Returns none, and warns of the reason, if the order can't be shown.
-fn App.load(edit self, number: Size) -> Filed? {
-  ledger = @archive.load(number) catch e {
-    @warn(match e {
-      io.Error { reason: :missing, .. } => "There's no order {number}."
-      io.Error(problem) => "Order {number} can't be read: {problem}"
-      Damaged(damage) => "Order {number} is damaged: {damage.reason}"
-    })
-
-    return none
-  }
-
-  if @is_on_the_form(ledger.receipt.heading) {
-    @warn("Order {number} is still on the form. Save it again to be sure of it.")
-    return none
-  }
-
-  Filed { number, ledger: Frozen.of(ledger) }
 }
 
 fn new_id() -> Text { "{uuid.v4(Random.bytes(16))}" }
