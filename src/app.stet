@@ -26,35 +26,39 @@ pub data Standing { offer: Offer, verdict: Verdict, unlock: Unlock? }
 // What happens once the order is discarded.
 pub type Sequel = new_order | quit
 
+// The box that's open over the form, with all the state that ends when it closes.
 pub type Dialog =
   | save
   | compare
   | discard(Sequel)
-  | look_up
+  | look_up(Listing?)
   | receipt(Filed)
-  | return_box(Draft)
-  | drop_return(Draft, is_quitting: Bool)
-  | choose_void(Filed)
+  | return_box(Returning)
+  | drop_return(Returning, is_quitting: Bool)
+  | choose_void(Choosing)
   | confirm_void(Voiding)
 
 const half_typed = "Enter or clear the line that you're typing first."
 
 pub type App {
   archive: Archive,
+
+  // The form.
   pub readonly order: Order,
   pub readonly standings: List<Standing> = [],  // the winners, then the losers, then the rest
   pub typed: Text = "",
   pub selected: Size = 0,  // a position in the cart's codes
+
+  // A box's widgets edit its state in place. To change boxes, use open_dialog or close_dialog,
+  // which clear both messages.
+  pub dialog: Dialog? = none,
   pub warning: Text = "",
-  pub readonly notice: Text = "",  // what a dialog has just done
+  pub readonly notice: Text = "",  // what a box has just done
+
+  // These two fields outlast their boxes, until the next order is started. Opening a saved order
+  // also clears `sought`.
   pub customer: Text = "",
   pub sought: Text = "",  // an order's number, or part of a customer's name
-  pub readonly findings: Frozen<Findings>? = none,
-  pub selected_match: Size = 0,
-  pub typed_return: Text = "",
-  pub selected_item: Size = 0,  // a position in the order that a return is from
-  pub typed_return_number: Text = "",
-  pub readonly dialog: Dialog? = none,
 
   // These last from one try at saving the order to the next, so that it can't be saved twice.
   order_id: Text? = none,
@@ -115,9 +119,7 @@ pub fn App.open_dialog(edit self, take dialog: Dialog) {
   @dialog = dialog
 }
 
-pub fn App.close_dialog(edit self) {
-  (@dialog, @warning, @notice, @findings) = (none, "", "", none)
-}
+pub fn App.close_dialog(edit self) { (@dialog, @warning, @notice) = (none, "", "") }
 
 pub fn App.ask_to_save(edit self) {
   // Saving now would leave out a line that the clerk may think is in the order.

@@ -1,9 +1,24 @@
 // Finding a saved order, and reading it to be shown. None of this touches the order on the form.
 part of app
 
+// The orders that a search by name found.
+pub type Listing {
+  pub readonly findings: Frozen<Findings>,
+  pub selected: Size = 0,  // a position in the matches
+}
+
+// Returns none unless the look-up box is open, with a search's findings.
+pub fn App.listing(self) -> read Listing? {
+  if @dialog is some(:look_up(some(listing))) { listing } else { none }
+}
+
 // Shows a saved order, or lists a customer's. The order that's being typed is left as it is.
 pub fn App.look_up(edit self) {
-  if @findings?.matches.get(@selected_match) is some(chosen) { return @show_order(chosen.number) }
+  if @listing() is some(listing)
+      and listing.findings.matches.get(listing.selected) is some(chosen) {
+    return @show_order(chosen.number)
+  }
+
   sought = Text(unicode.trim(@sought))
   if not sought.is_empty() and not is_whole_number(sought) { return @search(sought) }
   number = parse_number(sought) else return @warn("Type the order's number.")
@@ -11,14 +26,14 @@ pub fn App.look_up(edit self) {
 }
 
 // What was found no longer applies once the text has changed.
-pub fn App.drop_findings(edit self) { (@findings, @warning) = (none, "") }
+pub fn App.drop_listing(edit self) { @open_dialog(:look_up(none)) }
 
 // Returns whether a failed save left this order's file. That may not outlast a power cut, and the
 // next save may replace it.
 pub fn App.is_on_the_form(self, heading: Heading) -> Bool { heading.id == @order_id }
 
 fn App.search(edit self, name: Str) {
-  @drop_findings()
+  @drop_listing()
   findings = @archive.search(name) catch e {
     return @warn(match e {
       Refusal(refusal) => "{refusal}"
@@ -26,8 +41,9 @@ fn App.search(edit self, name: Str) {
     })
   }
 
-  if findings.matches.is_empty() { @warn("No order is for {name}.") }
-  (@findings, @selected_match) = (Frozen.of(findings), 0)
+  is_empty = findings.matches.is_empty()
+  @open_dialog(:look_up(Listing { findings: Frozen.of(findings) }))
+  if is_empty { @warn("No order is for {name}.") }
 }
 
 fn App.show_order(edit self, number: Size) {

@@ -1,6 +1,13 @@
 // Taking a return. None of this touches the order on the form.
 part of app
 
+// The return box's state, which it keeps while the clerk is asked whether to drop the return.
+pub type Returning {
+  pub readonly draft: Draft,
+  pub typed: Text = "",
+  pub selected: Size = 0,  // a position in the order's items
+}
+
 // Opens the return box for the saved order that's shown.
 pub fn App.begin_return(edit self) {
   some(:receipt(shown)) = copy @dialog else return
@@ -9,37 +16,37 @@ pub fn App.begin_return(edit self) {
     return @warn("Everything has been returned.")
   }
 
-  (@typed_return, @selected_item) = ("", 0)
-  @open_dialog(:return_box(Draft.new(order, new_id())))
+  @open_dialog(:return_box(Returning { draft: Draft.new(order, new_id()) }))
 }
 
 // Enters the line that's been typed. One that's refused stays, if it could be corrected.
 pub fn App.submit_return_line(edit self) {
-  if @typed_return.is_blank() { return @typed_return.clear() }
-  if edit @dialog is some(:return_box(draft)) {
-    @selected_item = draft.enter(@typed_return) catch e {
-      if draft.may_be_on_file { @typed_return.clear() }
-      return @warn(e.message)
-    }
-
-    (@typed_return, @warning) = ("", "")
+  some(:return_box(box)) = edit @dialog else return
+  if box.typed.is_blank() { return box.typed.clear() }
+  box.selected = box.draft.enter(box.typed) catch e {
+    if box.draft.may_be_on_file { box.typed.clear() }
+    return @warn(e.message)
   }
+
+  box.typed.clear()
+  @warning.clear()
 }
 
 // Records the return and shows its order. If it can't be recorded, its lines stay as they are.
 pub fn App.record_return(edit self) {
   claim before Archive.record_return(_, seen, added, _) {
     old @dialog is some(:return_box(shown))
-      and identical(seen, shown.order)
-      and shown.is_shown_as(added)
+      and identical(seen, shown.draft.order)
+      and shown.draft.is_shown_as(added)
   }
 
   claim Archive.record_return.calls.size <= 1
   claim identical(@order, old @order)
 
-  some(:return_box(draft)) = copy @dialog else return
-  if not @typed_return.is_blank() { return @warn(half_typed) }
-  added = draft.finish(Clock.now()) catch e { return @reopen(draft, e.message) }
+  some(:return_box(box)) = copy @dialog else return
+  if not box.typed.is_blank() { return @warn(half_typed) }
+  draft = box.draft
+  added = draft.finish(Clock.now()) catch e { return @revise(draft, e.message) }
 
   number = draft.order.number
   recorded = @archive.record_return(draft.order, added) catch e {
@@ -49,7 +56,7 @@ pub fn App.record_return(edit self) {
       Damaged(damage) => @warn("Order {number} is damaged: {damage.reason}")
       Mismatch(mismatch) => @warn(describe(mismatch, number))
       io.Error(problem) =>
-        @reopen(draft.after_failure(), "Recording failed: {problem}. It's safe to try again.")
+        @revise(draft.after_failure(), "Recording failed: {problem}. It's safe to try again.")
     }
   }
 
@@ -64,9 +71,9 @@ pub fn App.record_return(edit self) {
 }
 
 // Returns the return that's being typed, if it has any lines.
-pub fn App.return_to_lose(self) -> Draft? {
+pub fn App.return_to_lose(self) -> Returning? {
   match try @dialog {
-    :return_box(draft) | :drop_return(draft, _) if not draft.units.is_empty() => draft
+    :return_box(box) | :drop_return(box, _) if not box.draft.units.is_empty() => box
     else => none
   }
 }
@@ -80,13 +87,14 @@ pub fn App.leave_return(edit self, order_number: Size) {
 fn App.reprice(edit self, draft: Draft, newer: Filed) {
   has_more = newer.ledger.receipt.returns.size > draft.order.ledger.receipt.returns.size
   change = if has_more { "Another return was recorded." } else { "A return was voided." }
-  @reopen(draft.repriced(newer), "{change} Check the amounts.")
+  @revise(draft.repriced(newer), "{change} Check the amounts.")
 }
 
-// Shows the box with this draft, and brings any line that has to be corrected into view.
-fn App.reopen(edit self, take draft: Draft, warning: Str) {
-  @selected_item = draft.first_excess() else @selected_item
-  @open_dialog(:return_box(draft))
+// Puts this draft in the box, and brings any line that has to be corrected into view.
+fn App.revise(edit self, take draft: Draft, warning: Str) {
+  some(:return_box(box)) = edit @dialog else panic("only the return box records a return")
+  box.selected = draft.first_excess() else box.selected
+  box.draft = draft
   @warn(warning)
 }
 

@@ -1,6 +1,9 @@
 // Voiding a return. None of this touches the order on the form.
 part of app
 
+// The state of the box that asks for a return's number.
+pub type Choosing { pub readonly order: Filed, pub typed: Text = "" }
+
 // The return that the clerk is being asked about, in its order as that was read.
 pub data Voiding {
   order: Filed,
@@ -18,19 +21,18 @@ pub fn App.begin_void(edit self) {
     return @warn("Order {order.number} has no returns.")
   }
 
-  @typed_return_number.clear()
-  @open_dialog(:choose_void(order))
+  @open_dialog(:choose_void(Choosing { order }))
 }
 
 // Shows the return whose number has been typed, and asks whether to void it.
 pub fn App.choose_void(edit self) {
-  some(:choose_void(shown)) = copy @dialog else return
-  typed = Text(unicode.trim(@typed_return_number))
-  @typed_return_number.clear()
+  some(:choose_void(box)) = edit @dialog else return
+  (shown, typed) = (copy box.order, Text(unicode.trim(box.typed)))
+  box.typed.clear()
   if not is_whole_number(typed) { return @warn("Type the return's number.") }
 
   order = @show_again(shown) else return
-  @open_dialog(:choose_void(order))
+  @open_dialog(:choose_void(Choosing { order }))
   if parse_number(typed) is some(chosen) and 1 <= chosen <= order.ledger.receipt.returns.size {
     if order.ledger.receipt.returns[chosen - 1].is_void() { return @warn(already_void(chosen)) }
     @open_dialog(:confirm_void(Voiding { order, return_number: chosen }))

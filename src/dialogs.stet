@@ -2,7 +2,6 @@
 import zone
 import extra/term_ui as ui
 import ./app { App, Sequel }
-import ./archive { Findings }
 import ./ledgers { Filed, Ledger }
 import ./money { dollars }
 import ./order_panel
@@ -31,11 +30,11 @@ pub fn show(edit state: App) {
     :save => save(edit state)
     :compare => compare(edit state)
     :discard(sequel) => confirm_discard(sequel, edit state)
-    :look_up => look_up(edit state)
+    :look_up(_) => look_up(edit state)
     :receipt(order) => saved_order(order, edit state)
-    :return_box(draft) => return_box.show(draft, edit state)
-    :drop_return(draft, is_quitting) => return_box.confirm_drop(draft, is_quitting, edit state)
-    :choose_void(order) => void_box.choose(order, edit state)
+    :return_box(box) => return_box.show(box.draft.order.number, edit state)
+    :drop_return(box, is_quitting) => return_box.confirm_drop(box, is_quitting, edit state)
+    :choose_void(box) => void_box.choose(box.order, edit state)
     :confirm_void(voiding) => void_box.confirm(voiding, edit state)
   }
 }
@@ -144,7 +143,7 @@ fn discard(sequel: Sequel, edit state: App) {
 }
 
 fn look_up(edit state: App) {
-  has_matches = state.findings is some(findings) and not findings.matches.is_empty()
+  has_matches = state.listing() is some(listing) and not listing.findings.matches.is_empty()
   frame(
     "Look up a saved order",
     if has_matches { wide } else { narrow },
@@ -157,20 +156,22 @@ fn look_up(edit state: App) {
     (edit form) => {
       is_entered =
         ui.text_input("sought", edit form.sought, placeholder: "Order number or customer's name")
-      if ui.has_changed("sought", form.sought) { form.drop_findings() }
+      if ui.has_changed("sought", form.sought) { form.drop_listing() }
       if is_entered { form.look_up() }
-      if copy form.findings is some(findings) { found_orders(findings, edit form) }
+      found_orders(edit form)
     },
   )
 }
 
-fn found_orders(findings: Frozen<Findings>, edit state: App) {
+fn found_orders(edit state: App) {
+  listing = copy state.listing() else return
+  findings = listing.findings
   if not findings.matches.is_empty() {
-    state.selected_match = ui.table_list(
+    selected = ui.table_list(
       "matches",
       match_columns,
       findings.matches.size,
-      state.selected_match,
+      listing.selected,
       takes_focus: false,
       height: :fit,
       (row, column) => {
@@ -185,6 +186,7 @@ fn found_orders(findings: Frozen<Findings>, edit state: App) {
         ui.label(cells[column], align: match_columns[column].align)
       },
     )
+    if edit state.dialog is some(:look_up(some(shown))) { shown.selected = selected }
   }
 
   if findings.unreadable_files > 0 {

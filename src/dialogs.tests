@@ -29,7 +29,7 @@ test "part of a name lists its orders, the highest first, and Enter opens the ch
   today = zone.format("%Y-%m-%d", Clock.now())
   expect desk.shows("3 Joanna {today} $42.00") and desk.shows("1 Ann Lee {today} $138.50")
   expect desk.shows("1 file couldn't be read.") and not desk.shows("Bob")
-  expect desk.state.findings?.matches.map(found => found.number) == [3, 1]
+  expect desk.state.listing()?.findings.matches.map(found => found.number) == [3, 1]
 
   desk.press("{down}\r")
   expect desk.shows("Order 1 is saved") and desk.shows("Total $138.50")
@@ -75,7 +75,7 @@ test "case is ignored in any alphabet, and digits may be part of a name" {
   file_order(1, name)
   file_order(2, "Zoe Oz")
   desk = after_typing("{ctrl_o}{sought}\r")
-  expect desk.state.findings?.matches.map(found => found.number) == [1]
+  expect desk.state.listing()?.findings.matches.map(found => found.number) == [1]
   expect not desk.shows("couldn't be read")
 }
 
@@ -96,7 +96,7 @@ test "a search finds names that look the same, which are kept as they were typed
     ("annlee", []),
   )
   desk = after_typing("{ctrl_o}{sought}\r")
-  expect desk.state.findings?.matches.map(found => found.number) == numbers
+  expect desk.state.listing()?.findings.matches.map(found => found.number) == numbers
   for number in numbers { expect desk.screen.contains(names[number - 1]) }
 }
 

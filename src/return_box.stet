@@ -1,6 +1,6 @@
 // The box in which a return is typed. It has a row for each of the order's items.
 import extra/term_ui as ui
-import ./app { App }
+import ./app { App, Returning }
 import ./dialogs
 import ./money { dollars }
 import ./order_panel
@@ -16,32 +16,34 @@ const columns = [
   ui.TableColumn { title: "   Refund", align: :right },
 ]
 
-pub fn show(draft: Draft, edit state: App) {
+pub fn show(order_number: Size, edit state: App) {
   dialogs.frame(
-    "Return from order {draft.order.number}",
+    "Return from order {order_number}",
     dialogs.wide,
     edit state,
     "Enter adds a line. Ctrl-S records the return. Esc goes back.",
     (edit form) => {
-      ui.with_size(height: :fit, (width, _) => item_table(draft, edit form, width))
-      ui.label("Total refund {dollars(draft.total())}", style: styles.strong, align: :right)
-      entry_field(edit form)
-      mention_failure(draft)
+      some(:return_box(box)) = edit form.dialog else return
+      ui.with_size(height: :fit, (width, _) => item_table(box.draft, edit box.selected, width))
+      ui.label("Total refund {dollars(box.draft.total())}", style: styles.strong, align: :right)
+      is_entered = entry_field(edit box.typed)
+      mention_failure(box.draft)
+      if is_entered { form.submit_return_line() }
       if ui.is_pressed(:char('s'), mods: :ctrl) { form.record_return() }
       if ui.is_pressed(:char('q'), mods: :ctrl) { ask_to_quit(edit form) }
-      if ui.is_pressed(:escape) { go_back(draft, edit form) }
+      if ui.is_pressed(:escape) { go_back(edit form) }
     },
   )
 }
 
-fn item_table(draft: Draft, edit state: App, width: Size) {
+fn item_table(draft: Draft, edit selected: Size, width: Size) {
   rows = draft.order.ledger.receipt.items.map(item => cells(draft, item))
   excess = draft.order.ledger.receipt.items.map(item => draft.has_too_many(item.code))
-  state.selected_item = ui.table_list(
+  selected = ui.table_list(
     "items",
     order_panel.fitted_columns(columns, rows, width),
     rows.size,
-    state.selected_item,
+    selected,
     takes_focus: false,
     height: :fit,
     (row, column) => {
@@ -63,13 +65,15 @@ fn cells(draft: Draft, item: Item) -> List<Text> {
   ]
 }
 
-fn entry_field(edit state: App) {
+// Returns true at Enter.
+fn entry_field(edit typed: Text) -> Bool {
+  var is_entered = false
   ui.row(gap: 1, () => {
     ui.label("Return ›", style: styles.strong)
-    if ui.text_input("return", edit state.typed_return, placeholder: "CODE QUANTITY") {
-      state.submit_return_line()
-    }
+    is_entered = ui.text_input("return", edit typed, placeholder: "CODE QUANTITY")
   })
+
+  is_entered
 }
 
 fn mention_failure(draft: Draft) {
@@ -79,23 +83,26 @@ fn mention_failure(draft: Draft) {
 }
 
 // Escape clears the field, as it does on the form, before it leaves the box.
-fn go_back(draft: Draft, edit state: App) {
-  if not state.typed_return.is_empty() {
-    (state.typed_return, state.warning) = ("", "")
-  } else if draft.units.is_empty() {
-    state.leave_return(draft.order.number)
+fn go_back(edit state: App) {
+  some(:return_box(box)) = edit state.dialog else return
+  if not box.typed.is_empty() {
+    box.typed.clear()
+    state.warning.clear()
+  } else if box.draft.units.is_empty() {
+    state.leave_return(box.draft.order.number)
   } else {
-    state.open_dialog(:drop_return(draft, is_quitting: false))
+    state.open_dialog(:drop_return(box, is_quitting: false))
   }
 }
 
 // Asks about a return first, and then about the order on the form.
 pub fn ask_to_quit(edit state: App) {
-  draft = state.return_to_lose() else return dialogs.ask_to_discard(:quit, edit state)
-  state.open_dialog(:drop_return(draft, is_quitting: true))
+  box = state.return_to_lose() else return dialogs.ask_to_discard(:quit, edit state)
+  state.open_dialog(:drop_return(box, is_quitting: true))
 }
 
-pub fn confirm_drop(draft: Draft, is_quitting: Bool, edit state: App) {
+pub fn confirm_drop(box: Returning, is_quitting: Bool, edit state: App) {
+  draft = box.draft
   dialogs.frame(
     if draft.may_be_on_file {
       "Recording this return failed"
@@ -121,7 +128,7 @@ pub fn confirm_drop(draft: Draft, is_quitting: Bool, edit state: App) {
       }
 
       if dialogs.is_letter_pressed('n') or ui.is_pressed(:escape) {
-        form.open_dialog(:return_box(draft))
+        form.open_dialog(:return_box(box))
       }
     },
   )

@@ -48,7 +48,7 @@ fn is_typing(event: Event) -> Bool { event is :key(:char(_), :plain | :shift) | 
 fn shortcuts(edit state: App) {
   if ui.is_pressed(:char('s'), mods: :ctrl, help: "save") { state.ask_to_save() }
   if ui.is_pressed(:char('t'), mods: :ctrl, help: "compare") { state.open_dialog(:compare) }
-  if ui.is_pressed(:char('o'), mods: :ctrl, help: "look up") { state.open_dialog(:look_up) }
+  if ui.is_pressed(:char('o'), mods: :ctrl, help: "look up") { state.open_dialog(:look_up(none)) }
   if ui.is_pressed(:char('n'), mods: :ctrl, help: "new") {
     dialogs.ask_to_discard(:new_order, edit state)
   }

@@ -13,10 +13,8 @@ pub fn choose(order: Filed, edit state: App) {
     edit state,
     "Enter shows it. Esc goes back.",
     (edit form) => {
-      if ui.text_input("void", edit form.typed_return_number, placeholder: "Return number") {
-        form.choose_void()
-      }
-
+      some(:choose_void(box)) = edit form.dialog else return
+      if ui.text_input("void", edit box.typed, placeholder: "Return number") { form.choose_void() }
       if ui.is_pressed(:escape) { form.leave_void(order) }
     },
   )
