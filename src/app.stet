@@ -5,11 +5,11 @@ part app_look_up, app_returns, app_voids
 import io
 import unicode
 import uuid
-import ./archive { Archive, Attempt, FileIsMissing, Findings, Refusal }
+import ./archive { Archive, Attempt, FileProblem, Findings, Refusal }
 import ./carts { Change }
 import ./entries { Entry }
 import ./finder
-import ./ledgers { Damaged, Filed, Mismatch, Overtaken }
+import ./ledgers { Damaged, Filed, Overtaken }
 import ./money { Usd, dollars }
 import ./offers { Offer }
 import ./orders { Order }

@@ -58,7 +58,7 @@ fn App.show_again(edit self, shown: Filed) -> Filed? {
   order = try @load(shown.number)
   @open_dialog(:receipt(order))
   mismatch = order.ledger.mismatch_with(shown.ledger) else return order
-  @warn("{describe(mismatch, order.number)} This is what it has now.")
+  @warn("{FileProblem.changed(mismatch).message(order.number)} This is what it has now.")
   none
 }
 
@@ -68,7 +68,7 @@ fn App.load(edit self, number: Size) -> Filed? {
     @warn(match e {
       io.Error { reason: :missing, .. } => "There's no order {number}."
       io.Error(problem) => "Order {number} can't be read: {problem}"
-      Damaged(damage) => "Order {number} is damaged: {damage.reason}"
+      Damaged(damage) => FileProblem.damaged(damage).message(number)
     })
 
     return none

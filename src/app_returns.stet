@@ -48,13 +48,10 @@ pub fn App.record_return(edit self) {
   draft = box.draft
   added = draft.finish(Clock.now()) catch e { return @revise(draft, e.message) }
 
-  number = draft.order.number
   recorded = @archive.record_return(draft.order, added) catch e {
     return match take e {
       Overtaken(newer) => @reprice(draft, draft.order.with_ledger(newer.ledger))
-      FileIsMissing(_) => @warn("Order {number}'s file is missing.")
-      Damaged(damage) => @warn("Order {number} is damaged: {damage.reason}")
-      Mismatch(mismatch) => @warn(describe(mismatch, number))
+      FileProblem(problem) => @warn(problem.message(draft.order.number))
       io.Error(problem) =>
         @revise(draft.after_failure(), "Recording failed: {problem}. It's safe to try again.")
     }
@@ -96,12 +93,4 @@ fn App.revise(edit self, take draft: Draft, warning: Str) {
   box.selected = draft.first_excess() else box.selected
   box.draft = draft
   @warn(warning)
-}
-
-fn describe(mismatch: Mismatch, number: Size) -> Text {
-  match mismatch {
-    :other_order => "Order {number}'s file no longer holds the same order."
-    :lost_return => "Order {number}'s file has lost a return."
-    :lost_void => "Order {number}'s file has lost a void."
-  }
 }

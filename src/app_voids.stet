@@ -53,12 +53,10 @@ pub fn App.void_return(edit self) {
   claim identical(@order, old @order)
 
   some(:confirm_void(voiding)) = copy @dialog else return
-  (number, return_number) = (voiding.order.number, voiding.return_number)
+  return_number = voiding.return_number
   voided = @archive.void_return(voiding.order, return_number, Clock.now()) catch e {
     return match e {
-      FileIsMissing(_) => @warn("Order {number}'s file is missing.")
-      Damaged(damage) => @warn("Order {number} is damaged: {damage.reason}")
-      Mismatch(mismatch) => @warn(describe(mismatch, number))
+      FileProblem(problem) => @warn(problem.message(voiding.order.number))
       io.Error(problem) => {
         @open_dialog(:confirm_void(Voiding { ..voiding, may_be_void: true }))
         @warn("Voiding failed: {problem}.\nIt's safe to try again.")

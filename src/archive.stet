@@ -1,7 +1,7 @@
 // The folder of saved orders, with a numbered file for each. Several desks may share it.
 import io
 import json
-import ./ledgers { Filed, Ledger }
+import ./ledgers { Damaged, Filed, Ledger, Mismatch }
 import ./money { Usd }
 import ./names
 import ./receipts { Heading, Receipt, Return }
@@ -40,6 +40,19 @@ pub Refusal is Shown {
   }
 }
 
+// Why an order's file isn't fit for a return or a void.
+pub type FileProblem = missing | damaged(Damaged) | changed(Mismatch)
+
+pub fn FileProblem.message(self, number: Size) -> Text {
+  match self {
+    :missing => "Order {number}'s file is missing."
+    :damaged(damage) => "Order {number} is damaged: {damage.reason}"
+    :changed(:other_order) => "Order {number}'s file no longer holds the same order."
+    :changed(:lost_return) => "Order {number}'s file has lost a return."
+    :changed(:lost_void) => "Order {number}'s file has lost a void."
+  }
+}
+
 // The number that an order was last tried under.
 pub data Attempt { number: Size, has_begun_writing: Bool }
 
@@ -48,8 +61,6 @@ pub data Recorded { return_number: Size, order: Filed }
 
 // An order as its file has it, once a return is void.
 pub data Voided { was_already_void: Bool, order: Filed }
-
-pub data FileIsMissing {}
 
 // What a search found, with the highest number first.
 pub data Findings { matches: List<Match> = [], unreadable_files: Size = 0 }
@@ -115,20 +126,11 @@ pub fn Archive.record_return(
 ) -> Recorded {
   claim never uses files except [files.read, io.update]
 
-  var recorded: Recorded? = none
-  io.update(@file_of(seen.number), wait: wait, contents => {
-    var ledger = Ledger.parse(contents else fail FileIsMissing {})
+  @update_order(seen.number, wait, saved => {
+    var ledger = Ledger.parse(saved)
     return_number = ledger.record(seen.ledger, added)
-    updated = contents_for(ledger)
-    recorded = Recorded { return_number, order: seen.with_ledger(ledger) }
-    updated
-  }) catch io.Error(problem) {
-    // With no folder, the update can't even take its turn.
-    if recorded is none and problem.reason is :missing | :not_folder { fail FileIsMissing {} }
-    fail problem
-  }
-
-  recorded else panic("an update that succeeds has read its file")
+    (contents_for(ledger), Recorded { return_number, order: seen.with_ledger(ledger) })
+  })
 }
 
 // Voids a return in its order's file, which has to hold the order, and every return and void, that
@@ -144,22 +146,14 @@ pub fn Archive.void_return(
 ) -> Voided {
   claim never uses files except [files.read, io.update]
 
-  var voided: Voided? = none
-  io.update(@file_of(seen.number), wait: wait, contents => {
-    saved = contents else fail FileIsMissing {}
+  @update_order(seen.number, wait, saved => {
     var ledger = Ledger.parse(saved)
     was_already_void = not ledger.void(seen.ledger, return_number, now)
 
     // The update syncs an unchanged file too, in case its void came from a try that failed.
     updated = if was_already_void { copy saved } else { contents_for(ledger) }
-    voided = Voided { was_already_void, order: seen.with_ledger(ledger) }
-    updated
-  }) catch io.Error(problem) {
-    if voided is none and problem.reason is :missing | :not_folder { fail FileIsMissing {} }
-    fail problem
-  }
-
-  voided else panic("an update that succeeds has read its file")
+    (updated, Voided { was_already_void, order: seen.with_ledger(ledger) })
+  })
 }
 
 // Finds the orders whose customer's name looks as if it contains the text.
@@ -179,6 +173,34 @@ pub fn Archive.search(edit self, text: Str) -> Findings {
   }
 
   findings
+}
+
+// Takes a turn at an order's file. `change` gets its contents, and returns the new ones along with
+// the answer for the caller.
+fn Archive.update_order<T: Owned, E>(
+  self,
+  number: Size,
+  wait: Duration,
+  change: readonly fn([u8]) -> (List<u8>, T) fails E | Damaged | Mismatch,
+) -> T {
+  var answer: T? = none
+  io.update(@file_of(number), wait: wait, contents => {
+    (updated, outcome) = change(contents else fail FileProblem.missing)
+    answer = outcome
+    updated
+  }) catch e {
+    match take e {
+      Damaged(damage) => fail FileProblem.damaged(damage)
+      Mismatch(mismatch) => fail FileProblem.changed(mismatch)
+
+      // With no folder, the update can't even take its turn.
+      io.Error(problem) if answer is none and problem.reason is :missing | :not_folder =>
+        fail FileProblem.missing
+      other => fail other
+    }
+  }
+
+  answer else panic("an update that succeeds has read its file")
 }
 
 fn Archive.save_unless_taken(

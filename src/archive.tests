@@ -1,7 +1,7 @@
 import sim
 import system { FakeDisk }
 import tasks
-import ./ledgers { Damaged, Mismatch, Overtaken }
+import ./ledgers { Overtaken }
 import ./pricing
 import ./samples { anns_order, as_order_one, receipt_for, return_of }
 
@@ -375,7 +375,7 @@ test "a return is refused by a file that has lost one, even if it has gained ano
   for at in 0..each(0, 1, 2) { _ = return_a_mug("other {at}", as_order_one(load(1))) }
 
   before = load(1)
-  expect return_a_mug("b", seen) fails Mismatch.lost_return
+  expect return_a_mug("b", seen) fails FileProblem.changed(:lost_return)
   expect load(1) == before
 }
 
@@ -389,7 +389,7 @@ test "a return is refused by another order or a changed one, but not by one that
   )
   quote = pricing.cheapest(samples.coffee_shop().offers, samples.quote_of(lines))
   io.save("orders/000001.json", json.encode(Receipt.of(quote, changed)))
-  expect return_a_mug("a", seen) fails Mismatch.other_order
+  expect return_a_mug("a", seen) fails FileProblem.changed(:other_order)
   expect load(1) == Receipt.of(quote, changed)
 
   io.save("orders/000001.json", json.encode(anns_order()).replace("1970", "1971"))
@@ -400,15 +400,15 @@ test "a return is refused if its file is damaged or missing, or its folder is" {
   seen = file_anns_order()
   archive = Archive.open("orders")
   io.save("orders/000001.json", "damaged")
-  expect archive.record_return(seen, next_mug("a", seen)) fails Damaged { .. }
+  expect archive.record_return(seen, next_mug("a", seen)) fails FileProblem.damaged(_)
   expect io.read_text("orders/000001.json") == "damaged"
 
   io.remove("orders/000001.json")
-  expect archive.record_return(seen, next_mug("a", seen)) fails FileIsMissing {}
+  expect archive.record_return(seen, next_mug("a", seen)) fails FileProblem.missing
   expect io.list_names("orders").is_empty()
 
   io.remove("orders")
-  expect archive.record_return(seen, next_mug("a", seen)) fails FileIsMissing {}
+  expect archive.record_return(seen, next_mug("a", seen)) fails FileProblem.missing
   expect not io.exists("orders")
 }
 
@@ -432,7 +432,7 @@ test "a return that was priced after a failed one is refused if a power cut undo
   seen = as_order_one(load(1))
   Disk.restart(each(0..9))
   if load(1).returns.is_empty() {
-    expect return_a_mug("b", seen) fails Mismatch.lost_return
+    expect return_a_mug("b", seen) fails FileProblem.changed(:lost_return)
   } else {
     expect return_a_mug("b", seen).order.ledger.refunded() == 18.05
   }
@@ -475,7 +475,7 @@ fn expect_three_desks_to_return(faults: [sim.FaultKind]) {
     had_read = taker.seen.ledger.receipt.returns
     if taker.number is none and load(1).returns.first_items(had_read.size) != had_read {
       // The power cut took a failed return that this box had read, so the clerk opens it again.
-      expect return_a_mug(taker.id, taker.seen) fails Mismatch.lost_return
+      expect return_a_mug(taker.id, taker.seen) fails FileProblem.changed(:lost_return)
       taker.seen = as_order_one(load(1))
     }
 
@@ -522,7 +522,7 @@ test "if a second attempt changes an order while a return is recorded, just one 
           seen,
           next_mug("a", seen),
           wait: forever,
-        ) catch Mismatch.other_order {
+        ) catch FileProblem.changed(:other_order) {
           return false
         }
 
@@ -560,7 +560,7 @@ test "a void is refused if its return is gone, even if one just like it has its 
   if each(false, true) { _ = return_a_mug("b", at_first) }
 
   before = load(1)
-  expect void(1, seen) fails Mismatch.lost_return
+  expect void(1, seen) fails FileProblem.changed(:lost_return)
   expect load(1) == before
 }
 
@@ -569,7 +569,7 @@ test "a void needs the other returns that the desk saw" {
   older_copy = io.read("orders/000001.json")
   seen = return_a_mug("b", after_one).order
   io.save("orders/000001.json", older_copy)
-  expect void(1, seen) fails Mismatch.lost_return
+  expect void(1, seen) fails FileProblem.changed(:lost_return)
   expect io.read("orders/000001.json") == older_copy
 }
 
