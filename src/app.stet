@@ -5,7 +5,7 @@ part app_look_up, app_returns, app_voids
 import io
 import unicode
 import uuid
-import ./archive { Archive, Attempt, FileProblem, Findings, Refusal }
+import ./archive { Archive, Attempt, FileProblem, Findings, FolderProblem, RetryProblem }
 import ./carts { Change }
 import ./entries { Entry }
 import ./finder
@@ -141,9 +141,8 @@ pub fn App.save(edit self) {
     Receipt.of(@order.quote, Heading { id, customer: @customer.trim(), saved_at: Clock.now() })
   filed = @archive.save(receipt, edit @attempt) catch e {
     return @warn(match e {
-      Refusal(refusal) if refusal is :missing | :lost(_) =>
-        "{refusal}\nYou can save again once it's back."
-      Refusal(refusal) => "{refusal}"
+      FolderProblem(problem) => "{problem}\nYou can save again once it's back."
+      RetryProblem(problem) => "{problem}"
       io.Error(problem) => "The order may not be saved: {problem}. It's safe to try again."
     })
   }

@@ -36,7 +36,7 @@ fn App.search(edit self, name: Str) {
   @drop_listing()
   findings = @archive.search(name) catch e {
     return @warn(match e {
-      Refusal(refusal) => "{refusal}"
+      FolderProblem(problem) => "{problem}"
       io.Error(problem) => "The orders can't be read: {problem}"
     })
   }

@@ -19,21 +19,26 @@ pub type Archive {
 }
   claim every method { @highest >= old @highest }
 
-// Why a save wrote nothing.
-pub type Refusal =
-  // The folder isn't the one that the desk has been saving in, or isn't whole.
-  | missing
-  | lost(number: Size)
-  // The file that a failed save left has been given a return.
-  | has_return(number: Size)
-  // The file that a failed save may have left is damaged, so there's no telling whose it is.
-  | damaged(number: Size)
+// The folder isn't the one that the desk has been saving in, or isn't whole.
+pub type FolderProblem = missing | lost(number: Size)
 
-pub Refusal is Shown {
+pub FolderProblem is Shown {
   fn text(self) -> LogLine {
     match self {
       :missing => "The orders folder is missing."
       :lost(number) => "The orders folder has lost order {number}."
+    }
+  }
+}
+
+// Why another try at a save can't replace the file that the failed one may have left.
+pub type RetryProblem =
+  | has_return(number: Size)
+  | damaged(number: Size)  // so there's no telling whose it is
+
+pub RetryProblem is Shown {
+  fn text(self) -> LogLine {
+    match self {
       :has_return(number) => "Order {number} has a return, so it can't be changed."
       :damaged(number) => "Order {number}'s file is damaged."
     }
@@ -66,6 +71,13 @@ pub data Voided { was_already_void: Bool, order: Filed }
 pub data Findings { matches: List<Match> = [], unreadable_files: Size = 0 }
 pub data Match { number: Size, heading: Heading, total: Usd }
 
+// What a save finds under the number that it's trying.
+type Occupant = nothing | moved_out | damaged | another_order | same_order(Ledger)
+
+// A file that has a return is kept, since writing the order again would erase that.
+type SavePlan = write | keep(Ledger)
+
+// The number isn't free, so the save has to try the next.
 data Taken {}
 
 // Makes the folder if it's missing. Later on, a missing one means that its orders are out of reach.
@@ -74,7 +86,7 @@ pub fn Archive.open(folder: Path) -> Archive {
   Archive { folder, highest: last_number(folder) }
 }
 
-// Saves the order under the next free number. A Refusal writes nothing.
+// Saves the order under the next free number. Any failure but an io.Error writes nothing.
 //
 // A save that fails may still have written its file. So `attempt` keeps the number that was being
 // tried, and passing it again with the same order's id replaces that file and doesn't add a second.
@@ -210,37 +222,53 @@ fn Archive.save_unless_taken(
   edit attempt: Attempt?,
   wait: Duration,
 ) -> Ledger {
-  // If so, no other number is safe until the file is seen to be another order's.
   may_have_written = attempt?.has_begun_writing == true
   var ledger = Ledger.without_returns(receipt)
   io.update(@file_of(number), wait: wait, contents => {
     @refuse_if_behind()  // The folder may have changed during the wait for this turn.
-    if contents is some(saved) {
-      ledger = Ledger.parse(saved) catch _ {
-        if may_have_written { fail Refusal.damaged(number) }
-        fail Taken {}
+    occupant = @occupant_of(number, contents, receipt.heading)
+    match plan_save(occupant, number, receipt, may_have_written) {
+      :keep(on_file) => {
+        ledger = on_file
+        copy (contents else panic("a file that's kept was read"))  // The update still syncs it.
       }
-
-      if ledger.receipt.heading.id != receipt.heading.id { fail Taken {} }
-      if not ledger.receipt.returns.is_empty() {
-        if not ledger.receipt.is_same_sale(receipt) { fail Refusal.has_return(number) }
-        return copy saved  // The update still syncs it.
+      :write => {
+        attempt = Attempt { number, has_begun_writing: true }
+        ledger = Ledger.without_returns(receipt)
+        contents_for(ledger)
       }
-    } else if number <= @highest {
-      // Its file has been moved out.
-      if may_have_written { fail Refusal.lost(number) }
-      fail Taken {}
     }
-
-    attempt = Attempt { number, has_begun_writing: true }
-    ledger = Ledger.without_returns(receipt)
-    contents_for(ledger)
   }) catch io.Error(problem) {
     attempt = attempt else Attempt { number, has_begun_writing: false }
     fail problem
   }
 
   ledger
+}
+
+fn Archive.occupant_of(self, number: Size, contents: [u8]?, heading: Heading) -> Occupant {
+  saved = contents else return if number <= @highest { :moved_out } else { :nothing }
+  ledger = Ledger.parse(saved) catch _ { return :damaged }
+  if ledger.receipt.heading.id == heading.id { :same_order(ledger) } else { :another_order }
+}
+
+// Fails unless the order can have this number. If an earlier try may have written the file, no
+// other number is safe until that's seen to be another order's.
+fn plan_save(
+  take occupant: Occupant,
+  number: Size,
+  receipt: Receipt,
+  may_have_written: Bool,
+) -> SavePlan {
+  match take occupant {
+    :nothing => :write
+    :moved_out if may_have_written => fail FolderProblem.lost(number)
+    :damaged if may_have_written => fail RetryProblem.damaged(number)
+    :moved_out | :damaged | :another_order => fail Taken {}
+    :same_order(on_file) if on_file.receipt.returns.is_empty() => :write
+    :same_order(on_file) if on_file.receipt.is_same_sale(receipt) => :keep(on_file)
+    :same_order(_) => fail RetryProblem.has_return(number)
+  }
 }
 
 fn contents_for(ledger: Ledger) -> List<u8> {
@@ -253,7 +281,7 @@ fn Archive.remember(edit self, number: Size) { @highest = max(@highest, number) 
 fn Archive.refuse_if_behind(edit self) {
   if @highest == 0 or io.exists(@file_of(@highest)) { return }
   last = last_number(@folder)
-  if last < @highest { fail Refusal.lost(@highest) }
+  if last < @highest { fail FolderProblem.lost(@highest) }
   @remember(last)
 }
 
@@ -265,7 +293,7 @@ fn last_number(folder: Path) -> Size { numbers_in(folder).max() else 0 }
 
 fn numbers_in(folder: Path) -> List<ListedNumber> {
   names = io.list_names(folder) catch io.Error { reason: :missing | :not_folder, .. } {
-    fail Refusal.missing
+    fail FolderProblem.missing
   }
 
   names.filter_map(name => number_in(name))

@@ -129,14 +129,14 @@ test "a second attempt can't change the name, items or amounts of a file that ha
   )
   quote = pricing.cheapest(samples.coffee_shop().offers, samples.quote_of(lines))
   changed = Receipt.of(quote, Heading { ..samples.heading("MUG 2"), customer })
-  expect save_again(changed) fails Refusal.has_return(1)
+  expect save_again(changed) fails RetryProblem.has_return(1)
   expect io.read_text("orders/000001.json") == file_with_a_return() and saved_ids().size == 1
 }
 
 test "a damaged return doesn't let its order be replaced, or saved twice" {
   damaged = file_with_a_return().replace(`"units":1`, each(`"units":3`, `"units":0`, `"unit":1`))
   Fs.write_file("orders/000001.json", damaged)
-  expect save_again(receipt_for("MUG 2")) fails Refusal.damaged(1)
+  expect save_again(receipt_for("MUG 2")) fails RetryProblem.damaged(1)
   expect io.read_text("orders/000001.json") == damaged and io.list_names("orders").size == 1
 }
 
@@ -156,14 +156,14 @@ fn expect_no_second_copy(contents: [u8]) {
   Fs.write_file("orders/000001.json", contents)
   order = receipt_for("MUG 2")
   on_file = Ledger.parse(contents) catch _ {
-    expect save_again(order) fails Refusal.damaged(1)
+    expect save_again(order) fails RetryProblem.damaged(1)
     expect io.list_names("orders").size == 1 and io.read("orders/000001.json") == contents
     return
   }
 
   // A sound order with another id is just what another desk would have saved there.
   is_anothers = on_file.receipt.heading.id != order.heading.id
-  number = save_again(order).number catch Refusal.has_return(1) { 1 }
+  number = save_again(order).number catch RetryProblem.has_return(1) { 1 }
   expect number == if is_anothers { 2 } else { 1 }
   expect io.list_names("orders").size == number
 }
@@ -194,7 +194,7 @@ test "a folder that's swapped while a save waits for its turn is refused" {
   Disk.draft_in_turn.answer_next(:failed(:busy))
   _ = tasks.all(
     () => {
-      expect archive.save(receipt_for("BEANS"), edit attempt) fails Refusal.lost(1)
+      expect archive.save(receipt_for("BEANS"), edit attempt) fails FolderProblem.lost(1)
     },
     () => {
       while Disk.draft_in_turn never called { _ = tasks.sleep(10us) }
@@ -286,7 +286,7 @@ fn expect_three_desks_to_save(faults: [sim.FaultKind]) {
     if clerk.number is none {
       var reopened = Archive.open("orders")
       if clerk.is_stranded() {
-        expect reopened.save(clerk.order, edit clerk.attempt) fails Refusal.lost(_)
+        expect reopened.save(clerk.order, edit clerk.attempt) fails FolderProblem.lost(_)
         clerk.attempt = none  // The power cut took its file, so the clerk starts over.
       }
 
@@ -511,7 +511,7 @@ test "if a second attempt changes an order while a return is recorded, just one 
     () => tasks.all(
       () => {
         var desk = copy archive, attempt: Attempt? = Attempt { number: 1, has_begun_writing: true }
-        _ = desk.save(changed, edit attempt, wait: forever) catch Refusal.has_return(1) {
+        _ = desk.save(changed, edit attempt, wait: forever) catch RetryProblem.has_return(1) {
           return false
         }
 
