@@ -1,7 +1,8 @@
 // The boxes that open over the form. Escape closes any of them.
-import zone
 import extra/term_ui as ui
 import ./app { App, Sequel }
+import ./boxes
+import ./dates { date_of, time_of }
 import ./ledgers { Filed, Ledger }
 import ./money { dollars }
 import ./order_panel
@@ -10,12 +11,6 @@ import ./return_box
 import ./styles
 import ./void_box
 import ./wording
-
-pub const narrow: ui.Length = :fixed(56)
-pub const wide: ui.Length = :fixed(78)
-
-// A warning may quote any amount of typed text, which mustn't push the rest off the screen.
-const most_warning_rows = 6
 
 const match_columns = [
   ui.TableColumn { title: "Order", width: :fit, align: :right },
@@ -39,53 +34,23 @@ pub fn show(edit state: App) {
   }
 }
 
-// Draws what every dialog has: a border, any message, and its keys. Escape closes it, unless its
-// contents handle that.
-pub fn frame(title: Str, width: ui.Length, edit state: App, keys: Str, contents: fn(edit App)) {
-  ui.dialog(title, title, width: width, () => inside_border(edit state, keys, contents))
-}
-
-// A sheet is a box that typing closes. It looks like any other, but leaves the focus on the form's
-// field, since a ui.dialog would swallow the first character even as it closed.
+// Returns whether the open box is one that boxes.sheet draws, which typing closes.
 pub fn is_sheet_open(state: App) -> Bool { state.dialog is some(:receipt(_) | :compare) }
 
-// Nothing in `contents` may take the focus.
-fn sheet(title: Str, edit state: App, keys: Str, contents: fn(edit App)) {
-  ui.overlay(:center, width: wide, () => {
-    ui.panel(title, padding: (1, 0), border_style: ui.theme().focus, () => {
-      inside_border(edit state, keys, contents)
-    })
-
-    // No other key reaches the form. These three interrupt, redraw and suspend the program.
-    ui.on_event(event => event is not :key(:char('c' | 'l' | 'z'), :ctrl))
-  })
-}
-
-fn inside_border(edit state: App, keys: Str, contents: fn(edit App)) {
-  contents(edit state)
-  if not state.notice.is_empty() { ui.text(state.notice, style: styles.saving) }
-  if not state.warning.is_empty() {
-    ui.column(height: :at_most(most_warning_rows), () => {
-      ui.text(state.warning, style: styles.warning)
-    })
-  }
-
-  ui.text(keys, style: styles.muted)
-  if ui.is_pressed(:escape) { state.close_dialog() }
-}
-
-pub fn is_letter_pressed(letter: Char) -> Bool {
-  ui.is_pressed(:char(letter)) or ui.is_pressed(:char(letter.upper_ascii()))
-}
-
 fn save(edit state: App) {
-  frame("Save the order", narrow, edit state, "Enter saves it. Esc goes back.", (edit form) => {
-    ui.label("Total {dollars(form.order.quote.total())}", style: styles.strong)
-    mention_failed_save(form, "Saving replaces that. One with a return is kept.")
-    if ui.text_input("customer", edit form.customer, placeholder: "Customer's name (optional)") {
-      form.save()
-    }
-  })
+  boxes.frame(
+    "Save the order",
+    boxes.narrow,
+    edit state,
+    "Enter saves it. Esc goes back.",
+    (edit form) => {
+      ui.label("Total {dollars(form.order.quote.total())}", style: styles.strong)
+      mention_failed_save(form, "Saving replaces that. One with a return is kept.")
+      if ui.text_input("customer", edit form.customer, placeholder: "Customer's name (optional)") {
+        form.save()
+      }
+    },
+  )
 }
 
 fn mention_failed_save(state: App, consequence: Str) {
@@ -95,7 +60,7 @@ fn mention_failed_save(state: App, consequence: Str) {
 }
 
 fn compare(edit state: App) {
-  sheet("Combinations", edit state, "Enter or Esc goes back.", (edit form) => {
+  boxes.sheet("Combinations", edit state, "Enter or Esc goes back.", (edit form) => {
     ui.scroll("combinations", takes_focus: false, height: :fit, () => {
       ui.text("The winner, and the best that each losing offer can do:")
       for place, quote in form.contenders() {
@@ -118,9 +83,9 @@ pub fn ask_to_discard(sequel: Sequel, edit state: App) {
 }
 
 fn confirm_discard(sequel: Sequel, edit state: App) {
-  frame(
+  boxes.frame(
     if state.attempt is none { "This order isn't saved" } else { "This order's save failed" },
-    narrow,
+    boxes.narrow,
     edit state,
     "Y discards it. N or Esc goes back.",
     (edit form) => {
@@ -130,9 +95,9 @@ fn confirm_discard(sequel: Sequel, edit state: App) {
         :quit => "Discard it and quit?"
       })
 
-      if is_letter_pressed('y') { discard(sequel, edit form) }
+      if boxes.is_letter_pressed('y') { discard(sequel, edit form) }
 
-      if is_letter_pressed('n') { form.close_dialog() }
+      if boxes.is_letter_pressed('n') { form.close_dialog() }
     },
   )
 }
@@ -144,9 +109,9 @@ fn discard(sequel: Sequel, edit state: App) {
 
 fn look_up(edit state: App) {
   has_matches = state.listing() is some(listing) and not listing.findings.matches.is_empty()
-  frame(
+  boxes.frame(
     "Look up a saved order",
-    if has_matches { wide } else { narrow },
+    if has_matches { boxes.wide } else { boxes.narrow },
     edit state,
     if has_matches {
       "↑ ↓ choose one. Enter shows it. Esc goes back."
@@ -180,7 +145,7 @@ fn found_orders(edit state: App) {
         cells = [
           "{found.number}",
           "{mark}{found.heading.customer}",
-          zone.format("%Y-%m-%d", found.heading.saved_at),
+          date_of(found.heading.saved_at),
           dollars(found.total),
         ]
         ui.label(cells[column], align: match_columns[column].align)
@@ -196,7 +161,7 @@ fn found_orders(edit state: App) {
 
 fn saved_order(order: Filed, edit state: App) {
   ledger = order.ledger
-  sheet(
+  boxes.sheet(
     "Order {order.number} is saved",
     edit state,
     "Ctrl-R takes a return. Ctrl-X voids one. Enter or Esc goes back.",
@@ -237,8 +202,6 @@ fn scroll_with_arrows(list: Str, count: Size) {
   if ui.is_pressed(:home) { ui.scroll_to(list, 0) }
   if ui.is_pressed(:end) { ui.scroll_to(list, count) }
 }
-
-pub fn time_of(moment: Moment) -> Text { zone.format("%Y-%m-%d %H:%M UTC", moment) }
 
 fn saved_item(item: Item, ledger: Ledger) {
   ui.row(gap: 1, () => {

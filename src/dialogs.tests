@@ -2,6 +2,7 @@ import io
 import json
 import sim
 import system { FakeDisk }
+import zone
 import ./desks {
   Desk, after_a_doubtful_save, after_anns_order, after_typing, clear_field, ctrl_o, ctrl_s, ctrl_t,
   down, escape, file_returns, page_down,

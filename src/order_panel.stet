@@ -2,6 +2,7 @@
 import extra/term_ui as ui
 import extra/tui { Run }
 import ./app { App }
+import ./item_tables
 import ./money { Usd, dollars }
 import ./products { Code }
 import ./quotes { Line, Quote }
@@ -16,7 +17,6 @@ const columns = [
   ui.TableColumn { title: "   To pay", align: :right },
 ]
 
-const first_amount_column = 2
 const discount_column = 4
 
 pub fn show(edit state: App) {
@@ -33,29 +33,15 @@ pub fn show(edit state: App) {
   })
 }
 
-// If the table is short of room, the names give way and then the codes, but never an amount.
-pub fn fitted_columns(
-  wanted: [ui.TableColumn],
-  rows: [List<Text>],
-  width: Size,
-) -> List<ui.TableColumn> {
-  // The scroll bar and the gaps between columns take a cell each, and so does a name at the least.
-  var fitted = copy wanted, spare: Int = width - wanted.size - 1
-  for at in first_amount_column..wanted.size {
-    widest = max(wanted[at].title.size, rows.map(row => row[at].size).max() else 0)
-    fitted[at].width = :fixed(widest)
-    spare -= widest
-  }
-
-  fitted[0].width = :at_most(max(spare, 0))
-  fitted
-}
-
 fn line_table(edit state: App, width: Size) {
   codes = state.order.cart.codes()
   state.selected = ui.table_list(
     "lines",
-    fitted_columns(columns, state.order.quote.lines.map(line => product_cells(line)), width),
+    item_tables.fitted_columns(
+      columns,
+      state.order.quote.lines.map(line => product_cells(line)),
+      width,
+    ),
     codes.size,
     state.selected,
     takes_focus: false,

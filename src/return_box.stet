@@ -1,9 +1,10 @@
 // The box in which a return is typed. It has a row for each of the order's items.
 import extra/term_ui as ui
 import ./app { App, Returning }
+import ./boxes
 import ./dialogs
+import ./item_tables
 import ./money { dollars }
-import ./order_panel
 import ./receipts { Item }
 import ./return_drafts { Draft }
 import ./styles
@@ -17,9 +18,9 @@ const columns = [
 ]
 
 pub fn show(order_number: Size, edit state: App) {
-  dialogs.frame(
+  boxes.frame(
     "Return from order {order_number}",
-    dialogs.wide,
+    boxes.wide,
     edit state,
     "Enter adds a line. Ctrl-S records the return. Esc goes back.",
     (edit form) => {
@@ -41,7 +42,7 @@ fn item_table(draft: Draft, edit selected: Size, width: Size) {
   excess = draft.order.ledger.receipt.items.map(item => draft.has_too_many(item.code))
   selected = ui.table_list(
     "items",
-    order_panel.fitted_columns(columns, rows, width),
+    item_tables.fitted_columns(columns, rows, width),
     rows.size,
     selected,
     takes_focus: false,
@@ -103,13 +104,13 @@ pub fn ask_to_quit(edit state: App) {
 
 pub fn confirm_drop(box: Returning, is_quitting: Bool, edit state: App) {
   draft = box.draft
-  dialogs.frame(
+  boxes.frame(
     if draft.may_be_on_file {
       "Recording this return failed"
     } else {
       "This return isn't recorded"
     },
-    dialogs.narrow,
+    boxes.narrow,
     edit state,
     "Y drops it. N or Esc goes back.",
     (edit form) => {
@@ -119,7 +120,7 @@ pub fn confirm_drop(box: Returning, is_quitting: Bool, edit state: App) {
       }
 
       ui.text(if is_quitting { "Drop its lines and quit?" } else { "Drop its lines?" })
-      if dialogs.is_letter_pressed('y') {
+      if boxes.is_letter_pressed('y') {
         if is_quitting {
           dialogs.ask_to_discard(:quit, edit form)
         } else {
@@ -127,7 +128,7 @@ pub fn confirm_drop(box: Returning, is_quitting: Bool, edit state: App) {
         }
       }
 
-      if dialogs.is_letter_pressed('n') or ui.is_pressed(:escape) {
+      if boxes.is_letter_pressed('n') or ui.is_pressed(:escape) {
         form.open_dialog(:return_box(box))
       }
     },

@@ -4,6 +4,7 @@ import system { FakeDisk }
 import tasks
 import ./archive { Archive }
 import ./carts { Cart }
+import ./dates { time_of }
 import ./desks {
   Desk, after_anns_order, after_typing, clear_field, ctrl_c, ctrl_o, ctrl_q, ctrl_r, ctrl_s, escape,
   file_returns, files_in, folder_now, form_for, saved_order,
@@ -33,7 +34,7 @@ test "a return is priced as it's typed, recorded, and shown after a restart" {
   expect desk.shows("Return 1 is recorded. Refund $29.99.")
 
   restarted = after_typing("{ctrl_o}1\r")
-  expect restarted.shows("Return 1 {dialogs.time_of(Clock.now())} 3 units $29.99")
+  expect restarted.shows("Return 1 {time_of(Clock.now())} 3 units $29.99")
   expect restarted.shows("Refunded $29.99 of $138.50") and not restarted.shows("is recorded")
   expect restarted.shows("2 returned. Refund 5 at $9.03")
   expect restarted.shows("1 returned. Refund 3 at $11.95") and restarted.shows("Refund 1 at $27.51")

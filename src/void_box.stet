@@ -1,15 +1,16 @@
 // The boxes that ask which return to void, and then whether to.
 import extra/term_ui as ui
 import ./app { App, Voiding }
-import ./dialogs
+import ./boxes
+import ./dates { time_of }
 import ./ledgers { Filed }
 import ./money { dollars }
 import ./styles
 
 pub fn choose(order: Filed, edit state: App) {
-  dialogs.frame(
+  boxes.frame(
     "Void a return from order {order.number}",
-    dialogs.narrow,
+    boxes.narrow,
     edit state,
     "Enter shows it. Esc goes back.",
     (edit form) => {
@@ -22,9 +23,9 @@ pub fn choose(order: Filed, edit state: App) {
 
 pub fn confirm(voiding: Voiding, edit state: App) {
   number = voiding.return_number
-  dialogs.frame(
+  boxes.frame(
     "Return {number} from order {voiding.order.number}",
-    dialogs.wide,
+    boxes.wide,
     edit state,
     "Y voids it. N or Esc goes back.",
     (edit form) => {
@@ -34,8 +35,8 @@ pub fn confirm(voiding: Voiding, edit state: App) {
         ui.text("Return {number} may be void, from a try that failed.", style: styles.loss)
       }
 
-      if dialogs.is_letter_pressed('y') { form.void_return() }
-      if dialogs.is_letter_pressed('n') or ui.is_pressed(:escape) {
+      if boxes.is_letter_pressed('y') { form.void_return() }
+      if boxes.is_letter_pressed('n') or ui.is_pressed(:escape) {
         form.leave_void(voiding.order, voiding.may_be_void)
       }
     },
@@ -45,7 +46,7 @@ pub fn confirm(voiding: Voiding, edit state: App) {
 fn returned_items(voiding: Voiding) {
   shown = voiding.shown()
   lines = shown.lines.entry_list()
-  ui.text("Recorded {dialogs.time_of(shown.recorded_at)}")
+  ui.text("Recorded {time_of(shown.recorded_at)}")
   ui.separator()
   ui.scroll_list("returned", lines.size, height: :fit, at => {
     (code, line) = (lines[at].key, lines[at].value)

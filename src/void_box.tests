@@ -26,7 +26,7 @@ fn after_returning(lines: Str) -> Desk {
 
 test "a return is shown, voided, and listed as void after a restart" {
   var desk = after_returning("mug 2\rbeans\r")
-  recorded_at = dialogs.time_of(Clock.now())
+  recorded_at = time_of(Clock.now())
   expect desk.shows("Ctrl-R takes a return. Ctrl-X voids one.")
   _ = tasks.sleep(1h)
   desk.press("{ctrl_x}1\r")
@@ -38,7 +38,7 @@ test "a return is shown, voided, and listed as void after a restart" {
 
   var restarted = after_typing(open_order)
   expect restarted.shows("Return 1 {recorded_at} 3 units VOID $29.99")
-  expect restarted.shows("Voided {dialogs.time_of(Clock.now())}: 2 MUG, 1 BEANS")
+  expect restarted.shows("Voided {time_of(Clock.now())}: 2 MUG, 1 BEANS")
   expect restarted.shows("Refunded $0.00 of $138.50") and not restarted.shows("returned.")
   restarted.press(ctrl_r)
   for row in ["BEANS House beans, 12 oz 4", "MUG Stoneware mug 7", "PRESS French press 1"] {
@@ -63,7 +63,7 @@ test "a void leaves the other returns and the form alone" {
   var desk = after_typing("kettle\r{open_order}{ctrl_r}press\r{ctrl_s}{ctrl_r}beans 4\r{ctrl_s}")
   before = saved_order(1)
   desk.press("{ctrl_x}1\ry")
-  expect desk.shows("Return 2 {dialogs.time_of(Clock.now())} 4 units $47.79")
+  expect desk.shows("Return 2 {time_of(Clock.now())} 4 units $47.79")
   expect desk.shows("Refunded $47.79 of $138.50") and desk.state.order.cart == cart_of("KETTLE")
   expect saved_order(1).returns[1] == before.returns[1]
   expect saved_order(1).as_sold() == before.as_sold()
