@@ -2,9 +2,10 @@
 import extra/term_ui as ui
 import ./app { App, Returning }
 import ./boxes
-import ./dialogs
+import ./discard_box
 import ./item_tables
 import ./money { dollars }
+import ./quitting
 import ./receipts { Item }
 import ./return_drafts { Draft }
 import ./styles
@@ -31,7 +32,7 @@ pub fn show(order_number: Size, edit state: App) {
       mention_failure(box.draft)
       if is_entered { form.submit_return_line() }
       if ui.is_pressed(:char('s'), mods: :ctrl) { form.record_return() }
-      if ui.is_pressed(:char('q'), mods: :ctrl) { ask_to_quit(edit form) }
+      if ui.is_pressed(:char('q'), mods: :ctrl) { quitting.ask_to_quit(edit form) }
       if ui.is_pressed(:escape) { go_back(edit form) }
     },
   )
@@ -96,12 +97,6 @@ fn go_back(edit state: App) {
   }
 }
 
-// Asks about a return first, and then about the order on the form.
-pub fn ask_to_quit(edit state: App) {
-  box = state.return_to_lose() else return dialogs.ask_to_discard(:quit, edit state)
-  state.open_dialog(:drop_return(box, is_quitting: true))
-}
-
 pub fn confirm_drop(box: Returning, is_quitting: Bool, edit state: App) {
   draft = box.draft
   boxes.frame(
@@ -122,7 +117,7 @@ pub fn confirm_drop(box: Returning, is_quitting: Bool, edit state: App) {
       ui.text(if is_quitting { "Drop its lines and quit?" } else { "Drop its lines?" })
       if boxes.is_letter_pressed('y') {
         if is_quitting {
-          dialogs.ask_to_discard(:quit, edit form)
+          discard_box.ask_to_discard(:quit, edit form)
         } else {
           form.leave_return(draft.order.number)
         }

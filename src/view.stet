@@ -3,11 +3,12 @@ import extra/term_ui as ui
 import extra/tui { Event }
 import ./app { App }
 import ./dialogs
+import ./discard_box
 import ./finder
 import ./money { dollars }
 import ./offers_panel
 import ./order_panel
-import ./return_box
+import ./quitting
 import ./styles
 
 // On a screen this wide, the offers go beside the order and not below it.
@@ -22,9 +23,8 @@ const most_matches = 20
 pub fn show(edit state: App) {
   ui.intercept_keys(event => {
     // Ctrl-C would otherwise end the program at once, even in a dialog.
-    if event is :key(:char('c'), :ctrl)
-        and (not state.is_blank() or state.return_to_lose() is not none) {
-      return_box.ask_to_quit(edit state)
+    if event is :key(:char('c'), :ctrl) and quitting.would_lose_work(state) {
+      quitting.ask_to_quit(edit state)
       return true
     }
 
@@ -50,12 +50,10 @@ fn shortcuts(edit state: App) {
   if ui.is_pressed(:char('t'), mods: :ctrl, help: "compare") { state.open_dialog(:compare) }
   if ui.is_pressed(:char('o'), mods: :ctrl, help: "look up") { state.open_dialog(:look_up(none)) }
   if ui.is_pressed(:char('n'), mods: :ctrl, help: "new") {
-    dialogs.ask_to_discard(:new_order, edit state)
+    discard_box.ask_to_discard(:new_order, edit state)
   }
 
-  if ui.is_pressed(:char('q'), mods: :ctrl, help: "quit") {
-    dialogs.ask_to_discard(:quit, edit state)
-  }
+  if ui.is_pressed(:char('q'), mods: :ctrl, help: "quit") { quitting.ask_to_quit(edit state) }
 }
 
 fn panels(edit state: App) {
