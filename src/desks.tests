@@ -5,31 +5,13 @@ import system { FakeDisk }
 import extra/term_ui as ui
 import ./app { App }
 import ./archive { Archive }
+import ./keyboard { ctrl_s, escape }
 import ./receipts { Receipt, Return }
 import ./samples { coffee_shop }
 import ./shop { Shop }
 import ./view
 
 with Fs, Disk, FileInfo, FileControl = FakeDisk.new()
-
-pub const up = "\x1b[A"
-pub const down = "\x1b[B"
-pub const left = "\x1b[D"
-pub const delete = "\x1b[3~"
-pub const page_down = "\x1b[6~"
-pub const escape = "\x1b"
-pub const ctrl_c = "\x03"
-pub const ctrl_n = "\x0e"
-pub const ctrl_o = "\x0f"
-pub const ctrl_q = "\x11"
-pub const ctrl_r = "\x12"
-pub const ctrl_s = "\x13"
-pub const ctrl_t = "\x14"
-pub const ctrl_x = "\x18"
-
-pub const clear_field = "\x15"
-
-pub fn pasted(text: Str) -> Text { "\x1b[200~{text}\x1b[201~" }
 
 pub fn form_for(store: Shop) -> App { App.new(Frozen.of(store), Archive.open("orders")) }
 

@@ -3,9 +3,10 @@ import json
 import sim
 import system { FakeDisk }
 import zone
-import ./desks {
-  Desk, after_a_doubtful_save, after_anns_order, after_typing, clear_field, ctrl_o, ctrl_s, ctrl_t,
-  down, escape, file_returns, page_down,
+import ./desks { Desk, after_a_doubtful_save, after_anns_order, after_typing, file_returns }
+import ./keyboard {
+  alt_k, backspace, clear_field, ctrl_o, ctrl_r, ctrl_s, ctrl_t, ctrl_x, delete, down, end, escape,
+  home, left, page_down, pasted, up,
 }
 import ./receipts { Heading, Receipt }
 import ./samples { return_of }
@@ -261,10 +262,10 @@ table FormKeys | text: Str {
   more         | "+"
   enter        | "\r"
   complete     | "\t"
-  backspace    | "\x7f"
-  left         | desks.left
-  up           | desks.up
-  delete       | desks.delete
+  backspace    | backspace
+  left         | left
+  up           | up
+  delete       | delete
 }
 
 // Types `earlier` and then `later` at two desks, of which one opens a box in between.
@@ -297,7 +298,7 @@ test "whatever is on the form, typing or pasting over either box gives the same 
   later: [FormKeys; 4],
 ) {
   set_time_limit(120s)
-  first: Text = sim.one_of(["u", "é", "-", desks.pasted("press\r\n2\n")])
+  first: Text = sim.one_of(["u", "é", "-", pasted("press\r\n2\n")])
   expect_box_to_give_way(
     earlier.map(keys => keys.text).join(""),
     first + later.map(keys => keys.text).join(""),
@@ -305,16 +306,16 @@ test "whatever is on the form, typing or pasting over either box gives the same 
 }
 
 test "typing over either box goes in at the cursor" {
-  expect_box_to_give_way("mug 2{desks.left}", each("13", desks.pasted("13")) + "\r")
+  expect_box_to_give_way("mug 2{left}", each("13", pasted("13")) + "\r")
 }
 
 test "an order can be typed over a return that's just been recorded, which can then be voided" {
   var desk = after_anns_order()
-  desk.press("{desks.ctrl_r}press\r{ctrl_s}")
+  desk.press("{ctrl_r}press\r{ctrl_s}")
   expect desk.shows("Return 1 is recorded. Refund $27.51.")
   desk.press("save10\rgrinder\r")
   expect desk.shows("Total $89.00") and desk.shows("SAVE10 Coupon, not used")
-  desk.press("{ctrl_o}1\r{desks.ctrl_x}1\ry")
+  desk.press("{ctrl_o}1\r{ctrl_x}1\ry")
   expect desk.shows("Return 1 is void. $27.51 is no longer refunded.")
 }
 
@@ -322,7 +323,7 @@ test "keys that don't type leave either box open, and don't reach the form" {
   _ = after_anns_order()
   var desk = after_typing("mug\rbeans\r{each("", "gri")}{each("{ctrl_o}1\r", ctrl_t)}")
   before = copy desk.state
-  for key in ["\t", "\x7f", "\x1bk", desks.delete, desks.up, clear_field, ctrl_s, ctrl_o, ctrl_t] {
+  for key in ["\t", backspace, alt_k, delete, up, clear_field, ctrl_s, ctrl_o, ctrl_t] {
     desk.press(key)
     expect desk.state.dialog == before.dialog and desk.state.order.cart == before.order.cart
     expect (desk.state.typed, desk.state.selected) == (before.typed, before.selected)
@@ -339,11 +340,11 @@ test "the arrows, Home and End scroll a long receipt" {
   top = copy desk.screen
   desk.press(down)
   expect not desk.shows("Ann") and desk.shows("1 BEANS")
-  desk.press(desks.up)
+  desk.press(up)
   expect desk.screen == top and not desk.shows("1 SCALE")
-  desk.press("\x1b[F")
+  desk.press(end)
   expect desk.shows("Refund 1 at $42.00")
-  desk.press("\x1b[H")
+  desk.press(home)
   expect desk.screen == top
 }
 

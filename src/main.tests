@@ -2,6 +2,7 @@
 import json
 import extra/tui
 import server/scenarios { HostProcess, becomes_true, run_command, start_command, write_file }
+import ./keyboard { ctrl_c, ctrl_o, ctrl_q, ctrl_r, ctrl_s, ctrl_t, ctrl_x }
 import ./ledgers { Ledger }
 import ./receipts { Receipt }
 import ./samples
@@ -34,7 +35,7 @@ fn open_desk() -> HostProcess {
 test "Ctrl-Q quits" with scenarios {
   with_shop(() => {
     desk = open_desk()
-    desk.type_text("\x11")
+    desk.type_text(ctrl_q)
     expect desk.wait_for_exit(1s) == 0
   })
 }
@@ -69,7 +70,7 @@ test "a folder that doesn't exist is made at the start, and begins at order 1" w
   with_shop(() => {
     desk = open_desk()
     expect scenarios.main_host().edit_disk(disk => disk.is_folder("orders"))
-    desk.type_text("scale\r\x13Cy\r")
+    desk.type_text("scale\r{ctrl_s}Cy\r")
     wait_to_see(desk, "Order 1 is saved")
     expect saved_customers() == ["Cy"]
   })
@@ -82,7 +83,7 @@ test "a desk remembers the orders that were there when it started" with scenario
     desk = open_desk()
     for number in [1, 2] { scenarios.remove_file("orders/00000{number}.json") }
 
-    desk.type_text("scale\r\x13Cy\r")
+    desk.type_text("scale\r{ctrl_s}Cy\r")
     wait_to_see(desk, "The orders folder has lost order 2.")
     expect saved_customers().is_empty()
   })
@@ -91,8 +92,8 @@ test "a desk remembers the orders that were there when it started" with scenario
 test "two desks save at once, and both orders outlast a power cut" with scenarios {
   with_shop(() => {
     desks = [open_desk(), open_desk()]
-    desks[0].type_text("mug\r\x13Ann\r")
-    desks[1].type_text("beans\r\x13Bob\r")
+    desks[0].type_text("mug\r{ctrl_s}Ann\r")
+    desks[1].type_text("beans\r{ctrl_s}Bob\r")
     for desk in desks { wait_to_see(desk, "is saved") }
 
     scenarios.power_loss()
@@ -111,7 +112,7 @@ test "a crash during a save loses no saved order, and doesn't block the next" wi
   with_shop(() => {
     write_file("orders/000001.json", json.encode(samples.receipt_for("MUG")))
     desk = open_desk()
-    desk.type_text("beans\r\x13Bob")
+    desk.type_text("beans\r{ctrl_s}Bob")
     wait_to_see(desk, "Bob")
 
     is_saved = simulate(only: [:crash, :power_loss], () => {
@@ -124,7 +125,7 @@ test "a crash during a save loses no saved order, and doesn't block the next" wi
     expect before == ["Ann", "Bob"] or (before == ["Ann"] and not is_saved)
 
     next = open_desk()
-    next.type_text("scale\r\x13Cy\r")
+    next.type_text("scale\r{ctrl_s}Cy\r")
     wait_to_see(next, "Order {before.size + 1} is saved")
     expect saved_customers() == before + ["Cy"]
   })
@@ -133,7 +134,7 @@ test "a crash during a save loses no saved order, and doesn't block the next" wi
 // Returns a desk that's ready to record the return of these lines from order 1.
 fn open_return(lines: Str, total: Str) -> HostProcess {
   desk = open_desk()
-  desk.type_text("\x0f1\r\x12{lines}")
+  desk.type_text("{ctrl_o}1\r{ctrl_r}{lines}")
   wait_to_see(desk, "Total refund {total}")
   desk
 }
@@ -149,7 +150,7 @@ test "two desks return the same press at once, and it's refunded once" with scen
   with_shop(() => {
     write_file("orders/000001.json", json.encode(samples.anns_order()))
     desks = [open_return("press\r", "$27.51"), open_return("press\r", "$27.51")]
-    for desk in desks { desk.type_text("\x13") }
+    for desk in desks { desk.type_text(ctrl_s) }
     for text in ["Return 1 is recorded.", "Another return was recorded."] {
       expect becomes_true(10s, () => desks.count(desk => screen(desk).contains(text)) == 1)
     }
@@ -165,7 +166,7 @@ test "a crash during a return loses nothing that was recorded, and doesn't block
     write_file("orders/000001.json", json.encode(samples.anns_order()))
     desk = open_return("mug\r", "$9.02")
     is_recorded = simulate(only: [:crash, :power_loss], () => {
-      desk.type_text("\x13")
+      desk.type_text(ctrl_s)
       becomes_true(200ms, () => desk.terminal_output().contains("is recorded"))
     })
 
@@ -174,7 +175,7 @@ test "a crash during a return loses nothing that was recorded, and doesn't block
     expect before == ["9.02"] or (before.is_empty() and not is_recorded)
 
     next = open_return("press\r", "$27.51")
-    next.type_text("\x13")
+    next.type_text(ctrl_s)
     wait_to_see(next, "Return {before.size + 1} is recorded.")
     expect refunds_on_file() == before + ["27.51"]
   })
@@ -187,7 +188,7 @@ test "a crash during a void leaves the return on file, and void if the desk said
     order.add_return(samples.return_of("a", [("MUG", 1, 9.02)]))
     write_file("orders/000001.json", json.encode(order))
     desk = open_desk()
-    desk.type_text("\x0f1\r\x181\r")
+    desk.type_text("{ctrl_o}1\r{ctrl_x}1\r")
     wait_to_see(desk, "Void return 1?")
     is_said_to_be_void = simulate(only: [:crash, :power_loss], () => {
       desk.type_text("y")
@@ -199,7 +200,7 @@ test "a crash during a void leaves the return on file, and void if the desk said
     expect refunds_on_file() == ["9.02"] and (is_void or not is_said_to_be_void)
 
     next = open_desk()
-    next.type_text("\x0f1\r\x181\ry")
+    next.type_text("{ctrl_o}1\r{ctrl_x}1\ry")
     wait_to_see(next, if is_void { "Return 1 is already void." } else { "Return 1 is void." })
   })
 }
@@ -207,8 +208,8 @@ test "a crash during a void leaves the return on file, and void if the desk said
 test "Ctrl-C with no order isn't a success" with scenarios {
   with_shop(() => {
     desk = open_desk()
-    opening_a_box = each("", "mug\r\x13\r", "\x14")
-    desk.type_text("{opening_a_box}\x03")
+    opening_a_box = each("", "mug\r{ctrl_s}\r", ctrl_t)
+    desk.type_text("{opening_a_box}{ctrl_c}")
     expect desk.wait_for_exit(1s) == 130
   })
 }

@@ -6,9 +6,9 @@ import ./archive { Archive }
 import ./carts { Cart }
 import ./dates { time_of }
 import ./desks {
-  Desk, after_anns_order, after_typing, clear_field, ctrl_c, ctrl_o, ctrl_q, ctrl_r, ctrl_s, escape,
-  file_returns, files_in, folder_now, form_for, saved_order,
+  Desk, after_anns_order, after_typing, file_returns, files_in, folder_now, form_for, saved_order,
 }
+import ./keyboard { clear_field, ctrl_c, ctrl_o, ctrl_q, ctrl_r, ctrl_s, escape }
 import ./money { Usd }
 import ./products { Code, Product }
 import ./quotes { Quote }

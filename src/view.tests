@@ -1,9 +1,12 @@
 import io
 import system { FakeDisk }
 import ./desks {
-  Desk, after_a_doubtful_save, after_typing, ctrl_c, ctrl_n, ctrl_o, ctrl_q, ctrl_r, ctrl_s, ctrl_t,
-  ctrl_x, delete, escape, files_in, folder_now, form_for, page_down, saved_order,
-  syncs_before_naming, up,
+  Desk, after_a_doubtful_save, after_typing, files_in, folder_now, form_for, saved_order,
+  syncs_before_naming,
+}
+import ./keyboard {
+  backspace, clear_field, ctrl_c, ctrl_n, ctrl_o, ctrl_q, ctrl_r, ctrl_s, ctrl_t, ctrl_x, delete,
+  escape, page_down, up,
 }
 import ./money { Price, Usd }
 import ./offers { Offer, QuantityBreak, Tier }
@@ -36,7 +39,7 @@ test "a coupon's row says whether it's used" {
 test "a line that's refused stays to be corrected, and Escape drops it" {
   var desk = after_typing("mugg\r")
   expect desk.shows("No product or coupon is called MUGG.") and desk.state.order.cart.is_empty()
-  desk.press("\x7f\r")
+  desk.press("{backspace}\r")
   expect desk.state.order.cart == cart_of("MUG") and not desk.shows("No product")
   desk.press("cup\r{escape}")
   expect desk.state.typed == "" and not desk.shows("No product")
@@ -398,7 +401,7 @@ table Keys  | text: Str {
   save      | ctrl_s
   compare   | ctrl_t
   look_up   | "{ctrl_o}1"
-  find      | "{ctrl_o}\x15a\r"
+  find      | "{ctrl_o}{clear_field}a\r"
   save_as   | "{ctrl_s}Ann\r"
   take_back | ctrl_r
   void      | ctrl_x
@@ -426,7 +429,7 @@ table Action   | keys: Str {
   clear        | delete
   save         | "{ctrl_s}\r"
   failing_save | "{ctrl_s}\r"
-  look_up      | "{ctrl_o}\x151\r"
+  look_up      | "{ctrl_o}{clear_field}1\r"
   discard      | ctrl_n
 }
 

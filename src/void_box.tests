@@ -2,11 +2,9 @@ import io
 import json
 import system { FakeDisk }
 import tasks
-import ./desks {
-  Desk, after_anns_order, after_typing, ctrl_o, ctrl_r, ctrl_s, ctrl_x, escape, files_in,
-  folder_now, saved_order,
-}
 import ./carts { Cart }
+import ./desks { Desk, after_anns_order, after_typing, files_in, folder_now, saved_order }
+import ./keyboard { ctrl_c, ctrl_o, ctrl_r, ctrl_s, ctrl_x, escape, page_down }
 import ./products { Code, Product }
 import ./quotes { Quote }
 import ./receipts { Receipt }
@@ -93,7 +91,7 @@ test "going back drops the typed number, and what the desk had last said" {
 test "Ctrl-C at the question asks about the order on the form, and voids nothing" {
   var desk = after_returning("press\r")
   before = folder_now()
-  desk.press("kettle\r{open_order}{ctrl_x}1\r{desks.ctrl_c}")
+  desk.press("kettle\r{open_order}{ctrl_x}1\r{ctrl_c}")
   expect desk.shows("Discard it and quit?")
   desk.press("n")
   expect desk.state.dialog is none and desk.shows("Total $59.00") and folder_now() == before
@@ -266,7 +264,7 @@ test "a long return scrolls, with its amount and the question in view" {
 
   var desk = after_typing("{open_order}{ctrl_r}{lines}{ctrl_s}{ctrl_x}1\r")
   expect desk.shows("1 P0 Part") and not desk.shows("1 P29 Part")
-  desk.press(desks.page_down.repeat(2))
+  desk.press(page_down.repeat(2))
   expect desk.shows("1 P29 Part") and desk.shows("Total refund $30.00")
   expect desk.shows("Void return 1?")
   desk.press("n{ctrl_x}1\r")
