@@ -1,6 +1,7 @@
 import sim
 import system { FakeDisk }
 import tasks
+import ./folders { with_failing_write }
 import ./ledgers { Overtaken }
 import ./pricing
 import ./samples { anns_order, as_order_one, receipt_for, return_of }
@@ -107,9 +108,9 @@ fn save_again(receipt: Receipt) -> Filed {
 
 test "a second attempt keeps a file that has a return, and makes it outlast a power cut" {
   io.make_folders("orders")
-  Fs.syncs_before_failure = 1
-  expect io.save("orders/000001.json", file_with_a_return()) fails io.Error { .. }
-  Fs.syncs_before_failure = none
+  with_failing_write(reaches_file: true, () => {
+    expect io.save("orders/000001.json", file_with_a_return()) fails io.Error { .. }
+  })
 
   later = Heading { ..samples.heading("MUG 2"), saved_at: Clock.now() }
   filed = save_again(Receipt.of(samples.quote_of("MUG 2"), later))
@@ -218,11 +219,19 @@ fn Desk.new(id: Str) -> Desk {
   Desk { archive: Archive.open("orders"), order: order_with_id(id) }
 }
 
+fn Desk.try_to_save(edit self) -> Size? {
+  @archive.save(@order, edit @attempt).number catch _ { none }
+}
+
 fn Desk.save(edit self, step: Step) {
   if step is :fail_before_writing { Disk.open_to_change.answer_next(:failed(:denied)) }
-  Fs.syncs_before_failure = if step is :fail_after_writing { 1 } else { none }
-  number: Size? = @archive.save(@order, edit @attempt).number catch _ { none }
-  Fs.syncs_before_failure = none
+  var number: Size? = none
+  if step is :fail_after_writing {
+    with_failing_write(reaches_file: true, () => { number = @try_to_save() })
+  } else {
+    number = @try_to_save()
+  }
+
   if number is some(saved) {
     expect load(saved) == @order
     self = Desk { archive: @archive, order: order_with_id("{@order.heading.id}+") }
@@ -415,9 +424,10 @@ test "a return is refused if its file is damaged or missing, or its folder is" {
 test "trying a return again makes it outlast a power cut" {
   seen = file_anns_order()
   archive = Archive.open("orders")
-  Fs.syncs_before_failure = each(0, 1)
-  expect archive.record_return(seen, next_mug("a", seen)) fails io.Error { .. }
-  Fs.syncs_before_failure = none
+  with_failing_write(reaches_file: each(false, true), () => {
+    expect archive.record_return(seen, next_mug("a", seen)) fails io.Error { .. }
+  })
+
   expect archive.record_return(seen, next_mug("a", seen)).return_number == 1
   Disk.restart(each(0..9))
   expect load(1).returns == [next_mug("a", seen)]
@@ -426,9 +436,10 @@ test "trying a return again makes it outlast a power cut" {
 test "a return that was priced after a failed one is refused if a power cut undoes that" {
   at_first = file_anns_order()
   archive = Archive.open("orders")
-  Fs.syncs_before_failure = 1
-  expect archive.record_return(at_first, next_mug("a", at_first)) fails io.Error { .. }
-  Fs.syncs_before_failure = none
+  with_failing_write(reaches_file: true, () => {
+    expect archive.record_return(at_first, next_mug("a", at_first)) fails io.Error { .. }
+  })
+
   seen = as_order_one(load(1))
   Disk.restart(each(0..9))
   if load(1).returns.is_empty() {
@@ -577,9 +588,10 @@ test "trying a void again makes it outlast a power cut" {
   seen = return_a_mug("a", file_anns_order()).order
   archive = Archive.open("orders")
   reaches_file = each(false, true)
-  Fs.syncs_before_failure = if reaches_file { 1 } else { 0 }
-  expect archive.void_return(seen, 1, Clock.now()) fails io.Error { .. }
-  Fs.syncs_before_failure = none
+  with_failing_write(reaches_file, () => {
+    expect archive.void_return(seen, 1, Clock.now()) fails io.Error { .. }
+  })
+
   expect archive.void_return(seen, 1, Clock.now()).was_already_void == reaches_file
   Disk.restart(each(0..9))
   expect load(1).returns[0].is_void()

@@ -3,7 +3,8 @@ import json
 import sim
 import system { FakeDisk }
 import zone
-import ./desks { Desk, after_a_doubtful_save, after_anns_order, after_typing, file_returns }
+import ./desks { Desk, after_a_doubtful_save, after_anns_order, after_typing }
+import ./folders { file_returns, folder_now, saved_order }
 import ./keyboard {
   alt_k, backspace, clear_field, ctrl_o, ctrl_r, ctrl_s, ctrl_t, ctrl_x, delete, down, end, escape,
   home, left, page_down, pasted, up,
@@ -85,7 +86,7 @@ test "a search finds names that look the same, which are kept as they were typed
   names = ["Pat O’Brien", "Jo O'Brien", "Ann  Lee", "Mary\u{a0}Ann Fox"]
   for at, name in names {
     expect after_typing("mug\r{ctrl_s}{name}\r").screen.contains(name)
-    expect desks.saved_order(at + 1).heading.customer == name
+    expect saved_order(at + 1).heading.customer == name
   }
 
   (sought, numbers): (Str, List<Size>) = each(
@@ -154,8 +155,7 @@ test "a number that a search has seen isn't given again" {
 
 test "a search doesn't show a failed save's file as saved" {
   var desk = after_a_doubtful_save()
-  Fs.syncs_before_failure = desks.syncs_before_naming
-  desk.press("{ctrl_s}Ann\r")
+  desk.press_and_fail("{ctrl_s}Ann\r")
   desk.press(escape)
   desk.press("{ctrl_o}ann\r")
   expect desk.shows("1 (still on the form) Ann")
@@ -243,8 +243,8 @@ test "the next order can be typed over a receipt, a key at a time or all at once
     desk.press("{ctrl_s}\r")
   }
 
-  expect desk.shows("Order 3 is saved") and desks.saved_order(3).total == 29.99
-  for number in 1..=3 { expect desks.saved_order(number).returns.is_empty() }
+  expect desk.shows("Order 3 is saved") and saved_order(3).total == 29.99
+  for number in 1..=3 { expect saved_order(number).returns.is_empty() }
 }
 
 test "a line can be typed over the comparison" {
@@ -271,14 +271,14 @@ table FormKeys | text: Str {
 // Types `earlier` and then `later` at two desks, of which one opens a box in between.
 fn expect_box_to_give_way(earlier: Str, later: Str) {
   Fs.write_file("orders/000001.json", order_with_a_return)
-  before = desks.folder_now()
+  before = folder_now()
   (opening, title) = each(("{ctrl_o}1\r", "Order 1 is saved"), (ctrl_t, "Combinations"))
   var desk = after_typing(earlier + opening)
   expect desk.shows(title)
   desk.press(later)
 
   plain = after_typing(earlier + later)
-  expect desk.state.dialog is none and desks.folder_now() == before
+  expect desk.state.dialog is none and folder_now() == before
   expect desk.state.order.cart == plain.state.order.cart
   expect (desk.state.typed, desk.state.selected) == (plain.state.typed, plain.state.selected)
 }

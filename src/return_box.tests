@@ -5,9 +5,8 @@ import tasks
 import ./archive { Archive }
 import ./carts { Cart }
 import ./dates { time_of }
-import ./desks {
-  Desk, after_anns_order, after_typing, file_returns, files_in, folder_now, form_for, saved_order,
-}
+import ./desks { Desk, after_a_doubtful_save, after_anns_order, after_typing, form_for }
+import ./folders { file_returns, files_in, folder_now, saved_order }
 import ./keyboard { clear_field, ctrl_c, ctrl_o, ctrl_q, ctrl_r, ctrl_s, escape }
 import ./money { Usd }
 import ./products { Code, Product }
@@ -182,9 +181,7 @@ test "a long order scrolls to the typed line, with the field, the total and any 
 // Returns a desk whose return of one mug failed, before or after it reached the file.
 fn after_a_failed_return(reaches_file: Bool) -> Desk {
   var desk = returning("mug\r")
-  Fs.syncs_before_failure = if reaches_file { desks.syncs_before_naming } else { 0 }
-  desk.press(ctrl_s)
-  Fs.syncs_before_failure = none
+  desk.press_and_fail(ctrl_s, reaches_file)
   expect desk.shows("Recording failed") and desk.shows("This return may be on file")
   expect saved_order(1).returns.size == if reaches_file { 1 } else { 0 }
   desk
@@ -273,18 +270,8 @@ test "a first try that has been voided stays void, and isn't to be refunded" {
   expect not desk.shows("Refund $9.02") and folder_now() == before
 }
 
-// Returns a desk whose save of two mugs wrote order 1, and then failed.
-fn after_a_doubtful_save_of_two_mugs() -> Desk {
-  var desk = Desk.new()
-  Fs.syncs_before_failure = desks.syncs_before_naming
-  desk.press("mug 2\r{ctrl_s}\r")
-  Fs.syncs_before_failure = none
-  desk.press(escape)
-  desk
-}
-
 test "another desk's return fixes what a failed save's order can be" {
-  var first = after_a_doubtful_save_of_two_mugs()
+  var first = after_a_doubtful_save("mug 2\r")
   expect returning("mug\r{ctrl_s}").shows("Return 1 is recorded. Refund $12.00.")
   first.press("kettle\r{ctrl_s}\r")
   expect first.shows("Order 1 has a return, so it can't be changed.")
@@ -297,7 +284,7 @@ test "another desk's return fixes what a failed save's order can be" {
 }
 
 test "trying a failed save again doesn't erase a void return" {
-  var first = after_a_doubtful_save_of_two_mugs()
+  var first = after_a_doubtful_save("mug 2\r")
   _ = returning("mug\r{ctrl_s}")
   void_first_return()
   before = folder_now()
@@ -307,7 +294,7 @@ test "trying a failed save again doesn't erase a void return" {
 }
 
 test "a return is refused if a failed save's order was changed while it was being typed" {
-  var first = after_a_doubtful_save_of_two_mugs(), second = returning("mug\r")
+  var first = after_a_doubtful_save("mug 2\r"), second = returning("mug\r")
   is_changed = each(false, true)
   _ = tasks.sleep(1m)
   first.press("{if is_changed { "welcome\r" } else { "" }}{ctrl_s}\r")
@@ -440,15 +427,15 @@ fn Clerk.record(edit self, recording: Recording, edit filings: List<Filing>) -> 
 
 fn Desk.record(edit self, recording: Recording) {
   match recording {
-    :works => {}
-    :fails_before_file => Fs.syncs_before_failure = 0
-    :fails_after_file => Fs.syncs_before_failure = desks.syncs_before_naming
-    :finds_no_file => io.rename("orders/000001.json", "away.json")
+    :works => @press(ctrl_s)
+    :fails_before_file => @press_and_fail(ctrl_s, reaches_file: false)
+    :fails_after_file => @press_and_fail(ctrl_s)
+    :finds_no_file => {
+      io.rename("orders/000001.json", "away.json")
+      @press(ctrl_s)
+      io.rename_new("away.json", "orders/000001.json")
+    }
   }
-
-  @press(ctrl_s)
-  Fs.syncs_before_failure = none
-  if recording is :finds_no_file { io.rename_new("away.json", "orders/000001.json") }
 }
 
 test "whatever two desks do and whatever fails, the file has each return once, as it was shown" (

@@ -1,9 +1,7 @@
 import io
 import system { FakeDisk }
-import ./desks {
-  Desk, after_a_doubtful_save, after_typing, files_in, folder_now, form_for, saved_order,
-  syncs_before_naming,
-}
+import ./desks { Desk, after_a_doubtful_save, after_typing, anns_lines, form_for }
+import ./folders { files_in, folder_now, saved_order, with_failing_syncs }
 import ./keyboard {
   backspace, clear_field, ctrl_c, ctrl_n, ctrl_o, ctrl_q, ctrl_r, ctrl_s, ctrl_t, ctrl_x, delete,
   escape, page_down, up,
@@ -160,11 +158,9 @@ test "an order that can't be saved is kept, and can be saved later" {
 
 test "a save that reported a failure doesn't leave a second copy of the order" {
   var desk = Desk.new()
-  Fs.syncs_before_failure = each(0, 1, 2, 3)
-  desk.press("mug\r{ctrl_s}\r")
+  with_failing_syncs(each(0, 1, 2, 3), () => desk.press("mug\r{ctrl_s}\r"))
   if desk.state.order.cart.is_empty() { return }  // The save needed fewer syncs than that.
 
-  Fs.syncs_before_failure = none
   desk.press(escape)
   desk.press("+{ctrl_s}\r")
   expect io.list_names("orders") == ["000001.json"] and saved_order(1).total == 24.00
@@ -282,9 +278,7 @@ test "a desk's own orders may be moved out once another has saved a later one" {
 
 test "trying again is refused too, and the desk still says that the order may be on file" {
   var desk = after_two_orders()
-  Fs.syncs_before_failure = syncs_before_naming
-  desk.press(save_for_cy)
-  Fs.syncs_before_failure = none
+  desk.press_and_fail(save_for_cy)
   swap_in_an_empty_folder()
   desk.press("\r")
   expect desk.refuses("The orders folder has lost order 2.") and files_in("orders").is_empty()
@@ -447,8 +441,7 @@ test "whatever the clerk does after a failed save, the desk tells the truth abou
 ) {
   var desk = after_a_doubtful_save(), said_to_be_saved = Map<Size, List<u8>>()
   for action in actions {
-    Fs.syncs_before_failure = if action is :failing_save { syncs_before_naming } else { none }
-    desk.press(action.keys)
+    if action is :failing_save { desk.press_and_fail(action.keys) } else { desk.press(action.keys) }
     for number, bytes in orders_on_file() {
       if said_to_be_saved.get(number) is some(promised) {
         expect bytes == promised
@@ -533,16 +526,6 @@ test "whatever happens to the folder, a desk gives a number that's new to it or 
   }
 }
 
-// Returns a desk whose save of Ann's order wrote its file and then failed, with the box still open.
-fn after_anns_doubtful_save() -> Desk {
-  var desk = Desk.new()
-  Fs.syncs_before_failure = syncs_before_naming
-  desk.press("press\rmug 7\rbeans 4\rsave10\r{ctrl_s}Ann Lee\r")
-  Fs.syncs_before_failure = none
-  expect desk.shows("The order may not be saved") and saved_order(1).total == 138.50
-  desk
-}
-
 fn Desk.expect_refusal_for_damage(edit self) {
   before = folder_now()
   @press("\r")
@@ -552,7 +535,8 @@ fn Desk.expect_refusal_for_damage(edit self) {
 }
 
 test "trying again waits for a damaged file to be mended, and then keeps its return" {
-  var desk = after_anns_doubtful_save()
+  var desk = after_a_doubtful_save(anns_lines, "Ann Lee")
+  desk.press(ctrl_s)
   _ = after_typing("{ctrl_o}1\r{ctrl_r}press\r{ctrl_s}")
   whole = io.read("orders/000001.json")
   for size in [whole.size - 2, 0] {
@@ -567,9 +551,8 @@ test "trying again waits for a damaged file to be mended, and then keeps its ret
 }
 
 test "another desk shows a failed save's file as saved, and notices at Ctrl-R that it has changed" {
-  var first = after_anns_doubtful_save(), second = after_typing("{ctrl_o}1\r")
+  var first = after_a_doubtful_save(anns_lines, "Ann Lee"), second = after_typing("{ctrl_o}1\r")
   expect second.shows("Order 1 is saved") and second.shows("Total $138.50")
-  first.press(escape)
   first.press("mug -7\r{ctrl_s}\r")
   expect first.has_saved(1, "Ann Lee", 86.95)
 
@@ -579,7 +562,8 @@ test "another desk shows a failed save's file as saved, and notices at Ctrl-R th
 }
 
 test "a failed save's damaged file holds up that order, and no other" {
-  var desk = after_anns_doubtful_save()
+  var desk = after_a_doubtful_save(anns_lines, "Ann Lee")
+  desk.press(ctrl_s)
   whole = io.read("orders/000001.json")
   io.save("orders/000001.json", whole[..whole.size / 2])
   desk.expect_refusal_for_damage()

@@ -3,7 +3,8 @@ import json
 import system { FakeDisk }
 import tasks
 import ./carts { Cart }
-import ./desks { Desk, after_anns_order, after_typing, files_in, folder_now, saved_order }
+import ./desks { Desk, after_anns_order, after_typing }
+import ./folders { files_in, folder_now, saved_order }
 import ./keyboard { ctrl_c, ctrl_o, ctrl_r, ctrl_s, ctrl_x, escape, page_down }
 import ./products { Code, Product }
 import ./quotes { Quote }
@@ -214,9 +215,7 @@ test "Y isn't stopped by a new return, or a new void of another" {
 // Returns a desk whose void of the press failed, before or after it reached the file.
 fn after_a_failed_void(reaches_file: Bool) -> Desk {
   var desk = after_returning("press\r")
-  Fs.syncs_before_failure = if reaches_file { desks.syncs_before_naming } else { 0 }
-  desk.press("{ctrl_x}1\ry")
-  Fs.syncs_before_failure = none
+  desk.press_and_fail("{ctrl_x}1\ry", reaches_file)
   expect desk.shows("Return 1 may be void") and desk.shows("It's safe to try again.")
   expect saved_order(1).returns[0].is_void() == reaches_file
   desk
