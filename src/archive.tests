@@ -3,8 +3,7 @@ import system { FakeDisk }
 import tasks
 import ./folders { with_failing_write }
 import ./ledgers { Overtaken }
-import ./pricing
-import ./samples { anns_order, as_order_one, receipt_for, return_of }
+import ./samples { anns_order, as_order_one, priced, receipt_for, return_of }
 
 with Fs, Disk, FileInfo, FileControl = FakeDisk.new()
 
@@ -128,8 +127,7 @@ test "a second attempt can't change the name, items or amounts of a file that ha
     ("MUG 2, SCALE", "Ann"),
     ("MUG 2, WELCOME", "Ann"),
   )
-  quote = pricing.cheapest(samples.coffee_shop().offers, samples.quote_of(lines))
-  changed = Receipt.of(quote, Heading { ..samples.heading("MUG 2"), customer })
+  changed = Receipt.of(priced(lines), Heading { ..samples.heading("MUG 2"), customer })
   expect save_again(changed) fails RetryProblem.has_return(1)
   expect io.read_text("orders/000001.json") == file_with_a_return() and saved_ids().size == 1
 }
@@ -396,10 +394,9 @@ test "a return is refused by another order or a changed one, but not by one that
     (heading.id, Heading { ..heading, customer: "Bob" }),
     ("PRESS, MUG 7, BEANS 4", heading),
   )
-  quote = pricing.cheapest(samples.coffee_shop().offers, samples.quote_of(lines))
-  io.save("orders/000001.json", json.encode(Receipt.of(quote, changed)))
+  io.save("orders/000001.json", json.encode(Receipt.of(priced(lines), changed)))
   expect return_a_mug("a", seen) fails FileProblem.changed(:other_order)
-  expect load(1) == Receipt.of(quote, changed)
+  expect load(1) == Receipt.of(priced(lines), changed)
 
   io.save("orders/000001.json", json.encode(anns_order()).replace("1970", "1971"))
   expect return_a_mug("a", seen).return_number == 1

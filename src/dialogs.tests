@@ -4,12 +4,11 @@ import sim
 import system { FakeDisk }
 import zone
 import ./desks { Desk, after_a_doubtful_save, after_anns_order, after_typing }
-import ./folders { file_returns, folder_now, saved_order }
+import ./folders { file_order, file_returns, folder_now, saved_order }
 import ./keyboard {
   alt_k, backspace, clear_field, ctrl_o, ctrl_r, ctrl_s, ctrl_t, ctrl_x, delete, down, end, escape,
   home, left, page_down, pasted, up,
 }
-import ./receipts { Heading, Receipt }
 import ./samples { return_of }
 
 with Fs, Disk, FileInfo, FileControl = FakeDisk.new()
@@ -18,12 +17,6 @@ fn file_three_orders_and_a_damaged_one() {
   _ = after_anns_order()
   _ = after_typing("kettle\r{ctrl_s}Bob\r\rscale\r{ctrl_s}Joanna\r")
   Fs.write_file("orders/000004.json", "damaged")
-}
-
-fn file_order(number: Size, customer: Str) {
-  heading = Heading { ..samples.heading("{number}"), customer }
-  receipt = Receipt.of(samples.quote_of("MUG"), heading)
-  Fs.write_file("orders/{number.zero_pad(6)}.json", json.encode(receipt))
 }
 
 test "part of a name lists its orders, the highest first, and Enter opens the chosen one" {

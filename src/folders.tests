@@ -2,7 +2,13 @@
 import io
 import json
 import system { FakeDisk }
-import ./receipts { Receipt, Return }
+import ./carts { Cart }
+import ./money { Price }
+import ./products { Code, Product, Quantity }
+import ./quotes { Quote }
+import ./receipts { Heading, Receipt, Return }
+import ./samples
+import ./shop { Shop }
 
 with Fs, Disk, FileInfo, FileControl = FakeDisk.new()
 
@@ -15,6 +21,24 @@ pub fn file_returns(number: Size, returns: [Return]) {
   var receipt = saved_order(number)
   for each in returns { receipt.add_return(each) }
   io.save("orders/{number.zero_pad(6)}.json", json.encode(receipt))
+}
+
+// Files an order of one mug.
+pub fn file_order(number: Size, customer: Str) {
+  heading = Heading { ..samples.heading("{number}"), customer }
+  receipt = Receipt.of(samples.quote_of("MUG"), heading)
+  Fs.write_file("orders/{number.zero_pad(6)}.json", json.encode(receipt))
+}
+
+// Files order 1, with 30 lines whose codes are the prefix and 0 to 29. Returns the codes.
+pub fn file_a_long_order(prefix: Str, price: Price, quantity: Quantity) -> List<Code> {
+  codes = List.filled_by(30, at => Code("{prefix}{at}"))
+  var cart = Cart.new()
+  for code in codes { expect cart.add(code, quantity) }
+  store = Shop { name: "Shop", products: codes.map(code => Product { code, name: "Part", price }) }
+  receipt = Receipt.of(Quote.at_list_price(store, cart), samples.heading("long"))
+  Fs.write_file("orders/000001.json", json.encode(receipt))
+  codes
 }
 
 // Returns each file in the folder, with its contents.

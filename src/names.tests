@@ -1,11 +1,9 @@
-import json
 import sim
 import system { FakeDisk }
 import ./archive { Archive }
 import ./finder
+import ./folders { file_order }
 import ./products { Product }
-import ./receipts { Heading, Receipt }
-import ./samples
 import ./shop { Shop }
 
 with Fs, Disk, FileInfo, FileControl = FakeDisk.new()
@@ -37,8 +35,7 @@ fn expect_found_by_look(name: [Character], sought: [Character]) {
   if look_of(sought).is_empty() { return }  // That isn't a search for a name.
   is_match = look_of(name).contains(look_of(sought))
 
-  heading = Heading { ..samples.heading("a"), customer: typed(name) }
-  Fs.write_file("orders/000001.json", json.encode(Receipt.of(samples.quote_of("MUG"), heading)))
+  file_order(1, typed(name))
   var archive = Archive.open("orders")
   expect archive.search(typed(sought)).matches.is_empty() != is_match
 

@@ -1,9 +1,7 @@
 import ./carts { Cart }
-import ./samples { coffee_shop, quote_of }
+import ./samples { best_quote, priced }
 import ./shop { Shop }
 import ./small_shops { Sketch }
-
-fn priced(lines: Str) -> Quote { cheapest(coffee_shop().offers, quote_of(lines)) }
 
 fn winners(lines: Str) -> Text {
   priced(lines).awards.map(award => Text(award.offer.name)).join(", ")
@@ -51,7 +49,7 @@ fn winners_among(listed: [Text]) -> Text {
   var cart = Cart.new()
   expect cart.add("A", 1) and cart.add("B", 1)
   for code in store.coupon_codes() { cart.add_coupon(code) }
-  best = cheapest(store.offers, Quote.at_list_price(store, cart))
+  best = best_quote(store, cart)
   best.awards.map(award => Text(award.offer.name)).sorted().join(", ")
 }
 
@@ -144,7 +142,7 @@ fn uses_in(quote: Quote, store: Shop) -> List<Int> {
 
 test "the total is the lowest of all the permitted combinations" (sketch: Sketch) {
   (store, cart) = (sketch.shop(), sketch.cart())
-  best = cheapest(store.offers, Quote.at_list_price(store, cart))
+  best = best_quote(store, cart)
   expect best.total().units == model_combinations(store, cart).map(tried => tried.total).min()
   expect model_total(store, cart, uses_in(best, store)) == best.total().units
   expect best.awards.all(award => award.saving > 0)

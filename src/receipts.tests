@@ -1,5 +1,4 @@
-import ./pricing
-import ./samples { receipt_for }
+import ./samples { best_quote, receipt_for }
 import ./small_shops { Sketch }
 
 test "an item has its share of each offer, and a refund for each unit" {
@@ -64,7 +63,7 @@ test "an order that the first release saved is still read" {
 
 test "a receipt reads back, and its shares add up both ways" (sketch: Sketch) {
   store = sketch.shop()
-  quote = pricing.cheapest(store.offers, Quote.at_list_price(store, sketch.cart()))
+  quote = best_quote(store, sketch.cart())
   receipt = Receipt.of(quote, samples.heading("an order"))
   expect json.decode_saved<Receipt>(json.encode(receipt)) == receipt
 

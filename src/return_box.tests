@@ -3,14 +3,12 @@ import json
 import system { FakeDisk }
 import tasks
 import ./archive { Archive }
-import ./carts { Cart }
 import ./dates { time_of }
 import ./desks { Desk, after_a_doubtful_save, after_anns_order, after_typing, form_for }
-import ./folders { file_returns, files_in, folder_now, saved_order }
+import ./folders { file_a_long_order, file_returns, files_in, folder_now, saved_order }
 import ./keyboard { clear_field, ctrl_c, ctrl_o, ctrl_q, ctrl_r, ctrl_s, escape }
 import ./money { Usd }
-import ./products { Code, Product }
-import ./quotes { Quote }
+import ./products { Product }
 import ./receipts { Receipt, Void }
 import ./samples { cart_of, coffee_shop, return_of }
 import ./shop { Shop }
@@ -164,16 +162,8 @@ test "Ctrl-R goes by the file as it is now, and opens no box on another order" {
 }
 
 test "a long order scrolls to the typed line, with the field, the total and any warning in view" {
-  products = List.filled_by(30, at => {
-    Product { code: Code("{"X".repeat(32)}{at}"), name: "Part", price: 1_000_000 }
-  })
-
-  var cart = Cart.new()
-  for product in products { _ = cart.add(product.code, 99_999) }
-  quote = Quote.at_list_price(Shop { name: "Shop", products }, cart)
-  Fs.write_file("orders/000001.json", json.encode(Receipt.of(quote, samples.heading("long"))))
-
-  desk = returning("{products[29].code} 99998\r{"y".repeat(each(1, 500))}\r")
+  codes = file_a_long_order("X".repeat(32), 1_000_000, 99_999)
+  desk = returning("{codes[29]} 99998\r{"y".repeat(each(1, 500))}\r")
   expect desk.shows("99,999 99,998 $99,998,000,000.00") and desk.shows("Order 1 has no")
   expect desk.shows("Total refund $99,998,000,000.00") and desk.shows("Return ›")
 }

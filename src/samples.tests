@@ -34,12 +34,16 @@ pub fn offer(name: Str) -> Offer {
 
 pub fn quote_of(lines: Str) -> Quote { Quote.at_list_price(coffee_shop(), cart_of(lines)) }
 
+pub fn best_quote(store: Shop, cart: Cart) -> Quote {
+  pricing.cheapest(store.offers, Quote.at_list_price(store, cart))
+}
+
+pub fn priced(lines: Str) -> Quote { best_quote(coffee_shop(), cart_of(lines)) }
+
 pub fn heading(id: Str) -> Heading { Heading { id, customer: "Ann", saved_at: Moment.epoch() } }
 
 // The lines serve as the order's id.
-pub fn receipt_for(lines: Str) -> Receipt {
-  Receipt.of(pricing.cheapest(coffee_shop().offers, quote_of(lines)), heading(lines))
-}
+pub fn receipt_for(lines: Str) -> Receipt { Receipt.of(priced(lines), heading(lines)) }
 
 pub fn anns_order() -> Receipt { receipt_for("PRESS, MUG 7, BEANS 4, SAVE10") }
 

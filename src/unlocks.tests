@@ -1,13 +1,13 @@
 import ./money { Price }
 import ./offers { Tier }
 import ./products { Name, Quantity }
-import ./samples { cart_of, coffee_shop, quote_of }
+import ./samples { best_quote, cart_of, coffee_shop, priced }
 import ./small_shops { Sketch }
 import ./wording
 
 fn hint_for(name: Str, lines: Str) -> Text {
   (store, offer) = (coffee_shop(), samples.offer(name))
-  best = pricing.cheapest(store.offers, quote_of(lines))
+  best = priced(lines)
   unlock = suggest(store, cart_of(lines), best, offer) else return "no hint"
   wording.unlock(offer, unlock, best)
 }
@@ -56,7 +56,7 @@ test "a quantity break that loses at its next tier asks for the tier that wins" 
   store = Shop { ..coffee_shop(), offers: [mug_break("Everyday", [(2, 10)]), trade] }
   ordered = each(3, 5)
   cart = cart_of("MUG {ordered}")
-  best = pricing.cheapest(store.offers, Quote.at_list_price(store, cart))
+  best = best_quote(store, cart)
   expect suggest(store, cart, best, trade)
     == Unlock { additions: [Entry { code: "MUG", change: 20 - ordered }], total: 120, wins: true }
 }
@@ -81,7 +81,7 @@ test "nothing is suggested that would pass a line's limit" {
 
 test "typing a suggestion gives what it promised" (sketch: Sketch) {
   (store, cart) = (sketch.shop(), sketch.cart())
-  best = pricing.cheapest(store.offers, Quote.at_list_price(store, cart))
+  best = best_quote(store, cart)
   for offer in store.offers {
     unlock = suggest(store, cart, best, offer) else {
       expect best.qualifies_for(offer)  // Every offer that's out of reach has a suggestion.
@@ -94,7 +94,7 @@ test "typing a suggestion gives what it promised" (sketch: Sketch) {
       Entry.parse("{addition.code} {addition.change}").apply(store, edit larger)
     }
 
-    after = pricing.cheapest(store.offers, Quote.at_list_price(store, larger))
+    after = best_quote(store, larger)
     expect after.qualifies_for(offer) and after.total() == unlock.total
     expect unlock.wins == after.awards.any(award => award.offer == offer)
   }
@@ -113,9 +113,7 @@ fn can_be_unlocked(store: Shop, cart: Cart, offer: Offer) -> Bool {
     }
   }
 
-  carts.any(larger => {
-    pricing.cheapest(store.offers, Quote.at_list_price(store, larger)).award(offer) is not none
-  })
+  carts.any(larger => best_quote(store, larger).award(offer) is not none)
 }
 
 // Such a rival never runs out as the offer's products are added, so NOTES.md promises nothing.
@@ -131,7 +129,7 @@ test "of two offers that may go together, one that more goods would unlock says 
   on_goods = sketch.shop().offers.filter(offer => not offer.is_coupon())
   pair = on_goods.first_items(2).map(offer => Offer { ..offer, is_exclusive: false })
   (store, cart) = (Shop { ..sketch.shop(), offers: pair }, sketch.cart())
-  best = pricing.cheapest(store.offers, Quote.at_list_price(store, cart))
+  best = best_quote(store, cart)
   for offer in store.offers {
     if store.offers.any(rival => is_bundled_from(rival, offer)) { continue }
     if best.award(offer) is none and suggest(store, cart, best, offer)?.wins != true {

@@ -8,10 +8,8 @@ import ./keyboard {
 }
 import ./money { Price, Usd }
 import ./offers { Offer, QuantityBreak, Tier }
-import ./pricing
 import ./products { Code, Product, Quantity }
-import ./quotes { Quote }
-import ./samples { cart_of, coffee_shop }
+import ./samples { best_quote, cart_of, coffee_shop }
 import ./shop { Shop }
 
 with Fs, Disk, FileInfo, FileControl = FakeDisk.new()
@@ -412,8 +410,7 @@ test "whatever is pressed, the form has the price of its cart" (
   store = coffee_shop()
   for step in steps {
     desk.press(step.text)
-    start = Quote.at_list_price(store, desk.state.order.cart)
-    expect desk.state.order.quote == pricing.cheapest(store.offers, start)
+    expect desk.state.order.quote == best_quote(store, desk.state.order.cart)
     expect desk.state.order.cart.is_empty() or desk.state.selected_code() is not none
   }
 }

@@ -1,16 +1,10 @@
 import io
-import json
 import system { FakeDisk }
 import tasks
-import ./carts { Cart }
 import ./desks { Desk, after_anns_order, after_typing }
-import ./folders { files_in, folder_now, saved_order }
+import ./folders { file_a_long_order, files_in, folder_now, saved_order }
 import ./keyboard { ctrl_c, ctrl_o, ctrl_r, ctrl_s, ctrl_x, escape, page_down }
-import ./products { Code, Product }
-import ./quotes { Quote }
-import ./receipts { Receipt }
 import ./samples { cart_of }
-import ./shop { Shop }
 
 with Fs, Disk, FileInfo, FileControl = FakeDisk.new()
 
@@ -254,12 +248,8 @@ test "while the folder is away, the desk still says that a failed void may be on
 }
 
 test "a long return scrolls, with its amount and the question in view" {
-  products = List.filled_by(30, at => Product { code: Code("P{at}"), name: "Part", price: 1 })
-  var cart = Cart.new()
-  for product in products { _ = cart.add(product.code, 1) }
-  quote = Quote.at_list_price(Shop { name: "Shop", products }, cart)
-  Fs.write_file("orders/000001.json", json.encode(Receipt.of(quote, samples.heading("long"))))
-  lines = products.map(product => "{product.code}\r").join("")
+  codes = file_a_long_order("P", 1, 1)
+  lines = codes.map(code => "{code}\r").join("")
 
   var desk = after_typing("{open_order}{ctrl_r}{lines}{ctrl_s}{ctrl_x}1\r")
   expect desk.shows("1 P0 Part") and not desk.shows("1 P29 Part")
