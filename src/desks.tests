@@ -1,10 +1,12 @@
 // A desk for tests to type into. A Session runs the view with no terminal.
+import io
 import system { FakeDisk }
 import extra/term_ui as ui
 import ./app { App }
 import ./archive { Archive }
 import ./folders { saved_order, with_failing_write }
-import ./keyboard { ctrl_s, escape }
+import ./keyboard { ctrl_o, ctrl_r, ctrl_s, escape }
+import ./money { Usd }
 import ./samples { coffee_shop }
 import ./shop { Shop }
 import ./view
@@ -63,4 +65,29 @@ pub fn after_a_doubtful_save(lines: Str = "mug\r", customer: Str = "") -> Desk {
   expect desk.shows("The order may not be saved") and saved_order(1).total == total
   desk.press(escape)
   desk
+}
+
+// Returns a desk that has saved Ann's order as number 1 and Bob's as number 2.
+pub fn after_two_orders() -> Desk {
+  after_typing("mug 2\r{ctrl_s}Ann\r\rkettle\r{ctrl_s}Bob\r\r")
+}
+
+pub const save_for_cy = "scale\r{ctrl_s}Cy\r"
+
+pub fn Desk.refuses(self, reason: Str) -> Bool {
+  @shows(reason) and @shows("You can save again once it's back.")
+}
+
+pub fn Desk.has_saved(self, number: Size, customer: Str, total: Usd) -> Bool {
+  receipt = saved_order(number)
+  @shows("Order {number} is saved")
+    and (receipt.heading.customer, receipt.total) == (customer, total)
+}
+
+pub const open_return_box = "{ctrl_o}1\r{ctrl_r}"
+
+// Returns a new desk, with these lines in a return box for Ann's order.
+pub fn returning(lines: Str) -> Desk {
+  if not io.exists("orders/000001.json") { _ = after_anns_order() }
+  after_typing(open_return_box + lines)
 }

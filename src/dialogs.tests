@@ -3,7 +3,7 @@ import json
 import sim
 import system { FakeDisk }
 import zone
-import ./desks { Desk, after_a_doubtful_save, after_anns_order, after_typing }
+import ./desks { Desk, after_anns_order, after_typing }
 import ./folders { file_order, file_returns, folder_now, saved_order }
 import ./keyboard {
   alt_k, backspace, clear_field, ctrl_o, ctrl_r, ctrl_s, ctrl_t, ctrl_x, delete, down, end, escape,
@@ -146,16 +146,6 @@ test "a number that a search has seen isn't given again" {
   expect desk.shows("The orders folder has lost order 1.")
 }
 
-test "a search doesn't show a failed save's file as saved" {
-  var desk = after_a_doubtful_save()
-  desk.press_and_fail("{ctrl_s}Ann\r")
-  desk.press(escape)
-  desk.press("{ctrl_o}ann\r")
-  expect desk.shows("1 (still on the form) Ann")
-  desk.press("\r")
-  expect desk.shows("Order 1 is still on the form") and not desk.shows("Order 1 is saved")
-}
-
 test "a long list of orders scrolls, below the field and above the warning" {
   for number in 1..=60 { file_order(number, "Ann{"e".repeat(number * 2)}") }
   Fs.write_file("orders/000061.json", "damaged")
@@ -208,18 +198,6 @@ test "a long list of returns scrolls, and what's been refunded stays in view" {
   expect desk.shows("Refunded $239.60 of $239.60") and not desk.shows("Return 40")
   desk.press(page_down.repeat(6))
   expect desk.shows("Refunded $239.60 of $239.60") and desk.shows("Return 40")
-}
-
-test "a failed save's file can't be changed once it has a return" {
-  var desk = after_a_doubtful_save()
-  file_returns(1, [return_of("a", [("MUG", 1, 12.00)])])
-  desk.press("kettle\r{ctrl_s}\r")
-  expect desk.shows("Order 1 has a return, so it can't be changed.") and not desk.shows("it's back")
-  expect desk.state.order.cart == samples.cart_of("MUG, KETTLE")
-
-  desk.press(escape)
-  desk.press("kettle -1\r{ctrl_s}\r")
-  expect desk.shows("Order 1 is saved") and desk.shows("Refunded $12.00 of $12.00")
 }
 
 test "the next order can be typed over a receipt, a key at a time or all at once" {

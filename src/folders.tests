@@ -6,7 +6,7 @@ import ./carts { Cart }
 import ./money { Price }
 import ./products { Code, Product, Quantity }
 import ./quotes { Quote }
-import ./receipts { Heading, Receipt, Return }
+import ./receipts { Heading, Receipt, Return, Void }
 import ./samples
 import ./shop { Shop }
 
@@ -62,4 +62,16 @@ pub fn with_failing_syncs<E>(good_syncs: Size, action: fn() fails E) {
 // that the file's name, and then syncs the folder.
 pub fn with_failing_write<E>(reaches_file: Bool, action: fn() fails E) {
   with_failing_syncs(if reaches_file { 1 } else { 0 }, action)
+}
+
+pub fn swap_in_an_empty_folder() {
+  io.rename("orders", "away")
+  io.make_folders("orders")
+}
+
+// Voids return 1, as another desk would.
+pub fn void_first_return() {
+  var order = saved_order(1)
+  order.mark_void(0, Void { voided_at: Clock.now(), after_return: order.returns.size })
+  io.save("orders/000001.json", concat([json.pretty(json.encode(order)), "\n"]))
 }

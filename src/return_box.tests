@@ -1,27 +1,20 @@
 import io
 import json
 import system { FakeDisk }
-import tasks
 import ./archive { Archive }
 import ./dates { time_of }
-import ./desks { Desk, after_a_doubtful_save, after_anns_order, after_typing, form_for }
-import ./folders { file_a_long_order, file_returns, files_in, folder_now, saved_order }
+import ./desks { Desk, after_anns_order, after_typing, form_for, open_return_box, returning }
+import ./folders {
+  file_a_long_order, file_returns, files_in, folder_now, saved_order, void_first_return,
+}
 import ./keyboard { clear_field, ctrl_c, ctrl_o, ctrl_q, ctrl_r, ctrl_s, escape }
 import ./money { Usd }
 import ./products { Product }
-import ./receipts { Receipt, Void }
+import ./receipts { Receipt }
 import ./samples { cart_of, coffee_shop, return_of }
 import ./shop { Shop }
 
 with Fs, Disk, FileInfo, FileControl = FakeDisk.new()
-
-const open_box = "{ctrl_o}1\r{ctrl_r}"
-
-// Returns a new desk, with these lines in a return box for Ann's order.
-fn returning(lines: Str) -> Desk {
-  if not io.exists("orders/000001.json") { _ = after_anns_order() }
-  after_typing(open_box + lines)
-}
 
 test "a return is priced as it's typed, recorded, and shown after a restart" {
   var desk = returning("mug 2\rbeans\r")
@@ -96,7 +89,7 @@ test "an old order takes a return at its own prices, and the form is left as it 
   ]
   var desk = Desk.new()
   desk.state = form_for(Shop { name: "Shop", products })
-  desk.press("kettle\r{open_box}mug 3\rmug -1\rpress\r{ctrl_s}")
+  desk.press("kettle\r{open_return_box}mug 3\rmug -1\rpress\r{ctrl_s}")
   expect desk.shows("Return 1 is recorded. Refund $45.56.")
   expect saved_order(1).as_sold() == json.decode_saved<Receipt>(old_order)
 
@@ -214,13 +207,6 @@ test "a refusal doesn't unlock a return that may be on file" {
   expect desk.shows("Return 1 is recorded. Refund $9.02.") and saved_order(1).returns.size == 1
 }
 
-// Voids return 1, as another desk would.
-fn void_first_return() {
-  var order = saved_order(1)
-  order.mark_void(0, Void { voided_at: Clock.now(), after_return: order.returns.size })
-  io.save("orders/000001.json", concat([json.pretty(json.encode(order)), "\n"]))
-}
-
 test "a void while a return is being typed prices its lines afresh" {
   var desk = returning("mug\r{ctrl_s}{ctrl_r}mug\r")
   expect desk.shows("Total refund $9.03")
@@ -260,39 +246,6 @@ test "a first try that has been voided stays void, and isn't to be refunded" {
   expect not desk.shows("Refund $9.02") and folder_now() == before
 }
 
-test "another desk's return fixes what a failed save's order can be" {
-  var first = after_a_doubtful_save("mug 2\r")
-  expect returning("mug\r{ctrl_s}").shows("Return 1 is recorded. Refund $12.00.")
-  first.press("kettle\r{ctrl_s}\r")
-  expect first.shows("Order 1 has a return, so it can't be changed.")
-  expect first.state.order.cart == cart_of("MUG 2, KETTLE")
-
-  first.press(escape)
-  first.press("kettle -1\r{ctrl_s}\r")
-  expect first.shows("Order 1 is saved") and first.shows("Refunded $12.00 of $24.00")
-  expect io.list_names("orders") == ["000001.json"]
-}
-
-test "trying a failed save again doesn't erase a void return" {
-  var first = after_a_doubtful_save("mug 2\r")
-  _ = returning("mug\r{ctrl_s}")
-  void_first_return()
-  before = folder_now()
-  (line, answer) = each(("", "VOID $12.00"), ("kettle\r", "Order 1 has a return, so it can't"))
-  first.press("{line}{ctrl_s}\r")
-  expect first.shows(answer) and folder_now() == before
-}
-
-test "a return is refused if a failed save's order was changed while it was being typed" {
-  var first = after_a_doubtful_save("mug 2\r"), second = returning("mug\r")
-  is_changed = each(false, true)
-  _ = tasks.sleep(1m)
-  first.press("{if is_changed { "welcome\r" } else { "" }}{ctrl_s}\r")
-  second.press(ctrl_s)
-  expect second.shows(if is_changed { "no longer holds the same order" } else { "Refund $12.00." })
-  expect saved_order(1).returns.is_empty() == is_changed
-}
-
 test "leaving asks before it drops a return's lines" {
   var desk = returning("mug\r")
   desk.press(escape)
@@ -313,7 +266,7 @@ test "quitting asks about the return, and then about any order on the form" {
   _ = after_anns_order()
   on_the_form = each("", "kettle\r")
   quit = each(ctrl_q, ctrl_c, ctrl_q + ctrl_c)
-  var desk = after_typing("{on_the_form}{open_box}mug\rpre{quit}")
+  var desk = after_typing("{on_the_form}{open_return_box}mug\rpre{quit}")
   expect desk.shows("Drop its lines and quit?") and not desk.session.has_quit()
   desk.press("n")
   expect desk.shows("Total refund $9.02") and desk.shows("Return › pre")

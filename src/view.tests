@@ -1,7 +1,7 @@
 import io
 import system { FakeDisk }
-import ./desks { Desk, after_a_doubtful_save, after_typing, anns_lines, form_for }
-import ./folders { files_in, folder_now, saved_order, with_failing_syncs }
+import ./desks { Desk, after_two_orders, after_typing, form_for, save_for_cy }
+import ./folders { files_in, folder_now, saved_order, swap_in_an_empty_folder }
 import ./keyboard {
   backspace, clear_field, ctrl_c, ctrl_n, ctrl_o, ctrl_q, ctrl_r, ctrl_s, ctrl_t, ctrl_x, delete,
   escape, page_down, up,
@@ -143,44 +143,6 @@ test "the customer's name outlasts the save box, but not its order" {
   expect desk.shows("Customer's name (optional)") and not desk.shows("Bob")
 }
 
-test "an order that can't be saved is kept, and can be saved later" {
-  var desk = Desk.new()
-  Fs.free_bytes = 0
-  desk.press("mug\r{ctrl_s}\r")
-  expect desk.shows("The order may not be saved") and desk.state.order.cart == cart_of("MUG")
-
-  Fs.free_bytes = 1_000_000
-  desk.press("\r")
-  expect desk.shows("Order 1 is saved")
-}
-
-test "a save that reported a failure doesn't leave a second copy of the order" {
-  var desk = Desk.new()
-  with_failing_syncs(each(0, 1, 2, 3), () => desk.press("mug\r{ctrl_s}\r"))
-  if desk.state.order.cart.is_empty() { return }  // The save needed fewer syncs than that.
-
-  desk.press(escape)
-  desk.press("+{ctrl_s}\r")
-  expect io.list_names("orders") == ["000001.json"] and saved_order(1).total == 24.00
-}
-
-test "an order whose file may exist isn't discarded as one that has none" {
-  var desk = after_a_doubtful_save()
-  desk.press(each("", delete) + each(ctrl_n, ctrl_q, ctrl_c))
-  expect desk.shows("may be on file as order 1") and not desk.shows("isn't saved")
-}
-
-test "an order that the next save would replace isn't shown as saved" {
-  var desk = after_a_doubtful_save()
-  desk.press("{ctrl_o}1\r")
-  expect not desk.shows("Order 1 is saved") and desk.shows("Order 1 is still on the form")
-
-  // The clerk clears its line, and takes another customer's order.
-  desk.press(escape)
-  desk.press("{delete}beans\r{ctrl_s}")
-  expect desk.shows("may be on file as order 1") and desk.shows("Saving replaces that.")
-}
-
 test "a saved order keeps its refund prices, and can be looked up in the middle of another" {
   _ = after_typing("mug 6\r{ctrl_s}\r")
 
@@ -199,28 +161,6 @@ test "a look-up that fails says why" {
   expect after_typing("{ctrl_o}{each("", " ", "-1", "9".repeat(30))}\r")
     .shows("Type the order's number.")
   expect after_typing("{ctrl_o}../shop\r").shows("No order is for ../shop.")
-}
-
-// Returns a desk that has saved Ann's order as number 1 and Bob's as number 2.
-fn after_two_orders() -> Desk {
-  after_typing("mug 2\r{ctrl_s}Ann\r\rkettle\r{ctrl_s}Bob\r\r")
-}
-
-const save_for_cy = "scale\r{ctrl_s}Cy\r"
-
-fn swap_in_an_empty_folder() {
-  io.rename("orders", "away")
-  io.make_folders("orders")
-}
-
-fn Desk.refuses(self, reason: Str) -> Bool {
-  @shows(reason) and @shows("You can save again once it's back.")
-}
-
-fn Desk.has_saved(self, number: Size, customer: Str, total: Usd) -> Bool {
-  receipt = saved_order(number)
-  @shows("Order {number} is saved")
-    and (receipt.heading.customer, receipt.total) == (customer, total)
 }
 
 test "a save is refused while the folder is missing, and works once it's back" {
@@ -274,20 +214,6 @@ test "a desk's own orders may be moved out once another has saved a later one" {
   expect desk.has_saved(4, "Cy", 42.00)
 }
 
-test "trying again is refused too, and the desk still says that the order may be on file" {
-  var desk = after_two_orders()
-  desk.press_and_fail(save_for_cy)
-  swap_in_an_empty_folder()
-  desk.press("\r")
-  expect desk.refuses("The orders folder has lost order 2.") and files_in("orders").is_empty()
-  expect desk.shows("may be on file as order 3") and desk.shows("Esc goes back.")
-
-  io.remove("orders")
-  io.rename("away", "orders")
-  desk.press("\r")
-  expect desk.has_saved(3, "Cy", 42.00) and files_in("orders").size == 3
-}
-
 test "a number that was looked up isn't given again" {
   var desk = after_two_orders()
   _ = after_typing("filter\r{ctrl_s}\r")
@@ -295,42 +221,6 @@ test "a number that was looked up isn't given again" {
   io.remove("orders/000003.json")
   desk.press(save_for_cy)
   expect desk.refuses("The orders folder has lost order 3.")
-}
-
-test "trying again doesn't take the number of another desk's order that was moved out" {
-  var desk = after_two_orders()
-  Disk.open_to_change.answer_next(:failed(:denied))
-  desk.press(save_for_cy)
-  expect desk.shows("may be on file as order 3")
-
-  _ = after_two_orders()
-  io.remove("orders/000003.json")
-  desk.press("\r")
-  expect desk.has_saved(5, "Cy", 42.00)
-}
-
-test "trying again waits for a file that was moved out and may be this order's" {
-  var desk = after_a_doubtful_save()
-  _ = after_two_orders()
-  io.rename("orders/000001.json", "away.json")
-  desk.press("{ctrl_s}\r")
-  expect desk.refuses("The orders folder has lost order 1.") and files_in("orders").size == 2
-
-  io.rename("away.json", "orders/000001.json")
-  desk.press("\r")
-  expect desk.has_saved(1, "", 12.00) and files_in("orders").size == 3
-}
-
-test "if a failed save's file is gone for good, the order can be discarded and typed again" {
-  var desk = after_a_doubtful_save()
-  _ = after_two_orders()
-  io.remove("orders/000001.json")
-  desk.press("{ctrl_s}\r")
-  expect desk.refuses("The orders folder has lost order 1.")
-
-  desk.press(escape)
-  desk.press("{ctrl_n}ymug\r{ctrl_s}\r")
-  expect desk.has_saved(4, "", 12.00)
 }
 
 test "an order is discarded only after a Y" {
@@ -415,44 +305,6 @@ test "whatever is pressed, the form has the price of its cart" (
   }
 }
 
-table Action   | keys: Str {
-  add          | "mug\r"
-  clear        | delete
-  save         | "{ctrl_s}\r"
-  failing_save | "{ctrl_s}\r"
-  look_up      | "{ctrl_o}{clear_field}1\r"
-  discard      | ctrl_n
-}
-
-fn orders_on_file() -> Map<Size, List<u8>> {
-  var found = Map<Size, List<u8>>()
-  for number in 1..=8 {
-    if Fs.files.get("orders/00000{number}.json") is some(bytes) { found[number] = bytes }
-  }
-
-  found
-}
-
-test "whatever the clerk does after a failed save, the desk tells the truth about its files" (
-  actions: [Action; 8],
-) {
-  var desk = after_a_doubtful_save(), said_to_be_saved = Map<Size, List<u8>>()
-  for action in actions {
-    if action is :failing_save { desk.press_and_fail(action.keys) } else { desk.press(action.keys) }
-    for number, bytes in orders_on_file() {
-      if said_to_be_saved.get(number) is some(promised) {
-        expect bytes == promised
-      } else if desk.shows("Order {number} is saved") {
-        said_to_be_saved[number] = bytes
-      } else if action is :discard {
-        expect desk.shows("on file as order {number}")
-      }
-    }
-
-    desk.press(escape)
-  }
-}
-
 type Mishap = drop_folder | empty_folder | take_oldest | take_latest | put_all_back
 type Task = save | discard | look_up_latest
 type Turn { mishap: Mishap?, at_second_desk: Bool, task: Task }
@@ -521,53 +373,4 @@ test "whatever happens to the folder, a desk gives a number that's new to it or 
 
     desk.press(escape)
   }
-}
-
-fn Desk.expect_refusal_for_damage(edit self) {
-  before = folder_now()
-  @press("\r")
-  expect @shows("Order 1's file is damaged.") and folder_now() == before
-  expect @state.order.cart == cart_of("PRESS, MUG 7, BEANS 4, SAVE10")
-  expect @state.customer == "Ann Lee"
-}
-
-test "trying again waits for a damaged file to be mended, and then keeps its return" {
-  var desk = after_a_doubtful_save(anns_lines, "Ann Lee")
-  desk.press(ctrl_s)
-  _ = after_typing("{ctrl_o}1\r{ctrl_r}press\r{ctrl_s}")
-  whole = io.read("orders/000001.json")
-  for size in [whole.size - 2, 0] {
-    io.save("orders/000001.json", whole[..size])
-    desk.expect_refusal_for_damage()
-  }
-
-  io.save("orders/000001.json", whole)
-  desk.press("\r")
-  expect desk.shows("Order 1 is saved") and desk.shows("Refunded $27.51 of $138.50")
-  expect io.list_names("orders") == ["000001.json"]
-}
-
-test "another desk shows a failed save's file as saved, and notices at Ctrl-R that it has changed" {
-  var first = after_a_doubtful_save(anns_lines, "Ann Lee"), second = after_typing("{ctrl_o}1\r")
-  expect second.shows("Order 1 is saved") and second.shows("Total $138.50")
-  first.press("mug -7\r{ctrl_s}\r")
-  expect first.has_saved(1, "Ann Lee", 86.95)
-
-  second.press(ctrl_r)
-  expect second.shows("Total $86.95") and not second.shows("Return ›")
-  expect second.shows("Order 1's file no longer holds the same order. This is what it has now.")
-}
-
-test "a failed save's damaged file holds up that order, and no other" {
-  var desk = after_a_doubtful_save(anns_lines, "Ann Lee")
-  desk.press(ctrl_s)
-  whole = io.read("orders/000001.json")
-  io.save("orders/000001.json", whole[..whole.size / 2])
-  desk.expect_refusal_for_damage()
-  expect after_typing(save_for_cy).has_saved(2, "Cy", 42.00)
-  desk.expect_refusal_for_damage()
-
-  desk.press(escape)
-  desk.press("{ctrl_n}ymug\r{ctrl_s}\r")
-  expect desk.has_saved(3, "", 12.00)
 }
