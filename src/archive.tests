@@ -1,22 +1,12 @@
 import sim
 import system { FakeDisk }
 import tasks
+import ./archives { file_anns_order, load, next_mug, save_once, saved_ids }
 import ./folders { with_failing_write }
 import ./ledgers { Overtaken }
-import ./samples { anns_order, as_order_one, priced, receipt_for, return_of }
+import ./samples { anns_order, as_order_one, priced, receipt_for }
 
 with Fs, Disk, FileInfo, FileControl = FakeDisk.new()
-
-fn save_once(receipt: Receipt) -> Size {
-  var attempt: Attempt? = none
-  var archive = Archive.open("orders")
-  archive.save(receipt, edit attempt).number
-}
-
-fn load(number: Size) -> Receipt {
-  var archive = Archive.open("orders")
-  archive.load(number).receipt
-}
 
 // `number` is none if the desk never said that the order was saved.
 data Clerk { order: Receipt, attempt: Attempt? = none, number: Size? = none }
@@ -35,13 +25,6 @@ fn save_with_retries(take archive: Archive, order: Receipt) -> Clerk {
   }
 
   clerk
-}
-
-fn id_in(contents: [u8]) -> Text? { json.try_decode<Receipt>(try contents.utf8())?.heading.id }
-
-fn saved_ids() -> List<Text> {
-  orders = Fs.files.filter((name, _) => name.ends_with(".json") and not name.contains("/."))
-  orders.values().map(contents => id_in(contents) else panic("a file is torn"))
 }
 
 test "orders are numbered from 1, and read back" {
@@ -83,107 +66,6 @@ test "numbers go on past the highest that a listing counts" {
     var attempt: Attempt? = none
     expect archive.save(receipt_for("MUG {count}"), edit attempt).number == highest + count
   }
-}
-
-test "a second attempt replaces the first one's file" {
-  var archive = Archive.open("orders"), attempt: Attempt? = none
-  expect archive.save(receipt_for("MUG"), edit attempt).number == 1
-  expect save_once(receipt_for("BEANS")) == 2
-  expect archive.save(receipt_for("MUG"), edit attempt).number == 1
-}
-
-// Returns the file of an order of two mugs, of which one has come back.
-fn file_with_a_return() -> Text {
-  var receipt = receipt_for("MUG 2")
-  receipt.add_return(return_of("a", [("MUG", 1, 12.00)]))
-  json.encode(receipt)
-}
-
-fn save_again(receipt: Receipt) -> Filed {
-  var archive = Archive.open("orders")
-  var attempt: Attempt? = Attempt { number: 1, has_begun_writing: true }
-  archive.save(receipt, edit attempt)
-}
-
-test "a second attempt keeps a file that has a return, and makes it outlast a power cut" {
-  io.make_folders("orders")
-  with_failing_write(reaches_file: true, () => {
-    expect io.save("orders/000001.json", file_with_a_return()) fails io.Error { .. }
-  })
-
-  later = Heading { ..samples.heading("MUG 2"), saved_at: Clock.now() }
-  filed = save_again(Receipt.of(samples.quote_of("MUG 2"), later))
-  expect filed.number == 1 and filed.ledger.value == Ledger.parse(file_with_a_return())
-  Disk.restart(each(0..9))
-  expect io.read_text("orders/000001.json") == file_with_a_return()
-}
-
-test "a second attempt can't change the name, items or amounts of a file that has a return" {
-  Fs.write_file("orders/000001.json", file_with_a_return())
-  (lines, customer) = each(
-    ("MUG 2", "Bob"),
-    ("MUG 3", "Ann"),
-    ("DRIPPER", "Ann"),
-    ("MUG 2, SCALE", "Ann"),
-    ("MUG 2, WELCOME", "Ann"),
-  )
-  changed = Receipt.of(priced(lines), Heading { ..samples.heading("MUG 2"), customer })
-  expect save_again(changed) fails RetryProblem.has_return(1)
-  expect io.read_text("orders/000001.json") == file_with_a_return() and saved_ids().size == 1
-}
-
-test "a damaged return doesn't let its order be replaced, or saved twice" {
-  damaged = file_with_a_return().replace(`"units":1`, each(`"units":3`, `"units":0`, `"unit":1`))
-  Fs.write_file("orders/000001.json", damaged)
-  expect save_again(receipt_for("MUG 2")) fails RetryProblem.damaged(1)
-  expect io.read_text("orders/000001.json") == damaged and io.list_names("orders").size == 1
-}
-
-type Damage = cut_short | drop(u8) | overwrite(u8) | insert(u8)
-
-fn Damage.done_to(self, file: [u8], at: Size) -> List<u8> {
-  match self {
-    :cut_short => copy file[..at]
-    :drop(count) => concat([file[..at], file[min(at + 1 + count, file.size)..]])
-    :overwrite(byte) => concat([file[..at], [byte], file[at + 1..]])
-    :insert(byte) => concat([file[..at], [byte], file[at..]])
-  }
-}
-
-// Tries two mugs again, once their failed save's file has come to hold this.
-fn expect_no_second_copy(contents: [u8]) {
-  Fs.write_file("orders/000001.json", contents)
-  order = receipt_for("MUG 2")
-  on_file = Ledger.parse(contents) catch _ {
-    expect save_again(order) fails RetryProblem.damaged(1)
-    expect io.list_names("orders").size == 1 and io.read("orders/000001.json") == contents
-    return
-  }
-
-  // A sound order with another id is just what another desk would have saved there.
-  is_anothers = on_file.receipt.heading.id != order.heading.id
-  number = save_again(order).number catch RetryProblem.has_return(1) { 1 }
-  expect number == if is_anothers { 2 } else { 1 }
-  expect io.list_names("orders").size == number
-}
-
-fn either_file() -> Text {
-  each(file_with_a_return(), json.encode(receipt_for("MUG 2")))
-}
-
-test "wherever a failed save's file is cut, its order isn't saved twice" {
-  file = either_file()
-  for size in 0..=file.size { expect_no_second_copy(file.bytes[..size]) }
-}
-
-test "however a failed save's file is damaged, its order isn't saved twice" (damage: Damage) {
-  file = either_file()
-  expect_no_second_copy(damage.done_to(file, Sim.below(file.size)))
-}
-
-test "another order's return doesn't hold up a second attempt" {
-  Fs.write_file("orders/000001.json", file_with_a_return())
-  expect save_again(receipt_for("BEANS")).number == 2
 }
 
 test "a folder that's swapped while a save waits for its turn is refused" {
@@ -347,16 +229,6 @@ fn time_each_try(take archive: Archive, order: Receipt) -> List<Duration> {
   times
 }
 
-// Saves Ann's order as number 1, and returns what a desk would read.
-fn file_anns_order() -> Filed {
-  expect save_once(anns_order()) == 1
-  as_order_one(anns_order())
-}
-
-fn next_mug(id: Str, seen: Filed) -> Return {
-  return_of(id, [("MUG", 1, seen.ledger.refund_for("MUG", 1) else panic("no mug is left"))])
-}
-
 fn return_a_mug(id: Str, seen: Filed) -> Recorded {
   Archive.open("orders").record_return(seen, next_mug(id, seen))
 }
@@ -509,40 +381,6 @@ test "three returns outlast each lost request" { expect_three_desks_to_return([:
 test "three returns outlast each lost reply" { expect_three_desks_to_return([:lost_reply]) }
 test "three returns outlast each late call" { expect_three_desks_to_return([:late_request, :slow]) }
 test "three returns outlast each outage" { expect_three_desks_to_return([:outage]) }
-
-test "if a second attempt changes an order while a return is recorded, just one of them succeeds" {
-  seen = file_anns_order()
-  archive = Archive.open("orders")
-  changed = Receipt.of(samples.quote_of("MUG"), anns_order().heading)
-  (is_saved, is_recorded) = simulate(
-    only: [:slow],
-    () => tasks.all(
-      () => {
-        var desk = copy archive, attempt: Attempt? = Attempt { number: 1, has_begun_writing: true }
-        _ = desk.save(changed, edit attempt, wait: forever) catch RetryProblem.has_return(1) {
-          return false
-        }
-
-        true
-      },
-      () => {
-        _ = archive.record_return(
-          seen,
-          next_mug("a", seen),
-          wait: forever,
-        ) catch FileProblem.changed(:other_order) {
-          return false
-        }
-
-        true
-      },
-    ),
-  )
-
-  expect is_saved != is_recorded
-  expect load(1).as_sold() == if is_saved { changed } else { anns_order() }
-  expect load(1).returns.size == if is_recorded { 1 } else { 0 }
-}
 
 fn void(return_number: Size, seen: Filed) -> Voided {
   Archive.open("orders").void_return(seen, return_number, Clock.now())

@@ -1,16 +1,22 @@
 // What becomes of an order whose save has failed, and of the file that the save may have left.
 import io
+import json
+import sim
 import system { FakeDisk }
 import tasks
+import ./archive { Archive, Attempt, FileProblem, RetryProblem }
+import ./archives { file_anns_order, load, next_mug, save_once, saved_ids }
 import ./desks {
   Desk, after_a_doubtful_save, after_two_orders, after_typing, anns_lines, returning, save_for_cy,
 }
 import ./folders {
   file_returns, files_in, folder_now, saved_order, swap_in_an_empty_folder, void_first_return,
-  with_failing_syncs,
+  with_failing_syncs, with_failing_write,
 }
 import ./keyboard { clear_field, ctrl_c, ctrl_n, ctrl_o, ctrl_q, ctrl_r, ctrl_s, delete, escape }
-import ./samples { cart_of, return_of }
+import ./ledgers { Filed, Ledger }
+import ./receipts { Heading, Receipt }
+import ./samples { anns_order, cart_of, priced, receipt_for, return_of }
 
 with Fs, Disk, FileInfo, FileControl = FakeDisk.new()
 
@@ -242,4 +248,141 @@ test "a return is refused if a failed save's order was changed while it was bein
   second.press(ctrl_s)
   expect second.shows(if is_changed { "no longer holds the same order" } else { "Refund $12.00." })
   expect saved_order(1).returns.is_empty() == is_changed
+}
+
+// The rest of these call the archive directly.
+
+test "a second attempt replaces the first one's file" {
+  var archive = Archive.open("orders"), attempt: Attempt? = none
+  expect archive.save(receipt_for("MUG"), edit attempt).number == 1
+  expect save_once(receipt_for("BEANS")) == 2
+  expect archive.save(receipt_for("MUG"), edit attempt).number == 1
+}
+
+// Returns the file of an order of two mugs, of which one has come back.
+fn file_with_a_return() -> Text {
+  var receipt = receipt_for("MUG 2")
+  receipt.add_return(return_of("a", [("MUG", 1, 12.00)]))
+  json.encode(receipt)
+}
+
+fn save_again(receipt: Receipt) -> Filed {
+  var archive = Archive.open("orders")
+  var attempt: Attempt? = Attempt { number: 1, has_begun_writing: true }
+  archive.save(receipt, edit attempt)
+}
+
+test "a second attempt keeps a file that has a return, and makes it outlast a power cut" {
+  io.make_folders("orders")
+  with_failing_write(reaches_file: true, () => {
+    expect io.save("orders/000001.json", file_with_a_return()) fails io.Error { .. }
+  })
+
+  later = Heading { ..samples.heading("MUG 2"), saved_at: Clock.now() }
+  filed = save_again(Receipt.of(samples.quote_of("MUG 2"), later))
+  expect filed.number == 1 and filed.ledger.value == Ledger.parse(file_with_a_return())
+  Disk.restart(each(0..9))
+  expect io.read_text("orders/000001.json") == file_with_a_return()
+}
+
+test "a second attempt can't change the name, items or amounts of a file that has a return" {
+  Fs.write_file("orders/000001.json", file_with_a_return())
+  (lines, customer) = each(
+    ("MUG 2", "Bob"),
+    ("MUG 3", "Ann"),
+    ("DRIPPER", "Ann"),
+    ("MUG 2, SCALE", "Ann"),
+    ("MUG 2, WELCOME", "Ann"),
+  )
+  changed = Receipt.of(priced(lines), Heading { ..samples.heading("MUG 2"), customer })
+  expect save_again(changed) fails RetryProblem.has_return(1)
+  expect io.read_text("orders/000001.json") == file_with_a_return() and saved_ids().size == 1
+}
+
+test "a damaged return doesn't let its order be replaced, or saved twice" {
+  damaged = file_with_a_return().replace(`"units":1`, each(`"units":3`, `"units":0`, `"unit":1`))
+  Fs.write_file("orders/000001.json", damaged)
+  expect save_again(receipt_for("MUG 2")) fails RetryProblem.damaged(1)
+  expect io.read_text("orders/000001.json") == damaged and io.list_names("orders").size == 1
+}
+
+test "another order's return doesn't hold up a second attempt" {
+  Fs.write_file("orders/000001.json", file_with_a_return())
+  expect save_again(receipt_for("BEANS")).number == 2
+}
+
+test "if a second attempt changes an order while a return is recorded, just one of them succeeds" {
+  seen = file_anns_order()
+  archive = Archive.open("orders")
+  changed = Receipt.of(samples.quote_of("MUG"), anns_order().heading)
+  (is_saved, is_recorded) = simulate(
+    only: [:slow],
+    () => tasks.all(
+      () => {
+        var desk = copy archive, attempt: Attempt? = Attempt { number: 1, has_begun_writing: true }
+        _ = desk.save(changed, edit attempt, wait: forever) catch RetryProblem.has_return(1) {
+          return false
+        }
+
+        true
+      },
+      () => {
+        _ = archive.record_return(
+          seen,
+          next_mug("a", seen),
+          wait: forever,
+        ) catch FileProblem.changed(:other_order) {
+          return false
+        }
+
+        true
+      },
+    ),
+  )
+
+  expect is_saved != is_recorded
+  expect load(1).as_sold() == if is_saved { changed } else { anns_order() }
+  expect load(1).returns.size == if is_recorded { 1 } else { 0 }
+}
+
+type Damage = cut_short | drop(u8) | overwrite(u8) | insert(u8)
+
+fn Damage.done_to(self, file: [u8], at: Size) -> List<u8> {
+  match self {
+    :cut_short => copy file[..at]
+    :drop(count) => concat([file[..at], file[min(at + 1 + count, file.size)..]])
+    :overwrite(byte) => concat([file[..at], [byte], file[at + 1..]])
+    :insert(byte) => concat([file[..at], [byte], file[at..]])
+  }
+}
+
+// Tries two mugs again, once their failed save's file has come to hold this.
+fn expect_no_second_copy(contents: [u8]) {
+  Fs.write_file("orders/000001.json", contents)
+  order = receipt_for("MUG 2")
+  on_file = Ledger.parse(contents) catch _ {
+    expect save_again(order) fails RetryProblem.damaged(1)
+    expect io.list_names("orders").size == 1 and io.read("orders/000001.json") == contents
+    return
+  }
+
+  // A sound order with another id is just what another desk would have saved there.
+  is_anothers = on_file.receipt.heading.id != order.heading.id
+  number = save_again(order).number catch RetryProblem.has_return(1) { 1 }
+  expect number == if is_anothers { 2 } else { 1 }
+  expect io.list_names("orders").size == number
+}
+
+fn either_file() -> Text {
+  each(file_with_a_return(), json.encode(receipt_for("MUG 2")))
+}
+
+test "wherever a failed save's file is cut, its order isn't saved twice" {
+  file = either_file()
+  for size in 0..=file.size { expect_no_second_copy(file.bytes[..size]) }
+}
+
+test "however a failed save's file is damaged, its order isn't saved twice" (damage: Damage) {
+  file = either_file()
+  expect_no_second_copy(damage.done_to(file, Sim.below(file.size)))
 }
