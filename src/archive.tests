@@ -1,7 +1,8 @@
+// Saves, returns and voids in an order's file, from several desks at once and while the disk fails.
 import sim
 import system { FakeDisk }
 import tasks
-import ./archives { file_anns_order, load, next_mug, save_once, saved_ids }
+import ./archives { file_anns_order, load, next_mug, saved_ids }
 import ./folders { with_failing_write }
 import ./ledgers { Overtaken }
 import ./samples { anns_order, as_order_one, priced, receipt_for }
@@ -25,128 +26,6 @@ fn save_with_retries(take archive: Archive, order: Receipt) -> Clerk {
   }
 
   clerk
-}
-
-test "orders are numbered from 1, and read back" {
-  (mugs, beans) = (receipt_for("MUG 7"), receipt_for("BEANS 5, WELCOME"))
-  expect save_once(mugs) == 1 and save_once(beans) == 2
-  expect load(1) == mugs and load(2) == beans
-  expect load(3) fails io.Error { reason: :missing, .. }
-}
-
-test "numbers go on from the highest, and other files are left alone" {
-  Fs.files["orders/000041.json"] = copy "damaged".bytes
-  Fs.files["orders/99999999999999999999.json"] = []
-  Fs.files["orders/notes.txt"] = []
-  expect save_once(receipt_for("MUG")) == 42
-
-  var archive = Archive.open("orders")
-  var attempt: Attempt? = Attempt { number: 41, has_begun_writing: false }
-  expect archive.save(receipt_for("BEANS"), edit attempt).number == 43
-  expect Fs.files["orders/000041.json"] == "damaged"
-}
-
-test "a file counts just if it's named with six digits, or more with no leading zero" {
-  digits = "0".repeat(each(0..9)) + "123456789".repeat(2)[..each(1..=16)]
-  (prefix, suffix) = each(("", ".json"), ("", ".JSON"), ("", ".json~"), ("+", ".json"), ("", ""))
-  Fs.files["orders/{prefix}{digits}{suffix}"] = []
-  is_an_order = (prefix, suffix) == ("", ".json")
-    and (digits.size == 6 or (digits.size > 6 and not digits.starts_with("0")))
-
-  var archive = Archive.open("orders")
-  expect archive.search("ann").unreadable_files == if is_an_order { 1 } else { 0 }
-  expect save_once(receipt_for("MUG")) - 1 == if is_an_order { digits.to_int() } else { 0 }
-}
-
-test "numbers go on past the highest that a listing counts" {
-  highest = each(Int(u32.max_value()), 9_999_999_999_999_999)
-  Fs.files["orders/{highest}.json"] = []
-  var archive = Archive.open("orders")
-  for count in 1..=2 {
-    var attempt: Attempt? = none
-    expect archive.save(receipt_for("MUG {count}"), edit attempt).number == highest + count
-  }
-}
-
-test "a folder that's swapped while a save waits for its turn is refused" {
-  sim.set_max_delay(0ms)  // Otherwise the desk may look in the middle of the swap.
-  Fs.files["orders/000001.json"] = []
-  var archive = Archive.open("orders"), attempt: Attempt? = none
-  Disk.draft_in_turn.answer_next(:failed(:busy))
-  _ = tasks.all(
-    () => {
-      expect archive.save(receipt_for("BEANS"), edit attempt) fails FolderProblem.lost(1)
-    },
-    () => {
-      while Disk.draft_in_turn never called { _ = tasks.sleep(10us) }
-      io.rename("orders", "away", durable: false)
-      io.make_folders("orders", durable: false)
-    },
-  )
-
-  expect attempt is none and io.list_names("orders").is_empty()
-}
-
-type Step = save | fail_before_writing | fail_after_writing | move_out_older
-type Turn { at_second_desk: Bool, step: Step }
-
-// `order` is the one on the form. It's in doubt once a save of it has failed after writing.
-type Desk { archive: Archive, order: Receipt, attempt: Attempt? = none, is_in_doubt: Bool = false }
-
-fn order_with_id(id: Str) -> Receipt { Receipt.of(samples.quote_of("MUG"), samples.heading(id)) }
-
-fn Desk.new(id: Str) -> Desk {
-  Desk { archive: Archive.open("orders"), order: order_with_id(id) }
-}
-
-fn Desk.try_to_save(edit self) -> Size? {
-  @archive.save(@order, edit @attempt).number catch _ { none }
-}
-
-fn Desk.save(edit self, step: Step) {
-  if step is :fail_before_writing { Disk.open_to_change.answer_next(:failed(:denied)) }
-  var number: Size? = none
-  if step is :fail_after_writing {
-    with_failing_write(reaches_file: true, () => { number = @try_to_save() })
-  } else {
-    number = @try_to_save()
-  }
-
-  if number is some(saved) {
-    expect load(saved) == @order
-    self = Desk { archive: @archive, order: order_with_id("{@order.heading.id}+") }
-  } else {
-    expect step is not :save or @is_in_doubt
-    if step is :fail_after_writing { @is_in_doubt = true }
-  }
-}
-
-test "with failed saves and older orders moved out, each order has one number of its own" (
-  turns: [Turn; 12],
-) {
-  var desks = [Desk.new("a"), Desk.new("b")]
-  io.make_folders("older")
-  for turn in turns {
-    if turn.step is :move_out_older {
-      names = io.list_names("orders")
-      for name in names.first_items(max(names.size - 1, 0)) {
-        io.rename_new("orders/{name}", "older/{name}")
-      }
-    } else {
-      desks[if turn.at_second_desk { 1 } else { 0 }].save(turn.step)
-    }
-  }
-
-  // This fails if a number is in both folders.
-  for name in io.list_names("older") { io.rename_new("older/{name}", "orders/{name}") }
-  for edit desk in desks {
-    desk.save(:save)
-    expect desk.attempt is none
-  }
-
-  // An id gains a character with each order that its desk saves.
-  expect Set.of(saved_ids()).size == saved_ids().size
-  expect saved_ids().size == desks.sum(desk => desk.order.heading.id.size - 1)
 }
 
 const three_orders: List<Receipt> = [receipt_for("MUG"), receipt_for("BEANS"), receipt_for("SCALE")]

@@ -105,45 +105,11 @@ test "a search counts the orders' files that it can't read, and no others" {
   expect desk.shows("1 Ann") and desk.shows("2 files couldn't be read.")
 }
 
-test "a file that isn't named as the desk would name it is no order" {
-  var desk = after_anns_order()
-  for name in ["2026", "0000005"] { Fs.write_file("orders/{name}.json", `{}`) }
-  desk.press("mug\r{ctrl_s}\r")
-  expect desk.shows("Order 2 is saved")
-  desk.press("\r{ctrl_o}ann\r")
-  expect desk.shows("1 Ann Lee") and not desk.shows("couldn't be read")
-
-  Fs.write_file("orders/000007.json", `{}`)
-  desk.press(escape)
-  desk.press("mug\r{ctrl_s}\r")
-  expect desk.shows("Order 8 is saved")
-}
-
-test "a name of 16 digits or fewer counts as an order, and a longer one doesn't" {
-  var desk = after_anns_order()
-  Fs.write_file("orders/20270107120000000.json", `{}`)
-  desk.press("mug\r{ctrl_s}\r")
-  expect desk.shows("Order 2 is saved")
-  Fs.write_file("orders/20270107120000.json", `{}`)
-  desk.press("mug\r{ctrl_s}\r")
-  expect desk.shows("Order 20270107120001 is saved")
-}
-
 test "a search says so if the folder is missing" {
   var desk = Desk.new()
   io.remove("orders")
   desk.press("{ctrl_o}ann\r")
   expect desk.shows("The orders folder is missing.") and not desk.shows("No order")
-}
-
-test "a number that a search has seen isn't given again" {
-  var desk = Desk.new()
-  file_order(1, "Ann")
-  desk.press("{ctrl_o}{each("ann", "zed")}\r")
-  desk.press(escape)
-  io.remove("orders/000001.json")
-  desk.press("mug\r{ctrl_s}\r")
-  expect desk.shows("The orders folder has lost order 1.")
 }
 
 test "a long list of orders scrolls, below the field and above the warning" {

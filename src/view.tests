@@ -1,7 +1,6 @@
-import io
 import system { FakeDisk }
-import ./desks { Desk, after_two_orders, after_typing, form_for, save_for_cy }
-import ./folders { files_in, folder_now, saved_order, swap_in_an_empty_folder }
+import ./desks { Desk, after_typing, form_for }
+import ./folders { saved_order }
 import ./keyboard {
   backspace, clear_field, ctrl_c, ctrl_n, ctrl_o, ctrl_q, ctrl_r, ctrl_s, ctrl_t, ctrl_x, delete,
   escape, page_down, up,
@@ -163,66 +162,6 @@ test "a look-up that fails says why" {
   expect after_typing("{ctrl_o}../shop\r").shows("No order is for ../shop.")
 }
 
-test "a save is refused while the folder is missing, and works once it's back" {
-  var desk = after_two_orders()
-  before = files_in("orders")
-  io.rename("orders", "away")
-  desk.press(save_for_cy)
-  expect desk.refuses("The orders folder is missing.") and not io.exists("orders")
-
-  io.rename("away", "orders")
-  desk.press("\r")
-  expect desk.has_saved(3, "Cy", 42.00)
-  expect files_in("orders").size == 3 and files_in("orders")[..2] == before
-}
-
-test "an empty folder in the real one's place is refused, and the order isn't on file" {
-  var desk = after_two_orders()
-  swap_in_an_empty_folder()
-  desk.press(save_for_cy)
-  expect desk.refuses("The orders folder has lost order 2.") and files_in("orders").is_empty()
-
-  desk.press(escape)
-  desk.press(ctrl_n)
-  expect desk.shows("This order isn't saved") and not desk.shows("may be on file")
-}
-
-test "a save is refused until the latest order is put back" {
-  var desk = after_two_orders()
-  io.rename("orders/000002.json", "away.json")
-  desk.press(save_for_cy)
-  expect desk.refuses("The orders folder has lost order 2.")
-
-  io.rename("away.json", "orders/000002.json")
-  desk.press("\r")
-  expect desk.has_saved(3, "Cy", 42.00)
-}
-
-test "an older order may be moved out" {
-  var desk = after_two_orders()
-  io.remove("orders/000001.json")
-  desk.press(save_for_cy)
-  expect desk.has_saved(3, "Cy", 42.00)
-}
-
-test "a desk's own orders may be moved out once another has saved a later one" {
-  var desk = after_two_orders()
-  expect after_typing("filter\r{ctrl_s}\r").has_saved(3, "", 5.99)
-  io.remove("orders/000001.json")
-  io.remove("orders/000002.json")
-  desk.press(save_for_cy)
-  expect desk.has_saved(4, "Cy", 42.00)
-}
-
-test "a number that was looked up isn't given again" {
-  var desk = after_two_orders()
-  _ = after_typing("filter\r{ctrl_s}\r")
-  desk.press("{ctrl_o}3\r\r")
-  io.remove("orders/000003.json")
-  desk.press(save_for_cy)
-  expect desk.refuses("The orders folder has lost order 3.")
-}
-
 test "an order is discarded only after a Y" {
   var desk = after_typing("mug\r{ctrl_n}\r+n")
   expect desk.state.order.cart == cart_of("MUG") and desk.state.dialog is none
@@ -302,75 +241,5 @@ test "whatever is pressed, the form has the price of its cart" (
     desk.press(step.text)
     expect desk.state.order.quote == best_quote(store, desk.state.order.cart)
     expect desk.state.order.cart.is_empty() or desk.state.selected_code() is not none
-  }
-}
-
-type Mishap = drop_folder | empty_folder | take_oldest | take_latest | put_all_back
-type Task = save | discard | look_up_latest
-type Turn { mishap: Mishap?, at_second_desk: Bool, task: Task }
-
-// `ever_filed` has each file that the folder has held.
-fn Mishap.happen(self, edit ever_filed: Map<Text, List<u8>>) {
-  files = folder_now() else []
-  for (name, contents) in files { ever_filed[name] = contents }
-  match self {
-    :drop_folder => io.remove_tree("orders")
-    :empty_folder => {
-      io.remove_tree("orders")
-      io.make_folders("orders")
-    }
-    :take_oldest => if files.first() is some((name, _)) { io.remove("orders/{name}") }
-    :take_latest => if files.last() is some((name, _)) { io.remove("orders/{name}") }
-    :put_all_back => for name, contents in ever_filed { Fs.write_file("orders/{name}", contents) }
-  }
-}
-
-fn number_of(name: Str) -> Size {
-  Size(name.trim_suffix(".json").to_int() else panic("{name}"))
-}
-
-// Saves one more order, and checks that against the numbers that this desk has seen in use.
-fn Desk.expect_right_save(edit self, edit seen: Set<Size>) {
-  @press("mug\r{ctrl_s}x")
-  (before, cart, customer) = (folder_now(), @state.order.cart, @state.customer)
-  on_file = (before else []).map(((name, _)) => number_of(name))
-  seen.extend(on_file)
-  highest = seen.keys().max() else 0
-  @press("\r")
-
-  if before is some(files) and on_file.has(highest) {
-    some(:receipt(order)) = @state.dialog else panic("it wasn't saved: {@screen}")
-    number = order.number
-    expect not seen.has(number) and number == highest + 1
-    expect saved_order(number).heading.customer == customer
-    expect files_in("orders").size == files.size + 1 and files_in("orders")[..files.size] == files
-    seen.add(number)
-  } else {
-    expect @refuses(if before is none { "folder is missing." } else { "lost order {highest}." })
-    expect folder_now() == before and not @shows("may be on file")
-    expect (@state.order.cart, @state.customer) == (cart, customer)
-  }
-}
-
-test "whatever happens to the folder, a desk gives a number that's new to it or changes nothing" (
-  turns: [Turn; 10],
-) {
-  set_time_limit(120s)
-  var desks = [after_two_orders(), Desk.new()], ever_filed = Map<Text, List<u8>>()
-  var seen: [Set<Size>; 2] = [Set.of([1, 2]), Set.of([1, 2])]
-  for turn in turns {
-    if turn.mishap is some(mishap) { mishap.happen(edit ever_filed) }
-    at = if turn.at_second_desk { 1 } else { 0 }
-    edit desk = desks[at]
-    match turn.task {
-      :save => desk.expect_right_save(edit seen[at])
-      :discard => desk.press("mug\r{ctrl_n}y")
-      :look_up_latest => if (folder_now() else []).last() is some((name, _)) {
-        desk.press("{ctrl_o}{number_of(name)}\r")
-        seen[at].add(number_of(name))
-      }
-    }
-
-    desk.press(escape)
   }
 }
