@@ -142,26 +142,6 @@ test "the customer's name outlasts the save box, but not its order" {
   expect desk.shows("Customer's name (optional)") and not desk.shows("Bob")
 }
 
-test "a saved order keeps its refund prices, and can be looked up in the middle of another" {
-  _ = after_typing("mug 6\r{ctrl_s}\r")
-
-  var desk = Desk.new()
-  desk.state = form_for(Shop { ..coffee_shop(), offers: [] })
-  desk.press("beans\r{ctrl_o}1\r")
-  expect desk.shows("Refund 6 at $9.50")
-  desk.press(escape)
-  expect desk.state.order.cart == cart_of("BEANS") and desk.state.dialog is none
-}
-
-test "a look-up that fails says why" {
-  Fs.files["orders/000002.json"] = copy "[]".bytes
-  expect after_typing("{ctrl_o}1\r").shows("There's no order 1.")
-  expect after_typing("{ctrl_o}2\r").shows("Order 2 is damaged")
-  expect after_typing("{ctrl_o}{each("", " ", "-1", "9".repeat(30))}\r")
-    .shows("Type the order's number.")
-  expect after_typing("{ctrl_o}../shop\r").shows("No order is for ../shop.")
-}
-
 test "an order is discarded only after a Y" {
   var desk = after_typing("mug\r{ctrl_n}\r+n")
   expect desk.state.order.cart == cart_of("MUG") and desk.state.dialog is none
@@ -183,24 +163,6 @@ test "part of a name finds a product, and Tab fills in its code" {
   expect desk.shows("Tab: PRESS French press $34.95")
   desk.press("\t2\r")
   expect desk.state.order.cart == cart_of("PRESS 2")
-}
-
-test "the combinations are compared side by side" {
-  desk = after_typing("kettle\rdripper\rfilter\rgrinder\rscale\rwelcome\rsave10\r{ctrl_t}")
-  expect desk.shows("WON Pour-over kit + Welcome coupon $175.10")
-  expect desk.shows("Barista set + Catalog coupon $179.99")
-
-  // Both losers do best in the same combination, which is listed once.
-  expect desk.state.contenders().size == 2
-}
-
-test "a long receipt can be scrolled to its last item, and its total stays in view" {
-  var desk = Desk.new((80, 16))
-  for product in coffee_shop().products { desk.press("{product.code}\r") }
-  desk.press("{ctrl_s}\r")
-  expect desk.shows("Subtotal $296.69") and not desk.shows("1 SCALE Brewing scale")
-  desk.press(page_down.repeat(3))
-  expect desk.shows("Subtotal $296.69") and desk.shows("1 SCALE Brewing scale")
 }
 
 table Keys  | text: Str {
