@@ -84,10 +84,18 @@ pub fn Desk.has_saved(self, number: Size, customer: Str, total: Usd) -> Bool {
     and (receipt.heading.customer, receipt.total) == (customer, total)
 }
 
-pub const open_return_box = "{ctrl_o}1\r{ctrl_r}"
+pub const open_order = "{ctrl_o}1\r"
+pub const open_return_box = "{open_order}{ctrl_r}"
 
 // Returns a new desk, with these lines in a return box for Ann's order.
 pub fn returning(lines: Str) -> Desk {
   if not io.exists("orders/000001.json") { _ = after_anns_order() }
   after_typing(open_return_box + lines)
+}
+
+// Returns a desk that shows Ann's order, with these lines recorded as return 1.
+pub fn after_returning(lines: Str) -> Desk {
+  var desk = after_anns_order()
+  desk.press("{ctrl_r}{lines}{ctrl_s}")
+  desk
 }

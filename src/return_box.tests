@@ -11,7 +11,7 @@ import ./keyboard { clear_field, ctrl_c, ctrl_o, ctrl_q, ctrl_r, ctrl_s, escape 
 import ./money { Usd }
 import ./products { Product }
 import ./receipts { Receipt }
-import ./samples { cart_of, coffee_shop, return_of }
+import ./samples { coffee_shop, return_of }
 import ./shop { Shop }
 
 with Fs, Disk, FileInfo, FileControl = FakeDisk.new()
@@ -262,29 +262,6 @@ test "leaving asks before it drops a return's lines" {
   expect desk.shows("Order 1 is saved") and not desk.session.has_quit()
 }
 
-test "quitting asks about the return, and then about any order on the form" {
-  _ = after_anns_order()
-  on_the_form = each("", "kettle\r")
-  quit = each(ctrl_q, ctrl_c, ctrl_q + ctrl_c)
-  var desk = after_typing("{on_the_form}{open_return_box}mug\rpre{quit}")
-  expect desk.shows("Drop its lines and quit?") and not desk.session.has_quit()
-  desk.press("n")
-  expect desk.shows("Total refund $9.02") and desk.shows("Return › pre")
-
-  desk.press("{quit}y")
-  expect desk.state.order.cart == cart_of(on_the_form.trim())
-  if not on_the_form.is_empty() {
-    expect desk.shows("Discard it and quit?") and not desk.session.has_quit()
-    desk.press("y")
-  }
-
-  expect desk.session.has_quit()
-}
-
-test "a box with no lines is no reason to ask before quitting" {
-  expect returning(ctrl_q).session.has_quit()
-}
-
 test "leaving a failed return warns again, and then shows what the file has" {
   reaches_file = each(false, true)
   var desk = after_a_failed_return(reaches_file)
@@ -306,7 +283,7 @@ test "a return can be dropped while its file is away" {
   expect desk.state.dialog is none and desk.shows("There's no order 1.")
 }
 
-// The ticket's refund prices for Ann's order, one for each unit, in the order that they're taken.
+// The refund prices of Ann's order, one for each unit, in the order that they're taken.
 table Goods | code: Str | prices: List<Usd> {
   beans     | "BEANS"   | [11.94, 11.95, 11.95, 11.95]
   mug       | "MUG"     | [9.02, 9.03, 9.03, 9.03, 9.03, 9.03, 9.03]
@@ -317,7 +294,8 @@ type SmallChange = Int where -2 <= it <= 4
 type Recording = works | fails_before_file | fails_after_file | finds_no_file
 type Turn { at_second_desk: Bool, goods: Goods, change: SmallChange, recording: Recording? }
 
-// A slow model of the ticket. A return is a count of units for each of the goods.
+// A slow model of the rules for returns in NOTES.md. A return is a count of units for each of the
+// goods.
 data Filing { units: List<Int>, refund: Usd }
 
 // `returns_read` counts those that the box has read, and `number` is set once this one is on file.

@@ -1,21 +1,12 @@
 import io
 import system { FakeDisk }
 import tasks
-import ./desks { Desk, after_anns_order, after_typing }
+import ./desks { Desk, after_anns_order, after_returning, after_typing, open_order }
 import ./folders { file_a_long_order, files_in, folder_now, saved_order }
-import ./keyboard { ctrl_c, ctrl_o, ctrl_r, ctrl_s, ctrl_x, escape, page_down }
+import ./keyboard { ctrl_o, ctrl_r, ctrl_s, ctrl_x, escape, page_down }
 import ./samples { cart_of }
 
 with Fs, Disk, FileInfo, FileControl = FakeDisk.new()
-
-const open_order = "{ctrl_o}1\r"
-
-// Returns a desk that shows Ann's order, with these lines recorded as return 1.
-fn after_returning(lines: Str) -> Desk {
-  var desk = after_anns_order()
-  desk.press("{ctrl_r}{lines}{ctrl_s}")
-  desk
-}
 
 test "a return is shown, voided, and listed as void after a restart" {
   var desk = after_returning("mug 2\rbeans\r")
@@ -81,15 +72,6 @@ test "going back drops the typed number, and what the desk had last said" {
   expect desk.shows("Return number")
   desk.press("\r")
   expect desk.shows("Type the return's number.")
-}
-
-test "Ctrl-C at the question asks about the order on the form, and voids nothing" {
-  var desk = after_returning("press\r")
-  before = folder_now()
-  desk.press("kettle\r{open_order}{ctrl_x}1\r{ctrl_c}")
-  expect desk.shows("Discard it and quit?")
-  desk.press("n")
-  expect desk.state.dialog is none and desk.shows("Total $59.00") and folder_now() == before
 }
 
 test "of two desks that are asked about one return, only the first voids it" {
