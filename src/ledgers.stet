@@ -69,6 +69,8 @@ pub fn Ledger.parse(contents: [u8]) -> Ledger {
   Ledger.of(receipt)
 }
 
+// Checks an order by replaying its history. A void frees units and prices for the returns that came
+// after it, and not for those before, so each is replayed at its own place among the returns.
 pub fn Ledger.of(receipt: Receipt) -> Ledger {
   claim if succeeds { identical(result.receipt, receipt) }
 
@@ -78,7 +80,10 @@ pub fn Ledger.of(receipt: Receipt) -> Ledger {
   }
 
   var ledger = Ledger.without_returns(receipt)
-  var voids_after = Map<Size, List<(Size, Void)>>()  // each with its own return's position
+
+  // The file keeps a void with the return that it marks, which may be long before its place. So it
+  // waits here, with that return's position, under the number of the return that it came after.
+  var waiting_voids = Map<Size, List<(Size, Void)>>()
   for at, each in receipt.returns {
     invariant ledger.has_first_returns_of(receipt, at)
 
@@ -87,10 +92,10 @@ pub fn Ledger.of(receipt: Receipt) -> Ledger {
     }
 
     if each.void is some(void) {
-      voids_after.get_or_insert(void.after_return, []).push((at, void))
+      waiting_voids.get_or_insert(void.after_return, []).push((at, void))
     }
 
-    due = voids_after.get(at + 1) else continue
+    due = waiting_voids.get(at + 1) else continue
     for (position, void) in due {
       invariant ledger.has_first_returns_of(receipt, at + 1)
 
@@ -98,6 +103,7 @@ pub fn Ledger.of(receipt: Receipt) -> Ledger {
     }
   }
 
+  // A void was never replayed if its place is before its own return, or after the last one.
   for at, each in receipt.returns {
     if ledger.receipt.returns[at].void != each.void {
       fail Damaged { reason: "return {at + 1}'s void is out of order" }
