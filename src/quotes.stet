@@ -132,14 +132,23 @@ pub fn Quote.at_list_price(store: Shop, cart: Cart) -> Quote {
   claim result.awards.is_empty()
 
   Quote {
-    lines: store.products.map(product => line_for(product, cart)).filter_map(line => line),
+    lines: store.products.filter_map(product => line_for(product, cart)),
     coupons: store.coupon_codes().filter(code => cart.coupons.has(code)),
   }
 }
 
-pub fn line_for(product: Product, cart: Cart) -> Line? {
+fn line_for(product: Product, cart: Cart) -> Line? {
   quantity = try cart.quantities.get(product.code)
   Line { product, quantity, free: quantity }
+}
+
+// Equal carts may have been typed in different orders. typing_order's proof rests on this.
+pub proof fn equal_carts_give_the_same_quote(store: Shop, a: Cart, b: Cart) {
+  require a == b
+  claim identical(Quote.at_list_price(store, a), Quote.at_list_price(store, b))
+
+  map_same(store.products, product => line_for(product, a), product => line_for(product, b))
+  filter_same(store.coupon_codes(), code => a.coupons.has(code), code => b.coupons.has(code))
 }
 
 pub fn Quote.subtotal(self) -> Usd { @lines.sum(line => line.list_total()) }

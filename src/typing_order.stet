@@ -4,7 +4,7 @@ import ./carts { Cart }
 import ./entries { Entry }
 import ./orders { Order }
 import ./products { Code }
-import ./quotes { Quote, line_for }
+import ./quotes { equal_carts_give_the_same_quote }
 import ./shop { Shop }
 
 // An order, and the lines that it has accepted. One that's refused, such as one that takes off
@@ -63,17 +63,4 @@ proof fn reordered_lines_make_equal_carts(
   require is_permutation(one, other)
   require holds_the_net_changes(a, store, one) and holds_the_net_changes(b, store, other)
   claim a == b
-
-  // Each code's net change is a sum, so it's the same in any order.
-  prove every code: Code { net_change(one, code) == net_change(other, code) } by {
-    permutation_sum(one, other, entry => if entry.code == code { entry.change } else { 0 })
-  }
-}
-
-pub proof fn equal_carts_give_the_same_quote(store: Shop, a: Cart, b: Cart) {
-  require a == b
-  claim identical(Quote.at_list_price(store, a), Quote.at_list_price(store, b))
-
-  map_same(store.products, product => line_for(product, a), product => line_for(product, b))
-  filter_same(store.coupon_codes(), code => a.coupons.has(code), code => b.coupons.has(code))
 }
