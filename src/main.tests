@@ -213,3 +213,23 @@ test "Ctrl-C with no order isn't a success" with scenarios {
     expect desk.wait_for_exit(1s) == 130
   })
 }
+
+test "README.md's example runs as shown" with scenarios {
+  with_shop(() => {
+    desk = open_desk()
+    for (keys, shown) in [
+      ("kettle\rdripper\rfilter\r", "Total $75.00"),
+      ("grinder\rscale\r", "Total $189.99"),
+      ("", "$16.01 more. Add 1 KETTLE to get it, for $45.01 more."),
+      ("{ctrl_s}Ann\r", "Order 1 is saved"),
+      ("\r{ctrl_o}ann\r", "choose one"),
+      ("\r{ctrl_r}kettle\r{ctrl_s}", "Return 1 is recorded. Refund $49.68."),
+    ] {
+      desk.type_text(keys)
+      wait_to_see(desk, shown)
+    }
+
+    desk.type_text("\r{ctrl_q}")
+    expect desk.wait_for_exit(1s) == 0 and saved_customers() == ["Ann"]
+  })
+}
